@@ -1,0 +1,29 @@
+# Notes
+
+## Open questions
+- **Does "one note differs" cover a note that's added or left out?** Here it doesn't. It means one note at another pitch. So a long `A2` and a repeated `A A` are different melodies, though a fiddler might play either.
+- **What becomes of a solved search when its tune is edited, deleted or removed?** Here it stays solved, since that's the seeker's word alone. It says what happened to the tune, and the seeker can reopen it.
+- **May visitors read the board?** Here they may not, but anyone can join.
+
+## Rules that always hold
+
+### Matching
+- A search lists every tune in the tunebook that contains its fragment, and no other.
+- A match is exact if every step between neighboring notes is the same. It's a variation if changing one note would make it exact.
+- Moving a tune or a fragment to another key or octave never changes what it matches.
+- An exact match always ranks above a variation.
+
+### Who may do what
+- A visitor can only join, sign in or reset a password.
+- A member sees the tunebook and every search, and can post tunes and searches.
+- Nobody posts in someone else's name.
+- Only the person who posted a tune can edit or delete it. A curator can't.
+- Only the seeker can edit their search, declare it solved or reopen it. A curator can't.
+- A search can only be solved by a tune that's in the tunebook and matches it at that moment.
+- Only a curator can remove a tune from the tunebook, or put it back.
+- A removed tune matches nothing. Only its poster and the curators can see it, or why it was removed.
+- Only curators see email addresses.
+- An admin is a curator who also gives out roles.
+
+## Other rules that a user would notice
+- Rhythm and bar lines make no difference to a match.
