@@ -27,3 +27,6 @@
 
 ## Other rules that a user would notice
 - Rhythm and bar lines make no difference to a match.
+- Notes can be plain letters (`F#`, `Bb`) or ABC (`^F`, `_B`). A sign after a letter is for that note alone, and one before it lasts to the end of the bar.
+- `b` is a flat straight after a capital letter, and the high B anywhere else.
+- Bars are numbered from 1 as they're written, and a pickup counts as a bar.

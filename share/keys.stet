@@ -30,3 +30,13 @@ pub table Key   | label: Str         | sharps: Int {
   g_minor       | "G minor"          | -2
   c_minor       | "C minor"          | -3
 }
+
+// The letters in the order that a key signature sharpens them, F C G D A E B, where C is 0. It
+// flattens them in the opposite order.
+const order_of_sharps = [3, 0, 4, 1, 5, 2, 6]
+
+// What the key signature does to a note on this line or space.
+pub fn Key.alteration(self, degree: Int) -> Int {
+  place = order_of_sharps.find(degree.floor_mod(7)) else panic("all seven letters are listed")
+  if place < @sharps { 1 } else if place >= 7 + @sharps { -1 } else { 0 }
+}

@@ -1,0 +1,209 @@
+// Reads typed notes. It takes plain letters, as in "D E F# | Bb A G", and the ABC notation that
+// tunes are usually passed around in, as in "|:~G3 ^FGA|B2d d2B:|".
+import ./keys { Key }
+import ./scanner { Scanner }
+import ./score { Bar, Note, Score, Symbol, eighth }
+
+pub type Problem =
+  | unknown(Char)
+  | unclosed(Char)
+  | header
+  | lone_sign
+  | too_many_signs
+  | out_of_range
+  | odd_length
+
+pub data Mistake { bar: Int, problem: Problem }
+
+pub fn Mistake.message(self) -> Text {
+  match @problem {
+    :unknown(char) => "“{char}” in bar {@bar} isn't a note. Use the letters A to G."
+    :unclosed(char) => "The {char} in bar {@bar} is never closed."
+    :header => "Leave out ABC's header lines, such as “K:”, and type just the notes."
+    :lone_sign => "A sharp, flat or natural in bar {@bar} isn't next to a note."
+    :too_many_signs => "A note in bar {@bar} has too many sharps or flats."
+    :out_of_range => "A note in bar {@bar} has too many octave marks."
+    :odd_length => "A note in bar {@bar} has an odd length. Try one such as A2, A/2 or A3/2."
+  }
+}
+
+pub fn parse(text: Str, key: Key) -> Score fails Mistake {
+  var reader = Reader { input: Scanner(text), key }
+  while reader.input.peek() is some(next) { reader.read_item(next) }
+  reader.close_bar()
+  Score { bars: reader.bars }
+}
+
+const digits = "0123456789"
+const octaves_either_way = 4
+
+type Reader {
+  input: Scanner,
+  key: Key,
+  bars: List<Bar> = [],
+  bar: Bar = Bar { number: 1 },
+  signs_in_bar: Map<Int, Int> = Map(),  // alterations, by degree
+  symbol_count: Int = 0,
+
+  // What the marks that have been read will do to the next symbol.
+  follows_space: Bool = false,
+  tied_from: Note? = none,
+  left_in_triplet: Int = 0,
+  halves: Int = 2,
+}
+
+fn Reader.mistake(self, problem: Problem) -> Mistake { Mistake { bar: @bar.number, problem } }
+
+fn Reader.read_item(edit self, next: Char) {
+  match next {
+    'A'..='G' | 'a'..='g' | 'z' | '^' | '_' | '=' => @read_symbol()
+    '|' | ':' => @read_bar_line()
+    '[' if @input.peek(1) is some('1' | '2' | '|') => {
+      @input.advance()
+      @read_ending()
+    }
+    '(' => {
+      @input.advance()
+      if @input.accept("3") { @left_in_triplet = 3 }
+    }
+    '{' => @skip_enclosed(next, '}')         // grace notes
+    '"' | '!' => @skip_enclosed(next, next)  // chords and decorations
+    '#' | '♯' | '♭' | '♮' => fail @mistake(:lone_sign)
+    'H'..='Z' if @input.peek(1) == ':' => fail @mistake(:header)
+    else => @skip_filler(next)
+  }
+}
+
+// Rolls, trills, slurs and bowing marks don't change which notes are played.
+fn Reader.skip_filler(edit self, next: Char) {
+  if @input.accept(" \t\r\n\\\u{a0}") {
+    @follows_space = true
+  } else if not @input.accept("~.)Tuv") {
+    fail @mistake(:unknown(next))
+  }
+}
+
+fn Reader.skip_enclosed(edit self, opener: Char, closer: Char) {
+  @input.advance()
+  if not @input.skip_past(closer) { fail @mistake(:unclosed(opener)) }
+}
+
+// ## Bars
+
+fn Reader.read_bar_line(edit self) {
+  line = @input.run_of("|:]")
+  if line == ":" { fail @mistake(:unknown(':')) }
+  @close_bar()
+  if not @bars.is_empty() {
+    edit closed = @bars[@bars.size - 1]
+    if line.starts_with(":") {
+      closed.closed_by = :repeat
+    } else if closed.closed_by is :single and (line.contains("||") or line.contains("]")) {
+      closed.closed_by = :double
+    }
+  }
+
+  if line.ends_with(":") { @bar.opens_repeat = true }
+  @read_ending()
+}
+
+fn Reader.read_ending(edit self) {
+  if @input.accept("1") { @bar.ending = 1 } else if @input.accept("2") { @bar.ending = 2 }
+}
+
+// A line often ends with a bar line and the next begins with one, which mustn't make an empty bar.
+fn Reader.close_bar(edit self) {
+  if @bar.symbols.is_empty() { return }
+  next = Bar { number: @bar.number + 1 }
+  @bars.push(replace(edit @bar, next))
+  @signs_in_bar = Map()
+}
+
+// ## Notes
+
+fn Reader.read_symbol(edit self) {
+  note: Note? = if @input.accept("z") { none } else { @read_note() }
+  starts_triplet = @left_in_triplet == 3
+  written_length = @read_length()
+  length = @apply_rhythm(written_length)
+  @bar.symbols.push(Symbol {
+    id: @symbol_count,
+    note,
+    length,
+    is_tied: note is not none and note == @tied_from,
+    follows_space: @follows_space,
+    starts_triplet,
+  })
+
+  @symbol_count += 1
+  @follows_space = false
+  @tied_from = if @input.accept("-") { note } else { none }
+}
+
+// A sign before the letter lasts to the end of the bar, as in ABC. One after it is for that note
+// alone, as in a note's spoken name.
+fn Reader.read_note(edit self) -> Note {
+  sign_before = @input.run_of("^_=")
+  letter = @input.peek() else fail @mistake(:lone_sign)
+  natural = "CDEFGABcdefgab".bytes.find_bytes("{letter}") else fail @mistake(:lone_sign)
+  @input.advance()
+
+  // After a small letter, "b" is nearly always the high B, as in "gab". After a capital, that would
+  // be a leap of an octave or more, so it's a flat.
+  is_flat = natural < 7 and sign_before.is_empty() and @input.accept("b")
+  var sign_after = if is_flat { "♭" } else { "" }, degree: Int = natural
+  for mark in @input.run_of("#♯♭♮'’,").chars {
+    match mark {
+      '\'' | '’' => degree += 7
+      ',' => degree -= 7
+      else => sign_after.push_char(mark)
+    }
+  }
+
+  if degree.floor_div(7).abs() > octaves_either_way { fail @mistake(:out_of_range) }
+  sign = sign_before + sign_after
+  if sign.is_empty() {
+    return Note { degree, alteration: @signs_in_bar.get(degree) else @key.alteration(degree) }
+  }
+
+  alteration = alteration_of(sign) else fail @mistake(:too_many_signs)
+  if sign_after.is_empty() { @signs_in_bar[degree] = alteration }
+  Note { degree, alteration }
+}
+
+table alteration_of(sign: Str) -> Int? {
+  "^^" or "##" or "♯♯" => 2
+  "^" or "#" or "♯"    => 1
+  "=" or "♮"           => 0
+  "_" or "♭"           => -1
+  "__" or "♭♭"         => -2
+  else                 => none
+}
+
+// ## Lengths
+
+fn Reader.read_length(edit self) -> Int {
+  multiple = @read_number(usual: 1)
+  slashes = @input.run_of("/").size
+  divisor = if slashes == 0 { 1 } else { @read_number(usual: slashes * 2) }
+  if multiple is not 1..=16 or divisor is not (1 | 2 | 4) { fail @mistake(:odd_length) }
+  eighth * multiple / divisor
+}
+
+fn Reader.read_number(edit self, usual: Int) -> Int {
+  typed = @input.run_of(digits)
+  if typed.is_empty() { usual } else { typed.to_int() else fail @mistake(:odd_length) }
+}
+
+// A triplet fits three notes in the time of two. In "A>B", A takes half of B's time.
+fn Reader.apply_rhythm(edit self, written_length: Int) -> Int {
+  var length = written_length * @halves / 2
+  if @left_in_triplet > 0 {
+    @left_in_triplet -= 1
+    length = length * 2 / 3
+  }
+
+  own_halves = if @input.accept(">") { 3 } else if @input.accept("<") { 1 } else { 2 }
+  @halves = 4 - own_halves
+  length * own_halves / 2
+}

@@ -1,0 +1,99 @@
+fn symbols(text: Str, key: Key = :unstated) -> List<Symbol> {
+  parse(text, key).bars.flat_map(bar => bar.symbols)
+}
+
+fn pitches(text: Str, key: Key = :unstated) -> List<Int> {
+  symbols(text, key).filter_map(symbol => symbol.note?.pitch())
+}
+
+fn lengths(text: Str) -> List<Int> { symbols(text).map(symbol => symbol.length) }
+
+test "capitals start at middle C, small letters are an octave up, and marks go further" {
+  expect pitches("CDEFGAB c") == [0, 2, 4, 5, 7, 9, 11, 12]
+  expect pitches("G, G G' g g' g’ G,,") == [-5, 7, 19, 19, 31, 31, -17]
+}
+
+test "a sharp or a flat can come before its letter or after it" {
+  expect pitches(each("F#", "F♯", "^F", "Gb", "G♭", "_G", "E##", "f#,", "f,#")) == [6]
+  expect pitches("B# Cb") == [12, -1]
+}
+
+test "b is a flat only straight after a capital" {
+  expect pitches("Bb") == [10]
+  expect pitches("B b") == [11, 23]
+  expect pitches("gab") == [19, 21, 23]
+}
+
+test "a sign before a letter lasts for the bar, and one after it doesn't" {
+  expect pitches("^F F f | F") == [6, 6, 17, 5]
+  expect pitches("F# F") == [6, 5]
+}
+
+test "the key signature applies in every octave, unless a sign overrides it" {
+  expect pitches("F f C c G", :d_major) == [6, 18, 1, 13, 7]
+  expect pitches("B e A", :b_flat_major) == [10, 15, 9]
+  expect pitches("F# =F F | F F♮", :d_major) == [6, 5, 5, 6, 5]
+}
+
+test "each key's signature gives the scale that it's named for" {
+  for key in Key.all.filter(it => it != :unstated) {
+    (tonic, mode) = key.label.cut(' ')
+    start = symbols(tonic)[0].note else never
+    scale = List.filled_by(7, step => {
+      degree = start.degree + step
+      Note { degree, alteration: key.alteration(degree) }.pitch() - start.pitch()
+    })
+
+    match mode else never {
+      "major" => expect scale == [0, 2, 4, 5, 7, 9, 11]
+      "mixolydian" => expect scale == [0, 2, 4, 5, 7, 9, 10]
+      "dorian" => expect scale == [0, 2, 3, 5, 7, 9, 10]
+      else => expect scale == [0, 2, 3, 5, 7, 8, 10]
+    }
+  }
+}
+
+test "lengths, dotted pairs and triplets" {
+  expect lengths("A A2 A/ A/2 A// A3/2 z4") == [48, 96, 24, 24, 12, 72, 192]
+  expect lengths("A>B c<d e") == [72, 24, 24, 72, 48]
+  expect lengths("(3ABc d") == [32, 32, 32, 48]
+}
+
+test "ornaments, chords and slurs add no notes" {
+  expect pitches(`"Am"~A3 {cd}(B.c) !fermata!Td`) == [9, 11, 12, 14]
+  expect parse("A2-|A z B-c", :unstated).note_count() == 3
+}
+
+test "bar lines number the bars, and mark repeats and endings" {
+  bars = parse("|: AB |\n| cd |1 ef :| [2 ga |]", :unstated).bars
+  expect bars.map(bar => bar.number) == [1, 2, 3, 4]
+  expect bars.map(bar => bar.opens_repeat) == [true, false, false, false]
+  expect bars.map(bar => bar.ending else 0) == [0, 0, 1, 2]
+  expect bars.map(bar => bar.closed_by) == [:single, :single, :repeat, :double]
+}
+
+test "a mistake says what's wrong, and in which bar" {
+  expect pitches("AB | cH") fails Mistake { bar: 2, problem: :unknown('H') }
+  expect pitches("K: D\nABc") fails Mistake { problem: :header, .. }
+  expect pitches(each("A ^", "A #", "^|A")) fails Mistake { problem: :lone_sign, .. }
+  expect pitches(each("^F#", "F###")) fails Mistake { problem: :too_many_signs, .. }
+  expect pitches("c''''") fails Mistake { problem: :out_of_range, .. }
+  expect pitches(`A "Em B`) fails Mistake { problem: :unclosed('"'), .. }
+  expect pitches(each("A0", "A/0", "A17", "A99999999999999999999")) fails Mistake {
+    problem: :odd_length,
+    ..,
+  }
+}
+
+const marks: List<Text> = [
+  "A", "b", "z", "^", "#", "'", ",", "|", ":", "[", "]", "1", "2", "/", ">", "<", "(3", "-", " ",
+  "♭",
+]
+
+test "any jumble of marks is refused, or gives bars of symbols that take time" (picks: List<u8>) {
+  text = picks.map(pick => marks[Int(pick) % marks.size]).join("")
+  read_back = parse(text, :d_major) catch _ { return }
+  for bar in read_back.bars {
+    expect not bar.symbols.is_empty() and bar.symbols.all(symbol => symbol.length > 0)
+  }
+}

@@ -1,0 +1,38 @@
+// Goes through a text one character at a time.
+
+pub type Scanner { chars: List<Char>, at: Int = 0 }
+
+pub fn Scanner.new(text: Str) -> Scanner {
+  var chars = List<Char>()
+  for char in text.chars { chars.push(char) }
+  Scanner { chars }
+}
+
+pub fn Scanner.peek(self, ahead: Int = 0) -> Char? { @chars.get(@at + ahead) }
+
+pub fn Scanner.advance(edit self) { @at += 1 }
+
+// Takes the next character if it's one of these.
+pub fn Scanner.accept(edit self, choices: Str) -> Bool {
+  next = @peek() else return false
+  if not choices.contains("{next}") { return false }
+  @advance()
+  true
+}
+
+// Takes as many of these characters as come next.
+pub fn Scanner.run_of(edit self, choices: Str) -> Text {
+  var run = ""
+  while @peek() is some(next) and @accept(choices) { run.push_char(next) }
+  run
+}
+
+// Returns false if the text ends first.
+pub fn Scanner.skip_past(edit self, closer: Char) -> Bool {
+  while @peek() is some(next) {
+    @advance()
+    if next == closer { return true }
+  }
+
+  false
+}

@@ -1,0 +1,41 @@
+// A melody as it's written: bars of notes and rests.
+
+// Lengths are counted in ticks. This many make an eighth note, so that halves and thirds are whole.
+pub const eighth = 48
+
+// `degree` counts lines and spaces up from middle C. `alteration` is 1 for a sharp, and -1 for a flat.
+pub data Note { degree: Int, alteration: Int = 0 }
+
+const semitones_above_c = [0, 2, 4, 5, 7, 9, 11]
+
+// Counts semitones up from middle C.
+pub fn Note.pitch(self) -> Int {
+  @degree.floor_div(7) * 12 + semitones_above_c[@degree.floor_mod(7)] + @alteration
+}
+
+// A note, or a rest if `note` is none.
+pub data Symbol {
+  key id: Int,  // Its place in the whole score, from 0.
+  note: Note?,
+  length: Int,
+  is_tied: Bool = false,  // It carries on the note before, and isn't played afresh.
+  follows_space: Bool = false,
+  starts_triplet: Bool = false,
+}
+
+pub type BarLine = single | double | repeat
+
+pub data Bar {
+  key number: Int,
+  symbols: List<Symbol> = [],
+  opens_repeat: Bool = false,
+  ending: Int? = none,  // Which time through, if a first or second ending starts here.
+  closed_by: BarLine = :single,
+}
+
+pub data Score { bars: List<Bar> = [] }
+
+// Leaves out rests, and counts tied notes as one.
+pub fn Score.note_count(self) -> Int {
+  @bars.sum(bar => bar.symbols.count(symbol => symbol.note is not none and not symbol.is_tied))
+}
