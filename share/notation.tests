@@ -2,7 +2,7 @@ fn symbols(text: Str, key: Key = :unstated) -> List<Symbol> {
   parse(text, key).bars.flat_map(bar => bar.symbols)
 }
 
-fn pitches(text: Str, key: Key = :unstated) -> List<Int> {
+fn pitches(text: Str, key: Key = :unstated) -> List<score.Pitch> {
   symbols(text, key).filter_map(symbol => symbol.note?.pitch())
 }
 

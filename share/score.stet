@@ -8,8 +8,10 @@ pub data Note { degree: Int, alteration: Int = 0 }
 
 const semitones_above_c = [0, 2, 4, 5, 7, 9, 11]
 
-// Counts semitones up from middle C.
-pub fn Note.pitch(self) -> Int {
+// Semitones up from middle C. The range is wider than any note that can be typed.
+pub type Pitch = Int where -120 <= it <= 120
+
+pub fn Note.pitch(self) -> Pitch {
   @degree.floor_div(7) * 12 + semitones_above_c[@degree.floor_mod(7)] + @alteration
 }
 

@@ -1,0 +1,152 @@
+// Finds a fragment in tunes. Here a melody is only its pitches.
+import ../share/score { Pitch }
+
+// `odd_note` is the position in the fragment of the one note that differs.
+pub type Fit = exact | variation(odd_note: Int)
+
+// With fewer notes than this, there'd be no telling which of them is the odd one.
+pub const fewest_notes = 3
+
+// ## What it means to match
+
+// Each step between neighbors is the same in the fragment as in the tune from `start` on.
+spec fn has_same_steps(tune: [Pitch], fragment: [Pitch], start: Int) -> Bool {
+  0 <= start <= tune.size - fragment.size and every i in 1..fragment.size {
+    tune[start + i] - tune[start + i - 1] == fragment[i] - fragment[i - 1]
+  }
+}
+
+// Leaving out one note, any two are as far apart in the fragment as in the tune. That's stricter
+// than letting one step differ, which would move all the notes after it.
+spec fn agrees_but_for(tune: [Pitch], fragment: [Pitch], start: Int, odd: Int) -> Bool {
+  0 <= start <= tune.size - fragment.size and every i in 0..fragment.size {
+    every j in 0..fragment.size {
+      i == odd or j == odd or tune[start + i] - tune[start + j] == fragment[i] - fragment[j]
+    }
+  }
+}
+
+// ## One place in one tune
+
+pub fn fit_at(tune: [Pitch], fragment: [Pitch], start: Int) -> Fit? {
+  require fragment.size >= fewest_notes
+  claim (result is some(:exact)) == has_same_steps(tune, fragment, start)
+  claim if result is some(:variation(odd)) {
+    0 <= odd < fragment.size and agrees_but_for(tune, fragment, start, odd)
+  }
+
+  claim if result is none {
+    every odd in 0..fragment.size { not agrees_but_for(tune, fragment, start, odd) }
+  }
+
+  if start < 0 or start > tune.size - fragment.size { return none }
+  shift = shift_at(tune, fragment, start)
+  var fit = Fit.exact
+  for i in 0..fragment.size {
+    invariant every k in 0..i {
+      (tune[start + k] - fragment[k] != shift) == (fit == :variation(k))
+    }
+
+    invariant if fit is :variation(odd) {
+      0 <= odd < i and not has_same_steps(tune, fragment, start)
+    }
+
+    if tune[start + i] - fragment[i] == shift { continue }
+    if fit is not :exact { return none }
+    fit = :variation(i)
+  }
+
+  fit
+}
+
+// How far the tune is above the fragment. In a match, two of the first three notes agree on that.
+pub fn shift_at(tune: [Pitch], fragment: [Pitch], start: Int) -> Int {
+  require 0 <= start <= tune.size - fewest_notes and fragment.size >= fewest_notes
+
+  first = tune[start] - fragment[0]
+  if first == tune[start + 1] - fragment[1] { first } else { tune[start + 2] - fragment[2] }
+}
+
+// ## A whole tune
+
+pub type Closeness = exact | variation
+
+// Returns none if the tune doesn't contain the fragment.
+pub fn closeness(tune: [Pitch], fragment: [Pitch]) -> Closeness? {
+  require fragment.size >= fewest_notes
+  claim (result is some(:exact))
+    == any start in 0..tune.size { fit_at(tune, fragment, start) is some(:exact) }
+  claim (result is none) == every start in 0..tune.size { fit_at(tune, fragment, start) is none }
+
+  var best: Closeness? = none
+  for start in 0..tune.size {
+    match fit_at(tune, fragment, start) {
+      some(:exact) => return :exact
+      some(:variation(_)) => best = :variation
+      none => {}
+    }
+  }
+
+  best
+}
+
+// ## Many tunes
+
+// Returns the positions of the tunes that contain the fragment, with the best first.
+pub fn rank(tunes: [List<Pitch>], fragment: [Pitch]) -> List<Int> {
+  require fragment.size >= fewest_notes
+  claim every i in result { 0 <= i < tunes.size }
+  claim every i in 0..tunes.size { result.has(i) == (closeness(tunes[i], fragment) is not none) }
+
+  // Only an exact match is ever above an exact match.
+  claim every lower in 0..result.size {
+    every higher in 0..lower {
+      if closeness(tunes[result[lower]], fragment) is some(:exact) {
+        closeness(tunes[result[higher]], fragment) is some(:exact)
+      }
+    }
+  }
+
+  var exact = List<Int>(), variations = List<Int>()
+  for i, tune in tunes {
+    match closeness(tune, fragment) {
+      some(:exact) => exact.push(i)
+      some(:variation) => variations.push(i)
+      none => {}
+    }
+  }
+
+  exact + variations
+}
+
+// ## Any key
+
+spec fn is_moved(moved: [Pitch], melody: [Pitch], semitones: Int) -> Bool {
+  moved.size == melody.size and every i in 0..melody.size { moved[i] == melody[i] + semitones }
+}
+
+// Moving a tune, a fragment or both changes neither whether they match, nor where, nor how well.
+pub proof fn key_makes_no_difference(
+  tune: [Pitch],
+  moved_tune: [Pitch],
+  tune_up: Int,
+  fragment: [Pitch],
+  moved_fragment: [Pitch],
+  fragment_up: Int,
+) {
+  require fragment.size >= fewest_notes
+  require is_moved(moved_tune, tune, tune_up) and is_moved(moved_fragment, fragment, fragment_up)
+  claim every start in 0..tune.size {
+    fit_at(moved_tune, moved_fragment, start) == fit_at(tune, fragment, start)
+  }
+
+  claim closeness(moved_tune, moved_fragment) == closeness(tune, fragment)
+
+  prove every start in 0..tune.size {
+    fit_at(moved_tune, moved_fragment, start) == fit_at(tune, fragment, start)
+  }
+
+  prove (closeness(moved_tune, moved_fragment) is none) == (closeness(tune, fragment) is none)
+  prove (closeness(moved_tune, moved_fragment) is some(:exact))
+    == (closeness(tune, fragment) is some(:exact))
+}

@@ -1,0 +1,58 @@
+const scale: List<Pitch> = [0, 2, 4, 5, 7, 9, 11, 12]
+
+test "a fragment is found in any key and octave, right up to the tune's last note" {
+  up = each(-25..=25)
+  expect fit_at(scale, [5, 7, 9, 11, 12].map(pitch => Pitch(pitch + up)), 3) is some(:exact)
+}
+
+test "any one note may differ, even the first or the last" {
+  odd = each(0..5)
+  var fragment: List<Pitch> = [10, 12, 14, 15, 17]
+  fragment[odd] += each(-12, -1, 1, 12)
+  expect fit_at(scale, fragment, 0) == some(Fit.variation(odd))
+}
+
+test "two notes may not differ, even if that changes only one step" {
+  expect fit_at(scale, [0, 3, 4, 6, 7], 0) is none
+  expect fit_at(scale, [0, 2, 4, 6, 8], 0) is none
+}
+
+test "a fragment that's longer than the tune isn't in it" {
+  expect closeness([0, 2, 4], [0, 2, 4, 5]) is none
+  expect closeness([], [0, 2, 4, 5]) is none
+}
+
+test "exact matches come first, and ties keep their order" {
+  tunes: List<List<Pitch>> = [
+    [0, 2, 3, 5],
+    [0, 0, 0, 0],
+    [0, 2, 3, 5, 0, 2, 4, 5],
+    [9, 2, 4, 5],
+    [7, 9, 11, 12],
+  ]
+  expect rank(tunes, [0, 2, 4, 5]) == [2, 4, 0, 3]
+  expect rank([], [0, 2, 4, 5]).is_empty()
+}
+
+fn steps(melody: [Pitch]) -> List<Int> {
+  List.filled_by(melody.size - 1, i => melody[i + 1] - melody[i])
+}
+
+// This reads the rule as literally as it can, by trying other pitches for each note in turn.
+fn slow_closeness(passage: [Pitch], fragment: [Pitch]) -> Closeness? {
+  if steps(passage) == steps(fragment) { return :exact }
+  for odd in 0..fragment.size {
+    for pitch in -4..=6 {
+      var changed: List<Pitch> = copy fragment
+      changed[odd] = pitch
+      if steps(passage) == steps(changed) { return :variation }
+    }
+  }
+
+  none
+}
+
+test "matching agrees with trying every change of one note" (a: [u8; 5], b: [u8; 5]) {
+  (passage, fragment) = (a.map(it => Pitch(it % 3)), b.map(it => Pitch(it % 3)))
+  expect closeness(passage, fragment) == slow_closeness(passage, fragment)
+}
