@@ -34,6 +34,12 @@ pub fn parse(text: Str, key: Key) -> Score fails Mistake {
   Score { bars: reader.bars }
 }
 
+// Returns 0 for a text that can't be read.
+pub fn count_notes(text: Str) -> Int {
+  written = parse(text, :unstated) catch _ { return 0 }
+  written.note_count()
+}
+
 const digits = "0123456789"
 const octaves_either_way = 4
 

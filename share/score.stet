@@ -3,7 +3,8 @@
 // Lengths are counted in ticks. This many make an eighth note, so that halves and thirds are whole.
 pub const eighth = 48
 
-// `degree` counts lines and spaces up from middle C. `alteration` is 1 for a sharp, and -1 for a flat.
+// `degree` counts lines and spaces up from middle C. `alteration` is 1 for a sharp, and -1 for a
+// flat.
 pub data Note { degree: Int, alteration: Int = 0 }
 
 const semitones_above_c = [0, 2, 4, 5, 7, 9, 11]

@@ -1,5 +1,6 @@
 // What a player says about a tune. A form shows the message that follows each `where`.
 import ./keys { Key }
+import ./notation
 
 pub table Rhythm | label: Str {
   reel           | "Reel"
@@ -21,11 +22,15 @@ pub type TuneName = Text
 pub type OtherNames = List<TuneName> where it.size <= 20, "Give at most 20 other names."
 pub type Story = Text where it.char_count() <= 1_000, "Keep this to 1,000 characters."
 
+pub type TuneNotes = Text
+  where it.char_count() <= 4_000 and notation.count_notes(it) >= 4,
+    "Enter at least 4 notes that can be read, in up to 4,000 characters."
+
 pub data TuneDetails {
   title: TuneName,
   other_names: OtherNames = [],
   rhythm: Rhythm = :reel,
   key: Key = :unstated,
-  notation: Text,
+  notes: TuneNotes,
   story: Story = "",
 }

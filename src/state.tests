@@ -4,7 +4,7 @@
 const curator = Role.curator.rank()
 
 fn tune_by(poster_id: Str) -> Tune {
-  details = TuneDetails { title: "The Kesh", notation: "GAG GAB | ABA ABd" }
+  details = TuneDetails { title: "The Kesh", notes: "GAG GAB | ABA ABd" }
   Tune { poster_id, posted_at: Moment.epoch(), details }
 }
 

@@ -1,9 +1,11 @@
 // The tunebook, which every member reads and adds to.
+import calls { Edit, Seen }
 import fields
-import server/backend { User }
+import server/backend { Tx, User }
+import ../share/tune_details { TuneDetails }
 import ./access
 import ./account
-import ./state { State }
+import ./state { State, Tune }
 
 pub data ListedTune {
   key id: Text,
@@ -25,4 +27,45 @@ export query list(_user: User, db: State) -> List<ListedTune> {
     key_name: tune.details.key.label,
     poster: account.name_of(db, tune.poster_id),
   })
+}
+
+// What a decision about a tune depends on. The page sends it back, and is refused if it has
+// changed.
+pub data ShownTune { key id: Text, details: TuneDetails }
+
+pub data TunePage { tune: ShownTune, poster: Text, posted_at: Moment, may_change: Bool }
+
+export query one(user: User, db: State, id: Text) -> TunePage {
+  saved = access.tune(db, user, id, :read)
+  TunePage {
+    tune: ShownTune { id, details: saved.details },
+    poster: account.name_of(db, saved.poster_id),
+    posted_at: saved.posted_at,
+    may_change: access.tune_refusal(user, saved, :change) is none,
+  }
+}
+
+export mutation post(user: User, edit db: State, edit tx: Tx, details: TuneDetails) -> Text {
+  id = tx.new_id()
+  db.tunes.insert(id, Tune { poster_id: user.id, posted_at: tx.now, details })
+  id
+}
+
+export mutation update(
+  user: User,
+  edit db: State,
+  id: Text,
+  change: Edit<TuneDetails>,
+) -> TuneDetails {
+  saved = access.tune(db, user, id, :change)
+  details = change.over(saved.details)
+  db.tunes.put(id, Tune { ..saved, details })
+  details
+}
+
+export mutation delete(user: User, edit db: State, seen: Seen<ShownTune>) {
+  id = seen.value.id
+  saved = access.tune(db, user, id, :change)
+  seen.check_unchanged(ShownTune { id, details: saved.details })
+  db.tunes.remove(id)
 }

@@ -1,7 +1,30 @@
 import test_tabs { css, open_tab }
-import server/scenarios { anonymous }
-import ./account { join_by_form }
+import server/scenarios { TestClient, anonymous, kill, start }
+import ./account { join_by_form, joined, signed_in }
 import ./main { play }
+
+pub const kesh = TuneDetails {
+  title: "The Kesh",
+  other_names: ["The Castle", "The Kincora"],
+  rhythm: :jig,
+  key: :g_major,
+  notes: "|: GAG GAB | ABA ABd | edd gdd | edB dBA :|",
+}
+
+pub const cooleys = TuneDetails {
+  title: "Cooley's",
+  key: :e_dorian,
+  notes: "EBBA B2EB | B2AB dBAG | FDAD BDAD | FDFA dAFD",
+}
+
+pub fn seen_tune(member: TestClient, id: Str) -> Seen<ShownTune> {
+  Seen.of(member.send(Server.tunes.one(id)).tune)
+}
+
+pub fn rewrite(poster: TestClient, id: Str, notes: Str) {
+  saved = seen_tune(poster, id).value.details
+  _ = poster.send(Server.tunes.update(id, Edit.of(saved, TuneDetails { ..saved, notes })))
+}
 
 test "the tunebook starts empty, and only members can open it" with scenarios, test_tabs {
   play(() => {
@@ -11,5 +34,63 @@ test "the tunebook starts empty, and only members can open it" with scenarios, t
     expect tab.has_text(css("main"), "Nobody has posted a tune yet.")
     tab.click("Sign out")
     expect tab.is_visible("Sign in")
+  })
+}
+
+test "a tune is posted once, even if it's sent again after a restart" with scenarios {
+  play(() => {
+    ann = joined("ann")
+    same_call = ann.with_header("idempotency-key", "first-tune")
+    id = same_call.send(Server.tunes.post(kesh))
+    kill()
+    start([])
+    expect same_call.send(Server.tunes.post(kesh)) == id
+    expect ann.send(Server.tunes.list()).size == 1
+  })
+}
+
+test "only its poster is offered a change to a tune, or allowed one" with scenarios {
+  play(() => {
+    ann = joined("ann")
+    id = ann.send(Server.tunes.post(kesh))
+    for other in [joined("bo"), signed_in("admin")] {
+      expect not other.send(Server.tunes.one(id)).may_change
+      expect other.send(Server.tunes.update(id, Edit.of(kesh, cooleys))) fails e
+        and e.message == "Only the person who posted a tune can change it."
+      expect other.send(Server.tunes.delete(seen_tune(other, id))) fails e and e.kind is :forbidden
+    }
+
+    expect ann.send(Server.tunes.one(id)).may_change
+    out_of_date = seen_tune(ann, id)
+    rewrite(ann, id, "GAG GAB")
+    expect ann.send(Server.tunes.delete(out_of_date)) fails e and e.code == "changed_elsewhere"
+    ann.send(Server.tunes.delete(seen_tune(ann, id)))
+    expect ann.send(Server.tunes.one(id)) fails e and e.kind is :not_found
+  })
+}
+
+test "the server refuses notes that it can't read, whatever sends them" with scenarios {
+  play(() => {
+    ann = joined("ann")
+    for (notes, is_saved) in [("DEFG", true), ("DEF", false), ("DEFG H", false)] {
+      body = `{"details":{"title":"Mine","notes":"` + notes + `"}}`
+      expect (ann.post("/_calls/tunes/post", body).status() == 200) == is_saved
+    }
+  })
+}
+
+test "the tunebook lists tunes by name, and finds one by another of its names"
+    with scenarios, test_tabs {
+  play(() => {
+    ann = joined("ann")
+    _ = ann.send(Server.tunes.post(kesh))
+    _ = joined("bo").send(Server.tunes.post(cooleys))
+    tab = ann.open_tab("/tunes")
+    expect tab.texts(css(".tune-name")) == ["Cooley's", "The Kesh"]
+    expect tab.is_visible("2 tunes to check each fragment against")
+    tab.type(css("input[type=search]"), "kincora")
+    scenarios.wait(1s)
+    expect tab.texts(css(".tune-name")) == ["The Kesh"]
+    expect tab.texts(css("td"))[1..] == ["Jig", "G major", "ann"]
   })
 }
