@@ -97,3 +97,8 @@ test "any jumble of marks is refused, or gives bars of symbols that take time" (
     expect not bar.symbols.is_empty() and bar.symbols.all(symbol => symbol.length > 0)
   }
 }
+
+test "a note's letter reads back as that note" {
+  note = Note { degree: each(-14..=21), alteration: each(-2..=2) }
+  expect symbols(note.letter()).map(symbol => symbol.note) == [some(note)]
+}

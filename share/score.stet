@@ -42,3 +42,16 @@ pub data Score { bars: List<Bar> = [] }
 pub fn Score.note_count(self) -> Int {
   @bars.sum(bar => bar.symbols.count(symbol => symbol.note is not none and not symbol.is_tied))
 }
+
+// The note as it would be typed with no key signature, such as "F♯" or "g".
+pub fn Note.letter(self) -> Text {
+  octave = @degree.floor_div(7)
+  letters = if octave < 1 { "CDEFGAB" } else { "cdefgab" }
+  sign = if @alteration < 0 { "♭".repeat(-@alteration) } else { "♯".repeat(@alteration) }
+  marks = if octave < 1 { ",".repeat(-octave) } else { "'".repeat(octave - 1) }
+  "{Char(letters[@degree.floor_mod(7)])}{sign}{marks}"
+}
+
+pub fn Bar.letters(self) -> Text {
+  @symbols.map(symbol => symbol.note?.letter() else "rest").join(" ")
+}

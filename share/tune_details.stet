@@ -1,6 +1,7 @@
 // What a player says about a tune. A form shows the message that follows each `where`.
 import ./keys { Key }
 import ./notation
+import ./score { Score }
 
 pub table Rhythm | label: Str {
   reel           | "Reel"
@@ -33,4 +34,8 @@ pub data TuneDetails {
   key: Key = :unstated,
   notes: TuneNotes,
   story: Story = "",
+}
+
+pub fn TuneDetails.score(self) -> Score {
+  notation.parse(@notes, @key) catch _ { panic("TuneNotes can be read in any key") }
 }

@@ -1,4 +1,5 @@
 @import "stet/look";
+@import "./staff.css";
 
 /* The colors are a fiddle's varnish and manuscript paper. */
 @palette { color: #8f3f17; gray: warm }
@@ -15,6 +16,8 @@ h1, h2, h3, p { overflow-wrap: anywhere }
 .brand, .tune-name { font-family: var(--font-heading); font-size: 1.15rem; font-weight: 600 }
 .account-link { display: flex; align-items: center; gap: .5rem; color: inherit; text-decoration: none }
 .other-names { display: block }
+.story { max-width: 44rem; white-space: pre-line }
+.typed-notes { font-family: var(--font-mono, monospace); white-space: pre-wrap }
 .short-form { max-width: 30rem }
 
 .sign-in { width: 100%; max-width: 24rem; margin-inline: auto }

@@ -94,3 +94,14 @@ test "the tunebook lists tunes by name, and finds one by another of its names"
     expect tab.texts(css("td"))[1..] == ["Jig", "G major", "ann"]
   })
 }
+
+test "a tune's page draws each note, with the key signature applied" with scenarios, test_tabs {
+  play(() => {
+    ann = joined("ann")
+    _ = ann.send(Server.tunes.post(cooleys))
+    tab = ann.open_tab("/tunes")
+    tab.click("Cooley's")
+    expect tab.texts(css(".bar-number")) == ["1", "2", "3", "4"]
+    expect tab.texts(css(".letter"))[14..22].join(" ") == "F♯ D A D B D A D"
+  })
+}

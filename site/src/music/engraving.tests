@@ -1,0 +1,30 @@
+import ../../../share/notation
+
+fn engraved(text: Str, key: Key = :unstated) -> EngravedBar {
+  engrave(notation.parse(text, key).bars[0], key)
+}
+
+test "the lines are E G B d f, with ledger lines beyond them" {
+  expect engraved("EGBdf").heads.map(head => head.y) == [32.0, 24.0, 16.0, 8.0, 0.0]
+  expect engraved("G, C D g a c'").heads.map(head => head.ledger_lines().size) == [2, 1, 0, 0, 1, 2]
+  expect signature(:d_major) == [0.0, 12.0] and signature(:f_major) == [16.0]
+}
+
+test "a sign is printed only where a reader would otherwise play another note" {
+  expect engraved("F =F F ^F G# G", :d_major).heads.map(head => head.sign else 9)
+    == [9, 0, 9, 1, 1, 0]
+}
+
+test "a note's length gives its shape" {
+  heads = engraved("A/ A A3/2 A2 A3 A4 (3A").heads
+  expect heads.map(head => head.flags()) == [2, 1, 1, 0, 0, 0, 1]
+  expect heads.filter(head => head.is_dotted()).map(head => head.id) == [2, 4]
+  expect heads.filter(head => head.is_hollow()).map(head => head.id) == [5]
+}
+
+test "a space, a rest or a long note ends a beam, and high notes' stems point down" {
+  groups = engraved("DEF gazfe2d A8").groups
+  expect groups.map(group => group.stems.size) == [3, 2, 1, 1, 1]
+  expect groups.map(group => group.point_up) == [true, false, false, false, false]
+  expect groups.map(group => group.flags) == [0, 0, 1, 0, 1]
+}

@@ -1,0 +1,131 @@
+// Draws a melody as sheet music, with each note's letter under it for those who learn by ear.
+import ../../../share/keys { Key }
+import ../../../share/score { Bar }
+import ./engraving { EngravedBar, Head, Stems }
+import ./glyphs
+
+// The room above a row for bar numbers, and below it for letters.
+const headroom = 16.0
+const footroom = 22.0
+
+pub view Staff(bars: List<Bar>, in_key: Key) {
+  live engraved = bars.map(bar => engraving.engrave(bar, in_key))
+  live extent = engraving.extent(@engraved)
+  live top = @extent.0 - headroom
+  live height = @extent.1 + footroom - @top
+  live margin = 32 + 8 * in_key.sharps.abs()
+
+  <div class="staff" dir="ltr" style.padding-left="{@margin}px">
+    // The browser decides where the bars wrap. So there's a clef for each row that there could be,
+    // and the spare ones are clipped.
+    <svg class="clefs" aria-hidden="true" width={@margin} height="100%">
+      for row in 0..bars.size {
+        <g transform="translate(0 {F64(row) * @height - @top})"><RowStart in_key={in_key}/></g>
+      }
+    </svg>
+    for bar in @engraved {
+      <svg
+        class="bar"
+        role="img"
+        aria-label="Bar {bar.number}: {bar.bar.letters()}"
+        height={@height}
+        style.--width={bar.width}
+      >
+        <text class="bar-number" x="4" y="12">"{bar.number}"</text>
+        if bar.bar.ending is some(time) {
+          <line x1="22" y1="3" x2="96%" y2="3"/>
+          <line x1="22" y1="3" x2="22" y2="14"/>
+          <text class="ending" x="26" y="14">
+            if time == 1 { "1st time" } else { "2nd time" }
+          </text>
+        }
+        <g transform="translate(0 {-@top})">
+          <BarContents engraved={bar} letters_y={@extent.1 + 14.0}/>
+        </g>
+      </svg>
+    }
+  </div>
+}
+
+view StaffLines() {
+  for line in 0..5 {
+    <line class="rule" x1="0" x2="100%" y1={line * 8} y2={line * 8}/>
+  }
+}
+
+view RowStart(in_key: Key) {
+  <StaffLines/>
+  <g transform="translate(14 24)"><glyphs.TrebleClef/></g>
+  for i, y in engraving.signature(in_key) key i {
+    <g transform="translate({33 + 8 * i} {y})">
+      <glyphs.Accidental alteration={in_key.sharps.clamp(-1, 1)}/>
+    </g>
+  }
+}
+
+view BarContents(engraved: EngravedBar, letters_y: F64) {
+  <StaffLines/>
+  if engraved.bar.opens_repeat {
+    <g transform="scale(-1 1)"><DoubleBarLine has_dots={true}/></g>
+  }
+  <svg x="100%">
+    if engraved.bar.closed_by is :single {
+      <path d="M-0.5 0 V32"/>
+    } else {
+      <DoubleBarLine has_dots={engraved.bar.closed_by is :repeat}/>
+    }
+  </svg>
+  for i, group in engraved.groups key i { <StemsAndBeams group={group}/> }
+  for head in engraved.heads {
+    <svg class="note" x="{head.x}%">
+      <NoteHead head={head}/>
+      if head.symbol.note is some(note) and not head.symbol.is_tied {
+        <text class="letter" y={letters_y}>{note.letter()}</text>
+      }
+    </svg>
+  }
+}
+
+view DoubleBarLine(has_dots: Bool) {
+  <rect x="-3" y="0" width="3" height="32"/>
+  <path d="M-6 0 V32"/>
+  if has_dots {
+    <circle cx="-10" cy="12" r="1.7"/>
+    <circle cx="-10" cy="20" r="1.7"/>
+  }
+}
+
+view NoteHead(head: Head) {
+  for i, y in head.ledger_lines() key i { <line x1="-8" x2="8" y1={y} y2={y}/> }
+  <g transform="translate(0 {head.y})">
+    if head.symbol.note is none {
+      <glyphs.Rest flags={head.flags()} is_long={head.is_hollow()}/>
+    } else {
+      <ellipse class.hollow={head.is_hollow()} rx="5" ry="3.6" transform="rotate(-22)"/>
+    }
+    if head.sign is some(alteration) {
+      <g transform="translate(-11 0)"><glyphs.Accidental alteration={alteration}/></g>
+    }
+    if head.is_dotted() { <circle cx="9.5" cy="-2.5" r="1.6"/> }
+    if head.symbol.is_tied { <path d="M-20 5 Q-12 11 -4 5"/> }
+    if head.symbol.starts_triplet { <text class="triplet" x="-11" y="-7">"3"</text> }
+  </g>
+}
+
+view StemsAndBeams(group: Stems) {
+  live direction = if group.point_up { 1.0 } else { -1.0 }
+
+  <g transform="translate({4.2 * @direction} 0)">
+    for i, stem in group.stems key i {
+      <line x1="{stem.x1}%" y1={stem.y1} x2="{stem.x2}%" y2={stem.y2}/>
+      for flag in 0..group.flags {
+        <svg x="{stem.x2}%" y={stem.y2}>
+          <g transform="scale(1 {@direction}) translate(0 {flag * 6})"><glyphs.Flag/></g>
+        </svg>
+      }
+    }
+    for i, beam in group.beams key i {
+      <line class="beam" x1="{beam.x1}%" y1={beam.y1} x2="{beam.x2}%" y2={beam.y2}/>
+    }
+  </g>
+}

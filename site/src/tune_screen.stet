@@ -1,0 +1,35 @@
+// One tune, in full.
+import widgets/relative_time { RelativeTime }
+import ../../src/tunes
+import ./layout { Shell }
+import ./music/staff { Staff }
+
+view TuneScreen(id: Text) at "/tunes/{id}" in Shell {
+  live page = await Server.tunes.one(id)
+  live details = @page.tune.details
+
+  <title>{@details.title}</title>
+  <header>
+    <hgroup>
+      <h1>{@details.title}</h1>
+      if not @details.other_names.is_empty() {
+        <p>"Also known as {@details.other_names.join(" · ")}"</p>
+      }
+    </hgroup>
+  </header>
+  <div class="card stack sheet">
+    <div class="row">
+      <span class="badge">{@details.rhythm.label}</span>
+      <span class="badge">{@details.key.label}</span>
+      <small class="muted">
+        "Posted by {@page.poster} " <RelativeTime at={@page.posted_at} is_past={true}/>
+      </small>
+    </div>
+    <Staff bars={@details.score().bars} in_key={@details.key}/>
+  </div>
+  if not @details.story.is_blank() { <p class="story">{@details.story}</p> }
+  <details>
+    <summary>"The notes as they were typed"</summary>
+    <pre class="typed-notes">{@details.notes}</pre>
+  </details>
+}
