@@ -20,6 +20,20 @@ h1, h2, h3, p { overflow-wrap: anywhere }
 .typed-notes { font-family: var(--font-mono, monospace); white-space: pre-wrap }
 .short-form { max-width: 30rem }
 
+/* Typing notes */
+.notes-fields { display: grid; gap: 1rem; grid-template-columns: minmax(0, 1fr) 12rem; align-items: start }
+textarea.typed-notes { font-size: 1.05rem; letter-spacing: .03em }
+.labeled { display: grid; gap: .4rem }
+.preview { --gap: .25rem; min-height: 9.5rem; align-content: center; justify-content: stretch; padding: .75rem 1rem; border-radius: var(--radius); background: var(--background) }
+.preview > .muted { margin: auto }
+.guide { display: grid; grid-template-columns: auto 1fr; gap: .5rem 1rem }
+.guide code { white-space: pre }
+
+@media (max-width: 40rem) {
+  .notes-fields, .guide { grid-template-columns: minmax(0, 1fr) }
+}
+
+/* Signing in */
 .sign-in { width: 100%; max-width: 24rem; margin-inline: auto }
 .signed-out { visibility: hidden }
 .sign-in-again { width: 26rem; border: 0; background: none; box-shadow: none }

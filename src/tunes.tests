@@ -105,3 +105,45 @@ test "a tune's page draws each note, with the key signature applied" with scenar
     expect tab.texts(css(".letter"))[14..22].join(" ") == "F♯ D A D B D A D"
   })
 }
+
+test "a player posts a tune, is told of a typing mistake, edits it and deletes it"
+    with scenarios, test_tabs {
+  play(() => {
+    tab = joined("ann").open_tab("/tunes")
+    tab.click("Post a tune")
+    tab.type("Name", "The Kesh")
+    tab.type("Other names", "The Castle, The Kincora,")
+    tab.type("Notes", "GAG GAF | ABH")
+    expect tab.is_visible("“H” in bar 2 isn't a note. Use the letters A to G.")
+    tab.click("Post this tune")
+    expect tab.address() == "/tunes/new" and tab.value("Name") == "The Kesh"
+
+    tab.type("Notes", "GAG GAF | ABA")
+    tab.type("Key", "G major")
+    expect tab.is_visible("9 notes")
+    tab.click("Post this tune")
+    expect tab.is_visible("Also known as The Castle · The Kincora")
+    expect tab.texts(css(".letter")).join("") == "GAGGAF♯ABA"
+
+    tab.click("Edit")
+    tab.type("Notes", "GAG GAB")
+    tab.click("Save")
+    expect tab.is_visible("Edit") and tab.texts(css(".letter")).join("") == "GAGGAB"
+    tab.click("Delete")
+    tab.click("Delete it")
+    expect tab.has_text(css("main"), "Nobody has posted a tune yet.")
+  })
+}
+
+test "an edit doesn't silently undo one from another device" with scenarios, test_tabs {
+  play(() => {
+    ann = joined("ann")
+    id = ann.send(Server.tunes.post(kesh))
+    tab = ann.open_tab("/tunes/{id}/edit")
+    tab.type("Notes", "DEFG")
+    rewrite(ann, id, "GABc")
+    tab.click("Save")
+    expect tab.has_text(css("main"), "while you were editing")
+    expect seen_tune(ann, id).value.details.notes == "GABc"
+  })
+}

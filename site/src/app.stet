@@ -10,6 +10,7 @@ import ./reset_screens
 import ./sign_in { SignInForm }
 import ./tunebook_screen
 import ./tune_screen
+import ./tune_forms
 
 // The page's settings, which an ordinary app leaves as they are.
 const config = site.Config {}

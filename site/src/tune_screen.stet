@@ -1,6 +1,10 @@
 // One tune, in full.
+import calls
+import icons { Icon }
+import router
+import widgets/dialog
 import widgets/relative_time { RelativeTime }
-import ../../src/tunes
+import ../../src/tunes { ShownTune }
 import ./layout { Shell }
 import ./music/staff { Staff }
 
@@ -16,6 +20,7 @@ view TuneScreen(id: Text) at "/tunes/{id}" in Shell {
         <p>"Also known as {@details.other_names.join(" · ")}"</p>
       }
     </hgroup>
+    if @page.may_change { <PosterButtons tune={@page.tune}/> }
   </header>
   <div class="card stack sheet">
     <div class="row">
@@ -32,4 +37,24 @@ view TuneScreen(id: Text) at "/tunes/{id}" in Shell {
     <summary>"The notes as they were typed"</summary>
     <pre class="typed-notes">{@details.notes}</pre>
   </details>
+}
+
+view PosterButtons(tune: ShownTune) {
+  live decision = calls.deciding_on(tune)
+
+  fn delete() {
+    detail = "It will stop matching anyone's search. This can't be undone."
+    if await dialog.confirm(
+      "Delete {tune.details.title}?",
+      detail,
+      accept: "Delete it",
+      is_destructive: true,
+    ) {
+      await Server.tunes.delete(@decision.seen)
+      router.replace("/tunes")
+    }
+  }
+
+  <a class="button" href="/tunes/{tune.id}/edit"><Icon name={icons.pencil}/>"Edit"</a>
+  <button class="ghost" on.click={await delete()}>"Delete"</button>
 }

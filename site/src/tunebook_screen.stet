@@ -1,4 +1,5 @@
 // Every tune, to look up by any of its names.
+import icons { Icon }
 import extra/data_table
 import ../../src/tunes { ListedTune }
 import ./layout { Shell }
@@ -12,6 +13,7 @@ view TunebookScreen() at "/tunes" in Shell {
       <h1>"Tunebook"</h1>
       <p>"{@listed.size.with_noun("tune", "tunes")} to check each fragment against"</p>
     </hgroup>
+    <a class="button primary" href="/tunes/new"><Icon name={icons.plus}/>"Post a tune"</a>
   </header>
   if @listed.is_empty() {
     <p class="empty">"Nobody has posted a tune yet."</p>

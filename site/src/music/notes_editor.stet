@@ -1,0 +1,71 @@
+// Goes around the field that notes are typed in, and shows them on a staff as they're typed.
+import editing { Draft }
+import ../../../share/keys { Key }
+import ../../../share/notation
+import ../../../share/score { Score }
+import ./staff { Staff }
+
+type Reading = understood(Score) | mistake(message: Text)
+
+fn read_notes(typed: Str, key: Key) -> Reading {
+  :understood(notation.parse(typed, key) catch mistake { return :mistake(mistake.message()) })
+}
+
+pub view NotesEditor(typed: Str, edit in_key: Draft<Key>, children: view()) {
+  live chosen_key = @in_key.value() else :unstated
+
+  <div class="notes-fields">
+    <div>children()</div>
+    <label>
+      "Key"
+      <select value={edit @in_key}>
+        for choice in Key.all { <option value={choice.name}>{choice.label}</option> }
+      </select>
+    </label>
+  </div>
+  <div class="preview stack">
+    match read_notes(typed, @chosen_key) {
+      :mistake(message) => <p class="alert warning" role="status">{message}</p>
+      :understood(written) => <Preview written={written} in_key={@chosen_key}/>
+    }
+  </div>
+  <TypingGuide/>
+}
+
+view Preview(written: Score, in_key: Key) {
+  if written.bars.is_empty() {
+    <p class="muted">"The notes will appear on a staff here as you type them."</p>
+  } else {
+    <Staff bars={written.bars} in_key={in_key}/>
+    <div class="row">
+      <small class="muted">{written.note_count().with_noun("note", "notes")}</small>
+    </div>
+  }
+}
+
+const guide: List<(Text, Text)> = [
+  ("D E F G A B c d", "Capitals run up from middle C. Small letters are an octave higher."),
+  ("G, d'", "A comma goes down an octave, and an apostrophe goes up."),
+  (
+    "F# Bb Eb'",
+    "Sharps and flats. Only after a capital is b a flat, so the high E flat is Eb' or _e.",
+  ),
+  ("^F _B =C", "ABC's sharp, flat and natural, which last to the end of the bar."),
+  ("|  |: :|  |1 :|2", "A bar line, a repeat, and first and second endings."),
+  (
+    "A2 A/ A>B (3ABc z",
+    "Longer, shorter, dotted, a triplet and a rest. Rhythm never affects a match.",
+  ),
+]
+
+view TypingGuide() {
+  <details>
+    <summary>"How to type notes"</summary>
+    <dl class="guide">
+      for (example, meaning) in guide key example {
+        <dt><code>{example}</code></dt>
+        <dd>{meaning}</dd>
+      }
+    </dl>
+  </details>
+}

@@ -1,0 +1,114 @@
+// Posting a tune, and editing one.
+import editing { Draft }
+import router
+import widgets/combobox { MultiSelect, Option }
+import ../../share/tune_details { Rhythm, TuneDetails }
+import ../../src/tunes { ShownTune }
+import ./layout { Field, Shell }
+import ./music/notes_editor { NotesEditor }
+
+view NewTuneScreen() at "/tunes/new" in Shell {
+  var draft = Draft<TuneDetails>.blank()
+
+  <title>"Post a tune"</title>
+  <hgroup>
+    <h1>"Post a tune"</h1>
+    <p>"It will be checked against every search on the board, now and from now on."</p>
+  </hgroup>
+  <form
+    class="card"
+    edits={edit @draft}
+    key={1}
+    on.submit={
+      id = await Server.tunes.post(form)
+      form.reset()
+      router.push("/tunes/{id}")
+    }
+  >
+    <TuneFields tune={edit @draft}/>
+    <footer><button class="primary">"Post this tune"</button></footer>
+  </form>
+}
+
+view EditTuneScreen(id: Text) at "/tunes/{id}/edit" in Shell {
+  live page = await Server.tunes.one(id)
+
+  <title>"Edit a tune"</title>
+  <h1>"Edit {@page.tune.details.title}"</h1>
+  if @page.may_change {
+    <EditTuneForm tune={@page.tune}/>
+  } else {
+    <p class="alert">"Only the person who posted a tune can change it."</p>
+  }
+}
+
+view EditTuneForm(tune: ShownTune) {
+  var draft = Draft.of(tune.details)
+
+  <form
+    class="card"
+    edits={edit @draft}
+    key={tune.id}
+    on.submit={
+      await Server.tunes.update(tune.id, form)
+      router.push("/tunes/{tune.id}")
+    }
+  >
+    <TuneFields tune={edit @draft}/>
+    <footer>
+      <button class="primary">"Save"</button>
+      <button type="button" on.click={router.push("/tunes/{tune.id}")}>"Cancel"</button>
+    </footer>
+  </form>
+}
+
+view TuneFields(edit tune: Draft<TuneDetails>) {
+  <div class="notes-fields">
+    <Field label="Name" value={edit @tune.title} placeholder="Gan Ainm, if it has none" required/>
+    <label>
+      "Rhythm"
+      <select value={edit @tune.rhythm}>
+        for rhythm in Rhythm.all { <option value={rhythm.name}>{rhythm.label}</option> }
+      </select>
+    </label>
+  </div>
+  <OtherNamesField tune={edit @tune}/>
+  <NotesEditor typed={@tune.notes.text()} in_key={edit @tune.key}>
+    <label>
+      "Notes"
+      <textarea
+        class="typed-notes"
+        value={edit @tune.notes}
+        placeholder="|: GAG GAB | ABA ABd | edd gdd | edB dBA :|"
+        spellcheck="false"
+        autocapitalize="off"
+        autocorrect="off"
+        required
+      ></textarea>
+    </label>
+  </NotesEditor>
+  <div>
+    <label>"Where you got it (optional)" <textarea value={edit @tune.story}></textarea></label>
+  </div>
+}
+
+view OtherNamesField(edit tune: Draft<TuneDetails>) {
+  live chosen = @tune.other_names.map(name => Option { value: name.text(), label: name.text() })
+
+  fn choose(names: [Option]) {
+    @tune.other_names.clear()
+    for name in names { editing.enter(edit @tune.other_names.add(), name.value) }
+  }
+
+  <div class="labeled" form-part={edit @tune.other_names}>
+    <label for="other-names">"Other names"</label>
+    <MultiSelect
+      id="other-names"
+      placeholder="Press Enter after each"
+      allows_custom={true}
+      options={[]}
+      chosen={@chosen}
+      on.change={choose(value)}
+    />
+  </div>
+}
