@@ -55,3 +55,6 @@ pub fn Note.letter(self) -> Text {
 pub fn Bar.letters(self) -> Text {
   @symbols.map(symbol => symbol.note?.letter() else "rest").join(" ")
 }
+
+// The ids of the symbols that match a fragment, and of those among them that differ from it.
+pub data Marks { matched: List<Int> = [], odd: List<Int> = [] }

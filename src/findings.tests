@@ -1,0 +1,62 @@
+import ../share/keys { Key }
+
+fn search(
+  tune_notes: Str,
+  notes: Str,
+  tune_key: Key = :unstated,
+  key: Key = :unstated,
+) -> Finding? {
+  find(TuneDetails { title: "A tune", key: tune_key, notes: tune_notes }, Fragment { key, notes })
+}
+
+const kesh = "GAG GAB | ABA ABd | edd gdd | edB dBA | GAG GAB | ABA ABd | edd gdB | AGF G3"
+
+test "every exact passage is marked, and the first is described" {
+  found = search(kesh, "E F# E F# E E F# A", :g_major) else never
+  expect found.closeness is :exact and found.bars == [1, 2, 5, 6]
+  expect found.first.bars == [1, 2] and found.first.semitones_above == 5
+  expect found.first.marks == Marks { matched: [4, 5, 6, 7, 8, 9, 10, 11] }
+  expect found.marks.matched.size == 16
+}
+
+test "a variation names the tune's note, and how far off it is" {
+  found = search(kesh, "B A A c# A A | B A F#", :g_major) else never
+  expect found.closeness is :variation and found.bars == [3, 4] and found.marks.odd == [15]
+  expect found.first.odd_note == OddNote { position: 4, letter: "g", semitones_above: 1 }
+}
+
+test "near misses aren't marked in a tune that has the fragment exactly" {
+  expect search(kesh, "edd gdB")?.bars == some([7])
+}
+
+test "a fragment can run back over a repeat, or into a second ending" {
+  tune = "|: CEG | Bdf |1 acA :|2 gDb ||"
+  expect search(tune, "acA CE")?.first.bars == some([3, 1])
+  expect search(tune, "Bdf gD")?.first.bars == some([2, 4])
+  expect search(tune, "acA gDb") is none
+  expect search(tune, "df | acA :|")?.bars == some([2, 3])
+}
+
+test "rhythm, rests, ties and bar lines make no difference" {
+  expect search("D2-|D z E>F | (3GAB", "DE | FGA")?.closeness == some(Closeness.exact)
+}
+
+// Each of these is one letter above the last.
+const rising_keys: List<Key> = [
+  :c_major, :d_major, :e_flat_major, :f_major, :g_major, :a_major, :b_flat_major,
+]
+
+fn typed(degrees: [u8], up: Int) -> Text {
+  degrees.map(degree => Note { degree: Int(degree % 4) + up }.letter()).join(" ")
+}
+
+test "typing a tune in another key or octave leaves the same notes marked" (
+  tune: [u8; 24],
+  scrap: [u8; 4],
+  up: u8,
+) {
+  letters_up = Int(up % 28) - 14
+  in_c = search(typed(tune, 0), typed(scrap, 0))
+  moved = search(typed(tune, letters_up), typed(scrap, 0), rising_keys[letters_up.floor_mod(7)])
+  expect moved?.marks == in_c?.marks and moved?.closeness == in_c?.closeness
+}
