@@ -34,3 +34,4 @@
 - A tune is matched as it's played, with its repeats and endings. A fragment is matched as it's written.
 - Rests, grace notes and ornaments are ignored, and tied notes count as one.
 - In a tune that has a fragment exactly, only the exact passages are marked.
+- Among matches that are equally close, the newest tune comes first.

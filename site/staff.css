@@ -23,3 +23,10 @@
 @media (max-width: 40rem) {
   .staff { --scale: .66px }
 }
+
+/* A match. The odd note also gets a ring, so that color isn't the only sign of it. */
+.staff .marked { background: light-dark(#fcf1cf, #382e17) }
+.staff .matched { color: light-dark(#14663c, #6fdc9f) }
+.staff .odd { color: light-dark(#b91c1c, #ff9a8c) }
+.staff .matched .letter { fill: currentColor; font-weight: 700 }
+.staff .ring { fill: none; stroke: currentColor; stroke-width: 1.4 }

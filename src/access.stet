@@ -28,7 +28,7 @@ pub fn tune(db: State, user: User, id: Str, action: TuneAction) -> Tune {
   saved
 }
 
-// The tunes that every member may see, with their ids, oldest first.
+// The tunes that every member may see, with their ids, newest first.
 pub fn tunebook(db: State) -> List<(Text, Tune)> {
-  db.tunes.all().map(row => (row.key(), row.value()))
+  db.tunes.all().reversed().map(row => (row.key(), row.value()))
 }

@@ -3,10 +3,11 @@ import server/backend
 import server/http
 import ./account
 import ./account_mail
-import ./tunes
+import ./finder
 import ./people
 import ./reset
 import ./state { database }
+import ./tunes
 
 // To keep one user from filling the server, add `calls_per_tenant` (`stet doc OVERLOAD`).
 pub fn config() -> http.Config {
@@ -18,6 +19,7 @@ pub fn config() -> http.Config {
 // A file's add_routes serves its queries and mutations.
 pub fn add(edit router: backend.Router) {
   account.add_routes(edit router)
+  finder.add_routes(edit router)
   tunes.add_routes(edit router)
   people.add_routes(edit router)
   reset.add_routes(edit router)

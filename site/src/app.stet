@@ -11,6 +11,7 @@ import ./sign_in { SignInForm }
 import ./tunebook_screen
 import ./tune_screen
 import ./tune_forms
+import ./find_screen
 
 // The page's settings, which an ordinary app leaves as they are.
 const config = site.Config {}

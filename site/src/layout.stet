@@ -35,6 +35,7 @@ pub view Shell(children: view()) in Layout {
       <a class="brand" href="/"><Icon name={icons.music}/>"Heard This Tune?"</a>
       <nav>
         <NavLink section=""><Icon name={icons.ear}/>"Board"</NavLink>
+        <NavLink section="find"><Icon name={icons.search}/>"Find"</NavLink>
         <NavLink section="tunes"><Icon name={icons.book_open}/>"Tunebook"</NavLink>
         if @is_curator {
           <NavLink section="people"><Icon name={icons.users}/>"People"</NavLink>

@@ -1,6 +1,6 @@
 // Draws a melody as sheet music, with each note's letter under it for those who learn by ear.
 import ../../../share/keys { Key }
-import ../../../share/score { Bar }
+import ../../../share/score { Bar, Marks }
 import ./engraving { EngravedBar, Head, Stems }
 import ./glyphs
 
@@ -8,7 +8,7 @@ import ./glyphs
 const headroom = 16.0
 const footroom = 22.0
 
-pub view Staff(bars: List<Bar>, in_key: Key) {
+pub view Staff(bars: List<Bar>, in_key: Key, marks: Marks = Marks {}) {
   live engraved = bars.map(bar => engraving.engrave(bar, in_key))
   live extent = engraving.extent(@engraved)
   live top = @extent.0 - headroom
@@ -26,6 +26,7 @@ pub view Staff(bars: List<Bar>, in_key: Key) {
     for bar in @engraved {
       <svg
         class="bar"
+        class.marked={bar.heads.any(head => marks.matched.has(head.id))}
         role="img"
         aria-label="Bar {bar.number}: {bar.bar.letters()}"
         height={@height}
@@ -40,7 +41,7 @@ pub view Staff(bars: List<Bar>, in_key: Key) {
           </text>
         }
         <g transform="translate(0 {-@top})">
-          <BarContents engraved={bar} letters_y={@extent.1 + 14.0}/>
+          <BarContents engraved={bar} marks={marks} letters_y={@extent.1 + 14.0}/>
         </g>
       </svg>
     }
@@ -63,7 +64,7 @@ view RowStart(in_key: Key) {
   }
 }
 
-view BarContents(engraved: EngravedBar, letters_y: F64) {
+view BarContents(engraved: EngravedBar, marks: Marks, letters_y: F64) {
   <StaffLines/>
   if engraved.bar.opens_repeat {
     <g transform="scale(-1 1)"><DoubleBarLine has_dots={true}/></g>
@@ -77,7 +78,9 @@ view BarContents(engraved: EngravedBar, letters_y: F64) {
   </svg>
   for i, group in engraved.groups key i { <StemsAndBeams group={group}/> }
   for head in engraved.heads {
-    <svg class="note" x="{head.x}%">
+    is_odd = marks.odd.has(head.id)
+    <svg class.matched={marks.matched.has(head.id)} class.odd={is_odd} x="{head.x}%">
+      if is_odd { <circle class="ring" cy={head.y} r="9.5"/> }
       <NoteHead head={head}/>
       if head.symbol.note is some(note) and not head.symbol.is_tied {
         <text class="letter" y={letters_y}>{note.letter()}</text>

@@ -1,0 +1,64 @@
+// The tunes that contain a fragment, each with its matching bars marked.
+import extra/data_table/pagination { Pagination }
+import widgets/relative_time { RelativeTime }
+import ../../src/finder { Match, Results }
+import ./music/staff { Staff }
+import ./wording
+
+pub view MatchList(results: Results, on.turn: Int) {
+  <h2 id="matches" class="tally" aria-live="polite">{wording.tally(results.tally)}</h2>
+  if results.matches.is_empty() {
+    <p class="empty">
+      "No tune here has these notes so far. A saved search picks up tunes that are posted later."
+    </p>
+  }
+  for found in results.matches key found.tune.id { <MatchCard found={found}/> }
+  if results.page_count > 1 {
+    <Pagination
+      page={results.page}
+      page_count={results.page_count}
+      on.change={
+        on.turn(value)
+        Window.scroll_to("matches")
+      }
+    />
+  }
+}
+
+view MatchCard(found: Match) {
+  live details = found.tune.details
+  live finding = found.finding
+  live written = @details.score()
+  var is_whole = false
+  live bars = if @is_whole {
+    @written.bars
+  } else {
+    @finding.first.bars.map(number => @written.bars[number - 1])
+  }
+
+  <article class="card stack match">
+    <div class="row">
+      <h3><a class="tune-name" href="/tunes/{found.tune.id}">{@details.title}</a></h3>
+      match @finding.closeness {
+        :exact => <span class="badge success">"Exact"</span>
+        :variation => <span class="badge warning">"Variation"</span>
+      }
+    </div>
+    <small class="muted">
+      if not @details.other_names.is_empty() { "Also {@details.other_names.join(", ")} · " }
+      "{@details.rhythm.label} · {@details.key.label} · Posted by {found.poster} "
+      <RelativeTime at={found.posted_at} is_past={true}/>
+    </small>
+    <Staff
+      bars={@bars}
+      in_key={@details.key}
+      marks={if @is_whole { @finding.marks } else { @finding.first.marks }}
+    />
+    <p class="finding">{wording.finding(@finding)}</p>
+    <div class="row">
+      <button class="ghost small" aria-expanded={@is_whole} on.click={@is_whole = not @is_whole}>
+        if @is_whole { "Show just the match" } else { "Show the whole tune" }
+      </button>
+    </div>
+  </article>
+}

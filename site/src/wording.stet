@@ -1,0 +1,57 @@
+// Puts a match into a player's words.
+import ../../src/finder { Tally }
+import ../../src/findings { Finding, OddNote }
+
+pub fn tally(found: Tally) -> Text {
+  exact = found.exact.with_noun("exact match", "exact matches")
+  variations = found.variations.with_noun("variation", "variations")
+  match (found.exact, found.variations) {
+    (0, 0) => "No matches yet"
+    (_, 0) => exact
+    (0, _) => variations
+    else => "{exact} and {variations}"
+  }
+}
+
+pub fn finding(found: Finding) -> Text {
+  var text: Text = "In {bars(found.first.bars)}, {shift(found.first.semitones_above)}."
+  if found.first.odd_note is some(odd) { text.add(" {difference(odd)}") }
+  elsewhere = found.bars.filter(number => not found.first.bars.has(number))
+  if not elsewhere.is_empty() { text.add(" Also in {bars(elsewhere)}.") }
+  text
+}
+
+// Gives a text such as "bars 1–2, 5".
+fn bars(numbers: [Int]) -> Text {
+  var runs = List<Text>(), first = 0
+  for i, number in numbers {
+    if numbers.get(i - 1) != number - 1 { first = number }
+    if numbers.get(i + 1) == number + 1 { continue }
+    runs.push(if first == number { "{number}" } else { "{first}–{number}" })
+  }
+
+  "{if numbers.size == 1 { "bar" } else { "bars" }} {runs.join(", ")}"
+}
+
+fn shift(semitones: Int) -> Text {
+  if semitones == 0 { "at the same pitch" } else { distance(semitones) }
+}
+
+fn difference(odd: OddNote) -> Text {
+  "Note {odd.position} differs: this tune has {odd.letter}, which is {distance(odd.semitones_above)}."
+}
+
+const intervals: List<Text> = [
+  "a semitone", "a tone", "a minor third", "a major third", "a fourth", "a tritone", "a fifth",
+  "a minor sixth", "a major sixth", "a minor seventh", "a major seventh", "an octave",
+]
+
+fn distance(semitones: Int) -> Text {
+  size = semitones.abs()
+  "{intervals.get(size - 1) else "{size} semitones"} {if semitones > 0 { "higher" } else { "lower" }}"
+}
+
+expect bars([4]) == "bar 4"
+expect bars([1, 2, 3, 5, 7, 8]) == "bars 1–3, 5, 7–8"
+expect shift(7) == "a fifth higher" and shift(-12) == "an octave lower"
+expect shift(0) == "at the same pitch" and shift(14) == "14 semitones higher"

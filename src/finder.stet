@@ -1,0 +1,43 @@
+// Looks for a fragment in the whole tunebook. Matches are never saved, so none can be out of date.
+import server/backend { User }
+import ../share/fragment { Fragment }
+import ../share/score { Pitch }
+import ./access
+import ./account
+import ./findings { Finding }
+import ./matching
+import ./state { State }
+import ./tunes { ShownTune }
+
+pub data Match { tune: ShownTune, poster: Text, posted_at: Moment, finding: Finding }
+pub data Tally { exact: Int = 0, variations: Int = 0 }
+pub data Results { tally: Tally, page: Size, page_count: Size, matches: List<Match> }
+
+const page_size = 10
+
+// A page that's past the end gives the last one, since tunes may have gone since it was chosen.
+export query matches(_user: User, db: State, scrap: Fragment, wanted_page: Int = 1) -> Results {
+  book = access.tunebook(db)
+  melodies = book.map(((_, tune)) => findings.tune_pitches(tune.details))
+  wanted = findings.fragment_pitches(scrap)
+  ranked = matching.rank(melodies, wanted)
+
+  page_count = max(1, ranked.size.ceil_div(page_size))
+  page = wanted_page.clamp(1, page_count)
+  shown = ranked[(page - 1) * page_size..min(page * page_size, ranked.size)].map(position => {
+    (id, tune) = book[position]
+    Match {
+      tune: ShownTune { id, details: tune.details },
+      poster: account.name_of(db, tune.poster_id),
+      posted_at: tune.posted_at,
+      finding: findings.find(tune.details, scrap) else panic("only matching tunes are ranked"),
+    }
+  })
+
+  Results { tally: count_matches(melodies, wanted), page, page_count, matches: shown }
+}
+
+pub fn count_matches(melodies: [List<Pitch>], wanted: [Pitch]) -> Tally {
+  found = melodies.filter_map(melody => matching.closeness(melody, wanted))
+  Tally { exact: found.count(it => it is :exact), variations: found.count(it => it is :variation) }
+}

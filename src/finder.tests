@@ -1,0 +1,74 @@
+import test_tabs { css }
+import server/scenarios { anonymous, becomes_true, wait }
+import ../share/tune_details { TuneDetails }
+import ./account { joined }
+import ./main { play }
+import ./tunes { cooleys, kesh, rewrite }
+
+with scenarios
+
+// The start of The Kesh, a fourth below where it's posted.
+pub const kesh_in_d = Fragment { notes: "D E D D E F# | E F# E" }
+
+pub const near_kesh = TuneDetails { title: "Nearly the Kesh", notes: "c2B | GAG GAB | AcA ABd" }
+
+test "a fragment in another key finds its tunes, exact ones first, with the bars marked"
+    with test_tabs {
+  play(() => {
+    ann = joined("ann")
+    for tune in [kesh, cooleys, near_kesh] { _ = ann.send(Server.tunes.post(tune)) }
+    tab = joined("bo").open_tab("/find")
+    tab.type("The notes you remember", kesh_in_d.notes)
+    wait(1s)
+    expect tab.texts(css(".tally")) == ["1 exact match and 1 variation"]
+    expect tab.texts(css(".match h3")) == ["The Kesh", "Nearly the Kesh"]
+    expect tab.texts(css(".match .badge")) == ["Exact", "Variation"]
+    expect tab.texts(css(".finding")) == [
+      "In bars 1–2, a fourth higher.",
+      "In bars 2–3, a fourth higher. Note 8 differs: this tune has c, which is a semitone higher.",
+    ]
+    expect tab.texts(css(".matched .letter")).join("") == "GAGGABABA" + "GAGGABAcA"
+    expect tab.texts(css(".odd .letter")) == ["c"]
+  })
+}
+
+test "the whole tune has every passage marked, and follows its poster's edits" with test_tabs {
+  play(() => {
+    ann = joined("ann")
+    id = ann.send(Server.tunes.post(TuneDetails { ..kesh, notes: "GAGGABABA | c6 | dedd | efefe" }))
+    tab = joined("bo").open_tab("/find")
+    tab.type("The notes you remember", kesh_in_d.notes)
+    wait(1s)
+    expect tab.texts(css(".finding")) == ["In bar 1, a fourth higher. Also in bars 3–4."]
+    expect tab.texts(css(".match .bar-number")) == ["1"]
+    tab.click("Show the whole tune")
+    expect tab.texts(css(".match .bar-number")) == ["1", "2", "3", "4"]
+    expect tab.texts(css(".marked .bar-number")) == ["1", "3", "4"]
+
+    rewrite(ann, id, "CCCC")
+    expect becomes_true(2s, () => tab.is_visible("No matches yet"))
+  })
+}
+
+test "every match is on some page, and an old exact match is above newer variations"
+    with test_tabs {
+  play(() => {
+    ann = joined("ann")
+    _ = ann.send(Server.tunes.post(kesh))
+    for n in 1..=11 {
+      _ = ann.send(Server.tunes.post(TuneDetails { ..near_kesh, title: "No. {n}" }))
+    }
+
+    tab = ann.open_tab("/find")
+    tab.type("The notes you remember", kesh_in_d.notes)
+    wait(1s)
+    first_page = tab.texts(css(".match h3"))
+    expect first_page.size == 10 and first_page[..2] == ["The Kesh", "No. 11"]
+    tab.click(css("nav button", text: "2"))
+    expect tab.texts(css(".match h3")) == ["No. 2", "No. 1"]
+
+    expect ann.send(Server.finder.matches(kesh_in_d, Int.max_value())).page == 2
+    expect ann.send(Server.finder.matches(kesh_in_d, -1)).page == 1
+    expect anonymous().send(Server.finder.matches(kesh_in_d)) fails e and e.kind is :signed_out
+  })
+}
