@@ -19,6 +19,7 @@
 - Nobody posts in someone else's name.
 - Only the person who posted a tune can edit or delete it. A curator can't.
 - Only the seeker can edit their search, declare it solved or reopen it. A curator can't.
+- Only the seeker or a curator can take a search down.
 - A search can only be solved by a tune that's in the tunebook and matches it at that moment.
 - Only a curator can remove a tune from the tunebook, or put it back.
 - A removed tune matches nothing. Only its poster and the curators can see it, or why it was removed.

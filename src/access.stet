@@ -2,7 +2,10 @@
 // test the user themselves.
 import calls
 import server/backend { User }
-import ./state { State, Tune }
+import ./roles { Role }
+import ./state { Search, State, Tune }
+
+pub fn is_curator(user: User) -> Bool { user.role >= Role.curator.rank() }
 
 // ## Tunes
 
@@ -31,4 +34,26 @@ pub fn tune(db: State, user: User, id: Str, action: TuneAction) -> Tune {
 // The tunes that every member may see, with their ids, newest first.
 pub fn tunebook(db: State) -> List<(Text, Tune)> {
   db.tunes.all().reversed().map(row => (row.key(), row.value()))
+}
+
+// ## Searches
+
+pub type SearchAction = read | change | delete
+
+table search_rules(action: SearchAction, is_seeker: Bool, is_curating: Bool) -> Str? {
+  :read   | _     | _     => none
+  :change | true  | _     => none
+  :change | false | _     => "Only the seeker can edit their search."
+  :delete | false | false => "Only the seeker or a curator can take a search down."
+  :delete | _     | _     => none
+}
+
+pub fn search_refusal(user: User, saved: Search, action: SearchAction) -> Str? {
+  search_rules(action, is_seeker: saved.seeker_id == user.id, is_curating: is_curator(user))
+}
+
+pub fn search(db: State, user: User, id: Str, action: SearchAction) -> Search {
+  saved = db.searches.get(id) else fail calls.not_found("That search has been taken down.")
+  if search_refusal(user, saved, action) is some(reason) { fail calls.forbidden(reason) }
+  saved
 }

@@ -15,6 +15,7 @@ test "each route keeps users apart" with scenarios {
     :shared("/_calls/reset/*"),
     :shared("/_calls/tunes/list"),
     :shared("/_calls/tunes/one"),
+    :shared("/_calls/searches/one"),
     :shared("/_calls/finder/matches"),
   ])
 }

@@ -6,6 +6,7 @@ import ./access
 import ./account
 import ./findings { Finding }
 import ./matching
+import ./paging
 import ./state { State }
 import ./tunes { ShownTune }
 
@@ -13,18 +14,14 @@ pub data Match { tune: ShownTune, poster: Text, posted_at: Moment, finding: Find
 pub data Tally { exact: Int = 0, variations: Int = 0 }
 pub data Results { tally: Tally, page: Size, page_count: Size, matches: List<Match> }
 
-const page_size = 10
-
-// A page that's past the end gives the last one, since tunes may have gone since it was chosen.
 export query matches(_user: User, db: State, scrap: Fragment, wanted_page: Int = 1) -> Results {
   book = access.tunebook(db)
   melodies = book.map(((_, tune)) => findings.tune_pitches(tune.details))
   wanted = findings.fragment_pitches(scrap)
   ranked = matching.rank(melodies, wanted)
 
-  page_count = max(1, ranked.size.ceil_div(page_size))
-  page = wanted_page.clamp(1, page_count)
-  shown = ranked[(page - 1) * page_size..min(page * page_size, ranked.size)].map(position => {
+  page = paging.page_of(ranked, wanted_page)
+  shown = page.items.map(position => {
     (id, tune) = book[position]
     Match {
       tune: ShownTune { id, details: tune.details },
@@ -34,7 +31,12 @@ export query matches(_user: User, db: State, scrap: Fragment, wanted_page: Int =
     }
   })
 
-  Results { tally: count_matches(melodies, wanted), page, page_count, matches: shown }
+  Results {
+    tally: count_matches(melodies, wanted),
+    page: page.number,
+    page_count: page.count,
+    matches: shown,
+  }
 }
 
 pub fn count_matches(melodies: [List<Pitch>], wanted: [Pitch]) -> Tally {

@@ -8,6 +8,7 @@ import ./people
 import ./reset
 import ./state { database }
 import ./tunes
+import ./searches
 
 // To keep one user from filling the server, add `calls_per_tenant` (`stet doc OVERLOAD`).
 pub fn config() -> http.Config {
@@ -20,6 +21,7 @@ pub fn config() -> http.Config {
 pub fn add(edit router: backend.Router) {
   account.add_routes(edit router)
   finder.add_routes(edit router)
+  searches.add_routes(edit router)
   tunes.add_routes(edit router)
   people.add_routes(edit router)
   reset.add_routes(edit router)

@@ -5,6 +5,7 @@ import server/saved_state
 import server/store
 import ./roles { Role }
 import ../share/tune_details { TuneDetails }
+import ../share/search_details { SearchDetails }
 
 // A form shows the message that follows each `where`.
 pub type UserName = Text
@@ -12,10 +13,13 @@ pub type UserName = Text
 
 pub data Tune { poster_id: Text, posted_at: Moment, details: TuneDetails }
 
+pub data Search { seeker_id: Text, posted_at: Moment, details: SearchDetails }
+
 pub type State {
   // By user id. Show these to others, and not email addresses.
   pub names: store.Table<Text, UserName> = store.Table(),
-  pub tunes: store.Table<Text, Tune> = store.Table(),  // by id
+  pub tunes: store.Table<Text, Tune> = store.Table(),       // by id
+  pub searches: store.Table<Text, Search> = store.Table(),  // by id
 }
 
 pub State is store.Tables
@@ -41,7 +45,7 @@ pub State is saved_state.Stored {
   // This runs after every change, whichever mutation, job or sign-up made it. If a rule is broken,
   // nothing is saved. Each `proved require` shows that no mutation can break its rule.
   fn rules(before: State, after: State, edit tx: saved_state.Tx) {
-    State { names, tunes } = after
+    State { names, tunes, searches } = after
     is_curator = tx.role >= Role.curator.rank()
 
     only_own_name = names.all_changes(before.names, (member_id, _, _) => member_id == tx.user_id)
@@ -54,5 +58,18 @@ pub State is saved_state.Stored {
     only_own_tunes = tunes.all_old_rows(before.tunes, tune => tune.poster_id == tx.user_id)
     kept_tunes = tx.keeps_rule("only its poster can edit or delete a tune", only_own_tunes)
     proved require kept_tunes
+
+    only_own_searches = searches.all_changes(before.searches, (_, old_search, new_search) => {
+      was_theirs = old_search is none or old_search?.seeker_id == tx.user_id
+      if new_search is some(search) {
+        was_theirs and search.seeker_id == tx.user_id
+      } else {
+        was_theirs or is_curator
+      }
+    })
+
+    kept_searches =
+      tx.keeps_rule("only the seeker can post, edit, solve or reopen a search", only_own_searches)
+    proved require kept_searches
   }
 }

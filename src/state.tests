@@ -1,5 +1,6 @@
 // These tests break each rule in `State.rules` on purpose. The mutations never do, so nothing else
 // would notice if a rule were weakened or removed.
+import ../share/fragment { Fragment }
 
 const curator = Role.curator.rank()
 
@@ -8,10 +9,16 @@ fn tune_by(poster_id: Str) -> Tune {
   Tune { poster_id, posted_at: Moment.epoch(), details }
 }
 
-// Ann has posted a tune.
+fn search_by(seeker_id: Str, notes: Str = "DED DEF#") -> Search {
+  details = SearchDetails { headline: "A jig", scrap: Fragment { notes } }
+  Search { seeker_id, posted_at: Moment.epoch(), details }
+}
+
+// Ann has posted a tune, and Bo is searching for it.
 fn sample_state() -> State {
   var sample = State {}
   sample.tunes.insert("kesh", tune_by("ann"))
+  sample.searches.insert("jig", search_by("bo"))
   sample
 }
 
@@ -46,4 +53,16 @@ test "only its poster can edit or delete a tune" {
   expect not is_allowed("bo", role, db => db.tunes.put("kesh", renamed))
   expect not is_allowed("bo", role, db => db.tunes.put("kesh", tune_by("bo")))
   expect not is_allowed("bo", role, db => db.tunes.remove("kesh"))
+}
+
+test "only the seeker can post or edit a search, and only they or a curator can delete it" {
+  expect is_allowed("bo", db => db.searches.put(each("jig", "new"), search_by("bo", "CDEF")))
+  expect not is_allowed(
+    "ann",
+    each(0, curator),
+    db => db.searches.put(each("jig", "new"), search_by("bo", "CDEF")),
+  )
+  expect not is_allowed(each("ann", "bo"), db => db.searches.put("jig", search_by("ann")))
+  expect not is_allowed("ann", db => db.searches.remove("jig"))
+  expect is_allowed("ann", curator, db => db.searches.remove("jig"))
 }

@@ -1,0 +1,33 @@
+import server/scenarios { TestClient, anonymous }
+import ./account { joined, signed_in }
+import ./finder { kesh_in_d }
+import ./main { play }
+
+with scenarios
+
+pub const doolin_jig = SearchDetails { headline: "A jig from Doolin", scrap: kesh_in_d }
+
+pub fn seen_search(member: TestClient, id: Str) -> Seen<ShownSearch> {
+  Seen.of(member.send(Server.searches.one(id)).search)
+}
+
+test "only the seeker can edit a search, though a curator can take it down" {
+  play(() => {
+    (ann, bo, curator) = (joined("ann"), joined("bo"), signed_in("admin"))
+    id = ann.send(Server.searches.post(doolin_jig))
+    change = Edit.of(doolin_jig, SearchDetails { ..doolin_jig, headline: "A jig from Ennis" })
+    for other in [copy bo, copy curator] {
+      expect not other.send(Server.searches.one(id)).may_change
+      expect other.send(Server.searches.update(id, change)) fails e and e.kind is :forbidden
+    }
+
+    out_of_date = seen_search(curator, id)
+    _ = ann.send(Server.searches.update(id, change))
+    expect anonymous().send(Server.searches.one(id)) fails e and e.kind is :signed_out
+    expect bo.send(Server.searches.delete(seen_search(bo, id))) fails e and e.kind is :forbidden
+    expect curator.send(Server.searches.delete(out_of_date)) fails e
+      and e.code == "changed_elsewhere"
+    curator.send(Server.searches.delete(seen_search(curator, id)))
+    expect ann.send(Server.searches.one(id)) fails e and e.kind is :not_found
+  })
+}
