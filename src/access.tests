@@ -16,7 +16,7 @@ test "each route keeps users apart" with scenarios {
     :shared("/_calls/tunes/list"),
     :shared("/_calls/tunes/one"),
     :shared("/_calls/searches/one"),
-    :shared("/_calls/finder/matches"),
+    :shared("/_calls/finder/*"),
   ])
 }
 

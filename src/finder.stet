@@ -15,6 +15,14 @@ pub data Tally { exact: Int = 0, variations: Int = 0 }
 pub data Results { tally: Tally, page: Size, page_count: Size, matches: List<Match> }
 
 export query matches(_user: User, db: State, scrap: Fragment, wanted_page: Int = 1) -> Results {
+  results_for(db, scrap, wanted_page)
+}
+
+export query matches_for_search(user: User, db: State, id: Text, wanted_page: Int = 1) -> Results {
+  results_for(db, access.search(db, user, id, :read).details.scrap, wanted_page)
+}
+
+fn results_for(db: State, scrap: Fragment, wanted_page: Int) -> Results {
   book = access.tunebook(db)
   melodies = book.map(((_, tune)) => findings.tune_pitches(tune.details))
   wanted = findings.fragment_pitches(scrap)

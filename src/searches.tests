@@ -1,7 +1,9 @@
-import server/scenarios { TestClient, anonymous }
+import test_tabs { css }
+import server/scenarios { TestClient, anonymous, becomes_true, wait }
 import ./account { joined, signed_in }
 import ./finder { kesh_in_d }
 import ./main { play }
+import ./tunes { kesh }
 
 with scenarios
 
@@ -29,5 +31,31 @@ test "only the seeker can edit a search, though a curator can take it down" {
       and e.code == "changed_elsewhere"
     curator.send(Server.searches.delete(seen_search(curator, id)))
     expect ann.send(Server.searches.one(id)) fails e and e.kind is :not_found
+  })
+}
+
+test "a saved search picks up a tune that's posted later, and can be edited and taken down"
+    with test_tabs {
+  play(() => {
+    tab = joined("bo").open_tab("/find")
+    tab.type("The notes you remember", "D E D")
+    tab.click("Save this search")
+    tab.type("In a few words", "A jig from Doolin")
+    tab.click("Pin it to the board")
+    expect tab.is_visible("Enter from 4 to 128 notes that can be read.")
+    tab.type("The notes you remember", kesh_in_d.notes)
+    tab.click("Pin it to the board")
+    expect tab.texts(css("h1")) == ["A jig from Doolin"] and tab.is_visible("No matches yet")
+
+    _ = joined("ann").send(Server.tunes.post(kesh))
+    expect becomes_true(2s, () => tab.is_visible("1 exact match"))
+    wait(1s)
+    tab.click("Edit")
+    tab.type("The notes you remember", "D E D D E G | E F# E")
+    tab.click("Save")
+    expect tab.is_visible("1 variation")
+    tab.click("Take down")
+    tab.click("Take it down")
+    expect tab.address() == "/"
   })
 }

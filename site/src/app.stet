@@ -12,6 +12,8 @@ import ./tunebook_screen
 import ./tune_screen
 import ./tune_forms
 import ./find_screen
+import ./search_screen
+import ./edit_search_screen
 
 // The page's settings, which an ordinary app leaves as they are.
 const config = site.Config {}

@@ -1,14 +1,19 @@
-// Shows a fragment's matches as it's typed.
+// Shows a fragment's matches as it's typed, and lets the seeker leave it on the board.
 import calls
 import editing { Draft }
+import icons { Icon }
+import router
 import ../../share/fragment { Fragment }
+import ../../share/search_details { SearchDetails }
 import ../../src/finder
-import ./fragment_field { FragmentField }
+import ../../src/searches
 import ./layout { Shell }
 import ./match_list { MatchList }
+import ./search_fields { DescriptionFields, FragmentField }
 
 view FindScreen() at "/find" in Shell {
-  var draft = Draft<Fragment>.blank()
+  var draft = Draft<SearchDetails>.blank()
+  var is_saving = false
 
   <title>"Find a tune"</title>
   <hgroup>
@@ -17,10 +22,31 @@ view FindScreen() at "/find" in Shell {
       "Four notes will do, and two bars are better. Any key is fine, and one note may be wrong."
     </p>
   </hgroup>
-  <form class="card" edits={edit @draft} key={1}>
-    <FragmentField scrap={edit @draft}/>
+  <form
+    class="card"
+    edits={edit @draft}
+    key={1}
+    on.submit={
+      if not @is_saving {
+        @is_saving = true
+        return
+      }
+
+      id = await Server.searches.post(form)
+      form.reset()
+      router.push("/searches/{id}")
+    }
+  >
+    <FragmentField scrap={edit @draft.scrap}/>
+    if @is_saving { <DescriptionFields search={edit @draft}/> }
+    <footer>
+      <button class="primary">
+        <Icon name={icons.pin}/>
+        if @is_saving { "Pin it to the board" } else { "Save this search" }
+      </button>
+    </footer>
   </form>
-  if @draft.value() is some(scrap) { <LiveMatches scrap={scrap}/> }
+  if @draft.scrap.value() is some(scrap) { <LiveMatches scrap={scrap}/> }
 }
 
 view LiveMatches(scrap: Fragment) {

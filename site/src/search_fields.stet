@@ -1,6 +1,8 @@
-// Where a fragment is typed.
+// The fields for a search, whether it's new or being edited.
 import editing { Draft }
 import ../../share/fragment { Fragment }
+import ../../share/search_details { SearchDetails }
+import ./layout { Field }
 import ./music/notes_editor { NotesEditor }
 
 pub view FragmentField(edit scrap: Draft<Fragment>) {
@@ -19,4 +21,18 @@ pub view FragmentField(edit scrap: Draft<Fragment>) {
       />
     </label>
   </NotesEditor>
+}
+
+pub view DescriptionFields(edit search: Draft<SearchDetails>) {
+  <Field
+    label="In a few words"
+    value={edit @search.headline}
+    placeholder="A jig from a session in Doolin"
+    required
+  />
+  <div>
+    <label>
+      "What else you remember (optional)" <textarea value={edit @search.story}></textarea>
+    </label>
+  </div>
 }

@@ -1,0 +1,50 @@
+// One search, with every tune that matches it.
+import calls
+import icons { Icon }
+import router
+import widgets/dialog
+import widgets/relative_time { RelativeTime }
+import ../../src/finder
+import ../../src/searches { SearchPage }
+import ./layout { Shell }
+import ./match_list { MatchList }
+import ./music/staff { Staff }
+
+view SearchScreen(id: Text, edit page: Int = 1) at "/searches/{id}" in Shell {
+  live about = await Server.searches.one(id)
+  live results = await Server.finder.matches_for_search(id, @page)
+  live details = @about.search.details
+
+  <title>{@details.headline}</title>
+  <header>
+    <hgroup>
+      <h1>{@details.headline}</h1>
+      <p>"Asked by {@about.seeker} " <RelativeTime at={@about.posted_at} is_past={true}/></p>
+    </hgroup>
+    <SearchButtons about={@about}/>
+  </header>
+  <div class="card stack fragment">
+    <Staff bars={@details.scrap.score().bars} in_key={@details.scrap.key}/>
+    if not @details.story.is_blank() { <p class="story">{@details.story}</p> }
+  </div>
+  <MatchList results={@results} on.turn={@page = value}/>
+}
+
+view SearchButtons(about: SearchPage) {
+  live decision = calls.deciding_on(about.search)
+
+  fn take_down() {
+    question = "Take this search down for good?"
+    if await dialog.confirm(question, accept: "Take it down", is_destructive: true) {
+      await Server.searches.delete(@decision.seen)
+      router.replace("/")
+    }
+  }
+
+  if about.may_change {
+    <a class="button" href="/searches/{about.search.id}/edit"><Icon name={icons.pencil}/>"Edit"</a>
+  }
+  if about.may_delete {
+    <button class="ghost" on.click={await take_down()}>"Take down"</button>
+  }
+}
