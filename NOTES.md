@@ -36,3 +36,4 @@
 - Rests, grace notes and ornaments are ignored, and tied notes count as one.
 - In a tune that has a fragment exactly, only the exact passages are marked.
 - Among matches that are equally close, the newest tune comes first.
+- A solved search can't be edited until it's reopened. It keeps the name that its tune had when it was accepted, even if that tune is removed.

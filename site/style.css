@@ -33,6 +33,12 @@ textarea.typed-notes { font-size: 1.05rem; letter-spacing: .03em }
   .notes-fields, .guide { grid-template-columns: minmax(0, 1fr) }
 }
 
+/* Searches */
+.answer { display: flex; align-items: center; gap: 1rem; padding: 1rem 1.25rem; border-radius: var(--radius); background: light-dark(#e3f2e4, #16301f) }
+.answer > svg { flex: none; width: 2rem; height: 2rem; color: light-dark(#14663c, #6fdc9f) }
+.answer > div { flex: 1 }
+.answer strong { font-family: var(--font-heading); font-size: 1.3rem }
+
 /* Signing in */
 .sign-in { width: 100%; max-width: 24rem; margin-inline: auto }
 .signed-out { visibility: hidden }

@@ -36,20 +36,40 @@ pub fn tunebook(db: State) -> List<(Text, Tune)> {
   db.tunes.all().reversed().map(row => (row.key(), row.value()))
 }
 
+pub fn listed_tune(db: State, id: Str) -> Tune? { db.tunes.get(id) }
+
 // ## Searches
 
-pub type SearchAction = read | change | delete
+pub type SearchAction = read | change | solve | reopen | delete
 
-table search_rules(action: SearchAction, is_seeker: Bool, is_curating: Bool) -> Str? {
-  :read   | _     | _     => none
-  :change | true  | _     => none
-  :change | false | _     => "Only the seeker can edit their search."
-  :delete | false | false => "Only the seeker or a curator can take a search down."
-  :delete | _     | _     => none
+table search_rules(
+  action: SearchAction,
+  is_seeker: Bool,
+  is_curating: Bool,
+  is_solved: Bool,
+) -> Str? {
+  :read             | _     | _     | _     => none
+  :delete           | false | false | _     => "Only the seeker or a curator can take a search down."
+  :delete           | _     | _     | _     => none
+  :change           | false | _     | _     => "Only the seeker can edit their search."
+  :solve or :reopen | false | _     | _     => "Only the seeker can say whether it's solved."
+  :change or :solve | true  | _     | true  => "This search is already solved. Reopen it first."
+  :change or :solve | true  | _     | false => none
+  :reopen           | true  | _     | false => "This search is already open."
+  :reopen           | true  | _     | true  => none
 }
 
 pub fn search_refusal(user: User, saved: Search, action: SearchAction) -> Str? {
-  search_rules(action, is_seeker: saved.seeker_id == user.id, is_curating: is_curator(user))
+  claim if action is :solve {
+    (result is none) == (saved.seeker_id == user.id and saved.answer is none)
+  }
+
+  search_rules(
+    action,
+    is_seeker: saved.seeker_id == user.id,
+    is_curating: is_curator(user),
+    is_solved: saved.answer is not none,
+  )
 }
 
 pub fn search(db: State, user: User, id: Str, action: SearchAction) -> Search {

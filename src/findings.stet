@@ -38,6 +38,10 @@ pub fn tune_pitches(tune: TuneDetails) -> List<Pitch> { pitches_of(as_played(tun
 // A fragment's repeat signs are ignored, since the start of their part is usually missing.
 pub fn fragment_pitches(scrap: Fragment) -> List<Pitch> { pitches_of(notes_in(scrap.score().bars)) }
 
+pub fn contains(tune: TuneDetails, scrap: Fragment) -> Bool {
+  matching.closeness(tune_pitches(tune), fragment_pitches(scrap)) is not none
+}
+
 pub fn find(tune: TuneDetails, scrap: Fragment) -> Finding? {
   played = as_played(tune)
   (melody, wanted) = (pitches_of(played), fragment_pitches(scrap))

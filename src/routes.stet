@@ -9,6 +9,7 @@ import ./reset
 import ./state { database }
 import ./tunes
 import ./searches
+import ./answers
 
 // To keep one user from filling the server, add `calls_per_tenant` (`stet doc OVERLOAD`).
 pub fn config() -> http.Config {
@@ -20,6 +21,7 @@ pub fn config() -> http.Config {
 // A file's add_routes serves its queries and mutations.
 pub fn add(edit router: backend.Router) {
   account.add_routes(edit router)
+  answers.add_routes(edit router)
   finder.add_routes(edit router)
   searches.add_routes(edit router)
   tunes.add_routes(edit router)

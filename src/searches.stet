@@ -5,17 +5,38 @@ import ../share/search_details { SearchDetails }
 import ./access
 import ./account
 import ./state { Search, State }
+import ./findings
 
 // What a decision about a search depends on.
-pub data ShownSearch { key id: Text, details: SearchDetails }
+pub data ShownSearch { key id: Text, details: SearchDetails, solved_at: Moment? }
 
-pub fn shown(id: Str, saved: Search) -> ShownSearch { ShownSearch { id, details: saved.details } }
+pub fn shown(id: Str, saved: Search) -> ShownSearch {
+  ShownSearch { id, details: saved.details, solved_at: saved.answer?.accepted_at }
+}
+
+// What has become of a tune since it was accepted.
+pub type Standing = matches | rewritten | gone
+pub data ShownAnswer { tune_id: Text, title: Text, standing: Standing }
+
+pub fn shown_answer(db: State, saved: Search) -> ShownAnswer? {
+  answer = try saved.answer
+  standing: Standing = match access.listed_tune(db, answer.tune_id) {
+    some(tune) if findings.contains(tune.details, saved.details.scrap) => :matches
+    some(_) => :rewritten
+    none => :gone
+  }
+
+  ShownAnswer { tune_id: answer.tune_id, title: answer.title, standing }
+}
 
 pub data SearchPage {
   search: ShownSearch,
   seeker: Text,
   posted_at: Moment,
+  answer: ShownAnswer?,
   may_change: Bool,
+  may_solve: Bool,
+  may_reopen: Bool,
   may_delete: Bool,
 }
 
@@ -25,7 +46,10 @@ export query one(user: User, db: State, id: Text) -> SearchPage {
     search: shown(id, saved),
     seeker: account.name_of(db, saved.seeker_id),
     posted_at: saved.posted_at,
+    answer: shown_answer(db, saved),
     may_change: access.search_refusal(user, saved, :change) is none,
+    may_solve: access.search_refusal(user, saved, :solve) is none,
+    may_reopen: access.search_refusal(user, saved, :reopen) is none,
     may_delete: access.search_refusal(user, saved, :delete) is none,
   }
 }

@@ -6,6 +6,7 @@ import server/store
 import ./roles { Role }
 import ../share/tune_details { TuneDetails }
 import ../share/search_details { SearchDetails }
+import ./findings
 
 // A form shows the message that follows each `where`.
 pub type UserName = Text
@@ -13,7 +14,15 @@ pub type UserName = Text
 
 pub data Tune { poster_id: Text, posted_at: Moment, details: TuneDetails }
 
-pub data Search { seeker_id: Text, posted_at: Moment, details: SearchDetails }
+// An answer keeps the tune's name, so that it still makes sense if the tune goes.
+pub data Answer { tune_id: Text, title: Text, accepted_at: Moment }
+
+pub data Search {
+  seeker_id: Text,
+  posted_at: Moment,
+  details: SearchDetails,
+  answer: Answer? = none,
+}
 
 pub type State {
   // By user id. Show these to others, and not email addresses.
@@ -71,5 +80,18 @@ pub State is saved_state.Stored {
     kept_searches =
       tx.keeps_rule("only the seeker can post, edit, solve or reopen a search", only_own_searches)
     proved require kept_searches
+
+    answers_match = searches.all_changes(before.searches, (_, old_search, new_search) => {
+      search = new_search else return true
+      answer = search.answer else return true
+      is_as_it_was =
+        old_search?.answer == answer and old_search?.details.scrap == search.details.scrap
+      is_as_it_was
+        or (tunes.get(answer.tune_id) is some(tune)
+          and findings.contains(tune.details, search.details.scrap))
+    })
+
+    kept_answers = tx.keeps_rule("a search is only solved by a tune that matches it", answers_match)
+    proved require kept_answers
   }
 }

@@ -66,3 +66,18 @@ test "only the seeker can post or edit a search, and only they or a curator can 
   expect not is_allowed("ann", db => db.searches.remove("jig"))
   expect is_allowed("ann", curator, db => db.searches.remove("jig"))
 }
+
+fn solved(search: Search, tune_id: Str) -> Search {
+  Search { ..search, answer: Answer { tune_id, title: "The Kesh", accepted_at: Moment.epoch() } }
+}
+
+test "only the seeker can solve a search, and only by a tune that matches it" {
+  expect is_allowed("bo", db => db.searches.put("jig", solved(search_by("bo"), "kesh")))
+  expect not is_allowed(
+    "ann",
+    curator,
+    db => db.searches.put("jig", solved(search_by("bo"), "kesh")),
+  )
+  expect not is_allowed("bo", db => db.searches.put("jig", solved(search_by("bo"), "unknown")))
+  expect not is_allowed("bo", db => db.searches.put("jig", solved(search_by("bo", "CcCc"), "kesh")))
+}

@@ -5,14 +5,17 @@ import ../../src/finder { Match, Results }
 import ./music/staff { Staff }
 import ./wording
 
-pub view MatchList(results: Results, on.turn: Int) {
+// `verdict` draws whatever goes at the foot of a match, such as a button to accept it.
+pub view MatchList(results: Results, on.turn: Int, verdict: view(Match)) {
   <h2 id="matches" class="tally" aria-live="polite">{wording.tally(results.tally)}</h2>
   if results.matches.is_empty() {
     <p class="empty">
       "No tune here has these notes so far. A saved search picks up tunes that are posted later."
     </p>
   }
-  for found in results.matches key found.tune.id { <MatchCard found={found}/> }
+  for found in results.matches key found.tune.id {
+    <MatchCard found={found}>verdict(found)</MatchCard>
+  }
   if results.page_count > 1 {
     <Pagination
       page={results.page}
@@ -25,7 +28,7 @@ pub view MatchList(results: Results, on.turn: Int) {
   }
 }
 
-view MatchCard(found: Match) {
+view MatchCard(found: Match, children: view()) {
   live details = found.tune.details
   live finding = found.finding
   live written = @details.score()
@@ -59,6 +62,7 @@ view MatchCard(found: Match) {
       <button class="ghost small" aria-expanded={@is_whole} on.click={@is_whole = not @is_whole}>
         if @is_whole { "Show just the match" } else { "Show the whole tune" }
       </button>
+      children()
     </div>
   </article>
 }

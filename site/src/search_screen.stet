@@ -9,6 +9,7 @@ import ../../src/searches { SearchPage }
 import ./layout { Shell }
 import ./match_list { MatchList }
 import ./music/staff { Staff }
+import ./answer_views { AcceptButton, AnswerBanner }
 
 view SearchScreen(id: Text, edit page: Int = 1) at "/searches/{id}" in Shell {
   live about = await Server.searches.one(id)
@@ -23,11 +24,22 @@ view SearchScreen(id: Text, edit page: Int = 1) at "/searches/{id}" in Shell {
     </hgroup>
     <SearchButtons about={@about}/>
   </header>
+  if @about.answer is some(answer) {
+    <AnswerBanner search={@about.search} answer={answer} may_reopen={@about.may_reopen}/>
+  }
   <div class="card stack fragment">
     <Staff bars={@details.scrap.score().bars} in_key={@details.scrap.key}/>
     if not @details.story.is_blank() { <p class="story">{@details.story}</p> }
   </div>
-  <MatchList results={@results} on.turn={@page = value}/>
+  <MatchList results={@results} on.turn={@page = value}>
+    view verdict(found) {
+      if @about.may_solve {
+        <AcceptButton search={@about.search} tune={found.tune}/>
+      } else if @about.answer?.tune_id == found.tune.id {
+        <span class="badge success end">"Accepted by {@about.seeker}"</span>
+      }
+    }
+  </MatchList>
 }
 
 view SearchButtons(about: SearchPage) {

@@ -1,0 +1,41 @@
+// Accepting a match, and the answer that a solved search then shows.
+import calls
+import icons { Icon }
+import ../../src/answers
+import ../../src/searches { ShownAnswer, ShownSearch }
+import ../../src/tunes { ShownTune }
+
+pub view AcceptButton(search: ShownSearch, tune: ShownTune) {
+  live on_search = calls.deciding_on(search)
+  live on_tune = calls.deciding_on(tune.details)
+
+  <button
+    class="primary end"
+    aria-label="That's the one: {tune.details.title}"
+    on.click={await Server.answers.accept(@on_search.seen, tune.id, @on_tune.seen)}
+  >
+    <Icon name={icons.check}/>
+    "That's the one"
+  </button>
+}
+
+pub view AnswerBanner(search: ShownSearch, answer: ShownAnswer, may_reopen: Bool) {
+  live decision = calls.deciding_on(search)
+
+  <div class="answer">
+    <Icon name={icons.circle_check}/>
+    <div>
+      <strong>"Solved: it's {answer.title}"</strong>
+      <p>
+        match answer.standing {
+          :matches => <a href="/tunes/{answer.tune_id}">"Go to the tune"</a>
+          :rewritten => "That tune has since been edited, and no longer has this fragment."
+          :gone => "That tune has since left the tunebook."
+        }
+      </p>
+    </div>
+    if may_reopen {
+      <button on.click={await Server.answers.reopen(@decision.seen)}>"Reopen"</button>
+    }
+  </div>
+}
