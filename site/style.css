@@ -34,6 +34,14 @@ textarea.typed-notes { font-size: 1.05rem; letter-spacing: .03em }
 }
 
 /* Searches */
+.board { display: grid; gap: 1.25rem; grid-template-columns: repeat(auto-fill, minmax(min(26rem, 100%), 1fr)) }
+.fragment { border-top: 3px solid var(--primary) }
+.pinned { position: relative; display: flex; flex-direction: column; justify-content: space-between; gap: .5rem }
+.pinned:hover { box-shadow: 0 4px 16px rgb(60 30 10 / .12) }
+.pinned h2 { font-size: 1.25rem }
+.pinned h2 a { color: inherit; text-decoration: none }
+.pinned h2 a::after { content: ""; position: absolute; inset: 0; z-index: 1 }
+.pinned .badge, .match .badge { height: auto; white-space: normal }
 .answer { display: flex; align-items: center; gap: 1rem; padding: 1rem 1.25rem; border-radius: var(--radius); background: light-dark(#e3f2e4, #16301f) }
 .answer > svg { flex: none; width: 2rem; height: 2rem; color: light-dark(#14663c, #6fdc9f) }
 .answer > div { flex: 1 }

@@ -77,3 +77,8 @@ pub fn search(db: State, user: User, id: Str, action: SearchAction) -> Search {
   if search_refusal(user, saved, action) is some(reason) { fail calls.forbidden(reason) }
   saved
 }
+
+// Every member may see every search. These come with their ids, newest first.
+pub fn all_searches(db: State) -> List<(Text, Search)> {
+  db.searches.all().reversed().map(row => (row.key(), row.value()))
+}

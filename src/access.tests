@@ -17,6 +17,7 @@ test "each route keeps users apart" with scenarios {
     :shared("/_calls/reset/*"),
     :shared("/_calls/tunes/list"),
     :shared("/_calls/tunes/one"),
+    :shared("/_calls/board/list"),
     :shared_input("POST /_calls/answers/accept", "tune_id"),  // Anyone's tune can be the answer.
     :shared("/_calls/searches/one"),
     :shared("/_calls/finder/*"),

@@ -10,6 +10,7 @@ import ./state { database }
 import ./tunes
 import ./searches
 import ./answers
+import ./board
 
 // To keep one user from filling the server, add `calls_per_tenant` (`stet doc OVERLOAD`).
 pub fn config() -> http.Config {
@@ -22,6 +23,7 @@ pub fn config() -> http.Config {
 pub fn add(edit router: backend.Router) {
   account.add_routes(edit router)
   answers.add_routes(edit router)
+  board.add_routes(edit router)
   finder.add_routes(edit router)
   searches.add_routes(edit router)
   tunes.add_routes(edit router)
