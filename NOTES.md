@@ -37,3 +37,4 @@
 - In a tune that has a fragment exactly, only the exact passages are marked.
 - Among matches that are equally close, the newest tune comes first.
 - A solved search can't be edited until it's reopened. It keeps the name that its tune had when it was accepted, even if that tune is removed.
+- A curator has to say why they remove a tune. Its poster can still edit it, and it stays out until a curator puts it back.

@@ -2,41 +2,81 @@
 // test the user themselves.
 import calls
 import server/backend { User }
+import server/private_rows { Private }
 import ./roles { Role }
 import ./state { Search, State, Tune }
 
 pub fn is_curator(user: User) -> Bool { user.role >= Role.curator.rank() }
 
+// This is the only way into a private row. It returns none unless the user owns it or is a curator.
+pub fn open_private<T>(user: User, stored: Private<T>) -> read T? {
+  from stored
+
+  claim (result is not none) == (stored.owner == user.id or user.role >= Role.curator.rank())
+
+  stored.read(private_rows.read_as(if is_curator(user) { stored.owner } else { user.id }))
+}
+
 // ## Tunes
 
-pub type TuneAction = read | change
+pub type TuneAction = read | change | accept | remove | restore
 
 // Gives the reason for refusing, or none. The first row that matches wins.
-table tune_rules(action: TuneAction, is_poster: Bool) -> Str? {
-  :read   | _     => none
-  :change | true  => none
-  :change | false => "Only the person who posted a tune can change it."
+table tune_rules(action: TuneAction, is_poster: Bool, is_curating: Bool, is_removed: Bool) -> Str? {
+  :read               | _     | _     | _     => none
+  :change             | false | _     | _     => "Only the person who posted a tune can change it."
+  :change             | true  | _     | _     => none
+  :remove or :restore | _     | false | _     => "Only a curator can remove a tune or put it back."
+  :accept or :remove  | _     | _     | true  => "A curator has removed that tune."
+  :accept or :remove  | _     | _     | false => none
+  :restore            | _     | true  | false => "That tune is already back in the tunebook."
+  :restore            | _     | true  | true  => none
 }
 
-// Queries ask this too, so the page offers only what the server would allow.
-pub fn tune_refusal(user: User, saved: Tune, action: TuneAction) -> Str? {
+fn tune_refusal(db: State, user: User, id: Str, saved: Tune, action: TuneAction) -> Str? {
   claim if action is :change { (result is none) == (saved.poster_id == user.id) }
 
-  tune_rules(action, is_poster: saved.poster_id == user.id)
+  tune_rules(
+    action,
+    is_poster: saved.poster_id == user.id,
+    is_curating: is_curator(user),
+    is_removed: db.removals.has(id),
+  )
 }
 
+// Queries ask this, so that the page offers only what the server would allow.
+pub fn may_use_tune(db: State, user: User, id: Str, saved: Tune, action: TuneAction) -> Bool {
+  tune_refusal(db, user, id, saved, action) is none
+}
+
+const tune_is_gone = "That tune isn't in the tunebook any more."
+
+// To anyone but its poster and the curators, a removed tune looks like one that was deleted.
 pub fn tune(db: State, user: User, id: Str, action: TuneAction) -> Tune {
-  saved = db.tunes.get(id) else fail calls.not_found("That tune isn't in the tunebook any more.")
-  if tune_refusal(user, saved, action) is some(reason) { fail calls.forbidden(reason) }
+  claim if succeeds and db.removals.has(id) { result.poster_id == user.id or is_curator(user) }
+
+  saved = db.tunes.get(id) else fail calls.not_found(tune_is_gone)
+  if db.removals.has(id) and saved.poster_id != user.id and not is_curator(user) {
+    fail calls.not_found(tune_is_gone)
+  }
+
+  if tune_refusal(db, user, id, saved, action) is some(reason) { fail calls.forbidden(reason) }
   saved
 }
 
 // The tunes that every member may see, with their ids, newest first.
 pub fn tunebook(db: State) -> List<(Text, Tune)> {
-  db.tunes.all().reversed().map(row => (row.key(), row.value()))
+  var listed = List<(Text, Tune)>()
+  for row in db.tunes.all().reversed() {
+    if not db.removals.has(row.key()) { listed.push((row.key(), row.value())) }
+  }
+
+  listed
 }
 
-pub fn listed_tune(db: State, id: Str) -> Tune? { db.tunes.get(id) }
+pub fn listed_tune(db: State, id: Str) -> Tune? {
+  if db.removals.has(id) { none } else { db.tunes.get(id) }
+}
 
 // ## Searches
 

@@ -6,7 +6,8 @@ import ./main { play }
 import ./people { invited }
 import ./answers { solve }
 import ./searches { doolin_jig, seen_search }
-import ./tunes { kesh }
+import ./tunes { kesh, seen_tune }
+import ./curation
 
 // This fails if a user can see or change what's another's, or use what's only for curators. It
 // finds each export by itself, and lets off those that are listed as shared.
@@ -30,11 +31,27 @@ test "only curators can tell what a member's email address is" with scenarios {
   set_time_limit(5m)
   two_worlds.run(play, worlds => {
     (admin, (bo, _)) = (signed_in("admin"), invited("bo"))
+    use_the_board(bo)
     _ = worlds.secretly_either(
       owner: admin,
       outsiders: [bo, anonymous()],
       () => admin.post_call(Server.people.invite("Ann", "ann@example.com", :member)),
       () => admin.post_call(Server.people.invite("Ann", "amy@example.com", :member)),
+    )
+  })
+}
+
+test "only its poster and the curators can tell why a tune was removed" with scenarios {
+  set_time_limit(5m)
+  two_worlds.run(play, worlds => {
+    (admin, ann, (bo, _)) = (signed_in("admin"), joined("ann"), invited("bo"))
+    use_the_board(bo)
+    seen = seen_tune(admin, ann.send(Server.tunes.post(kesh)))
+    _ = worlds.secretly_either(
+      owner: admin,
+      outsiders: [bo, anonymous()],
+      () => admin.post_call(Server.curation.remove(seen, "garbled")),
+      () => admin.post_call(Server.curation.remove(seen, "stolen")),
     )
   })
 }
@@ -53,10 +70,13 @@ fn set_up_users(name: Str) -> Customer {
   ((clerk, _), (leaver, leaver_id)) =
     (invited("clerk-{name}", :curator), invited("left-{name}", :curator))
   use_the_board(user)
+  faulty = seen_tune(user, user.send(Server.tunes.post(kesh)))
+  admin.send(Server.curation.remove(faulty, "Garbled"))
+  admin.send(Server.curation.restore(faulty))
   Customer {
     people: [user],
     staff: [copy admin, copy clerk],  // They may see every user's data.
-    staff_only: ["/_calls/people/*"],
+    staff_only: ["/_calls/people/*", "/_calls/curation/*"],
     refused: [(signed_out, "/_calls/account/my_name"), (clerk, only_for_admins)],
     leavers: [(leaver, admin.new_call(Server.people.set_disabled(leaver_id, true)))],
   }

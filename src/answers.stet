@@ -19,7 +19,7 @@ export mutation accept(
 ) {
   id = search.value.id
   saved = access.search(db, user, id, :solve)
-  details = access.tune(db, user, tune_id, :read).details
+  details = access.tune(db, user, tune_id, :accept).details
   search.check_unchanged(searches.shown(id, saved))
   tune.check_unchanged(details)
   if not findings.contains(details, saved.details.scrap) {

@@ -11,6 +11,7 @@ import ./tunes
 import ./searches
 import ./answers
 import ./board
+import ./curation
 
 // To keep one user from filling the server, add `calls_per_tenant` (`stet doc OVERLOAD`).
 pub fn config() -> http.Config {
@@ -24,6 +25,7 @@ pub fn add(edit router: backend.Router) {
   account.add_routes(edit router)
   answers.add_routes(edit router)
   board.add_routes(edit router)
+  curation.add_routes(edit router)
   finder.add_routes(edit router)
   searches.add_routes(edit router)
   tunes.add_routes(edit router)

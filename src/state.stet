@@ -1,6 +1,7 @@
 // What the server saves, and the rules that it follows. Rows are held in memory, and each change is
 // synced to a log on disk before the reply is sent.
 import server/members
+import server/private_rows { Private }
 import server/saved_state
 import server/store
 import ./roles { Role }
@@ -13,6 +14,12 @@ pub type UserName = Text
   where not it.is_blank() and it.char_count() <= 100, "Enter a name of up to 100 characters."
 
 pub data Tune { poster_id: Text, posted_at: Moment, details: TuneDetails }
+
+pub type Reason = Text
+  where not it.is_blank() and it.char_count() <= 500, "Say what's wrong, in up to 500 characters."
+
+// `as_it_was` lets curators tell when the poster has corrected the tune.
+pub data Removal { reason: Reason, curator_id: Text, removed_at: Moment, as_it_was: TuneDetails }
 
 // An answer keeps the tune's name, so that it still makes sense if the tune goes.
 pub data Answer { tune_id: Text, title: Text, accepted_at: Moment }
@@ -27,7 +34,10 @@ pub data Search {
 pub type State {
   // By user id. Show these to others, and not email addresses.
   pub names: store.Table<Text, UserName> = store.Table(),
-  pub tunes: store.Table<Text, Tune> = store.Table(),       // by id
+  pub tunes: store.Table<Text, Tune> = store.Table(),  // by id
+
+  // By tune id. A tune is out of the tunebook while it has a row here, which belongs to its poster.
+  pub removals: store.Table<Text, Private<Removal>> = store.Table(),
   pub searches: store.Table<Text, Search> = store.Table(),  // by id
 }
 
@@ -54,7 +64,7 @@ pub State is saved_state.Stored {
   // This runs after every change, whichever mutation, job or sign-up made it. If a rule is broken,
   // nothing is saved. Each `proved require` shows that no mutation can break its rule.
   fn rules(before: State, after: State, edit tx: saved_state.Tx) {
-    State { names, tunes, searches } = after
+    State { names, tunes, removals, searches } = after
     is_curator = tx.role >= Role.curator.rank()
 
     only_own_name = names.all_changes(before.names, (member_id, _, _) => member_id == tx.user_id)
@@ -67,6 +77,13 @@ pub State is saved_state.Stored {
     only_own_tunes = tunes.all_old_rows(before.tunes, tune => tune.poster_id == tx.user_id)
     kept_tunes = tx.keeps_rule("only its poster can edit or delete a tune", only_own_tunes)
     proved require kept_tunes
+
+    // When a poster deletes their tune, its removal goes with it.
+    only_curators_remove =
+      removals.all_changes(before.removals, (id, _, _) => is_curator or not tunes.has(id))
+    kept_removals =
+      tx.keeps_rule("only a curator can remove a tune or put it back", only_curators_remove)
+    proved require kept_removals
 
     only_own_searches = searches.all_changes(before.searches, (_, old_search, new_search) => {
       was_theirs = old_search is none or old_search?.seeker_id == tx.user_id
@@ -88,6 +105,7 @@ pub State is saved_state.Stored {
         old_search?.answer == answer and old_search?.details.scrap == search.details.scrap
       is_as_it_was
         or (tunes.get(answer.tune_id) is some(tune)
+          and not removals.has(answer.tune_id)
           and findings.contains(tune.details, search.details.scrap))
     })
 

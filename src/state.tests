@@ -14,10 +14,22 @@ fn search_by(seeker_id: Str, notes: Str = "DED DEF#") -> Search {
   Search { seeker_id, posted_at: Moment.epoch(), details }
 }
 
-// Ann has posted a tune, and Bo is searching for it.
+fn removal() -> Private<Removal> {
+  as_it_was = tune_by("ann").details
+  Private("ann", Removal {
+    reason: "A copy",
+    curator_id: "cy",
+    removed_at: Moment.epoch(),
+    as_it_was,
+  })
+}
+
+// Ann has posted a tune twice, a curator has removed the copy, and Bo is searching for it.
 fn sample_state() -> State {
   var sample = State {}
   sample.tunes.insert("kesh", tune_by("ann"))
+  sample.tunes.insert("faulty", tune_by("ann"))
+  sample.removals.insert("faulty", removal())
   sample.searches.insert("jig", search_by("bo"))
   sample
 }
@@ -78,6 +90,15 @@ test "only the seeker can solve a search, and only by a tune that matches it" {
     curator,
     db => db.searches.put("jig", solved(search_by("bo"), "kesh")),
   )
-  expect not is_allowed("bo", db => db.searches.put("jig", solved(search_by("bo"), "unknown")))
+  expect not is_allowed(
+    "bo",
+    db => db.searches.put("jig", solved(search_by("bo"), each("unknown", "faulty"))),
+  )
   expect not is_allowed("bo", db => db.searches.put("jig", solved(search_by("bo", "CcCc"), "kesh")))
+}
+
+test "only a curator can remove a tune or put it back" {
+  role = each(0, curator)
+  expect is_allowed("bo", role, db => db.removals.put("kesh", removal())) == (role == curator)
+  expect is_allowed("ann", role, db => db.removals.remove("faulty")) == (role == curator)
 }

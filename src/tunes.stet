@@ -33,7 +33,29 @@ export query list(_user: User, db: State) -> List<ListedTune> {
 // changed.
 pub data ShownTune { key id: Text, details: TuneDetails }
 
-pub data TunePage { tune: ShownTune, poster: Text, posted_at: Moment, may_change: Bool }
+pub data ShownRemoval { reason: Text, curator: Text, removed_at: Moment, is_edited_since: Bool }
+
+// Returns none if the tune is in the tunebook.
+pub fn shown_removal(db: State, user: User, id: Str, saved: Tune) -> ShownRemoval? {
+  stored = try db.removals.get(id)
+  removal = try access.open_private(user, stored)
+  ShownRemoval {
+    reason: removal.reason,
+    curator: account.name_of(db, removal.curator_id),
+    removed_at: removal.removed_at,
+    is_edited_since: removal.as_it_was != saved.details,
+  }
+}
+
+pub data TunePage {
+  tune: ShownTune,
+  poster: Text,
+  posted_at: Moment,
+  removal: ShownRemoval?,
+  may_change: Bool,
+  may_remove: Bool,
+  may_restore: Bool,
+}
 
 export query one(user: User, db: State, id: Text) -> TunePage {
   saved = access.tune(db, user, id, :read)
@@ -41,7 +63,10 @@ export query one(user: User, db: State, id: Text) -> TunePage {
     tune: ShownTune { id, details: saved.details },
     poster: account.name_of(db, saved.poster_id),
     posted_at: saved.posted_at,
-    may_change: access.tune_refusal(user, saved, :change) is none,
+    removal: shown_removal(db, user, id, saved),
+    may_change: access.may_use_tune(db, user, id, saved, :change),
+    may_remove: access.may_use_tune(db, user, id, saved, :remove),
+    may_restore: access.may_use_tune(db, user, id, saved, :restore),
   }
 }
 
@@ -68,4 +93,5 @@ export mutation delete(user: User, edit db: State, seen: Seen<ShownTune>) {
   saved = access.tune(db, user, id, :change)
   seen.check_unchanged(ShownTune { id, details: saved.details })
   db.tunes.remove(id)
+  db.removals.remove(id)
 }

@@ -1,0 +1,61 @@
+import calls { Edit }
+import server/scenarios
+import ./account { signed_in }
+import ./answers { Hunt, solve, start_hunt }
+import ./main { play }
+import ./people { invited }
+import ./searches { doolin_jig }
+import ./tunes { cooleys, kesh, rewrite, seen_tune }
+import ./finder
+import ./board
+
+with scenarios
+
+test "a removed tune matches nothing and is hidden from other members, until it's put back" {
+  play(() => {
+    Hunt { ann, bo, search_id, tune_id } = start_hunt()
+    (curator, _) = invited("cy", :curator)
+    curator.send(Server.curation.remove(seen_tune(curator, tune_id), "Bar 4 is short."))
+    expect bo.send(Server.tunes.one(tune_id)) fails e and e.kind is :not_found
+    expect bo.send(Server.tunes.update(tune_id, Edit.of(kesh, cooleys))) fails e
+      and e.kind is :not_found
+    for member in [copy ann, copy bo, copy curator] {
+      expect member.send(Server.tunes.list()).is_empty()
+      expect member.send(Server.finder.matches_for_search(search_id)).matches.is_empty()
+      expect member.send(Server.board.list(:open)).cards[0].tally.exact == 0
+    }
+
+    expect ann.send(Server.tunes.one(tune_id)).removal?.reason == "Bar 4 is short."
+    expect solve(ann, ann.send(Server.searches.post(doolin_jig)), tune_id) fails e
+      and e.message == "A curator has removed that tune."
+
+    curator.send(Server.curation.restore(seen_tune(curator, tune_id)))
+    expect bo.send(Server.finder.matches_for_search(search_id)).tally.exact == 1
+  })
+}
+
+test "a member can't remove a tune or put one back, even their own" {
+  play(() => {
+    Hunt { ann, bo, tune_id, .. } = start_hunt()
+    seen = seen_tune(ann, tune_id)
+    for member in [copy ann, bo] {
+      expect not member.send(Server.tunes.one(tune_id)).may_remove
+      expect member.send(Server.curation.remove(seen, "Wrong")) fails e and e.kind is :forbidden
+    }
+
+    signed_in("admin").send(Server.curation.remove(seen, "Wrong"))
+    expect not ann.send(Server.tunes.one(tune_id)).may_restore
+    expect ann.send(Server.curation.restore(seen)) fails e and e.kind is :forbidden
+  })
+}
+
+test "a curator doesn't remove a tune that has been mended since they looked" {
+  play(() => {
+    Hunt { ann, tune_id, .. } = start_hunt()
+    curator = signed_in("admin")
+    out_of_date = seen_tune(curator, tune_id)
+    rewrite(ann, tune_id, "GAG GAB")
+    expect curator.send(Server.curation.remove(out_of_date, "Wrong")) fails e
+      and e.code == "changed_elsewhere"
+  })
+}
