@@ -25,8 +25,8 @@
 }
 
 /* A match. The odd note also gets a ring, so that color isn't the only sign of it. */
-.staff .marked { background: light-dark(#fcf1cf, #382e17) }
-.staff .matched { color: light-dark(#14663c, #6fdc9f) }
-.staff .odd { color: light-dark(#b91c1c, #ff9a8c) }
+.staff .marked { background: var(--highlight) }
+.staff .matched { color: var(--matched) }
+.staff .odd { color: var(--odd) }
 .staff .matched .letter { fill: currentColor; font-weight: 700 }
 .staff .ring { fill: none; stroke: currentColor; stroke-width: 1.4 }

@@ -6,7 +6,21 @@
 
 :root {
   --font-heading: "Iowan Old Style", "Palatino Linotype", Palatino, Georgia, "Liberation Serif", serif;
-  --background: light-dark(#faf6ee, #191512);
+  --background: #faf6ee;
+  --highlight: #fcf1cf;
+  --matched: #14663c;
+  --odd: #b91c1c;
+  --solved: #e3f2e4;
+}
+
+@media screen and (prefers-color-scheme: dark) {
+  :root {
+    --background: #14110f;
+    --highlight: #382e17;
+    --matched: #6fdc9f;
+    --odd: #ff9a8c;
+    --solved: #16301f;
+  }
 }
 
 h1 { font-size: 2.1rem }
@@ -42,10 +56,13 @@ textarea.typed-notes { font-size: 1.05rem; letter-spacing: .03em }
 .pinned h2 a { color: inherit; text-decoration: none }
 .pinned h2 a::after { content: ""; position: absolute; inset: 0; z-index: 1 }
 .pinned .badge, .match .badge { height: auto; white-space: normal }
-.answer { display: flex; align-items: center; gap: 1rem; padding: 1rem 1.25rem; border-radius: var(--radius); background: light-dark(#e3f2e4, #16301f) }
-.answer > svg { flex: none; width: 2rem; height: 2rem; color: light-dark(#14663c, #6fdc9f) }
+.answer { display: flex; align-items: center; gap: 1rem; padding: 1rem 1.25rem; border-radius: var(--radius); background: var(--solved) }
+.answer > svg { flex: none; width: 2rem; height: 2rem; color: var(--matched) }
 .answer > div { flex: 1 }
 .answer strong { font-family: var(--font-heading); font-size: 1.3rem }
+
+/* Curating */
+.notice { display: flex; flex-wrap: wrap; align-items: center; justify-content: space-between; gap: .5rem 1rem; padding: .85rem 1.25rem; border-radius: var(--radius); background: var(--highlight) }
 
 /* Signing in */
 .sign-in { width: 100%; max-width: 24rem; margin-inline: auto }

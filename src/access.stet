@@ -74,6 +74,10 @@ pub fn tunebook(db: State) -> List<(Text, Tune)> {
   listed
 }
 
+pub fn own_removed_ids(db: State, user: User) -> List<Text> {
+  db.removals.all().keys().filter(id => db.removals.get(id)?.owner == user.id)
+}
+
 pub fn listed_tune(db: State, id: Str) -> Tune? {
   if db.removals.has(id) { none } else { db.tunes.get(id) }
 }

@@ -1,5 +1,6 @@
 import calls { Edit }
-import server/scenarios
+import test_tabs { css }
+import server/scenarios { wait }
 import ./account { signed_in }
 import ./answers { Hunt, solve, start_hunt }
 import ./main { play }
@@ -57,5 +58,43 @@ test "a curator doesn't remove a tune that has been mended since they looked" {
     rewrite(ann, tune_id, "GAG GAB")
     expect curator.send(Server.curation.remove(out_of_date, "Wrong")) fails e
       and e.code == "changed_elsewhere"
+  })
+}
+
+test "a curator removes a tune, its poster corrects it, and the curator puts it back"
+    with test_tabs {
+  play(() => {
+    Hunt { ann, bo, search_id, tune_id } = start_hunt()
+    solve(bo, search_id, tune_id)
+    curator = signed_in("admin").open_tab("/tunes/{tune_id}")
+    expect not curator.is_visible("Edit")
+    curator.click("Remove")
+    curator.type("What's wrong with it?", "The B part is missing.")
+    curator.click("Remove it")
+
+    expect not bo.open_tab("/").is_visible("See why")
+    (seeker, poster) = (bo.open_tab("/searches/{search_id}"), ann.open_tab("/"))
+    expect seeker.has_text(css(".answer"), "has since left the tunebook")
+    poster.click("See why")
+    expect poster.is_visible("“The B part is missing.”") and not poster.is_visible("Put it back")
+    expect not curator.has_text(css(".removal"), "edited since")
+    rewrite(ann, tune_id, "{kesh.notes} BAB dBd")
+    wait(2s)
+    expect curator.has_text(css(".removal"), "edited since")
+    expect seeker.is_visible("No matches yet")
+
+    curator.reload()
+    curator.click("Put it back")
+    wait(2s)
+    expect seeker.is_visible("1 exact match") and seeker.is_visible("Go to the tune")
+  })
+}
+
+test "a poster can delete their removed tune, which ends the notice" {
+  play(() => {
+    Hunt { ann, tune_id, .. } = start_hunt()
+    signed_in("admin").send(Server.curation.remove(seen_tune(ann, tune_id), "Wrong"))
+    ann.send(Server.tunes.delete(seen_tune(ann, tune_id)))
+    expect ann.send(Server.tunes.my_removed()).is_empty()
   })
 }

@@ -70,6 +70,11 @@ export query one(user: User, db: State, id: Text) -> TunePage {
   }
 }
 
+export query my_removed(user: User, db: State) -> List<ShownTune> {
+  access.own_removed_ids(db, user)
+    .map(id => ShownTune { id, details: access.tune(db, user, id, :read).details })
+}
+
 export mutation post(user: User, edit db: State, edit tx: Tx, details: TuneDetails) -> Text {
   id = tx.new_id()
   db.tunes.insert(id, Tune { poster_id: user.id, posted_at: tx.now, details })

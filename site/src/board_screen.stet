@@ -7,6 +7,7 @@ import ../../src/board { Card, Shelf }
 import ./layout { Shell }
 import ./music/staff { Staff }
 import ./wording
+import ./curation_views { MyRemovedTunes }
 
 view BoardScreen(edit shelf: Shelf = :open, edit page: Int = 1) at "/" in Shell {
   live pinned = await Server.board.list(@shelf, @page)
@@ -18,6 +19,7 @@ view BoardScreen(edit shelf: Shelf = :open, edit page: Int = 1) at "/" in Shell 
     </hgroup>
     <a class="button primary" href="/find"><Icon name={icons.search}/>"Find a tune"</a>
   </header>
+  <MyRemovedTunes/>
   <tabs.Tabs
     id="shelves"
     aria-label="Searches"

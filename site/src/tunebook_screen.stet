@@ -3,6 +3,7 @@ import icons { Icon }
 import extra/data_table
 import ../../src/tunes { ListedTune }
 import ./layout { Shell }
+import ./curation_views { MyRemovedTunes }
 
 view TunebookScreen() at "/tunes" in Shell {
   live listed = await Server.tunes.list()
@@ -15,6 +16,7 @@ view TunebookScreen() at "/tunes" in Shell {
     </hgroup>
     <a class="button primary" href="/tunes/new"><Icon name={icons.plus}/>"Post a tune"</a>
   </header>
+  <MyRemovedTunes/>
   if @listed.is_empty() {
     <p class="empty">"Nobody has posted a tune yet."</p>
   } else {

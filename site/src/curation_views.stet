@@ -1,0 +1,83 @@
+// Removing a tune, and what its poster and the curators then see.
+import calls
+import widgets/dialog
+import widgets/relative_time { RelativeTime }
+import ../../src/curation { Reason }
+import ../../src/tunes { ShownRemoval, ShownTune }
+
+pub view RemoveButton(tune: ShownTune) {
+  live decision = calls.deciding_on(tune)
+  var is_asking = false
+
+  <button class="ghost" on.click={@is_asking = true}>"Remove"</button>
+  if @is_asking {
+    <ReasonDialog
+      title="Remove {tune.details.title}?"
+      detail="It will stop matching searches. Its poster will see your reason, and can correct it."
+      verb="Remove it"
+      on.send={await Server.curation.remove(@decision.seen, value)}
+      on.close={@is_asking = false}
+    />
+  }
+}
+
+view ReasonDialog(title: Str, detail: Str, verb: Str, on.send: Reason, on.close) {
+  fn send(reason: Reason) { await on.send(reason) }
+
+  <dialog.Dialog aria-label={title} on.close={on.close()}>
+    <form
+      on.submit={
+        await send(form)
+        on.close()
+      }
+    >
+      <h2>{title}</h2>
+      <p class="muted">{detail}</p>
+      <div>
+        <label>
+          "What's wrong with it?" <textarea name="reason" required autofocus></textarea>
+        </label>
+      </div>
+      <footer>
+        <button type="button" on.click={on.close()}>"Cancel"</button>
+        <button class="primary">{verb}</button>
+      </footer>
+    </form>
+  </dialog.Dialog>
+}
+
+pub view RemovalNotice(tune: ShownTune, removal: ShownRemoval, may_restore: Bool) {
+  live decision = calls.deciding_on(tune)
+
+  <div class="notice removal">
+    <div>
+      <strong>
+        "{removal.curator} removed this from the tunebook "
+        <RelativeTime at={removal.removed_at} is_past={true}/>
+      </strong>
+      <p class="story">"“{removal.reason}”"</p>
+      <small>
+        if removal.is_edited_since {
+          "It has been edited since, and is waiting for a curator to look again."
+        } else {
+          "Once its poster has corrected it, a curator can put it back."
+        }
+      </small>
+    </div>
+    if may_restore {
+      <button on.click={await Server.curation.restore(@decision.seen)}>"Put it back"</button>
+    }
+  </div>
+}
+
+// A removed tune isn't listed anywhere, so this is how its poster finds out.
+pub view MyRemovedTunes() {
+  live removed = Server.tunes.my_removed()
+
+  for tune in @removed else [] {
+    <p class="notice">
+      <span>"A curator removed your tune " <strong>{tune.details.title}</strong> "."</span>
+      <a href="/tunes/{tune.id}">"See why"</a>
+    </p>
+  }
+}
