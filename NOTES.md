@@ -23,7 +23,7 @@
 - A search can only be solved by a tune that's in the tunebook and matches it at that moment.
 - Only a curator can remove a tune from the tunebook, or put it back.
 - A removed tune matches nothing. Only its poster and the curators can see it, or why it was removed.
-- Only curators see email addresses.
+- Only curators see email addresses, and members' reports of faulty tunes.
 - An admin is a curator who also gives out roles.
 
 ## Other rules that a user would notice
@@ -38,3 +38,4 @@
 - Among matches that are equally close, the newest tune comes first.
 - A solved search can't be edited until it's reopened. It keeps the name that its tune had when it was accepted, even if that tune is removed.
 - A curator has to say why they remove a tune. Its poster can still edit it, and it stays out until a curator puts it back.
+- A member has one report per tune, and a second replaces it. A tune's reports close when it's removed or deleted.

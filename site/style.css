@@ -6,7 +6,7 @@
 
 :root {
   --font-heading: "Iowan Old Style", "Palatino Linotype", Palatino, Georgia, "Liberation Serif", serif;
-  --background: #faf6ee;
+  --paper: #faf6ee;
   --highlight: #fcf1cf;
   --matched: #14663c;
   --odd: #b91c1c;
@@ -15,7 +15,7 @@
 
 @media screen and (prefers-color-scheme: dark) {
   :root {
-    --background: #14110f;
+    --paper: #14110f;
     --highlight: #382e17;
     --matched: #6fdc9f;
     --odd: #ff9a8c;
@@ -23,6 +23,7 @@
   }
 }
 
+body, .shell > header { background: var(--paper) }
 h1 { font-size: 2.1rem }
 h2 { font-size: 1.4rem }
 h1, h2, h3, p { overflow-wrap: anywhere }
@@ -38,7 +39,7 @@ h1, h2, h3, p { overflow-wrap: anywhere }
 .notes-fields { display: grid; gap: 1rem; grid-template-columns: minmax(0, 1fr) 12rem; align-items: start }
 textarea.typed-notes { font-size: 1.05rem; letter-spacing: .03em }
 .labeled { display: grid; gap: .4rem }
-.preview { --gap: .25rem; min-height: 9.5rem; align-content: center; justify-content: stretch; padding: .75rem 1rem; border-radius: var(--radius); background: var(--background) }
+.preview { --gap: .25rem; min-height: 9.5rem; align-content: center; justify-content: stretch; padding: .75rem 1rem; border-radius: var(--radius); background: var(--paper) }
 .preview > .muted { margin: auto }
 .guide { display: grid; grid-template-columns: auto 1fr; gap: .5rem 1rem }
 .guide code { white-space: pre }
@@ -70,5 +71,5 @@ textarea.typed-notes { font-size: 1.05rem; letter-spacing: .03em }
 .sign-in-again { width: 26rem; border: 0; background: none; box-shadow: none }
 .sign-in-again[open] { display: grid; gap: 1rem }
 .sign-in-again > .row { order: -1 }
-.sign-in-again::backdrop { background: var(--background) }
+.sign-in-again::backdrop { background: var(--paper) }
 fieldset[name=code] { display: contents }

@@ -8,6 +8,10 @@ import ./state { Search, State, Tune }
 
 pub fn is_curator(user: User) -> Bool { user.role >= Role.curator.rank() }
 
+pub fn check_curator(user: User) {
+  if not is_curator(user) { fail calls.forbidden("That's only for curators.") }
+}
+
 // This is the only way into a private row. It returns none unless the user owns it or is a curator.
 pub fn open_private<T>(user: User, stored: Private<T>) -> read T? {
   from stored
@@ -19,18 +23,18 @@ pub fn open_private<T>(user: User, stored: Private<T>) -> read T? {
 
 // ## Tunes
 
-pub type TuneAction = read | change | accept | remove | restore
+pub type TuneAction = read | change | accept | report | remove | restore
 
 // Gives the reason for refusing, or none. The first row that matches wins.
 table tune_rules(action: TuneAction, is_poster: Bool, is_curating: Bool, is_removed: Bool) -> Str? {
-  :read               | _     | _     | _     => none
-  :change             | false | _     | _     => "Only the person who posted a tune can change it."
-  :change             | true  | _     | _     => none
-  :remove or :restore | _     | false | _     => "Only a curator can remove a tune or put it back."
-  :accept or :remove  | _     | _     | true  => "A curator has removed that tune."
-  :accept or :remove  | _     | _     | false => none
-  :restore            | _     | true  | false => "That tune is already back in the tunebook."
-  :restore            | _     | true  | true  => none
+  :read                         | _     | _     | _     => none
+  :change                       | false | _     | _     => "Only the person who posted a tune can change it."
+  :change                       | true  | _     | _     => none
+  :remove or :restore           | _     | false | _     => "Only a curator can remove a tune or put it back."
+  :accept or :report or :remove | _     | _     | true  => "A curator has removed that tune."
+  :accept or :report or :remove | _     | _     | false => none
+  :restore                      | _     | true  | false => "That tune is already back in the tunebook."
+  :restore                      | _     | true  | true  => none
 }
 
 fn tune_refusal(db: State, user: User, id: Str, saved: Tune, action: TuneAction) -> Str? {

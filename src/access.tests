@@ -1,3 +1,4 @@
+import calls { Seen }
 import server/access_test { Customer }
 import server/scenarios { TestClient, anonymous }
 import server/two_worlds
@@ -8,6 +9,9 @@ import ./answers { solve }
 import ./searches { doolin_jig, seen_search }
 import ./tunes { kesh, seen_tune }
 import ./curation
+import ./desk
+import ./reports
+import ../share/tune_details { TuneDetails }
 
 // This fails if a user can see or change what's another's, or use what's only for curators. It
 // finds each export by itself, and lets off those that are listed as shared.
@@ -19,9 +23,11 @@ test "each route keeps users apart" with scenarios {
     :shared("/_calls/tunes/list"),
     :shared("/_calls/tunes/one"),
     :shared("/_calls/board/list"),
+    :shared("/_calls/desk/waiting_count"),                    // It's 0 for every member.
     :shared_input("POST /_calls/answers/accept", "tune_id"),  // Anyone's tune can be the answer.
     :shared("/_calls/searches/one"),
     :shared("/_calls/finder/*"),
+    :shared_input("POST /_calls/reports/send", "tune_id"),
   ])
 }
 
@@ -56,6 +62,16 @@ test "only its poster and the curators can tell why a tune was removed" with sce
   })
 }
 
+test "a poster can't tell that their tune has been reported" with scenarios {
+  set_time_limit(5m)
+  two_worlds.run(play, worlds => {
+    (admin, (ann, _), bo) = (signed_in("admin"), invited("ann"), joined("bo"))
+    use_the_board(ann)
+    report = Server.reports.send(ann.send(Server.tunes.post(kesh)), "garbled")
+    _ = worlds.secretly(owner: admin, outsiders: [ann, anonymous()], () => bo.post_call(report))
+  })
+}
+
 // List what a lower role may use after `except`, so that a route that's added later is refused too.
 const only_for_admins = """
   /_calls/people/* except /_calls/people/list /_calls/people/invite /_calls/people/withdraw
@@ -70,13 +86,13 @@ fn set_up_users(name: Str) -> Customer {
   ((clerk, _), (leaver, leaver_id)) =
     (invited("clerk-{name}", :curator), invited("left-{name}", :curator))
   use_the_board(user)
-  faulty = seen_tune(user, user.send(Server.tunes.post(kesh)))
-  admin.send(Server.curation.remove(faulty, "Garbled"))
-  admin.send(Server.curation.restore(faulty))
+  use_the_desk(user, admin, title: name)
   Customer {
     people: [user],
     staff: [copy admin, copy clerk],  // They may see every user's data.
-    staff_only: ["/_calls/people/*", "/_calls/curation/*"],
+    staff_only: [
+      "/_calls/people/*", "/_calls/curation/*", "/_calls/desk/list", "/_calls/desk/dismiss",
+    ],
     refused: [(signed_out, "/_calls/account/my_name"), (clerk, only_for_admins)],
     leavers: [(leaver, admin.new_call(Server.people.set_disabled(leaver_id, true)))],
   }
@@ -88,4 +104,13 @@ fn use_the_board(user: TestClient) {
   search_id = user.send(Server.searches.post(doolin_jig))
   solve(user, search_id, tune_id)
   user.send(Server.answers.reopen(seen_search(user, search_id)))
+}
+
+fn use_the_desk(user: TestClient, admin: TestClient, title: Str) {
+  faulty = seen_tune(user, user.send(Server.tunes.post(TuneDetails { ..kesh, title })))
+  user.send(Server.reports.send(faulty.value.id, "Garbled"))
+  admin.send(Server.desk.dismiss(Seen.of(admin.send(Server.desk.list()).reports[0].report)))
+  admin.send(Server.curation.remove(faulty, "Garbled"))
+  admin.send(Server.curation.restore(faulty))
+  admin.send(Server.curation.remove(faulty, "Still garbled"))
 }

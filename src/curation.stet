@@ -22,6 +22,7 @@ export mutation remove(
   seen.check_unchanged(ShownTune { id, details: saved.details })
   removal = Removal { reason, curator_id: user.id, removed_at: tx.now, as_it_was: saved.details }
   db.removals.put(id, Private(saved.poster_id, removal))
+  db.close_reports(id)
 }
 
 export mutation restore(user: User, edit db: State, seen: Seen<ShownTune>) {

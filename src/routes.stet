@@ -12,6 +12,8 @@ import ./searches
 import ./answers
 import ./board
 import ./curation
+import ./desk
+import ./reports
 
 // To keep one user from filling the server, add `calls_per_tenant` (`stet doc OVERLOAD`).
 pub fn config() -> http.Config {
@@ -26,6 +28,8 @@ pub fn add(edit router: backend.Router) {
   answers.add_routes(edit router)
   board.add_routes(edit router)
   curation.add_routes(edit router)
+  desk.add_routes(edit router)
+  reports.add_routes(edit router)
   finder.add_routes(edit router)
   searches.add_routes(edit router)
   tunes.add_routes(edit router)

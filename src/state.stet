@@ -18,6 +18,8 @@ pub data Tune { poster_id: Text, posted_at: Moment, details: TuneDetails }
 pub type Reason = Text
   where not it.is_blank() and it.char_count() <= 500, "Say what's wrong, in up to 500 characters."
 
+pub data Report { reason: Reason, sent_at: Moment }
+
 // `as_it_was` lets curators tell when the poster has corrected the tune.
 pub data Removal { reason: Reason, curator_id: Text, removed_at: Moment, as_it_was: TuneDetails }
 
@@ -34,14 +36,21 @@ pub data Search {
 pub type State {
   // By user id. Show these to others, and not email addresses.
   pub names: store.Table<Text, UserName> = store.Table(),
-  pub tunes: store.Table<Text, Tune> = store.Table(),  // by id
+  pub tunes: store.Table<Text, Tune> = store.Table(),       // by id
+  pub searches: store.Table<Text, Search> = store.Table(),  // by id
 
   // By tune id. A tune is out of the tunebook while it has a row here, which belongs to its poster.
   pub removals: store.Table<Text, Private<Removal>> = store.Table(),
-  pub searches: store.Table<Text, Search> = store.Table(),  // by id
+
+  // By the tune's id and then the reporter's, who owns the row.
+  pub reports: store.Table<(Text, Text), Private<Report>> = store.Table(),
 }
 
 pub State is store.Tables
+
+pub fn State.close_reports(edit self, tune_id: Str) {
+  for key in @reports.all().under(tune_id).keys() { @reports.remove(key) }
+}
 
 pub const database = saved_state.Database<State>.new()
 
@@ -64,7 +73,7 @@ pub State is saved_state.Stored {
   // This runs after every change, whichever mutation, job or sign-up made it. If a rule is broken,
   // nothing is saved. Each `proved require` shows that no mutation can break its rule.
   fn rules(before: State, after: State, edit tx: saved_state.Tx) {
-    State { names, tunes, removals, searches } = after
+    State { names, tunes, searches, removals, reports } = after
     is_curator = tx.role >= Role.curator.rank()
 
     only_own_name = names.all_changes(before.names, (member_id, _, _) => member_id == tx.user_id)
@@ -84,6 +93,16 @@ pub State is saved_state.Stored {
     kept_removals =
       tx.keeps_rule("only a curator can remove a tune or put it back", only_curators_remove)
     proved require kept_removals
+
+    only_own_reports = reports.all_changes(before.reports, ((tune_id, _), _, new_report) => {
+      if new_report is some(report) {
+        report.owner == tx.user_id
+      } else {
+        is_curator or not tunes.has(tune_id)
+      }
+    })
+
+    tx.guard_rule("a report is its sender's, and only a curator dismisses it", only_own_reports)
 
     only_own_searches = searches.all_changes(before.searches, (_, old_search, new_search) => {
       was_theirs = old_search is none or old_search?.seeker_id == tx.user_id

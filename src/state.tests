@@ -24,12 +24,17 @@ fn removal() -> Private<Removal> {
   })
 }
 
+fn report_by(reporter_id: Str) -> Private<Report> {
+  Private(reporter_id, Report { reason: "Too short", sent_at: Moment.epoch() })
+}
+
 // Ann has posted a tune twice, a curator has removed the copy, and Bo is searching for it.
 fn sample_state() -> State {
   var sample = State {}
   sample.tunes.insert("kesh", tune_by("ann"))
   sample.tunes.insert("faulty", tune_by("ann"))
   sample.removals.insert("faulty", removal())
+  sample.reports.insert(("kesh", "bo"), report_by("bo"))
   sample.searches.insert("jig", search_by("bo"))
   sample
 }
@@ -101,4 +106,11 @@ test "only a curator can remove a tune or put it back" {
   role = each(0, curator)
   expect is_allowed("bo", role, db => db.removals.put("kesh", removal())) == (role == curator)
   expect is_allowed("ann", role, db => db.removals.remove("faulty")) == (role == curator)
+}
+
+test "a report is its sender's, and only a curator dismisses it" {
+  expect is_allowed("cy", db => db.reports.put(("kesh", "cy"), report_by("cy")))
+  expect not is_allowed("ann", db => db.reports.put(("kesh", "cy"), report_by("cy")))
+  role = each(0, curator)
+  expect is_allowed("ann", role, db => db.reports.remove(("kesh", "bo"))) == (role == curator)
 }

@@ -99,4 +99,5 @@ export mutation delete(user: User, edit db: State, seen: Seen<ShownTune>) {
   seen.check_unchanged(ShownTune { id, details: saved.details })
   db.tunes.remove(id)
   db.removals.remove(id)
+  db.close_reports(id)
 }

@@ -14,6 +14,7 @@ import ./tune_forms
 import ./find_screen
 import ./search_screen
 import ./edit_search_screen
+import ./desk_screen
 
 // The page's settings, which an ordinary app leaves as they are.
 const config = site.Config {}

@@ -1,9 +1,29 @@
-// Removing a tune, and what its poster and the curators then see.
+// Reporting or removing a tune, and what its poster and the curators then see.
 import calls
 import widgets/dialog
 import widgets/relative_time { RelativeTime }
+import widgets/toasts
 import ../../src/curation { Reason }
+import ../../src/reports
 import ../../src/tunes { ShownRemoval, ShownTune }
+
+pub view ReportButton(tune: ShownTune) {
+  var is_asking = false
+
+  <button class="ghost" on.click={@is_asking = true}>"Report a fault"</button>
+  if @is_asking {
+    <ReasonDialog
+      title="Report {tune.details.title}"
+      detail="Only the curators will see this."
+      verb="Tell the curators"
+      on.send={
+        await Server.reports.send(tune.id, value)
+        toasts.show("Thank you. A curator will take a look.", kind: :success)
+      }
+      on.close={@is_asking = false}
+    />
+  }
+}
 
 pub view RemoveButton(tune: ShownTune) {
   live decision = calls.deciding_on(tune)

@@ -6,6 +6,7 @@ import widgets/dialog
 import widgets/toasts
 import widgets/tooltips
 import ../../src/account
+import ../../src/desk
 import ./sign_in { SignInAgain }
 
 // Goes around every screen, including the sign-in form.
@@ -27,6 +28,7 @@ pub view Layout(children: view()) {
 pub view Shell(children: view()) in Layout {
   live name = await Server.account.my_name()
   live is_curator = await Server.account.is_curator()
+  live waiting = await Server.desk.waiting_count()
 
   task live { await Server.follow_changes() }
 
@@ -38,6 +40,11 @@ pub view Shell(children: view()) in Layout {
         <NavLink section="find"><Icon name={icons.search}/>"Find"</NavLink>
         <NavLink section="tunes"><Icon name={icons.book_open}/>"Tunebook"</NavLink>
         if @is_curator {
+          <NavLink section="desk">
+            <Icon name={icons.lamp_desk}/>
+            "Desk"
+            if @waiting > 0 { <span class="badge primary">"{@waiting}"</span> }
+          </NavLink>
           <NavLink section="people"><Icon name={icons.users}/>"People"</NavLink>
         }
       </nav>

@@ -7,7 +7,7 @@ import widgets/relative_time { RelativeTime }
 import ../../src/tunes { ShownTune }
 import ./layout { Shell }
 import ./music/staff { Staff }
-import ./curation_views { RemovalNotice, RemoveButton }
+import ./curation_views { RemovalNotice, RemoveButton, ReportButton }
 
 view TuneScreen(id: Text) at "/tunes/{id}" in Shell {
   live page = await Server.tunes.one(id)
@@ -22,7 +22,11 @@ view TuneScreen(id: Text) at "/tunes/{id}" in Shell {
       }
     </hgroup>
     if @page.may_change { <PosterButtons tune={@page.tune}/> }
-    if @page.may_remove { <RemoveButton tune={@page.tune}/> }
+    if @page.may_remove {
+      <RemoveButton tune={@page.tune}/>
+    } else if not @page.may_change {
+      <ReportButton tune={@page.tune}/>
+    }
   </header>
   if @page.removal is some(removal) {
     <RemovalNotice tune={@page.tune} removal={removal} may_restore={@page.may_restore}/>

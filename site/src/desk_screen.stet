@@ -1,0 +1,64 @@
+// The curators' desk.
+import calls
+import widgets/relative_time { RelativeTime }
+import ../../src/desk { ListedReport, RemovedTune }
+import ./layout { Shell }
+
+view DeskScreen() at "/desk" in Shell {
+  live waiting = await Server.desk.list()
+
+  <title>"Curator's desk"</title>
+  <hgroup>
+    <h1>"Curator's desk"</h1>
+    <p>"Open a tune to look it over, and then remove it or put it back."</p>
+  </hgroup>
+  <section>
+    <h2>"Reported"</h2>
+    if @waiting.reports.is_empty() { <p class="empty">"No reports are waiting."</p> }
+    <ul class="list reports">
+      for listed in @waiting.reports key (listed.report.tune_id, listed.report.reporter_id) {
+        <ReportRow listed={listed}/>
+      }
+    </ul>
+  </section>
+  <section>
+    <h2>"Removed"</h2>
+    if @waiting.removed.is_empty() { <p class="empty">"Every tune is in the tunebook."</p> }
+    <ul class="list removed">
+      for tune in @waiting.removed { <RemovedRow tune={tune}/> }
+    </ul>
+  </section>
+}
+
+view ReportRow(listed: ListedReport) {
+  live decision = calls.deciding_on(listed.report)
+
+  <li>
+    <div>
+      <a class="tune-name" href="/tunes/{listed.report.tune_id}">{listed.title}</a>
+      <p class="story">{listed.report.reason}</p>
+      <small>
+        "{listed.reporter} · " <RelativeTime at={listed.report.sent_at} is_past={true}/>
+      </small>
+    </div>
+    <button
+      aria-label="Dismiss {listed.reporter}'s report of {listed.title}"
+      on.click={await Server.desk.dismiss(@decision.seen)}
+    >
+      "Dismiss"
+    </button>
+  </li>
+}
+
+view RemovedRow(tune: RemovedTune) {
+  <li>
+    <div>
+      <a class="tune-name" href="/tunes/{tune.id}">{tune.title}</a>
+      <p class="story">{tune.removal.reason}</p>
+      <small>
+        "{tune.removal.curator} · " <RelativeTime at={tune.removal.removed_at} is_past={true}/>
+      </small>
+    </div>
+    if tune.removal.is_edited_since { <span class="badge primary">"Edited since"</span> }
+  </li>
+}

@@ -1,0 +1,49 @@
+import test_tabs { css }
+import server/scenarios { becomes_true, wait }
+import ./account { joined, signed_in }
+import ./answers { Hunt, start_hunt }
+import ./curation
+import ./main { play }
+import ./reports
+import ./tunes { rewrite, seen_tune }
+
+with scenarios
+
+test "a report waits on the desk until it's dismissed, or its tune is removed" with test_tabs {
+  play(() => {
+    Hunt { ann, bo, tune_id, .. } = start_hunt()
+    reporter = bo.open_tab("/tunes/{tune_id}")
+    reporter.click("Report a fault")
+    reporter.type("What's wrong with it?", "No B part.")
+    reporter.click("Tell the curators")
+    joined("cy").send(Server.reports.send(tune_id, "Overplayed."))
+
+    curator = signed_in("admin")
+    tab = curator.open_tab("/desk")
+    expect tab.texts(css("nav .badge")) == ["2"]
+    tab.click("Dismiss cy's report of The Kesh")
+    expect tab.texts(css(".reports .story")) == ["No B part."]
+
+    curator.send(Server.curation.remove(seen_tune(curator, tune_id), "Unfinished."))
+    wait(2s)
+    expect tab.texts(css(".story")) == ["Unfinished."] and tab.count(css(".badge")) == 0
+    rewrite(ann, tune_id, "GAG GAB")
+    expect becomes_true(2s, () => tab.texts(css(".badge")) == ["1", "Edited since"])
+  })
+}
+
+test "a poster can't see or dismiss a report, and deleting their tune ends it" {
+  play(() => {
+    Hunt { ann, bo, tune_id, .. } = start_hunt()
+    curator = signed_in("admin")
+    bo.send(Server.reports.send(tune_id, "No B part."))
+    dismissal = Server.desk.dismiss(Seen.of(curator.send(Server.desk.list()).reports[0].report))
+    expect ann.send(Server.desk.list()) fails e and e.kind is :forbidden
+    expect ann.send(dismissal) fails e and e.kind is :forbidden
+
+    bo.send(Server.reports.send(tune_id, "And it's in the wrong key."))
+    expect curator.send(dismissal) fails e and e.code == "changed_elsewhere"
+    ann.send(Server.tunes.delete(seen_tune(ann, tune_id)))
+    expect curator.send(Server.desk.list()).reports.is_empty()
+  })
+}
