@@ -12,6 +12,7 @@ import ./curation
 import ./desk
 import ./reports
 import ../share/tune_details { TuneDetails }
+import ./standards
 
 // This fails if a user can see or change what's another's, or use what's only for curators. It
 // finds each export by itself, and lets off those that are listed as shared.
@@ -85,13 +86,15 @@ fn set_up_users(name: Str) -> Customer {
   expect signed_out.post("/_calls/sign_out", "").status() == 204
   ((clerk, _), (leaver, leaver_id)) =
     (invited("clerk-{name}", :curator), invited("left-{name}", :curator))
+  admin.send(Server.standards.post_all())
   use_the_board(user)
   use_the_desk(user, admin, title: name)
   Customer {
     people: [user],
     staff: [copy admin, copy clerk],  // They may see every user's data.
     staff_only: [
-      "/_calls/people/*", "/_calls/curation/*", "/_calls/desk/list", "/_calls/desk/dismiss",
+      "/_calls/people/*", "/_calls/curation/*", "/_calls/standards/*", "/_calls/desk/list",
+      "/_calls/desk/dismiss",
     ],
     refused: [(signed_out, "/_calls/account/my_name"), (clerk, only_for_admins)],
     leavers: [(leaver, admin.new_call(Server.people.set_disabled(leaver_id, true)))],

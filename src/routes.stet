@@ -14,6 +14,7 @@ import ./board
 import ./curation
 import ./desk
 import ./reports
+import ./standards
 
 // To keep one user from filling the server, add `calls_per_tenant` (`stet doc OVERLOAD`).
 pub fn config() -> http.Config {
@@ -32,6 +33,7 @@ pub fn add(edit router: backend.Router) {
   reports.add_routes(edit router)
   finder.add_routes(edit router)
   searches.add_routes(edit router)
+  standards.add_routes(edit router)
   tunes.add_routes(edit router)
   people.add_routes(edit router)
   reset.add_routes(edit router)

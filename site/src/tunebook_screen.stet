@@ -1,12 +1,15 @@
 // Every tune, to look up by any of its names.
 import icons { Icon }
 import extra/data_table
+import ../../src/account
+import ../../src/standards
 import ../../src/tunes { ListedTune }
 import ./layout { Shell }
 import ./curation_views { MyRemovedTunes }
 
 view TunebookScreen() at "/tunes" in Shell {
   live listed = await Server.tunes.list()
+  live is_curator = await Server.account.is_curator()
 
   <title>"Tunebook"</title>
   <header>
@@ -18,7 +21,14 @@ view TunebookScreen() at "/tunes" in Shell {
   </header>
   <MyRemovedTunes/>
   if @listed.is_empty() {
-    <p class="empty">"Nobody has posted a tune yet."</p>
+    <div class="empty">
+      <p>"Nobody has posted a tune yet."</p>
+      if @is_curator {
+        <button on.click={await Server.standards.post_all()}>
+          "Start with ten session standards"
+        </button>
+      }
+    </div>
   } else {
     <TuneTable listed={@listed}/>
   }

@@ -1,0 +1,30 @@
+import test_tabs { css }
+import server/scenarios
+import ../share/score { eighth }
+import ./account { joined, signed_in }
+import ./main { play }
+import ./tunes
+
+test "every bar of a standard is as long as its rhythm asks" {
+  for tune in standards {
+    eighths = match tune.rhythm {
+      :polka => 4
+      :jig => 6
+      else => 8
+    }
+
+    for bar in tune.score().bars { expect bar.symbols.sum(it => it.length) == eighths * eighth }
+  }
+}
+
+test "only a curator can post the standards, and none is posted twice" with scenarios, test_tabs {
+  play(() => {
+    expect joined("ann").send(Server.standards.post_all()) fails e and e.kind is :forbidden
+    curator = signed_in("admin")
+    tab = curator.open_tab("/tunes")
+    tab.click("Start with ten session standards")
+    expect tab.count(css(".tune-name")) == 10
+    curator.send(Server.standards.post_all())
+    expect curator.send(Server.tunes.list()).size == 10
+  })
+}
