@@ -30,3 +30,18 @@
 .staff .odd { color: var(--odd) }
 .staff .matched .letter { fill: currentColor; font-weight: 700 }
 .staff .ring { fill: none; stroke: currentColor; stroke-width: 1.4 }
+
+/* Playing */
+.playable { display: grid; grid-template-columns: auto minmax(0, 1fr); gap: .75rem; align-items: start }
+.playable .play { position: relative; z-index: 2; margin-top: 1.75rem; border-radius: 50%; color: var(--primary-text) }
+.playable .play svg { fill: currentColor }
+.staff .glow { fill: var(--primary-text); opacity: .3 }
+
+@media (max-width: 40rem) {
+  .playable { grid-template-columns: minmax(0, 1fr); gap: 0 }
+  .playable .play { margin: 0; justify-self: start; order: 1 }
+}
+
+@media print {
+  .playable .play { visibility: hidden }
+}

@@ -1,5 +1,5 @@
 import test_tabs { css, open_tab }
-import server/scenarios { TestClient, anonymous, kill, start }
+import server/scenarios { TestClient, anonymous, kill, start, wait }
 import ./account { join_by_form, joined, signed_in }
 import ./main { play }
 
@@ -89,7 +89,7 @@ test "the tunebook lists tunes by name, and finds one by another of its names"
     expect tab.texts(css(".tune-name")) == ["Cooley's", "The Kesh"]
     expect tab.is_visible("2 tunes to check each fragment against")
     tab.type(css("input[type=search]"), "kincora")
-    scenarios.wait(1s)
+    wait(1s)
     expect tab.texts(css(".tune-name")) == ["The Kesh"]
     expect tab.texts(css("td"))[1..] == ["Jig", "G major", "ann"]
   })
@@ -145,5 +145,24 @@ test "an edit doesn't silently undo one from another device" with scenarios, tes
     tab.click("Save")
     expect tab.has_text(css("main"), "while you were editing")
     expect seen_tune(ann, id).value.details.notes == "GABc"
+  })
+}
+
+test "a tune plays through its repeat, and stops when it's told to or left"
+    with scenarios, test_tabs {
+  play(() => {
+    ann = joined("ann")
+    tab = ann.open_tab("/tunes/{ann.send(Server.tunes.post(kesh))}")
+    tab.click("Play The Kesh")
+    wait(9s)  // Eight bars of six eighths take 9.6 seconds.
+    expect tab.is_visible("Stop The Kesh") and tab.count(css(".glow")) == 1
+    wait(1s)
+    tab.click("Play The Kesh")
+    tab.click("Stop The Kesh")
+    expect tab.count(css(".glow")) == 0
+    tab.click("Play The Kesh")
+    tab.click("Tunebook")
+    tab.click("The Kesh")
+    expect tab.is_visible("Play The Kesh")
   })
 }

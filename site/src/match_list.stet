@@ -2,7 +2,7 @@
 import extra/data_table/pagination { Pagination }
 import widgets/relative_time { RelativeTime }
 import ../../src/finder { Match, Results }
-import ./music/staff { Staff }
+import ./music/playable_staff { PlayableStaff }
 import ./wording
 
 // `verdict` draws whatever goes at the foot of a match, such as a button to accept it.
@@ -52,7 +52,9 @@ view MatchCard(found: Match, children: view()) {
       "{@details.rhythm.label} · {@details.key.label} · Posted by {found.poster} "
       <RelativeTime at={found.posted_at} is_past={true}/>
     </small>
-    <Staff
+    <PlayableStaff
+      name={@details.title}
+      is_whole={@is_whole}
       bars={@bars}
       in_key={@details.key}
       marks={if @is_whole { @finding.marks } else { @finding.first.marks }}

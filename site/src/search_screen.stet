@@ -8,7 +8,7 @@ import ../../src/finder
 import ../../src/searches { SearchPage }
 import ./layout { Shell }
 import ./match_list { MatchList }
-import ./music/staff { Staff }
+import ./music/playable_staff { PlayableStaff }
 import ./answer_views { AcceptButton, AnswerBanner }
 
 view SearchScreen(id: Text, edit page: Int = 1) at "/searches/{id}" in Shell {
@@ -28,7 +28,11 @@ view SearchScreen(id: Text, edit page: Int = 1) at "/searches/{id}" in Shell {
     <AnswerBanner search={@about.search} answer={answer} may_reopen={@about.may_reopen}/>
   }
   <div class="card stack fragment">
-    <Staff bars={@details.scrap.score().bars} in_key={@details.scrap.key}/>
+    <PlayableStaff
+      name="the fragment"
+      bars={@details.scrap.score().bars}
+      in_key={@details.scrap.key}
+    />
     if not @details.story.is_blank() { <p class="story">{@details.story}</p> }
   </div>
   <MatchList results={@results} on.turn={@page = value}>

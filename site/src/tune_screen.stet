@@ -6,7 +6,7 @@ import widgets/dialog
 import widgets/relative_time { RelativeTime }
 import ../../src/tunes { ShownTune }
 import ./layout { Shell }
-import ./music/staff { Staff }
+import ./music/playable_staff { PlayableStaff }
 import ./curation_views { RemovalNotice, RemoveButton, ReportButton }
 
 view TuneScreen(id: Text) at "/tunes/{id}" in Shell {
@@ -39,7 +39,12 @@ view TuneScreen(id: Text) at "/tunes/{id}" in Shell {
         "Posted by {@page.poster} " <RelativeTime at={@page.posted_at} is_past={true}/>
       </small>
     </div>
-    <Staff bars={@details.score().bars} in_key={@details.key}/>
+    <PlayableStaff
+      name={@details.title}
+      is_whole={true}
+      bars={@details.score().bars}
+      in_key={@details.key}
+    />
   </div>
   if not @details.story.is_blank() { <p class="story">{@details.story}</p> }
   <details>

@@ -3,7 +3,7 @@ import editing { Draft }
 import ../../../share/keys { Key }
 import ../../../share/notation
 import ../../../share/score { Score }
-import ./staff { Staff }
+import ./playable_staff { PlayableStaff }
 
 type Reading = understood(Score) | mistake(message: Text)
 
@@ -36,7 +36,7 @@ view Preview(written: Score, in_key: Key) {
   if written.bars.is_empty() {
     <p class="muted">"The notes will appear on a staff here as you type them."</p>
   } else {
-    <Staff bars={written.bars} in_key={in_key}/>
+    <PlayableStaff name="these notes" bars={written.bars} in_key={in_key}/>
     <div class="row">
       <small class="muted">{written.note_count().with_noun("note", "notes")}</small>
     </div>

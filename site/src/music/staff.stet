@@ -8,7 +8,7 @@ import ./glyphs
 const headroom = 16.0
 const footroom = 22.0
 
-pub view Staff(bars: List<Bar>, in_key: Key, marks: Marks = Marks {}) {
+pub view Staff(bars: List<Bar>, in_key: Key, marks: Marks = Marks {}, sounding: Int? = none) {
   live engraved = bars.map(bar => engraving.engrave(bar, in_key))
   live extent = engraving.extent(@engraved)
   live top = @extent.0 - headroom
@@ -41,6 +41,9 @@ pub view Staff(bars: List<Bar>, in_key: Key, marks: Marks = Marks {}) {
           </text>
         }
         <g transform="translate(0 {-@top})">
+          if bar.heads.first_where(head => head.id == sounding) is some(head) {
+            <circle class="glow" cx="{head.x}%" cy={head.y} r="11"/>
+          }
           <BarContents engraved={bar} marks={marks} letters_y={@extent.1 + 14.0}/>
         </g>
       </svg>
