@@ -1,5 +1,6 @@
 @import "stet/look";
 @import "./staff.css";
+@import "./fingerboard.css";
 
 /* The colors are a fiddle's varnish and manuscript paper. */
 @palette { color: #8f3f17; gray: warm }

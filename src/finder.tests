@@ -72,3 +72,19 @@ test "every match is on some page, and an old exact match is above newer variati
     expect anonymous().send(Server.finder.matches(kesh_in_d)) fails e and e.kind is :signed_out
   })
 }
+
+test "a fragment can be tapped out on the fingerboard" with test_tabs {
+  play(() => {
+    ann = joined("ann")
+    _ = ann.send(Server.tunes.post(cooleys))
+    tab = ann.open_tab("/find")
+    tab.click("Tap it out on the fingerboard")
+    for place in ["A on the A", "e on the A", "e on the e", "g on the e"] {
+      tab.click("{place} string")
+    }
+
+    for button in ["Take back", "d on the A string", "Bar line"] { tab.click(button) }
+    wait(1s)
+    expect tab.value("The notes you remember") == "A e e d |" and tab.is_visible("1 exact match")
+  })
+}

@@ -6,7 +6,11 @@ import ./layout { Field }
 import ./music/notes_editor { NotesEditor }
 
 pub view FragmentField(edit scrap: Draft<Fragment>) {
-  <NotesEditor typed={@scrap.notes.text()} in_key={edit @scrap.key}>
+  <NotesEditor
+    typed={@scrap.notes.text()}
+    in_key={edit @scrap.key}
+    on.change={editing.enter(edit @scrap.notes, value)}
+  >
     <label>
       "The notes you remember"
       <input

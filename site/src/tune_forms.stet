@@ -73,7 +73,11 @@ view TuneFields(edit tune: Draft<TuneDetails>) {
     </label>
   </div>
   <OtherNamesField tune={edit @tune}/>
-  <NotesEditor typed={@tune.notes.text()} in_key={edit @tune.key}>
+  <NotesEditor
+    typed={@tune.notes.text()}
+    in_key={edit @tune.key}
+    on.change={editing.enter(edit @tune.notes, value)}
+  >
     <label>
       "Notes"
       <textarea

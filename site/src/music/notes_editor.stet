@@ -4,6 +4,7 @@ import ../../../share/keys { Key }
 import ../../../share/notation
 import ../../../share/score { Score }
 import ./playable_staff { PlayableStaff }
+import ./fingerboard { Fingerboard }
 
 type Reading = understood(Score) | mistake(message: Text)
 
@@ -11,7 +12,7 @@ fn read_notes(typed: Str, key: Key) -> Reading {
   :understood(notation.parse(typed, key) catch mistake { return :mistake(mistake.message()) })
 }
 
-pub view NotesEditor(typed: Str, edit in_key: Draft<Key>, children: view()) {
+pub view NotesEditor(typed: Str, edit in_key: Draft<Key>, on.change: Text, children: view()) {
   live chosen_key = @in_key.value() else :unstated
 
   <div class="notes-fields">
@@ -29,7 +30,13 @@ pub view NotesEditor(typed: Str, edit in_key: Draft<Key>, children: view()) {
       :understood(written) => <Preview written={written} in_key={@chosen_key}/>
     }
   </div>
-  <TypingGuide/>
+  <div>
+    <details>
+      <summary>"Tap it out on the fingerboard"</summary>
+      <Fingerboard typed={typed} in_key={@chosen_key} on.change={on.change(value)}/>
+    </details>
+    <TypingGuide/>
+  </div>
 }
 
 view Preview(written: Score, in_key: Key) {

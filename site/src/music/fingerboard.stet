@@ -1,0 +1,66 @@
+// A fiddle's first position, for those whose fingers know a tune better than its letters.
+import icons { Icon }
+import ../../../share/keys { Key }
+import ../../../share/score { Bar, Note, Symbol, eighth }
+import ./player
+import ./tones
+
+// The pitches of the E, A, D and G strings.
+const open_strings = [16, 9, 2, -5]
+
+pub view Fingerboard(typed: Str, in_key: Key, on.change: Text) {
+  fn append(word: Str) { on.change("{typed.trim()} {word}".trim()) }
+
+  fn finger(note: Note) {
+    append(spelling(note, in_key))
+    alone = Bar { number: 1, symbols: [Symbol { id: 0, note, length: 2 * eighth }] }
+    player.play("fingerboard", tones.tones_of([alone]))
+  }
+
+  <div class="fingerboard" role="group" aria-label="Fingerboard">
+    for open in open_strings {
+      for stop in 0..=7 {
+        note = note_at(open + stop, in_key)
+        <button
+          type="button"
+          class="plain"
+          class.in-key={note.alteration == in_key.alteration(note.degree)}
+          aria-label="{note.letter()} on the {note_at(open, :unstated).letter()} string"
+          on.click={finger(note)}
+        >
+          <span>{note.letter()}</span>
+        </button>
+      }
+    }
+  </div>
+  <div class="row">
+    <button type="button" class="small" on.click={append("|")}>"Bar line"</button>
+    <button type="button" class="small" on.click={on.change(without_last(typed))}>
+      <Icon name={icons.delete}/>
+      "Take back"
+    </button>
+  </div>
+}
+
+// Names a pitch as a natural if it can, and otherwise with the kind of sign that the key uses.
+fn note_at(pitch: Int, key: Key) -> Note {
+  for alteration in [0, if key.sharps < 0 { -1 } else { 1 }] {
+    for degree in -7..21 {
+      note = Note { degree, alteration }
+      if note.pitch() == pitch { return note }
+    }
+  }
+
+  panic("every pitch on the fingerboard has a name")
+}
+
+fn spelling(note: Note, key: Key) -> Text {
+  needs_natural = note.alteration == 0 and key.alteration(note.degree) != 0
+  if needs_natural { "{note.letter()}♮" } else { note.letter() }
+}
+
+// Drops the last note, rest or bar line, with the marks that follow it.
+fn without_last(typed: Str) -> Text {
+  last = typed.bytes.find_last_where(it => it is 'A'..='G' | 'a'..='g' | 'z' | '|') else 0
+  typed.first_bytes(last).trim()
+}

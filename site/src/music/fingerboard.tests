@@ -1,0 +1,15 @@
+import ../../../share/notation
+
+test "in every key, each place on the fingerboard types the pitch that it sounds" {
+  for key in Key.all {
+    for pitch in -5..=23 {
+      typed = spelling(note_at(pitch, key), key)
+      expect notation.parse(typed, key).bars[0].symbols[0].note?.pitch() == pitch
+    }
+  }
+}
+
+test "taking back drops one note or bar line at a time" {
+  expect without_last("DE f♯' ") == "DE" and without_last("DE |") == "DE"
+  expect without_last("DE") == "D" and without_last("") == ""
+}
