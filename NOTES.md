@@ -20,6 +20,7 @@
 - Only the person who posted a tune can edit or delete it. A curator can't.
 - Only the seeker can edit their search, declare it solved or reopen it. A curator can't.
 - Only the seeker or a curator can take a search down.
+- Any member can leave a lead on a search. Only its author or a curator can delete it, though it goes if the search does.
 - A search can only be solved by a tune that's in the tunebook and matches it at that moment.
 - Only a curator can remove a tune from the tunebook, or put it back.
 - A removed tune matches nothing. Only its poster and the curators can see it, or why it was removed.

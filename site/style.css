@@ -58,6 +58,15 @@ textarea.typed-notes { font-size: 1.05rem; letter-spacing: .03em }
 .pinned h2 a { color: inherit; text-decoration: none }
 .pinned h2 a::after { content: ""; position: absolute; inset: 0; z-index: 1 }
 .pinned .badge, .match .badge { height: auto; white-space: normal }
+
+/* A fragment and its leads are on the left, and its matches on the right. A phone stacks them. */
+.hunt { display: grid; gap: 1.75rem; grid-template-columns: minmax(0, 1fr); align-items: start }
+
+@media (min-width: 60rem) {
+  .hunt { grid-template: auto 1fr / repeat(2, minmax(0, 1fr)) }
+  .hunt > .results { grid-area: 1 / 2 / span 2 }
+}
+
 .answer { display: flex; align-items: center; gap: 1rem; padding: 1rem 1.25rem; border-radius: var(--radius); background: var(--solved) }
 .answer > svg { flex: none; width: 2rem; height: 2rem; color: var(--matched) }
 .answer > div { flex: 1 }

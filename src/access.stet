@@ -4,7 +4,7 @@ import calls
 import server/backend { User }
 import server/private_rows { Private }
 import ./roles { Role }
-import ./state { Search, State, Tune }
+import ./state { Lead, Search, State, Tune }
 
 pub fn is_curator(user: User) -> Bool { user.role >= Role.curator.rank() }
 
@@ -129,4 +129,16 @@ pub fn search(db: State, user: User, id: Str, action: SearchAction) -> Search {
 // Every member may see every search. These come with their ids, newest first.
 pub fn all_searches(db: State) -> List<(Text, Search)> {
   db.searches.all().reversed().map(row => (row.key(), row.value()))
+}
+
+// ## Leads
+
+pub fn may_delete_lead(user: User, lead: Lead) -> Bool {
+  lead.author_id == user.id or is_curator(user)
+}
+
+pub fn check_may_delete_lead(user: User, lead: Lead) {
+  if not may_delete_lead(user, lead) {
+    fail calls.forbidden("Only its author or a curator can delete a lead.")
+  }
 }

@@ -24,11 +24,13 @@ test "each route keeps users apart" with scenarios {
     :shared("/_calls/tunes/list"),
     :shared("/_calls/tunes/one"),
     :shared("/_calls/board/list"),
+    :shared("/_calls/leads/list"),
     :shared("/_calls/desk/waiting_count"),                    // It's 0 for every member.
     :shared_input("POST /_calls/answers/accept", "tune_id"),  // Anyone's tune can be the answer.
     :shared("/_calls/searches/one"),
     :shared("/_calls/finder/*"),
     :shared_input("POST /_calls/reports/send", "tune_id"),
+    :shared_input("POST /_calls/leads/post", "search_id"),
   ])
 }
 

@@ -17,6 +17,7 @@ pub data Card {
   seeker: Text,
   posted_at: Moment,
   tally: Tally,
+  lead_count: Int,
   answer: ShownAnswer?,
 }
 
@@ -39,6 +40,7 @@ export query list(user: User, db: State, shelf: Shelf, wanted_page: Int = 1) -> 
     seeker: account.name_of(db, search.seeker_id),
     posted_at: search.posted_at,
     tally: finder.count_matches(melodies, findings.fragment_pitches(search.details.scrap)),
+    lead_count: db.leads.count_under(id),
     answer: searches.shown_answer(db, search),
   })
 

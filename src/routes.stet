@@ -15,6 +15,7 @@ import ./curation
 import ./desk
 import ./reports
 import ./standards
+import ./leads
 
 // To keep one user from filling the server, add `calls_per_tenant` (`stet doc OVERLOAD`).
 pub fn config() -> http.Config {
@@ -35,6 +36,7 @@ pub fn add(edit router: backend.Router) {
   searches.add_routes(edit router)
   standards.add_routes(edit router)
   tunes.add_routes(edit router)
+  leads.add_routes(edit router)
   people.add_routes(edit router)
   reset.add_routes(edit router)
   backend.add_sign_out(edit router, database)

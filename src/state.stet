@@ -33,11 +33,19 @@ pub data Search {
   answer: Answer? = none,
 }
 
+pub type LeadText = Text
+  where not it.is_blank() and it.char_count() <= 1_000, "Enter a lead of up to 1,000 characters."
+
+pub data Lead { author_id: Text, posted_at: Moment, text: LeadText }
+
 pub type State {
   // By user id. Show these to others, and not email addresses.
   pub names: store.Table<Text, UserName> = store.Table(),
   pub tunes: store.Table<Text, Tune> = store.Table(),       // by id
   pub searches: store.Table<Text, Search> = store.Table(),  // by id
+
+  // By the search's id and then the lead's.
+  pub leads: store.Table<(Text, Text), Lead> = store.Table(),
 
   // By tune id. A tune is out of the tunebook while it has a row here, which belongs to its poster.
   pub removals: store.Table<Text, Private<Removal>> = store.Table(),
@@ -73,7 +81,7 @@ pub State is saved_state.Stored {
   // This runs after every change, whichever mutation, job or sign-up made it. If a rule is broken,
   // nothing is saved. Each `proved require` shows that no mutation can break its rule.
   fn rules(before: State, after: State, edit tx: saved_state.Tx) {
-    State { names, tunes, searches, removals, reports } = after
+    State { names, tunes, searches, leads, removals, reports } = after
     is_curator = tx.role >= Role.curator.rank()
 
     only_own_name = names.all_changes(before.names, (member_id, _, _) => member_id == tx.user_id)
@@ -130,5 +138,16 @@ pub State is saved_state.Stored {
 
     kept_answers = tx.keeps_rule("a search is only solved by a tune that matches it", answers_match)
     proved require kept_answers
+
+    only_own_leads = leads.all_changes(before.leads, ((search_id, _), old_lead, new_lead) => {
+      was_theirs = old_lead is none or old_lead?.author_id == tx.user_id
+      if new_lead is some(lead) {
+        was_theirs and lead.author_id == tx.user_id
+      } else {
+        was_theirs or is_curator or not searches.has(search_id)
+      }
+    })
+
+    tx.guard_rule("a lead is its author's, and only they or a curator delete it", only_own_leads)
   }
 }

@@ -28,6 +28,10 @@ fn report_by(reporter_id: Str) -> Private<Report> {
   Private(reporter_id, Report { reason: "Too short", sent_at: Moment.epoch() })
 }
 
+fn lead_by(author_id: Str) -> Lead {
+  Lead { author_id, posted_at: Moment.epoch(), text: "Ask Mary" }
+}
+
 // Ann has posted a tune twice, a curator has removed the copy, and Bo is searching for it.
 fn sample_state() -> State {
   var sample = State {}
@@ -36,6 +40,7 @@ fn sample_state() -> State {
   sample.removals.insert("faulty", removal())
   sample.reports.insert(("kesh", "bo"), report_by("bo"))
   sample.searches.insert("jig", search_by("bo"))
+  sample.leads.insert(("jig", "1"), lead_by("ann"))
   sample
 }
 
@@ -113,4 +118,12 @@ test "a report is its sender's, and only a curator dismisses it" {
   expect not is_allowed("ann", db => db.reports.put(("kesh", "cy"), report_by("cy")))
   role = each(0, curator)
   expect is_allowed("ann", role, db => db.reports.remove(("kesh", "bo"))) == (role == curator)
+}
+
+test "a lead is its author's, and only they or a curator delete it" {
+  expect is_allowed("bo", db => db.leads.put(("jig", "2"), lead_by("bo")))
+  expect not is_allowed("bo", db => db.leads.put(("jig", "2"), lead_by("ann")))
+  expect not is_allowed("bo", db => db.leads.put(("jig", "1"), lead_by("bo")))
+  role = each(0, curator)
+  expect is_allowed("bo", role, db => db.leads.remove(("jig", "1"))) == (role == curator)
 }

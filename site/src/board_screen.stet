@@ -78,6 +78,9 @@ view SearchCard(card: Card) {
           {wording.tally(card.tally)}
         </span>
       }
+      if card.lead_count > 0 {
+        <small class="lead-count muted end">{card.lead_count.with_noun("lead", "leads")}</small>
+      }
     </div>
   </article>
 }

@@ -5,15 +5,18 @@ import router
 import widgets/dialog
 import widgets/relative_time { RelativeTime }
 import ../../src/finder
+import ../../src/leads
 import ../../src/searches { SearchPage }
 import ./layout { Shell }
 import ./match_list { MatchList }
 import ./music/playable_staff { PlayableStaff }
 import ./answer_views { AcceptButton, AnswerBanner }
+import ./lead_list { LeadList }
 
 view SearchScreen(id: Text, edit page: Int = 1) at "/searches/{id}" in Shell {
   live about = await Server.searches.one(id)
   live results = await Server.finder.matches_for_search(id, @page)
+  live conversation = await Server.leads.list(id)
   live details = @about.search.details
 
   <title>{@details.headline}</title>
@@ -27,23 +30,30 @@ view SearchScreen(id: Text, edit page: Int = 1) at "/searches/{id}" in Shell {
   if @about.answer is some(answer) {
     <AnswerBanner search={@about.search} answer={answer} may_reopen={@about.may_reopen}/>
   }
-  <div class="card stack fragment">
-    <PlayableStaff
-      name="the fragment"
-      bars={@details.scrap.score().bars}
-      in_key={@details.scrap.key}
-    />
-    if not @details.story.is_blank() { <p class="story">{@details.story}</p> }
+  <div class="hunt">
+    <div class="stack">
+      <div class="card stack fragment">
+        <PlayableStaff
+          name="the fragment"
+          bars={@details.scrap.score().bars}
+          in_key={@details.scrap.key}
+        />
+        if not @details.story.is_blank() { <p class="story">{@details.story}</p> }
+      </div>
+    </div>
+    <div class="stack results">
+      <MatchList results={@results} on.turn={@page = value}>
+        view verdict(found) {
+          if @about.may_solve {
+            <AcceptButton search={@about.search} tune={found.tune}/>
+          } else if @about.answer?.tune_id == found.tune.id {
+            <span class="badge success end">"Accepted by {@about.seeker}"</span>
+          }
+        }
+      </MatchList>
+    </div>
+    <div class="stack"><LeadList search_id={id} listed={@conversation}/></div>
   </div>
-  <MatchList results={@results} on.turn={@page = value}>
-    view verdict(found) {
-      if @about.may_solve {
-        <AcceptButton search={@about.search} tune={found.tune}/>
-      } else if @about.answer?.tune_id == found.tune.id {
-        <span class="badge success end">"Accepted by {@about.seeker}"</span>
-      }
-    }
-  </MatchList>
 }
 
 view SearchButtons(about: SearchPage) {

@@ -1,0 +1,55 @@
+// The conversation under a fragment.
+import icons { Icon }
+import widgets/dialog
+import widgets/relative_time { RelativeTime }
+import ../../src/leads { ShownLead }
+
+pub view LeadList(search_id: Str, listed: List<ShownLead>) {
+  fn delete(id: Str) {
+    if await dialog.confirm("Delete this lead?", accept: "Delete it", is_destructive: true) {
+      await Server.leads.delete(search_id, id)
+    }
+  }
+
+  <h2>"Leads"</h2>
+  if not listed.is_empty() {
+    <ul class="list leads" tabindex="-1">
+      for lead in listed {
+        <li>
+          <div>
+            <p class="story">{lead.text}</p>
+            <small>"{lead.author} · " <RelativeTime at={lead.posted_at} is_past={true}/></small>
+          </div>
+          if lead.may_delete {
+            <button
+              class="ghost icon"
+              aria-label="Delete {lead.author}'s lead"
+              on.click={await delete(lead.id)}
+            >
+              <Icon name={icons.trash}/>
+            </button>
+          }
+        </li>
+      }
+    </ul>
+  }
+  <form
+    on.submit={
+      await Server.leads.post(search_id, form)
+      form.reset()
+    }
+  >
+    <div>
+      <textarea
+        name="text"
+        aria-label="Your lead"
+        placeholder="Heard it somewhere? Say where, or who would know."
+        required
+      ></textarea>
+    </div>
+    <div class="row">
+      <button>"Leave a lead"</button>
+      <a class="end" href="/tunes/new">"Know it? Post the tune"</a>
+    </div>
+  </form>
+}

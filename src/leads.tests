@@ -1,0 +1,41 @@
+import test_tabs { css }
+import server/scenarios { wait }
+import ./account { signed_in }
+import ./answers { Hunt, start_hunt }
+import ./main { play }
+import ./searches { doolin_jig, seen_search }
+
+with scenarios
+
+test "leads show under their own search in order, and are counted on the board" with test_tabs {
+  play(() => {
+    Hunt { ann, bo, search_id, .. } = start_hunt()
+    ann.send(Server.leads.post(ann.send(Server.searches.post(doolin_jig)), "Elsewhere."))
+    tab = ann.open_tab("/searches/{search_id}")
+    tab.type("Your lead", "Ask Mary.")
+    tab.click("Leave a lead")
+    bo.send(Server.leads.post(search_id, "I will."))
+    wait(2s)
+    expect tab.texts(css(".leads .story")) == ["Ask Mary.", "I will."]
+    expect bo.open_tab("/").texts(css(".lead-count")) == ["1 lead", "2 leads"]
+
+    expect not tab.is_visible("Delete bo's lead")
+    tab.click("Delete ann's lead")
+    tab.click("Delete it")
+    expect tab.texts(css(".leads .story")) == ["I will."]
+  })
+}
+
+test "a curator can delete anyone's lead, but the seeker only by taking down the search" {
+  play(() => {
+    Hunt { ann, bo, search_id, .. } = start_hunt()
+    for text in ["Buy my album.", "Ask Mary."] { ann.send(Server.leads.post(search_id, text)) }
+    deletion = Server.leads.delete(search_id, bo.send(Server.leads.list(search_id))[0].id)
+    expect bo.send(deletion) fails e and e.kind is :forbidden
+    signed_in("admin").send(deletion)
+    expect bo.send(Server.leads.list(search_id)).size == 1
+
+    bo.send(Server.searches.delete(seen_search(bo, search_id)))
+    expect ann.send(Server.leads.post(search_id, "Too late.")) fails e and e.kind is :not_found
+  })
+}
