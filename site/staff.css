@@ -18,6 +18,7 @@
 .staff text { font-size: 11px }
 .staff .letter { font-size: 12px; text-anchor: middle; fill: var(--muted-foreground) }
 .staff .bar-number { fill: var(--muted-foreground) }
+.staff .triplet { text-anchor: middle }
 .staff .triplet, .staff .ending { font-style: italic }
 
 @media (max-width: 40rem) {

@@ -21,19 +21,50 @@ pub data Head {
 pub data Line { x1: F64, y1: F64, x2: F64, y2: F64 }
 
 // The stems of notes that are beamed together, or of one that stands alone.
-pub data Stems { point_up: Bool, stems: List<Line>, beams: List<Line>, flags: Int }
+pub data Stems {
+  point_up: Bool,
+  stems: List<Line>,
+  beams: List<Line>,
+  flags: Int,
+  is_triplet: Bool,
+}
 
-pub data EngravedBar {
-  key number: Int,
+// A stretch of staff that's never split between rows. It's usually a whole bar.
+pub data Piece {
   bar: Bar,
+  starts_bar: Bool,
+  ends_bar: Bool,
   width: Int,
   heads: List<Head>,
   groups: List<Stems>,
 }
 
-pub fn engrave(bar: Bar, key: Key) -> EngravedBar {
-  var heads = List<Head>(), in_force = Map<Int, Int>()
-  var width = if bar.opens_repeat { 26 } else { 16 }
+// Many people type no bar lines, so a long bar is cut into pieces that can wrap.
+pub fn engrave(bar: Bar, key: Key) -> List<Piece> {
+  count = bar.symbols.size
+  piece_size = if count > 12 { 4 } else { 12 }
+  var pieces = List<Piece>(), in_force = Map<Int, Int>()
+  for i in 0..count.ceil_div(piece_size) {
+    (from, to) = (i * piece_size, min((i + 1) * piece_size, count))
+    part = Bar { ..bar, symbols: bar.symbols[from..to], opens_repeat: bar.opens_repeat and i == 0 }
+    (heads, width) = place_heads(part, key, edit in_force)
+    groups = beamed_together(heads).map(group => stems_for(group))
+    pieces.push(Piece {
+      bar: part,
+      starts_bar: i == 0,
+      ends_bar: to == count,
+      width,
+      heads,
+      groups,
+    })
+  }
+
+  pieces
+}
+
+// Also returns the width in pixels that they'd like. `in_force` has the bar's signs so far.
+fn place_heads(bar: Bar, key: Key, edit in_force: Map<Int, Int>) -> (List<Head>, Int) {
+  var heads = List<Head>(), width = if bar.opens_repeat { 28 } else { 16 }
   for symbol in bar.symbols {
     var sign: Int? = none
     if symbol.note is some(note)
@@ -49,8 +80,7 @@ pub fn engrave(bar: Bar, key: Key) -> EngravedBar {
   }
 
   for edit head in heads { head.x = head.x * 100.0 / F64(width) }
-  groups = beamed_together(heads).map(group => stems_for(group))
-  EngravedBar { number: bar.number, bar, width, heads, groups }
+  (heads, width)
 }
 
 // ## Shapes
@@ -119,7 +149,13 @@ fn stems_for(group: [Head]) -> Stems {
 
   stems = group.map(head => Line { x1: head.x, y1: head.y, x2: head.x, y2: level + slope * head.x })
   beams = beams_for(group, stems, gap: if point_up { 6.0 } else { -6.0 })
-  Stems { point_up, stems, beams, flags: if group.size == 1 { first.flags() } else { 0 } }
+  Stems {
+    point_up,
+    stems,
+    beams,
+    flags: if group.size == 1 { first.flags() } else { 0 },
+    is_triplet: first.symbol.starts_triplet,
+  }
 }
 
 // A sixteenth note has a second beam, which reaches halfway to a neighbor.
@@ -146,11 +182,11 @@ fn beams_for(group: [Head], stems: [Line], gap: F64) -> List<Line> {
 // ## The whole staff
 
 // Returns the highest and the lowest y that anything reaches, so that every row can be as tall.
-pub fn extent(bars: [EngravedBar]) -> (F64, F64) {
+pub fn extent(pieces: [Piece]) -> (F64, F64) {
   var top = -6.0, bottom = y_of(bottom_line) + 6.0
-  for bar in bars {
-    tips = bar.groups.flat_map(group => group.stems.map(stem => stem.y2))
-    for y in tips + bar.heads.map(head => head.y) {
+  for piece in pieces {
+    tips = piece.groups.flat_map(group => group.stems.map(stem => stem.y2))
+    for y in tips + piece.heads.map(head => head.y) {
       top = min(top, y - 4.0)
       bottom = max(bottom, y + 7.0)
     }

@@ -1,7 +1,7 @@
 import ../../../share/notation
 
-fn engraved(text: Str, key: Key = :unstated) -> EngravedBar {
-  engrave(notation.parse(text, key).bars[0], key)
+fn engraved(text: Str, key: Key = :unstated) -> Piece {
+  engrave(notation.parse(text, key).bars[0], key)[0]
 }
 
 test "the lines are E G B d f, with ledger lines beyond them" {
@@ -27,4 +27,11 @@ test "a space, a rest or a long note ends a beam, and high notes' stems point do
   expect groups.map(group => group.stems.size) == [3, 2, 1, 1, 1]
   expect groups.map(group => group.point_up) == [true, false, false, false, false]
   expect groups.map(group => group.flags) == [0, 0, 1, 0, 1]
+}
+
+test "a long bar is cut into pieces, and a sign lasts through them" {
+  pieces = engrave(notation.parse("^FGAB FGAB FGAB FG", :unstated).bars[0], :unstated)
+  expect pieces.map(piece => piece.heads.size) == [4, 4, 4, 2]
+  expect pieces.map(piece => piece.ends_bar) == [false, false, false, true]
+  expect pieces.map(piece => piece.heads[0].sign else 9) == [1, 9, 9, 9]
 }

@@ -1,7 +1,7 @@
 // Draws a melody as sheet music, with each note's letter under it for those who learn by ear.
 import ../../../share/keys { Key }
 import ../../../share/score { Bar, Marks }
-import ./engraving { EngravedBar, Head, Stems }
+import ./engraving { Head, Piece, Stems }
 import ./glyphs
 
 // The room above a row for bar numbers, and below it for letters.
@@ -9,8 +9,8 @@ const headroom = 16.0
 const footroom = 22.0
 
 pub view Staff(bars: List<Bar>, in_key: Key, marks: Marks = Marks {}, sounding: Int? = none) {
-  live engraved = bars.map(bar => engraving.engrave(bar, in_key))
-  live extent = engraving.extent(@engraved)
+  live pieces = bars.flat_map(bar => engraving.engrave(bar, in_key))
+  live extent = engraving.extent(@pieces)
   live top = @extent.0 - headroom
   live height = @extent.1 + footroom - @top
   live margin = 32 + 8 * in_key.sharps.abs()
@@ -19,36 +19,40 @@ pub view Staff(bars: List<Bar>, in_key: Key, marks: Marks = Marks {}, sounding: 
     // The browser decides where the bars wrap. So there's a clef for each row that there could be,
     // and the spare ones are clipped.
     <svg class="clefs" aria-hidden="true" width={@margin} height="100%">
-      for row in 0..bars.size {
+      for row in 0..@pieces.size {
         <g transform="translate(0 {F64(row) * @height - @top})"><RowStart in_key={in_key}/></g>
       }
     </svg>
-    for bar in @engraved {
+    for i, piece in @pieces key i {
       <svg
         class="bar"
-        class.marked={bar.heads.any(head => marks.matched.has(head.id))}
+        class.marked={piece.heads.any(head => marks.matched.has(head.id))}
         role="img"
-        aria-label="Bar {bar.number}: {bar.bar.letters()}"
+        aria-label="Bar {piece.bar.number}: {piece.bar.letters()}"
         height={@height}
-        style.--width={bar.width}
+        style.--width={piece.width}
       >
-        <text class="bar-number" x="4" y="12">"{bar.number}"</text>
-        if bar.bar.ending is some(time) {
-          <line x1="22" y1="3" x2="96%" y2="3"/>
-          <line x1="22" y1="3" x2="22" y2="14"/>
-          <text class="ending" x="26" y="14">
-            if time == 1 { "1st time" } else { "2nd time" }
-          </text>
-        }
+        if piece.starts_bar { <BarHeading bar={piece.bar}/> }
         <g transform="translate(0 {-@top})">
-          if bar.heads.first_where(head => head.id == sounding) is some(head) {
+          if piece.heads.first_where(head => head.id == sounding) is some(head) {
             <circle class="glow" cx="{head.x}%" cy={head.y} r="11"/>
           }
-          <BarContents engraved={bar} marks={marks} letters_y={@extent.1 + 14.0}/>
+          <BarContents piece={piece} marks={marks} letters_y={@extent.1 + 14.0}/>
         </g>
       </svg>
     }
   </div>
+}
+
+view BarHeading(bar: Bar) {
+  <text class="bar-number" x="4" y="12">"{bar.number}"</text>
+  if bar.ending is some(time) {
+    <line x1="22" y1="3" x2="96%" y2="3"/>
+    <line x1="22" y1="3" x2="22" y2="14"/>
+    <text class="ending" x="26" y="14">
+      if time == 1 { "1st time" } else { "2nd time" }
+    </text>
+  }
 }
 
 view StaffLines() {
@@ -67,20 +71,22 @@ view RowStart(in_key: Key) {
   }
 }
 
-view BarContents(engraved: EngravedBar, marks: Marks, letters_y: F64) {
+view BarContents(piece: Piece, marks: Marks, letters_y: F64) {
   <StaffLines/>
-  if engraved.bar.opens_repeat {
+  if piece.bar.opens_repeat {
     <g transform="scale(-1 1)"><DoubleBarLine has_dots={true}/></g>
   }
-  <svg x="100%">
-    if engraved.bar.closed_by is :single {
-      <path d="M-0.5 0 V32"/>
-    } else {
-      <DoubleBarLine has_dots={engraved.bar.closed_by is :repeat}/>
-    }
-  </svg>
-  for i, group in engraved.groups key i { <StemsAndBeams group={group}/> }
-  for head in engraved.heads {
+  if piece.ends_bar {
+    <svg x="100%">
+      if piece.bar.closed_by is :single {
+        <path d="M-0.5 0 V32"/>
+      } else {
+        <DoubleBarLine has_dots={piece.bar.closed_by is :repeat}/>
+      }
+    </svg>
+  }
+  for i, group in piece.groups key i { <StemsAndBeams group={group}/> }
+  for head in piece.heads {
     is_odd = marks.odd.has(head.id)
     <svg class.matched={marks.matched.has(head.id)} class.odd={is_odd} x="{head.x}%">
       if is_odd { <circle class="ring" cy={head.y} r="9.5"/> }
@@ -114,7 +120,6 @@ view NoteHead(head: Head) {
     }
     if head.is_dotted() { <circle cx="9.5" cy="-2.5" r="1.6"/> }
     if head.symbol.is_tied { <path d="M-20 5 Q-12 11 -4 5"/> }
-    if head.symbol.starts_triplet { <text class="triplet" x="-11" y="-7">"3"</text> }
   </g>
 }
 
@@ -129,6 +134,9 @@ view StemsAndBeams(group: Stems) {
           <g transform="scale(1 {@direction}) translate(0 {flag * 6})"><glyphs.Flag/></g>
         </svg>
       }
+    }
+    if group.is_triplet and group.stems.get(1) is some(middle) {
+      <text class="triplet" x="{middle.x2}%" y={middle.y2 + 4.0 - 8.0 * @direction}>"3"</text>
     }
     for i, beam in group.beams key i {
       <line class="beam" x1="{beam.x1}%" y1={beam.y1} x2="{beam.x2}%" y2={beam.y2}/>
