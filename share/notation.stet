@@ -19,7 +19,7 @@ pub fn Mistake.message(self) -> Text {
   match @problem {
     :unknown(char) => "“{char}” in bar {@bar} isn't a note. Use the letters A to G."
     :unclosed(char) => "The {char} in bar {@bar} is never closed."
-    :header => "Leave out ABC's header lines, such as “K:”, and type just the notes."
+    :header => "ABC's header lines, such as “K:”, don't belong among the notes."
     :lone_sign => "A sharp, flat or natural in bar {@bar} isn't next to a note."
     :too_many_signs => "A note in bar {@bar} has too many sharps or flats."
     :out_of_range => "A note in bar {@bar} has too many octave marks."

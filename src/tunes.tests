@@ -166,3 +166,17 @@ test "a tune plays through its repeat, and stops when it's told to or left"
     expect tab.is_visible("Play The Kesh")
   })
 }
+
+test "a tune that's pasted as ABC fills in the form" with scenarios, test_tabs {
+  play(() => {
+    ann = joined("ann")
+    tab = ann.open_tab("/tunes/new")
+    tab.type(
+      "Notes",
+      "X: 1\nT: The Kesh\nT: The Castle\nT: The Kincora\nR: jig\nK: G\n{kesh.notes}",
+    )
+    tab.click("Fill in the form from them")
+    tab.click("Post this tune")
+    expect seen_tune(ann, ann.send(Server.tunes.list())[0].id).value.details == kesh
+  })
+}

@@ -6,6 +6,7 @@ import ../../share/tune_details { Rhythm, TuneDetails }
 import ../../src/tunes { ShownTune }
 import ./layout { Field, Shell }
 import ./music/notes_editor { NotesEditor }
+import ./music/abc_headers
 
 view NewTuneScreen() at "/tunes/new" in Shell {
   var draft = Draft<TuneDetails>.blank()
@@ -13,7 +14,9 @@ view NewTuneScreen() at "/tunes/new" in Shell {
   <title>"Post a tune"</title>
   <hgroup>
     <h1>"Post a tune"</h1>
-    <p>"It will be checked against every search on the board, now and from now on."</p>
+    <p>
+      "Type it, tap it out or paste it as ABC. Every search on the board is checked against it."
+    </p>
   </hgroup>
   <form
     class="card"
@@ -63,6 +66,20 @@ view EditTuneForm(tune: ShownTune) {
 }
 
 view TuneFields(edit tune: Draft<TuneDetails>) {
+  fn fill_from(pasted: abc_headers.Pasted) {
+    editing.enter(edit @tune.notes, pasted.notes)
+    @tune.key.set(pasted.key)
+    if pasted.rhythm is some(rhythm) { @tune.rhythm.set(rhythm) }
+    for title in pasted.titles {
+      if @tune.title.text().is_blank() {
+        editing.enter(edit @tune.title, title)
+      } else if title != @tune.title.text()
+          and not @tune.other_names.any(it => it.text() == title) {
+        editing.enter(edit @tune.other_names.add(), title)
+      }
+    }
+  }
+
   <div class="notes-fields">
     <Field label="Name" value={edit @tune.title} placeholder="Gan Ainm, if it has none" required/>
     <label>
@@ -90,6 +107,12 @@ view TuneFields(edit tune: Draft<TuneDetails>) {
         required
       ></textarea>
     </label>
+    if abc_headers.split(@tune.notes.text()) is some(pasted) {
+      <p class="notice">
+        "That's ABC, with its header lines."
+        <button type="button" on.click={fill_from(pasted)}>"Fill in the form from them"</button>
+      </p>
+    }
   </NotesEditor>
   <div>
     <label>"Where you got it (optional)" <textarea value={edit @tune.story}></textarea></label>

@@ -12,6 +12,18 @@ fn read_notes(typed: Str, key: Key) -> Reading {
   :understood(notation.parse(typed, key) catch mistake { return :mistake(mistake.message()) })
 }
 
+// A word such as "eb" is two notes in ABC, but whoever typed it may well have meant E flat.
+fn doubtful_flat(typed: Str) -> Text? {
+  words = typed.replace("|", " ").replace("\n", " ")
+  for letter in ["e", "b", "a", "d"] {
+    if " {words} ".contains(" {letter}b ") { return letter }
+  }
+
+  none
+}
+
+expect doubtful_flat("c d|eb f") == "e" and doubtful_flat("Eb gab") is none
+
 pub view NotesEditor(typed: Str, edit in_key: Draft<Key>, on.change: Text, children: view()) {
   live chosen_key = @in_key.value() else :unstated
 
@@ -28,6 +40,11 @@ pub view NotesEditor(typed: Str, edit in_key: Draft<Key>, on.change: Text, child
     match read_notes(typed, @chosen_key) {
       :mistake(message) => <p class="alert warning" role="status">{message}</p>
       :understood(written) => <Preview written={written} in_key={@chosen_key}/>
+    }
+    if doubtful_flat(typed) is some(letter) {
+      <small role="status">
+        "“{letter}b” was read as two notes. For a flat, type _{letter} instead."
+      </small>
     }
   </div>
   <div>

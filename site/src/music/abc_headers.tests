@@ -1,0 +1,18 @@
+test "the headers give the names, the rhythm and the key, and the rest is notes" {
+  text = "X: 1\nT: The Butterfly\nT:Skin the Peeler\nR: slip jig\nK: Emin\nB2E G2E % slowly\nF:|\n"
+  expect split(text) == Pasted {
+    titles: ["The Butterfly", "Skin the Peeler"],
+    rhythm: :slip_jig,
+    key: :e_minor,
+    notes: "B2E G2E\nF:|",
+  }
+}
+
+test "a key can be spelled in any of ABC's ways" {
+  expect key_named(each("Em", "E minor", "Emin")) == some(Key.e_minor)
+  expect key_named("Emix") == some(Key.e_mixolydian) and key_named("Bb") == some(Key.b_flat_major)
+}
+
+test "a tune with no key, an unknown one or a change of key is left alone" {
+  expect split(each("ABcd", "K: Ephr\nABcd", "K: D\nABcd\nK: G\nABcd")) is none
+}
