@@ -40,7 +40,7 @@
 
 @media (max-width: 40rem) {
   .playable { grid-template-columns: minmax(0, 1fr); gap: 0 }
-  .playable .play { margin: 0; justify-self: start; order: 1 }
+  .playable .play { margin: 0; justify-self: start }
 }
 
 @media print {

@@ -26,19 +26,21 @@
 
 body, .shell > header { background: var(--paper) }
 h1 { font-size: 2.1rem }
-h2 { font-size: 1.4rem }
-h1, h2, h3, p { overflow-wrap: anywhere }
+h2 { font-family: var(--font-heading); font-size: 1.45rem }
+h1, h2, h3, p, small, strong, .pinned .badge, .match .badge { overflow-wrap: anywhere }
 .shell > main { max-width: 68rem }
 .brand, .tune-name { font-family: var(--font-heading); font-size: 1.15rem; font-weight: 600 }
 .account-link { display: flex; align-items: center; gap: .5rem; color: inherit; text-decoration: none }
 .other-names { display: block }
 .story { max-width: 44rem; white-space: pre-line }
 .typed-notes { font-family: var(--font-mono, monospace); white-space: pre-wrap }
-.short-form { max-width: 30rem }
+.full-width { max-width: none }
+.tunebook { background: var(--background) }
 
 /* Typing notes */
 .notes-fields { display: grid; gap: 1rem; grid-template-columns: minmax(0, 1fr) 12rem; align-items: start }
 textarea.typed-notes { font-size: 1.05rem; letter-spacing: .03em }
+.notes-fields .notice { margin-top: .5rem }
 .labeled { display: grid; gap: .4rem }
 .preview { --gap: .25rem; min-height: 9.5rem; align-content: center; justify-content: stretch; padding: .75rem 1rem; border-radius: var(--radius); background: var(--paper) }
 .preview > .muted { margin: auto }
@@ -53,11 +55,12 @@ textarea.typed-notes { font-size: 1.05rem; letter-spacing: .03em }
 .board { display: grid; gap: 1.25rem; grid-template-columns: repeat(auto-fill, minmax(min(26rem, 100%), 1fr)) }
 .fragment { border-top: 3px solid var(--primary) }
 .pinned { position: relative; display: flex; flex-direction: column; justify-content: space-between; gap: .5rem }
+.pinned > * { width: 100%; min-width: 0 }
 .pinned:hover { box-shadow: 0 4px 16px rgb(60 30 10 / .12) }
-.pinned h2 { font-size: 1.25rem }
+.pinned .staff, .hunt .staff { --scale: .8px }
 .pinned h2 a { color: inherit; text-decoration: none }
 .pinned h2 a::after { content: ""; position: absolute; inset: 0; z-index: 1 }
-.pinned .badge, .match .badge { height: auto; white-space: normal }
+.pinned .badge, .match .badge { height: auto; max-width: 100%; white-space: normal }
 
 /* A fragment and its leads are on the left, and its matches on the right. A phone stacks them. */
 .hunt { display: grid; gap: 1.75rem; grid-template-columns: minmax(0, 1fr); align-items: start }
@@ -66,6 +69,14 @@ textarea.typed-notes { font-size: 1.05rem; letter-spacing: .03em }
   .hunt { grid-template: auto 1fr / repeat(2, minmax(0, 1fr)) }
   .hunt > .results { grid-area: 1 / 2 / span 2 }
 }
+
+.match { gap: .4rem }
+.match > * { margin: 0 }
+.match > .playable { margin-block: .5rem }
+.match > .row:last-child { margin-top: .4rem }
+.hunt .notes-fields { grid-template-columns: minmax(0, 1fr) }
+.hunt .notes-fields > label { display: flex; align-items: center; gap: .75rem; max-width: 16rem; white-space: nowrap }
+.hunt form > footer { margin: 0; padding: 0; border: 0 }
 
 .answer { display: flex; align-items: center; gap: 1rem; padding: 1rem 1.25rem; border-radius: var(--radius); background: var(--solved) }
 .answer > svg { flex: none; width: 2rem; height: 2rem; color: var(--matched) }
@@ -76,6 +87,16 @@ textarea.typed-notes { font-size: 1.05rem; letter-spacing: .03em }
 .notice { display: flex; flex-wrap: wrap; align-items: center; justify-content: space-between; gap: .5rem 1rem; padding: .85rem 1.25rem; border-radius: var(--radius); background: var(--highlight) }
 
 /* Signing in */
+.welcome { display: grid; gap: 2rem 4rem; grid-template-columns: minmax(0, 1fr); align-content: center; max-width: 66rem; min-height: 100dvh; margin: auto; padding: 2rem 1.25rem }
+.welcome hgroup h1 { font-size: clamp(2.2rem, 5vw, 3.4rem); line-height: 1.05; color: var(--primary-text) }
+.welcome hgroup p { margin-top: .75rem; font-size: 1.15rem }
+.example h2 { margin-block: .5rem; font-size: 1.2rem; font-style: italic; font-weight: 400 }
+
+@media (min-width: 60rem) {
+  .welcome { grid-template-columns: minmax(0, 1fr) 24rem }
+  .welcome .sign-in { grid-row: span 2; align-self: center }
+}
+
 .sign-in { width: 100%; max-width: 24rem; margin-inline: auto }
 .signed-out { visibility: hidden }
 .sign-in-again { width: 26rem; border: 0; background: none; box-shadow: none }

@@ -1,12 +1,13 @@
 import test_tabs { css }
 import server/scenarios
 import ../share/fragment { Fragment }
-import ./account { joined }
+import ./account { joined, signed_in }
 import ./answers { Hunt, solve, start_hunt }
 import ./finder { near_kesh }
 import ./main { play }
 import ./searches { doolin_jig }
 import ./tunes
+import ../share/tune_details { TuneDetails }
 
 with scenarios
 
@@ -42,5 +43,32 @@ test "the board starts empty, and older searches go on to a second page" with te
     expect tab.count(css(".pinned")) == 10
     tab.click(css("nav button", text: "2"))
     expect tab.texts(css(".pinned h2")) == ["No. 1"]
+  })
+}
+
+test "no screen is wider than a phone, even with long names and no bar lines" with test_tabs {
+  play(() => {
+    (curator, name, notes) = (signed_in("admin"), "Long".repeat(25), "DEFGABcd".repeat(8))
+    tune = curator.send(Server.tunes.post(TuneDetails { title: name, other_names: [name], notes }))
+    search = curator.send(Server.searches.post(SearchDetails {
+      headline: name,
+      scrap: Fragment { notes },
+    }))
+
+    solve(curator, search, tune)
+    tab = curator.open_tab("/")
+    tab.resize(390, 800)
+    paths: List<Text> = [
+      "/?shelf=solved",
+      "/find",
+      "/searches/{search}",
+      "/tunes",
+      "/tunes/{tune}",
+      "/tunes/{tune}/edit",
+    ]
+    for path in paths {
+      tab.visit(path)
+      expect not tab.overflows_horizontally(css("html"))
+    }
   })
 }

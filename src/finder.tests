@@ -25,7 +25,7 @@ test "a fragment in another key finds its tunes, exact ones first, with the bars
     expect tab.texts(css(".match .badge")) == ["Exact", "Variation"]
     expect tab.texts(css(".finding")) == [
       "In bars 1–2, a fourth higher.",
-      "In bars 2–3, a fourth higher. Note 8 differs: this tune has c, which is a semitone higher.",
+      "In bars 2–3, a fourth higher. Note 8 differs: this tune has c, a semitone higher than remembered.",
     ]
     expect tab.texts(css(".matched .letter")).join("") == "GAGGABABA" + "GAGGABAcA"
     expect tab.texts(css(".odd .letter")) == ["c"]

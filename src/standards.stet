@@ -21,7 +21,7 @@ const standards: List<TuneDetails> = [
     rhythm: :jig,
     key: :g_major,
     notes: """
-      |: G3 GAB | A3 ABd | edd gdd | edB dBA | GAG GAB | ABA ABd | edd gdd | BAF G3 :|
+      |: GAG GAB | ABA ABd | edd gdd | edB dBA | GAG GAB | ABA ABd | edd gdd | BAF G3 :|
       |: B2B d2d | ege dBA | B2B dBG | ABA AGA | BAB d^cd | ege dBd | gfg aga | bgg g3 :|
       """,
   },

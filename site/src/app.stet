@@ -7,7 +7,6 @@ import ./account_screen
 import ./board_screen
 import ./people_screen
 import ./reset_screens
-import ./sign_in { SignInForm }
 import ./tunebook_screen
 import ./tune_screen
 import ./tune_forms
@@ -15,6 +14,7 @@ import ./find_screen
 import ./search_screen
 import ./edit_search_screen
 import ./desk_screen
+import ./welcome { Welcome }
 
 // The page's settings, which an ordinary app leaves as they are.
 const config = site.Config {}
@@ -24,7 +24,7 @@ const config = site.Config {}
 view ErrorPage(error: CallError) at else in Layout {
   // If a session has just ended, the layout is already offering a sign-in.
   if error.kind is :signed_out and not Server.session_ended {
-    <main class="flow narrow"><SignInForm/></main>
+    <Welcome/>
   } else {
     <main class="flow narrow">
       <h1>{error.message}</h1>

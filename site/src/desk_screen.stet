@@ -12,7 +12,7 @@ view DeskScreen() at "/desk" in Shell {
     <h1>"Curator's desk"</h1>
     <p>"Open a tune to look it over, and then remove it or put it back."</p>
   </hgroup>
-  <section>
+  <div class="card stack">
     <h2>"Reported"</h2>
     if @waiting.reports.is_empty() { <p class="empty">"No reports are waiting."</p> }
     <ul class="list reports">
@@ -20,14 +20,14 @@ view DeskScreen() at "/desk" in Shell {
         <ReportRow listed={listed}/>
       }
     </ul>
-  </section>
-  <section>
+  </div>
+  <div class="card stack">
     <h2>"Removed"</h2>
     if @waiting.removed.is_empty() { <p class="empty">"Every tune is in the tunebook."</p> }
     <ul class="list removed">
       for tune in @waiting.removed { <RemovedRow tune={tune}/> }
     </ul>
-  </section>
+  </div>
 }
 
 view ReportRow(listed: ListedReport) {

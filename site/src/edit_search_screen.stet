@@ -21,7 +21,7 @@ view EditSearchForm(search: ShownSearch) {
   var draft = Draft.of(search.details)
 
   <form
-    class="card"
+    class="card full-width"
     edits={edit @draft}
     key={search.id}
     on.submit={

@@ -22,31 +22,41 @@ view FindScreen() at "/find" in Shell {
       "Four notes will do, and two bars are better. Any key is fine, and one note may be wrong."
     </p>
   </hgroup>
-  <form
-    class="card"
-    edits={edit @draft}
-    key={1}
-    on.submit={
-      if not @is_saving {
-        @is_saving = true
-        return
-      }
+  <div class="hunt">
+    <form
+      class="card full-width"
+      edits={edit @draft}
+      key={1}
+      on.submit={
+        if not @is_saving {
+          @is_saving = true
+          return
+        }
 
-      id = await Server.searches.post(form)
-      form.reset()
-      router.push("/searches/{id}")
-    }
-  >
-    <FragmentField scrap={edit @draft.scrap}/>
-    if @is_saving { <DescriptionFields search={edit @draft}/> }
-    <footer>
-      <button class="primary">
-        <Icon name={icons.pin}/>
-        if @is_saving { "Pin it to the board" } else { "Save this search" }
-      </button>
-    </footer>
-  </form>
-  if @draft.scrap.value() is some(scrap) { <LiveMatches scrap={scrap}/> }
+        id = await Server.searches.post(form)
+        form.reset()
+        router.push("/searches/{id}")
+      }
+    >
+      <FragmentField scrap={edit @draft.scrap}/>
+      if @is_saving { <DescriptionFields search={edit @draft}/> }
+      <footer>
+        <button class="primary">
+          <Icon name={icons.pin}/>
+          if @is_saving { "Pin it to the board" } else { "Save this search" }
+        </button>
+      </footer>
+    </form>
+    <div class="stack results">
+      if @draft.scrap.value() is some(scrap) {
+        <LiveMatches scrap={scrap}/>
+      } else {
+        <p class="empty">
+          "Matching tunes will appear here once there are 4 to 128 notes to go on."
+        </p>
+      }
+    </div>
+  </div>
 }
 
 view LiveMatches(scrap: Fragment) {

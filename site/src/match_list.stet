@@ -61,7 +61,7 @@ view MatchCard(found: Match, children: view()) {
     />
     <p class="finding">{wording.finding(@finding)}</p>
     <div class="row">
-      <button class="ghost small" aria-expanded={@is_whole} on.click={@is_whole = not @is_whole}>
+      <button class="link" aria-expanded={@is_whole} on.click={@is_whole = not @is_whole}>
         if @is_whole { "Show just the match" } else { "Show the whole tune" }
       </button>
       children()

@@ -19,7 +19,7 @@ view NewTuneScreen() at "/tunes/new" in Shell {
     </p>
   </hgroup>
   <form
-    class="card"
+    class="card full-width"
     edits={edit @draft}
     key={1}
     on.submit={
@@ -49,7 +49,7 @@ view EditTuneForm(tune: ShownTune) {
   var draft = Draft.of(tune.details)
 
   <form
-    class="card"
+    class="card full-width"
     edits={edit @draft}
     key={tune.id}
     on.submit={

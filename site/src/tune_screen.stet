@@ -31,7 +31,7 @@ view TuneScreen(id: Text) at "/tunes/{id}" in Shell {
   if @page.removal is some(removal) {
     <RemovalNotice tune={@page.tune} removal={removal} may_restore={@page.may_restore}/>
   }
-  <div class="card stack sheet">
+  <div class="card stack">
     <div class="row">
       <span class="badge">{@details.rhythm.label}</span>
       <span class="badge">{@details.key.label}</span>

@@ -30,7 +30,7 @@ view TunebookScreen() at "/tunes" in Shell {
       }
     </div>
   } else {
-    <TuneTable listed={@listed}/>
+    <div class="card stack tunebook"><TuneTable listed={@listed}/></div>
   }
 }
 

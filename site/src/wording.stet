@@ -38,7 +38,7 @@ fn shift(semitones: Int) -> Text {
 }
 
 fn difference(odd: OddNote) -> Text {
-  "Note {odd.position} differs: this tune has {odd.letter}, which is {distance(odd.semitones_above)}."
+  "Note {odd.position} differs: this tune has {odd.letter}, {distance(odd.semitones_above)} than remembered."
 }
 
 const intervals: List<Text> = [
