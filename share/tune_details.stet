@@ -23,9 +23,9 @@ pub type TuneName = Text
 pub type OtherNames = List<TuneName> where it.size <= 20, "Give at most 20 other names."
 pub type Story = Text where it.char_count() <= 1_000, "Keep this to 1,000 characters."
 
-pub type TuneNotes = Text
-  where it.char_count() <= 4_000 and notation.count_notes(it) >= 4,
-    "Enter at least 4 notes that can be read, in up to 4,000 characters."
+// `State.invariants` sees that a saved tune's notes can be read. If that were in this `where`, it
+// would be tested again each time that a row is fetched.
+pub type TuneNotes = Text where it.char_count() <= 4_000, "Keep the notes to 4,000 characters."
 
 pub data TuneDetails {
   title: TuneName,
@@ -37,5 +37,5 @@ pub data TuneDetails {
 }
 
 pub fn TuneDetails.score(self) -> Score {
-  notation.parse(@notes, @key) catch _ { panic("TuneNotes can be read in any key") }
+  notation.parse(@notes, @key) catch _ { panic("a saved tune's notes can be read") }
 }

@@ -33,7 +33,7 @@ export query list(user: User, db: State, shelf: Shelf, wanted_page: Int = 1) -> 
   }
 
   page = paging.page_of(all.filter(((_, search)) => is_on(shelf, search, user)), wanted_page)
-  melodies = access.tunebook(db).map(((_, tune)) => findings.tune_pitches(tune.details))
+  melodies = access.tunebook(db).map(((_, tune)) => tune.pitches)
   cards = page.items.map(((id, search)) => Card {
     id,
     details: search.details,

@@ -24,7 +24,7 @@ export query matches_for_search(user: User, db: State, id: Text, wanted_page: In
 
 fn results_for(db: State, scrap: Fragment, wanted_page: Int) -> Results {
   book = access.tunebook(db)
-  melodies = book.map(((_, tune)) => findings.tune_pitches(tune.details))
+  melodies = book.map(((_, tune)) => tune.pitches)
   wanted = findings.fragment_pitches(scrap)
   ranked = matching.rank(melodies, wanted)
 

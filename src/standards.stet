@@ -10,7 +10,7 @@ export mutation post_all(user: User, edit db: State, edit tx: Tx) {
   access.check_curator(user)
   titles = access.tunebook(db).map(((_, tune)) => tune.details.title)
   for details in standards.filter(it => not titles.has(it.title)) {
-    db.tunes.insert(tx.new_id(), Tune { poster_id: user.id, posted_at: tx.now, details })
+    db.tunes.insert(tx.new_id(), Tune(user.id, tx.now, details))
   }
 }
 

@@ -1,10 +1,13 @@
 // What the server saves, and the rules that it follows. Rows are held in memory, and each change is
 // synced to a log on disk before the reply is sent.
+import calls
 import server/members
 import server/private_rows { Private }
 import server/saved_state
 import server/store
 import ./roles { Role }
+import ../share/notation
+import ../share/score { Pitch }
 import ../share/tune_details { TuneDetails }
 import ../share/search_details { SearchDetails }
 import ./findings
@@ -13,7 +16,21 @@ import ./findings
 pub type UserName = Text
   where not it.is_blank() and it.char_count() <= 100, "Enter a name of up to 100 characters."
 
-pub data Tune { poster_id: Text, posted_at: Moment, details: TuneDetails }
+// `pitches` is kept so that a search doesn't have to read every tune's notes afresh.
+pub data Tune { poster_id: Text, posted_at: Moment, details: TuneDetails, pitches: List<Pitch> }
+
+pub fn Tune.new(poster_id: Str, posted_at: Moment, details: TuneDetails) -> Tune {
+  _ = notation.parse(details.notes, details.key) catch mistake {
+    fail calls.invalid(mistake.message(), field: "notes")
+  }
+
+  pitches = findings.tune_pitches(details)
+  if pitches.size < 4 {
+    fail calls.invalid("Enter at least 4 notes.", field: "notes")
+  }
+
+  Tune { poster_id, posted_at, details, pitches }
+}
 
 pub type Reason = Text
   where not it.is_blank() and it.char_count() <= 500, "Say what's wrong, in up to 500 characters."
@@ -149,5 +166,18 @@ pub State is saved_state.Stored {
     })
 
     tx.guard_rule("a lead is its author's, and only they or a curator delete it", only_own_leads)
+  }
+
+  // A release also tests this on the rows that it starts with. So if it reads notes differently, it
+  // has to upgrade the saved pitches.
+  fn invariants(before: State, after: State, edit checks: saved_state.Checks) {
+    pitches_agree = after.tunes.all_changes(before.tunes, (_, _, new_tune) => {
+      tune = new_tune else return true
+      tune.pitches.size >= 4 and tune.pitches == findings.tune_pitches(tune.details)
+    })
+
+    kept_pitches =
+      checks.keeps_rule("a tune is matched by the notes that it has now", pitches_agree)
+    proved require kept_pitches
   }
 }

@@ -6,7 +6,7 @@ const curator = Role.curator.rank()
 
 fn tune_by(poster_id: Str) -> Tune {
   details = TuneDetails { title: "The Kesh", notes: "GAG GAB | ABA ABd" }
-  Tune { poster_id, posted_at: Moment.epoch(), details }
+  Tune(poster_id, Moment.epoch(), details)
 }
 
 fn search_by(seeker_id: Str, notes: Str = "DED DEF#") -> Search {
@@ -126,4 +126,10 @@ test "a lead is its author's, and only they or a curator delete it" {
   expect not is_allowed("bo", db => db.leads.put(("jig", "1"), lead_by("bo")))
   role = each(0, curator)
   expect is_allowed("bo", role, db => db.leads.remove(("jig", "1"))) == (role == curator)
+}
+
+test "a tune's notes can't change without its pitches" {
+  var rewritten = tune_by("ann")
+  rewritten.details.notes = "CDEF"
+  expect not is_allowed("ann", db => db.tunes.put("kesh", rewritten))
 }

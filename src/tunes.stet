@@ -77,7 +77,7 @@ export query my_removed(user: User, db: State) -> List<ShownTune> {
 
 export mutation post(user: User, edit db: State, edit tx: Tx, details: TuneDetails) -> Text {
   id = tx.new_id()
-  db.tunes.insert(id, Tune { poster_id: user.id, posted_at: tx.now, details })
+  db.tunes.insert(id, Tune(user.id, tx.now, details))
   id
 }
 
@@ -89,7 +89,7 @@ export mutation update(
 ) -> TuneDetails {
   saved = access.tune(db, user, id, :change)
   details = change.over(saved.details)
-  db.tunes.put(id, Tune { ..saved, details })
+  db.tunes.put(id, Tune(saved.poster_id, saved.posted_at, details))
   details
 }
 

@@ -72,10 +72,10 @@ test "only its poster is offered a change to a tune, or allowed one" with scenar
 test "the server refuses notes that it can't read, whatever sends them" with scenarios {
   play(() => {
     ann = joined("ann")
-    for (notes, is_saved) in [("DEFG", true), ("DEF", false), ("DEFG H", false)] {
-      body = `{"details":{"title":"Mine","notes":"` + notes + `"}}`
-      expect (ann.post("/_calls/tunes/post", body).status() == 200) == is_saved
-    }
+    expect ann.send(Server.tunes.post(TuneDetails { ..kesh, notes: "DEF" })) fails e
+      and e.message == "Enter at least 4 notes."
+    id = ann.send(Server.tunes.post(TuneDetails { ..kesh, notes: "DEFG" }))
+    expect rewrite(ann, id, "DEFG H") fails e and e.message.starts_with("“H” in bar 1")
   })
 }
 
@@ -116,6 +116,7 @@ test "a player posts a tune, is told of a typing mistake, edits it and deletes i
     tab.type("Notes", "GAG GAF | ABH")
     expect tab.is_visible("“H” in bar 2 isn't a note. Use the letters A to G.")
     tab.click("Post this tune")
+    expect tab.has_text(css(".notes-fields .field-error"), "“H” in bar 2")
     expect tab.address() == "/tunes/new" and tab.value("Name") == "The Kesh"
 
     tab.type("Notes", "GAG GAF | ABA")

@@ -1,0 +1,75 @@
+#!/usr/bin/env python3
+"""Fills the built server with a large tunebook, and checks that searches still get their answers."""
+import http.client
+import json
+import os
+import random
+import subprocess
+import time
+
+TUNE_COUNT = 3000
+PORT = int(os.environ["PORT"])
+ADMIN = {"email": "admin@example.com", "password": "a-long-password"}
+headers = {"content-type": "application/json", "origin": f"http://127.0.0.1:{PORT}"}
+
+
+def connect():
+    for _ in range(300):
+        connection = http.client.HTTPConnection("127.0.0.1", PORT, timeout=60)
+        try:
+            connection.connect()
+            return connection
+        except ConnectionRefusedError:
+            time.sleep(0.1)
+    raise SystemExit("The server didn't start.")
+
+
+def call(connection, name, **arguments):
+    connection.request("POST", f"/_calls/{name}", json.dumps(arguments), headers)
+    reply = connection.getresponse()
+    body = reply.read()
+    assert reply.status == 200, (name, reply.status, body)
+    if cookie := reply.getheader("set-cookie"):
+        headers["cookie"] = cookie.split(";")[0]
+    return json.loads(body)
+
+
+def timed(connection, name, **arguments):
+    began = time.monotonic()
+    result = call(connection, name, **arguments)
+    print(f"{name} took {(time.monotonic() - began) * 1000:.0f} ms")
+    return result
+
+
+def random_bars(count):
+    return "|".join("".join(random.choices("DEFGABcdefg", k=8)) for _ in range(count))
+
+
+def fill_and_search(connection):
+    call(connection, "account/sign_in", **ADMIN)
+    random.seed(1)
+    reels = [f"|:{random_bars(8)}::{random_bars(8)}:|" for _ in range(TUNE_COUNT)]
+    longest = "A" * 3998 + ":|"
+    for number, notes in enumerate(reels + [longest]):
+        call(connection, "tunes/post", details={"title": f"No. {number}", "notes": notes})
+    for notes in reels[:10]:
+        details = {"headline": "A reel", "scrap": {"notes": notes[2:19]}}
+        call(connection, "searches/post", details=details)
+
+    board = timed(connection, "board/list", shelf="open")
+    assert [card["tally"]["exact"] for card in board["cards"]] == [1] * 10
+
+    # The longest fragment matches the longest tune at nearly every note, which is the most work.
+    found = timed(connection, "finder/matches", scrap={"notes": "d" * 128})
+    assert [len(match["finding"]["marks"]["matched"]) for match in found["matches"]] == [3998]
+    assert len(timed(connection, "tunes/list")) == TUNE_COUNT + 1
+
+
+settings = {"ADMIN_EMAIL": ADMIN["email"], "ADMIN_PASSWORD": ADMIN["password"]}
+with open("server.log", "w") as log:
+    server = subprocess.Popen([os.environ["PROGRAM"]], env=os.environ | settings, stderr=log)
+    try:
+        fill_and_search(connect())
+    finally:
+        server.kill()
+        server.wait()
