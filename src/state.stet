@@ -11,6 +11,7 @@ import ../share/score { Pitch }
 import ../share/tune_details { TuneDetails }
 import ../share/search_details { SearchDetails }
 import ./findings
+import ./change_rules
 
 // A form shows the message that follows each `where`.
 pub type UserName = Text
@@ -98,74 +99,48 @@ pub State is saved_state.Stored {
   // This runs after every change, whichever mutation, job or sign-up made it. If a rule is broken,
   // nothing is saved. Each `proved require` shows that no mutation can break its rule.
   fn rules(before: State, after: State, edit tx: saved_state.Tx) {
-    State { names, tunes, searches, leads, removals, reports } = after
+    // A new table won't compile until it's listed here, which is a reminder to give it a rule.
+    State { names, tunes: _, searches: _, leads: _, removals: _, reports: _ } = after
     is_curator = tx.role >= Role.curator.rank()
 
     only_own_name = names.all_changes(before.names, (member_id, _, _) => member_id == tx.user_id)
     tx.guard_rule("only curators can set someone else's name", only_own_name or is_curator)
 
-    is_poster = tunes.all_new_values(before.tunes, tune => tune.poster_id, id => id == tx.user_id)
-    kept_posters = tx.keeps_rule("nobody posts a tune in someone else's name", is_poster)
-    proved require kept_posters
-
-    only_own_tunes = tunes.all_old_rows(before.tunes, tune => tune.poster_id == tx.user_id)
-    kept_tunes = tx.keeps_rule("only its poster can edit or delete a tune", only_own_tunes)
+    kept_tunes = tx.keeps_rule(
+      "a tune is its poster's, and only they edit or delete it",
+      change_rules.only_posters_change(before, after, tx.user_id),
+    )
     proved require kept_tunes
 
-    // When a poster deletes their tune, its removal goes with it.
-    only_curators_remove =
-      removals.all_changes(before.removals, (id, _, _) => is_curator or not tunes.has(id))
-    kept_removals =
-      tx.keeps_rule("only a curator can remove a tune or put it back", only_curators_remove)
+    kept_removals = tx.keeps_rule(
+      "only a curator can remove a tune or put it back",
+      change_rules.only_curators_remove(before, after, is_curator),
+    )
     proved require kept_removals
 
-    only_own_reports = reports.all_changes(before.reports, ((tune_id, _), _, new_report) => {
-      if new_report is some(report) {
-        report.owner == tx.user_id
-      } else {
-        is_curator or not tunes.has(tune_id)
-      }
-    })
-
-    tx.guard_rule("a report is its sender's, and only a curator dismisses it", only_own_reports)
-
-    only_own_searches = searches.all_changes(before.searches, (_, old_search, new_search) => {
-      was_theirs = old_search is none or old_search?.seeker_id == tx.user_id
-      if new_search is some(search) {
-        was_theirs and search.seeker_id == tx.user_id
-      } else {
-        was_theirs or is_curator
-      }
-    })
-
-    kept_searches =
-      tx.keeps_rule("only the seeker can post, edit, solve or reopen a search", only_own_searches)
+    kept_searches = tx.keeps_rule(
+      "only the seeker can post, edit, solve or reopen a search",
+      change_rules.only_seekers_change(before, after, tx.user_id, is_curator),
+    )
     proved require kept_searches
 
-    answers_match = searches.all_changes(before.searches, (_, old_search, new_search) => {
-      search = new_search else return true
-      answer = search.answer else return true
-      is_as_it_was =
-        old_search?.answer == answer and old_search?.details.scrap == search.details.scrap
-      is_as_it_was
-        or (tunes.get(answer.tune_id) is some(tune)
-          and not removals.has(answer.tune_id)
-          and findings.contains(tune.details, search.details.scrap))
-    })
-
-    kept_answers = tx.keeps_rule("a search is only solved by a tune that matches it", answers_match)
+    kept_answers = tx.keeps_rule(
+      "a search is only solved by a tune that matches it",
+      change_rules.answers_match(before, after),
+    )
     proved require kept_answers
 
-    only_own_leads = leads.all_changes(before.leads, ((search_id, _), old_lead, new_lead) => {
-      was_theirs = old_lead is none or old_lead?.author_id == tx.user_id
-      if new_lead is some(lead) {
-        was_theirs and lead.author_id == tx.user_id
-      } else {
-        was_theirs or is_curator or not searches.has(search_id)
-      }
-    })
+    kept_leads = tx.keeps_rule(
+      "a lead is its author's, and only they or a curator delete it",
+      change_rules.only_own_leads(before, after, tx.user_id, is_curator),
+    )
+    proved require kept_leads
 
-    tx.guard_rule("a lead is its author's, and only they or a curator delete it", only_own_leads)
+    kept_reports = tx.keeps_rule(
+      "a report is its sender's, and only a curator dismisses it",
+      change_rules.only_own_reports(before, after, tx.user_id, is_curator),
+    )
+    proved require kept_reports
   }
 
   // A release also tests this on the rows that it starts with. So if it reads notes differently, it

@@ -115,6 +115,7 @@ test "only a curator can remove a tune or put it back" {
 
 test "a report is its sender's, and only a curator dismisses it" {
   expect is_allowed("cy", db => db.reports.put(("kesh", "cy"), report_by("cy")))
+  expect not is_allowed("ann", db => db.reports.put(("kesh", "bo"), report_by("ann")))
   expect not is_allowed("ann", db => db.reports.put(("kesh", "cy"), report_by("cy")))
   role = each(0, curator)
   expect is_allowed("ann", role, db => db.reports.remove(("kesh", "bo"))) == (role == curator)

@@ -1,0 +1,49 @@
+// Each of these compares the saved data before a change with the data after it. `State.rules` says
+// in words what each one stands for.
+import ./findings
+import ./state { State }
+
+pub fn only_posters_change(before: State, after: State, user_id: Str) -> Bool {
+  after.tunes.all_old_rows(before.tunes, tune => tune.poster_id == user_id)
+    and after.tunes.all_new_values(before.tunes, tune => tune.poster_id, id => id == user_id)
+}
+
+// When a poster deletes their tune, its removal goes with it.
+pub fn only_curators_remove(before: State, after: State, is_curator: Bool) -> Bool {
+  after.removals.all_changes(before.removals, (id, _, _) => is_curator or not after.tunes.has(id))
+}
+
+pub fn only_seekers_change(before: State, after: State, user_id: Str, is_curator: Bool) -> Bool {
+  after.searches.all_changes(before.searches, (_, old_search, new_search) => {
+    was_theirs = old_search is none or old_search?.seeker_id == user_id
+    search = new_search else return was_theirs or is_curator
+    was_theirs and search.seeker_id == user_id
+  })
+}
+
+// An answer is only tested when it or its fragment changes, since its tune may be edited later.
+pub fn answers_match(before: State, after: State) -> Bool {
+  after.searches.all_changes(before.searches, (_, old_search, new_search) => {
+    search = new_search else return true
+    answer = search.answer else return true
+    scrap = search.details.scrap
+    if old_search?.answer == answer and old_search?.details.scrap == scrap { return true }
+    tune = after.tunes.get(answer.tune_id) else return false
+    not after.removals.has(answer.tune_id) and findings.contains(tune.details, scrap)
+  })
+}
+
+pub fn only_own_leads(before: State, after: State, user_id: Str, is_curator: Bool) -> Bool {
+  after.leads.all_changes(before.leads, ((search_id, _), old_lead, new_lead) => {
+    was_theirs = old_lead is none or old_lead?.author_id == user_id
+    lead = new_lead else return was_theirs or is_curator or not after.searches.has(search_id)
+    was_theirs and lead.author_id == user_id
+  })
+}
+
+pub fn only_own_reports(before: State, after: State, user_id: Str, is_curator: Bool) -> Bool {
+  after.reports.all_changes(before.reports, ((tune_id, reporter_id), _, new_report) => {
+    report = new_report else return is_curator or not after.tunes.has(tune_id)
+    report.owner == user_id and reporter_id == user_id
+  })
+}
