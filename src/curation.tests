@@ -71,6 +71,7 @@ test "a curator removes a tune, its poster corrects it, and the curator puts it 
     curator.click("Remove")
     curator.type("What's wrong with it?", "The B part is missing.")
     curator.click("Remove it")
+    expect not curator.is_visible("Remove") and not curator.is_visible("Report a fault")
 
     expect not bo.open_tab("/").is_visible("See why")
     (seeker, poster) = (bo.open_tab("/searches/{search_id}"), ann.open_tab("/"))

@@ -24,7 +24,7 @@ view TuneScreen(id: Text) at "/tunes/{id}" in Shell {
     if @page.may_change { <PosterButtons tune={@page.tune}/> }
     if @page.may_remove {
       <RemoveButton tune={@page.tune}/>
-    } else if not @page.may_change {
+    } else if not @page.may_change and @page.removal is none {
       <ReportButton tune={@page.tune}/>
     }
   </header>
