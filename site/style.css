@@ -35,7 +35,6 @@ h1, h2, h3, p, small, strong, .pinned .badge, .match .badge { overflow-wrap: any
 .story { max-width: 44rem; white-space: pre-line }
 .typed-notes { font-family: var(--font-mono, monospace); white-space: pre-wrap }
 .full-width { max-width: none }
-.tunebook { background: var(--background) }
 
 /* Typing notes */
 .notes-fields { display: grid; gap: 1rem; grid-template-columns: minmax(0, 1fr) 12rem; align-items: start }

@@ -30,7 +30,7 @@ view TunebookScreen() at "/tunes" in Shell {
       }
     </div>
   } else {
-    <div class="card stack tunebook"><TuneTable listed={@listed}/></div>
+    <div class="card stack"><TuneTable listed={@listed}/></div>
   }
 }
 
