@@ -39,6 +39,8 @@ test "the seeker accepts a match, even if the reply is lost, and can reopen the 
     seeker.click("That's the one: The Kesh")
     wait(45s)
     expect poster.texts(css(".answer strong")) == ["Solved: it's The Kesh"]
+    expect poster.is_visible("Accepted by bo") and poster.has_text(css("hgroup"), "Asked by bo")
+    expect seeker.has_text(css(".match"), "Jig · G major · Posted by ann")
     expect not poster.is_visible("Reopen") and not seeker.is_visible("Edit")
 
     seeker.click("Reopen")

@@ -26,6 +26,7 @@ test "the board sorts searches onto its shelves, and counts each one's matches" 
     expect tab.texts(css(".letter")).join("") == "C♯c♯C♯c♯" + "DEDDEF♯EF♯E"
     tab.click("Solved (1)")
     expect tab.texts(css(".pinned h2")) == ["From the radio"] and tab.is_visible("It's The Kesh")
+    expect tab.has_text(css(".pinned small"), "bo · ")
     tab.click("Mine (1)")
     expect tab.texts(css(".pinned h2")) == ["Leaps"] and tab.is_visible("Still hunting (2)")
   })

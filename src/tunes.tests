@@ -99,8 +99,9 @@ test "a tune's page draws each note, with the key signature applied" with scenar
   play(() => {
     ann = joined("ann")
     _ = ann.send(Server.tunes.post(cooleys))
-    tab = ann.open_tab("/tunes")
+    tab = joined("bo").open_tab("/tunes")
     tab.click("Cooley's")
+    expect tab.has_text(css("main"), "Posted by ann") and not tab.is_visible("Edit")
     expect tab.texts(css(".bar-number")) == ["1", "2", "3", "4"]
     expect tab.texts(css(".letter"))[14..22].join(" ") == "F♯ D A D B D A D"
   })
@@ -179,5 +180,16 @@ test "a tune that's pasted as ABC fills in the form" with scenarios, test_tabs {
     tab.click("Fill in the form from them")
     tab.click("Post this tune")
     expect seen_tune(ann, ann.send(Server.tunes.list())[0].id).value.details == kesh
+  })
+}
+
+test "a note's head is drawn on its own line of the staff" with scenarios, test_tabs {
+  play(() => {
+    tab = joined("ann").open_tab("/tunes/new")
+    for line, note in ["f", "d", "B", "G", "E"] {
+      tab.type("Notes", note)
+      y = tab.attribute(css(".bar .rule:nth-child({line + 1})"), "y1") else never
+      expect tab.attribute(css(".bar g:has(> ellipse)"), "transform") == "translate(0 {y})"
+    }
   })
 }
