@@ -39,11 +39,12 @@ h1, h2, h3, p, small, strong, .pinned .badge, .match .badge { overflow-wrap: any
 /* Typing notes */
 .notes-fields { display: grid; gap: 1rem; grid-template-columns: minmax(0, 1fr) 12rem; align-items: start }
 textarea.typed-notes { font-size: 1.05rem; letter-spacing: .03em }
-.notes-fields .notice { margin-top: .5rem }
+.notes-fields .notice { max-width: none; margin-top: .5rem }
 .labeled { display: grid; gap: .4rem }
-.preview { --gap: .25rem; min-height: 9.5rem; align-content: center; justify-content: stretch; padding: .75rem 1rem; border-radius: var(--radius); background: var(--paper) }
-.preview > .muted { margin: auto }
+.preview { --gap: .25rem; min-height: 9.5rem; justify-content: center; padding: .75rem 1rem; border-radius: var(--radius); background: var(--paper) }
+.preview > p { margin: auto }
 .guide { display: grid; grid-template-columns: auto 1fr; gap: .5rem 1rem }
+.guide > * { margin: 0; align-self: baseline }
 .guide code { white-space: pre }
 
 @media (max-width: 40rem) {
