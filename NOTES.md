@@ -32,7 +32,7 @@
 - Notes can be plain letters (`F#`, `Bb`) or ABC (`^F`, `_B`). A sign after a letter is for that note alone, and one before it lasts to the end of the bar.
 - `b` is a flat straight after a capital letter, and the high B anywhere else.
 - Bars are numbered from 1 as they're written, and a pickup counts as a bar.
-- A fragment has 4 to 128 notes. A tune has at least 4, in up to 4,000 characters.
+- A fragment has 4 to 128 notes, counted in its own key. A tune has at least 4, in up to 4,000 characters.
 - A tune is matched as it's played, with its repeats and endings. A fragment is matched as it's written.
 - Rests, grace notes and ornaments are ignored, and tied notes count as one.
 - In a tune that has a fragment exactly, only the exact passages are marked.

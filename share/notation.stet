@@ -34,10 +34,9 @@ pub fn parse(text: Str, key: Key) -> Score fails Mistake {
   Score { bars: reader.bars }
 }
 
-// Returns 0 for a text that can't be read.
-pub fn count_notes(text: Str) -> Int {
-  written = parse(text, :unstated) catch _ { return 0 }
-  written.note_count()
+pub fn can_be_read(text: Str, key: Key) -> Bool {
+  _ = parse(text, key) catch _ { return false }
+  true
 }
 
 const digits = "0123456789"

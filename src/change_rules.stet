@@ -1,5 +1,6 @@
 // Each of these compares the saved data before a change with the data after it. `State.rules` says
 // in words what each one stands for.
+import ../share/notation
 import ./findings
 import ./state { State }
 
@@ -19,6 +20,15 @@ pub fn only_seekers_change(before: State, after: State, user_id: Str, is_curator
     search = new_search else return was_theirs or is_curator
     was_theirs and search.seeker_id == user_id
   })
+}
+
+pub fn fragments_fit(before: State, after: State) -> Bool {
+  after.searches.all_new_values(
+    before.searches,
+    search => search.details.scrap,
+    scrap => notation.can_be_read(scrap.notes, scrap.key)
+      and 4 <= findings.fragment_pitches(scrap).size <= 128,
+  )
 }
 
 // An answer is only tested when it or its fragment changes, since its tune may be edited later.

@@ -7,6 +7,7 @@ import ./account
 import ./findings { Finding }
 import ./matching
 import ./paging
+import ./searches
 import ./state { State }
 import ./tunes { ShownTune }
 
@@ -15,6 +16,7 @@ pub data Tally { exact: Int = 0, variations: Int = 0 }
 pub data Results { tally: Tally, page: Size, page_count: Size, matches: List<Match> }
 
 export query matches(_user: User, db: State, scrap: Fragment, wanted_page: Int = 1) -> Results {
+  searches.check_fragment(scrap)
   results_for(db, scrap, wanted_page)
 }
 

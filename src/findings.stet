@@ -17,6 +17,9 @@ pub data Finding { closeness: Closeness, first: Passage, bars: List<Int>, marks:
 data PlayedNote { id: Int, bar: Int, note: Note }
 
 fn notes_in(bars: [Bar]) -> List<PlayedNote> {
+  claim result.size
+    == bars.sum(bar => bar.symbols.count(symbol => symbol.note is not none and not symbol.is_tied))
+
   var notes = List<PlayedNote>()
   for bar in bars {
     for symbol in bar.symbols {
@@ -36,7 +39,11 @@ fn pitches_of(notes: [PlayedNote]) -> List<Pitch> { notes.map(played => played.n
 pub fn tune_pitches(tune: TuneDetails) -> List<Pitch> { pitches_of(as_played(tune)) }
 
 // A fragment's repeat signs are ignored, since the start of their part is usually missing.
-pub fn fragment_pitches(scrap: Fragment) -> List<Pitch> { pitches_of(notes_in(scrap.score().bars)) }
+pub fn fragment_pitches(scrap: Fragment) -> List<Pitch> {
+  claim scrap.is_acceptable() == (4 <= result.size <= 128)
+
+  pitches_of(notes_in(scrap.score().bars))
+}
 
 pub fn contains(tune: TuneDetails, scrap: Fragment) -> Bool {
   matching.closeness(tune_pitches(tune), fragment_pitches(scrap)) is not none

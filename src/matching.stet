@@ -30,6 +30,7 @@ spec fn agrees_but_for(tune: [Pitch], fragment: [Pitch], start: Int, odd: Int) -
 
 pub fn fit_at(tune: [Pitch], fragment: [Pitch], start: Int) -> Fit? {
   require fragment.size >= fewest_notes
+  proved require fragment.size >= fewest_notes
   claim (result is some(:exact)) == has_same_steps(tune, fragment, start)
   claim if result is some(:variation(odd)) {
     0 <= odd < fragment.size and agrees_but_for(tune, fragment, start, odd)
@@ -71,13 +72,20 @@ pub fn shift_at(tune: [Pitch], fragment: [Pitch], start: Int) -> Int {
 
 pub type Closeness = exact | variation
 
-// Returns none if the tune doesn't contain the fragment.
+// Returns none if the tune doesn't contain the fragment. No new fragment is too short to compare,
+// but earlier releases saved some that are, and those match nothing.
 pub fn closeness(tune: [Pitch], fragment: [Pitch]) -> Closeness? {
-  require fragment.size >= fewest_notes
-  claim (result is some(:exact))
-    == any start in 0..tune.size { fit_at(tune, fragment, start) is some(:exact) }
-  claim (result is none) == every start in 0..tune.size { fit_at(tune, fragment, start) is none }
+  claim if fragment.size < fewest_notes { result is none }
+  claim if fragment.size >= fewest_notes {
+    (result is some(:exact))
+      == any start in 0..tune.size { fit_at(tune, fragment, start) is some(:exact) }
+  }
 
+  claim if fragment.size >= fewest_notes {
+    (result is none) == every start in 0..tune.size { fit_at(tune, fragment, start) is none }
+  }
+
+  if fragment.size < fewest_notes { return none }
   var best: Closeness? = none
   for start in 0..tune.size {
     match fit_at(tune, fragment, start) {
@@ -94,7 +102,6 @@ pub fn closeness(tune: [Pitch], fragment: [Pitch]) -> Closeness? {
 
 // Returns the positions of the tunes that contain the fragment, with the best first.
 pub fn rank(tunes: [List<Pitch>], fragment: [Pitch]) -> List<Int> {
-  require fragment.size >= fewest_notes
   claim every i in result { 0 <= i < tunes.size }
   claim every i in 0..tunes.size { result.has(i) == (closeness(tunes[i], fragment) is not none) }
 

@@ -22,6 +22,10 @@ test "a fragment that's longer than the tune isn't in it" {
   expect closeness([], [0, 2, 4, 5]) is none
 }
 
+test "a fragment that's too short to compare matches nothing" {
+  expect closeness(scale, scale[..each(0..=2)]) is none
+}
+
 test "exact matches come first, and ties keep their order" {
   tunes: List<List<Pitch>> = [
     [0, 2, 3, 5],

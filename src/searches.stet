@@ -1,6 +1,7 @@
 // The fragments that seekers have saved.
 import calls { Edit, Seen }
 import server/backend { Tx, User }
+import ../share/fragment { Fragment }
 import ../share/search_details { SearchDetails }
 import ./access
 import ./account
@@ -54,7 +55,16 @@ export query one(user: User, db: State, id: Text) -> SearchPage {
   }
 }
 
+pub fn check_fragment(scrap: Fragment) {
+  claim succeeds == scrap.is_acceptable()
+
+  if not scrap.is_acceptable() {
+    fail calls.invalid("Enter from 4 to 128 notes that can be read.", field: "scrap.notes")
+  }
+}
+
 export mutation post(user: User, edit db: State, edit tx: Tx, details: SearchDetails) -> Text {
+  check_fragment(details.scrap)
   id = tx.new_id()
   db.searches.insert(id, Search { seeker_id: user.id, posted_at: tx.now, details })
   id
@@ -68,6 +78,7 @@ export mutation update(
 ) -> SearchDetails {
   saved = access.search(db, user, id, :change)
   details = change.over(saved.details)
+  check_fragment(details.scrap)
   db.searches.put(id, Search { ..saved, details })
   details
 }

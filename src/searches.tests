@@ -1,6 +1,7 @@
 import test_tabs { css }
 import server/scenarios { TestClient, anonymous, becomes_true, wait }
 import ./account { joined, signed_in }
+import ./board
 import ./finder { kesh_in_d }
 import ./main { play }
 import ./tunes { kesh }
@@ -57,5 +58,54 @@ test "a saved search picks up a tune that's posted later, and can be edited and 
     tab.click("Take down")
     tab.click("Take it down")
     expect tab.address() == "/"
+  })
+}
+
+test "a fragment's notes are counted in its own key, whether it's posted, edited or only tried" {
+  play(() => {
+    ann = joined("ann")
+    _ = ann.send(Server.tunes.post(kesh))
+    id = ann.send(Server.searches.post(doolin_jig))
+    refused: List<Text> = [
+      "F#-F F#-F",
+      "F-F# G A",
+      "F-F♮".repeat(64) + "G",
+      "",
+      "z z z z",
+      "DEFG H",
+    ]
+    for notes in refused {
+      scrap = Fragment { key: :d_major, notes }
+      details = SearchDetails { ..doolin_jig, scrap }
+      expect ann.send(Server.searches.post(details)) fails e and e.kind is :invalid
+      expect ann.send(Server.searches.update(id, Edit.of(doolin_jig, details))) fails e
+        and e.kind is :invalid
+      expect ann.send(Server.finder.matches(scrap)) fails e and e.kind is :invalid
+    }
+
+    accepted: List<Text> = ["F-F♮ F-F♮", "F#-F".repeat(128)]
+    for notes in accepted {
+      scrap = Fragment { key: :d_major, notes }
+      saved = ann.send(Server.searches.post(SearchDetails { ..doolin_jig, scrap }))
+      expect ann.send(Server.finder.matches_for_search(saved))
+        == ann.send(Server.finder.matches(scrap))
+    }
+
+    expect ann.send(Server.board.list(:open)).cards.size == 3
+  })
+}
+
+test "the finder waits for four notes in the chosen key, and says so at the field" with test_tabs {
+  play(() => {
+    tab = joined("bo").open_tab("/find")
+    tab.type("The notes you remember", "F#-F F#-F")
+    wait(1s)
+    expect tab.is_visible("No matches yet")
+    tab.type("Key", "D major")
+    expect tab.has_text(css(".results"), "once there are 4 to 128 notes")
+    tab.click("Save this search")
+    tab.type("In a few words", "Two long notes")
+    tab.click("Pin it to the board")
+    expect tab.has_text(css(".notes-fields .field-error"), "Enter from 4 to 128 notes")
   })
 }

@@ -124,6 +124,12 @@ pub State is saved_state.Stored {
     )
     proved require kept_searches
 
+    kept_fragments = tx.keeps_rule(
+      "a fragment is only saved with 4 to 128 notes, counted in its own key",
+      change_rules.fragments_fit(before, after),
+    )
+    proved require kept_fragments
+
     kept_answers = tx.keeps_rule(
       "a search is only solved by a tune that matches it",
       change_rules.answers_match(before, after),
@@ -154,5 +160,13 @@ pub State is saved_state.Stored {
     kept_pitches =
       checks.keeps_rule("a tune is matched by the notes that it has now", pitches_agree)
     proved require kept_pitches
+
+    are_readable = after.searches.all_new_values(
+      before.searches,
+      search => search.details.scrap,
+      scrap => notation.can_be_read(scrap.notes, scrap.key),
+    )
+    kept_readable = checks.keeps_rule("a saved fragment can be read", are_readable)
+    proved require kept_readable
   }
 }

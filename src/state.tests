@@ -134,3 +134,13 @@ test "a tune's notes can't change without its pitches" {
   rewritten.details.notes = "CDEF"
   expect not is_allowed("ann", db => db.tunes.put("kesh", rewritten))
 }
+
+test "a fragment isn't saved with too few notes or too many, or if it can't be read" {
+  id = each("jig", "new")
+  for size in [3, 4, 128, 129] {
+    search = search_by("bo", "A".repeat(size))
+    expect is_allowed("bo", db => db.searches.put(id, search)) == (size is 4 | 128)
+  }
+
+  expect not is_allowed("bo", db => db.searches.put(id, search_by("bo", "DEFG H")))
+}

@@ -48,7 +48,7 @@ view FindScreen() at "/find" in Shell {
       </footer>
     </form>
     <div class="stack results">
-      if @draft.scrap.value() is some(scrap) {
+      if @draft.scrap.value() is some(scrap) and scrap.is_acceptable() {
         <LiveMatches scrap={scrap}/>
       } else {
         <p class="empty">
