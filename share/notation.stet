@@ -2,7 +2,7 @@
 // tunes are usually passed around in, as in "|:~G3 ^FGA|B2d d2B:|".
 import ./keys { Key }
 import ./scanner { Scanner }
-import ./score { Bar, Note, Score, Symbol, eighth }
+import ./score { Alteration, Bar, Degree, Note, Score, Symbol, eighth }
 
 pub type Problem =
   | unknown(Char)
@@ -28,6 +28,12 @@ pub fn Mistake.message(self) -> Text {
 }
 
 pub fn parse(text: Str, key: Key) -> Score fails Mistake {
+  claim never panics
+  claim terminates
+  claim if succeeds {
+    every i, bar in result.bars { bar.number == i + 1 }
+  }
+
   var reader = Reader { input: Scanner(text), key }
   while reader.input.peek() is some(next) { reader.read_item(next) }
   reader.close_bar()
@@ -40,26 +46,33 @@ pub fn can_be_read(text: Str, key: Key) -> Bool {
 }
 
 const digits = "0123456789"
-const octaves_either_way = 4
+
+data TypedNote { note: Note, has_sign_after: Bool = false }
 
 type Reader {
   input: Scanner,
   key: Key,
   bars: List<Bar> = [],
   bar: Bar = Bar { number: 1 },
-  signs_in_bar: Map<Int, Int> = Map(),  // alterations, by degree
+  signs_in_bar: Map<Int, Alteration> = Map(),  // by degree
   symbol_count: Int = 0,
 
   // What the marks that have been read will do to the next symbol.
   follows_space: Bool = false,
-  tied_from: Note? = none,
+  tied_from: TypedNote? = none,
   left_in_triplet: Int = 0,
   halves: Int = 2,
 }
+  claim every i, bar in @bars { bar.number == i + 1 }
+  claim @bar.number == @bars.size + 1
+  claim 0 <= @symbol_count <= @input.at and 1 <= @halves <= 3
 
 fn Reader.mistake(self, problem: Problem) -> Mistake { Mistake { bar: @bar.number, problem } }
 
 fn Reader.read_item(edit self, next: Char) {
+  proved require @input.peek() == next
+  claim if succeeds { @input.at > old @input.at }
+
   match next {
     'A'..='G' | 'a'..='g' | 'z' | '^' | '_' | '=' => @read_symbol()
     '|' | ':' => @read_bar_line()
@@ -89,6 +102,8 @@ fn Reader.skip_filler(edit self, next: Char) {
 }
 
 fn Reader.skip_enclosed(edit self, opener: Char, closer: Char) {
+  proved require @input.peek() == opener
+
   @input.advance()
   if not @input.skip_past(closer) { fail @mistake(:unclosed(opener)) }
 }
@@ -127,7 +142,8 @@ fn Reader.close_bar(edit self) {
 // ## Notes
 
 fn Reader.read_symbol(edit self) {
-  note: Note? = if @input.accept("z") { none } else { @read_note() }
+  typed: TypedNote? = if @input.accept("z") { none } else { @read_note() }
+  note = typed?.note
   starts_triplet = @left_in_triplet == 3
   written_length = @read_length()
   length = @apply_rhythm(written_length)
@@ -135,19 +151,19 @@ fn Reader.read_symbol(edit self) {
     id: @symbol_count,
     note,
     length,
-    is_tied: note is not none and note == @tied_from,
+    is_tied: note is not none and note == @tied_from?.note,
     follows_space: @follows_space,
     starts_triplet,
   })
 
   @symbol_count += 1
   @follows_space = false
-  @tied_from = if @input.accept("-") { note } else { none }
+  @tied_from = if @input.accept("-") { typed } else { none }
 }
 
 // A sign before the letter lasts to the end of the bar, as in ABC. One after it is for that note
 // alone, as in a note's spoken name.
-fn Reader.read_note(edit self) -> Note {
+fn Reader.read_note(edit self) -> TypedNote {
   sign_before = @input.run_of("^_=")
   letter = @input.peek() else fail @mistake(:lone_sign)
   natural = "CDEFGABcdefgab".bytes.find_bytes("{letter}") else fail @mistake(:lone_sign)
@@ -156,24 +172,33 @@ fn Reader.read_note(edit self) -> Note {
   // After a small letter, "b" is nearly always the high B, as in "gab". After a capital, that would
   // be a leap of an octave or more, so it's a flat.
   is_flat = natural < 7 and sign_before.is_empty() and @input.accept("b")
-  var sign_after = if is_flat { "♭" } else { "" }, degree: Int = natural
+  var sign_after = if is_flat { "♭" } else { "" }, steps_up: Int = natural
   for mark in @input.run_of("#♯♭♮'’,").chars {
     match mark {
-      '\'' | '’' => degree += 7
-      ',' => degree -= 7
+      '\'' | '’' => steps_up += 7
+      ',' => steps_up -= 7
       else => sign_after.push_char(mark)
     }
   }
 
-  if degree.floor_div(7).abs() > octaves_either_way { fail @mistake(:out_of_range) }
+  degree = Degree.of(steps_up) else fail @mistake(:out_of_range)
   sign = sign_before + sign_after
   if sign.is_empty() {
-    return Note { degree, alteration: @signs_in_bar.get(degree) else @key.alteration(degree) }
+    return TypedNote { note: Note { degree, alteration: @sign_in_force(degree) } }
   }
 
   alteration = alteration_of(sign) else fail @mistake(:too_many_signs)
   if sign_after.is_empty() { @signs_in_bar[degree] = alteration }
-  Note { degree, alteration }
+  TypedNote { note: Note { degree, alteration }, has_sign_after: not sign_after.is_empty() }
+}
+
+// A tie carries a sign over a bar line, for the tied note alone.
+fn Reader.sign_in_force(self, degree: Int) -> Int {
+  if @tied_from is some(held) and held.note.degree == degree and not held.has_sign_after {
+    return held.note.alteration
+  }
+
+  @signs_in_bar.get(degree) else @key.alteration(degree)
 }
 
 table alteration_of(sign: Str) -> Int? {

@@ -29,6 +29,14 @@ test "a sign before a letter lasts for the bar, and one after it doesn't" {
   expect pitches("F# F") == [6, 5]
 }
 
+test "a tie carries a sign over a bar line, for the tied note alone" {
+  expect pitches("=c2-|c-|c c", :d_major) == [12, 12, 12, 13]
+  expect symbols("=c2-|c-|c c", :d_major).map(it => it.is_tied) == [false, true, true, false]
+  expect pitches("^F F-|F") == [6, 6, 6]
+  expect pitches(each("^F-|=F", "^F-|z F", "F#-|F", "F#-F")) == [6, 5]
+  expect pitches("^F-|f") == [6, 17]
+}
+
 test "the key signature applies in every octave, unless a sign overrides it" {
   expect pitches("F f C c G", :d_major) == [6, 18, 1, 13, 7]
   expect pitches("B e A", :b_flat_major) == [10, 15, 9]

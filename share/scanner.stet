@@ -1,6 +1,7 @@
 // Goes through a text one character at a time.
 
-pub type Scanner { chars: List<Char>, at: Int = 0 }
+pub type Scanner { chars: List<Char>, pub readonly at: Int = 0 }
+  claim 0 <= @at <= @chars.size
 
 pub fn Scanner.new(text: Str) -> Scanner {
   var chars = List<Char>()
@@ -10,7 +11,11 @@ pub fn Scanner.new(text: Str) -> Scanner {
 
 pub fn Scanner.peek(self, ahead: Int = 0) -> Char? { @chars.get(@at + ahead) }
 
-pub fn Scanner.advance(edit self) { @at += 1 }
+pub fn Scanner.advance(edit self) {
+  require @peek() is not none
+
+  @at += 1
+}
 
 // Takes the next character if it's one of these.
 pub fn Scanner.accept(edit self, choices: Str) -> Bool {

@@ -3,9 +3,13 @@
 // Lengths are counted in ticks. This many make an eighth note, so that halves and thirds are whole.
 pub const eighth = 48
 
-// `degree` counts lines and spaces up from middle C. `alteration` is 1 for a sharp, and -1 for a
-// flat.
-pub data Note { degree: Int, alteration: Int = 0 }
+// Lines and spaces up from middle C, within four octaves either way of its own.
+pub type Degree = Int where -28 <= it <= 34
+
+// This is 1 for a sharp, and -1 for a flat.
+pub type Alteration = Int where -2 <= it <= 2
+
+pub data Note { degree: Degree, alteration: Alteration = 0 }
 
 const semitones_above_c = [0, 2, 4, 5, 7, 9, 11]
 

@@ -1,7 +1,7 @@
 // Turns a match between pitches back into what a player looks for: bars and notes on the page.
 import ../share/fragment { Fragment }
 import ../share/repeats
-import ../share/score { Bar, Marks, Note, Pitch }
+import ../share/score { Bar, Marks, Note, Pitch, Score }
 import ../share/tune_details { TuneDetails }
 import ./matching { Closeness, Fit }
 
@@ -32,11 +32,17 @@ fn notes_in(bars: [Bar]) -> List<PlayedNote> {
   notes
 }
 
-fn as_played(tune: TuneDetails) -> List<PlayedNote> { notes_in(repeats.unfold(tune.score())) }
+fn as_played(written: Score) -> List<PlayedNote> { notes_in(repeats.unfold(written)) }
 
 fn pitches_of(notes: [PlayedNote]) -> List<Pitch> { notes.map(played => played.note.pitch()) }
 
-pub fn tune_pitches(tune: TuneDetails) -> List<Pitch> { pitches_of(as_played(tune)) }
+pub fn played_pitches(written: Score) -> List<Pitch> {
+  claim never panics
+
+  pitches_of(as_played(written))
+}
+
+pub fn tune_pitches(tune: TuneDetails) -> List<Pitch> { played_pitches(tune.score()) }
 
 // A fragment's repeat signs are ignored, since the start of their part is usually missing.
 pub fn fragment_pitches(scrap: Fragment) -> List<Pitch> {
@@ -50,7 +56,7 @@ pub fn contains(tune: TuneDetails, scrap: Fragment) -> Bool {
 }
 
 pub fn find(tune: TuneDetails, scrap: Fragment) -> Finding? {
-  played = as_played(tune)
+  played = as_played(tune.score())
   (melody, wanted) = (pitches_of(played), fragment_pitches(scrap))
   closeness = try matching.closeness(melody, wanted)
   var passages = List<Passage>()

@@ -1,10 +1,16 @@
 // Scenes run the real main on a simulated network, disk and clock.
-import server/scenarios
-import ./account { joined }  // so that stet eval has it
+import test_tabs { css }
+import server/scenarios { anonymous, checkpoint }
+import ./account { joined, mailed_code, signed_in }  // `joined` is for stet eval.
+import ./reset
+import ./tunes
 
 // Starts the server and runs a scene. Put any settings that the server needs here, as in "LIMIT=5".
-pub fn play(scene: fn()) {
+pub fn play(scene: fn()) { play_on([], scene) }
+
+fn play_on(files: [(Str, [u8])], scene: fn()) {
   settings: [Str] = [
+    "DATA=data",
     "ADMIN_EMAIL=admin@example.com",
     "ADMIN_PASSWORD=a-password",
     "SMTP={scenarios.mail_relay_address("smtp")}",
@@ -12,5 +18,37 @@ pub fn play(scene: fn()) {
     "SITE_URL=https://app.example",
   ]
 
-  scenarios.run(main, settings: settings, scene)
+  scenarios.run(main, settings: settings, files: files, scene)
+}
+
+// The first release saved this store. It has these tunes and searches:
+//   Tied         D major  A B =c2-|c B A G
+//   Repeated              |:CEG|1 Bdf:|2 acA|DFB|gec:|
+//   Short        D major  A B =c-|c
+//   Two notes    D major  F#-F F#-F
+//   Up and down           A B c B A G
+const first_release_0: [u8] = embed "first_release/state.0"
+const first_release_1: [u8] = embed "first_release/state.1"
+
+test "what the first release misread is read afresh, and none of it is lost"
+    with scenarios, test_tabs {
+  play_on([("data/state.0", first_release_0), ("data/state.1", first_release_1)], () => {
+    // A scene can't check a real password's hash, so the admin sets theirs again.
+    since = checkpoint()
+    anonymous().send(Server.reset.send_link("admin@example.com"))
+    anonymous().send(Server.reset.set_password(mailed_code("admin", since), "a-password"))
+
+    admin = signed_in("admin")
+    expect admin.send(Server.tunes.list()).map(tune => tune.title) == ["Short", "Repeated", "Tied"]
+
+    tab = admin.open_tab("/")
+    expect tab.texts(css(".pinned h2")) == ["Up and down", "Two notes"]
+    expect tab.texts(css(".pinned .badge")) == ["1 exact match", "No matches yet"]
+    tab.click("Two notes")
+    expect tab.has_text(css(".fragment"), "This needs from 4 to 128 notes")
+    tab.click("Edit")
+    tab.type("The notes you remember", "=c B A G")
+    tab.click("Save")
+    expect tab.is_visible("1 exact match") and not tab.has_text(css(".fragment"), "This needs")
+  })
 }

@@ -20,6 +20,26 @@ pub type UserName = Text
 // `pitches` is kept so that a search doesn't have to read every tune's notes afresh.
 pub data Tune { poster_id: Text, posted_at: Moment, details: TuneDetails, pitches: List<Pitch> }
 
+// Give this a new version whenever the same text comes to be read as other pitches.
+pub Tune is store.Row {
+  version = 2
+  fn upgrade(take old: TuneV1) -> Tune {
+    claim never panics
+
+    TuneV1 { poster_id, posted_at, details, pitches } = take old
+    var tune = Tune { poster_id, posted_at, details, pitches }
+
+    // If its notes can't be read, `State.invariants` stops the release from starting.
+    written = notation.parse(tune.details.notes, tune.details.key) catch _ { return tune }
+    tune.pitches = findings.played_pitches(written)
+    tune
+  }
+}
+
+// The first release misread some ties and repeats.
+data TuneV1 { poster_id: Text, posted_at: Moment, details: TuneDetails, pitches: List<Pitch> }
+pub TuneV1 is store.Row
+
 pub fn Tune.new(poster_id: Str, posted_at: Moment, details: TuneDetails) -> Tune {
   _ = notation.parse(details.notes, details.key) catch mistake {
     fail calls.invalid(mistake.message(), field: "notes")
@@ -112,6 +132,14 @@ pub State is saved_state.Stored {
     )
     proved require kept_tunes
 
+    // This and the rule about fragments aren't invariants, since the first release miscounted some
+    // tied notes, and what it saved has to stay.
+    kept_lengths = tx.keeps_rule(
+      "a tune is only saved with at least 4 notes",
+      after.tunes.all_new_values(before.tunes, tune => tune.pitches, pitches => pitches.size >= 4),
+    )
+    proved require kept_lengths
+
     kept_removals = tx.keeps_rule(
       "only a curator can remove a tune or put it back",
       change_rules.only_curators_remove(before, after, is_curator),
@@ -154,7 +182,7 @@ pub State is saved_state.Stored {
   fn invariants(before: State, after: State, edit checks: saved_state.Checks) {
     pitches_agree = after.tunes.all_changes(before.tunes, (_, _, new_tune) => {
       tune = new_tune else return true
-      tune.pitches.size >= 4 and tune.pitches == findings.tune_pitches(tune.details)
+      tune.pitches == findings.tune_pitches(tune.details)
     })
 
     kept_pitches =

@@ -144,3 +144,9 @@ test "a fragment isn't saved with too few notes or too many, or if it can't be r
 
   expect not is_allowed("bo", db => db.searches.put(id, search_by("bo", "DEFG H")))
 }
+
+test "a tune isn't saved with fewer than four notes" {
+  var short = tune_by("ann")
+  (short.details.notes, short.pitches) = ("CDE", [0, 2, 4])
+  expect not is_allowed("ann", db => db.tunes.put(each("kesh", "new"), short))
+}

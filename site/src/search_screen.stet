@@ -38,6 +38,11 @@ view SearchScreen(id: Text, edit page: Int = 1) at "/searches/{id}" in Shell {
           bars={@details.scrap.score().bars}
           in_key={@details.scrap.key}
         />
+        if not @details.scrap.is_acceptable() {
+          <p class="alert warning">
+            "This needs from 4 to 128 notes, and tied notes count as one."
+          </p>
+        }
         if not @details.story.is_blank() { <p class="story">{@details.story}</p> }
       </div>
     </div>
