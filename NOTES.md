@@ -3,6 +3,7 @@
 ## Open questions
 - **Does "one note differs" cover a note that's added or left out?** Here it doesn't. It means one note at another pitch. So a long `A2` and a repeated `A A` are different melodies, though a fiddler might play either.
 - **What becomes of a solved search when its tune is edited, deleted or removed?** Here it stays solved, since that's the seeker's word alone. It says what happened to the tune, and the seeker can reopen it.
+- **Where does a second ending stop, if no double bar or `|:` says?** Here it's as long as the first, so `|:A|1B:|2c|d|e:|` repeats `d|e`. A `:|` that closes the second ending itself repeats the whole part.
 - **May visitors read the board?** Here they may not, but anyone can join.
 
 ## Rules that always hold

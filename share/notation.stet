@@ -76,8 +76,10 @@ fn Reader.read_item(edit self, next: Char) {
   match next {
     'A'..='G' | 'a'..='g' | 'z' | '^' | '_' | '=' => @read_symbol()
     '|' | ':' => @read_bar_line()
-    '[' if @input.peek(1) is some('1' | '2' | '|') => {
+    '[' if @input.peek(1) == '|' => @read_bar_line()
+    '[' if @input.peek(1) is some('1' | '2') => {
       @input.advance()
+      @close_bar()  // An ending may start partway through a bar.
       @read_ending()
     }
     '(' => {
@@ -111,6 +113,7 @@ fn Reader.skip_enclosed(edit self, opener: Char, closer: Char) {
 // ## Bars
 
 fn Reader.read_bar_line(edit self) {
+  is_thick = @input.accept("[")
   line = @input.run_of("|:]")
   if line == ":" { fail @mistake(:unknown(':')) }
   @close_bar()
@@ -118,7 +121,8 @@ fn Reader.read_bar_line(edit self) {
     edit closed = @bars[@bars.size - 1]
     if line.starts_with(":") {
       closed.closed_by = :repeat
-    } else if closed.closed_by is :single and (line.contains("||") or line.contains("]")) {
+    } else if closed.closed_by is :single
+        and (is_thick or line.contains("||") or line.contains("]")) {
       closed.closed_by = :double
     }
   }

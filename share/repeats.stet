@@ -2,20 +2,102 @@
 // back into its start, or into a second ending, and those bars aren't neighbors on paper.
 import ./score { Bar, Score }
 
-pub fn unfold(written: Score) -> List<Bar> {
-  var played = List<Bar>(), part = List<Bar>()
-  for bar in written.bars {
-    if bar.opens_repeat { part.clear() }
-    played.push(bar)
-    part.push(bar)
-    if bar.closed_by is :repeat {
-      first_ending = part.find_where(it => it.ending is not none) else part.size
-      played.extend(part[..first_ending])
-      part.clear()
-    } else if bar.closed_by is :double and not part[0].opens_repeat {
-      part.clear()
+pub fn unfold(written: Score) -> List<Bar> { order_of(written.bars).map(at => written.bars[at]) }
+
+// A first ending runs from its "1" to the next repeat sign.
+spec fn is_in_first_ending(bars: [Bar], at: Int) -> Bool {
+  at < bars.size and any start in 0..=at {
+    bars[start].ending == 1 and every i in start..at { bars[i].closed_by is not :repeat }
+  }
+}
+
+// The bar before a repeat sign is played again, unless it's in a first ending.
+spec fn obeys_repeat_signs(played: [Int], bars: [Bar], start: Int, end: Int) -> Bool {
+  every at, bar in bars {
+    if start <= at < end and bar.closed_by is :repeat {
+      played.count_of(at) >= 2 or is_in_first_ending(bars, at)
     }
+  }
+}
+
+// Returns positions in `bars`.
+fn order_of(bars: [Bar]) -> List<Int> {
+  claim every at in result { 0 <= at < bars.size }
+  claim every at in 0..bars.size { result.has(at) }
+  claim if bars.all(bar => bar.closed_by is not :repeat) { result == range_list(0, bars.size) }
+  claim obeys_repeat_signs(result, bars, 0, bars.size)
+
+  var played = List<Int>(), start = 0
+  while start < bars.size {
+    invariant 0 <= start <= bars.size and obeys_repeat_signs(played, bars, 0, start)
+
+    part = part_from(bars, start)
+    played.extend(part.played)
+    start = part.end
   }
 
   played
+}
+
+data Part { played: List<Int>, end: Int }
+
+fn part_from(bars: [Bar], start: Int) -> Part {
+  proved require 0 <= start < bars.size
+  claim start < result.end <= bars.size
+  claim every at in result.played { start <= at < result.end }
+  claim every at in start..result.end { result.played.has(at) }
+  claim obeys_repeat_signs(result.played, bars, start, result.end)
+
+  turn = end_of_first_time(bars, start)
+  if bars[turn - 1].closed_by is not :repeat { return Part { played: run(start, turn), end: turn } }
+
+  first_ending = start + (bars[start..turn].find_where(bar => bar.ending == 1) else (turn - start))
+  end = end_of_second_ending(bars, turn, turn - first_ending)
+  both_times = run(start, turn) + run(start, first_ending) + run(turn, end)
+
+  // A repeat sign that closes the second ending has no new bars to repeat, so it repeats them all.
+  goes_again = end > turn and bars[end - 1].closed_by is :repeat
+  Part { played: if goes_again { both_times + both_times } else { both_times }, end }
+}
+
+fn run(start: Int, end: Int) -> List<Int> {
+  claim result == range_list(start, end)
+  claim every at in start..end { result.count_of(at) >= 1 }
+
+  List.filled_by(end - start, i => start + i)
+}
+
+// A double bar ends a part, unless "|:" or a first ending shows that a repeat sign is still to
+// come.
+fn end_of_first_time(bars: [Bar], start: Int) -> Int {
+  proved require 0 <= start < bars.size
+  claim start < result <= bars.size
+  claim every at in start..result - 1 { bars[at].closed_by is not :repeat }
+
+  var awaits_repeat = bars[start].opens_repeat or bars[start].ending == 1
+  for next in start + 1..bars.size {
+    if bars[next].ending == 1 { awaits_repeat = true }
+    line = bars[next - 1].closed_by
+    if bars[next].opens_repeat or line is :repeat or (line is :double and not awaits_repeat) {
+      return next
+    }
+  }
+
+  bars.size
+}
+
+// Players often don't mark where a second ending stops. It's then as long as the first.
+fn end_of_second_ending(bars: [Bar], start: Int, size_of_first: Int) -> Int {
+  proved require 0 <= start <= bars.size and size_of_first >= 0
+  claim start <= result <= bars.size
+  claim every at in start..result - 1 { bars[at].closed_by is :single }
+
+  if bars.get(start)?.ending != 2 { return start }
+  latest = min(start + size_of_first, bars.size)
+  for at in start..latest {
+    if bars[at].opens_repeat or bars[at].ending == 1 { return at }
+    if bars[at].closed_by is not :single { return at + 1 }
+  }
+
+  latest
 }

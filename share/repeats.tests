@@ -16,3 +16,75 @@ test "the first ending is skipped the second time through" {
   expect order("|:A|1B|c:|2d|e||") == [1, 2, 3, 1, 4, 5]
   expect order("A|1B:|2c||d|1e:|2f||") == [1, 2, 1, 3, 4, 5, 4, 6]
 }
+
+test "a second ending that isn't closed is as long as the first, and the next part follows it" {
+  expect order("|:CEG|1 Bdf:|2 acA|DFB|gec:|") == [1, 2, 1, 3, 4, 5, 4, 5]
+  expect order("A|1B|c:|2d|e|f:|") == [1, 2, 3, 1, 4, 5, 6, 6]
+  expect order("A|1B:|2c|d|1e:|2f") == [1, 2, 1, 3, 4, 5, 4, 6]
+}
+
+test "a repeat sign that closes a second ending repeats the whole part" {
+  expect order("|:A|1B:|2c:|") == [1, 2, 1, 3, 1, 2, 1, 3]
+  expect order("|:A|1B:|2c::d:|") == [1, 2, 1, 3, 1, 2, 1, 3, 4, 4]
+}
+
+test "any double bar ends a part, but not one before a first ending or inside it" {
+  expect order(each("A||B:|", "A|]B:|", "A[|B:|")) == [1, 2, 2]
+  expect order(each("A||1B|c:|2d", "A|1B||c:|2d")) == [1, 2, 3, 1, 4]
+}
+
+test "an ending can start partway through a bar" {
+  expect order("|:A|B[1c:|[2d|") == [1, 2, 3, 1, 2, 4]
+}
+
+test "stray signs lose no bars" {
+  expect order(each("", ":|", "|::|")).is_empty()
+  expect order(each(":|A|B", "|:A|B", "A|B|:", "A|1B", "A|2B", "|1A:|2B")) == [1, 2]
+}
+
+type BarCount = Int where 1 <= it <= 3
+type Shape = once | twice | with_endings(first: BarCount, second: BarCount)
+
+// If `is_terse`, the player leaves out each sign at the part's start that a reader could do
+// without.
+data PlannedPart { size: BarCount, shape: Shape, is_terse: Bool }
+
+fn opening(part: PlannedPart, previous: Shape) -> Str {
+  has_clear_start = match previous {
+    :once => false
+    :twice => true
+    :with_endings(first, second) => first == second
+  }
+
+  if part.is_terse and has_clear_start { return " | " }
+  if part.is_terse or part.shape is :once { " || " } else { " |: " }
+}
+
+type Sheet { text: Text = "", bar_count: Int = 0 }
+
+// Returns the new bars' numbers.
+fn Sheet.write(edit self, sign: Str, size: Int) -> List<Int> {
+  numbers = List.filled_by(size, i => @bar_count + i + 1)
+  @text.add(sign + numbers.map(_ => "AB").join("|"))
+  @bar_count += size
+  numbers
+}
+
+test "any series of parts is played as its player meant" (parts: List<PlannedPart>) {
+  var sheet = Sheet {}, meant = List<Int>(), previous = Shape.twice
+  for part in parts {
+    body = sheet.write(opening(part, previous), part.size)
+    match part.shape {
+      :once => meant += body
+      :twice => meant += body + body + sheet.write(":|", 0)
+      :with_endings(first, second) => {
+        meant += body + sheet.write("|1", first)
+        meant += body + sheet.write(":|2", second)
+      }
+    }
+
+    previous = part.shape
+  }
+
+  expect order(sheet.text) == meant
+}

@@ -1,7 +1,9 @@
 // Scenes run the real main on a simulated network, disk and clock.
 import test_tabs { css }
 import server/scenarios { anonymous, checkpoint }
+import ../share/fragment { Fragment }
 import ./account { joined, mailed_code, signed_in }  // `joined` is for stet eval.
+import ./finder
 import ./reset
 import ./tunes
 
@@ -40,6 +42,9 @@ test "what the first release misread is read afresh, and none of it is lost"
 
     admin = signed_in("admin")
     expect admin.send(Server.tunes.list()).map(tune => tune.title) == ["Short", "Repeated", "Tied"]
+
+    over_the_repeat = admin.send(Server.finder.matches(Fragment { notes: "gec DFB" }))
+    expect over_the_repeat.matches.map(found => found.tune.details.title) == ["Repeated"]
 
     tab = admin.open_tab("/")
     expect tab.texts(css(".pinned h2")) == ["Up and down", "Two notes"]
