@@ -36,7 +36,7 @@
 - A fragment has 4 to 128 notes, counted in its own key. A tune has at least 4, in up to 4,000 characters.
 - A tune or a fragment that the first release miscounted is kept as it was typed, and has to fit those limits when it's next edited. Such a search says so, and matches nothing if it has under 3 notes.
 - A tune is matched as it's played, with its repeats and endings. A fragment is matched as it's written.
-- Rests, grace notes and ornaments are ignored, and tied notes count as one.
+- Rests, grace notes and ornaments are ignored, and tied notes count as one. A tune's ties follow the order that it's played in.
 - In a tune that has a fragment exactly, only the exact passages are marked.
 - Among matches that are equally close, the newest tune comes first.
 - A solved search can't be edited until it's reopened. It keeps the name that its tune had when it was accepted, even if that tune is removed.

@@ -56,10 +56,12 @@ type Reader {
   bar: Bar = Bar { number: 1 },
   signs_in_bar: Map<Int, Alteration> = Map(),  // by degree
   symbol_count: Int = 0,
+  sign_before_endings: Note? = none,
 
   // What the marks that have been read will do to the next symbol.
   follows_space: Bool = false,
-  tied_from: TypedNote? = none,
+  tied_from: Note? = none,
+  sign_from: Note? = none,  // A tied note, unless its sign was for itself alone.
   left_in_triplet: Int = 0,
   halves: Int = 2,
 }
@@ -131,8 +133,16 @@ fn Reader.read_bar_line(edit self) {
   @read_ending()
 }
 
+// A second ending is played after the same note as the first, and never after the first itself.
 fn Reader.read_ending(edit self) {
-  if @input.accept("1") { @bar.ending = 1 } else if @input.accept("2") { @bar.ending = 2 }
+  if @input.accept("1") {
+    @bar.ending = 1
+    @sign_before_endings = @sign_from
+  } else if @input.accept("2") {
+    @bar.ending = 2
+    @sign_from = @sign_before_endings.take()
+    @tied_from = none
+  }
 }
 
 // A line often ends with a bar line and the next begins with one, which mustn't make an empty bar.
@@ -151,18 +161,21 @@ fn Reader.read_symbol(edit self) {
   starts_triplet = @left_in_triplet == 3
   written_length = @read_length()
   length = @apply_rhythm(written_length)
+  starts_tie = @input.accept("-") and note is not none
   @bar.symbols.push(Symbol {
     id: @symbol_count,
     note,
     length,
-    is_tied: note is not none and note == @tied_from?.note,
+    is_tied: note is not none and note == @tied_from,
+    starts_tie,
     follows_space: @follows_space,
     starts_triplet,
   })
 
   @symbol_count += 1
   @follows_space = false
-  @tied_from = if @input.accept("-") { typed } else { none }
+  @tied_from = if starts_tie { note } else { none }
+  @sign_from = if typed?.has_sign_after == true { none } else { @tied_from }
 }
 
 // A sign before the letter lasts to the end of the bar, as in ABC. One after it is for that note
@@ -198,10 +211,7 @@ fn Reader.read_note(edit self) -> TypedNote {
 
 // A tie carries a sign over a bar line, for the tied note alone.
 fn Reader.sign_in_force(self, degree: Int) -> Int {
-  if @tied_from is some(held) and held.note.degree == degree and not held.has_sign_after {
-    return held.note.alteration
-  }
-
+  if @sign_from is some(held) and held.degree == degree { return held.alteration }
   @signs_in_bar.get(degree) else @key.alteration(degree)
 }
 

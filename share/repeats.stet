@@ -1,8 +1,23 @@
 // The order in which a score's bars are played. A remembered scrap can run from the end of a part
 // back into its start, or into a second ending, and those bars aren't neighbors on paper.
-import ./score { Bar, Score }
+import ./score { Bar, Note, Score }
 
-pub fn unfold(written: Score) -> List<Bar> { order_of(written.bars).map(at => written.bars[at]) }
+pub fn unfold(written: Score) -> List<Bar> {
+  var played = List<Bar>(), held: Note? = none
+  for at in order_of(written.bars) {
+    var bar = written.bars[at]
+
+    // A tie joins notes that are played one after the other, wherever they're written.
+    if not bar.symbols.is_empty() {
+      bar.symbols[0].is_tied = held is not none and bar.symbols[0].note == held
+    }
+
+    held = if bar.symbols.last() is some(last) and last.starts_tie { last.note } else { none }
+    played.push(bar)
+  }
+
+  played
+}
 
 // A first ending runs from its "1" to the next repeat sign.
 spec fn is_in_first_ending(bars: [Bar], at: Int) -> Bool {

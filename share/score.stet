@@ -26,6 +26,7 @@ pub data Symbol {
   note: Note?,
   length: Int,
   is_tied: Bool = false,  // It carries on the note before, and isn't played afresh.
+  starts_tie: Bool = false,
   follows_space: Bool = false,
   starts_triplet: Bool = false,
 }

@@ -37,6 +37,17 @@ test "a fragment can run back over a repeat, or into a second ending" {
   expect search(tune, "df | acA :|")?.bars == some([2, 3])
 }
 
+fn played(notes: Str) -> List<Pitch> { tune_pitches(TuneDetails { title: "A tune", notes }) }
+
+test "a tie joins the notes that are played in turn, and loses none at a repeat or an ending" {
+  expect played("C-|: C D E :|") == played("C D E C D E")
+  expect played("|: C D C-:|") == played("C D C D C")
+  expect played("|: C D |1 E-:|2 E F") == played("C D E C D E F")
+  expect played("|: C D-|1 D E :|2 D F") == played("C D E C D F")
+  expect played("|: C ^D-|1 D E :|2 D D") == played("C D# E C D# D")
+  expect played("|: C D |1 ^F-:|2 F") == played("C D F# C D F")
+}
+
 test "rhythm, rests, ties and bar lines make no difference" {
   expect search("D2-|D z E>F | (3GAB", "DE | FGA")?.closeness == some(Closeness.exact)
 }
