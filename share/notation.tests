@@ -70,6 +70,7 @@ test "lengths, dotted pairs and triplets" {
 test "ornaments, chords and slurs add no notes" {
   expect pitches(`"Am"~A3 {cd}(B.c) !fermata!Td`) == [9, 11, 12, 14]
   expect parse("A2-|A z B-c", :unstated).note_count() == 3
+  expect parse("A |1 B-:|2 B", :unstated).note_count() == 3
 }
 
 test "bar lines number the bars, and mark repeats and endings" {
@@ -100,6 +101,7 @@ const marks: List<Text> = [
 
 test "any jumble of marks is refused, or gives bars of symbols that take time" (picks: List<u8>) {
   text = picks.map(pick => marks[Int(pick) % marks.size]).join("")
+  expect Key.all.all(key => can_be_read(text, key) == can_be_read(text, :unstated))
   read_back = parse(text, :d_major) catch _ { return }
   for bar in read_back.bars {
     expect not bar.symbols.is_empty() and bar.symbols.all(symbol => symbol.length > 0)
