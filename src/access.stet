@@ -68,13 +68,18 @@ pub fn tune(db: State, user: User, id: Str, action: TuneAction) -> Tune {
   saved
 }
 
+// Every saved tune that hasn't been removed. Ids sort by age, so the newest is first.
+pub spec fn unremoved_tunes(db: State) -> List<(Text, Tune)> {
+  db.tunes.entries().reversed().filter(((id, _)) => db.removals.row(id) is none)
+}
+
 // The tunes that every member may see, with their ids, newest first.
 pub fn tunebook(db: State) -> List<(Text, Tune)> {
-  var listed = List<(Text, Tune)>()
-  for row in db.tunes.all().reversed() {
-    if not db.removals.has(row.key()) { listed.push((row.key(), row.value())) }
-  }
+  claim result == unremoved_tunes(db)
 
+  var listed = db.tunes.all().to_list()
+  listed.reverse()
+  listed.retain(((id, _)) => not db.removals.has(id))
   listed
 }
 

@@ -100,10 +100,28 @@ pub fn closeness(tune: [Pitch], fragment: [Pitch]) -> Closeness? {
 
 // ## Many tunes
 
+// The positions before `end` whose tunes are just this close.
+pub spec fn positions_of(
+  tunes: [List<Pitch>],
+  fragment: [Pitch],
+  wanted: Closeness,
+  end: Int,
+) -> List<Int> {
+  range_list(0, end).filter(i => tunes.get(i) is some(tune) and closeness(tune, fragment) == wanted)
+}
+
 // Returns the positions of the tunes that contain the fragment, with the best first.
 pub fn rank(tunes: [List<Pitch>], fragment: [Pitch]) -> List<Int> {
   claim every i in result { 0 <= i < tunes.size }
   claim every i in 0..tunes.size { result.has(i) == (closeness(tunes[i], fragment) is not none) }
+  claim result
+    == positions_of(tunes, fragment, :exact, tunes.size)
+      + positions_of(tunes, fragment, :variation, tunes.size)
+
+  // No tune is listed twice.
+  claim every lower in 0..result.size {
+    every higher in 0..lower { result[higher] != result[lower] }
+  }
 
   // Only an exact match is ever above an exact match.
   claim every lower in 0..result.size {
@@ -116,6 +134,9 @@ pub fn rank(tunes: [List<Pitch>], fragment: [Pitch]) -> List<Int> {
 
   var exact = List<Int>(), variations = List<Int>()
   for i, tune in tunes {
+    invariant exact == positions_of(tunes, fragment, :exact, i)
+    invariant variations == positions_of(tunes, fragment, :variation, i)
+
     match closeness(tune, fragment) {
       some(:exact) => exact.push(i)
       some(:variation) => variations.push(i)
