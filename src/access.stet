@@ -133,7 +133,11 @@ pub fn search(db: State, user: User, id: Str, action: SearchAction) -> Search {
 
 // Every member may see every search. These come with their ids, newest first.
 pub fn all_searches(db: State) -> List<(Text, Search)> {
-  db.searches.all().reversed().map(row => (row.key(), row.value()))
+  claim result == db.searches.entries().reversed()
+
+  var listed = db.searches.all().to_list()
+  listed.reverse()
+  listed
 }
 
 // ## Leads

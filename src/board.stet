@@ -24,7 +24,33 @@ pub data Card {
 pub data Counts { open: Int, solved: Int, mine: Int }
 pub data Board { counts: Counts, cards: List<Card>, page: Size, page_count: Size }
 
+// The searches on a shelf, with their ids, newest first.
+spec fn shelved(db: State, shelf: Shelf, user: User) -> List<(Text, Search)> {
+  db.searches.entries().reversed().filter(((_, search)) => is_on(shelf, search, user))
+}
+
+spec fn shows(cards: [Card], due: [(Text, Search)], db: State) -> Bool {
+  cards.size == due.size and every i in 0..due.size {
+    cards[i].id == due[i].0
+      and cards[i].details == due[i].1.details
+      and finder.is_tally_of(cards[i].tally, db, due[i].1.details.scrap)
+  }
+}
+
 export query list(user: User, db: State, shelf: Shelf, wanted_page: Int = 1) -> Board {
+  claim succeeds
+    and paging.is_numbered(
+      result.page,
+      result.page_count,
+      shelved(db, shelf, user).size,
+      wanted_page,
+    )
+  claim succeeds and shows(result.cards, paging.items_on(shelved(db, shelf, user), result.page), db)
+  claim succeeds
+    and result.counts.open == shelved(db, :open, user).size
+    and result.counts.solved == shelved(db, :solved, user).size
+    and result.counts.mine == shelved(db, :mine, user).size
+
   all = access.all_searches(db)
   counts = Counts {
     open: all.count(((_, search)) => is_on(:open, search, user)),
@@ -33,13 +59,13 @@ export query list(user: User, db: State, shelf: Shelf, wanted_page: Int = 1) -> 
   }
 
   page = paging.page_of(all.filter(((_, search)) => is_on(shelf, search, user)), wanted_page)
-  melodies = access.tunebook(db).map(((_, tune)) => tune.pitches)
+  book = access.tunebook(db)
   cards = page.items.map(((id, search)) => Card {
     id,
     details: search.details,
     seeker: account.name_of(db, search.seeker_id),
     posted_at: search.posted_at,
-    tally: finder.count_matches(melodies, findings.fragment_pitches(search.details.scrap)),
+    tally: finder.count_matches(book, findings.fragment_pitches(search.details.scrap)),
     lead_count: db.leads.count_under(id),
     answer: searches.shown_answer(db, search),
   })

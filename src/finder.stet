@@ -5,30 +5,117 @@ import ../share/score { Pitch }
 import ./access
 import ./account
 import ./findings { Finding }
-import ./matching
+import ./matching { Closeness }
 import ./paging
 import ./searches
-import ./state { State }
+import ./state { State, Tune }
 import ./tunes { ShownTune }
+
+part proofs/finder
 
 pub data Match { tune: ShownTune, poster: Text, posted_at: Moment, finding: Finding }
 pub data Tally { exact: Int = 0, variations: Int = 0 }
 pub data Results { tally: Tally, page: Size, page_count: Size, matches: List<Match> }
 
+// ## What the seeker should get
+
+spec fn tunes_with(
+  book: [(Text, Tune)],
+  wanted: [Pitch],
+  closeness: Closeness,
+) -> List<(Text, Tune)> {
+  book.filter(((_, tune)) => matching.closeness(tune.pitches, wanted) == closeness)
+}
+
+// The exact matches and then the variations, each newest first.
+spec fn all_matches(db: State, wanted: [Pitch]) -> List<(Text, Tune)> {
+  book = access.unremoved_tunes(db)
+  tunes_with(book, wanted, :exact) + tunes_with(book, wanted, :variation)
+}
+
+pub spec fn is_tally_of(tally: Tally, db: State, scrap: Fragment) -> Bool {
+  (book, wanted) = (access.unremoved_tunes(db), findings.fragment_pitches(scrap))
+  tally.exact == tunes_with(book, wanted, :exact).size
+    and tally.variations == tunes_with(book, wanted, :variation).size
+}
+
+spec fn shows(found: Match, id: Str, tune: Tune, scrap: Fragment) -> Bool {
+  found.tune.id == id
+    and found.tune.details == tune.details
+    and findings.find(tune.details, scrap) == found.finding
+}
+
+spec fn is_page_of_matches(results: Results, db: State, scrap: Fragment, wanted_page: Int) -> Bool {
+  all = all_matches(db, findings.fragment_pitches(scrap))
+  due = paging.items_on(all, results.page)
+  is_tally_of(results.tally, db, scrap)
+    and paging.is_numbered(results.page, results.page_count, all.size, wanted_page)
+    and results.matches.size == due.size
+    and every i in 0..due.size { shows(results.matches[i], due[i].0, due[i].1, scrap) }
+}
+
+// A seeker never misses a tune that matches, meets a removed one, or meets one twice.
+pub proof fn each_match_comes_once(db: State, wanted: [Pitch], id: Text) {
+  spec is_due = db.tunes.row(id) is some(tune)
+    and db.removals.row(id) is none
+    and matching.closeness(tune.pitches, wanted) is not none
+  claim all_matches(db, wanted).count(row => row.0 == id) == if is_due { 1 } else { 0 }
+
+  spec rows = db.tunes.entries()
+  spec book = access.unremoved_tunes(db)
+  prove every later in 0..rows.size {
+    every earlier in 0..later { rows[earlier].0 != rows[later].0 }
+  }
+
+  proof comes_at_most_once(rows, id)
+  prove rows.reversed().count(row => row.0 == id) <= 1
+  prove book.count(row => row.0 == id) <= 1
+  proof is_in_one_group_at_most(book, wanted, id)
+  prove all_matches(db, wanted).count(row => row.0 == id) <= 1
+  if db.tunes.row(id) is some(saved) and is_due {
+    prove rows.has((id, saved))
+    prove book.has((id, saved))
+    prove all_matches(db, wanted).has((id, saved))
+  } else {
+    prove every row in book {
+      db.tunes.row(row.0) == row.1 and db.removals.row(row.0) is none
+    }
+
+    prove every row in all_matches(db, wanted) { row.0 != id }
+  }
+}
+
+// ## Finding it
+
 export query matches(_user: User, db: State, scrap: Fragment, wanted_page: Int = 1) -> Results {
+  claim succeeds == scrap.is_acceptable()
+  claim if succeeds { is_page_of_matches(result, db, scrap, wanted_page) }
+
   searches.check_fragment(scrap)
   results_for(db, scrap, wanted_page)
 }
 
 export query matches_for_search(user: User, db: State, id: Text, wanted_page: Int = 1) -> Results {
+  claim match db.searches.row(id) {
+    some(saved) => succeeds and is_page_of_matches(result, db, saved.details.scrap, wanted_page)
+    none => fails
+  }
+
   results_for(db, access.search(db, user, id, :read).details.scrap, wanted_page)
 }
 
 fn results_for(db: State, scrap: Fragment, wanted_page: Int) -> Results {
+  claim is_page_of_matches(result, db, scrap, wanted_page)
+
   book = access.tunebook(db)
   melodies = book.map(((_, tune)) => tune.pitches)
   wanted = findings.fragment_pitches(scrap)
   ranked = matching.rank(melodies, wanted)
+  proof positions_pick_out_tunes(book, melodies, wanted, :exact, book.size)
+  proof positions_pick_out_tunes(book, melodies, wanted, :variation, book.size)
+  spec all = all_matches(db, wanted)
+  prove ranked.size == all.size
+  prove every i in 0..ranked.size { book[ranked[i]] == all[i] }
 
   page = paging.page_of(ranked, wanted_page)
   shown = page.items.map(position => {
@@ -42,14 +129,20 @@ fn results_for(db: State, scrap: Fragment, wanted_page: Int) -> Results {
   })
 
   Results {
-    tally: count_matches(melodies, wanted),
+    tally: count_matches(book, wanted),
     page: page.number,
     page_count: page.count,
     matches: shown,
   }
 }
 
-pub fn count_matches(melodies: [List<Pitch>], wanted: [Pitch]) -> Tally {
-  found = melodies.filter_map(melody => matching.closeness(melody, wanted))
-  Tally { exact: found.count(it => it is :exact), variations: found.count(it => it is :variation) }
+pub fn count_matches(book: [(Text, Tune)], wanted: [Pitch]) -> Tally {
+  claim result.exact == tunes_with(book, wanted, :exact).size
+  claim result.variations == tunes_with(book, wanted, :variation).size
+
+  found = book.map(((_, tune)) => matching.closeness(tune.pitches, wanted))
+  Tally {
+    exact: found.count(it => it is some(:exact)),
+    variations: found.count(it => it is some(:variation)),
+  }
 }

@@ -12,6 +12,11 @@ pub spec fn items_on<T>(all: [T], number: Int) -> [T] {
   all[start..min(start + 10, all.size)]
 }
 
+pub proof fn every_item_is_on_a_page(all: [Int], at: Size, number: Size, count: Size) {
+  require at < all.size and is_numbered(number, count, all.size, wanted: at / 10 + 1)
+  claim items_on(all, number).get(at % 10) == all[at]
+}
+
 // A number that's past the end gives the last page, since rows may have gone since it was chosen.
 pub fn page_of<T: Copy + Owned>(all: [T], wanted: Int) -> Page<T> {
   claim is_numbered(result.number, result.count, all.size, wanted)

@@ -1,0 +1,39 @@
+// Lemmas for the claims in finder.stet.
+part of finder
+
+proof fn positions_pick_out_tunes(
+  book: [(Text, Tune)],
+  melodies: [List<Pitch>],
+  wanted: [Pitch],
+  closeness: Closeness,
+  end: Int,
+) {
+  require melodies == book.map(((_, tune)) => tune.pitches) and 0 <= end <= book.size
+
+  spec positions = matching.positions_of(melodies, wanted, closeness, end)
+  spec picked = tunes_with(book[..end], wanted, closeness)
+  claim positions.size == picked.size
+  claim every i in 0..picked.size { book.get(positions[i]) == picked[i] }
+
+  if end > 0 {
+    positions_pick_out_tunes(book, melodies, wanted, closeness, end - 1)
+  }
+}
+
+proof fn comes_at_most_once(rows: [(Text, Tune)], id: Text) {
+  require every later in 0..rows.size {
+    every earlier in 0..later { rows[earlier].0 != rows[later].0 }
+  }
+
+  claim rows.count(row => row.0 == id) <= 1
+
+  if rows.size > 0 { comes_at_most_once(rows[..rows.size - 1], id) }
+}
+
+proof fn is_in_one_group_at_most(book: [(Text, Tune)], wanted: [Pitch], id: Text) {
+  claim tunes_with(book, wanted, :exact).count(row => row.0 == id)
+      + tunes_with(book, wanted, :variation).count(row => row.0 == id)
+    <= book.count(row => row.0 == id)
+
+  if book.size > 0 { is_in_one_group_at_most(book[..book.size - 1], wanted, id) }
+}
