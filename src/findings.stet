@@ -19,6 +19,12 @@ data PlayedNote { id: Int, bar: Int, note: Note }
 fn notes_in(bars: [Bar]) -> List<PlayedNote> {
   claim result.size
     == bars.sum(bar => bar.symbols.count(symbol => symbol.note is not none and not symbol.is_tied))
+  claim every played in result {
+    any bar in bars {
+      bar.number == played.bar
+        and bar.symbols.any(it => it.id == played.id and it.note == played.note)
+    }
+  }
 
   var notes = List<PlayedNote>()
   for bar in bars {
@@ -55,17 +61,67 @@ pub fn contains(tune: TuneDetails, scrap: Fragment) -> Bool {
   matching.closeness(tune_pitches(tune), fragment_pitches(scrap)) is not none
 }
 
-pub fn find(tune: TuneDetails, scrap: Fragment) -> Finding? {
-  played = as_played(tune.score())
-  (melody, wanted) = (pitches_of(played), fragment_pitches(scrap))
-  closeness = try matching.closeness(melody, wanted)
-  var passages = List<Passage>()
-  for start in 0..melody.size {
-    fit = matching.fit_at(melody, wanted, start) else continue
-    if fit is :exact or closeness is :variation {
-      passages.push(describe(played[start..start + wanted.size], wanted, fit))
-    }
+// ## What should be marked
+
+// A passage is marked if it's exact, or if it's a variation and the tune has nothing closer.
+spec fn marked_fit(played: [PlayedNote], wanted: [Pitch], best: Closeness, start: Int) -> Fit? {
+  if wanted.size < matching.fewest_notes or not (0 <= start <= played.size - wanted.size) {
+    return none
   }
+
+  fit = matching.fit_at(pitches_of(played), wanted, start)
+  if fit is some(:exact) or best is :variation { fit } else { none }
+}
+
+// There's one passage for each start before `end` that's marked, in order.
+spec fn are_passages_of(
+  passages: [Passage],
+  played: [PlayedNote],
+  wanted: [Pitch],
+  best: Closeness,
+  end: Int,
+) -> Bool {
+  starts = range_list(0, end).filter(start => marked_fit(played, wanted, best, start) is not none)
+  passages.size == starts.size and every i, start in starts {
+    marked_fit(played, wanted, best, start) is some(fit)
+      and covers(passages[i], played[start..start + wanted.size], fit)
+  }
+}
+
+spec fn covers(passage: Passage, notes: [PlayedNote], fit: Fit) -> Bool {
+  passage.marks.matched == notes.map(note => note.id)
+    and (every bar: Int { passage.bars.has(bar) == notes.any(note => note.bar == bar) })
+    and match fit {
+      :exact => passage.marks.odd.is_empty()
+      :variation(at) => notes.get(at) is some(odd) and passage.marks.odd == [odd.id]
+    }
+}
+
+spec fn gathers(found: Finding, passages: [Passage]) -> Bool {
+  passages.first() == found.first and every number: Int {
+    found.bars.has(number) == passages.any(it => it.bars.has(number))
+      and found.marks.matched.has(number) == passages.any(it => it.marks.matched.has(number))
+      and found.marks.odd.has(number) == passages.any(it => it.marks.odd.has(number))
+  }
+}
+
+// ## Marking it
+
+pub fn find(tune: TuneDetails, scrap: Fragment) -> Finding? {
+  // Those need notes that can be read.
+  claim never panics except [TuneDetails.score, Fragment.score]
+  claim result?.closeness == matching.closeness(tune_pitches(tune), fragment_pitches(scrap))
+  claim if result is some(found) {
+    gathers(found, passages_in(as_played(tune.score()), fragment_pitches(scrap), found.closeness))
+  }
+
+  (played, wanted) = (as_played(tune.score()), fragment_pitches(scrap))
+  closeness = try matching.closeness(pitches_of(played), wanted)
+  gather(closeness, passages_in(played, wanted, closeness))
+}
+
+fn gather(closeness: Closeness, passages: [Passage]) -> Finding {
+  claim result.closeness == closeness and gathers(result, passages)
 
   Finding {
     closeness,
@@ -78,7 +134,27 @@ pub fn find(tune: TuneDetails, scrap: Fragment) -> Finding? {
   }
 }
 
+fn passages_in(played: [PlayedNote], wanted: [Pitch], best: Closeness) -> List<Passage> {
+  proved require wanted.size >= matching.fewest_notes
+  claim are_passages_of(result, played, wanted, best, played.size)
+
+  melody = pitches_of(played)
+  var passages = List<Passage>()
+  for start in 0..melody.size {
+    invariant are_passages_of(passages, played, wanted, best, start)
+
+    fit = matching.fit_at(melody, wanted, start) else continue
+    if fit is :exact or best is :variation {
+      passages.push(describe(played[start..start + wanted.size], wanted, fit))
+    }
+  }
+
+  passages
+}
+
 fn describe(notes: [PlayedNote], wanted: [Pitch], fit: Fit) -> Passage {
+  claim covers(result, notes, fit)
+
   shift = matching.shift_at(pitches_of(notes), wanted, 0)
   var passage = Passage {
     bars: distinct(notes.map(played => played.bar)),
@@ -98,6 +174,8 @@ fn describe(notes: [PlayedNote], wanted: [Pitch], fit: Fit) -> Passage {
 }
 
 fn distinct(numbers: [Int]) -> List<Int> {
+  claim every number: Int { result.has(number) == numbers.has(number) }
+
   var kept = List<Int>()
   for number in Set.of(numbers) { kept.push(number) }
   kept

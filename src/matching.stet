@@ -75,6 +75,7 @@ pub type Closeness = exact | variation
 // Returns none if the tune doesn't contain the fragment. No new fragment is too short to compare,
 // but earlier releases saved some that are, and those match nothing.
 pub fn closeness(tune: [Pitch], fragment: [Pitch]) -> Closeness? {
+  claim never panics
   claim if fragment.size < fewest_notes { result is none }
   claim if fragment.size >= fewest_notes {
     (result is some(:exact))
