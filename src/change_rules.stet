@@ -22,6 +22,14 @@ pub fn only_seekers_change(before: State, after: State, user_id: Str, is_curator
   })
 }
 
+pub fn solved_stay_as_they_are(before: State, after: State) -> Bool {
+  after.searches.all_changes(before.searches, (_, old_search, new_search) => {
+    (some(was), some(now)) = (old_search, new_search) else return true
+    was.answer is none
+      or (now.details == was.details and (now.answer is none or now.answer == was.answer))
+  })
+}
+
 pub fn fragments_fit(before: State, after: State) -> Bool {
   after.searches.all_new_values(
     before.searches,
@@ -56,4 +64,46 @@ pub fn only_own_reports(before: State, after: State, user_id: Str, is_curator: B
     report = new_report else return is_curator or not after.tunes.has(tune_id)
     report.owner == user_id and reporter_id == user_id
   })
+}
+
+// ## Rows that belong to another row, for `State.invariants`
+
+// Whoever owns a removal can read its reason.
+pub fn removals_are_posters(before: State, after: State) -> Bool {
+  after.removals.all_changes(before.removals, (id, _, _) => removal_is_posters(after, id))
+    and after.tunes.all_changes(before.tunes, (id, old_tune, new_tune) => {
+      old_tune is none
+        or old_tune?.poster_id == new_tune?.poster_id
+        or removal_is_posters(after, id)
+    })
+}
+
+fn removal_is_posters(db: State, id: Str) -> Bool {
+  removal = db.removals.get(id) else return true
+  db.tunes.get(id)?.poster_id == removal.owner
+}
+
+pub fn leads_have_searches(before: State, after: State) -> Bool {
+  after.leads.all_changes(
+    before.leads,
+    ((id, _), _, lead) => lead is none or after.searches.has(id),
+  )
+    and after.searches.all_changes(
+      before.searches,
+      (id, _, search) => search is not none or after.leads.count_under(id) == 0,
+    )
+}
+
+pub fn reports_have_listed_tunes(before: State, after: State) -> Bool {
+  after.reports.all_changes(before.reports, ((id, _), _, report) => {
+    report is none or (after.tunes.has(id) and not after.removals.has(id))
+  })
+    and after.tunes.all_changes(
+      before.tunes,
+      (id, _, tune) => tune is not none or after.reports.count_under(id) == 0,
+    )
+    and after.removals.all_changes(
+      before.removals,
+      (id, _, removal) => removal is none or after.reports.count_under(id) == 0,
+    )
 }

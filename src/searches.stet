@@ -87,5 +87,5 @@ export mutation delete(user: User, edit db: State, seen: Seen<ShownSearch>) {
   id = seen.value.id
   seen.check_unchanged(shown(id, access.search(db, user, id, :delete)))
   db.searches.remove(id)
-  for key in db.leads.all().under(id).keys() { db.leads.remove(key) }
+  _ = db.leads.remove_range(:under(id))
 }

@@ -94,9 +94,7 @@ pub type State {
 
 pub State is store.Tables
 
-pub fn State.close_reports(edit self, tune_id: Str) {
-  for key in @reports.all().under(tune_id).keys() { @reports.remove(key) }
-}
+pub fn State.close_reports(edit self, tune_id: Str) { _ = @reports.remove_range(:under(tune_id)) }
 
 pub const database = saved_state.Database<State>.new()
 
@@ -152,6 +150,12 @@ pub State is saved_state.Stored {
     )
     proved require kept_searches
 
+    kept_solved = tx.keeps_rule(
+      "a solved search can't be changed until it's reopened",
+      change_rules.solved_stay_as_they_are(before, after),
+    )
+    proved require kept_solved
+
     kept_fragments = tx.keeps_rule(
       "a fragment is only saved with 4 to 128 notes, counted in its own key",
       change_rules.fragments_fit(before, after),
@@ -196,5 +200,23 @@ pub State is saved_state.Stored {
     )
     kept_readable = checks.keeps_rule("a saved fragment can be read", are_readable)
     proved require kept_readable
+
+    kept_owners = checks.keeps_rule(
+      "a removal belongs to its tune's poster",
+      change_rules.removals_are_posters(before, after),
+    )
+    proved require kept_owners
+
+    kept_leads = checks.keeps_rule(
+      "a lead goes with its search",
+      change_rules.leads_have_searches(before, after),
+    )
+    proved require kept_leads
+
+    kept_reports = checks.keeps_rule(
+      "a tune's reports close when it's removed or deleted",
+      change_rules.reports_have_listed_tunes(before, after),
+    )
+    proved require kept_reports
   }
 }

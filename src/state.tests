@@ -14,9 +14,9 @@ fn search_by(seeker_id: Str, notes: Str = "DED DEF#") -> Search {
   Search { seeker_id, posted_at: Moment.epoch(), details }
 }
 
-fn removal() -> Private<Removal> {
+fn removal(owner: Str = "ann") -> Private<Removal> {
   as_it_was = tune_by("ann").details
-  Private("ann", Removal {
+  Private(owner, Removal {
     reason: "A copy",
     curator_id: "cy",
     removed_at: Moment.epoch(),
@@ -32,15 +32,19 @@ fn lead_by(author_id: Str) -> Lead {
   Lead { author_id, posted_at: Moment.epoch(), text: "Ask Mary" }
 }
 
-// Ann has posted a tune twice, a curator has removed the copy, and Bo is searching for it.
+// Ann has posted a tune three times, a curator has removed one copy, and Bo is searching for it.
+// "kesh" and "jig" have no reports or leads, so a change to them can't be refused because of those.
 fn sample_state() -> State {
   var sample = State {}
   sample.tunes.insert("kesh", tune_by("ann"))
   sample.tunes.insert("faulty", tune_by("ann"))
   sample.removals.insert("faulty", removal())
-  sample.reports.insert(("kesh", "bo"), report_by("bo"))
+  sample.tunes.insert("reported", tune_by("ann"))
+  sample.reports.insert(("reported", "bo"), report_by("bo"))
   sample.searches.insert("jig", search_by("bo"))
-  sample.leads.insert(("jig", "1"), lead_by("ann"))
+  sample.searches.insert("discussed", search_by("bo"))
+  sample.leads.insert(("discussed", "1"), lead_by("ann"))
+  sample.searches.insert("solved", solved(search_by("bo"), "kesh"))
   sample
 }
 
@@ -114,19 +118,19 @@ test "only a curator can remove a tune or put it back" {
 }
 
 test "a report is its sender's, and only a curator dismisses it" {
-  expect is_allowed("cy", db => db.reports.put(("kesh", "cy"), report_by("cy")))
-  expect not is_allowed("ann", db => db.reports.put(("kesh", "bo"), report_by("ann")))
-  expect not is_allowed("ann", db => db.reports.put(("kesh", "cy"), report_by("cy")))
+  expect is_allowed("cy", db => db.reports.put(("reported", "cy"), report_by("cy")))
+  expect not is_allowed("ann", db => db.reports.put(("reported", "bo"), report_by("ann")))
+  expect not is_allowed("ann", db => db.reports.put(("reported", "cy"), report_by("cy")))
   role = each(0, curator)
-  expect is_allowed("ann", role, db => db.reports.remove(("kesh", "bo"))) == (role == curator)
+  expect is_allowed("ann", role, db => db.reports.remove(("reported", "bo"))) == (role == curator)
 }
 
 test "a lead is its author's, and only they or a curator delete it" {
-  expect is_allowed("bo", db => db.leads.put(("jig", "2"), lead_by("bo")))
-  expect not is_allowed("bo", db => db.leads.put(("jig", "2"), lead_by("ann")))
-  expect not is_allowed("bo", db => db.leads.put(("jig", "1"), lead_by("bo")))
+  expect is_allowed("bo", db => db.leads.put(("discussed", "2"), lead_by("bo")))
+  expect not is_allowed("bo", db => db.leads.put(("discussed", "2"), lead_by("ann")))
+  expect not is_allowed("bo", db => db.leads.put(("discussed", "1"), lead_by("bo")))
   role = each(0, curator)
-  expect is_allowed("bo", role, db => db.leads.remove(("jig", "1"))) == (role == curator)
+  expect is_allowed("bo", role, db => db.leads.remove(("discussed", "1"))) == (role == curator)
 }
 
 test "a tune's notes can't change without its pitches" {
@@ -149,4 +153,49 @@ test "a tune isn't saved with fewer than four notes" {
   var short = tune_by("ann")
   (short.details.notes, short.pitches) = ("CDE", [0, 2, 4])
   expect not is_allowed("ann", db => db.tunes.put(each("kesh", "new"), short))
+}
+
+test "a solved search can be reopened, but not edited or given another answer" {
+  var retitled = search_by("bo")
+  retitled.details.headline = "A slide"
+  expect is_allowed("bo", db => db.searches.put("solved", search_by("bo")))
+  for changed in [solved(retitled, "kesh"), solved(search_by("bo"), "reported"), retitled] {
+    expect not is_allowed("bo", db => db.searches.put("solved", changed))
+  }
+}
+
+test "a removal belongs to its tune's poster, and goes with the tune" {
+  expect not is_allowed("cy", curator, db => db.removals.put("kesh", removal(owner: "bo")))
+  expect not is_allowed("cy", curator, db => db.removals.put("unknown", removal()))
+  expect not is_allowed("ann", db => db.tunes.remove("faulty"))
+  expect is_allowed("ann", db => {
+    db.tunes.remove("faulty")
+    db.removals.remove("faulty")
+  })
+}
+
+test "a lead needs a search, and goes with it" {
+  expect not is_allowed("bo", db => db.leads.put(("unknown", "1"), lead_by("bo")))
+  expect not is_allowed("bo", db => db.searches.remove("discussed"))
+  expect is_allowed("bo", db => {
+    db.searches.remove("discussed")
+    db.leads.remove(("discussed", "1"))
+  })
+}
+
+test "a report needs a tune that's in the tunebook, and closes when that leaves" {
+  expect not is_allowed(
+    "bo",
+    db => db.reports.put((each("unknown", "faulty"), "bo"), report_by("bo")),
+  )
+  closes = each(true, false)
+  expect closes == is_allowed("ann", db => {
+    db.tunes.remove("reported")
+    if closes { db.close_reports("reported") }
+  })
+
+  expect closes == is_allowed("cy", curator, db => {
+    db.removals.put("reported", removal())
+    if closes { db.close_reports("reported") }
+  })
 }
