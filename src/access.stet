@@ -53,10 +53,25 @@ pub fn may_use_tune(db: State, user: User, id: Str, saved: Tune, action: TuneAct
   tune_refusal(db, user, id, saved, action) is none
 }
 
+// NOTES.md's rules, stated apart from the table so that a slip in either shows.
+spec fn is_allowed_on_tune(user: User, saved: Tune, is_removed: Bool, action: TuneAction) -> Bool {
+  (is_poster, is_curating) = (saved.poster_id == user.id, user.role >= Role.curator.rank())
+  match action {
+    :read => not is_removed or is_poster or is_curating
+    :change => is_poster
+    :accept | :report => not is_removed
+    :remove => is_curating and not is_removed
+    :restore => is_curating and is_removed
+  }
+}
+
 const tune_is_gone = "That tune isn't in the tunebook any more."
 
 // To anyone but its poster and the curators, a removed tune looks like one that was deleted.
 pub fn tune(db: State, user: User, id: Str, action: TuneAction) -> Tune {
+  claim succeeds
+    == (db.tunes.row(id) is some(row)
+      and is_allowed_on_tune(user, row, db.removals.has(id), action))
   claim if succeeds and db.removals.has(id) { result.poster_id == user.id or is_curator(user) }
 
   saved = db.tunes.get(id) else fail calls.not_found(tune_is_gone)
@@ -125,7 +140,19 @@ pub fn search_refusal(user: User, saved: Search, action: SearchAction) -> Str? {
   )
 }
 
+spec fn is_allowed_on_search(user: User, saved: Search, action: SearchAction) -> Bool {
+  is_seeker = saved.seeker_id == user.id
+  match action {
+    :read => true
+    :change | :solve => is_seeker and saved.answer is none
+    :reopen => is_seeker and saved.answer is not none
+    :delete => is_seeker or user.role >= Role.curator.rank()
+  }
+}
+
 pub fn search(db: State, user: User, id: Str, action: SearchAction) -> Search {
+  claim succeeds == (db.searches.row(id) is some(row) and is_allowed_on_search(user, row, action))
+
   saved = db.searches.get(id) else fail calls.not_found("That search has been taken down.")
   if search_refusal(user, saved, action) is some(reason) { fail calls.forbidden(reason) }
   saved

@@ -1,13 +1,16 @@
-import calls { Seen }
+import calls { Edit, Seen }
 import server/access_test { Customer }
 import server/scenarios { TestClient, anonymous }
 import server/two_worlds
 import ./account { joined, signed_in }
 import ./main { play }
 import ./people { invited }
-import ./answers { solve }
+import ./answers { Hunt, solve, start_hunt }
+import ./board
+import ./finder
+import ./leads
 import ./searches { doolin_jig, seen_search }
-import ./tunes { kesh, seen_tune }
+import ./tunes { cooleys, kesh, seen_tune }
 import ./curation
 import ./desk
 import ./reports
@@ -34,7 +37,30 @@ test "each route keeps users apart" with scenarios {
   ])
 }
 
-// The test above lets a `:shared` route send anything. This one plays a scene twice, changing only
+// The test above doesn't keep visitors out of the routes that all members share.
+test "a visitor can't read or add to what members share" with scenarios {
+  play(() => {
+    Hunt { tune_id, search_id, .. } = start_hunt()
+    visitor = anonymous()
+    replies = [
+      visitor.post_call(Server.tunes.post(kesh)),
+      visitor.post_call(Server.searches.post(doolin_jig)),
+      visitor.post_call(Server.leads.post(search_id, "Ask Mary.")),
+      visitor.post_call(Server.reports.send(tune_id, "Garbled")),
+      visitor.post_call(Server.tunes.list()),
+      visitor.post_call(Server.tunes.one(tune_id)),
+      visitor.post_call(Server.board.list(:open)),
+      visitor.post_call(Server.searches.one(search_id)),
+      visitor.post_call(Server.leads.list(search_id)),
+      visitor.post_call(Server.finder.matches(doolin_jig.scrap)),
+      visitor.post_call(Server.finder.matches_for_search(search_id)),
+      visitor.post_call(Server.desk.waiting_count()),
+    ]
+    for reply in replies { expect reply.status() == 401 }
+  })
+}
+
+// The first test lets a `:shared` route send anything. This one plays a scene twice, changing only
 // a secret, and fails if any route then sends an outsider something different.
 test "only curators can tell what a member's email address is" with scenarios {
   set_time_limit(5m)
@@ -61,6 +87,22 @@ test "only its poster and the curators can tell why a tune was removed" with sce
       outsiders: [bo, anonymous()],
       () => admin.post_call(Server.curation.remove(seen, "garbled")),
       () => admin.post_call(Server.curation.remove(seen, "stolen")),
+    )
+  })
+}
+
+test "only its poster and the curators can tell what's in a removed tune" with scenarios {
+  set_time_limit(5m)
+  two_worlds.run(play, worlds => {
+    (admin, ann, (bo, _)) = (signed_in("admin"), joined("ann"), invited("bo"))
+    use_the_board(bo)
+    id = ann.send(Server.tunes.post(kesh))
+    solve(bo, bo.send(Server.searches.post(doolin_jig)), id)
+    admin.send(Server.curation.remove(seen_tune(admin, id), "garbled"))
+    _ = worlds.secretly(
+      owner: ann,
+      outsiders: [bo, anonymous()],
+      () => ann.post_call(Server.tunes.update(id, Edit.of(kesh, cooleys))),
     )
   })
 }

@@ -3,8 +3,11 @@ import tasks
 import test_tabs { css }
 import server/scenarios { TestClient, becomes_true, kill, start, wait }
 import ./account { joined, signed_in }
+import ./curation
+import ./desk
 import ./finder { near_kesh }
 import ./main { play }
+import ./reports
 import ./searches { doolin_jig, seen_search }
 import ./tunes { cooleys, kesh, rewrite, seen_tune }
 
@@ -95,6 +98,26 @@ test "of two tunes that are accepted at once, one wins and the other is refused"
       expect worked[0] != worked[1]
       expect bo.send(Server.searches.one(search_id)).answer?.tune_id
         == ids[if worked[0] { 0 } else { 1 }]
+    })
+  })
+}
+
+test "a tune that's accepted, reported and removed at once ends up removed, with no report open" {
+  play(() => {
+    Hunt { bo, search_id, tune_id, .. } = start_hunt()
+    curator = signed_in("admin")
+    senders = [copy bo, copy bo, copy curator]
+    requests = [
+      accepting(bo, search_id, tune_id),
+      Server.reports.send(tune_id, "Garbled"),
+      Server.curation.remove(seen_tune(curator, tune_id), "Garbled"),
+    ]
+    simulate(only: [], () => {
+      statuses = tasks.map_index(3, i => senders[i].post_call(requests[i]).status())
+      expect statuses[0] is 200 | 404 and statuses[1] is 200 | 404 and statuses[2] == 200
+      answer = bo.send(Server.searches.one(search_id)).answer
+      expect if statuses[0] == 200 { answer?.standing is some(:gone) } else { answer is none }
+      expect curator.send(Server.desk.list()).reports.is_empty()
     })
   })
 }
