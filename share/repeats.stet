@@ -44,6 +44,7 @@ fn order_of(bars: [Bar]) -> List<Int> {
 
   var played = List<Int>(), start = 0
   while start < bars.size {
+    // The bars before `start` are done with, since no repeat reaches back into an earlier part.
     invariant 0 <= start <= bars.size and obeys_repeat_signs(played, bars, 0, start)
 
     part = part_from(bars, start)

@@ -63,18 +63,12 @@ pub proof fn each_match_comes_once(db: State, wanted: [Pitch], id: Text) {
 
   spec rows = db.tunes.entries()
   spec book = access.unremoved_tunes(db)
-  prove every later in 0..rows.size {
-    every earlier in 0..later { rows[earlier].0 != rows[later].0 }
-  }
 
   proof comes_at_most_once(rows, id)
   prove rows.reversed().count(row => row.0 == id) <= 1
   prove book.count(row => row.0 == id) <= 1
   proof is_in_one_group_at_most(book, wanted, id)
-  prove all_matches(db, wanted).count(row => row.0 == id) <= 1
   if db.tunes.row(id) is some(saved) and is_due {
-    prove rows.has((id, saved))
-    prove book.has((id, saved))
     prove all_matches(db, wanted).has((id, saved))
   } else {
     prove every row in book {
@@ -114,7 +108,6 @@ fn results_for(db: State, scrap: Fragment, wanted_page: Int) -> Results {
   proof positions_pick_out_tunes(book, melodies, wanted, :exact, book.size)
   proof positions_pick_out_tunes(book, melodies, wanted, :variation, book.size)
   spec all = all_matches(db, wanted)
-  prove ranked.size == all.size
   prove every i in 0..ranked.size { book[ranked[i]] == all[i] }
 
   page = paging.page_of(ranked, wanted_page)

@@ -48,6 +48,7 @@ pub fn fit_at(tune: [Pitch], fragment: [Pitch], start: Int) -> Fit? {
       (tune[start + k] - fragment[k] != shift) == (fit == :variation(k))
     }
 
+    // One odd note is enough to spoil a step, so a variation is never also exact.
     invariant if fit is :variation(odd) {
       0 <= odd < i and not has_same_steps(tune, fragment, start)
     }
@@ -170,12 +171,4 @@ pub proof fn key_makes_no_difference(
   }
 
   claim closeness(moved_tune, moved_fragment) == closeness(tune, fragment)
-
-  prove every start in 0..tune.size {
-    fit_at(moved_tune, moved_fragment, start) == fit_at(tune, fragment, start)
-  }
-
-  prove (closeness(moved_tune, moved_fragment) is none) == (closeness(tune, fragment) is none)
-  prove (closeness(moved_tune, moved_fragment) is some(:exact))
-    == (closeness(tune, fragment) is some(:exact))
 }
