@@ -29,6 +29,10 @@ test "a sign before a letter lasts for the bar, and one after it doesn't" {
   expect pitches("F# F") == [6, 5]
 }
 
+test "an ending that starts partway through a bar doesn't end that bar's signs" {
+  expect pitches("=c [1 c :| [2 c", :d_major) == [12, 12, 13]
+}
+
 test "a tie carries a sign over a bar line, for the tied note alone" {
   expect pitches("=c2-|c-|c c", :d_major) == [12, 12, 12, 13]
   expect symbols("=c2-|c-|c c", :d_major).map(it => it.is_tied) == [false, true, true, false]
