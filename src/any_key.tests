@@ -9,13 +9,14 @@ type Letter = Int where 0 <= it <= 2
 type Sign = Int where -1 <= it <= 1
 type Octaves = Int where -2 <= it <= 2
 
-table Line      | text: Str {
-  single        | "|"
-  double        | "||"
-  open          | "|:"
-  close         | ":|"
-  first_ending  | "|1"
-  second_ending | ":|2"
+table Line                | text: Str | ends_bar: Bool {
+  single                  | "|"       | true
+  double                  | "||"      | true
+  open                    | "|:"      | true
+  close                   | ":|"      | true
+  first_ending            | "|1"      | true
+  first_ending_inside_bar | "[1"      | false
+  second_ending           | ":|2"     | true
 }
 
 // A note in C major, and what follows it. If `is_same`, it has the last one's pitch.
@@ -77,8 +78,8 @@ fn typed(steps: [Step], setting: Setting) -> Text {
       }
       :line(line) => {
         text.add(line.text)
-        in_bar = Map()
-        if line is :first_ending { before_endings = copy by_tie }
+        if line.ends_bar { in_bar = Map() }
+        if line is :first_ending | :first_ending_inside_bar { before_endings = copy by_tie }
         if line is :second_ending { by_tie = replace(edit before_endings, Map()) }
       }
     }
