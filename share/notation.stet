@@ -81,7 +81,7 @@ fn Reader.read_item(edit self, next: Char) {
     '[' if @input.peek(1) == '|' => @read_bar_line()
     '[' if @input.peek(1) is some('1' | '2') => {
       @input.advance()
-      @close_bar()  // An ending may start partway through a bar.
+      @close_bar()  // An ending may start partway through a bar, whose signs go on.
       @read_ending()
     }
     '(' => {
@@ -119,6 +119,7 @@ fn Reader.read_bar_line(edit self) {
   line = @input.run_of("|:]")
   if line == ":" { fail @mistake(:unknown(':')) }
   @close_bar()
+  @signs_in_bar = Map()
   if not @bars.is_empty() {
     edit closed = @bars[@bars.size - 1]
     if line.starts_with(":") {
@@ -150,7 +151,6 @@ fn Reader.close_bar(edit self) {
   if @bar.symbols.is_empty() { return }
   next = Bar { number: @bar.number + 1 }
   @bars.push(replace(edit @bar, next))
-  @signs_in_bar = Map()
 }
 
 // ## Notes

@@ -1,6 +1,6 @@
 // Scenes run the real main on a simulated network, disk and clock.
 import test_tabs { css }
-import server/scenarios { anonymous, checkpoint }
+import server/scenarios { TestClient, anonymous, checkpoint }
 import ../share/fragment { Fragment }
 import ./account { joined, mailed_code, signed_in }  // `joined` is for stet eval.
 import ./finder
@@ -23,6 +23,14 @@ fn play_on(files: [(Str, [u8])], scene: fn()) {
   scenarios.run(main, settings: settings, files: files, scene)
 }
 
+// A scene can't check a real password's hash, so the admin sets theirs again.
+fn admin_of_old_store() -> TestClient {
+  since = checkpoint()
+  anonymous().send(Server.reset.send_link("admin@example.com"))
+  anonymous().send(Server.reset.set_password(mailed_code("admin", since), "a-password"))
+  signed_in("admin")
+}
+
 // The first release saved this store. It has these tunes and searches:
 //   Tied         D major  A B =c2-|c B A G
 //   Repeated              |:CEG|1 Bdf:|2 acA|DFB|gec:|
@@ -35,12 +43,7 @@ const first_release_1: [u8] = embed "first_release/state.1"
 test "what the first release misread is read afresh, and none of it is lost"
     with scenarios, test_tabs {
   play_on([("data/state.0", first_release_0), ("data/state.1", first_release_1)], () => {
-    // A scene can't check a real password's hash, so the admin sets theirs again.
-    since = checkpoint()
-    anonymous().send(Server.reset.send_link("admin@example.com"))
-    anonymous().send(Server.reset.set_password(mailed_code("admin", since), "a-password"))
-
-    admin = signed_in("admin")
+    admin = admin_of_old_store()
     expect admin.send(Server.tunes.list()).map(tune => tune.title) == ["Short", "Repeated", "Tied"]
 
     over_the_repeat = admin.send(Server.finder.matches(Fragment { notes: "gec DFB" }))
@@ -56,4 +59,26 @@ test "what the first release misread is read afresh, and none of it is lost"
     tab.click("Save")
     expect tab.is_visible("1 exact match") and not tab.has_text(css(".fragment"), "This needs")
   })
+}
+
+// The second release saved this store. It has these tunes, and one search:
+//   Short ending  D major  |: A B =c [1 c B A :| [2 d e f
+//   Line breaks   G major  GAG GAB|! ABA ABd|! edd gdd|
+//   Remark                 DEFG !slow down! ABcd
+//   Unclosed               DEFG {a | {g}ABcd
+const second_release_0: [u8] = embed "second_release/state.0"
+const second_release_1: [u8] = embed "second_release/state.1"
+
+test "what the second release misread is read afresh, and none of it is lost" with scenarios {
+  play_on([("data/state.0", second_release_0), ("data/state.1", second_release_1)], () => {
+    admin = admin_of_old_store()
+    expect admin.send(Server.tunes.list()).size == 3
+    expect exact_match(admin, "A B c c B A") == "Short ending"
+  })
+}
+
+fn exact_match(member: TestClient, notes: Str) -> Text {
+  found = member.send(Server.finder.matches(Fragment { notes }))
+  expect found.tally.exact == 1
+  copy found.matches[0].tune.details.title
 }

@@ -22,11 +22,11 @@ pub data Tune { poster_id: Text, posted_at: Moment, details: TuneDetails, pitche
 
 // Give this a new version whenever the same text comes to be read as other pitches.
 pub Tune is store.Row {
-  version = 2
-  fn upgrade(take old: TuneV1) -> Tune {
+  version = 3
+  fn upgrade(take old: TuneV2) -> Tune {
     claim never panics
 
-    TuneV1 { poster_id, posted_at, details, pitches } = take old
+    TuneV2 { poster_id, posted_at, details, pitches } = take old
     var tune = Tune { poster_id, posted_at, details, pitches }
 
     // If its notes can't be read, `State.invariants` stops the release from starting.
@@ -36,7 +36,17 @@ pub Tune is store.Row {
   }
 }
 
-// The first release misread some ties and repeats.
+// Earlier releases read some texts as other pitches. Only the latest upgrade has to read them afresh.
+data TuneV2 { poster_id: Text, posted_at: Moment, details: TuneDetails, pitches: List<Pitch> }
+
+pub TuneV2 is store.Row {
+  version = 2
+  fn upgrade(take old: TuneV1) -> TuneV2 {
+    TuneV1 { poster_id, posted_at, details, pitches } = take old
+    TuneV2 { poster_id, posted_at, details, pitches }
+  }
+}
+
 data TuneV1 { poster_id: Text, posted_at: Moment, details: TuneDetails, pitches: List<Pitch> }
 pub TuneV1 is store.Row
 
