@@ -77,6 +77,16 @@ test "ornaments, chords and slurs add no notes" {
   expect parse("A |1 B-:|2 B", :unstated).note_count() == 3
 }
 
+test "ABC's line breaks lose no notes" {
+  text = each("AB|!\ncd|!\nef", "AB!cd|!ef", "AB! cd! ef", "AB|!\n!trill!cd ef!")
+  expect pitches(text) == pitches("AB cd ef")
+}
+
+test "a chord or a grace note that isn't closed in its bar is refused" {
+  expect pitches(`{g AB|cd|{a}ef`) fails Mistake { bar: 1, problem: :unclosed('{') }
+  expect pitches(`AB|"G cd|"D ef`) fails Mistake { bar: 2, problem: :unclosed('"') }
+}
+
 test "bar lines number the bars, and mark repeats and endings" {
   bars = parse("|: AB |\n| cd |1 ef :| [2 ga |]", :unstated).bars
   expect bars.map(bar => bar.number) == [1, 2, 3, 4]
