@@ -122,6 +122,17 @@ test "any jumble of marks is refused, or gives bars of symbols that take time" (
   }
 }
 
+const clutter: List<Text> = ["A", " ", "\n", "|", "!", "\"", "\{", "}", "(", ")", "~"]
+
+test "whatever is typed around a bar, it's read or the text is refused" (
+  before: [u8; 4],
+  after: [u8; 4],
+) {
+  around = [before, after].map(picks => picks.map(it => clutter[Int(it) % clutter.size]).join(""))
+  read_back = parse(around.join("|GFE|"), :unstated) catch _ { return }
+  expect read_back.bars.any(bar => bar.letters() == "G F E")
+}
+
 test "a note's letter reads back as that note" {
   note = Note { degree: each(-14..=21), alteration: each(-2..=2) }
   expect symbols(note.letter()).map(symbol => symbol.note) == [some(note)]
