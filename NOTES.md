@@ -37,6 +37,7 @@
 - A tune or a fragment that the first release miscounted is kept as it was typed, and has to fit those limits when it's next edited. Such a search says so, and matches nothing if it has under 3 notes.
 - A tune is matched as it's played, with its repeats and endings. A fragment is matched as it's written.
 - Rests, grace notes and ornaments are ignored, and tied notes count as one. A tune's ties follow the order that it's played in.
+- A `!` starts an ornament if another closes it before any space or bar line. Otherwise it's a line break, as in older ABC. A chord or a grace note has to be closed within its bar. Where that would refuse notes that were already saved, the spaces and bar lines between the marks became `_`.
 - In a tune that has a fragment exactly, only the exact passages are marked.
 - Among matches that are equally close, the newest tune comes first.
 - A solved search can't be edited until it's reopened. It keeps the name that its tune had when it was accepted, even if that tune is removed.

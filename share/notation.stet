@@ -18,7 +18,7 @@ pub data Mistake { bar: Int, problem: Problem }
 pub fn Mistake.message(self) -> Text {
   match @problem {
     :unknown(char) => "“{char}” in bar {@bar} isn't a note. Use the letters A to G."
-    :unclosed(char) => "The {char} in bar {@bar} is never closed."
+    :unclosed(char) => "The {char} in bar {@bar} isn't closed within that bar."
     :header => "ABC's header lines, such as “K:”, don't belong among the notes."
     :lone_sign => "A sharp, flat or natural in bar {@bar} isn't next to a note."
     :too_many_signs => "A note in bar {@bar} has too many sharps or flats."
@@ -46,6 +46,7 @@ pub fn can_be_read(text: Str, key: Key) -> Bool {
 }
 
 const digits = "0123456789"
+pub const never_in_decoration = "|[:] \t\r\n"
 
 data TypedNote { note: Note, has_sign_after: Bool = false }
 
@@ -88,8 +89,13 @@ fn Reader.read_item(edit self, next: Char) {
       @input.advance()
       if @input.accept("3") { @left_in_triplet = 3 }
     }
-    '{' => @skip_enclosed(next, '}')         // grace notes
-    '"' | '!' => @skip_enclosed(next, next)  // chords and decorations
+    '{' => @skip_enclosed(next, '}')   // grace notes
+    '"' => @skip_enclosed(next, next)  // a chord
+    '!' => {
+      // This starts a decoration such as "!trill!", or else it's ABC's older sign for a line break.
+      @input.advance()
+      _ = @input.skip_past('!', stops: never_in_decoration)
+    }
     '#' | '♯' | '♭' | '♮' => fail @mistake(:lone_sign)
     'H'..='Z' if @input.peek(1) == ':' => fail @mistake(:header)
     else => @skip_filler(next)
@@ -109,7 +115,7 @@ fn Reader.skip_enclosed(edit self, opener: Char, closer: Char) {
   proved require @input.peek() == opener
 
   @input.advance()
-  if not @input.skip_past(closer) { fail @mistake(:unclosed(opener)) }
+  if not @input.skip_past(closer, stops: "|") { fail @mistake(:unclosed(opener)) }
 }
 
 // ## Bars

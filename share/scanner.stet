@@ -32,11 +32,16 @@ pub fn Scanner.run_of(edit self, choices: Str) -> Text {
   run
 }
 
-// Returns false if the text ends first.
-pub fn Scanner.skip_past(edit self, closer: Char) -> Bool {
-  while @peek() is some(next) {
-    @advance()
-    if next == closer { return true }
+// Returns false, and takes nothing, if one of `stops` or the end of the text comes first.
+pub fn Scanner.skip_past(edit self, closer: Char, stops: Str) -> Bool {
+  for at in @at..@chars.size {
+    next = @chars[at]
+    if next == closer {
+      @at = at + 1
+      return true
+    }
+
+    if stops.contains("{next}") { return false }
   }
 
   false

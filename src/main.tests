@@ -3,6 +3,7 @@ import test_tabs { css }
 import server/scenarios { TestClient, anonymous, checkpoint }
 import ../share/fragment { Fragment }
 import ./account { joined, mailed_code, signed_in }  // `joined` is for stet eval.
+import ./board
 import ./finder
 import ./reset
 import ./tunes
@@ -74,6 +75,9 @@ test "what the second release misread is read afresh, and none of it is lost" wi
     admin = admin_of_old_store()
     expect admin.send(Server.tunes.list()).size == 3
     expect exact_match(admin, "A B c c B A") == "Short ending"
+    expect exact_match(admin, "ABA ABd") == "Line breaks"
+    expect exact_match(admin, "DEFG ABcd") == "Remark"
+    expect admin.send(Server.board.list(:open)).cards.map(card => card.tally.exact) == [1]
   })
 }
 

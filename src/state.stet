@@ -6,12 +6,14 @@ import server/private_rows { Private }
 import server/saved_state
 import server/store
 import ./roles { Role }
+import ../share/fragment { FragmentNotes }
 import ../share/notation
 import ../share/score { Pitch }
-import ../share/tune_details { TuneDetails }
+import ../share/tune_details { TuneDetails, TuneNotes }
 import ../share/search_details { SearchDetails }
 import ./findings
 import ./change_rules
+import ./old_notes
 
 // A form shows the message that follows each `where`.
 pub type UserName = Text
@@ -30,13 +32,16 @@ pub Tune is store.Row {
     var tune = Tune { poster_id, posted_at, details, pitches }
 
     // If its notes can't be read, `State.invariants` stops the release from starting.
+    readable = old_notes.made_readable(tune.details.notes, tune.details.key)
+    tune.details.notes = TuneNotes.of(readable) else return tune
     written = notation.parse(tune.details.notes, tune.details.key) catch _ { return tune }
     tune.pitches = findings.played_pitches(written)
     tune
   }
 }
 
-// Earlier releases read some texts as other pitches. Only the latest upgrade has to read them afresh.
+// Earlier releases read some texts as other pitches. Only the latest upgrade has to read them
+// afresh.
 data TuneV2 { poster_id: Text, posted_at: Moment, details: TuneDetails, pitches: List<Pitch> }
 
 pub TuneV2 is store.Row {
@@ -80,6 +85,22 @@ pub data Search {
   details: SearchDetails,
   answer: Answer? = none,
 }
+
+pub Search is store.Row {
+  version = 2
+  fn upgrade(take old: SearchV1) -> Search {
+    claim never panics
+
+    SearchV1 { seeker_id, posted_at, details, answer } = take old
+    var search = Search { seeker_id, posted_at, details, answer }
+    readable = old_notes.made_readable(search.details.scrap.notes, search.details.scrap.key)
+    search.details.scrap.notes = FragmentNotes.of(readable) else return search
+    search
+  }
+}
+
+data SearchV1 { seeker_id: Text, posted_at: Moment, details: SearchDetails, answer: Answer? = none }
+pub SearchV1 is store.Row
 
 pub type LeadText = Text
   where not it.is_blank() and it.char_count() <= 1_000, "Enter a lead of up to 1,000 characters."
