@@ -37,6 +37,11 @@ test "a fragment can run back over a repeat, or into a second ending" {
   expect search(tune, "df | acA :|")?.bars == some([2, 3])
 }
 
+test "a fragment that has both endings, or a whole repeat in its middle, finds its tune" {
+  notes = each("|: GAG GAB |1 ABA ABd :|2 edd gdd ||", "DE |: GAG GAB :| edd gdd")
+  expect search(notes, notes)?.closeness == some(Closeness.exact)
+}
+
 fn played(notes: Str) -> List<Pitch> { tune_pitches(TuneDetails { title: "A tune", notes }) }
 
 test "a tie joins the notes that are played in turn, and loses none at a repeat or an ending" {
