@@ -131,6 +131,15 @@ test "moving a tune and a fragment leaves the same bars and notes marked" (
     == found.first.semitones_above + tune_setting.semitones_up() - fragment_setting.semitones_up()
 }
 
+test "whatever signs it has, a tune is found by its own notes" (
+  steps: [Step; 24],
+  setting: Setting,
+) {
+  scrap = fragment_of(steps, setting)
+  if not scrap.is_acceptable() { return }
+  expect findings.find(tune_of(steps, setting), scrap)?.closeness is some(:exact)
+}
+
 test "a tie over a bar line matches, whether its sign is the key's or its own" {
   (key, notes) = each((Key.f_major, "G A B2-|B A G F"), (Key.d_major, "A B =c2-|c B A G"))
   found =
