@@ -35,7 +35,7 @@
 - Bars are numbered from 1 as they're written, and a pickup counts as a bar. So does an ending that starts inside a bar, though that bar's signs go on through it.
 - A fragment has 4 to 128 notes, counted in its own key. A tune has at least 4, in up to 4,000 characters.
 - A tune or a fragment that the first release miscounted is kept as it was typed, and has to fit those limits when it's next edited. Such a search says so, and matches nothing if it has under 3 notes.
-- A tune is matched as it's played, with its repeats and endings. A fragment is matched as it's written.
+- A tune is matched as it's played, with its repeats and endings. So is a fragment, but it doesn't go round a repeat at its start or its end, unless that has both endings. Its limit of 128 notes counts those that it repeats.
 - Rests, grace notes and ornaments are ignored, and tied notes count as one. A tune's ties follow the order that it's played in.
 - A `!` starts an ornament if another closes it before any space or bar line. Otherwise it's a line break, as in older ABC. A chord or a grace note has to be closed within its bar. Where that would refuse notes that were already saved, the spaces and bar lines between the marks became `_`.
 - In a tune that has a fragment exactly, only the exact passages are marked.

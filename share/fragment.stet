@@ -1,6 +1,7 @@
 // A remembered scrap of melody.
 import ./keys { Key }
 import ./notation
+import ./repeats
 import ./score { Score }
 
 // How many notes a text has depends on its key, since "F#-F" is one tied note in D major and two
@@ -12,7 +13,7 @@ pub data Fragment { key: Key = :unstated, notes: FragmentNotes }
 // With fewer notes, and one of them free to differ, nearly every tune would match.
 pub fn Fragment.is_acceptable(self) -> Bool {
   written = notation.parse(@notes, @key) catch _ { return false }
-  4 <= written.note_count() <= 128
+  4 <= Score { bars: repeats.unfold_fragment(written) }.note_count() <= 128
 }
 
 pub fn Fragment.score(self) -> Score {

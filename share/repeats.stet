@@ -2,10 +2,25 @@
 // back into its start, or into a second ending, and those bars aren't neighbors on paper.
 import ./score { Bar, Note, Score }
 
-pub fn unfold(written: Score) -> List<Bar> {
+pub fn unfold(written: Score) -> List<Bar> { in_order(written.bars, order_of(written.bars)) }
+
+// A fragment may have just one end of a repeat. So this is the shortest stretch, as it's played, that
+// starts at its first bar and has them all. Usually that's each bar once.
+pub fn unfold_fragment(written: Score) -> List<Bar> {
+  order = order_of(written.bars)
+  last = order.find(written.bars.size - 1) else return []
+  var start = 0
+  for at in 0..=last {
+    if order[at] == 0 and Set.of(order[at..=last]).size == written.bars.size { start = at }
+  }
+
+  in_order(written.bars, order[start..=last])
+}
+
+fn in_order(bars: [Bar], positions: [Int]) -> List<Bar> {
   var played = List<Bar>(), held: Note? = none
-  for at in order_of(written.bars) {
-    var bar = written.bars[at]
+  for at in positions {
+    var bar = bars[at]
 
     // A tie joins notes that are played one after the other, wherever they're written.
     if not bar.symbols.is_empty() {

@@ -42,6 +42,17 @@ test "stray signs lose no bars" {
   expect order(each(":|A|B", "|:A|B", "A|B|:", "A|1B", "A|2B", "|1A:|2B")) == [1, 2]
 }
 
+fn fragment_order(text: Str) -> List<Int> {
+  unfold_fragment(notation.parse(text, :unstated)).map(bar => bar.number)
+}
+
+test "a fragment only goes back where that's the way from its first bar to its last" {
+  expect fragment_order(each("A|B", "|:A|B:|", "A:|B", "A|:B:|", "A::B:|", "A|1B:|")) == [1, 2]
+  expect fragment_order(each("A|:B:|c", "A:|B:|c:|")) == [1, 2, 2, 3]
+  expect fragment_order(each("|:A|1B:|2c", "A|1B:|2c:|")) == [1, 2, 1, 3]
+  expect fragment_order("").is_empty()
+}
+
 type BarCount = Int where 1 <= it <= 3
 type Shape = once | twice | with_endings(first: BarCount, second: BarCount)
 

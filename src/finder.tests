@@ -50,6 +50,18 @@ test "the whole tune has every passage marked, and follows its poster's edits" w
   })
 }
 
+test "a fragment with two endings is counted and matched as it's played" with test_tabs {
+  play(() => {
+    ann = joined("ann")
+    _ = ann.send(Server.tunes.post(TuneDetails { ..kesh, notes: "GAB ABd GAB edd" }))
+    tab = ann.open_tab("/find")
+    tab.type("The notes you remember", "|: GAB |1 ABd :|2 edd")
+    wait(1s)
+    expect tab.is_visible("As it's played, with its repeats, that's 12 notes.")
+    expect tab.texts(css(".tally")) == ["1 exact match"]
+  })
+}
+
 test "every match is on some page, and an old exact match is above newer variations"
     with test_tabs {
   play(() => {

@@ -50,11 +50,10 @@ pub fn played_pitches(written: Score) -> List<Pitch> {
 
 pub fn tune_pitches(tune: TuneDetails) -> List<Pitch> { played_pitches(tune.score()) }
 
-// A fragment's repeat signs are ignored, since the start of their part is usually missing.
 pub fn fragment_pitches(scrap: Fragment) -> List<Pitch> {
   claim scrap.is_acceptable() == (4 <= result.size <= 128)
 
-  pitches_of(notes_in(scrap.score().bars))
+  pitches_of(notes_in(repeats.unfold_fragment(scrap.score())))
 }
 
 pub fn contains(tune: TuneDetails, scrap: Fragment) -> Bool {

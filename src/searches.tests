@@ -70,6 +70,7 @@ test "a fragment's notes are counted in its own key, whether it's posted, edited
       "F#-F F#-F",
       "F-F# G A",
       "F-F♮".repeat(64) + "G",
+      "A |: {"BA".repeat(32)} :| G",
       "",
       "z z z z",
       "DEFG H",

@@ -1,6 +1,9 @@
 // The fields for a search, whether it's new or being edited.
 import editing { Draft }
 import ../../share/fragment { Fragment }
+import ../../share/notation
+import ../../share/repeats
+import ../../share/score { Score }
 import ../../share/search_details { SearchDetails }
 import ./layout { Field }
 import ./music/notes_editor { NotesEditor }
@@ -24,7 +27,17 @@ pub view FragmentField(edit scrap: Draft<Fragment>) {
         required
       />
     </label>
+    if @scrap.value() is some(typed) and count_with_repeats(typed) is some(count) {
+      <small role="status">"As it's played, with its repeats, that's {count} notes."</small>
+    }
   </NotesEditor>
+}
+
+// Returns none unless repeats add to the notes that are looked for, which count toward the limit.
+fn count_with_repeats(scrap: Fragment) -> Int? {
+  written = notation.parse(scrap.notes, scrap.key) catch _ { return none }
+  count = Score { bars: repeats.unfold_fragment(written) }.note_count()
+  if count > written.note_count() { count } else { none }
 }
 
 pub view DescriptionFields(edit search: Draft<SearchDetails>) {
