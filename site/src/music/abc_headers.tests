@@ -1,3 +1,11 @@
+import ../../../share/notation
+
+// The notes that a tune has once the form has been filled in from its ABC.
+fn letters_of(abc: Str) -> Text {
+  pasted = split(abc) else never
+  notation.parse(pasted.notes, pasted.key).bars.map(bar => bar.letters()).join(" | ")
+}
+
 test "the headers give the names, the rhythm and the key, and the rest is notes" {
   text = "X: 1\nT: The Butterfly\nT:Skin the Peeler\nR: slip jig\nK: Emin\nB2E G2E % slowly\nF:|\n"
   expect split(text) == Pasted {
@@ -15,4 +23,9 @@ test "a key can be spelled in any of ABC's ways" {
 
 test "a tune with no key, an unknown one or a change of key is left alone" {
   expect split(each("ABcd", "K: Ephr\nABcd", "K: D\nABcd\nK: G\nABcd")) is none
+}
+
+test "in ABC, b is always the high B, but a chord's name is left alone" {
+  expect letters_of("K: Bdor\nBbba fecB") == "B b b a f♯ e c♯ B"
+  expect split("K: F\n\"Bb\"Bdfb")?.notes == "\"Bb\"Bdfb"
 }
