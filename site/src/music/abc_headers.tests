@@ -29,3 +29,13 @@ test "in ABC, b is always the high B, but a chord's name is left alone" {
   expect letters_of("K: Bdor\nBbba fecB") == "B b b a f♯ e c♯ B"
   expect split("K: F\n\"Bb\"Bdfb")?.notes == "\"Bb\"Bdfb"
 }
+
+test "any letters that are pasted as ABC are that many notes, however they run together" {
+  scale = "CDEFGABcdefgab".bytes.map(letter => Text("{Char(letter)}"))
+  for first in scale {
+    for second in scale {
+      run = [copy first, copy second, copy second, copy first]
+      expect letters_of("K: C\n{run.join("")}") == run.join(" ")
+    }
+  }
+}
