@@ -31,7 +31,7 @@
 ## Other rules that a user would notice
 - Rhythm and bar lines make no difference to a match.
 - Notes can be plain letters (`F#`, `Bb`) or ABC (`^F`, `_B`). A sign after a letter is for that note alone, and one before it lasts to the end of the bar, or of a tie that crosses the bar line.
-- `b` is a flat straight after a capital letter, and the high B anywhere else.
+- `b` is a flat straight after a capital letter, and the high B anywhere else. When the form is filled in from ABC with its headers, `Bb` becomes `B b`, since that's what ABC means.
 - Bars are numbered from 1 as they're written, and a pickup counts as a bar. So does an ending that starts inside a bar, though that bar's signs go on through it.
 - A fragment has 4 to 128 notes, counted in its own key. A tune has at least 4, in up to 4,000 characters.
 - A tune or a fragment that the first release miscounted is kept as it was typed, and has to fit those limits when it's next edited. Such a search says so, and matches nothing if it has under 3 notes.

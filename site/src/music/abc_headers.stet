@@ -14,8 +14,22 @@ pub fn split(text: Str) -> Pasted? {
     titles: values_of("T:", lines),
     rhythm: Rhythm.all.first_where(it => rhythm_names.has(it.label.lower_ascii())),
     key: try key_named(key_name),
-    notes: lines.filter(line => not line.is_empty() and not is_header(line)).join("\n"),
+    notes: part_leaps(lines.filter(line => not line.is_empty() and not is_header(line)).join("\n")),
   }
+}
+
+// In ABC "Bb" is two notes, which need a space here so as not to be read as B flat. Between quotes
+// it's a chord's name.
+fn part_leaps(notes: Str) -> Text {
+  var parted = "", is_quoted = false, previous = ' '
+  for char in notes.chars {
+    if char == '"' { is_quoted = not is_quoted }
+    if char == 'b' and previous is 'A'..='G' and not is_quoted { parted.add(" ") }
+    parted.push_char(char)
+    previous = char
+  }
+
+  parted
 }
 
 // "A:|" is a note and a repeat sign.
