@@ -39,3 +39,5 @@ test "any letters that are pasted as ABC are that many notes, however they run t
     }
   }
 }
+
+test "a tune in two voices is left alone" { expect split("K: G\nV:1\nGABc|\nV:2\nDEFG|") is none }
