@@ -41,3 +41,19 @@ test "any letters that are pasted as ABC are that many notes, however they run t
 }
 
 test "a tune in two voices is left alone" { expect split("K: G\nV:1\nGABc|\nV:2\nDEFG|") is none }
+
+test "however its voices are laid out, a tune never gets notes from two" (
+  is_first_named: Bool,
+  is_harmony: List<Bool>,
+) {
+  var text = if is_first_named { "V:1 name=Fiddle\nK: C\nA|" } else { "K: C\nA|" }
+  for i, it in is_harmony {
+    if it != (is_harmony.get(i - 1) else false) {
+      text.add(if it { "\nV:2" } else { "\nV:1" })
+    }
+
+    text.add(if it { "\nF|" } else { "\nA|" })
+  }
+
+  expect (split(text) is none) == is_harmony.has(true)
+}
