@@ -43,4 +43,4 @@
 - A solved search can't be edited until it's reopened. It keeps the name that its tune had when it was accepted, even if that tune is removed.
 - A curator has to say why they remove a tune. Its poster can still edit it, and it stays out until a curator puts it back.
 - A member has one report per tune, and a second replaces it. A tune's reports close when it's removed or deleted.
-- A tune has one key signature and one line of melody, so ABC with a change of key or with double stops is refused.
+- A tune has one key signature and one line of melody, so ABC with a change of key, a second voice or double stops is refused.

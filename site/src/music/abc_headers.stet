@@ -5,16 +5,18 @@ import ../../../share/tune_details { Rhythm }
 pub data Pasted { titles: List<Text>, rhythm: Rhythm?, key: Key, notes: Text }
 
 // Returns none unless the text states just one key that's known here, since the wrong key would
-// silently change the notes.
+// silently change the notes. So would a second voice, which would be spliced into the first.
 pub fn split(text: Str) -> Pasted? {
   lines = text.lines().map(line => Text(line.cut('%').0.trim()))
   [key_name] = values_of("K:", lines) else return none
+  first_notes = lines.find_where(is_notes) else lines.size
+  if not values_of("V:", lines[first_notes..]).is_empty() { return none }
   rhythm_names = values_of("R:", lines).map(name => name.lower_ascii())
   Pasted {
     titles: values_of("T:", lines),
     rhythm: Rhythm.all.first_where(it => rhythm_names.has(it.label.lower_ascii())),
     key: try key_named(key_name),
-    notes: part_leaps(lines.filter(line => not line.is_empty() and not is_header(line)).join("\n")),
+    notes: part_leaps(lines.filter(is_notes).join("\n")),
   }
 }
 
@@ -31,6 +33,8 @@ fn part_leaps(notes: Str) -> Text {
 
   parted
 }
+
+fn is_notes(line: Str) -> Bool { not line.is_empty() and not is_header(line) }
 
 // "A:|" is a note and a repeat sign.
 fn is_header(line: Str) -> Bool {
