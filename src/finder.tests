@@ -100,3 +100,13 @@ test "a fragment can be tapped out on the fingerboard" with test_tabs {
     expect tab.value("The notes you remember") == "A e e d |" and tab.is_visible("1 exact match")
   })
 }
+
+test "a tapped note is the one that sounded, even after a sign earlier in its bar" with test_tabs {
+  play(() => {
+    tab = joined("ann").open_tab("/find")
+    tab.type("The notes you remember", "^F G")
+    tab.click("Tap it out on the fingerboard")
+    tab.click("F on the D string")
+    expect tab.texts(css(".preview .letter")) == ["F♯", "G", "F"]
+  })
+}
