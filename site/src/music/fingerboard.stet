@@ -12,7 +12,7 @@ pub view Fingerboard(typed: Str, in_key: Key, on.change: Text) {
   fn append(word: Str) { on.change("{typed.trim()} {word}".trim()) }
 
   fn finger(note: Note) {
-    append(spelling(note, in_key))
+    append(spelling(note, in_key, after: typed))
     alone = Bar { number: 1, symbols: [Symbol { id: 0, note, length: 2 * eighth }] }
     player.play("fingerboard", tones.tones_of([alone]))
   }
@@ -54,7 +54,8 @@ fn note_at(pitch: Int, key: Key) -> Note {
   panic("every pitch on the fingerboard has a name")
 }
 
-fn spelling(note: Note, key: Key) -> Text {
+fn spelling(note: Note, key: Key, after: Str) -> Text {
+  _ = after
   needs_natural = note.alteration == 0 and key.alteration(note.degree) != 0
   if needs_natural { "{note.letter()}♮" } else { note.letter() }
 }

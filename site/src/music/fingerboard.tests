@@ -1,10 +1,11 @@
 import ../../../share/notation
 
 test "in every key, each place on the fingerboard types the pitch that it sounds" {
+  before = each("", "^F _B =c", "^G _e |", "^F-|", "=c-|", "F# Bb")
   for key in Key.all {
     for pitch in -5..=23 {
-      typed = spelling(note_at(pitch, key), key)
-      expect notation.parse(typed, key).bars[0].symbols[0].note?.pitch() == pitch
+      typed: Text = "{before} {spelling(note_at(pitch, key), key, after: before)}"
+      expect notation.parse(typed, key).bars.last()?.symbols.last()?.note?.pitch() == pitch
     }
   }
 }
