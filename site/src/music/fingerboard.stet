@@ -1,6 +1,7 @@
 // A fiddle's first position, for those whose fingers know a tune better than its letters.
 import icons { Icon }
 import ../../../share/keys { Key }
+import ../../../share/notation
 import ../../../share/score { Bar, Note, Symbol, eighth }
 import ./player
 import ./tones
@@ -54,9 +55,14 @@ fn note_at(pitch: Int, key: Key) -> Note {
   panic("every pitch on the fingerboard has a name")
 }
 
+// A bare letter takes its sign from the key, from earlier in its bar or from a tie.
 fn spelling(note: Note, key: Key, after: Str) -> Text {
-  _ = after
-  needs_natural = note.alteration == 0 and key.alteration(note.degree) != 0
+  context = if notation.can_be_read(after, key) { after } else { "" }
+  written = notation.parse("{context} {note.letter()}", key) catch _ {
+    panic("a note can follow any")
+  }
+
+  needs_natural = written.bars.last()?.symbols.last()?.note != note
   if needs_natural { "{note.letter()}♮" } else { note.letter() }
 }
 

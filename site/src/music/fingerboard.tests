@@ -1,5 +1,3 @@
-import ../../../share/notation
-
 test "in every key, each place on the fingerboard types the pitch that it sounds" {
   before = each("", "^F _B =c", "^G _e |", "^F-|", "=c-|", "F# Bb")
   for key in Key.all {
@@ -8,6 +6,10 @@ test "in every key, each place on the fingerboard types the pitch that it sounds
       expect notation.parse(typed, key).bars.last()?.symbols.last()?.note?.pitch() == pitch
     }
   }
+}
+
+test "a note is still spelled for its key after a typing mistake" {
+  expect spelling(Note { degree: 3 }, :d_major, after: "H") == "F♮"
 }
 
 test "taking back drops one note or bar line at a time" {
