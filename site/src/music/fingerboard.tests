@@ -16,3 +16,7 @@ test "taking back drops one note or bar line at a time" {
   expect without_last("DE f♯' ") == "DE" and without_last("DE |") == "DE"
   expect without_last("DE") == "D" and without_last("") == ""
 }
+
+test "taking back a note takes its sign too" {
+  expect without_last(each("DE Bb", "DE ^F", "DE :|")) == "DE"
+}
