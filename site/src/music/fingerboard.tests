@@ -20,3 +20,35 @@ test "taking back drops one note or bar line at a time" {
 test "taking back a note takes its sign too" {
   expect without_last(each("DE Bb", "DE ^F", "DE :|")) == "DE"
 }
+
+const notes: List<Text> = [
+  "D",
+  "b",
+  "Bb",
+  "Eb'",
+  "f♯",
+  "^F",
+  "__B,",
+  "=c2-",
+  "A3/2",
+  "z2",
+  `G"Em"`,
+  "A!turn!",
+]
+
+const bar_lines: List<Text> = ["|", "||", "|]", "[|", "|:", ":|", "::", "|1", ":|2", "[1"]
+
+test "taking back undoes each note or bar line in turn, however it was typed" (
+  picks: List<(u8, u8?)>,
+) {
+  var typed = ""
+  for (note, line) in picks {
+    var words = [copy notes[Int(note) % notes.size]].list()
+    if line is some(pick) { words.push(bar_lines[Int(pick) % bar_lines.size]) }
+    for word in words {
+      longer = Text("{typed} {word}".trim())
+      expect without_last(longer) == typed
+      typed = longer
+    }
+  }
+}
