@@ -66,8 +66,21 @@ fn spelling(note: Note, key: Key, after: Str) -> Text {
   if needs_natural { "{note.letter()}♮" } else { note.letter() }
 }
 
-// Drops the last note, rest or bar line, with the marks that follow it.
+// Drops the last note, rest or bar line, with its signs and the marks that follow it. If the notes
+// can't be read, it drops one character.
 fn without_last(typed: Str) -> Text {
-  last = typed.bytes.find_last_where(it => it is 'A'..='G' | 'a'..='g' | 'z' | '|') else 0
-  typed.first_bytes(last).trim()
+  count = item_count(typed)
+  for size in reverse 0..typed.trim().size {
+    shorter = typed.trim().first_bytes(size).trim()
+    before = count else return shorter
+    if item_count(shorter) is some(left) and left < before { return shorter }
+  }
+
+  ""
+}
+
+// Counts the notes, rests and bars. The extra rest makes a bar after a closing bar line.
+fn item_count(typed: Str) -> Int? {
+  written = notation.parse("{typed} z", :unstated) catch _ { return none }
+  written.bars.sum(bar => 1 + bar.symbols.size)
 }

@@ -15,6 +15,7 @@ test "a note is still spelled for its key after a typing mistake" {
 test "taking back drops one note or bar line at a time" {
   expect without_last("DE f♯' ") == "DE" and without_last("DE |") == "DE"
   expect without_last("DE") == "D" and without_last("") == ""
+  expect without_last("DE H") == "DE"
 }
 
 test "taking back a note takes its sign too" {
