@@ -62,6 +62,17 @@ test "a fragment with two endings is counted and matched as it's played" with te
   })
 }
 
+test "a match shows each note that was found, even where a repeat breaks a tie" with test_tabs {
+  play(() => {
+    ann = joined("ann")
+    _ = ann.send(Server.tunes.post(TuneDetails { title: "Tied", notes: "C-|: C D E | F G A :|" }))
+    tab = ann.open_tab("/find")
+    tab.type("The notes you remember", "G A C D")
+    wait(1s)
+    expect tab.texts(css(".matched .letter")) == ["G", "A", "C", "D"]
+  })
+}
+
 test "every match is on some page, and an old exact match is above newer variations"
     with test_tabs {
   play(() => {
