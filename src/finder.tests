@@ -73,6 +73,25 @@ test "a match shows each note that was found, even where a repeat breaks a tie" 
   })
 }
 
+const joins: List<Text> = ["|", "-|", "|:", "-|:", ":|", "-:|", "|1", "-|1", ":|2", "| z |"]
+
+test "whatever its signs, a match's excerpt is the melody that was asked for" (picks: [u8; 4])
+    with test_tabs {
+  var notes = "CD"
+  for i, bar in ["DE", "EC", "CF", "FG"] { notes.add(joins[Int(picks[i]) % joins.size] + bar) }
+  tune = TuneDetails { title: "A tune", notes }
+  melody = findings.tune_pitches(tune).map(pitch => Text("{Char("C.D.EF.G"[pitch])}"))
+  play(() => {
+    ann = joined("ann")
+    _ = ann.send(Server.tunes.post(tune))
+    tab = ann.open_tab("/find")
+    tab.type("The notes you remember", melody.join(""))
+    wait(1s)
+    expect tab.texts(css(".match .letter")) == melody
+    expect tab.texts(css(".matched .letter")) == melody
+  })
+}
+
 test "every match is on some page, and an old exact match is above newer variations"
     with test_tabs {
   play(() => {
