@@ -38,7 +38,7 @@
 - A tune is matched as it's played, with its repeats and endings. So is a fragment, but it doesn't go round a repeat at its start or its end, unless that has both endings. Its limit of 128 notes counts those that it repeats.
 - Rests, grace notes and ornaments are ignored, and tied notes count as one. A tune's ties follow the order that it's played in.
 - A `!` starts an ornament if another closes it before any space or bar line. Otherwise it's a line break, as in older ABC. A chord or a grace note has to be closed within its bar. Where that would refuse notes that were already saved, the spaces and bar lines between the marks became `_`.
-- In a tune that has a fragment exactly, only the exact passages are marked.
+- In a tune that has a fragment exactly, only the exact passages are marked. A match shows its first passage as it's played, so a bar may appear twice.
 - Among matches that are equally close, the newest tune comes first.
 - A solved search can't be edited until it's reopened. It keeps the name that its tune had when it was accepted, even if that tune is removed.
 - A curator has to say why they remove a tune. Its poster can still edit it, and it stays out until a curator puts it back.

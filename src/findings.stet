@@ -8,29 +8,36 @@ import ./matching { Closeness, Fit }
 // The tune's note that differs. `position` counts the fragment's notes from 1.
 pub data OddNote { position: Int, letter: Text, semitones_above: Int }
 
-// One place where a tune has the fragment. Its bars are in the order that they're played.
-pub data Passage { bars: List<Int>, marks: Marks, semitones_above: Int, odd_note: OddNote? }
+// One place where a tune has the fragment. Its bars are in the order that they're played. A turn is
+// a position in what `repeats.unfold` gives, so a bar that's repeated has two.
+pub data Passage {
+  bars: List<Int>,
+  first_turn: Int,
+  last_turn: Int,
+  marks: Marks,
+  semitones_above: Int,
+  odd_note: OddNote?,
+}
 
 // `bars` and `marks` cover every passage that's as close as the first.
 pub data Finding { closeness: Closeness, first: Passage, bars: List<Int>, marks: Marks }
 
-data PlayedNote { id: Int, bar: Int, note: Note }
+data PlayedNote { id: Int, bar: Int, turn: Int, note: Note }
 
 fn notes_in(bars: [Bar]) -> List<PlayedNote> {
   claim result.size
     == bars.sum(bar => bar.symbols.count(symbol => symbol.note is not none and not symbol.is_tied))
   claim every played in result {
-    any bar in bars {
-      bar.number == played.bar
-        and bar.symbols.any(it => it.id == played.id and it.note == played.note)
-    }
+    bars.get(played.turn) is some(bar)
+      and bar.number == played.bar
+      and bar.symbols.any(it => it.id == played.id and it.note == played.note)
   }
 
   var notes = List<PlayedNote>()
-  for bar in bars {
+  for turn, bar in bars {
     for symbol in bar.symbols {
       if symbol.note is some(note) and not symbol.is_tied {
-        notes.push(PlayedNote { id: symbol.id, bar: bar.number, note })
+        notes.push(PlayedNote { id: symbol.id, bar: bar.number, turn, note })
       }
     }
   }
@@ -89,6 +96,8 @@ spec fn are_passages_of(
 
 spec fn covers(passage: Passage, notes: [PlayedNote], fit: Fit) -> Bool {
   passage.marks.matched == notes.map(note => note.id)
+    and notes.first()?.turn == passage.first_turn
+    and notes.last()?.turn == passage.last_turn
     and (every bar: Int { passage.bars.has(bar) == notes.any(note => note.bar == bar) })
     and match fit {
       :exact => passage.marks.odd.is_empty()
@@ -157,6 +166,8 @@ fn describe(notes: [PlayedNote], wanted: [Pitch], fit: Fit) -> Passage {
   shift = matching.shift_at(pitches_of(notes), wanted, 0)
   var passage = Passage {
     bars: distinct(notes.map(played => played.bar)),
+    first_turn: notes[0].turn,
+    last_turn: notes[notes.size - 1].turn,
     marks: Marks { matched: notes.map(played => played.id) },
     semitones_above: shift,
     odd_note: none,

@@ -1,6 +1,7 @@
 // The tunes that contain a fragment, each with its matching bars marked.
 import extra/data_table/pagination { Pagination }
 import widgets/relative_time { RelativeTime }
+import ../../share/repeats
 import ../../src/finder { Match, Results }
 import ./music/playable_staff { PlayableStaff }
 import ./wording
@@ -36,7 +37,7 @@ view MatchCard(found: Match, children: view()) {
   live bars = if @is_whole {
     @written.bars
   } else {
-    @finding.first.bars.map(number => @written.bars[number - 1])
+    copy repeats.unfold(@written)[@finding.first.first_turn..=@finding.first.last_turn]
   }
 
   <article class="card stack match">
