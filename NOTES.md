@@ -40,6 +40,7 @@
 - A `!` starts an ornament if another closes it before any space or bar line. Otherwise it's a line break, as in older ABC. A chord or a grace note has to be closed within its bar. Where that would refuse notes that were already saved, the spaces and bar lines between the marks became `_`.
 - In a tune that has a fragment exactly, only the exact passages are marked. A match shows its first passage as it's played, so a bar may appear twice.
 - Among matches that are equally close, the newest tune comes first.
+- A tune or a search that's being typed or edited is kept on the device, for that account, until it's saved or canceled.
 - A solved search can't be edited until it's reopened. It keeps the name that its tune had when it was accepted, even if that tune is removed.
 - A curator has to say why they remove a tune. Its poster can still edit it, and it stays out until a curator puts it back.
 - A member has one report per tune, and a second replaces it. A tune's reports close when it's removed or deleted.

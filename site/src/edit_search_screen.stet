@@ -1,4 +1,5 @@
 // Where a seeker corrects their fragment, or adds to it as more comes back to them.
+import drafts
 import editing { Draft }
 import router
 import ../../src/searches { ShownSearch }
@@ -31,9 +32,10 @@ view EditSearchForm(search: ShownSearch) {
   >
     <FragmentField scrap={edit @draft.scrap}/>
     <DescriptionFields search={edit @draft}/>
+    <drafts.Autosave name="search"/>
     <footer>
       <button class="primary">"Save"</button>
-      <button type="button" on.click={router.push("/searches/{search.id}")}>"Cancel"</button>
+      <button type="button" on.click={form.reset(); router.push("/searches/{search.id}")}>"Cancel"</button>
     </footer>
   </form>
 }

@@ -1,5 +1,6 @@
 // Shows a fragment's matches as it's typed, and lets the seeker leave it on the board.
 import calls
+import drafts
 import editing { Draft }
 import icons { Icon }
 import router
@@ -40,6 +41,7 @@ view FindScreen() at "/find" in Shell {
     >
       <FragmentField scrap={edit @draft.scrap}/>
       if @is_saving { <DescriptionFields search={edit @draft}/> }
+      <drafts.Autosave name="new search"/>
       <footer>
         <button class="primary">
           <Icon name={icons.pin}/>

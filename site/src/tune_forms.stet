@@ -1,4 +1,5 @@
 // Posting a tune, and editing one.
+import drafts
 import editing { Draft }
 import router
 import widgets/combobox { MultiSelect, Option }
@@ -29,6 +30,7 @@ view NewTuneScreen() at "/tunes/new" in Shell {
     }
   >
     <TuneFields tune={edit @draft}/>
+    <drafts.Autosave name="new tune"/>
     <footer><button class="primary">"Post this tune"</button></footer>
   </form>
 }
@@ -58,9 +60,10 @@ view EditTuneForm(tune: ShownTune) {
     }
   >
     <TuneFields tune={edit @draft}/>
+    <drafts.Autosave name="tune"/>
     <footer>
       <button class="primary">"Save"</button>
-      <button type="button" on.click={router.push("/tunes/{tune.id}")}>"Cancel"</button>
+      <button type="button" on.click={form.reset(); router.push("/tunes/{tune.id}")}>"Cancel"</button>
     </footer>
   </form>
 }
