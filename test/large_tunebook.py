@@ -8,6 +8,7 @@ import subprocess
 import time
 
 TUNE_COUNT = 3000
+LONG_TUNE_COUNT = 1500
 PORT = int(os.environ["PORT"])
 ADMIN = {"email": "admin@example.com", "password": "a-long-password"}
 headers = {"content-type": "application/json", "origin": f"http://127.0.0.1:{PORT}"}
@@ -65,11 +66,22 @@ def fill_and_search(connection):
     assert len(timed(connection, "tunes/list")) == TUNE_COUNT + 1
 
 
+# Anyone can join and post these. Each is played four times over, which makes 16,000 notes.
+def fill_with_long_tunes(connection):
+    for _ in range(LONG_TUNE_COUNT):
+        call(connection, "tunes/post", details={"title": "A drone", "notes": "A" * 3988 + "|1A:|2A:|"})
+
+    found = timed(connection, "finder/matches", scrap={"notes": "dddd"})
+    assert found["tally"]["exact"] > LONG_TUNE_COUNT
+
+
 settings = {"ADMIN_EMAIL": ADMIN["email"], "ADMIN_PASSWORD": ADMIN["password"]}
 with open("server.log", "w") as log:
     server = subprocess.Popen([os.environ["PROGRAM"]], env=os.environ | settings, stderr=log)
     try:
-        fill_and_search(connect())
+        connection = connect()
+        fill_and_search(connection)
+        fill_with_long_tunes(connection)
     finally:
         server.kill()
         server.wait()
