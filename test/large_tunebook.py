@@ -8,7 +8,7 @@ import subprocess
 import time
 
 TUNE_COUNT = 3000
-LONG_TUNE_COUNT = 1500
+LONG_TUNE_COUNT = 2200  # Their pitches are more than a request's memory can hold.
 PORT = int(os.environ["PORT"])
 ADMIN = {"email": "admin@example.com", "password": "a-long-password"}
 headers = {"content-type": "application/json", "origin": f"http://127.0.0.1:{PORT}"}
@@ -32,7 +32,7 @@ def call(connection, name, **arguments):
     assert reply.status == 200, (name, reply.status, body)
     if cookie := reply.getheader("set-cookie"):
         headers["cookie"] = cookie.split(";")[0]
-    return json.loads(body)
+    return json.loads(body) if body else None
 
 
 def timed(connection, name, **arguments):
@@ -73,6 +73,14 @@ def fill_with_long_tunes(connection):
 
     found = timed(connection, "finder/matches", scrap={"notes": "dddd"})
     assert found["tally"]["exact"] > LONG_TUNE_COUNT
+
+    # These are all the other calls that go through the whole tunebook.
+    board = timed(connection, "board/list", shelf="open")
+    assert [card["tally"]["exact"] for card in board["cards"]] == [1] * 10
+    found = timed(connection, "finder/matches_for_search", id=board["cards"][0]["id"])
+    assert found["tally"]["exact"] == 1
+    timed(connection, "standards/post_all")
+    assert len(timed(connection, "tunes/list")) == TUNE_COUNT + 1 + LONG_TUNE_COUNT + 10
 
 
 settings = {"ADMIN_EMAIL": ADMIN["email"], "ADMIN_PASSWORD": ADMIN["password"]}
