@@ -4,8 +4,8 @@ import ./score { Bar, Note, Score }
 
 pub fn unfold(written: Score) -> List<Bar> { in_order(written.bars, order_of(written.bars)) }
 
-// A fragment may have just one end of a repeat. So this is the shortest stretch, as it's played, that
-// starts at its first bar and has them all. Usually that's each bar once.
+// A fragment may have just one end of a repeat. So this is the shortest stretch, as it's played,
+// that starts at its first bar and has them all. Usually that's each bar once.
 pub fn unfold_fragment(written: Score) -> List<Bar> {
   order = order_of(written.bars)
   last = order.find(written.bars.size - 1) else return []

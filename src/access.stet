@@ -88,14 +88,36 @@ pub spec fn unremoved_tunes(db: State) -> List<(Text, Tune)> {
   db.tunes.entries().reversed().filter(((id, _)) => db.removals.row(id) is none)
 }
 
-// The tunes that every member may see, with their ids, newest first.
-pub fn tunebook(db: State) -> List<(Text, Tune)> {
-  claim result == unremoved_tunes(db)
+// The ids of the tunes that every member may see, newest first. Fetch those tunes one at a time, by
+// `tune_in_book`, since together they can be more than a request's memory can hold.
+pub fn tunebook(db: State) -> List<Text> {
+  spec book = unremoved_tunes(db)
+  claim result.size == book.size
+  claim every i in 0..book.size {
+    result[i] == book[i].0 and db.tunes.row(result[i]) == book[i].1
+  }
 
-  var listed = db.tunes.all().to_list()
-  listed.reverse()
-  listed.retain(((id, _)) => not db.removals.has(id))
+  ids = db.tunes.all().keys().reversed()
+  spec rows = db.tunes.entries().reversed()
+  prove ids.size == rows.size
+    and every i in 0..rows.size { ids[i] == rows[i].0 and db.tunes.row(ids[i]) == rows[i].1 }
+
+  var listed = List<Text>()
+  for at, id in ids {
+    spec done = rows[..at].filter(((row_id, _)) => db.removals.row(row_id) is none)
+
+    invariant listed.size == done.size and every i in 0..done.size {
+      listed[i] == done[i].0 and db.tunes.row(listed[i]) == done[i].1
+    }
+
+    if not db.removals.has(id) { listed.push(id) }
+  }
+
   listed
+}
+
+pub fn tune_in_book(db: State, id: Str) -> Tune {
+  listed_tune(db, id) else panic("the id is from `tunebook`")
 }
 
 pub fn own_removed_ids(db: State, user: User) -> List<Text> {

@@ -4,7 +4,6 @@ import ../share/search_details { SearchDetails }
 import ./access
 import ./account
 import ./finder { Tally }
-import ./findings
 import ./paging
 import ./searches { ShownAnswer }
 import ./state { Search, State }
@@ -59,15 +58,18 @@ export query list(user: User, db: State, shelf: Shelf, wanted_page: Int = 1) -> 
   }
 
   page = paging.page_of(all.filter(((_, search)) => is_on(shelf, search, user)), wanted_page)
-  book = access.tunebook(db)
-  cards = page.items.map(((id, search)) => Card {
-    id,
-    details: search.details,
-    seeker: account.name_of(db, search.seeker_id),
-    posted_at: search.posted_at,
-    tally: finder.count_matches(book, findings.fragment_pitches(search.details.scrap)),
-    lead_count: db.leads.count_under(id),
-    answer: searches.shown_answer(db, search),
+  tallies = finder.count_matches(db, page.items.map(((_, search)) => search.details.scrap))
+  cards = List.filled_by(page.items.size, i => {
+    (id, search) = page.items[i]
+    Card {
+      id,
+      details: search.details,
+      seeker: account.name_of(db, search.seeker_id),
+      posted_at: search.posted_at,
+      tally: tallies[i],
+      lead_count: db.leads.count_under(id),
+      answer: searches.shown_answer(db, search),
+    }
   })
 
   Board { counts, cards, page: page.number, page_count: page.count }

@@ -101,18 +101,20 @@ export query matches_for_search(user: User, db: State, id: Text, wanted_page: In
 fn results_for(db: State, scrap: Fragment, wanted_page: Int) -> Results {
   claim is_page_of_matches(result, db, scrap, wanted_page)
 
-  book = access.tunebook(db)
-  melodies = book.map(((_, tune)) => tune.pitches)
+  ids = access.tunebook(db)
   wanted = findings.fragment_pitches(scrap)
-  ranked = matching.rank(melodies, wanted)
-  proof positions_pick_out_tunes(book, melodies, wanted, :exact, book.size)
-  proof positions_pick_out_tunes(book, melodies, wanted, :variation, book.size)
+  found = ids.map(id => matching.closeness(access.tune_in_book(db, id).pitches, wanted))
+  ranked = matching.rank(found)
+  spec book = access.unremoved_tunes(db)
+  proof positions_pick_out_tunes(book, found, wanted, :exact, book.size)
+  proof positions_pick_out_tunes(book, found, wanted, :variation, book.size)
   spec all = all_matches(db, wanted)
   prove every i in 0..ranked.size { book[ranked[i]] == all[i] }
 
   page = paging.page_of(ranked, wanted_page)
   shown = page.items.map(position => {
-    (id, tune) = book[position]
+    id = ids[position]
+    tune = access.tune_in_book(db, id)
     Match {
       tune: ShownTune { id, details: tune.details },
       poster: account.name_of(db, tune.poster_id),
@@ -121,19 +123,34 @@ fn results_for(db: State, scrap: Fragment, wanted_page: Int) -> Results {
     }
   })
 
-  Results {
-    tally: count_matches(book, wanted),
-    page: page.number,
-    page_count: page.count,
-    matches: shown,
-  }
+  Results { tally: tally_of(found), page: page.number, page_count: page.count, matches: shown }
 }
 
-pub fn count_matches(book: [(Text, Tune)], wanted: [Pitch]) -> Tally {
-  claim result.exact == tunes_with(book, wanted, :exact).size
-  claim result.variations == tunes_with(book, wanted, :variation).size
+// Fetches each tune only once, however many fragments there are.
+pub fn count_matches(db: State, scraps: [Fragment]) -> List<Tally> {
+  claim result.size == scraps.size
+  claim every i in 0..scraps.size { is_tally_of(result[i], db, scraps[i]) }
 
-  found = book.map(((_, tune)) => matching.closeness(tune.pitches, wanted))
+  wanted = scraps.map(findings.fragment_pitches)
+  by_tune = access.tunebook(db).map(id => {
+    tune = access.tune_in_book(db, id)
+    wanted.map(it => matching.closeness(tune.pitches, it))
+  })
+
+  spec book = access.unremoved_tunes(db)
+  var tallies = List<Tally>()
+  for i in 0..scraps.size {
+    invariant tallies.size == i and every k in 0..i { is_tally_of(tallies[k], db, scraps[k]) }
+
+    found = by_tune.map(row => row[i])
+    prove found == book.map(((_, tune)) => matching.closeness(tune.pitches, wanted[i]))
+    tallies.push(tally_of(found))
+  }
+
+  tallies
+}
+
+fn tally_of(found: [Closeness?]) -> Tally {
   Tally {
     exact: found.count(it => it is some(:exact)),
     variations: found.count(it => it is some(:variation)),

@@ -103,22 +103,16 @@ pub fn closeness(tune: [Pitch], fragment: [Pitch]) -> Closeness? {
 // ## Many tunes
 
 // The positions before `end` whose tunes are just this close.
-pub spec fn positions_of(
-  tunes: [List<Pitch>],
-  fragment: [Pitch],
-  wanted: Closeness,
-  end: Int,
-) -> List<Int> {
-  range_list(0, end).filter(i => tunes.get(i) is some(tune) and closeness(tune, fragment) == wanted)
+pub spec fn positions_of(found: [Closeness?], wanted: Closeness, end: Int) -> List<Int> {
+  range_list(0, end).filter(i => found.get(i) is some(how_close) and how_close == wanted)
 }
 
-// Returns the positions of the tunes that contain the fragment, with the best first.
-pub fn rank(tunes: [List<Pitch>], fragment: [Pitch]) -> List<Int> {
-  claim every i in result { 0 <= i < tunes.size }
-  claim every i in 0..tunes.size { result.has(i) == (closeness(tunes[i], fragment) is not none) }
+// Takes each tune's closeness, and returns the positions of those that match, with the best first.
+pub fn rank(found: [Closeness?]) -> List<Int> {
+  claim every i in result { 0 <= i < found.size }
+  claim every i in 0..found.size { result.has(i) == (found[i] is not none) }
   claim result
-    == positions_of(tunes, fragment, :exact, tunes.size)
-      + positions_of(tunes, fragment, :variation, tunes.size)
+    == positions_of(found, :exact, found.size) + positions_of(found, :variation, found.size)
 
   // No tune is listed twice.
   claim every lower in 0..result.size {
@@ -128,18 +122,16 @@ pub fn rank(tunes: [List<Pitch>], fragment: [Pitch]) -> List<Int> {
   // Only an exact match is ever above an exact match.
   claim every lower in 0..result.size {
     every higher in 0..lower {
-      if closeness(tunes[result[lower]], fragment) is some(:exact) {
-        closeness(tunes[result[higher]], fragment) is some(:exact)
-      }
+      if found[result[lower]] is some(:exact) { found[result[higher]] is some(:exact) }
     }
   }
 
   var exact = List<Int>(), variations = List<Int>()
-  for i, tune in tunes {
-    invariant exact == positions_of(tunes, fragment, :exact, i)
-    invariant variations == positions_of(tunes, fragment, :variation, i)
+  for i, how_close in found {
+    invariant exact == positions_of(found, :exact, i)
+    invariant variations == positions_of(found, :variation, i)
 
-    match closeness(tune, fragment) {
+    match how_close {
       some(:exact) => exact.push(i)
       some(:variation) => variations.push(i)
       none => {}

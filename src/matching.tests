@@ -34,8 +34,8 @@ test "exact matches come first, and ties keep their order" {
     [9, 2, 4, 5],
     [7, 9, 11, 12],
   ]
-  expect rank(tunes, [0, 2, 4, 5]) == [2, 4, 0, 3]
-  expect rank([], [0, 2, 4, 5]).is_empty()
+  expect rank(tunes.map(tune => closeness(tune, [0, 2, 4, 5]))) == [2, 4, 0, 3]
+  expect rank([]).is_empty()
 }
 
 fn steps(melody: [Pitch]) -> List<Int> {

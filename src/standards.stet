@@ -8,7 +8,7 @@ import ./state { State, Tune }
 // This skips any that are there already, in case two curators both press the button.
 export mutation post_all(user: User, edit db: State, edit tx: Tx) {
   access.check_curator(user)
-  titles = access.tunebook(db).map(((_, tune)) => tune.details.title)
+  titles = access.tunebook(db).map(id => access.tune_in_book(db, id).details.title)
   for details in standards.filter(it => not titles.has(it.title)) {
     db.tunes.insert(tx.new_id(), Tune(user.id, tx.now, details))
   }

@@ -19,13 +19,16 @@ pub data ListedTune {
 pub ListedTune is fields.Fields
 
 export query list(_user: User, db: State) -> List<ListedTune> {
-  access.tunebook(db).map(((id, tune)) => ListedTune {
-    id,
-    title: tune.details.title,
-    other_names: tune.details.other_names.join(", "),
-    rhythm: tune.details.rhythm.label,
-    key_name: tune.details.key.label,
-    poster: account.name_of(db, tune.poster_id),
+  access.tunebook(db).map(id => {
+    tune = access.tune_in_book(db, id)
+    ListedTune {
+      id,
+      title: tune.details.title,
+      other_names: tune.details.other_names.join(", "),
+      rhythm: tune.details.rhythm.label,
+      key_name: tune.details.key.label,
+      poster: account.name_of(db, tune.poster_id),
+    }
   })
 }
 

@@ -35,7 +35,15 @@ view EditSearchForm(search: ShownSearch) {
     <drafts.Autosave name="search"/>
     <footer>
       <button class="primary">"Save"</button>
-      <button type="button" on.click={form.reset(); router.push("/searches/{search.id}")}>"Cancel"</button>
+      <button
+        type="button"
+        on.click={
+          form.reset()
+          router.push("/searches/{search.id}")
+        }
+      >
+        "Cancel"
+      </button>
     </footer>
   </form>
 }

@@ -63,7 +63,15 @@ view EditTuneForm(tune: ShownTune) {
     <drafts.Autosave name="tune"/>
     <footer>
       <button class="primary">"Save"</button>
-      <button type="button" on.click={form.reset(); router.push("/tunes/{tune.id}")}>"Cancel"</button>
+      <button
+        type="button"
+        on.click={
+          form.reset()
+          router.push("/tunes/{tune.id}")
+        }
+      >
+        "Cancel"
+      </button>
     </footer>
   </form>
 }

@@ -3,20 +3,21 @@ part of finder
 
 proof fn positions_pick_out_tunes(
   book: [(Text, Tune)],
-  melodies: [List<Pitch>],
+  found: [Closeness?],
   wanted: [Pitch],
   closeness: Closeness,
   end: Int,
 ) {
-  require melodies == book.map(((_, tune)) => tune.pitches) and 0 <= end <= book.size
+  require found == book.map(((_, tune)) => matching.closeness(tune.pitches, wanted))
+  require 0 <= end <= book.size
 
-  spec positions = matching.positions_of(melodies, wanted, closeness, end)
+  spec positions = matching.positions_of(found, closeness, end)
   spec picked = tunes_with(book[..end], wanted, closeness)
   claim positions.size == picked.size
   claim every i in 0..picked.size { book.get(positions[i]) == picked[i] }
 
   if end > 0 {
-    positions_pick_out_tunes(book, melodies, wanted, closeness, end - 1)
+    positions_pick_out_tunes(book, found, wanted, closeness, end - 1)
   }
 }
 
