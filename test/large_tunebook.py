@@ -83,6 +83,23 @@ def fill_with_long_tunes(connection):
     assert len(timed(connection, "tunes/list")) == TUNE_COUNT + 1 + LONG_TUNE_COUNT + 10
 
 
+# The best of three, so that a busy machine doesn't decide it.
+def seconds_to_miss(connection, notes):
+    times = []
+    for _ in range(3):
+        began = time.monotonic()
+        assert call(connection, "finder/matches", scrap={"notes": notes})["matches"] == []
+        times.append(time.monotonic() - began)
+    print(f"a near miss of {len(notes)} notes took {min(times) * 1000:.0f} ms")
+    return min(times)
+
+
+# Each of these keeps in step with the long tunes at every note, until its two odd ones.
+def compare_near_misses(connection):
+    short = seconds_to_miss(connection, "A" * 10 + "Cc")
+    assert seconds_to_miss(connection, "A" * 126 + "Cc") < 3 * short
+
+
 settings = {"ADMIN_EMAIL": ADMIN["email"], "ADMIN_PASSWORD": ADMIN["password"]}
 with open("server.log", "w") as log:
     server = subprocess.Popen([os.environ["PROGRAM"]], env=os.environ | settings, stderr=log)
@@ -90,6 +107,7 @@ with open("server.log", "w") as log:
         connection = connect()
         fill_and_search(connection)
         fill_with_long_tunes(connection)
+        compare_near_misses(connection)
     finally:
         server.kill()
         server.wait()
