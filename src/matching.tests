@@ -60,3 +60,33 @@ test "matching agrees with trying every change of one note" (a: [u8; 5], b: [u8;
   (passage, fragment) = (a.map(it => Pitch(it % 3)), b.map(it => Pitch(it % 3)))
   expect closeness(passage, fragment) == slow_closeness(passage, fragment)
 }
+
+// With few pitches and long runs, passages overlap, and many nearly match.
+test "a whole tune is as close as its closest passage" (
+  notes: List<(Bool, u8)>,
+  from: u8,
+  size: u8,
+  slips: List<(u8, u8)>,
+) {
+  tune = notes.flat_map(
+    ((is_high, length)) => List.filled(Int(length % 6), Pitch(if is_high { 2 } else { 0 }))
+  )
+  if tune.size < 3 { return }
+  start = Int(from) % (tune.size - 2)
+  var fragment: List<Pitch> = copy tune[start..min(start + 3 + Int(size % 20), tune.size)]
+  for (at, pitch) in slips[..min(slips.size, 3)] { fragment[Int(at) % fragment.size] = pitch % 3 }
+
+  found = List.filled_by(
+    tune.size - fragment.size + 1,
+    at => slow_closeness(tune[at..at + fragment.size], fragment),
+  )
+  best: Closeness? = if found.has(:exact) {
+    :exact
+  } else if found.has(:variation) {
+    :variation
+  } else {
+    none
+  }
+
+  expect closeness(tune, fragment) == best
+}

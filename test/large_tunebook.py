@@ -97,7 +97,10 @@ def seconds_to_miss(connection, notes):
 # Each of these keeps in step with the long tunes at every note, until its two odd ones.
 def compare_near_misses(connection):
     short = seconds_to_miss(connection, "A" * 10 + "Cc")
-    assert seconds_to_miss(connection, "A" * 126 + "Cc") < 3 * short
+    for first, second in [(126, 127), (0, 127), (63, 64), (2, 125), (60, 120)]:
+        notes = ["A"] * 128
+        notes[first], notes[second] = "C", "c"
+        assert seconds_to_miss(connection, "".join(notes)) < 3 * short
 
 
 settings = {"ADMIN_EMAIL": ADMIN["email"], "ADMIN_PASSWORD": ADMIN["password"]}
