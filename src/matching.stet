@@ -1,6 +1,8 @@
 // Finds a fragment in tunes. Here a melody is only its pitches.
 import ../share/score { Pitch }
 
+part proofs/matching
+
 // `odd_note` is the position in the fragment of the one note that differs.
 pub type Fit = exact | variation(odd_note: Int)
 
@@ -88,8 +90,34 @@ pub fn closeness(tune: [Pitch], fragment: [Pitch]) -> Closeness? {
   }
 
   if fragment.size < fewest_notes { return none }
+
+  // Nearly every tune is ruled out by the opening notes, which is quicker than what follows.
+  opening = fragment[..min(fragment.size, 8)]
+  if not has_passage(tune, opening) {
+    prove every start in 0..tune.size { fit_at(tune, fragment, start) is none } by {
+      opening_fits_too(tune, fragment, opening.size, start)
+    }
+
+    return none
+  }
+
+  // Trying the whole fragment at every start would be slow on a tune of one repeated note. So it's
+  // only tried where enough of its notes keep in step, counting in from each end.
+  from_first = notes_in_step(tune, fragment)
+  from_last = notes_in_step(tune.reversed(), fragment.reversed())
+  last = fragment.size - 1
   var best: Closeness? = none
-  for start in 0..tune.size {
+  for start in 0..tune.size - last {
+    invariant every earlier in 0..start { fit_at(tune, fragment, earlier) is not some(:exact) }
+    invariant best is not some(:exact)
+    invariant (best is none)
+      == every earlier in 0..start { fit_at(tune, fragment, earlier) is none }
+
+    (head, tail) = (from_first[start], from_last[tune.size - 1 - last - start])
+    ends_agree = tune[start] - fragment[0] == tune[start + last] - fragment[last]
+    may_vary = head >= last or tail >= last or (head + tail >= last and ends_agree)
+    proof no_passage_is_skipped(tune, fragment, start, head, tail)
+    if head <= last and (best is not none or not may_vary) { continue }
     match fit_at(tune, fragment, start) {
       some(:exact) => return :exact
       some(:variation(_)) => best = :variation
@@ -98,6 +126,63 @@ pub fn closeness(tune: [Pitch], fragment: [Pitch]) -> Closeness? {
   }
 
   best
+}
+
+fn has_passage(tune: [Pitch], fragment: [Pitch]) -> Bool {
+  proved require fragment.size >= fewest_notes
+  claim result == any start in 0..tune.size { fit_at(tune, fragment, start) is not none }
+
+  for start in 0..tune.size {
+    if fit_at(tune, fragment, start) is not none { return true }
+  }
+
+  false
+}
+
+// `count` is the whole fragment, or else the first of its notes that's out of step.
+spec fn stops_at_misstep(tune: [Pitch], fragment: [Pitch], start: Int, count: Int) -> Bool {
+  count >= fragment.size
+    or (count >= 1
+      and 0 <= start
+      and start + count < tune.size
+      and tune[start + count] - tune[start] != fragment[count] - fragment[0])
+}
+
+// For each start in the tune, counts the fragment's first notes that keep in step with it. This is
+// the Z algorithm, whose work grows with the two sizes' sum.
+fn notes_in_step(tune: [Pitch], fragment: [Pitch]) -> List<Size> {
+  proved require fragment.size >= 1
+  claim never panics
+  claim result.size == tune.size
+  claim every start in 0..=tune.size - fragment.size {
+    stops_at_misstep(tune, fragment, start, result[start])
+  }
+
+  both = fragment + tune
+
+  // The notes at `from..to` keep in step with the opening, so the counts there start from its own.
+  var counts: List<Size> = [both.size], from = 0, to = 0
+  for at in 1..both.size {
+    invariant counts.size == at and 0 <= from < at and to <= both.size and (from > 0 or to == 0)
+    invariant every i in 0..at {
+      1 <= counts[i] <= both.size - i
+        and (i + counts[i] == both.size
+          or both[i + counts[i]] - both[i] != both[counts[i]] - both[0])
+    }
+
+    var count = if at < to { min(counts[at - from], to - at) } else { 1 }
+    while at + count < both.size and both[at + count] - both[at] == both[count] - both[0] {
+      invariant 1 <= count <= both.size - at
+
+      count += 1
+    }
+
+    counts.push(count)
+    if at + count > to { (from, to) = (at, at + count) }
+  }
+
+  counts.remove_range(0, fragment.size)
+  counts
 }
 
 // ## Many tunes
