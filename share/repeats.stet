@@ -2,11 +2,34 @@
 // back into its start, or into a second ending, and those bars aren't neighbors on paper.
 import ./score { Bar, Note, Score }
 
-pub fn unfold(written: Score) -> List<Bar> { in_order(written.bars, order_of(written.bars)) }
+pub fn unfold(written: Score) -> List<Bar> {
+  claim are_bars_at(result, written.bars, order_of(written.bars))
+
+  in_order(written.bars, order_of(written.bars))
+}
+
+// The same bars with the same notes, though their ties may differ.
+spec fn are_bars_at(played: [Bar], bars: [Bar], positions: [Int]) -> Bool {
+  played.size == positions.size and every turn in 0..played.size {
+    bars.get(positions[turn]) is some(bar) and is_same_bar(played[turn], bar)
+  }
+}
+
+spec fn is_same_bar(played: Bar, bar: Bar) -> Bool {
+  played.number == bar.number
+    and played.symbols.size == bar.symbols.size
+    and every i in 0..bar.symbols.size {
+      played.symbols[i].id == bar.symbols[i].id and played.symbols[i].note == bar.symbols[i].note
+    }
+}
 
 // A fragment may have just one end of a repeat. So this is the shortest stretch, as it's played,
 // that starts at its first bar and has them all. Usually that's each bar once.
 pub fn unfold_fragment(written: Score) -> List<Bar> {
+  claim if written.bars.all(bar => bar.closed_by is not :repeat) {
+    are_bars_at(result, written.bars, range_list(0, written.bars.size))
+  }
+
   order = order_of(written.bars)
   last = order.find(written.bars.size - 1) else return []
   var start = 0
@@ -18,6 +41,8 @@ pub fn unfold_fragment(written: Score) -> List<Bar> {
 }
 
 fn in_order(bars: [Bar], positions: [Int]) -> List<Bar> {
+  claim are_bars_at(result, bars, positions)
+
   var played = List<Bar>(), held: Note? = none
   for at in positions {
     var bar = bars[at]

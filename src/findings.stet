@@ -24,7 +24,17 @@ pub data Finding { closeness: Closeness, first: Passage, bars: List<Int>, marks:
 
 data PlayedNote { id: Int, bar: Int, turn: Int, note: Note }
 
+// The pitch of each note that's played afresh, in order.
+spec fn melody_of(bars: [Bar]) -> List<Pitch> {
+  bars.flat_map(bar => bar.symbols.filter_map(symbol => if symbol.is_tied {
+    none
+  } else {
+    symbol.note?.pitch()
+  }))
+}
+
 fn notes_in(bars: [Bar]) -> List<PlayedNote> {
+  claim result.map(played => played.note.pitch()) == melody_of(bars)
   claim result.size
     == bars.sum(bar => bar.symbols.count(symbol => symbol.note is not none and not symbol.is_tied))
   claim every played in result {
@@ -51,6 +61,7 @@ fn pitches_of(notes: [PlayedNote]) -> List<Pitch> { notes.map(played => played.n
 
 pub fn played_pitches(written: Score) -> List<Pitch> {
   claim never panics
+  claim result == melody_of(repeats.unfold(written))
 
   pitches_of(as_played(written))
 }
@@ -59,6 +70,7 @@ pub fn tune_pitches(tune: TuneDetails) -> List<Pitch> { played_pitches(tune.scor
 
 pub fn fragment_pitches(scrap: Fragment) -> List<Pitch> {
   claim scrap.is_acceptable() == (4 <= result.size <= 128)
+  claim result == melody_of(repeats.unfold_fragment(scrap.score()))
 
   pitches_of(notes_in(repeats.unfold_fragment(scrap.score())))
 }
