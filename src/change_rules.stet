@@ -47,7 +47,9 @@ pub fn answers_match(before: State, after: State) -> Bool {
     scrap = search.details.scrap
     if old_search?.answer == answer and old_search?.details.scrap == scrap { return true }
     tune = after.tunes.get(answer.tune_id) else return false
-    not after.removals.has(answer.tune_id) and findings.contains(tune.details, scrap)
+    not after.removals.has(answer.tune_id)
+      and answer.title == tune.details.title
+      and findings.contains(tune.details, scrap)
   })
 }
 

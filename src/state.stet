@@ -194,7 +194,7 @@ pub State is saved_state.Stored {
     proved require kept_fragments
 
     kept_answers = tx.keeps_rule(
-      "a search is only solved by a tune that matches it",
+      "a search is only solved by a tune that matches it, under that tune's name",
       change_rules.answers_match(before, after),
     )
     proved require kept_answers

@@ -111,6 +111,11 @@ test "only the seeker can solve a search, and only by a tune that matches it" {
   expect not is_allowed("bo", db => db.searches.put("jig", solved(search_by("bo", "CcCc"), "kesh")))
 }
 
+test "an answer has its tune's name" {
+  answer = Answer { tune_id: "kesh", title: "Cooley's", accepted_at: Moment.epoch() }
+  expect not is_allowed("bo", db => db.searches.put("jig", Search { ..search_by("bo"), answer }))
+}
+
 test "only a curator can remove a tune or put it back" {
   role = each(0, curator)
   expect is_allowed("bo", role, db => db.removals.put("kesh", removal())) == (role == curator)
