@@ -73,6 +73,19 @@ test "a match shows each note that was found, even where a repeat breaks a tie" 
   })
 }
 
+test "a match in a tune with no bar lines shows just the notes around it" with test_tabs {
+  play(() => {
+    ann = joined("ann")
+    notes = "D".repeat(200) + "GABc" + "E".repeat(200)
+    _ = ann.send(Server.tunes.post(TuneDetails { title: "One long bar", notes }))
+    tab = ann.open_tab("/find")
+    tab.type("The notes you remember", "GABc")
+    wait(1s)
+    expect tab.count(css(".match .letter")) == 16 + 4 + 16
+    expect tab.texts(css(".matched .letter")) == ["G", "A", "B", "c"]
+  })
+}
+
 const joins: List<Text> = ["|", "-|", "|:", "-|:", ":|", "-:|", "|1", "-|1", ":|2", "| z |"]
 
 test "whatever its signs, a match's excerpt is the melody that was asked for" (picks: [u8; 4])
