@@ -1,5 +1,6 @@
 import test_tabs { css }
 import server/scenarios { anonymous, becomes_true, wait }
+import ../share/search_details { SearchDetails }
 import ../share/tune_details { TuneDetails }
 import ./account { joined }
 import ./main { play }
@@ -83,6 +84,25 @@ test "a match in a tune with no bar lines shows just the notes around it" with t
     wait(1s)
     expect tab.count(css(".match .letter")) == 16 + 4 + 16
     expect tab.texts(css(".matched .letter")) == ["G", "A", "B", "c"]
+  })
+}
+
+test "however its notes are padded, a card draws no more than 256 of them" with test_tabs {
+  play(() => {
+    ann = joined("ann")
+    notes: Text = "GAB-{each("z", "z|", "B-").repeat(300)}c"
+    _ = ann.send(Server.tunes.post(TuneDetails { title: "Padded", notes }))
+    _ = ann.send(Server.searches.post(SearchDetails {
+      headline: "Padded",
+      scrap: Fragment { notes },
+    }))
+
+    tab = ann.open_tab("/")
+    expect tab.count(css(".pinned .bar svg > g[transform^=translate]")) == 256
+    tab.visit("/find")
+    tab.type("The notes you remember", "GABc")
+    wait(1s)
+    expect tab.count(css(".match .bar svg > g[transform^=translate]")) == 256
   })
 }
 
