@@ -38,7 +38,7 @@
 - A tune is matched as it's played, with its repeats and endings. So is a fragment, but it doesn't go round a repeat at its start or its end, unless that has both endings. Its limit of 128 notes counts those that it repeats.
 - Rests, grace notes and ornaments are ignored, and tied notes count as one. A tune's ties follow the order that it's played in.
 - A `!` starts an ornament if another closes it before any space or bar line. Otherwise it's a line break, as in older ABC. A chord or a grace note has to be closed within its bar. Where that would refuse notes that were already saved, the spaces and bar lines between the marks became `_`.
-- In a tune that has a fragment exactly, only the exact passages are marked. A match shows its first passage as it's played, so a bar may appear twice.
+- In a tune that has a fragment exactly, only the exact passages are marked. A match shows its first passage as it's played, so a bar may appear twice. It has at most 16 notes either side of the passage, and like a card on the board it stops after 256 notes and rests.
 - Among matches that are equally close, the newest tune comes first.
 - A tune or a search that's being typed or edited is kept on the device, for that account, until it's saved or canceled.
 - A solved search can't be edited until it's reopened. It keeps the name that its tune had when it was accepted, even if that tune is removed.

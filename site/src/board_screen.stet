@@ -5,6 +5,7 @@ import widgets/relative_time { RelativeTime }
 import widgets/tabs
 import ../../src/board { Card, Shelf }
 import ./layout { Shell }
+import ./music/excerpts
 import ./music/playable_staff { PlayableStaff }
 import ./wording
 import ./curation_views { MyRemovedTunes }
@@ -65,7 +66,7 @@ view SearchCard(card: Card) {
         "{card.seeker} · " <RelativeTime at={card.posted_at} is_past={true}/>
       </small>
     </hgroup>
-    <PlayableStaff name={card.details.headline} bars={@scrap.score().bars} in_key={@scrap.key}/>
+    <PlayableStaff name={card.details.headline} bars={excerpts.opening(@scrap.score().bars)} in_key={@scrap.key}/>
     <div class="row">
       if card.answer is some(answer) {
         <span class="badge success"><Icon name={icons.check}/>"It's {answer.title}"</span>

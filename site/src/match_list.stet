@@ -3,6 +3,7 @@ import extra/data_table/pagination { Pagination }
 import widgets/relative_time { RelativeTime }
 import ../../share/repeats
 import ../../src/finder { Match, Results }
+import ./music/excerpts
 import ./music/playable_staff { PlayableStaff }
 import ./wording
 
@@ -37,7 +38,9 @@ view MatchCard(found: Match, children: view()) {
   live bars = if @is_whole {
     @written.bars
   } else {
-    copy repeats.unfold(@written)[@finding.first.first_turn..=@finding.first.last_turn]
+    passage = @finding.first
+    played = repeats.unfold(@written)
+    excerpts.around(played[passage.first_turn..=passage.last_turn], passage.marks.matched)
   }
 
   <article class="card stack match">
