@@ -144,7 +144,11 @@ pub fn count_matches(db: State, scraps: [Fragment]) -> List<Tally> {
 
     found = by_tune.map(row => row[i])
     prove found == book.map(((_, tune)) => matching.closeness(tune.pitches, wanted[i]))
-    tallies.push(tally_of(found))
+    tally = tally_of(found)
+    prove tally.exact == tunes_with(book, wanted[i], :exact).size
+    prove tally.variations == tunes_with(book, wanted[i], :variation).size
+    prove is_tally_of(tally, db, scraps[i])
+    tallies.push(tally)
   }
 
   tallies

@@ -109,7 +109,6 @@ pub fn closeness(tune: [Pitch], fragment: [Pitch]) -> Closeness? {
   var best: Closeness? = none
   for start in 0..tune.size - last {
     invariant every earlier in 0..start { fit_at(tune, fragment, earlier) is not some(:exact) }
-    invariant best is not some(:exact)
     invariant (best is none)
       == every earlier in 0..start { fit_at(tune, fragment, earlier) is none }
 

@@ -37,9 +37,6 @@ proof fn no_passage_is_skipped(
   if head <= last and has_same_steps(tune, fragment, start) {
     steps_add_up(tune, fragment, start, head)
   }
-
-  prove tail > last
-    or tune[start + last - tail] - tune[start + last] != fragment[last - tail] - fragment[last]
 }
 
 proof fn steps_add_up(tune: [Pitch], fragment: [Pitch], start: Int, at: Int) {
