@@ -1,6 +1,12 @@
 # Notes
 
 ## Open questions
+- **Should there be a limit on what one member can post?** Here there's none, and anyone can join. Every search goes through every tune, so 1,000 of the longest tunes (4 MB) and ten searches to suit make the board take 3 s for everyone. Curators can only remove tunes one at a time. A quota would also stop a collector with a large tunebook, and needs joining to be by invitation.
+- **Should `b` be a flat at all?** Here it is straight after a capital, unless the form was filled in from ABC's headers. So moving typed notes can change them: the leap `Aa` moved up a tone is `Bb`, one note, and `Gb` moved up an octave is `gb`, two. The staff shows how they were read. Taking only `♭` and `_` as flats would end that, but would change saved tunes.
+- **Should a hyphen only be a tie?** Here it is, so `D-E-E-F` has three notes, though its typist may have meant four. And `F#-|F` with no key is two notes, since a sign after a letter is for that note alone.
+- **What does a fragment with both endings mean, if it starts partway through their part?** Here it goes back to its own first bar, so it misses its tune. Leaving out the first ending would find the tune, but would ignore notes that were typed.
+- **May a poster post a removed tune again?** Here they may, as a new tune, which no curator has to approve. They can also close its reports by deleting it first.
+- **Should members' names be unique?** Here they aren't, so someone can join as "Admin" or under a known player's name. Their posts are still their own account's.
 - **Does "one note differs" cover a note that's added or left out?** Here it doesn't. It means one note at another pitch. So a long `A2` and a repeated `A A` are different melodies, though a fiddler might play either.
 - **What becomes of a solved search when its tune is edited, deleted or removed?** Here it stays solved, since that's the seeker's word alone. It says what happened to the tune, and the seeker can reopen it.
 - **Where does a second ending stop, if no double bar or `|:` says?** Here it's as long as the first, so `|:A|1B:|2c|d|e:|` repeats `d|e`. A `:|` that closes the second ending itself repeats the whole part.
@@ -11,13 +17,14 @@
 ### Matching
 - A search lists every tune in the tunebook that contains its fragment, and no other.
 - A match is exact if every step between neighboring notes is the same. It's a variation if changing one note would make it exact.
+- A fragment that's typed just as a tune was, in the same key, finds that tune exactly.
 - Moving a tune or a fragment to another key or octave never changes what it matches.
 - An exact match always ranks above a variation.
 
 ### Who may do what
 - A visitor can only join, sign in or reset a password.
 - A member sees the tunebook and every search, and can post tunes and searches.
-- Nobody posts in someone else's name.
+- Nobody posts as someone else's account.
 - Only the person who posted a tune can edit or delete it. A curator can't.
 - Only the seeker can edit their search, declare it solved or reopen it. A curator can't.
 - Only the seeker or a curator can take a search down.
@@ -34,7 +41,7 @@
 - `b` is a flat straight after a capital letter, and the high B anywhere else. When the form is filled in from ABC with its headers, `Bb` becomes `B b`, since that's what ABC means.
 - Bars are numbered from 1 as they're written, and a pickup counts as a bar. So does an ending that starts inside a bar, though that bar's signs go on through it.
 - A fragment has 4 to 128 notes, counted in its own key. A tune has at least 4, in up to 4,000 characters.
-- A tune or a fragment that the first release miscounted is kept as it was typed, and has to fit those limits when it's next edited. Such a search says so, and matches nothing if it has under 3 notes.
+- A tune or a fragment that an earlier release miscounted is kept as it was typed, and has to fit those limits when it's next edited. Such a search says so, and matches nothing if it has under 3 notes.
 - A tune is matched as it's played, with its repeats and endings. So is a fragment, but it doesn't go round a repeat at its start or its end, unless that has both endings. Its limit of 128 notes counts those that it repeats.
 - Rests, grace notes and ornaments are ignored, and tied notes count as one. A tune's ties follow the order that it's played in.
 - A `!` starts an ornament if another closes it before any space or bar line. Otherwise it's a line break, as in older ABC. A chord or a grace note has to be closed within its bar. Where that would refuse notes that were already saved, the spaces and bar lines between the marks became `_`.

@@ -66,7 +66,11 @@ view SearchCard(card: Card) {
         "{card.seeker} · " <RelativeTime at={card.posted_at} is_past={true}/>
       </small>
     </hgroup>
-    <PlayableStaff name={card.details.headline} bars={excerpts.opening(@scrap.score().bars)} in_key={@scrap.key}/>
+    <PlayableStaff
+      name={card.details.headline}
+      bars={excerpts.opening(@scrap.score().bars)}
+      in_key={@scrap.key}
+    />
     <div class="row">
       if card.answer is some(answer) {
         <span class="badge success"><Icon name={icons.check}/>"It's {answer.title}"</span>

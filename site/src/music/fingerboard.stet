@@ -59,7 +59,7 @@ fn note_at(pitch: Int, key: Key) -> Note {
 fn spelling(note: Note, key: Key, after: Str) -> Text {
   context = if notation.can_be_read(after, key) { after } else { "" }
   written = notation.parse("{context} {note.letter()}", key) catch _ {
-    panic("a note can follow any")
+    panic("a note can follow any notes that can be read")
   }
 
   needs_natural = written.bars.last()?.symbols.last()?.note != note
