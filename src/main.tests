@@ -81,6 +81,48 @@ test "what the second release misread is read afresh, and none of it is lost" wi
   })
 }
 
+// The third release saved this store. It has these tunes and searches:
+//   Hyphens                D-E-E-F-G-A
+//   Tied sharp             c A F#-|F D B, G,
+//   Short                  F#-F c C
+//   Endings       G major  |:GFG BAB|gfg dBG|1 ABA AGF:|2 AGF G3||
+//   Leaps                  C c D d E e
+//   Solved                 C-c-c-c-D-d-E, which was solved by Leaps
+//   Too few                Cg|1 cd:|2 D
+//   Too many               D-D-E-, 50 times
+//   Both endings  G major  gfg dBG|1 ABA AGF:|2 AGF G3||
+const third_release_0: [u8] = embed "third_release/state.0"
+const third_release_1: [u8] = embed "third_release/state.1"
+
+fn play_on_third_release(scene: fn()) {
+  play_on([("data/state.0", third_release_0), ("data/state.1", third_release_1)], scene)
+}
+
+test "the third release's tunes are read afresh, and none is lost" with scenarios {
+  play_on_third_release(() => {
+    admin = admin_of_old_store()
+    expect admin.send(Server.tunes.list()).size == 5
+    expect exact_match(admin, "D E E F G A") == "Hyphens"
+  })
+}
+
+test "the third release's searches are read afresh, and none is lost or reopened"
+    with scenarios, test_tabs {
+  play_on_third_release(() => {
+    tab = admin_of_old_store().open_tab("/")
+    expect tab.texts(css(".pinned h2")) == ["Both endings", "Too many", "Too few"]
+    tab.click("Too many")
+    expect tab.has_text(css(".fragment"), "This needs from 4 to 128 notes")
+
+    tab.visit("/?shelf=solved")
+    tab.click("Solved")
+    expect tab.texts(css(".answer strong")) == ["Solved: it's Leaps"]
+    expect tab.texts(css(".answer p")) == [
+      "That tune no longer has this fragment. It has been edited, or the notes are now read differently.",
+    ]
+  })
+}
+
 fn exact_match(member: TestClient, notes: Str) -> Text {
   found = member.send(Server.finder.matches(Fragment { notes }))
   expect found.tally.exact == 1

@@ -1,0 +1,53 @@
+// Text that could be read in two ways: how it's read, what it finds, and what the form says of it.
+import test_tabs { BrowserTab, css }
+import server/scenarios { TestClient, wait }
+import ../share/keys { Key }
+import ../share/tune_details { TuneDetails }
+import ./account { joined }
+import ./main { play }
+import ./tunes
+
+with scenarios, test_tabs
+
+fn post(member: TestClient, notes: Str, key: Key = :unstated) {
+  _ = member.send(Server.tunes.post(TuneDetails { title: "A tune", key, notes }))
+}
+
+fn look_for(tab: BrowserTab, notes: Str) {
+  tab.type("The notes you remember", notes)
+  wait(1s)
+}
+
+fn remarks(tab: BrowserTab) -> List<Text> { tab.texts(css("form small[role=status]")) }
+
+const about_hyphens = "These hyphens only separate notes, and aren't read as ties."
+
+test "notes that are separated by hyphens are all looked for, and the form says so" {
+  play(() => {
+    ann = joined("ann")
+    post(ann, "DEE FGA|B2A G3")
+    tab = ann.open_tab("/find")
+    for (notes, count) in [("D-E-E-F-G-A", 6), ("D-E-E | F-G-A", 6), ("D - E - E - F", 4)] {
+      look_for(tab, notes)
+      expect tab.is_visible("{count} notes") and tab.texts(css(".tally")) == ["1 exact match"]
+      expect tab.texts(css(".finding")) == ["In bar 1, at the same pitch."]
+      expect remarks(tab) == [about_hyphens]
+    }
+
+    look_for(tab, "D2-D2|E2-E2|F2-F2|G2-G2")
+    expect tab.is_visible("4 notes") and remarks(tab).is_empty()
+  })
+}
+
+test "a tune's hyphens are read by the same rule" {
+  play(() => {
+    tab = joined("ann").open_tab("/tunes/new")
+    tab.type("Name", "Hyphens")
+    tab.type("Notes", "D-E-E-F")
+    expect tab.is_visible("4 notes") and remarks(tab) == [about_hyphens]
+    tab.click("Post this tune")
+    tab.visit("/find")
+    look_for(tab, "D E E F")
+    expect tab.texts(css(".tally")) == ["1 exact match"]
+  })
+}
