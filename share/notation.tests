@@ -41,6 +41,61 @@ test "a tie carries a sign over a bar line, for the tied note alone" {
   expect pitches("^F-|f") == [6, 17]
 }
 
+test "hyphens are ties unless most gaps have one, and one of them joins different notes" {
+  expect heard("D-E-F#-F") == "D E F♯ F"
+  expect heard("A2-A B c-d") == "A B c d"
+  expect heard("D2-D2|E2-E2|F2-F2|G2-G2") == "D E F G"
+  expect heard("D-D-d") == "D D d"
+  expect heard("D-D E-F G-") == "D E F G"
+}
+
+fn heard(text: Str) -> Text {
+  symbols(text).filter(it => not it.is_tied).filter_map(it => it.note?.letter()).join(" ")
+}
+
+type Height = Int where 0 <= it <= 2
+type Between = nothing | bar_line | chord | rest_before | rest_after
+
+// A note, and the gap after it. Most gaps have a hyphen, so that many texts are near the half.
+data Written { height: Height, is_sharp: Bool, hyphen: Height, between: Between }
+
+fn Written.name(self) -> Text {
+  Note { degree: [3, 4, 10][@height], alteration: if @is_sharp { 1 } else { 0 } }.letter()
+}
+
+fn Written.typed(self, hyphen: Str) -> Text {
+  note: Text = if @is_sharp { @name() } else { "{@name()}♮" }
+  mark = if @hyphen > 0 { hyphen } else { " " }
+  match @between {
+    :nothing => "{note}{mark}"
+    :bar_line => "{note}2{mark}|"
+    :chord => "{note}{mark}\"A-7\""
+    :rest_before => "{note} z{mark}"
+    :rest_after => "{note}{mark}z"
+  }
+}
+
+test "a note only goes unheard if it's tied, however the hyphens are spaced" (
+  notes: [Written; 7],
+  is_one_shorter: Bool,
+) {
+  line = notes[..if is_one_shorter { 6 } else { 7 }]
+  gaps = List.filled_by(line.size - 1, i => Int(i))
+  hyphened = gaps.filter(i => line[i].hyphen > 0)
+  are_ties =
+    hyphened.size <= gaps.size / 2 or hyphened.all(i => line[i].height == line[i + 1].height)
+
+  var meant = [line[0].name()].list()
+  for i in gaps {
+    is_held = are_ties and hyphened.has(i) and line[i].between is not (:rest_before | :rest_after)
+    if not is_held or line[i].name() != line[i + 1].name() { meant.push(line[i + 1].name()) }
+  }
+
+  for hyphen in ["-", "- ", " -", "  -\n"] {
+    expect heard(line.map(it => it.typed(hyphen)).join("")) == meant.join(" ")
+  }
+}
+
 test "the key signature applies in every octave, unless a sign overrides it" {
   expect pitches("F f C c G", :d_major) == [6, 18, 1, 13, 7]
   expect pitches("B e A", :b_flat_major) == [10, 15, 9]

@@ -1,7 +1,9 @@
 import test_tabs { css }
 import server/scenarios
+import ../share/fragment { Fragment }
 import ../share/score { eighth }
 import ./account { joined, signed_in }
+import ./findings
 import ./main { play }
 import ./tunes
 
@@ -14,6 +16,18 @@ test "every bar of a standard is as long as its rhythm asks" {
     }
 
     for bar in tune.score().bars { expect bar.symbols.sum(it => it.length) == eighths * eighth }
+  }
+}
+
+test "any two bars of a standard find it exactly, typed with hyphens between their notes" {
+  hyphen = each("-", " - ")
+  for tune in standards {
+    bars = tune.score().bars
+    for at in 1..bars.size {
+      if bars[at - 1].closed_by is not :single { continue }
+      notes = bars[at - 1..=at].map(bar => bar.letters().replace(" ", hyphen)).join(" | ")
+      expect findings.find(tune, Fragment { notes })?.closeness is some(:exact)
+    }
   }
 }
 
