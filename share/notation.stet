@@ -34,10 +34,9 @@ pub fn parse(text: Str, key: Key) -> Score fails Mistake {
     every i, bar in result.bars { bar.number == i + 1 }
   }
 
-  var reader = Reader { input: Scanner(text), key }
-  while reader.input.peek() is some(next) { reader.read_item(next) }
-  reader.close_bar()
-  Score { bars: reader.bars }
+  // What a hyphen means depends on the whole text.
+  with_ties = read_score(text, key, hyphens_separate: false)
+  if are_separated(with_ties) { read_score(text, key, hyphens_separate: true) } else { with_ties }
 }
 
 pub fn can_be_read(text: Str, key: Key) -> Bool {
@@ -45,7 +44,39 @@ pub fn can_be_read(text: Str, key: Key) -> Bool {
   true
 }
 
+fn read_score(text: Str, key: Key, hyphens_separate: Bool) -> Score fails Mistake {
+  var reader = Reader { input: Scanner(text), key, hyphens_separate }
+  while reader.input.peek() is some(next) { reader.read_item(next) }
+  reader.close_bar()
+  Score { bars: reader.bars, hyphens_separate }
+}
+
+// What's between a note and the next one that's written, whatever rests and bar lines that has.
+data Gap { has_hyphen: Bool, changes_degree: Bool }
+
+// Ties are few, or else they all join a note to itself. The hyphens in "D-E-E-F" are neither.
+fn are_separated(with_ties: Score) -> Bool {
+  var gaps = List<Gap>(), previous: Note? = none, has_hyphen = false
+  for bar in with_ties.bars {
+    for symbol in bar.symbols {
+      if symbol.note is some(note) {
+        if previous is some(before) {
+          gaps.push(Gap { has_hyphen, changes_degree: note.degree != before.degree })
+        }
+
+        (previous, has_hyphen) = (note, false)
+      }
+
+      if symbol.starts_tie { has_hyphen = true }
+    }
+  }
+
+  with_hyphens = gaps.filter(gap => gap.has_hyphen)
+  2 * with_hyphens.size > gaps.size and with_hyphens.any(gap => gap.changes_degree)
+}
+
 const digits = "0123456789"
+const spaces = " \t\r\n\\\u{a0}"
 pub const never_in_decoration = "|[:] \t\r\n"
 
 data TypedNote { note: Note, has_sign_after: Bool = false }
@@ -53,6 +84,7 @@ data TypedNote { note: Note, has_sign_after: Bool = false }
 type Reader {
   input: Scanner,
   key: Key,
+  hyphens_separate: Bool,
   bars: List<Bar> = [],
   bar: Bar = Bar { number: 1 },
   signs_in_bar: Map<Int, Alteration> = Map(),  // by degree
@@ -104,7 +136,7 @@ fn Reader.read_item(edit self, next: Char) {
 
 // Rolls, trills, slurs and bowing marks don't change which notes are played.
 fn Reader.skip_filler(edit self, next: Char) {
-  if @input.accept(" \t\r\n\\\u{a0}") {
+  if @input.accept(spaces) {
     @follows_space = true
   } else if not @input.accept("~.)Tuv") {
     fail @mistake(:unknown(next))
@@ -167,7 +199,8 @@ fn Reader.read_symbol(edit self) {
   starts_triplet = @left_in_triplet == 3
   written_length = @read_length()
   length = @apply_rhythm(written_length)
-  starts_tie = @input.accept("-") and note is not none
+  spaces_after = @input.run_of(spaces)
+  starts_tie = @input.accept("-") and not @hyphens_separate
   @bar.symbols.push(Symbol {
     id: @symbol_count,
     note,
@@ -179,7 +212,7 @@ fn Reader.read_symbol(edit self) {
   })
 
   @symbol_count += 1
-  @follows_space = false
+  @follows_space = not spaces_after.is_empty()
   @tied_from = if starts_tie { note } else { none }
   @sign_from = if typed?.has_sign_after == true { none } else { @tied_from }
 }

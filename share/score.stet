@@ -41,7 +41,10 @@ pub data Bar {
   closed_by: BarLine = :single,
 }
 
-pub data Score { bars: List<Bar> = [] }
+pub data Score {
+  bars: List<Bar> = [],
+  hyphens_separate: Bool = false,  // Its hyphens weren't read as ties.
+}
 
 // Leaves out rests, and counts tied notes as one.
 pub fn Score.note_count(self) -> Int {

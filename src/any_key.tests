@@ -48,7 +48,22 @@ fn letter_of(degree: Int) -> Text {
 const signs_before: List<Text> = ["__", "_", "=", "^", "^^"]
 const signs_after: List<Text> = ["♭♭", "♭", "♮", "#", "##"]
 
+fn are_hyphens_ties(steps: [Step]) -> Bool {
+  var letter = 0, hyphens = 0, joins_two_letters = false
+  for i, step in steps {
+    previous = letter
+    if not step.is_same { letter = step.letter }
+    if i > 0 and steps[i - 1].is_held {
+      hyphens += 1
+      if letter != previous { joins_two_letters = true }
+    }
+  }
+
+  hyphens <= (steps.size - 1) / 2 or not joins_two_letters
+}
+
 fn typed(steps: [Step], setting: Setting) -> Text {
+  has_ties = are_hyphens_ties(steps)
   var text = "", letter = 0, sign = 0
 
   // ABC's signs that are in force, by degree.
@@ -69,7 +84,7 @@ fn typed(steps: [Step], setting: Setting) -> Text {
 
     text.add(if step.is_held { "2-" } else { " " })
     by_tie = Map()
-    if step.is_held and setting.style is :abc { by_tie[degree] = alteration }
+    if step.is_held and has_ties and setting.style is :abc { by_tie[degree] = alteration }
     match step.then {
       :nothing => {}
       :rest => {

@@ -90,7 +90,7 @@ test "a match in a tune with no bar lines shows just the notes around it" with t
 test "however its notes are padded, a card draws no more than 256 of them" with test_tabs {
   play(() => {
     ann = joined("ann")
-    notes: Text = "GAB-{each("z", "z|", "B-").repeat(300)}c"
+    notes: Text = "GAB{each("z", "z|", "-B").repeat(300)}c"
     _ = ann.send(Server.tunes.post(TuneDetails { title: "Padded", notes }))
     _ = ann.send(Server.searches.post(SearchDetails {
       headline: "Padded",

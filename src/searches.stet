@@ -15,7 +15,8 @@ pub fn shown(id: Str, saved: Search) -> ShownSearch {
   ShownSearch { id, details: saved.details, solved_at: saved.answer?.accepted_at }
 }
 
-// What has become of a tune since it was accepted.
+// What has become of a tune since it was accepted. A release that reads notes in a new way can make
+// it `rewritten` too.
 pub type Standing = matches | rewritten | gone
 pub data ShownAnswer { tune_id: Text, title: Text, standing: Standing }
 

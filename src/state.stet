@@ -24,11 +24,11 @@ pub data Tune { poster_id: Text, posted_at: Moment, details: TuneDetails, pitche
 
 // Give this a new version whenever the same text comes to be read as other pitches.
 pub Tune is store.Row {
-  version = 3
-  fn upgrade(take old: TuneV2) -> Tune {
+  version = 4
+  fn upgrade(take old: TuneV3) -> Tune {
     claim never panics
 
-    TuneV2 { poster_id, posted_at, details, pitches } = take old
+    TuneV3 { poster_id, posted_at, details, pitches } = take old
     var tune = Tune { poster_id, posted_at, details, pitches }
 
     // If its notes can't be read, `State.invariants` stops the release from starting.
@@ -42,6 +42,16 @@ pub Tune is store.Row {
 
 // Earlier releases read some texts as other pitches. Only the latest upgrade has to read them
 // afresh.
+data TuneV3 { poster_id: Text, posted_at: Moment, details: TuneDetails, pitches: List<Pitch> }
+
+pub TuneV3 is store.Row {
+  version = 3
+  fn upgrade(take old: TuneV2) -> TuneV3 {
+    TuneV2 { poster_id, posted_at, details, pitches } = take old
+    TuneV3 { poster_id, posted_at, details, pitches }
+  }
+}
+
 data TuneV2 { poster_id: Text, posted_at: Moment, details: TuneDetails, pitches: List<Pitch> }
 
 pub TuneV2 is store.Row {

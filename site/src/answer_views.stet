@@ -29,7 +29,7 @@ pub view AnswerBanner(search: ShownSearch, answer: ShownAnswer, may_reopen: Bool
       <p>
         match answer.standing {
           :matches => <a href="/tunes/{answer.tune_id}">"Go to the tune"</a>
-          :rewritten => "That tune has since been edited, and no longer has this fragment."
+          :rewritten => "That tune no longer has this fragment. It has been edited, or the notes are now read differently."
           :gone => "That tune has since left the tunebook."
         }
       </p>

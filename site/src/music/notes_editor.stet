@@ -14,7 +14,7 @@ fn read_notes(typed: Str, key: Key) -> Reading {
 
 // A word such as "eb" is two notes in ABC, but whoever typed it may well have meant E flat.
 fn doubtful_flat(typed: Str) -> Text? {
-  words = typed.replace("|", " ").replace("\n", " ")
+  words = typed.replace("|", " ").replace("-", " ").replace("\n", " ")
   for letter in ["e", "b", "a", "d"] {
     if " {words} ".contains(" {letter}b ") { return letter }
   }
@@ -23,6 +23,7 @@ fn doubtful_flat(typed: Str) -> Text? {
 }
 
 expect doubtful_flat("c d|eb f") == "e" and doubtful_flat("Eb gab") is none
+expect doubtful_flat("d-eb-f") == "e"
 
 pub view NotesEditor(typed: Str, edit in_key: Draft<Key>, on.change: Text, children: view()) {
   live chosen_key = @in_key.value() else :unstated
@@ -64,6 +65,9 @@ view Preview(written: Score, in_key: Key) {
     <div class="row">
       <small class="muted">{written.note_count().with_noun("note", "notes")}</small>
     </div>
+    if written.hyphens_separate {
+      <small role="status">"These hyphens only separate notes, and aren't read as ties."</small>
+    }
   }
 }
 
@@ -75,6 +79,7 @@ const guide: List<(Text, Text)> = [
     "Sharps and flats. Only after a capital is b a flat, so the high E flat is Eb' or _e.",
   ),
   ("^F _B =C", "ABC's sharp, flat and natural, which last to the end of the bar."),
+  ("A2-A  D-E-E-F", "A hyphen is a tie, unless you type them between most of your notes."),
   ("|  |: :|  |1 :|2", "A bar line, a repeat, and first and second endings."),
   (
     "A2 A/ A>B (3ABc z",
