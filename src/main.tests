@@ -103,6 +103,7 @@ test "the third release's tunes are read afresh, and none is lost" with scenario
     admin = admin_of_old_store()
     expect admin.send(Server.tunes.list()).size == 5
     expect exact_match(admin, "D E E F G A") == "Hyphens"
+    expect exact_match(admin, "c A F# D B, G,") == "Tied sharp"
   })
 }
 

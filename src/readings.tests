@@ -51,3 +51,15 @@ test "a tune's hyphens are read by the same rule" {
     expect tab.texts(css(".tally")) == ["1 exact match"]
   })
 }
+
+test "a tie holds its sharp, whether that's typed after the letter or comes from the key" {
+  play(() => {
+    ann = joined("ann")
+    post(ann, "D E F#-|F G A B")
+    post(ann, "D E F2 -|F G A B", :d_major)
+    tab = ann.open_tab("/find")
+    look_for(tab, "D E F# G A B")
+    expect tab.texts(css(".tally")) == ["2 exact matches"]
+    expect tab.texts(css(".finding")) == List.filled(2, Text("In bars 1–2, at the same pitch."))
+  })
+}
