@@ -41,6 +41,15 @@ test "a tie carries a sign over a bar line, for the tied note alone" {
   expect pitches("^F-|f") == [6, 17]
 }
 
+test "a tie holds its note, however that got its sign, and the sign ends with the tie" {
+  note = each("^B", "B#", "B♯", "_B", "Bb", "B♭", "=B", "B♮", "__B", "B##", "B")
+  tie = each("-B", "-|B", "2 - | B", "-|B-|B")
+  for key in Key.all {
+    sounded = symbols("{note}{tie} | B", key).filter(it => not it.is_tied).map(it => it.note)
+    expect sounded == symbols("{note} | B", key).map(it => it.note)
+  }
+}
+
 test "hyphens are ties unless most gaps have one, and one of them joins different notes" {
   expect heard("D-E-F#-F") == "D E F♯ F"
   expect heard("A2-A B c-d") == "A B c d"

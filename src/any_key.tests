@@ -84,7 +84,7 @@ fn typed(steps: [Step], setting: Setting) -> Text {
 
     text.add(if step.is_held { "2-" } else { " " })
     by_tie = Map()
-    if step.is_held and has_ties and setting.style is :abc { by_tie[degree] = alteration }
+    if step.is_held and has_ties { by_tie[degree] = alteration }
     match step.then {
       :nothing => {}
       :rest => {
