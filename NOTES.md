@@ -3,7 +3,6 @@
 ## Open questions
 - **Should there be a limit on what one member can post?** Here there's none, and anyone can join. Every search goes through every tune, so 1,000 of the longest tunes (4 MB) and ten searches to suit make the board take 3 s for everyone. Curators can only remove tunes one at a time. A quota would also stop a collector with a large tunebook, and needs joining to be by invitation.
 - **Should `b` be a flat at all?** Here it is straight after a capital, unless the form was filled in from ABC's headers. So moving typed notes can change them: the leap `Aa` moved up a tone is `Bb`, one note, and `Gb` moved up an octave is `gb`, two. The staff shows how they were read. Taking only `♭` and `_` as flats would end that, but would change saved tunes.
-- **Should a tie hold any sign?** `F#-|F` with no key is two notes, since a sign after a letter is for that note alone.
 - **What does a fragment with both endings mean, if it starts partway through their part?** Here it goes back to its own first bar, so it misses its tune. Leaving out the first ending would find the tune, but would ignore notes that were typed.
 - **May a poster post a removed tune again?** Here they may, as a new tune, which no curator has to approve. They can also close its reports by deleting it first.
 - **Should members' names be unique?** Here they aren't, so someone can join as "Admin" or under a known player's name. Their posts are still their own account's.
@@ -37,7 +36,7 @@
 
 ## Other rules that a user would notice
 - Rhythm and bar lines make no difference to a match.
-- Notes can be plain letters (`F#`, `Bb`) or ABC (`^F`, `_B`). A sign after a letter is for that note alone, and one before it lasts to the end of the bar, or of a tie that crosses the bar line.
+- Notes can be plain letters (`F#`, `Bb`) or ABC (`^F`, `_B`). A sign after a letter is for that note alone, and one before it lasts to the end of the bar. A tie holds its note with either kind of sign, even over a bar line.
 - `b` is a flat straight after a capital letter, and the high B anywhere else. When the form is filled in from ABC with its headers, `Bb` becomes `B b`, since that's what ABC means.
 - In a tune or a fragment, hyphens only separate notes if more than half of the gaps between its notes, as written, have one, and at least one of those joins notes that differ in letter or octave. The form then says so. Otherwise they're ties. A rest is part of the gap that it's in.
 - A hyphen has to follow a note or a rest, so one after a bar line is refused. Spaces beside it make no difference to the notes.

@@ -4,7 +4,7 @@ import ./notation
 import ./repeats
 import ./score { Score }
 
-// How many notes a text has depends on its key, since "F#-F" is one tied note in D major and two
+// How many notes a text has depends on its key, since "F-F#" is one tied note in D major and two
 // notes in C. So that's tested by `is_acceptable`, and not in this `where`.
 pub type FragmentNotes = Text where it.char_count() <= 1_000, "Keep the notes to 1,000 characters."
 

@@ -79,8 +79,6 @@ const digits = "0123456789"
 const spaces = " \t\r\n\\\u{a0}"
 pub const never_in_decoration = "|[:] \t\r\n"
 
-data TypedNote { note: Note, has_sign_after: Bool = false }
-
 type Reader {
   input: Scanner,
   key: Key,
@@ -94,7 +92,7 @@ type Reader {
   // What the marks that have been read will do to the next symbol.
   follows_space: Bool = false,
   tied_from: Note? = none,
-  sign_from: Note? = none,  // A tied note, unless its sign was for itself alone.
+  sign_from: Note? = none,  // The same, but it also reaches into a second ending.
   left_in_triplet: Int = 0,
   halves: Int = 2,
 }
@@ -194,8 +192,7 @@ fn Reader.close_bar(edit self) {
 // ## Notes
 
 fn Reader.read_symbol(edit self) {
-  typed: TypedNote? = if @input.accept("z") { none } else { @read_note() }
-  note = typed?.note
+  note: Note? = if @input.accept("z") { none } else { @read_note() }
   starts_triplet = @left_in_triplet == 3
   written_length = @read_length()
   length = @apply_rhythm(written_length)
@@ -214,12 +211,12 @@ fn Reader.read_symbol(edit self) {
   @symbol_count += 1
   @follows_space = not spaces_after.is_empty()
   @tied_from = if starts_tie { note } else { none }
-  @sign_from = if typed?.has_sign_after == true { none } else { @tied_from }
+  @sign_from = @tied_from
 }
 
 // A sign before the letter lasts to the end of the bar, as in ABC. One after it is for that note
 // alone, as in a note's spoken name.
-fn Reader.read_note(edit self) -> TypedNote {
+fn Reader.read_note(edit self) -> Note {
   sign_before = @input.run_of("^_=")
   letter = @input.peek() else fail @mistake(:lone_sign)
   natural = "CDEFGABcdefgab".bytes.find_bytes("{letter}") else fail @mistake(:lone_sign)
@@ -239,16 +236,14 @@ fn Reader.read_note(edit self) -> TypedNote {
 
   degree = Degree.of(steps_up) else fail @mistake(:out_of_range)
   sign = sign_before + sign_after
-  if sign.is_empty() {
-    return TypedNote { note: Note { degree, alteration: @sign_in_force(degree) } }
-  }
+  if sign.is_empty() { return Note { degree, alteration: @sign_in_force(degree) } }
 
   alteration = alteration_of(sign) else fail @mistake(:too_many_signs)
   if sign_after.is_empty() { @signs_in_bar[degree] = alteration }
-  TypedNote { note: Note { degree, alteration }, has_sign_after: not sign_after.is_empty() }
+  Note { degree, alteration }
 }
 
-// A tie carries a sign over a bar line, for the tied note alone.
+// A tie carries any sign, even over a bar line, for the tied note alone.
 fn Reader.sign_in_force(self, degree: Int) -> Int {
   if @sign_from is some(held) and held.degree == degree { return held.alteration }
   @signs_in_bar.get(degree) else @key.alteration(degree)

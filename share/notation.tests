@@ -37,7 +37,8 @@ test "a tie carries a sign over a bar line, for the tied note alone" {
   expect pitches("=c2-|c-|c c", :d_major) == [12, 12, 12, 13]
   expect symbols("=c2-|c-|c c", :d_major).map(it => it.is_tied) == [false, true, true, false]
   expect pitches("^F F-|F") == [6, 6, 6]
-  expect pitches(each("^F-|=F", "^F-|z F", "F#-|F", "F#-F")) == [6, 5]
+  expect pitches(each("^F-|=F", "^F-|z F", "F#-|F♮")) == [6, 5]
+  expect pitches(each("F#-|F F", "F#-F F")) == [6, 6, 5]
   expect pitches("^F-|f") == [6, 17]
 }
 

@@ -99,7 +99,7 @@ test "a fragment's notes are counted in its own key, whether it's posted, edited
 test "the finder waits for four notes in the chosen key, and says so at the field" with test_tabs {
   play(() => {
     tab = joined("bo").open_tab("/find")
-    tab.type("The notes you remember", "F#-F F#-F")
+    tab.type("The notes you remember", "F-F# F-F#")
     wait(1s)
     expect tab.is_visible("No matches yet")
     tab.type("Key", "D major")
