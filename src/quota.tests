@@ -1,0 +1,75 @@
+import calls { Edit }
+import tasks
+import test_tabs { css }
+import server/scenarios { TestClient, kill, start }
+import ../share/tune_details { TuneDetails }
+import ./account { joined, signed_in }
+import ./curation
+import ./main { play }
+import ./people { invited }
+import ./tunes { rewrite, seen_tune }
+
+with scenarios
+
+const short = TuneDetails { title: "Short", notes: "DEFG" }
+
+const too_many_notes = "One account's tunes can have up to 1,000,000 notes among them as they're played, and that would leave yours with more. Removed tunes count until they're deleted."
+
+const too_many_tunes = "One account can have up to 3,000 tunes, and that would leave yours with more. Removed tunes count until they're deleted."
+
+fn post_many(member: TestClient, count: Int, notes: Str) -> List<Text> {
+  List.filled_by(count, _ => member.send(Server.tunes.post(TuneDetails { title: "A tune", notes })))
+}
+
+fn rename(poster: TestClient, id: Str) {
+  saved = seen_tune(poster, id).value.details
+  _ = poster.send(Server.tunes.update(id, Edit.of(saved, TuneDetails { ..saved, title: "New" })))
+  expect seen_tune(poster, id).value.details.title == "New"
+}
+
+test "a member's tunes can have a million notes, and removed ones count" with test_tabs {
+  set_time_limit(5m)
+  play(() => {
+    (ann, curator) = (joined("ann"), signed_in("admin"))
+    ids = post_many(ann, 250, "A".repeat(4_000))
+    tab = ann.open_tab("/tunes/new")
+    tab.type("Name", "Short")
+    tab.type("Notes", "DEFG")
+    tab.click("Post this tune")
+    expect tab.has_text(css("form"), too_many_notes)
+    expect tab.value("Name") == "Short" and tab.value("Notes") == "DEFG"
+
+    expect rewrite(ann, ids[0], "A".repeat(3_998) + ":|") fails e and e.message == too_many_notes
+    rename(ann, ids[0])
+    curator.send(Server.curation.remove(seen_tune(curator, ids[1]), "A drone"))
+    expect ann.send(Server.tunes.post(short)) fails e and e.message == too_many_notes
+
+    ann.send(Server.tunes.delete(seen_tune(ann, ids[1])))
+    tab.click("Post this tune")
+    expect tab.texts(css("h1")) == ["Short"]
+  })
+}
+
+test "a member can have 3,000 tunes, even from two devices, and a curator can have more" {
+  set_time_limit(5m)
+  play(() => {
+    ((ann, ann_id), admin) = (invited("ann"), signed_in("admin"))
+    ids = post_many(ann, 2_999, "DEFG")
+    devices = [copy ann, signed_in("ann")]
+    replies = tasks.map_index(2, i => devices[i].post_call(Server.tunes.post(short)))
+    expect replies.count(it => it.status() == 200) == 1
+    expect replies.count(it => it.contains(too_many_tunes)) == 1
+
+    admin.send(Server.people.set_role(ann_id, :curator))
+    _ = ann.send(Server.tunes.post(short))
+    admin.send(Server.people.set_role(ann_id, :member))
+    kill()
+    start([])
+    expect ann.send(Server.tunes.list()).size == 3_001
+    rename(ann, ids[0])
+    expect ann.send(Server.tunes.post(short)) fails e and e.message == too_many_tunes
+    expect rewrite(ann, ids[0], "DEFGA") fails e and e.message == too_many_tunes
+    ann.send(Server.tunes.delete(seen_tune(ann, ids[0])))
+    _ = joined("bo").send(Server.tunes.post(short))
+  })
+}
