@@ -2,11 +2,17 @@
 // in words what each one stands for.
 import ../share/notation
 import ./findings
+import ./quota
 import ./state { State }
 
 pub fn only_posters_change(before: State, after: State, user_id: Str) -> Bool {
   after.tunes.all_old_rows(before.tunes, tune => tune.poster_id == user_id)
     and after.tunes.all_new_values(before.tunes, tune => tune.poster_id, id => id == user_id)
+}
+
+pub fn goes_past_no_limit(before: State, after: State, user_id: Str) -> Bool {
+  quota.tune_count(after, user_id) <= max(3_000, quota.tune_count(before, user_id))
+    and quota.note_count(after, user_id) <= max(1_000_000, quota.note_count(before, user_id))
 }
 
 // When a poster deletes their tune, its removal goes with it.

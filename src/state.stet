@@ -78,6 +78,14 @@ pub fn Tune.new(poster_id: Str, posted_at: Moment, details: TuneDetails) -> Tune
   Tune { poster_id, posted_at, details, pitches }
 }
 
+pub data TuneIndexes { poster: store.Index<Text> }
+
+pub TuneIndexes is store.Indexes<Text, Tune> {
+  fn add_keys(edit self, _id: Text, tune: Tune) {
+    @poster.add_amount(tune.poster_id, tune.pitches.size)
+  }
+}
+
 pub type Reason = Text
   where not it.is_blank() and it.char_count() <= 500, "Say what's wrong, in up to 500 characters."
 
@@ -120,8 +128,8 @@ pub data Lead { author_id: Text, posted_at: Moment, text: LeadText }
 pub type State {
   // By user id. Show these to others, and not email addresses.
   pub names: store.Table<Text, UserName> = store.Table(),
-  pub tunes: store.Table<Text, Tune> = store.Table(),       // by id
-  pub searches: store.Table<Text, Search> = store.Table(),  // by id
+  pub tunes: store.Table<Text, Tune, store.InMemory, TuneIndexes> = store.Table(),  // by id
+  pub searches: store.Table<Text, Search> = store.Table(),                          // by id
 
   // By the search's id and then the lead's.
   pub leads: store.Table<(Text, Text), Lead> = store.Table(),
@@ -178,6 +186,13 @@ pub State is saved_state.Stored {
       after.tunes.all_new_values(before.tunes, tune => tune.pitches, pitches => pitches.size >= 4),
     )
     proved require kept_lengths
+
+    // This isn't an invariant, since someone who's over a limit keeps their tunes.
+    kept_quota = tx.keeps_rule(
+      "nothing takes a member past 3,000 tunes or 1,000,000 notes, or further past",
+      is_curator or change_rules.goes_past_no_limit(before, after, tx.user_id),
+    )
+    proved require kept_quota
 
     kept_removals = tx.keeps_rule(
       "only a curator can remove a tune or put it back",

@@ -50,7 +50,10 @@ fn sample_state() -> State {
 
 // Returns whether the rules let `user_id` make this edit to the sample.
 fn is_allowed(user_id: Str, role: Int = 0, make_edit: fn(edit State)) -> Bool {
-  before = sample_state()
+  is_allowed_on(sample_state(), user_id, role, make_edit)
+}
+
+fn is_allowed_on(before: State, user_id: Str, role: Int, make_edit: fn(edit State)) -> Bool {
   var after = copy before, tx = saved_state.fake_tx(user_id, Moment.epoch(), role)
   make_edit(edit after)
   saved_state.run_rules(before, after, edit tx)
@@ -79,6 +82,35 @@ test "only its poster can edit or delete a tune" {
   expect not is_allowed("bo", role, db => db.tunes.put("kesh", renamed))
   expect not is_allowed("bo", role, db => db.tunes.put("kesh", tune_by("bo")))
   expect not is_allowed("bo", role, db => db.tunes.remove("kesh"))
+}
+
+fn drone(note_count: Int) -> Tune {
+  Tune("cy", Moment.epoch(), TuneDetails { title: "A drone", notes: "A".repeat(note_count) })
+}
+
+// Cy's tunes have ids from "0" up.
+fn with_drones(count: Int, note_count: Int) -> State {
+  var sample = sample_state()
+  tune = drone(note_count)
+  for id in 0..count { sample.tunes.insert("{id}", tune) }
+  sample
+}
+
+test "only a curator goes past 3,000 tunes, or further past" {
+  (count, role) = (each(2_999, 3_000, 3_001), each(0, curator))
+  before = with_drones(count, 4)
+  expect is_allowed_on(before, "cy", role, db => db.tunes.put("new", drone(4)))
+    == (count == 2_999 or role == curator)
+  expect is_allowed_on(before, "cy", role, db => db.tunes.remove("0"))
+}
+
+test "only a curator goes past a million notes, or further past" {
+  (count, role) = (each(499, 500, 501), each(0, curator))
+  before = with_drones(count, 2_000)
+  has_room = count == 499 or role == curator
+  expect is_allowed_on(before, "cy", role, db => db.tunes.put("new", drone(2_000))) == has_room
+  expect is_allowed_on(before, "cy", role, db => db.tunes.put("0", drone(2_001))) == has_room
+  expect is_allowed_on(before, "cy", role, db => db.tunes.put("0", drone(1_999)))
 }
 
 test "only the seeker can post or edit a search, and only they or a curator can delete it" {
