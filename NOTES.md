@@ -1,7 +1,6 @@
 # Notes
 
 ## Open questions
-- **Should there be a limit on what one member can post?** Here there's none, and anyone can join. Every search goes through every tune, so 1,000 of the longest tunes (4 MB) and ten searches to suit make the board take 3 s for everyone. Curators can only remove tunes one at a time. A quota would also stop a collector with a large tunebook, and needs joining to be by invitation.
 - **Should `b` be a flat at all?** Here it is straight after a capital, unless the form was filled in from ABC's headers. So moving typed notes can change them: the leap `Aa` moved up a tone is `Bb`, one note, and `Gb` moved up an octave is `gb`, two. The staff shows how they were read. Taking only `♭` and `_` as flats would end that, but would change saved tunes.
 - **What does a fragment with both endings mean, if it starts partway through their part?** Here it goes back to its own first bar, so it misses its tune. Leaving out the first ending would find the tune, but would ignore notes that were typed.
 - **May a poster post a removed tune again?** Here they may, as a new tune, which no curator has to approve. They can also close its reports by deleting it first.
@@ -24,6 +23,7 @@
 - A visitor can only join, sign in or reset a password.
 - A member sees the tunebook and every search, and can post tunes and searches.
 - Nobody posts as someone else's account.
+- A member may have up to 3,000 tunes, with up to 1,000,000 notes among them as they're played. Nothing that they post or edit takes them past either limit, or further past it, even from two devices at once. Curators have no limit.
 - Only the person who posted a tune can edit or delete it. A curator can't.
 - Only the seeker can edit their search, declare it solved or reopen it. A curator can't.
 - Only the seeker or a curator can take a search down.
@@ -42,6 +42,7 @@
 - A hyphen has to follow a note or a rest, so one after a bar line is refused. Spaces beside it make no difference to the notes.
 - Bars are numbered from 1 as they're written, and a pickup counts as a bar. So does an ending that starts inside a bar, though that bar's signs go on through it.
 - A fragment has 4 to 128 notes, counted in its own key. A tune has at least 4, in up to 4,000 characters.
+- A post, or an edit that adds notes, is refused if it would leave a member over either limit. The form names the limit, which is the one on tunes if they'd be over both, and keeps what was typed. Removed tunes count until they're deleted. Someone who's over already keeps their tunes, and can delete them or make edits that add no notes.
 - A tune or a fragment that an earlier release miscounted is kept as it was typed, and has to fit those limits when it's next edited. Such a search says so, and matches nothing if it has under 3 notes.
 - A tune is matched as it's played, with its repeats and endings. So is a fragment, but it doesn't go round a repeat at its start or its end, unless that has both endings. Its limit of 128 notes counts those that it repeats.
 - Rests, grace notes and ornaments are ignored, and tied notes count as one. A tune's ties follow the order that it's played in.

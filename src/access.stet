@@ -3,6 +3,7 @@
 import calls
 import server/backend { User }
 import server/private_rows { Private }
+import ./quota
 import ./roles { Role }
 import ./state { Lead, Search, State, Tune }
 
@@ -81,6 +82,15 @@ pub fn tune(db: State, user: User, id: Str, action: TuneAction) -> Tune {
 
   if tune_refusal(db, user, id, saved, action) is some(reason) { fail calls.forbidden(reason) }
   saved
+}
+
+// Call this once a tune or some notes have been added. If it fails, they aren't saved.
+pub fn check_quota(db: State, user: User) {
+  claim succeeds
+    == (user.role >= Role.curator.rank()
+      or (quota.tune_count(db, user.id) <= 3_000 and quota.note_count(db, user.id) <= 1_000_000))
+
+  if not is_curator(user) { quota.check(db, user.id) }
 }
 
 // Every saved tune that hasn't been removed. Ids sort by age, so the newest is first.

@@ -10,9 +10,11 @@ pub fn only_posters_change(before: State, after: State, user_id: Str) -> Bool {
     and after.tunes.all_new_values(before.tunes, tune => tune.poster_id, id => id == user_id)
 }
 
+// `only_posters_change` sees that all the tunes that changed are this user's.
 pub fn goes_past_no_limit(before: State, after: State, user_id: Str) -> Bool {
+  notes_added = after.tunes.total_change(before.tunes, tune => tune.pitches.size)
   quota.tune_count(after, user_id) <= max(3_000, quota.tune_count(before, user_id))
-    and quota.note_count(after, user_id) <= max(1_000_000, quota.note_count(before, user_id))
+    and (quota.note_count(after, user_id) <= 1_000_000 or notes_added <= 0)
 }
 
 // When a poster deletes their tune, its removal goes with it.

@@ -1,6 +1,10 @@
 // How much one account may have in the tunebook. Every search goes through every tune, so without a
 // limit one member could slow the board for everyone.
+import calls
 import ./state { State }
+
+const most_tunes = 3_000
+const most_notes = 1_000_000
 
 // These count removed tunes too, and count notes as they're played.
 pub fn tune_count(db: State, poster_id: Str) -> Int {
@@ -8,3 +12,21 @@ pub fn tune_count(db: State, poster_id: Str) -> Int {
 }
 
 pub fn note_count(db: State, poster_id: Str) -> Int { db.tunes.sum_by(it => it.poster, poster_id) }
+
+pub fn check(db: State, poster_id: Str) {
+  if tune_count(db, poster_id) > most_tunes {
+    fail refusal("One account can have up to {most_tunes.with_commas()} tunes")
+  }
+
+  if note_count(db, poster_id) > most_notes {
+    fail refusal(
+      "One account's tunes can have up to {most_notes.with_commas()} notes among them as they're played"
+    )
+  }
+}
+
+fn refusal(limit: Str) -> calls.CallError {
+  calls.invalid(
+    "{limit}, and that would leave yours with more. Removed tunes count until they're deleted."
+  )
+}

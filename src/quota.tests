@@ -21,6 +21,10 @@ fn post_many(member: TestClient, count: Int, notes: Str) -> List<Text> {
   List.filled_by(count, _ => member.send(Server.tunes.post(TuneDetails { title: "A tune", notes })))
 }
 
+// These don't count toward Ann's. With so many rows, Stet also stops rereading them all after each
+// change, which would take minutes.
+fn post_others_tunes() { _ = post_many(joined("bo"), 1_001, "DEFG") }
+
 fn rename(poster: TestClient, id: Str) {
   saved = seen_tune(poster, id).value.details
   _ = poster.send(Server.tunes.update(id, Edit.of(saved, TuneDetails { ..saved, title: "New" })))
@@ -31,6 +35,7 @@ test "a member's tunes can have a million notes, and removed ones count" with te
   set_time_limit(5m)
   play(() => {
     (ann, curator) = (joined("ann"), signed_in("admin"))
+    post_others_tunes()
     ids = post_many(ann, 250, "A".repeat(4_000))
     tab = ann.open_tab("/tunes/new")
     tab.type("Name", "Short")
@@ -41,6 +46,7 @@ test "a member's tunes can have a million notes, and removed ones count" with te
 
     expect rewrite(ann, ids[0], "A".repeat(3_998) + ":|") fails e and e.message == too_many_notes
     rename(ann, ids[0])
+    rewrite(ann, ids[0], "B".repeat(4_000))
     curator.send(Server.curation.remove(seen_tune(curator, ids[1]), "A drone"))
     expect ann.send(Server.tunes.post(short)) fails e and e.message == too_many_notes
 
@@ -71,5 +77,27 @@ test "a member can have 3,000 tunes, even from two devices, and a curator can ha
     expect rewrite(ann, ids[0], "DEFGA") fails e and e.message == too_many_tunes
     ann.send(Server.tunes.delete(seen_tune(ann, ids[0])))
     _ = joined("bo").send(Server.tunes.post(short))
+  })
+}
+
+test "of a post and an edit that would each just fit, only one is taken if they come at once" {
+  set_time_limit(5m)
+  play(() => {
+    devices = [joined("ann"), signed_in("ann")]
+    post_others_tunes()
+    _ = post_many(devices[0], 248, "A".repeat(4_000))
+    _ = post_many(devices[0], 2, "A".repeat(3_996))
+    id = devices[0].send(Server.tunes.post(short))
+    longer = Edit.of(short, TuneDetails { ..short, notes: "DEFG:|" })
+    simulate(only: [], () => {
+      replies = tasks.map_index(2, i => if i == 0 {
+        devices[i].post_call(Server.tunes.post(short))
+      } else {
+        devices[i].post_call(Server.tunes.update(id, longer))
+      })
+
+      expect replies.count(it => it.status() == 200) == 1
+      expect replies.count(it => it.contains(too_many_notes)) == 1
+    })
   })
 }

@@ -81,6 +81,7 @@ export query my_removed(user: User, db: State) -> List<ShownTune> {
 export mutation post(user: User, edit db: State, edit tx: Tx, details: TuneDetails) -> Text {
   id = tx.new_id()
   db.tunes.insert(id, Tune(user.id, tx.now, details))
+  access.check_quota(db, user)
   id
 }
 
@@ -92,7 +93,9 @@ export mutation update(
 ) -> TuneDetails {
   saved = access.tune(db, user, id, :change)
   details = change.over(saved.details)
-  db.tunes.put(id, Tune(saved.poster_id, saved.posted_at, details))
+  tune = Tune(saved.poster_id, saved.posted_at, details)
+  db.tunes.put(id, tune)
+  if tune.pitches.size > saved.pitches.size { access.check_quota(db, user) }
   details
 }
 

@@ -66,7 +66,7 @@ def fill_and_search(connection):
     assert len(timed(connection, "tunes/list")) == TUNE_COUNT + 1
 
 
-# Anyone can join and post these. Each is played four times over, which makes 16,000 notes.
+# A curator can post these, or 36 members between them. Each is played four times over, which makes 16,000 notes.
 def fill_with_long_tunes(connection):
     for _ in range(LONG_TUNE_COUNT):
         call(connection, "tunes/post", details={"title": "A drone", "notes": "A" * 3988 + "|1A:|2A:|"})
