@@ -112,8 +112,12 @@ test "the third release's searches are read afresh, and none is lost or reopened
   play_on_third_release(() => {
     tab = admin_of_old_store().open_tab("/")
     expect tab.texts(css(".pinned h2")) == ["Both endings", "Too many", "Too few"]
-    tab.click("Too many")
-    expect tab.has_text(css(".fragment"), "This needs from 4 to 128 notes")
+    expect tab.texts(css(".pinned .badge"))[..2] == ["1 exact match", "No matches yet"]
+    for headline in ["Too many", "Too few"] {
+      tab.click(headline)
+      expect tab.has_text(css(".fragment"), "This needs from 4 to 128 notes")
+      tab.back()
+    }
 
     tab.visit("/?shelf=solved")
     tab.click("Solved")

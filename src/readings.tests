@@ -63,3 +63,35 @@ test "a tie holds its sharp, whether that's typed after the letter or comes from
     expect tab.texts(css(".finding")) == List.filled(2, Text("In bars 1–2, at the same pitch."))
   })
 }
+
+const about_endings = "The first ending was left out, since there's no telling where its part began. Type |: at the start to bring it back."
+
+test "a scrap that starts partway through a part goes straight into its second ending" {
+  play(() => {
+    ann = joined("ann")
+    post(ann, "|:GFG BAB|gfg dBG|1 ABA AGF:|2 AGF G3||", :g_major)
+    tab = ann.open_tab("/find")
+    tab.type("Key", "G major")
+    look_for(tab, "gfg dBG|1 ABA AGF:|2 AGF G3||")
+    expect tab.texts(css(".tally")) == ["1 exact match"]
+    expect tab.texts(css(".finding")) == ["In bars 2, 4, at the same pitch."]
+    expect tab.is_visible("10 notes") and remarks(tab) == [about_endings]
+
+    look_for(tab, "|:gfg dBG|1 ABA AGF:|2 AGF G3||")
+    expect tab.texts(css(".tally")) == ["No matches yet"]
+    expect remarks(tab) == ["As it's played, with its repeats, that's 22 notes."]
+  })
+}
+
+test "a tune keeps its first ending, even with no sign at its start" {
+  play(() => {
+    tab = joined("ann").open_tab("/tunes/new")
+    tab.type("Name", "Endings")
+    tab.type("Notes", "gfg dBG|1 ABA AGF:|2 AGF G3||")
+    expect tab.is_visible("16 notes") and remarks(tab).is_empty()
+    tab.click("Post this tune")
+    tab.visit("/find")
+    look_for(tab, "dBG ABA AGF gfg")
+    expect tab.texts(css(".tally")) == ["1 exact match"]
+  })
+}
