@@ -30,6 +30,13 @@ pub fn unfold_fragment(written: Score) -> List<Bar> {
     are_bars_at(result, written.bars, range_list(0, written.bars.size))
   }
 
+  // It never takes a way through its bars that a tune with the same bars wouldn't.
+  spec as_tune = order_of(written.bars)
+  claim any from in 0..=as_tune.size {
+    from + result.size <= as_tune.size
+      and are_bars_at(result, written.bars, as_tune[from..from + result.size])
+  }
+
   order = order_of(written.bars)
   last = order.find(written.bars.size - 1) else return []
   var start = 0

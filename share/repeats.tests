@@ -81,7 +81,8 @@ fn Sheet.write(edit self, sign: Str, size: Int) -> List<Int> {
   numbers
 }
 
-test "any series of parts is played as its player meant" (parts: List<PlannedPart>) {
+// Returns the parts' text, and the order that their player meant.
+fn write_out(parts: [PlannedPart]) -> (Text, List<Int>) {
   var sheet = Sheet {}, meant = List<Int>(), previous = Shape.twice
   for part in parts {
     body = sheet.write(opening(part, previous), part.size)
@@ -97,5 +98,35 @@ test "any series of parts is played as its player meant" (parts: List<PlannedPar
     previous = part.shape
   }
 
-  expect order(sheet.text) == meant
+  (sheet.text, meant)
+}
+
+test "any series of parts is played as its player meant" (parts: List<PlannedPart>) {
+  (text, meant) = write_out(parts)
+  expect order(text) == meant
+}
+
+test "a scrap with both endings is played as its tune is, wherever in the part it starts" (
+  size: BarCount,
+  first: BarCount,
+  second: BarCount,
+  later_parts: List<PlannedPart>,
+) {
+  part = PlannedPart { size, shape: :with_endings(first, second), is_terse: false }
+  (text, meant) = write_out([part].list() + later_parts)
+  end = meant.find(meant.max() else never) else never
+  for forgotten in 0..size {
+    scrap = text.strip_prefix(" |: " + "AB|".repeat(forgotten)) else never
+    for line in ["", "|", "| |"] {
+      expect fragment_order("{line}{scrap}").map(number => number + forgotten)
+        == meant[size + first + forgotten..=end]
+    }
+
+    // Each of these says that the part begins here, so it's played from the top.
+    for line in ["|:", ":|", "::", "||", "|]", "[|", "|| |"] {
+      played = order("{line}{scrap}")
+      expect fragment_order("{line}{scrap}")
+        == played[..=played.find(played.max() else never) else never]
+    }
+  }
 }
