@@ -2,7 +2,6 @@
 
 ## Open questions
 - **Should `b` be a flat at all?** Here it is straight after a capital, unless the form was filled in from ABC's headers. So moving typed notes can change them: the leap `Aa` moved up a tone is `Bb`, one note, and `Gb` moved up an octave is `gb`, two. The staff shows how they were read. Taking only `♭` and `_` as flats would end that, but would change saved tunes.
-- **What does a fragment with both endings mean, if it starts partway through their part?** Here it goes back to its own first bar, so it misses its tune. Leaving out the first ending would find the tune, but would ignore notes that were typed.
 - **May a poster post a removed tune again?** Here they may, as a new tune, which no curator has to approve. They can also close its reports by deleting it first.
 - **Should members' names be unique?** Here they aren't, so someone can join as "Admin" or under a known player's name. Their posts are still their own account's.
 - **Does "one note differs" cover a note that's added or left out?** Here it doesn't. It means one note at another pitch. So a long `A2` and a repeated `A A` are different melodies, though a fiddler might play either.
@@ -45,6 +44,7 @@
 - A post, or an edit that adds notes, is refused if it would leave a member over either limit. The form names the limit, which is the one on tunes if they'd be over both, and keeps what was typed. Removed tunes count until they're deleted. Someone who's over already keeps their tunes, and can delete them or make edits that add no notes.
 - A tune or a fragment that an earlier release miscounted is kept as it was typed, and has to fit those limits when it's next edited. Such a search says so, and matches nothing if it has under 3 notes.
 - A tune is matched as it's played, with its repeats and endings. So is a fragment, but it doesn't go round a repeat at its start or its end, unless that has both endings. Its limit of 128 notes counts those that it repeats.
+- If a fragment has both endings, and no `|:`, `:|` or double bar comes before its first ending, it's matched and counted as going straight into the second ending. The form says so, and that `|:` at the start brings the first ending back. Both endings means a first that's closed by `:|`, with a second straight after it. So `A|1B|2c` is played straight through, as such a tune is.
 - Rests, grace notes and ornaments are ignored, and tied notes count as one. A tune's ties follow the order that it's played in.
 - A `!` starts an ornament if another closes it before any space or bar line. Otherwise it's a line break, as in older ABC. A chord or a grace note has to be closed within its bar. Where that would refuse notes that were already saved, the spaces and bar lines between the marks became `_`.
 - In a tune that has a fragment exactly, only the exact passages are marked. A match shows its first passage as it's played, so a bar may appear twice. It has at most 16 notes either side of the passage, and like a card on the board it stops after 256 notes and rests.

@@ -48,7 +48,7 @@ fn read_score(text: Str, key: Key, hyphens_separate: Bool) -> Score fails Mistak
   var reader = Reader { input: Scanner(text), key, hyphens_separate }
   while reader.input.peek() is some(next) { reader.read_item(next) }
   reader.close_bar()
-  Score { bars: reader.bars, hyphens_separate }
+  Score { bars: reader.bars, opens_part: reader.opens_part, hyphens_separate }
 }
 
 // What's between a note and the next one that's written, whatever rests and bar lines that has.
@@ -85,6 +85,7 @@ type Reader {
   hyphens_separate: Bool,
   bars: List<Bar> = [],
   bar: Bar = Bar { number: 1 },
+  opens_part: Bool = false,
   signs_in_bar: Map<Int, Alteration> = Map(),  // by degree
   symbol_count: Int = 0,
   sign_before_endings: Note? = none,
@@ -156,12 +157,14 @@ fn Reader.read_bar_line(edit self) {
   if line == ":" { fail @mistake(:unknown(':')) }
   @close_bar()
   @signs_in_bar = Map()
-  if not @bars.is_empty() {
+  is_double = is_thick or line.contains("||") or line.contains("]")
+  if @bars.is_empty() {
+    if is_double or line.contains(":") { @opens_part = true }
+  } else {
     edit closed = @bars[@bars.size - 1]
     if line.starts_with(":") {
       closed.closed_by = :repeat
-    } else if closed.closed_by is :single
-        and (is_thick or line.contains("||") or line.contains("]")) {
+    } else if closed.closed_by is :single and is_double {
       closed.closed_by = :double
     }
   }

@@ -24,7 +24,8 @@ spec fn is_same_bar(played: Bar, bar: Bar) -> Bool {
 }
 
 // A fragment may have just one end of a repeat. So this is the shortest stretch, as it's played,
-// that starts at its first bar and has them all. Usually that's each bar once.
+// that starts at its first bar and has them all, apart from any that `skipped_ending` lists.
+// Usually that's each bar once.
 pub fn unfold_fragment(written: Score) -> List<Bar> {
   claim if written.bars.all(bar => bar.closed_by is not :repeat) {
     are_bars_at(result, written.bars, range_list(0, written.bars.size))
@@ -39,12 +40,29 @@ pub fn unfold_fragment(written: Score) -> List<Bar> {
 
   order = order_of(written.bars)
   last = order.find(written.bars.size - 1) else return []
+  skipped = skipped_ending(written)
+  wanted = run(0, written.bars.size).filter(at => not skipped.has(at))
   var start = 0
   for at in 0..=last {
-    if order[at] == 0 and Set.of(order[at..=last]).size == written.bars.size { start = at }
+    if order[at] == wanted.first() and Set.of(order[at..=last]).size == wanted.size { start = at }
   }
 
   in_order(written.bars, order[start..=last])
+}
+
+// A fragment can't go back from its first ending if no sign says where that part began, so it goes
+// straight into the second. Returns the positions of the bars that it then leaves out.
+pub fn skipped_ending(written: Score) -> List<Int> {
+  bars = written.bars
+  first = bars.find_where(bar => bar.ending == 1) else return []
+  shows_start = written.opens_part
+    or bars[..first].any(bar => bar.closed_by is not :single)
+    or bars[..=first].any(bar => bar.opens_repeat)
+  if shows_start { return [] }
+
+  turn = end_of_first_time(bars, 0)
+  has_second = bars[turn - 1].closed_by is :repeat and bars.get(turn)?.ending == 2
+  if has_second { run(0, turn).filter(at => at >= first) } else { [] }
 }
 
 fn in_order(bars: [Bar], positions: [Int]) -> List<Bar> {

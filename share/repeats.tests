@@ -49,8 +49,20 @@ fn fragment_order(text: Str) -> List<Int> {
 test "a fragment only goes back where that's the way from its first bar to its last" {
   expect fragment_order(each("A|B", "|:A|B:|", "A:|B", "A|:B:|", "A::B:|", "A|1B:|")) == [1, 2]
   expect fragment_order(each("A|:B:|c", "A:|B:|c:|")) == [1, 2, 2, 3]
-  expect fragment_order(each("|:A|1B:|2c", "A|1B:|2c:|")) == [1, 2, 1, 3]
+  expect fragment_order(each("|:A|1B:|2c", "|:A|1B:|2c:|")) == [1, 2, 1, 3]
   expect fragment_order("").is_empty()
+}
+
+test "a fragment only leaves out a first ending that has a second, and no sign before it" {
+  expect fragment_order(each("A|1B:|2c", "A|1B:|2c:|", "A[1B:|[2c", "A|1B::2c")) == [1, 3]
+  expect fragment_order(each("A|1B||c:|2d", "A|1B|c:|2d")) == [1, 4]
+  expect fragment_order("|1A:|2B|c") == [2, 3]
+  expect fragment_order("A|1B:|2c:|d") == [1, 3, 4]
+  expect fragment_order("A|1B:|2c|d|1e:|2f") == [1, 3, 4, 5, 4, 6]
+
+  expect fragment_order(each("A|1B:|c", "A||1B:|2c")) == [1, 2, 1, 3]
+  expect fragment_order(each("A||B|1c:|2d", "A|:B|1c:|2d", "A:|B|1c:|2d")) == [1, 2, 3, 2, 4]
+  expect fragment_order(each("A|1B|2c", "A|:1B|2c")) == [1, 2, 3]
 }
 
 type BarCount = Int where 1 <= it <= 3
@@ -123,7 +135,7 @@ test "a scrap with both endings is played as its tune is, wherever in the part i
     }
 
     // Each of these says that the part begins here, so it's played from the top.
-    for line in ["|:", ":|", "::", "||", "|]", "[|", "|| |"] {
+    for line in ["|:", ":|", "::", "||", "|]", "[|", "|| |", "|:|"] {
       played = order("{line}{scrap}")
       expect fragment_order("{line}{scrap}")
         == played[..=played.find(played.max() else never) else never]

@@ -43,6 +43,7 @@ pub data Bar {
 
 pub data Score {
   bars: List<Bar> = [],
+  opens_part: Bool = false,        // A repeat sign or a double bar comes before its first bar.
   hyphens_separate: Bool = false,  // Its hyphens weren't read as ties.
 }
 

@@ -9,9 +9,12 @@ import ./layout { Field }
 import ./music/notes_editor { NotesEditor }
 
 pub view FragmentField(edit scrap: Draft<Fragment>) {
+  live counts = if @scrap.value() is some(typed) { count_notes(typed) } else { none }
+
   <NotesEditor
     typed={@scrap.notes.text()}
     in_key={edit @scrap.key}
+    note_count={if @counts?.skips_ending == true { @counts?.played } else { none }}
     on.change={editing.enter(edit @scrap.notes, value)}
   >
     <label>
@@ -27,17 +30,30 @@ pub view FragmentField(edit scrap: Draft<Fragment>) {
         required
       />
     </label>
-    if @scrap.value() is some(typed) and count_with_repeats(typed) is some(count) {
-      <small role="status">"As it's played, with its repeats, that's {count} notes."</small>
+    if @counts is some(counts) {
+      if counts.skips_ending {
+        <small role="status">
+          "The first ending was left out, since there's no telling where its part began. Type |: at the start to bring it back."
+        </small>
+      } else if counts.played > counts.written {
+        <small role="status">
+          "As it's played, with its repeats, that's {counts.played} notes."
+        </small>
+      }
     }
   </NotesEditor>
 }
 
-// Returns none unless repeats add to the notes that are looked for, which count toward the limit.
-fn count_with_repeats(scrap: Fragment) -> Int? {
+// The notes that are played are the ones that are looked for, and that count toward the limit.
+data Counts { written: Int, played: Int, skips_ending: Bool }
+
+fn count_notes(scrap: Fragment) -> Counts? {
   written = notation.parse(scrap.notes, scrap.key) catch _ { return none }
-  count = Score { bars: repeats.unfold_fragment(written) }.note_count()
-  if count > written.note_count() { count } else { none }
+  Counts {
+    written: written.note_count(),
+    played: Score { bars: repeats.unfold_fragment(written) }.note_count(),
+    skips_ending: not repeats.skipped_ending(written).is_empty(),
+  }
 }
 
 pub view DescriptionFields(edit search: Draft<SearchDetails>) {

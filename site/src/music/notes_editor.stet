@@ -25,7 +25,14 @@ fn doubtful_flat(typed: Str) -> Text? {
 expect doubtful_flat("c d|eb f") == "e" and doubtful_flat("Eb gab") is none
 expect doubtful_flat("d-eb-f") == "e"
 
-pub view NotesEditor(typed: Str, edit in_key: Draft<Key>, on.change: Text, children: view()) {
+// Give it a `note_count` if some of the notes that are written don't count.
+pub view NotesEditor(
+  typed: Str,
+  edit in_key: Draft<Key>,
+  on.change: Text,
+  children: view(),
+  note_count: Int? = none,
+) {
   live chosen_key = @in_key.value() else :unstated
 
   <div class="notes-fields">
@@ -40,7 +47,11 @@ pub view NotesEditor(typed: Str, edit in_key: Draft<Key>, on.change: Text, child
   <div class="preview stack">
     match read_notes(typed, @chosen_key) {
       :mistake(message) => <p class="alert warning" role="status">{message}</p>
-      :understood(written) => <Preview written={written} in_key={@chosen_key}/>
+      :understood(written) => <Preview
+        written={written}
+        in_key={@chosen_key}
+        note_count={note_count else written.note_count()}
+      />
     }
     if doubtful_flat(typed) is some(letter) {
       <small role="status">
@@ -57,13 +68,13 @@ pub view NotesEditor(typed: Str, edit in_key: Draft<Key>, on.change: Text, child
   </div>
 }
 
-view Preview(written: Score, in_key: Key) {
+view Preview(written: Score, in_key: Key, note_count: Int) {
   if written.bars.is_empty() {
     <p class="muted">"The notes will appear on a staff here as you type them."</p>
   } else {
     <PlayableStaff name="these notes" bars={written.bars} in_key={in_key}/>
     <div class="row">
-      <small class="muted">{written.note_count().with_noun("note", "notes")}</small>
+      <small class="muted">{note_count.with_noun("note", "notes")}</small>
     </div>
     if written.hyphens_separate {
       <small role="status">"These hyphens only separate notes, and aren't read as ties."</small>
