@@ -95,3 +95,17 @@ test "a tune keeps its first ending, even with no sign at its start" {
     expect tab.texts(css(".tally")) == ["1 exact match"]
   })
 }
+
+const about_b_flat = "“Bb” was read as B flat. “B b”, with a space, is two notes."
+
+test "the form says when Bb is read as a flat, and how to type two notes" {
+  play(() => {
+    (path, field) = each(("/find", "The notes you remember"), ("/tunes/new", "Notes"))
+    tab = joined("ann").open_tab(path)
+    tab.type("Key", "B dorian")
+    tab.type(field, "Bbba fecB")
+    expect tab.is_visible("7 notes") and remarks(tab) == [about_b_flat]
+    tab.type(field, "B bba fecB")
+    expect tab.is_visible("8 notes") and remarks(tab).is_empty()
+  })
+}
