@@ -109,3 +109,26 @@ test "the form says when Bb is read as a flat, and how to type two notes" {
     expect tab.is_visible("8 notes") and remarks(tab).is_empty()
   })
 }
+
+// Each word has the letters that it loses a "b" to.
+const words: List<(Text, List<Text>)> = [
+  ("Bb", ["B"]), ("Eb'", ["E"]), ("AbGb2", ["A", "G"]), ("CbDbFb", ["C", "D", "F"]),
+  ("Bbb", ["B"]), ("B b", []), ("B♭", []), ("_Bb", []), ("B2b", []), ("B,b", []), ("B-b", []),
+  ("gab", []), (`"Bb"A`, []), ("\{Eb}A", []),
+]
+
+test "every b that's read as a flat gets a remark, once for each letter, and nothing else does" (
+  lines: [[u8; 3]; 6],
+) {
+  play(() => {
+    tab = joined("ann").open_tab("/find")
+    for picks in lines {
+      chosen = picks.map(pick => words[Int(pick) % words.size])
+      tab.type("The notes you remember", chosen.map(((word, _)) => word).join(" "))
+      due = Set.of(chosen.flat_map(((_, letters)) => letters)).keys()
+      expect remarks(tab) == due.map(
+        it => Text("“{it}b” was read as {it} flat. “{it} b”, with a space, is two notes.")
+      )
+    }
+  })
+}
