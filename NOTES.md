@@ -1,7 +1,6 @@
 # Notes
 
 ## Open questions
-- **Should `b` be a flat at all?** Here it is straight after a capital, unless the form was filled in from ABC's headers. So moving typed notes can change them: the leap `Aa` moved up a tone is `Bb`, one note, and `Gb` moved up an octave is `gb`, two. The staff shows how they were read. Taking only `♭` and `_` as flats would end that, but would change saved tunes.
 - **May a poster post a removed tune again?** Here they may, as a new tune, which no curator has to approve. They can also close its reports by deleting it first.
 - **Should members' names be unique?** Here they aren't, so someone can join as "Admin" or under a known player's name. Their posts are still their own account's.
 - **Does "one note differs" cover a note that's added or left out?** Here it doesn't. It means one note at another pitch. So a long `A2` and a repeated `A A` are different melodies, though a fiddler might play either.
@@ -36,7 +35,7 @@
 ## Other rules that a user would notice
 - Rhythm and bar lines make no difference to a match.
 - Notes can be plain letters (`F#`, `Bb`) or ABC (`^F`, `_B`). A sign after a letter is for that note alone, and one before it lasts to the end of the bar. A tie holds its note with either kind of sign, even over a bar line.
-- `b` is a flat straight after a capital letter, and the high B anywhere else. When the form is filled in from ABC with its headers, `Bb` becomes `B b`, since that's what ABC means.
+- `b` is a flat straight after a capital letter, and the high B anywhere else. Whenever it's read as a flat, the form says so, and that `B b` is two notes. When the form is filled in from ABC with its headers, `Bb` becomes `B b`, since that's what ABC means.
 - In a tune or a fragment, hyphens only separate notes if more than half of the gaps between its notes, as written, have one, and at least one of those joins notes that differ in letter or octave. The form then says so. Otherwise they're ties. A rest is part of the gap that it's in.
 - A hyphen has to follow a note or a rest, so one after a bar line is refused. Spaces beside it make no difference to the notes.
 - Bars are numbered from 1 as they're written, and a pickup counts as a bar. So does an ending that starts inside a bar, though that bar's signs go on through it.

@@ -48,7 +48,12 @@ fn read_score(text: Str, key: Key, hyphens_separate: Bool) -> Score fails Mistak
   var reader = Reader { input: Scanner(text), key, hyphens_separate }
   while reader.input.peek() is some(next) { reader.read_item(next) }
   reader.close_bar()
-  Score { bars: reader.bars, opens_part: reader.opens_part, hyphens_separate }
+  Score {
+    bars: reader.bars,
+    opens_part: reader.opens_part,
+    hyphens_separate,
+    flattened_by_b: reader.flattened_by_b,
+  }
 }
 
 // What's between a note and the next one that's written, whatever rests and bar lines that has.
@@ -86,6 +91,7 @@ type Reader {
   bars: List<Bar> = [],
   bar: Bar = Bar { number: 1 },
   opens_part: Bool = false,
+  flattened_by_b: List<Char> = [],
   signs_in_bar: Map<Int, Alteration> = Map(),  // by degree
   symbol_count: Int = 0,
   sign_before_endings: Note? = none,
@@ -228,6 +234,7 @@ fn Reader.read_note(edit self) -> Note {
   // After a small letter, "b" is nearly always the high B, as in "gab". After a capital, that would
   // be a leap of an octave or more, so it's a flat.
   is_flat = natural < 7 and sign_before.is_empty() and @input.accept("b")
+  if is_flat and not @flattened_by_b.has(letter) { @flattened_by_b.push(letter) }
   var sign_after = if is_flat { "♭" } else { "" }, steps_up: Int = natural
   for mark in @input.run_of("#♯♭♮'’,").chars {
     match mark {

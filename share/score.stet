@@ -43,8 +43,9 @@ pub data Bar {
 
 pub data Score {
   bars: List<Bar> = [],
-  opens_part: Bool = false,        // A repeat sign or a double bar comes before its first bar.
-  hyphens_separate: Bool = false,  // Its hyphens weren't read as ties.
+  opens_part: Bool = false,         // A repeat sign or a double bar comes before its first bar.
+  hyphens_separate: Bool = false,   // Its hyphens weren't read as ties.
+  flattened_by_b: List<Char> = [],  // Each letter after which a "b" was read as a flat.
 }
 
 // Leaves out rests, and counts tied notes as one.

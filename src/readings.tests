@@ -126,7 +126,7 @@ test "every b that's read as a flat gets a remark, once for each letter, and not
       chosen = picks.map(pick => words[Int(pick) % words.size])
       tab.type("The notes you remember", chosen.map(((word, _)) => word).join(" "))
       due = Set.of(chosen.flat_map(((_, letters)) => letters)).keys()
-      expect remarks(tab) == due.map(
+      expect remarks(tab).filter(it => it != about_hyphens) == due.map(
         it => Text("“{it}b” was read as {it} flat. “{it} b”, with a space, is two notes.")
       )
     }

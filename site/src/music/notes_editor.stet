@@ -79,6 +79,11 @@ view Preview(written: Score, in_key: Key, note_count: Int) {
     if written.hyphens_separate {
       <small role="status">"These hyphens only separate notes, and aren't read as ties."</small>
     }
+    for letter in written.flattened_by_b key "{letter}" {
+      <small role="status">
+        "“{letter}b” was read as {letter} flat. “{letter} b”, with a space, is two notes."
+      </small>
+    }
   }
 }
 
