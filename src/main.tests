@@ -94,12 +94,8 @@ test "what the second release misread is read afresh, and none of it is lost" wi
 const third_release_0: [u8] = embed "third_release/state.0"
 const third_release_1: [u8] = embed "third_release/state.1"
 
-fn play_on_third_release(scene: fn()) {
-  play_on([("data/state.0", third_release_0), ("data/state.1", third_release_1)], scene)
-}
-
 test "the third release's tunes are read afresh, and none is lost" with scenarios {
-  play_on_third_release(() => {
+  play_on([("data/state.0", third_release_0), ("data/state.1", third_release_1)], () => {
     admin = admin_of_old_store()
     expect admin.send(Server.tunes.list()).size == 5
     expect exact_match(admin, "D E E F G A") == "Hyphens"
@@ -109,7 +105,7 @@ test "the third release's tunes are read afresh, and none is lost" with scenario
 
 test "the third release's searches are read afresh, and none is lost or reopened"
     with scenarios, test_tabs {
-  play_on_third_release(() => {
+  play_on([("data/state.0", third_release_0), ("data/state.1", third_release_1)], () => {
     tab = admin_of_old_store().open_tab("/")
     expect tab.texts(css(".pinned h2")) == ["Both endings", "Too many", "Too few"]
     expect tab.texts(css(".pinned .badge"))[..2] == ["1 exact match", "No matches yet"]
