@@ -1,7 +1,6 @@
 // The first screen, where everyone's fragments are pinned.
 import icons { Icon }
 import extra/data_table/pagination { Pagination }
-import widgets/relative_time { RelativeTime }
 import widgets/tabs
 import ../../src/board { Card, Shelf }
 import ./layout { Shell }
@@ -9,6 +8,7 @@ import ./music/excerpts
 import ./music/playable_staff { PlayableStaff }
 import ./wording
 import ./curation_views { MyRemovedTunes }
+import ./time_ago { TimeAgo }
 
 view BoardScreen(edit shelf: Shelf = :open, edit page: Int = 1) at "/" in Shell {
   live pinned = await Server.board.list(@shelf, @page)
@@ -63,7 +63,7 @@ view SearchCard(card: Card) {
     <hgroup>
       <h2><a href="/searches/{card.id}">{card.details.headline}</a></h2>
       <small class="muted">
-        "{card.seeker} · " <RelativeTime at={card.posted_at} is_past={true}/>
+        "{card.seeker} · " <TimeAgo at={card.posted_at}/>
       </small>
     </hgroup>
     <PlayableStaff

@@ -1,11 +1,11 @@
 // Reporting or removing a tune, and what its poster and the curators then see.
 import calls
 import widgets/dialog
-import widgets/relative_time { RelativeTime }
 import widgets/toasts
 import ../../src/curation { Reason }
 import ../../src/reports
 import ../../src/tunes { ShownRemoval, ShownTune }
+import ./time_ago { TimeAgo }
 
 pub view ReportButton(tune: ShownTune) {
   var is_asking = false
@@ -73,7 +73,7 @@ pub view RemovalNotice(tune: ShownTune, removal: ShownRemoval, may_restore: Bool
     <div>
       <strong>
         "{removal.curator} removed this from the tunebook "
-        <RelativeTime at={removal.removed_at} is_past={true}/>
+        <TimeAgo at={removal.removed_at}/>
       </strong>
       <p class="story">"“{removal.reason}”"</p>
       <small>

@@ -1,8 +1,8 @@
 // The curators' desk.
 import calls
-import widgets/relative_time { RelativeTime }
 import ../../src/desk { ListedReport, RemovedTune }
 import ./layout { Shell }
+import ./time_ago { TimeAgo }
 
 view DeskScreen() at "/desk" in Shell {
   live waiting = await Server.desk.list()
@@ -38,7 +38,7 @@ view ReportRow(listed: ListedReport) {
       <a class="tune-name" href="/tunes/{listed.report.tune_id}">{listed.title}</a>
       <p class="story">{listed.report.reason}</p>
       <small>
-        "{listed.reporter} · " <RelativeTime at={listed.report.sent_at} is_past={true}/>
+        "{listed.reporter} · " <TimeAgo at={listed.report.sent_at}/>
       </small>
     </div>
     <button
@@ -56,7 +56,7 @@ view RemovedRow(tune: RemovedTune) {
       <a class="tune-name" href="/tunes/{tune.id}">{tune.title}</a>
       <p class="story">{tune.removal.reason}</p>
       <small>
-        "{tune.removal.curator} · " <RelativeTime at={tune.removal.removed_at} is_past={true}/>
+        "{tune.removal.curator} · " <TimeAgo at={tune.removal.removed_at}/>
       </small>
     </div>
     if tune.removal.is_edited_since { <span class="badge primary">"Edited since"</span> }

@@ -1,8 +1,8 @@
 // The conversation under a fragment.
 import icons { Icon }
 import widgets/dialog
-import widgets/relative_time { RelativeTime }
 import ../../src/leads { ShownLead }
+import ./time_ago { TimeAgo }
 
 pub view LeadList(search_id: Str, listed: List<ShownLead>) {
   fn delete(id: Str) {
@@ -18,7 +18,7 @@ pub view LeadList(search_id: Str, listed: List<ShownLead>) {
         <li>
           <div>
             <p class="story">{lead.text}</p>
-            <small>"{lead.author} · " <RelativeTime at={lead.posted_at} is_past={true}/></small>
+            <small>"{lead.author} · " <TimeAgo at={lead.posted_at}/></small>
           </div>
           if lead.may_delete {
             <button

@@ -1,10 +1,10 @@
 // The tunes that contain a fragment, each with its matching bars marked.
 import extra/data_table/pagination { Pagination }
-import widgets/relative_time { RelativeTime }
 import ../../share/repeats
 import ../../src/finder { Match, Results }
 import ./music/excerpts
 import ./music/playable_staff { PlayableStaff }
+import ./time_ago { TimeAgo }
 import ./wording
 
 // `verdict` draws whatever goes at the foot of a match, such as a button to accept it.
@@ -54,7 +54,7 @@ view MatchCard(found: Match, children: view()) {
     <small class="muted">
       if not @details.other_names.is_empty() { "Also {@details.other_names.join(", ")} · " }
       "{@details.rhythm.label} · {@details.key.label} · Posted by {found.poster} "
-      <RelativeTime at={found.posted_at} is_past={true}/>
+      <TimeAgo at={found.posted_at}/>
     </small>
     <PlayableStaff
       name={@details.title}

@@ -3,7 +3,6 @@ import calls
 import icons { Icon }
 import router
 import widgets/dialog
-import widgets/relative_time { RelativeTime }
 import ../../src/finder
 import ../../src/leads
 import ../../src/searches { SearchPage }
@@ -12,6 +11,7 @@ import ./match_list { MatchList }
 import ./music/playable_staff { PlayableStaff }
 import ./answer_views { AcceptButton, AnswerBanner }
 import ./lead_list { LeadList }
+import ./time_ago { TimeAgo }
 
 view SearchScreen(id: Text, edit page: Int = 1) at "/searches/{id}" in Shell {
   live about = await Server.searches.one(id)
@@ -23,7 +23,7 @@ view SearchScreen(id: Text, edit page: Int = 1) at "/searches/{id}" in Shell {
   <header>
     <hgroup>
       <h1>{@details.headline}</h1>
-      <p>"Asked by {@about.seeker} " <RelativeTime at={@about.posted_at} is_past={true}/></p>
+      <p>"Asked by {@about.seeker} " <TimeAgo at={@about.posted_at}/></p>
     </hgroup>
     <SearchButtons about={@about}/>
   </header>

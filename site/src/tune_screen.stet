@@ -3,11 +3,11 @@ import calls
 import icons { Icon }
 import router
 import widgets/dialog
-import widgets/relative_time { RelativeTime }
 import ../../src/tunes { ShownTune }
 import ./layout { Shell }
 import ./music/playable_staff { PlayableStaff }
 import ./curation_views { RemovalNotice, RemoveButton, ReportButton }
+import ./time_ago { TimeAgo }
 
 view TuneScreen(id: Text) at "/tunes/{id}" in Shell {
   live page = await Server.tunes.one(id)
@@ -36,7 +36,7 @@ view TuneScreen(id: Text) at "/tunes/{id}" in Shell {
       <span class="badge">{@details.rhythm.label}</span>
       <span class="badge">{@details.key.label}</span>
       <small class="muted">
-        "Posted by {@page.poster} " <RelativeTime at={@page.posted_at} is_past={true}/>
+        "Posted by {@page.poster} " <TimeAgo at={@page.posted_at}/>
       </small>
     </div>
     <PlayableStaff
