@@ -193,3 +193,14 @@ test "a note's head is drawn on its own line of the staff" with scenarios, test_
     }
   })
 }
+
+test "on a phone, Report a fault is an outlined button below the tune" with scenarios, test_tabs {
+  play(() => {
+    id = joined("ann").send(Server.tunes.post(kesh))
+    tab = joined("bo").open_tab("/tunes/{id}")
+    tab.resize(390, 800)
+    (tune, button) = (tab.bounding_box(css("main > .card")), tab.bounding_box("Report a fault"))
+    expect button.y > tune.y + tune.height and button.x == tune.x
+    expect tab.count(css(".ghost", text: "Report a fault")) == 0
+  })
+}
