@@ -1,5 +1,6 @@
 // Reporting or removing a tune, and what its poster and the curators then see.
 import calls
+import icons { Icon }
 import widgets/dialog
 import widgets/toasts
 import ../../src/curation { Reason }
@@ -10,7 +11,7 @@ import ./time_ago { TimeAgo }
 pub view ReportButton(tune: ShownTune) {
   var is_asking = false
 
-  <button class="ghost" on.click={@is_asking = true}>"Report a fault"</button>
+  <button on.click={@is_asking = true}><Icon name={icons.flag}/>"Report a fault"</button>
   if @is_asking {
     <ReasonDialog
       title="Report {tune.details.title}"
@@ -29,7 +30,7 @@ pub view RemoveButton(tune: ShownTune) {
   live decision = calls.deciding_on(tune)
   var is_asking = false
 
-  <button class="ghost" on.click={@is_asking = true}>"Remove"</button>
+  <button on.click={@is_asking = true}><Icon name={icons.book_x}/>"Remove"</button>
   if @is_asking {
     <ReasonDialog
       title="Remove {tune.details.title}?"

@@ -76,6 +76,6 @@ view SearchButtons(about: SearchPage) {
     <a class="button" href="/searches/{about.search.id}/edit"><Icon name={icons.pencil}/>"Edit"</a>
   }
   if about.may_delete {
-    <button class="ghost" on.click={await take_down()}>"Take down"</button>
+    <button class.ghost={about.may_change} on.click={await take_down()}>"Take down"</button>
   }
 }

@@ -22,11 +22,6 @@ view TuneScreen(id: Text) at "/tunes/{id}" in Shell {
       }
     </hgroup>
     if @page.may_change { <PosterButtons tune={@page.tune}/> }
-    if @page.may_remove {
-      <RemoveButton tune={@page.tune}/>
-    } else if not @page.may_change and @page.removal is none {
-      <ReportButton tune={@page.tune}/>
-    }
   </header>
   if @page.removal is some(removal) {
     <RemovalNotice tune={@page.tune} removal={removal} may_restore={@page.may_restore}/>
@@ -51,6 +46,11 @@ view TuneScreen(id: Text) at "/tunes/{id}" in Shell {
     <summary>"The notes as they were typed"</summary>
     <pre class="typed-notes">{@details.notes}</pre>
   </details>
+  if @page.may_remove {
+    <div class="row"><RemoveButton tune={@page.tune}/></div>
+  } else if not @page.may_change and @page.removal is none {
+    <div class="row"><ReportButton tune={@page.tune}/></div>
+  }
 }
 
 view PosterButtons(tune: ShownTune) {
