@@ -155,6 +155,21 @@ test "whatever signs it has, a tune is found by its own notes" (
   expect findings.find(tune_of(steps, setting), scrap)?.closeness is some(:exact)
 }
 
+test "a tune with both endings and no sign before them is found by its own notes" (
+  steps: [Step; 16],
+  setting: Setting,
+) {
+  var shaped: List<Step> = copy steps
+  for edit step in shaped[..8] {
+    if step.then is :line(_) { step.then = :line(:single) }
+  }
+
+  (shaped[4].then, shaped[7].then) = (:line(:first_ending), :line(:second_ending))
+  scrap = fragment_of(shaped, setting)
+  if not scrap.is_acceptable() { return }
+  expect findings.find(tune_of(shaped, setting), scrap)?.closeness is some(:exact)
+}
+
 test "a tie over a bar line matches, whether its sign is the key's or its own" {
   (key, notes) = each((Key.f_major, "G A B2-|B A G F"), (Key.d_major, "A B =c2-|c B A G"))
   found =
