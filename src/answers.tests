@@ -135,7 +135,7 @@ test "a search stays solved when its tune changes or goes, and says what happene
   })
 }
 
-// A ghost button has no outline, so it only reads as a button beside one that has.
+// A ghost button is just its words, so it only reads as a button beside a solid one.
 test "whoever is looking, no bare button stands alone on a tune or a search" with test_tabs {
   play(() => {
     Hunt { ann, bo, search_id, tune_id } = start_hunt()

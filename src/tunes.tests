@@ -194,7 +194,7 @@ test "a note's head is drawn on its own line of the staff" with scenarios, test_
   })
 }
 
-test "on a phone, Report a fault is an outlined button below the tune" with scenarios, test_tabs {
+test "on a phone, Report a fault is a solid button below the tune" with scenarios, test_tabs {
   play(() => {
     id = joined("ann").send(Server.tunes.post(kesh))
     tab = joined("bo").open_tab("/tunes/{id}")
