@@ -1,24 +1,20 @@
 # Notes
 
 ## Open questions
-- **May a poster post a removed tune again?** Here they may, as a new tune, which no curator has to approve. They can also close its reports by deleting it first.
-- **Should members' names be unique?** Here they aren't, so someone can join as "Admin" or under a known player's name. Their posts are still their own account's.
-- **Does "one note differs" cover a note that's added or left out?** Here it doesn't. It means one note at another pitch. So a long `A2` and a repeated `A A` are different melodies, though a fiddler might play either.
-- **What becomes of a solved search when its tune is edited, deleted or removed?** Here it stays solved, since that's the seeker's word alone. It says what happened to the tune, and the seeker can reopen it.
-- **Where does a second ending stop, if no double bar or `|:` says?** Here it's as long as the first, so `|:A|1B:|2c|d|e:|` repeats `d|e`. A `:|` that closes the second ending itself repeats the whole part.
-- **May visitors read the board?** Here they may not, but anyone can join.
+- **Should a double bar right before a first ending count as the start of its part?** Here any double bar before the first ending keeps that ending in, so `gfg dBG||1 ABA AGF:|2 AGF G3||` still misses a tune whose part began earlier. Passing over that one would find the tune.
+- **What if leaving out a first ending leaves under 4 notes?** Here the fragment is refused like any other that's too short, even if a tune was typed just so, as in `AB|1 cd:|2 e`. With `|:` in front it finds that tune. Keeping the ending in such a fragment would also do, but would count it against the rule.
 
 ## Rules that always hold
 
 ### Matching
 - A search lists every tune in the tunebook that contains its fragment, and no other.
-- A match is exact if every step between neighboring notes is the same. It's a variation if changing one note would make it exact.
+- A match is exact if every step between neighboring notes is the same. It's a variation if changing one note's pitch would make it exact. A note that's added or left out isn't a variation.
 - A fragment that's typed just as a tune was, in the same key, finds that tune exactly.
 - Moving a tune or a fragment to another key or octave never changes what it matches.
 - An exact match always ranks above a variation.
 
 ### Who may do what
-- A visitor can only join, sign in or reset a password.
+- A visitor can only join, sign in or reset a password. They can't read the board.
 - A member sees the tunebook and every search, and can post tunes and searches.
 - Nobody posts as someone else's account.
 - A member may have up to 3,000 tunes, with up to 1,000,000 notes among them as they're played. Nothing that they post or edit takes them past either limit, or further past it, even from two devices at once. Curators have no limit.
@@ -26,11 +22,14 @@
 - Only the seeker can edit their search, declare it solved or reopen it. A curator can't.
 - Only the seeker or a curator can take a search down.
 - Any member can leave a lead on a search. Only its author or a curator can delete it, though it goes if the search does.
-- A search can only be solved by a tune that's in the tunebook and matches it at that moment.
+- A search can only be solved by a tune that's in the tunebook and matches it at that moment. It stays solved whatever happens to that tune, until its seeker reopens it.
 - Only a curator can remove a tune from the tunebook, or put it back.
 - A removed tune matches nothing. Only its poster and the curators can see it, or why it was removed.
 - Only curators see email addresses, and members' reports of faulty tunes.
 - An admin is a curator who also gives out roles.
+
+### Upgrades
+- No saved tune or search is lost, and no solved search is reopened.
 
 ## Other rules that a user would notice
 - Rhythm and bar lines make no difference to a match.
@@ -41,15 +40,17 @@
 - Bars are numbered from 1 as they're written, and a pickup counts as a bar. So does an ending that starts inside a bar, though that bar's signs go on through it.
 - A fragment has 4 to 128 notes, counted in its own key. A tune has at least 4, in up to 4,000 characters.
 - A post, or an edit that adds notes, is refused if it would leave a member over either limit. The form names the limit, which is the one on tunes if they'd be over both, and keeps what was typed. Removed tunes count until they're deleted. Someone who's over already keeps their tunes, and can delete them or make edits that add no notes.
-- A tune or a fragment that an earlier release miscounted is kept as it was typed, and has to fit those limits when it's next edited. Such a search says so, and matches nothing if it has under 3 notes.
-- A tune is matched as it's played, with its repeats and endings. So is a fragment, but it doesn't go round a repeat at its start or its end, unless that has both endings. Its limit of 128 notes counts those that it repeats.
+- Saved tunes and searches are read by today's rules. A tune or a fragment that an earlier release miscounted is kept as it was typed, and has to fit those limits when it's next edited. Such a search says so, and matches nothing if it has under 3 notes.
+- A tune is matched as it's played, with its repeats and endings. So is a fragment, but it doesn't go round a repeat at its start or its end, unless that has both endings and a sign where it begins. Its limit of 128 notes counts those that it repeats.
+- A second ending that no double bar or `|:` closes is as long as the first, so `|:A|1B:|2c|d|e:|` repeats `d|e`. A `:|` that closes the second ending itself repeats the whole part.
 - If a fragment has both endings, and no `|:`, `:|` or double bar comes before its first ending, it's matched and counted as going straight into the second ending. The form says so, and that `|:` at the start brings the first ending back. Both endings means a first that's closed by `:|`, with a second straight after it. So `A|1B|2c` is played straight through, as such a tune is.
 - Rests, grace notes and ornaments are ignored, and tied notes count as one. A tune's ties follow the order that it's played in.
 - A `!` starts an ornament if another closes it before any space or bar line. Otherwise it's a line break, as in older ABC. A chord or a grace note has to be closed within its bar. Where that would refuse notes that were already saved, the spaces and bar lines between the marks became `_`.
 - In a tune that has a fragment exactly, only the exact passages are marked. A match shows its first passage as it's played, so a bar may appear twice. It has at most 16 notes either side of the passage, and like a card on the board it stops after 256 notes and rests.
 - Among matches that are equally close, the newest tune comes first.
 - A tune or a search that's being typed or edited is kept on the device, for that account, until it's saved or canceled.
-- A solved search can't be edited until it's reopened. It keeps the name that its tune had when it was accepted, even if that tune is removed.
-- A curator has to say why they remove a tune. Its poster can still edit it, and it stays out until a curator puts it back.
+- A solved search can't be edited until it's reopened. It keeps the name that its tune had when it was accepted, even if that tune is removed, and says so if the tune has gone or no longer matches.
+- A curator has to say why they remove a tune. Its poster can still edit it, and it stays out until a curator puts it back. They may also post it again, as a new tune.
+- Members' names needn't be unique.
 - A member has one report per tune, and a second replaces it. A tune's reports close when it's removed or deleted.
 - A tune has one key signature and one line of melody, so ABC with a change of key, a second voice or double stops is refused.
