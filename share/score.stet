@@ -25,8 +25,8 @@ pub data Symbol {
   key id: Int,  // Its place in the whole score, from 0.
   note: Note?,
   length: Int,
-  is_tied: Bool = false,  // It carries on the note before, and isn't played afresh.
-  starts_tie: Bool = false,
+  is_tied: Bool = false,     // It carries on the note before, and isn't played afresh.
+  starts_tie: Bool = false,  // A rest may have one too, which holds nothing.
   follows_space: Bool = false,
   starts_triplet: Bool = false,
 }
