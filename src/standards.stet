@@ -10,6 +10,11 @@ export mutation post_all(user: User, edit db: State, edit tx: Tx) {
   access.check_curator(user)
   titles = access.tunebook(db).map(id => access.tune_in_book(db, id).details.title)
   for details in standards.filter(it => not titles.has(it.title)) {
+    // No tune goes, so no report is left without one.
+    invariant every id: Text {
+      if (old db).tunes.row(id) is not none { db.tunes.row(id) is not none }
+    }
+
     db.tunes.insert(tx.new_id(), Tune(user.id, tx.now, details))
   }
 }
