@@ -1,17 +1,20 @@
 # Notes
 
 ## Open questions
-- **Should a double bar right before a first ending count as the start of its part?** Here any double bar before the first ending keeps that ending in, so `gfg dBG||1 ABA AGF:|2 AGF G3||` still misses a tune whose part began earlier. Passing over that one would find the tune.
-- **What if leaving out a first ending leaves under 4 notes?** Here the fragment is refused like any other that's too short, even if a tune was typed just so, as in `AB|1 cd:|2 e`. With `|:` in front it finds that tune. Keeping the ending in such a fragment would also do, but would count it against the rule.
+None.
 
 ## Rules that always hold
 
 ### Matching
-- A search lists every tune in the tunebook that contains its fragment, and no other.
+- A search lists every tune in the tunebook that's an exact match, a variation or a loose match, and no other.
 - A match is exact if every step between neighboring notes is the same. It's a variation if changing one note's pitch would make it exact. A note that's added or left out isn't a variation.
-- A fragment that's typed just as a tune was, in the same key, finds that tune exactly.
-- Moving a tune or a fragment to another key or octave never changes what it matches.
-- An exact match always ranks above a variation.
+- A melody's outline is its notes with octaves ignored, and then each run of one pitch taken as one note. A fragment's is cut to its first 24 notes, for loose matches alone.
+- A slip is one note of an outline changed, added or left out. A tune's slips are the fewest that turn the fragment's outline, in any key, into an unbroken passage of the tune's.
+- A tune is a loose match if it's neither exact nor a variation, and has no more slips than README.md's table allows.
+- Striking one of a fragment's notes again, or moving one by an octave, never loses a tune that was a loose match, so long as the fragment is still accepted.
+- A fragment that's accepted, and is typed just as a tune was, in the same key, finds that tune exactly.
+- Moving a tune or a fragment to another key or octave never changes what it matches, where, or with how many slips.
+- An exact match always ranks above a variation, and a variation above a loose match. Loose matches make no difference to which of the others are listed, or to their order.
 
 ### Who may do what
 - A visitor can only join, sign in or reset a password. They can't read the board.
@@ -22,7 +25,7 @@
 - Only the seeker can edit their search, declare it solved or reopen it. A curator can't.
 - Only the seeker or a curator can take a search down.
 - Any member can leave a lead on a search. Only its author or a curator can delete it, though it goes if the search does.
-- A search can only be solved by a tune that's in the tunebook and matches it at that moment. It stays solved whatever happens to that tune, until its seeker reopens it.
+- A search can only be solved by a tune that's in the tunebook and matches it at that moment, in any of the three ways. It stays solved whatever happens to that tune, until its seeker reopens it.
 - Only a curator can remove a tune from the tunebook, or put it back.
 - A removed tune matches nothing. Only its poster and the curators can see it, or why it was removed.
 - Only curators see email addresses, and members' reports of faulty tunes.
@@ -44,12 +47,18 @@
 - A tune is matched as it's played, with its repeats and endings. So is a fragment, but it doesn't go round a repeat at its start or its end, unless that has both endings and a sign where it begins. Its limit of 128 notes counts those that it repeats.
 - A second ending that no double bar or `|:` closes is as long as the first, so `|:A|1B:|2c|d|e:|` repeats `d|e`. A `:|` that closes the second ending itself repeats the whole part.
 - If a fragment has both endings, and no `|:`, `:|` or double bar comes before its first ending, it's matched and counted as going straight into the second ending. The form says so, and that `|:` at the start brings the first ending back. Both endings means a first that's closed by `:|`, with a second straight after it. So `A|1B|2c` is played straight through, as such a tune is.
+- Any double bar before a fragment's first ending keeps that ending in, even one right before it, as in `gfg dBG||1 ABA AGF:|2 AGF G3||`.
+- A fragment that's left with under 4 notes once its first ending is out is refused, even if a tune was typed just so, as in `AB|1 cd:|2 e`.
 - Rests, grace notes and ornaments are ignored, and tied notes count as one. A tune's ties follow the order that it's played in.
 - A `!` starts an ornament if another closes it before any space or bar line. Otherwise it's a line break, as in older ABC. A chord or a grace note has to be closed within its bar. Where that would refuse notes that were already saved, the spaces and bar lines between the marks became `_`.
 - In a tune that has a fragment exactly, only the exact passages are marked. A match shows its first passage as it's played, so a bar may appear twice. It has at most 16 notes either side of the passage, and like a card on the board it stops after 256 notes and rests.
-- Among matches that are equally close, the newest tune comes first.
+- A loose match marks one passage, which is the one with the fewest slips. Among equals, it's the one that starts first as it's played, and then the longest. Every note of its runs is marked, and every note of a changed or extra run is picked out.
+- A loose match says how many slips it has and what each is, or that the outline is the same. It names a run by its first note, and numbers the fragment's notes as they're played. Its change of key is the shorter way, and upward for a tritone.
+- Loose matches with fewer slips come first. Among matches that are equally close, the newest tune comes first.
+- The finder, a search's page and an open search's card count loose matches apart from the other two kinds.
+- Once a fragment has 4 to 128 notes, the form says if its outline is too short for loose matches, or if only its opening is used for them.
 - A tune or a search that's being typed or edited is kept on the device, for that account, until it's saved or canceled.
-- A solved search can't be edited until it's reopened. It keeps the name that its tune had when it was accepted, even if that tune is removed, and says so if the tune has gone or no longer matches.
+- A solved search can't be edited until it's reopened. It keeps the name that its tune had when it was accepted, even if that tune is removed, and says so if the tune has gone or is no longer a match of any kind.
 - A curator has to say why they remove a tune. Its poster can still edit it, and it stays out until a curator puts it back. They may also post it again, as a new tune.
 - Members' names needn't be unique.
 - A member has one report per tune, and a second replaces it. A tune's reports close when it's removed or deleted.
