@@ -77,3 +77,70 @@ inline fn has_in_any_key(tails: InEachKey, size: Size) -> Bool {
   for up in 0..lanes { in_any |= tails[up] }
   (in_any >> size) & 1 == 1
 }
+
+// ## What its slips are
+
+// What the tune does. `at` is a position in the passage, and `wanted_at` one in the fragment.
+pub type Slip = changed(at: Size, wanted_at: Size) | extra(at: Size) | missing(wanted_at: Size)
+
+// The slips turn the fragment's outline, moved `up` by so many semitones, into `tune[start..end]`.
+pub data Alignment { start: Size, end: Size, up: Size, slips: List<Slip> }
+
+// Gives the longest passage that's as near as the one that was found, and starts where it does.
+pub fn align(tune: [Interval], wanted: [Interval], found: Nearest) -> Alignment {
+  start = found.start
+  for end in reverse start..=min(start + wanted.size + found.slips, tune.size) {
+    for up in 0..12 {
+      costs = costs_of_tails(tune[start..end], wanted, up)
+      if costs[0][0] == found.slips {
+        return Alignment { start, end, up, slips: tell(tune[start..end], wanted, up, costs) }
+      }
+    }
+  }
+
+  panic("`nearest` found a passage with that many slips")
+}
+
+// `result[at][wanted_at]` is the fewest slips between what's left of each from there on.
+fn costs_of_tails(passage: [Interval], wanted: [Interval], up: Size) -> List<List<Int>> {
+  var costs = List.filled(passage.size + 1, List<Int>())
+  for at in reverse 0..=passage.size {
+    var row = List.filled(wanted.size + 1, 0)
+    for wanted_at in reverse 0..=wanted.size {
+      row[wanted_at] = if at == passage.size or wanted_at == wanted.size {
+        passage.size - at + wanted.size - wanted_at
+      } else {
+        paired = costs[at + 1][wanted_at + 1] + Int(differs(passage[at], wanted[wanted_at], up))
+        min(paired, min(costs[at + 1][wanted_at], row[wanted_at + 1]) + 1)
+      }
+    }
+
+    costs[at] = row
+  }
+
+  costs
+}
+
+fn differs(note: Interval, wanted: Interval, up: Size) -> Bool { (wanted + up) % 12 != note }
+
+// Walks through both, always taking a way that needs no more slips than it has to.
+fn tell(passage: [Interval], wanted: [Interval], up: Size, costs: [List<Int>]) -> List<Slip> {
+  var slips = List<Slip>(), at = 0, wanted_at = 0
+  while at < passage.size or wanted_at < wanted.size {
+    left = costs[at][wanted_at]
+    can_pair = at < passage.size and wanted_at < wanted.size
+    is_changed = can_pair and differs(passage[at], wanted[wanted_at], up)
+    if can_pair and costs[at + 1][wanted_at + 1] + Int(is_changed) == left {
+      if is_changed { slips.push(:changed(at, wanted_at)) }
+      (at, wanted_at) = (at + 1, wanted_at + 1)
+    } else if at < passage.size and costs[at + 1][wanted_at] + 1 == left {
+      slips.push(:extra(at))
+      at += 1
+    } else {
+      slips.push(:missing(wanted_at))
+      wanted_at += 1
+    }
+  }
+
+  slips
+}

@@ -28,3 +28,46 @@ test "the nearest passage is the one that trying them all finds" (memory: Memory
 
   expect nearest(outlines.of(tune), outline) == due
 }
+
+fn aligned(tune: [Interval]) -> Alignment { align(tune, wanted, nearest(tune, wanted) else never) }
+
+test "a slip is a note that the tune changes, adds or lacks" {
+  expect aligned([0, 4, 7, 10, 0, 4, 2, 11]).slips == [:changed(3, 3)]
+  expect aligned([0, 4, 7, 9, 11, 0, 4, 2, 11]).slips == [:extra(4)]
+  expect aligned([0, 4, 7, 9, 4, 2, 11]).slips == [:missing(4)]
+}
+
+test "a passage takes in a wrong note at either end, since it's then earlier or longer" {
+  expect aligned([3, 1, 4, 7, 9, 0, 4, 2, 10, 3])
+    == Alignment { start: 1, end: 9, up: 0, slips: [:changed(0, 0), :changed(7, 7)] }
+}
+
+test "the passage is the first and longest, and its slips turn the fragment into it" (
+  memory: Memory,
+) {
+  (tune, outline) = (outlines.of(memory.tune()), outlines.of_fragment(memory.fragment()))
+  due = plain_slips.loose_stretch(memory.tune(), memory.fragment()) else return
+  found = align(tune, outline, nearest(tune, outline) else never)
+  expect (found.start, found.end, found.slips.size) == (due.start, due.end, due.slips)
+
+  passage = tune[found.start..found.end]
+  var notes = outline.map(note => Interval((note + found.up) % 12)), added = 0
+  for slip in found.slips {
+    match slip {
+      :changed(at, wanted_at) => {
+        expect at == wanted_at + added and notes[at] != passage[at]
+        notes[at] = passage[at]
+      }
+      :extra(at) => {
+        notes.insert(at, passage[at])
+        added += 1
+      }
+      :missing(wanted_at) => {
+        _ = notes.remove(wanted_at + added)
+        added -= 1
+      }
+    }
+  }
+
+  expect notes == passage
+}
