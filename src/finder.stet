@@ -14,7 +14,7 @@ import ./tunes { ShownTune }
 part proofs/finder
 
 pub data Match { tune: ShownTune, poster: Text, posted_at: Moment, finding: Finding }
-pub data Tally { exact: Int = 0, variations: Int = 0 }
+pub data Tally { exact: Int = 0, variations: Int = 0, loose: Int = 0 }
 pub data Results { tally: Tally, page: Size, page_count: Size, matches: List<Match> }
 
 // ## What the seeker should get
@@ -27,16 +27,27 @@ spec fn tunes_with(
   book.filter(((_, tune)) => matching.closeness(tune.pitches, wanted) == closeness)
 }
 
-// The exact matches and then the variations, each newest first.
+// Those with the fewest slips come first.
+spec fn loose_matches(book: [(Text, Tune)], wanted: [Pitch]) -> List<(Text, Tune)> {
+  tunes_with(book, wanted, :loose(0))
+    + tunes_with(book, wanted, :loose(1))
+    + tunes_with(book, wanted, :loose(2))
+    + tunes_with(book, wanted, :loose(3))
+}
+
+// The exact matches, the variations and then the loose matches. Among equals, the newest is first.
 spec fn all_matches(db: State, wanted: [Pitch]) -> List<(Text, Tune)> {
   book = access.unremoved_tunes(db)
-  tunes_with(book, wanted, :exact) + tunes_with(book, wanted, :variation)
+  tunes_with(book, wanted, :exact)
+    + tunes_with(book, wanted, :variation)
+    + loose_matches(book, wanted)
 }
 
 pub spec fn is_tally_of(tally: Tally, db: State, scrap: Fragment) -> Bool {
   (book, wanted) = (access.unremoved_tunes(db), findings.fragment_pitches(scrap))
   tally.exact == tunes_with(book, wanted, :exact).size
     and tally.variations == tunes_with(book, wanted, :variation).size
+    and tally.loose == loose_matches(book, wanted).size
 }
 
 spec fn shows(found: Match, id: Str, tune: Tune, scrap: Fragment) -> Bool {
@@ -158,5 +169,6 @@ fn tally_of(found: [Closeness?]) -> Tally {
   Tally {
     exact: found.count(it => it is some(:exact)),
     variations: found.count(it => it is some(:variation)),
+    loose: found.count(it => it is some(:loose(_))),
   }
 }

@@ -1,9 +1,11 @@
 // Turns a match between pitches back into what a player looks for: bars and notes on the page.
 import ../share/fragment { Fragment }
+import ../share/outlines
 import ../share/repeats
 import ../share/score { Bar, Marks, Note, Pitch, Score }
 import ../share/tune_details { TuneDetails }
 import ./matching { Closeness, Fit }
+import ./slips
 
 // The tune's note that differs. `position` counts the fragment's notes from 1.
 pub data OddNote { position: Int, letter: Text, semitones_above: Int }
@@ -19,7 +21,7 @@ pub data Passage {
   odd_note: OddNote?,
 }
 
-// `bars` and `marks` cover every passage that's as close as the first.
+// `bars` and `marks` cover every passage that's as close as the first. A loose match has only one.
 pub data Finding { closeness: Closeness, first: Passage, bars: List<Int>, marks: Marks }
 
 data PlayedNote { id: Int, bar: Int, turn: Int, note: Note }
@@ -131,12 +133,13 @@ pub fn find(tune: TuneDetails, scrap: Fragment) -> Finding? {
   // Those need notes that can be read.
   claim never panics except [TuneDetails.score, Fragment.score]
   claim result?.closeness == matching.closeness(tune_pitches(tune), fragment_pitches(scrap))
-  claim if result is some(found) {
+  claim if result is some(found) and found.closeness is not :loose(_) {
     gathers(found, passages_in(as_played(tune.score()), fragment_pitches(scrap), found.closeness))
   }
 
   (played, wanted) = (as_played(tune.score()), fragment_pitches(scrap))
   closeness = try matching.closeness(pitches_of(played), wanted)
+  if closeness is :loose(_) { return gather(closeness, [loose_passage(played, wanted)]) }
   gather(closeness, passages_in(played, wanted, closeness))
 }
 
@@ -176,15 +179,7 @@ fn describe(notes: [PlayedNote], wanted: [Pitch], fit: Fit) -> Passage {
   claim covers(result, notes, fit)
 
   shift = matching.shift_at(pitches_of(notes), wanted, 0)
-  var passage = Passage {
-    bars: distinct(notes.map(played => played.bar)),
-    first_turn: notes[0].turn,
-    last_turn: notes[notes.size - 1].turn,
-    marks: Marks { matched: notes.map(played => played.id) },
-    semitones_above: shift,
-    odd_note: none,
-  }
-
+  var passage = passage_of(notes, shift)
   if fit is :variation(at) {
     odd = notes[at]
     semitones_above = odd.note.pitch() - (wanted[at] + shift)
@@ -193,6 +188,40 @@ fn describe(notes: [PlayedNote], wanted: [Pitch], fit: Fit) -> Passage {
   }
 
   passage
+}
+
+fn loose_passage(played: [PlayedNote], wanted: [Pitch]) -> Passage {
+  melody = pitches_of(played)
+  nearest = slips.within_allowance(melody, wanted) else panic("it's a loose match")
+  found = slips.align(outlines.of(melody), outlines.of_fragment(wanted), nearest)
+
+  // The passage's run number n is the notes from `edges[n]` up to `edges[n + 1]`.
+  edges = (outlines.run_starts(melody) + [melody.size])[found.start..=found.end]
+
+  // Each outline is measured from its own first note.
+  shift = shorter_way(melody[0] - wanted[0] + found.up)
+  var passage = passage_of(played[edges[0]..edges[edges.size - 1]], shift)
+  for slip in found.slips {
+    if slip is :changed(at, _) | :extra(at) {
+      passage.marks.odd += played[edges[at]..edges[at + 1]].map(odd => odd.id)
+    }
+  }
+
+  passage
+}
+
+// A tritone is as far either way, and counts as upward.
+fn shorter_way(semitones: Int) -> Int { (semitones + 5).floor_mod(12) - 5 }
+
+fn passage_of(notes: [PlayedNote], semitones_above: Int) -> Passage {
+  Passage {
+    bars: distinct(notes.map(played => played.bar)),
+    first_turn: notes[0].turn,
+    last_turn: notes[notes.size - 1].turn,
+    marks: Marks { matched: notes.map(played => played.id) },
+    semitones_above,
+    odd_note: none,
+  }
 }
 
 fn distinct(numbers: [Int]) -> List<Int> {

@@ -1,5 +1,7 @@
 // Finds a fragment in tunes. Here a melody is only its pitches.
+import ../share/outlines { SlipCount }
 import ../share/score { Pitch }
+import ./slips
 
 part proofs/matching
 
@@ -73,12 +75,21 @@ pub fn shift_at(tune: [Pitch], fragment: [Pitch], start: Int) -> Int {
 
 // ## A whole tune
 
-pub type Closeness = exact | variation
+pub type Closeness = exact | variation | loose(slips: SlipCount)
 
-// Returns none if the tune doesn't contain the fragment. No new fragment is too short to compare,
-// but earlier releases saved some that are, and those match nothing.
+// Returns none if the tune isn't a match of any kind.
 pub fn closeness(tune: [Pitch], fragment: [Pitch]) -> Closeness? {
   claim never panics
+
+  if note_for_note(tune, fragment) is some(how_close) { return how_close }
+  :loose((try slips.within_allowance(tune, fragment)).slips)
+}
+
+// Returns none unless the tune is exact or a variation. No new fragment is too short to compare,
+// but earlier releases saved some that are, and those match nothing.
+pub fn note_for_note(tune: [Pitch], fragment: [Pitch]) -> Closeness? {
+  claim never panics
+  claim result is not some(:loose(_))
   claim if fragment.size < fewest_notes { result is none }
   claim if fragment.size >= fewest_notes {
     (result is some(:exact))
@@ -196,7 +207,12 @@ pub fn rank(found: [Closeness?]) -> List<Int> {
   claim every i in result { 0 <= i < found.size }
   claim every i in 0..found.size { result.has(i) == (found[i] is not none) }
   claim result
-    == positions_of(found, :exact, found.size) + positions_of(found, :variation, found.size)
+    == positions_of(found, :exact, found.size)
+      + positions_of(found, :variation, found.size)
+      + positions_of(found, :loose(0), found.size)
+      + positions_of(found, :loose(1), found.size)
+      + positions_of(found, :loose(2), found.size)
+      + positions_of(found, :loose(3), found.size)
 
   // No tune is listed twice.
   claim every lower in 0..result.size {
@@ -210,7 +226,7 @@ pub fn rank(found: [Closeness?]) -> List<Int> {
     }
   }
 
-  var exact = List<Int>(), variations = List<Int>()
+  var exact = List<Int>(), variations = List<Int>(), by_slips = List.filled(4, List<Int>())
   for i, how_close in found {
     invariant exact == positions_of(found, :exact, i)
     invariant variations == positions_of(found, :variation, i)
@@ -218,11 +234,12 @@ pub fn rank(found: [Closeness?]) -> List<Int> {
     match how_close {
       some(:exact) => exact.push(i)
       some(:variation) => variations.push(i)
+      some(:loose(count)) => by_slips[count].push(i)
       none => {}
     }
   }
 
-  exact + variations
+  exact + variations + by_slips[0] + by_slips[1] + by_slips[2] + by_slips[3]
 }
 
 // ## Any key

@@ -38,6 +38,13 @@ test "exact matches come first, and ties keep their order" {
   expect rank([]).is_empty()
 }
 
+test "loose matches come last, with the fewest slips first" {
+  found: List<Closeness?> = [
+    :loose(3), :loose(1), none, :variation, :loose(0), :loose(2), :loose(1), :exact,
+  ]
+  expect rank(found) == [7, 3, 4, 1, 6, 5, 0]
+}
+
 fn steps(melody: [Pitch]) -> List<Int> {
   List.filled_by(melody.size - 1, i => melody[i + 1] - melody[i])
 }
@@ -88,5 +95,10 @@ test "a whole tune is as close as its closest passage" (
     none
   }
 
-  expect closeness(tune, fragment) == best
+  expect note_for_note(tune, fragment) == best
+  expect if best is none {
+    closeness(tune, fragment) is none | some(:loose(_))
+  } else {
+    closeness(tune, fragment) == best
+  }
 }

@@ -63,14 +63,19 @@ const pitches: List<Pitch> = [0, 2, 6, 7, -12, 14]
 pub type Lapse = change(u8) | add(u8) | leave_out | nothing
 
 // A tune, and a stretch of it that's remembered with some lapses and in some key.
-pub data Memory { notes: [u8; 40], variety: u8, from: u8, size: u8, lapses: [(u8, Lapse); 4], up: u8 }
+pub data Memory {
+  notes: [u8; 40],
+  variety: u8,
+  from: u8,
+  size: u8,
+  lapses: [(u8, Lapse); 4],
+  up: u8,
+}
 
 fn Memory.pitch(self, pick: u8) -> Pitch { pitches[Int(pick) % (2 + Int(@variety) % 5)] }
 
 // Generated numbers lean toward a few values, which would make mostly drones.
-pub fn Memory.tune(self) -> List<Pitch> {
-  List.filled_by(40, at => @pitch(@notes[at] +% u8(at)))
-}
+pub fn Memory.tune(self) -> List<Pitch> { List.filled_by(40, at => @pitch(@notes[at] +% u8(at))) }
 
 pub fn Memory.fragment(self) -> List<Pitch> {
   start = Int(@from) % 24

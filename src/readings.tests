@@ -78,7 +78,7 @@ test "a scrap that starts partway through a part goes straight into its second e
     expect tab.is_visible("10 notes") and remarks(tab) == [about_endings]
 
     look_for(tab, "|:gfg dBG|1 ABA AGF:|2 AGF G3||")
-    expect tab.texts(css(".tally")) == ["No matches yet"]
+    expect tab.texts(css(".tally")) == ["1 loose match"]
     expect remarks(tab) == ["As it's played, with its repeats, that's 22 notes."]
   })
 }

@@ -1,6 +1,7 @@
 // Finds a fragment's outline in a tune's, in any key. A slip is one note changed, added or left
 // out.
 import ../share/outlines { Interval, SlipCount, most_fragment_notes, most_slips }
+import ../share/score { Pitch }
 
 // ## Where the nearest passage starts
 
@@ -13,10 +14,18 @@ type Tails = u32
 const lanes = 16
 type InEachKey = [Tails; lanes]
 
+// Returns none if the tune has more slips than the fragment allows.
+pub fn within_allowance(tune: [Pitch], fragment: [Pitch]) -> Nearest? {
+  wanted = outlines.of_fragment(fragment)
+  allowed = try outlines.slips_allowed(wanted.size)
+  found = try nearest(outlines.of(tune), wanted)
+  if found.slips <= allowed { found } else { none }
+}
+
 // Of the passages with the fewest slips, finds the first, unless they have more than any fragment
 // allows. Every search does this for every tune, so it's Wu and Manber's algorithm, which takes a
 // few instructions for each of the tune's notes, whatever they are.
-pub simd fn nearest(tune: [Interval], wanted: [Interval]) -> Nearest? {
+simd fn nearest(tune: [Interval], wanted: [Interval]) -> Nearest? {
   require most_slips < wanted.size <= most_fragment_notes
 
   opened_by = tails_by_first_note(wanted)

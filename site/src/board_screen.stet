@@ -79,6 +79,7 @@ view SearchCard(card: Card) {
           class="badge"
           class.success={card.tally.exact > 0}
           class.warning={card.tally.exact == 0 and card.tally.variations > 0}
+          class.hue-1={card.tally.exact + card.tally.variations == 0 and card.tally.loose > 0}
         >
           {wording.tally(card.tally)}
         </span>

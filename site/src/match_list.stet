@@ -49,6 +49,7 @@ view MatchCard(found: Match, children: view()) {
       match @finding.closeness {
         :exact => <span class="badge success">"Exact"</span>
         :variation => <span class="badge warning">"Variation"</span>
+        :loose(_) => <span class="badge hue-1">"Loose match"</span>
       }
     </div>
     <small class="muted">

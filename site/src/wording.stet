@@ -3,18 +3,32 @@ import ../../src/finder { Tally }
 import ../../src/findings { Finding, OddNote }
 
 pub fn tally(found: Tally) -> Text {
-  exact = found.exact.with_noun("exact match", "exact matches")
-  variations = found.variations.with_noun("variation", "variations")
-  match (found.exact, found.variations) {
-    (0, 0) => "No matches yet"
-    (_, 0) => exact
-    (0, _) => variations
-    else => "{exact} and {variations}"
+  var counts = List<Text>()
+  if found.exact > 0 {
+    counts.push(found.exact.with_noun("exact match", "exact matches"))
   }
+
+  if found.variations > 0 {
+    counts.push(found.variations.with_noun("variation", "variations"))
+  }
+
+  if found.loose > 0 {
+    counts.push(found.loose.with_noun("loose match", "loose matches"))
+  }
+
+  if counts.is_empty() { "No matches yet" } else { listed(counts) }
+}
+
+// Gives a text such as "a, b and c".
+fn listed(parts: [Text]) -> Text {
+  last = parts.size - 1
+  if last == 0 { parts[0] } else { "{parts[..last].join(", ")} and {parts[last]}" }
 }
 
 pub fn finding(found: Finding) -> Text {
-  var text: Text = "In {bars(found.first.bars)}, {shift(found.first.semitones_above)}."
+  above = found.first.semitones_above
+  moved = if found.closeness is :loose(_) { change_of_key(above) } else { shift(above) }
+  var text: Text = "In {bars(found.first.bars)}, {moved}."
   if found.first.odd_note is some(odd) { text.add(" {difference(odd)}") }
   elsewhere = found.bars.filter(number => not found.first.bars.has(number))
   if not elsewhere.is_empty() { text.add(" Also in {bars(elsewhere)}.") }
@@ -35,6 +49,10 @@ fn bars(numbers: [Int]) -> Text {
 
 fn shift(semitones: Int) -> Text {
   if semitones == 0 { "at the same pitch" } else { distance(semitones) }
+}
+
+fn change_of_key(semitones: Int) -> Text {
+  if semitones == 0 { "in the same key" } else { distance(semitones) }
 }
 
 fn difference(odd: OddNote) -> Text {
