@@ -5,10 +5,15 @@ import ../share/repeats
 import ../share/score { Bar, Marks, Note, Pitch, Score }
 import ../share/tune_details { TuneDetails }
 import ./matching { Closeness, Fit }
-import ./slips
+import ./slips { Slip }
 
 // The tune's note that differs. `position` counts the fragment's notes from 1.
 pub data OddNote { position: Int, letter: Text, semitones_above: Int }
+
+// A run of a loose match, named by its first note. `position` counts the fragment's notes from 1.
+pub data TuneNote { bar: Int, letter: Text }
+pub data FragmentNote { position: Int, letter: Text }
+pub type ShownSlip = changed(TuneNote, FragmentNote) | extra(TuneNote) | missing(FragmentNote)
 
 // One place where a tune has the fragment. Its bars are in the order that they're played. A turn is
 // a position in what `repeats.unfold` gives, so a bar that's repeated has two.
@@ -19,6 +24,7 @@ pub data Passage {
   marks: Marks,
   semitones_above: Int,
   odd_note: OddNote?,
+  slips: List<ShownSlip> = [],
 }
 
 // `bars` and `marks` cover every passage that's as close as the first. A loose match has only one.
@@ -59,6 +65,10 @@ fn notes_in(bars: [Bar]) -> List<PlayedNote> {
 
 fn as_played(written: Score) -> List<PlayedNote> { notes_in(repeats.unfold(written)) }
 
+fn as_remembered(scrap: Fragment) -> List<PlayedNote> {
+  notes_in(repeats.unfold_fragment(scrap.score()))
+}
+
 fn pitches_of(notes: [PlayedNote]) -> List<Pitch> { notes.map(played => played.note.pitch()) }
 
 pub fn played_pitches(written: Score) -> List<Pitch> {
@@ -74,7 +84,7 @@ pub fn fragment_pitches(scrap: Fragment) -> List<Pitch> {
   claim scrap.is_acceptable() == (4 <= result.size <= 128)
   claim result == melody_of(repeats.unfold_fragment(scrap.score()))
 
-  pitches_of(notes_in(repeats.unfold_fragment(scrap.score())))
+  pitches_of(as_remembered(scrap))
 }
 
 pub fn contains(tune: TuneDetails, scrap: Fragment) -> Bool {
@@ -139,7 +149,10 @@ pub fn find(tune: TuneDetails, scrap: Fragment) -> Finding? {
 
   (played, wanted) = (as_played(tune.score()), fragment_pitches(scrap))
   closeness = try matching.closeness(pitches_of(played), wanted)
-  if closeness is :loose(_) { return gather(closeness, [loose_passage(played, wanted)]) }
+  if closeness is :loose(_) {
+    return gather(closeness, [loose_passage(played, as_remembered(scrap))])
+  }
+
   gather(closeness, passages_in(played, wanted, closeness))
 }
 
@@ -190,8 +203,8 @@ fn describe(notes: [PlayedNote], wanted: [Pitch], fit: Fit) -> Passage {
   passage
 }
 
-fn loose_passage(played: [PlayedNote], wanted: [Pitch]) -> Passage {
-  melody = pitches_of(played)
+fn loose_passage(played: [PlayedNote], remembered: [PlayedNote]) -> Passage {
+  (melody, wanted) = (pitches_of(played), pitches_of(remembered))
   nearest = slips.within_allowance(melody, wanted) else panic("it's a loose match")
   found = slips.align(outlines.of(melody), outlines.of_fragment(wanted), nearest)
 
@@ -207,7 +220,22 @@ fn loose_passage(played: [PlayedNote], wanted: [Pitch]) -> Passage {
     }
   }
 
+  wanted_starts = outlines.run_starts(wanted)
+  passage.slips = found.slips.map(slip => match slip {
+    :changed(at, wanted_at) => :changed(tune_note(played[edges[at]]), fragment_note(remembered, wanted_starts[wanted_at]))
+    :extra(at) => :extra(tune_note(played[edges[at]]))
+    :missing(wanted_at) => :missing(fragment_note(remembered, wanted_starts[wanted_at]))
+  })
+
   passage
+}
+
+fn tune_note(played: PlayedNote) -> TuneNote {
+  TuneNote { bar: played.bar, letter: played.note.letter() }
+}
+
+fn fragment_note(remembered: [PlayedNote], at: Size) -> FragmentNote {
+  FragmentNote { position: at + 1, letter: remembered[at].note.letter() }
 }
 
 // A tritone is as far either way, and counts as upward.

@@ -2,11 +2,13 @@
 import test_tabs { BrowserTab, css }
 import server/scenarios { TestClient, wait }
 import ../share/fragment { Fragment }
+import ../share/keys { Key }
 import ../share/search_details { SearchDetails }
 import ../share/tune_details { TuneDetails }
 import ./account { joined, signed_in }
 import ./main { play }
 import ./searches
+import ./standards
 import ./tunes
 
 with scenarios, test_tabs
@@ -39,6 +41,13 @@ fn look_for(tab: BrowserTab, notes: Str) {
 
 fn titles(tab: BrowserTab) -> List<Text> { tab.texts(css(".match h3")) }
 fn findings(tab: BrowserTab) -> List<Text> { tab.texts(css(".finding")) }
+
+fn slip_counts(tab: BrowserTab) -> List<Text> {
+  findings(tab)
+    .filter(it => it.contains("slip"))
+    .map(it => Text(it.cut('.').1?.cut(':').0.trim() else never))
+}
+
 fn marked(tab: BrowserTab) -> Text { tab.texts(css(".matched .letter")).join("") }
 
 test "loose matches come after the variations, with the fewest slips and then the newest first" {
@@ -50,11 +59,19 @@ test "loose matches come after the variations, with the fewest slips and then th
     expect tab.texts(css(".match .badge"))
       == ["Exact", "Variation", "Loose match", "Loose match", "Loose match", "Loose match"]
     expect tab.texts(css(".odd .letter")) == ["A", "B", "D", "E"]
+    expect findings(tab)[2..] == [
+      "In bars 1–2, in the same key. No slips: the outline is the same.",
+      "In bars 1–2, in the same key. 1 slip: this tune lacks the c (your note 5).",
+      "In bars 1–2, in the same key. 1 slip: this tune has an extra B in bar 1.",
+      "In bars 1–2, in the same key. 2 slips: this tune has an extra D in bar 1 and has an extra E in bar 2.",
+    ]
 
     tab.type("Key", "D major")
     look_for(tab, "DFA Bdf|ecA GED")
     expect titles(tab) == ["One", "Two", "Three", "Five", "Four", "Six"]
     expect findings(tab).all(it => it.starts_with("In bars 1–2, a tone lower."))
+    expect slip_counts(tab) == ["No slips", "1 slip", "1 slip", "2 slips"]
+    expect findings(tab)[3].ends_with("lacks the d (your note 5).")
   })
 }
 
@@ -69,6 +86,9 @@ test "a scrap with no octaves finds its tunes, and a saved search and its card c
     expect tab.texts(css(".tally")) == ["6 loose matches"]
     expect titles(tab) == ["Three", "One", "Five", "Four", "Two", "Six"]
     expect findings(tab).all(it => it.starts_with("In bars 1–2, in the same key."))
+    expect slip_counts(tab) == ["No slips", "No slips", "1 slip", "1 slip", "1 slip", "2 slips"]
+    expect findings(tab)[4]
+      .ends_with("has another note (A in bar 2) in place of the B (your note 8).")
   })
 }
 
@@ -118,7 +138,75 @@ test "a change of key is given by the shorter way, and upward for a tritone" {
       ("F#, F#, A#, C# D# F# A#", "a tritone higher"),
     ] {
       look_for(tab, notes)
-      expect findings(tab).size == 1 and findings(tab)[0].starts_with("In bar 1, {change}.")
+      expect findings(tab) == ["In bar 1, {change}. No slips: the outline is the same."]
     }
+  })
+}
+
+test "a slip names a run by its first note, and counts the fragment's notes as they're played" {
+  play(() => {
+    tab = finder_with("CEG ^Ff#|AdB|GFD")
+    look_for(tab, "C z |:C:| E2-E G F# A dB cC GFD")
+    expect findings(tab)
+      == ["In bars 1–3, in the same key. 1 slip: this tune lacks the c (your note 10)."]
+    look_for(tab, "C z |:C:| E2-E G A dB GFD")
+    expect findings(tab)
+      == ["In bars 1–3, in the same key. 1 slip: this tune has an extra F♯ in bar 1."]
+  })
+}
+
+test "a longer outline is allowed more slips" {
+  play(() => {
+    tab = finder_with("CEG Ace|dBG FDC")
+    for notes in ["C C E G A c", "C E A c e d B", "C E A c e d B F D C"] {
+      look_for(tab, notes)
+      expect tab.texts(css(".tally")) == ["No matches yet"]
+    }
+
+    look_for(tab, "C C E G A c e")
+    expect findings(tab) == ["In bar 1, in the same key. No slips: the outline is the same."]
+    look_for(tab, "C E A c e d B G")
+    expect slip_counts(tab) == ["1 slip"]
+    look_for(tab, "C E A c e d c B G F D C")
+    expect slip_counts(tab) == ["2 slips"]
+  })
+}
+
+test "only the first 24 notes of an outline are compared, and 16 are allowed three slips" {
+  play(() => {
+    tab = finder_with("CEG Ace|dBG FDE|GAB ced|cAF DEC|DEF GAB")
+    look_for(tab, "CEG Ace|dBG FDE|GAB ced|cAF DEC|gec afd")
+    expect findings(tab) == ["In bars 1–4, in the same key. No slips: the outline is the same."]
+    look_for(tab, "CEA ced|BFD EGB|ced c")
+    expect findings(tab) == [
+      "In bars 1–4, in the same key. 3 slips: this tune has an extra G in bar 1, has an extra G in bar 2 and has an extra A in bar 3.",
+    ]
+    look_for(tab, "CEA ced|BFD EGB|ced")
+    expect tab.texts(css(".tally")) == ["No matches yet"]
+  })
+}
+
+test "a loose match follows the tune as it's played, into its second ending" {
+  play(() => {
+    tab = finder_with("|:GAB dBG|1 EFE DB,D:|2 ceg afd||")
+    look_for(tab, "G A B B d B G c e g a f d")
+    expect findings(tab) == ["In bars 1, 3, in the same key. No slips: the outline is the same."]
+    expect marked(tab) == "GABdBGcegafd"
+  })
+}
+
+test "a standard is found with no octaves, or with a note or two astray" {
+  play(() => {
+    (key, notes, title, slips) = each(
+      (Key.e_dorian, "E B B A B E B A B D B A G", "Cooley's", "No slips"),
+      (Key.d_major, "FA A2 BAFA|dfed BcdA", "The Silver Spear", "1 slip"),
+    )
+    curator = signed_in("admin")
+    curator.send(Server.standards.post_all())
+    tab = curator.open_tab("/find")
+    tab.type("Key", key.label)
+    look_for(tab, notes)
+    expect titles(tab) == [title]
+    expect findings(tab)[0].starts_with("In bars 1–2, in the same key. {slips}:")
   })
 }

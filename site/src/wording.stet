@@ -1,6 +1,6 @@
 // Puts a match into a player's words.
 import ../../src/finder { Tally }
-import ../../src/findings { Finding, OddNote }
+import ../../src/findings { Finding, FragmentNote, OddNote, ShownSlip }
 
 pub fn tally(found: Tally) -> Text {
   var counts = List<Text>()
@@ -30,6 +30,7 @@ pub fn finding(found: Finding) -> Text {
   moved = if found.closeness is :loose(_) { change_of_key(above) } else { shift(above) }
   var text: Text = "In {bars(found.first.bars)}, {moved}."
   if found.first.odd_note is some(odd) { text.add(" {difference(odd)}") }
+  if found.closeness is :loose(_) { text.add(" {slips(found.first.slips)}") }
   elsewhere = found.bars.filter(number => not found.first.bars.has(number))
   if not elsewhere.is_empty() { text.add(" Also in {bars(elsewhere)}.") }
   text
@@ -58,6 +59,22 @@ fn change_of_key(semitones: Int) -> Text {
 fn difference(odd: OddNote) -> Text {
   "Note {odd.position} differs: this tune has {odd.letter}, {distance(odd.semitones_above)} than remembered."
 }
+
+fn slips(all: [ShownSlip]) -> Text {
+  if all.is_empty() { return "No slips: the outline is the same." }
+  "{all.size.with_noun("slip", "slips")}: this tune {listed(all.map(slip))}."
+}
+
+// No comma comes straight after a letter, where it would read as a lower octave.
+fn slip(shown: ShownSlip) -> Text {
+  match shown {
+    :changed(note, wanted) => "has another note ({note.letter} in bar {note.bar}) in place of {remembered(wanted)}"
+    :extra(note) => "has an extra {note.letter} in bar {note.bar}"
+    :missing(wanted) => "lacks {remembered(wanted)}"
+  }
+}
+
+fn remembered(note: FragmentNote) -> Text { "the {note.letter} (your note {note.position})" }
 
 const intervals: List<Text> = [
   "a semitone", "a tone", "a minor third", "a major third", "a fourth", "a tritone", "a fifth",
