@@ -6,6 +6,7 @@ import ./score { Pitch }
 // every key.
 pub type Interval = u8 where it < 12
 
+pub const fewest_fragment_notes = 6
 pub const most_fragment_notes = 24
 pub const most_slips = 3
 pub type SlipCount = Int where 0 <= it <= most_slips

@@ -20,7 +20,7 @@ test "a fragment's outline is cut to 24 notes, after its runs are joined" {
 }
 
 test "a longer outline allows more slips" {
-  expect [0, 5].all(size => slips_allowed(size) is none)
+  expect [0, 5].all(size => slips_allowed(size) is none) and fewest_fragment_notes == 6
   expect [6, 7, 8, 11, 12, 15, 16, 24].filter_map(size => slips_allowed(size))
     == [0, 0, 1, 1, 2, 2, 3, 3]
 }

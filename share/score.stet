@@ -53,6 +53,11 @@ pub fn Score.note_count(self) -> Int {
   @bars.sum(bar => bar.symbols.count(symbol => symbol.note is not none and not symbol.is_tied))
 }
 
+// The notes that `note_count` counts.
+pub fn Score.pitches(self) -> List<Pitch> {
+  @bars.flat_map(bar => bar.symbols.filter(it => not it.is_tied).filter_map(it => it.note?.pitch()))
+}
+
 // The note as it would be typed with no key signature, such as "F♯" or "g".
 pub fn Note.letter(self) -> Text {
   octave = @degree.floor_div(7)

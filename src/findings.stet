@@ -222,7 +222,8 @@ fn loose_passage(played: [PlayedNote], remembered: [PlayedNote]) -> Passage {
 
   wanted_starts = outlines.run_starts(wanted)
   passage.slips = found.slips.map(slip => match slip {
-    :changed(at, wanted_at) => :changed(tune_note(played[edges[at]]), fragment_note(remembered, wanted_starts[wanted_at]))
+    :changed(at, wanted_at) =>
+      :changed(tune_note(played[edges[at]]), fragment_note(remembered, wanted_starts[wanted_at]))
     :extra(at) => :extra(tune_note(played[edges[at]]))
     :missing(wanted_at) => :missing(fragment_note(remembered, wanted_starts[wanted_at]))
   })

@@ -48,6 +48,8 @@ fn slip_counts(tab: BrowserTab) -> List<Text> {
     .map(it => Text(it.cut('.').1?.cut(':').0.trim() else never))
 }
 
+fn remarks(tab: BrowserTab) -> List<Text> { tab.texts(css("form small[role=status]")) }
+
 fn marked(tab: BrowserTab) -> Text { tab.texts(css(".matched .letter")).join("") }
 
 test "loose matches come after the variations, with the fewest slips and then the newest first" {
@@ -208,5 +210,46 @@ test "a standard is found with no octaves, or with a note or two astray" {
     look_for(tab, notes)
     expect titles(tab) == [title]
     expect findings(tab)[0].starts_with("In bars 1–2, in the same key. {slips}:")
+  })
+}
+
+fn too_short(size: Int) -> Text {
+  "That's too short for loose matches. They need 6 notes, and this has {size} once repeated notes and octaves are set aside."
+}
+
+const only_the_opening = "Only the opening is used for loose matches: the first 24 notes, once repeated notes and octaves are set aside."
+
+test "either form says when an outline is too short, or when only its opening is used" {
+  play(() => {
+    ann = joined("ann")
+    id = ann.send(Server.searches.post(searches.doolin_jig))
+    tab = ann.open_tab(if each(true, false) { "/find" } else { "/searches/{id}/edit" })
+    cases: List<(Text, List<Text>)> = [
+      ("C C E G A c", [too_short(5)]),
+      ("C c C, z C", [too_short(1)]),
+      ("C C E G A c e", []),
+      ("CCEG Ace|dBG FDE|GAB ced|cAF DEC c", []),
+      ("CEG Ace|dBG FDE|GAB ced|cAF DEC|g", [only_the_opening]),
+      ("CEG Ace|dBG FDE|GAB ced|cAF DEC|gec afd", [only_the_opening]),
+      ("C |:DE:| F", ["As it's played, with its repeats, that's 6 notes."]),
+
+      // These find no matches of any kind, and the page says why.
+      ("", []),
+      ("CEG", []),
+      ("CE".repeat(65), []),
+    ]
+    for (notes, due) in cases {
+      tab.type("The notes you remember", notes)
+      expect remarks(tab) == due
+    }
+  })
+}
+
+test "the finder tells a newcomer what's forgiven" {
+  play(() => {
+    tab = joined("ann").open_tab("/find")
+    for words in ["octaves", "how often a note is struck", "missing or extra", "three such slips"] {
+      expect tab.has_text(css("hgroup"), words)
+    }
   })
 }

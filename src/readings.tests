@@ -18,7 +18,10 @@ fn look_for(tab: BrowserTab, notes: Str) {
   wait(1s)
 }
 
-fn remarks(tab: BrowserTab) -> List<Text> { tab.texts(css("form small[role=status]")) }
+// loose_matches.tests has the remarks about an outline's size.
+fn remarks(tab: BrowserTab) -> List<Text> {
+  tab.texts(css("form small[role=status]")).filter(it => not it.contains("for loose matches"))
+}
 
 const about_hyphens = "These hyphens only separate notes, and aren't read as ties."
 

@@ -20,7 +20,9 @@ view FindScreen() at "/find" in Shell {
   <hgroup>
     <h1>"How does it go?"</h1>
     <p>
-      "Four notes will do, and two bars are better. Any key is fine, and one note may be wrong."
+      "Four notes will do, and two bars are better. Any key is fine, and one note may be wrong. "
+      "From six notes on, don't worry about octaves, or how often a note is struck. "
+      "From eight, a note may also be missing or extra, and a longer scrap is forgiven up to three such slips."
     </p>
   </hgroup>
   <div class="hunt">

@@ -2,6 +2,7 @@
 import editing { Draft }
 import ../../share/fragment { Fragment }
 import ../../share/notation
+import ../../share/outlines
 import ../../share/repeats
 import ../../share/score { Score }
 import ../../share/search_details { SearchDetails }
@@ -40,19 +41,35 @@ pub view FragmentField(edit scrap: Draft<Fragment>) {
           "As it's played, with its repeats, that's {counts.played} notes."
         </small>
       }
+      if counts.is_acceptable { <OutlineRemark size={counts.in_outline}/> }
     }
   </NotesEditor>
 }
 
+view OutlineRemark(size: Size) {
+  if outlines.slips_allowed(size) is none {
+    <small role="status">
+      "That's too short for loose matches. They need {outlines.fewest_fragment_notes} notes, and this has {size} once repeated notes and octaves are set aside."
+    </small>
+  } else if size > outlines.most_fragment_notes {
+    <small role="status">
+      "Only the opening is used for loose matches: the first {outlines.most_fragment_notes} notes, once repeated notes and octaves are set aside."
+    </small>
+  }
+}
+
 // The notes that are played are the ones that are looked for, and that count toward the limit.
-data Counts { written: Int, played: Int, skips_ending: Bool }
+data Counts { written: Int, played: Int, in_outline: Size, skips_ending: Bool, is_acceptable: Bool }
 
 fn count_notes(scrap: Fragment) -> Counts? {
   written = notation.parse(scrap.notes, scrap.key) catch _ { return none }
+  played = Score { bars: repeats.unfold_fragment(written) }
   Counts {
     written: written.note_count(),
-    played: Score { bars: repeats.unfold_fragment(written) }.note_count(),
+    played: played.note_count(),
+    in_outline: outlines.of(played.pitches()).size,
     skips_ending: not repeats.skipped_ending(written).is_empty(),
+    is_acceptable: scrap.is_acceptable(),
   }
 }
 
