@@ -1,12 +1,16 @@
 // Scenes run the real main on a simulated network, disk and clock.
+import calls { Seen }
 import test_tabs { css }
-import server/scenarios { TestClient, anonymous, checkpoint }
+import server/scenarios { TestClient, anonymous, becomes_true, checkpoint }
 import ../share/fragment { Fragment }
 import ./account { joined, mailed_code, signed_in }  // `joined` is for stet eval.
+import ./answers { solve }
 import ./board
-import ./finder
+import ./curation
+import ./finder { Tally }
 import ./reset
-import ./tunes
+import ./searches { seen_search }
+import ./tunes { rewrite, seen_tune }
 
 // Starts the server and runs a scene. Put any settings that the server needs here, as in "LIMIT=5".
 pub fn play(scene: fn()) { play_on([], scene) }
@@ -24,13 +28,15 @@ fn play_on(files: [(Str, [u8])], scene: fn()) {
   scenarios.run(main, settings: settings, files: files, scene)
 }
 
-// A scene can't check a real password's hash, so the admin sets theirs again.
-fn admin_of_old_store() -> TestClient {
+// A scene can't check a real password's hash, so they set theirs again.
+fn member_of_old_store(name: Str) -> TestClient {
   since = checkpoint()
-  anonymous().send(Server.reset.send_link("admin@example.com"))
-  anonymous().send(Server.reset.set_password(mailed_code("admin", since), "a-password"))
-  signed_in("admin")
+  anonymous().send(Server.reset.send_link("{name}@example.com"))
+  anonymous().send(Server.reset.set_password(mailed_code(name, since), "a-password"))
+  signed_in(name)
 }
+
+fn admin_of_old_store() -> TestClient { member_of_old_store("admin") }
 
 // The first release saved this store. It has these tunes and searches:
 //   Tied         D major  A B =c2-|c B A G
@@ -121,6 +127,45 @@ test "the third release's searches are read afresh, and none is lost or reopened
     expect tab.texts(css(".answer p")) == [
       "That tune no longer has this fragment. It has been edited, or the notes are now read differently.",
     ]
+  })
+}
+
+// The fourth release saved this store, in which the search had no matches:
+//   Four, a tune of ann's          CEG ABce|dBG FDC
+//   Up and down, a search of bo's  CEG Ace|dBG FDC
+const fourth_release_0: [u8] = embed "fourth_release/state.0"
+const fourth_release_1: [u8] = embed "fourth_release/state.1"
+
+test "the fourth release's search gets a loose match, which only its seeker can accept"
+    with scenarios, test_tabs {
+  play_on([("data/state.0", fourth_release_0), ("data/state.1", fourth_release_1)], () => {
+    (ann, bo, curator) =
+      (member_of_old_store("ann"), member_of_old_store("bo"), admin_of_old_store())
+    tune_id = copy bo.send(Server.tunes.list())[0].id
+    search_id = copy bo.send(Server.board.list(:open)).cards[0].id
+    tab = bo.open_tab("/")
+    expect tab.texts(css(".pinned .badge")) == ["1 loose match"]
+
+    accepting = Server.answers.accept(
+      seen_search(bo, search_id),
+      tune_id,
+      Seen.of(seen_tune(bo, tune_id).value.details),
+    )
+    curator.send(Server.curation.remove(seen_tune(curator, tune_id), "Faulty"))
+    expect becomes_true(2s, () => tab.texts(css(".pinned .badge")) == ["No matches yet"])
+    expect bo.send(accepting) fails e and e.kind is :not_found
+
+    curator.send(Server.curation.restore(seen_tune(curator, tune_id)))
+    for other in [copy ann, copy curator] {
+      expect solve(other, search_id, tune_id) fails e and e.kind is :forbidden
+    }
+
+    tab.click("Up and down")
+    tab.click("That's the one: Four")
+    expect tab.texts(css(".answer p")) == ["Go to the tune"]
+    rewrite(ann, tune_id, "DEFG")
+    expect becomes_true(2s, () => tab.has_text(css(".answer"), "no longer has this fragment"))
+    expect tab.texts(css(".answer strong")) == ["Solved: it's Four"]
   })
 }
 
