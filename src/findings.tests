@@ -1,4 +1,5 @@
 import ../share/keys { Key }
+import ./plain_slips { Memory }
 
 fn search(
   tune_notes: Str,
@@ -75,4 +76,68 @@ test "typing a tune in another key or octave leaves the same notes marked" (
   in_c = search(typed(tune, 0), typed(scrap, 0))
   moved = search(typed(tune, letters_up), typed(scrap, 0), rising_keys[letters_up.floor_mod(7)])
   expect moved?.marks == in_c?.marks and moved?.closeness == in_c?.closeness
+}
+
+const note_names: List<Text> = ["C", "C#", "D", "D#", "E", "F", "F#", "G", "G#", "A", "A#", "B"]
+
+fn spelled(melody: [Pitch], up: Int = 0) -> Text {
+  melody
+    .map(pitch => {
+      octave = (pitch + up).floor_div(12)
+      note_names[(pitch + up).floor_mod(12)]
+        + if octave < 0 { ",".repeat(-octave) } else { "'".repeat(octave) }
+    })
+    .join(" ")
+}
+
+test "without what its slips name, a loose match is the fragment's outline in the key that's given" (
+  memory: Memory,
+) {
+  (tune, fragment) = (memory.tune(), memory.fragment())
+  found = search(spelled(tune), spelled(fragment)) else return
+  :loose(count) = found.closeness else return
+  passage = found.first
+  expect passage.slips.size == count and -6 < passage.semitones_above <= 6
+
+  runs = plain_slips.runs_of(tune).filter(run => run.notes.any(id => found.marks.matched.has(id)))
+  odd = runs.filter(run => found.marks.odd.has(run.notes[0]))
+  expect found.marks.matched == runs.flat_map(run => run.notes)
+  expect found.marks.odd == odd.flat_map(run => run.notes)
+  expect odd.size == passage.slips.count(slip => slip is not :missing(_))
+
+  named = passage.slips.filter_map(slip => match slip {
+    :changed(_, note) | :missing(note) => some(note.position - 1)
+    :extra(_) => none
+  })
+
+  kept = plain_slips.opening_runs(fragment).filter(run => not named.has(run.notes[0]))
+  expect kept.map(run => (run.pitch + passage.semitones_above + 12) % 12)
+    == runs.filter(run => not odd.has(run)).map(run => run.pitch)
+}
+
+test "striking a note again, or moving it by an octave, never loses a loose match" (
+  memory: Memory,
+  place: u8,
+) {
+  (tune, fragment) = (spelled(memory.tune()), memory.fragment())
+  if search(tune, spelled(fragment))?.closeness is not some(:loose(_)) { return }
+  at = Int(place) % fragment.size
+  note = fragment[at]
+  in_its_place: List<List<Pitch>> = [[note, note], [note + 12], [note - 12]]
+  for notes in in_its_place {
+    expect search(tune, spelled(fragment[..at] + notes + fragment[at + 1..])) is not none
+  }
+}
+
+test "a loose match is the same in every key and octave, even where two keys tie" (
+  memory: Memory,
+  tune_up: i8,
+  fragment_up: i8,
+) {
+  (up, also_up) = (Int(tune_up) % 25, Int(fragment_up) % 25)
+  given = search(spelled(memory.tune()), spelled(memory.fragment()))
+  moved = search(spelled(memory.tune(), up), spelled(memory.fragment(), also_up))
+  expect moved?.closeness == given?.closeness and moved?.marks == given?.marks
+  (some(was), some(now)) = (given, moved) else return
+  expect (now.first.semitones_above - was.first.semitones_above - up + also_up) % 12 == 0
 }

@@ -1,6 +1,7 @@
 // Compares the running server with a plain model of the tunebook, which shares none of its code.
 import server/scenarios { TestClient, kill, start }
 import ../share/fragment { Fragment }
+import ../share/score { Pitch }
 import ../share/search_details { SearchDetails }
 import ../share/tune_details { TuneDetails }
 import ./account { joined, signed_in }
@@ -8,6 +9,8 @@ import ./board
 import ./curation
 import ./finder { Tally }
 import ./main { play }
+import ./matching { Closeness }
+import ./plain_slips
 import ./searches
 import ./tunes { rewrite, seen_tune }
 
@@ -25,8 +28,15 @@ fn typed(melody: [Tone]) -> Text {
   text
 }
 
-data PlainTune { id: Text, melody: Melody, is_removed: Bool = false }
-data Listing { id: Text, is_exact: Bool, bars: List<Int>, notes: List<Int>, odd_notes: List<Int> }
+data PlainTune { id: Text, melody: List<Tone>, is_removed: Bool = false }
+
+data Listing {
+  id: Text,
+  closeness: Closeness,
+  bars: List<Int>,
+  notes: List<Int>,
+  odd_notes: List<Int>,
+}
 
 // Tries the fragment at every place and in every key.
 fn listing(tune: PlainTune, scrap: [Tone], slips: Int) -> Listing? {
@@ -46,11 +56,21 @@ fn listing(tune: PlainTune, scrap: [Tone], slips: Int) -> Listing? {
   places = List.filled_by(tune.melody.size, i => Int(i))
   Listing {
     id: tune.id,
-    is_exact: slips == 0,
+    closeness: if slips == 0 { :exact } else { :variation },
     bars: places.filter(bar => notes.any(at => at / 2 + 1 == bar)),
     notes: places.filter(at => notes.has(at)),
     odd_notes: places.filter(at => odd_notes.has(at)),
   }
+}
+
+fn pitches(melody: [Tone]) -> List<Pitch> { melody.map(tone => Pitch(2 * tone)) }
+
+// Its slips may be told in several ways, so findings.tests checks its odd notes.
+fn loose_listing(tune: PlainTune, scrap: [Tone]) -> (Int, Listing)? {
+  best = try plain_slips.loose_stretch(pitches(tune.melody), pitches(scrap))
+  notes = plain_slips.runs_of(pitches(tune.melody))[best.start..best.end].flat_map(run => run.notes)
+  bars = Set.of(notes.map(at => at / 2 + 1)).keys()
+  (best.slips, Listing { id: tune.id, closeness: :loose(best.slips), bars, notes, odd_notes: [] })
 }
 
 fn expect_same_matches(seeker: TestClient, search_id: Str, book: [PlainTune], scrap: [Tone]) {
@@ -59,7 +79,14 @@ fn expect_same_matches(seeker: TestClient, search_id: Str, book: [PlainTune], sc
   variations = listed
     .filter(tune => listing(tune, scrap, slips: 0) is none)
     .filter_map(tune => listing(tune, scrap, slips: 1))
-  tally = Tally { exact: exact.size, variations: variations.size }
+  loose = listed
+    .filter(
+      tune => listing(tune, scrap, slips: 0) is none and listing(tune, scrap, slips: 1) is none
+    )
+    .filter_map(tune => loose_listing(tune, scrap))
+    .sorted_by(((slips, _)) => slips)
+    .map(((_, it)) => it)
+  tally = Tally { exact: exact.size, variations: variations.size, loose: loose.size }
   expect seeker.send(Server.board.list(:open)).cards[0].tally == tally
 
   var shown = List<Listing>()
@@ -68,14 +95,18 @@ fn expect_same_matches(seeker: TestClient, search_id: Str, book: [PlainTune], sc
     expect results.tally == tally and results.page == page
     shown += results.matches.map(found => Listing {
       id: found.tune.id,
-      is_exact: found.finding.closeness is :exact,
+      closeness: found.finding.closeness,
       bars: found.finding.bars,
       notes: found.finding.marks.matched.sorted(),
-      odd_notes: found.finding.marks.odd.sorted(),
+      odd_notes: if found.finding.closeness is :loose(_) {
+        []
+      } else {
+        found.finding.marks.odd.sorted()
+      },
     })
   }
 
-  expect shown == exact + variations
+  expect shown == exact + variations + loose
 }
 
 type Change = post(Melody) | rewrite(Melody) | delete | remove_or_restore | restart
@@ -129,7 +160,51 @@ test "every page of a search agrees with a plain tunebook, as its tunes come and
   })
 }
 
-fn posted(poster: TestClient, melody: Melody) -> PlainTune {
+// These steps seldom stay on a note, so that outlines are long.
+fn wandering(steps: [u8]) -> List<Tone> {
+  var tone = 0, melody = List<Tone>()
+  for step in steps {
+    tone = (tone + [1, 2, 1, 2, 0][Int(step) % 5]) % 3
+    melody.push(tone)
+  }
+
+  melody
+}
+
+test "so does every page of a longer scrap, in a tunebook of settings that stray from it" (
+  steps: [u8; 24],
+  size: u8,
+  settings: [[u8; 4]; 14],
+) with scenarios {
+  set_time_limit(2m)
+  scrap = wandering(steps[..8 + Int(size) % 17])
+  play(() => {
+    ann = joined("ann")
+    search_id = ann.send(Server.searches.post(SearchDetails {
+      headline: "A scrap",
+      scrap: Fragment { notes: typed(scrap) },
+    }))
+
+    var book = List<PlainTune>()
+    for number, places in settings {
+      var melody = wandering(steps)
+      for place in places[..number % 5] {
+        at = (Int(place) + number) % melody.size
+        match place % 3 {
+          0 => melody[at] = (melody[at] + 1) % 3
+          1 => melody.insert(at, (melody[at] + 1) % 3)
+          else => _ = melody.remove(at)
+        }
+      }
+
+      book.push(posted(ann, melody))
+    }
+
+    expect_same_matches(ann, search_id, book, scrap)
+  })
+}
+
+fn posted(poster: TestClient, melody: [Tone]) -> PlainTune {
   id = poster.send(Server.tunes.post(TuneDetails { title: "A tune", notes: typed(melody) }))
   PlainTune { id, melody }
 }
