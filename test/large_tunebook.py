@@ -1,38 +1,12 @@
 #!/usr/bin/env python3
 """Fills the built server with a large tunebook, and checks that searches still get their answers."""
-import http.client
-import json
-import os
 import random
-import subprocess
 import time
+
+from built_server import as_admin, call
 
 TUNE_COUNT = 3000
 LONG_TUNE_COUNT = 2200  # Their pitches are more than a request's memory can hold.
-PORT = int(os.environ["PORT"])
-ADMIN = {"email": "admin@example.com", "password": "a-long-password"}
-headers = {"content-type": "application/json", "origin": f"http://127.0.0.1:{PORT}"}
-
-
-def connect():
-    for _ in range(300):
-        connection = http.client.HTTPConnection("127.0.0.1", PORT, timeout=60)
-        try:
-            connection.connect()
-            return connection
-        except ConnectionRefusedError:
-            time.sleep(0.1)
-    raise SystemExit("The server didn't start.")
-
-
-def call(connection, name, **arguments):
-    connection.request("POST", f"/_calls/{name}", json.dumps(arguments), headers)
-    reply = connection.getresponse()
-    body = reply.read()
-    assert reply.status == 200, (name, reply.status, body)
-    if cookie := reply.getheader("set-cookie"):
-        headers["cookie"] = cookie.split(";")[0]
-    return json.loads(body) if body else None
 
 
 def timed(connection, name, **arguments):
@@ -47,7 +21,6 @@ def random_bars(count):
 
 
 def fill_and_search(connection):
-    call(connection, "account/sign_in", **ADMIN)
     random.seed(1)
     reels = [f"|:{random_bars(8)}::{random_bars(8)}:|" for _ in range(TUNE_COUNT)]
     longest = "A" * 3998 + ":|"
@@ -103,14 +76,7 @@ def compare_near_misses(connection):
         assert seconds_to_miss(connection, "".join(notes)) < 3 * short
 
 
-settings = {"ADMIN_EMAIL": ADMIN["email"], "ADMIN_PASSWORD": ADMIN["password"]}
-with open("server.log", "w") as log:
-    server = subprocess.Popen([os.environ["PROGRAM"]], env=os.environ | settings, stderr=log)
-    try:
-        connection = connect()
-        fill_and_search(connection)
-        fill_with_long_tunes(connection)
-        compare_near_misses(connection)
-    finally:
-        server.kill()
-        server.wait()
+with as_admin() as connection:
+    fill_and_search(connection)
+    fill_with_long_tunes(connection)
+    compare_near_misses(connection)

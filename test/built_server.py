@@ -1,0 +1,50 @@
+"""Starts the built server for the scripts beside this file, and calls its exports."""
+import contextlib
+import http.client
+import json
+import os
+import subprocess
+import tempfile
+import time
+
+PORT = int(os.environ["PORT"])
+ADMIN = {"email": "admin@example.com", "password": "a-long-password"}
+headers = {"content-type": "application/json", "origin": f"http://127.0.0.1:{PORT}"}
+
+
+def connect():
+    for _ in range(300):
+        connection = http.client.HTTPConnection("127.0.0.1", PORT, timeout=60)
+        try:
+            connection.connect()
+            return connection
+        except ConnectionRefusedError:
+            time.sleep(0.1)
+    raise SystemExit("The server didn't start.")
+
+
+def call(connection, name, **arguments):
+    connection.request("POST", f"/_calls/{name}", json.dumps(arguments), headers)
+    reply = connection.getresponse()
+    body = reply.read()
+    assert reply.status == 200, (name, reply.status, body)
+    if cookie := reply.getheader("set-cookie"):
+        headers["cookie"] = cookie.split(";")[0]
+    return json.loads(body) if body else None
+
+
+@contextlib.contextmanager
+def as_admin():
+    """Gives a connection to a server with no data, on which the admin has signed in."""
+    settings = {"ADMIN_EMAIL": ADMIN["email"], "ADMIN_PASSWORD": ADMIN["password"]}
+    settings["DATA"] = os.path.join(tempfile.mkdtemp(dir="."), "data")
+    with open("server.log", "a") as log:
+        server = subprocess.Popen([os.environ["PROGRAM"]], env=os.environ | settings, stderr=log)
+        try:
+            connection = connect()
+            headers.pop("cookie", None)
+            call(connection, "account/sign_in", **ADMIN)
+            yield connection
+        finally:
+            server.kill()
+            server.wait()
