@@ -32,6 +32,10 @@ spec fn outline_before(melody: [Pitch], end: Int) -> List<Int> {
 
 // The position of each run's first note.
 pub fn run_starts(melody: [Pitch]) -> List<Size> {
+  claim every at in 0..melody.size {
+    result.has(at) == (at == 0 or melody[at].floor_mod(12) != melody[at - 1].floor_mod(12))
+  }
+
   claim every i in 0..result.size { result[i] < melody.size }
   claim every i in 0..result.size {
     every k in 0..i { result[k] < result[i] }

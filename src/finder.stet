@@ -119,6 +119,11 @@ fn results_for(db: State, scrap: Fragment, wanted_page: Int) -> Results {
   spec book = access.unremoved_tunes(db)
   proof positions_pick_out_tunes(book, found, wanted, :exact, book.size)
   proof positions_pick_out_tunes(book, found, wanted, :variation, book.size)
+  proof positions_pick_out_tunes(book, found, wanted, :loose(0), book.size)
+  proof positions_pick_out_tunes(book, found, wanted, :loose(1), book.size)
+  proof positions_pick_out_tunes(book, found, wanted, :loose(2), book.size)
+  proof positions_pick_out_tunes(book, found, wanted, :loose(3), book.size)
+  proof loose_matches_add_up(book, found, wanted)
   spec all = all_matches(db, wanted)
   prove every i in 0..ranked.size { book[ranked[i]] == all[i] }
 
@@ -158,6 +163,7 @@ pub fn count_matches(db: State, scraps: [Fragment]) -> List<Tally> {
     tally = tally_of(found)
     prove tally.exact == tunes_with(book, wanted[i], :exact).size
     prove tally.variations == tunes_with(book, wanted[i], :variation).size
+    proof loose_matches_add_up(book, found, wanted[i])
     prove is_tally_of(tally, db, scraps[i])
     tallies.push(tally)
   }

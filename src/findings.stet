@@ -129,6 +129,34 @@ spec fn covers(passage: Passage, notes: [PlayedNote], fit: Fit) -> Bool {
     }
 }
 
+// The passage is all the notes of the runs that `slips.align` gives. Its odd notes are those of the
+// runs that are changed or extra.
+spec fn covers_runs(passage: Passage, played: [PlayedNote], wanted: [Pitch]) -> Bool {
+  melody = pitches_of(played)
+  nearest = slips.within_allowance(melody, wanted) else return false
+  found = slips.align(outlines.of(melody), outlines.of_fragment(wanted), nearest)
+  notes = notes_of_runs(played, found.start, found.end)
+  passage.marks.matched == notes.map(note => note.id)
+    and notes.first()?.turn == passage.first_turn
+    and notes.last()?.turn == passage.last_turn
+    and (every bar: Int { passage.bars.has(bar) == notes.any(note => note.bar == bar) })
+    and passage.marks.odd == found.slips.flat_map(slip => odd_ids(played, found.start, slip))
+    and passage.slips.size == nearest.slips
+}
+
+spec fn notes_of_runs(played: [PlayedNote], start: Int, end: Int) -> [PlayedNote] {
+  starts = outlines.run_starts(pitches_of(played))
+  played[starts[start]..(starts.get(end) else played.size)]
+}
+
+spec fn odd_ids(played: [PlayedNote], start: Int, slip: Slip) -> List<Int> {
+  match slip {
+    :changed(at, _) | :extra(at) =>
+      notes_of_runs(played, start + at, start + at + 1).map(note => note.id)
+    :missing(_) => []
+  }
+}
+
 spec fn gathers(found: Finding, passages: [Passage]) -> Bool {
   passages.first() == found.first and every number: Int {
     found.bars.has(number) == passages.any(it => it.bars.has(number))
@@ -145,6 +173,11 @@ pub fn find(tune: TuneDetails, scrap: Fragment) -> Finding? {
   claim result?.closeness == matching.closeness(tune_pitches(tune), fragment_pitches(scrap))
   claim if result is some(found) and found.closeness is not :loose(_) {
     gathers(found, passages_in(as_played(tune.score()), fragment_pitches(scrap), found.closeness))
+  }
+
+  claim if result is some(found) and found.closeness is :loose(_) {
+    gathers(found, [found.first])
+      and covers_runs(found.first, as_played(tune.score()), fragment_pitches(scrap))
   }
 
   (played, wanted) = (as_played(tune.score()), fragment_pitches(scrap))
@@ -204,6 +237,10 @@ fn describe(notes: [PlayedNote], wanted: [Pitch], fit: Fit) -> Passage {
 }
 
 fn loose_passage(played: [PlayedNote], remembered: [PlayedNote]) -> Passage {
+  proved require slips.within_allowance(pitches_of(played), pitches_of(remembered)) is not none
+  claim never panics
+  claim covers_runs(result, played, pitches_of(remembered))
+
   (melody, wanted) = (pitches_of(played), pitches_of(remembered))
   nearest = slips.within_allowance(melody, wanted) else panic("it's a loose match")
   found = slips.align(outlines.of(melody), outlines.of_fragment(wanted), nearest)
@@ -214,10 +251,9 @@ fn loose_passage(played: [PlayedNote], remembered: [PlayedNote]) -> Passage {
   // Each outline is measured from its own first note.
   shift = shorter_way(melody[0] - wanted[0] + found.up)
   var passage = passage_of(played[edges[0]..edges[edges.size - 1]], shift)
-  for slip in found.slips {
-    if slip is :changed(at, _) | :extra(at) {
-      passage.marks.odd += played[edges[at]..edges[at + 1]].map(odd => odd.id)
-    }
+  passage.marks.odd = found.slips.flat_map(slip => odd_notes(played, edges, slip))
+  prove every slip in found.slips {
+    odd_notes(played, edges, slip) == odd_ids(played, found.start, slip)
   }
 
   wanted_starts = outlines.run_starts(wanted)
@@ -229,6 +265,13 @@ fn loose_passage(played: [PlayedNote], remembered: [PlayedNote]) -> Passage {
   })
 
   passage
+}
+
+fn odd_notes(played: [PlayedNote], edges: [Size], slip: Slip) -> List<Int> {
+  match slip {
+    :changed(at, _) | :extra(at) => played[edges[at]..edges[at + 1]].map(odd => odd.id)
+    :missing(_) => []
+  }
 }
 
 fn tune_note(played: PlayedNote) -> TuneNote {

@@ -80,6 +80,13 @@ pub type Closeness = exact | variation | loose(slips: SlipCount)
 // Returns none if the tune isn't a match of any kind.
 pub fn closeness(tune: [Pitch], fragment: [Pitch]) -> Closeness? {
   claim never panics
+  claim match note_for_note(tune, fragment) {
+    some(how_close) => result == how_close
+    none => match slips.within_allowance(tune, fragment) {
+      some(nearest) => result is some(:loose(count)) and count == nearest.slips
+      none => result is none
+    }
+  }
 
   if note_for_note(tune, fragment) is some(how_close) { return how_close }
   :loose((try slips.within_allowance(tune, fragment)).slips)
@@ -226,10 +233,21 @@ pub fn rank(found: [Closeness?]) -> List<Int> {
     }
   }
 
+  // Nothing but a loose match with as many slips, or more, is ever below a loose match.
+  claim every lower in 0..result.size {
+    every higher in 0..lower {
+      if found[result[higher]] is some(:loose(fewer)) {
+        found[result[lower]] is some(:loose(more)) and fewer <= more
+      }
+    }
+  }
+
   var exact = List<Int>(), variations = List<Int>(), by_slips = List.filled(4, List<Int>())
   for i, how_close in found {
     invariant exact == positions_of(found, :exact, i)
     invariant variations == positions_of(found, :variation, i)
+    invariant by_slips.size == 4
+      and every count in 0..4 { by_slips[count] == positions_of(found, :loose(count), i) }
 
     match how_close {
       some(:exact) => exact.push(i)
@@ -264,4 +282,34 @@ pub proof fn key_makes_no_difference(
   }
 
   claim closeness(moved_tune, moved_fragment) == closeness(tune, fragment)
+
+  // A loose match's passage and slips are worked out from these alone.
+  claim outlines.of(moved_tune) == outlines.of(tune)
+    and outlines.of_fragment(moved_fragment) == outlines.of_fragment(fragment)
+
+  key_changes_no_fit(tune, moved_tune, tune_up, fragment, moved_fragment, fragment_up)
+  outlines.is_same_when_moved(tune, moved_tune, tune_up)
+  outlines.is_same_when_moved(fragment, moved_fragment, fragment_up)
+}
+
+// ## A scrap that's remembered a little differently
+
+pub proof fn striking_again_loses_no_loose_match(
+  tune: [Pitch],
+  fragment: [Pitch],
+  struck: [Pitch],
+  at: Int,
+) {
+  require 0 <= at < fragment.size and struck == fragment[..=at] + fragment[at..]
+  claim if closeness(tune, fragment) is some(:loose(_)) { closeness(tune, struck) is not none }
+
+  outlines.is_same_when_struck_again(fragment, struck, at)
+}
+
+// Any of the fragment's notes may be moved, by any number of octaves.
+pub proof fn octaves_lose_no_loose_match(tune: [Pitch], fragment: [Pitch], moved: [Pitch]) {
+  require outlines.is_moved_but_for_octaves(moved, fragment, 0)
+  claim if closeness(tune, fragment) is some(:loose(_)) { closeness(tune, moved) is not none }
+
+  outlines.is_same_when_moved(fragment, moved, 0)
 }

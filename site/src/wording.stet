@@ -68,7 +68,8 @@ fn slips(all: [ShownSlip]) -> Text {
 // No comma comes straight after a letter, where it would read as a lower octave.
 fn slip(shown: ShownSlip) -> Text {
   match shown {
-    :changed(note, wanted) => "has another note ({note.letter} in bar {note.bar}) in place of {remembered(wanted)}"
+    :changed(note, wanted) =>
+      "has another note ({note.letter} in bar {note.bar}) in place of {remembered(wanted)}"
     :extra(note) => "has an extra {note.letter} in bar {note.bar}"
     :missing(wanted) => "lacks {remembered(wanted)}"
   }

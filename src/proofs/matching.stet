@@ -45,3 +45,20 @@ proof fn steps_add_up(tune: [Pitch], fragment: [Pitch], start: Int, at: Int) {
 
   if at > 0 { steps_add_up(tune, fragment, start, at - 1) }
 }
+
+proof fn key_changes_no_fit(
+  tune: [Pitch],
+  moved_tune: [Pitch],
+  tune_up: Int,
+  fragment: [Pitch],
+  moved_fragment: [Pitch],
+  fragment_up: Int,
+) {
+  require fragment.size >= fewest_notes
+  require is_moved(moved_tune, tune, tune_up) and is_moved(moved_fragment, fragment, fragment_up)
+  claim every start in 0..tune.size {
+    fit_at(moved_tune, moved_fragment, start) == fit_at(tune, fragment, start)
+  }
+
+  claim note_for_note(moved_tune, moved_fragment) == note_for_note(tune, fragment)
+}
