@@ -119,6 +119,18 @@ test "every note of a passage's runs is marked, and every note of an odd run is 
   })
 }
 
+test "a passage with a very long run stops after 256 notes, and the whole tune has the rest" {
+  play(() => {
+    tab = finder_with("C".repeat(300) + "|EG ABce|dBG FDC")
+    look_for(tab, "CEG Ace|dBG FDC")
+    expect marked(tab) == "C".repeat(256)
+    expect findings(tab)
+      == ["In bars 1–3, in the same key. 1 slip: this tune has an extra B in bar 2."]
+    tab.click("Show the whole tune")
+    expect marked(tab).size == 312 and tab.texts(css(".odd .letter")) == ["B"]
+  })
+}
+
 test "of passages that are as near, only the first is marked, even in the whole tune" {
   play(() => {
     tab = finder_with("CEG AB|cedB|FFF|CEG Ace|dBG|FFF|CEG Ace|dBG")
