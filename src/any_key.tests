@@ -142,8 +142,16 @@ test "moving a tune and a fragment leaves the same bars and notes marked" (
   expect moved?.closeness == given?.closeness
   found = given else return
   expect moved?.bars == found.bars and moved?.marks == found.marks
-  expect moved?.first.semitones_above
-    == found.first.semitones_above + tune_setting.semitones_up() - fragment_setting.semitones_up()
+  var due =
+    found.first.semitones_above + tune_setting.semitones_up() - fragment_setting.semitones_up()
+
+  // A loose match ignores octaves, and gives its change of key by the shorter way.
+  if found.closeness is :loose(_) {
+    while due > 6 { due -= 12 }
+    while due <= -6 { due += 12 }
+  }
+
+  expect moved?.first.semitones_above == due
 }
 
 test "whatever signs it has, a tune is found by its own notes" (
