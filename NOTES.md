@@ -1,7 +1,7 @@
 # Notes
 
 ## Open questions
-None.
+- **Should a seeker be able to accept a lead's tune that doesn't match their fragment?** A lead may name any tune, and the seeker gets "That's the one" on it. But a search can only be solved by a tune that matches it, and that rule was kept. So the button is only on a lead whose tune is a match. On any other, the seeker is told why it's missing, and can edit their fragment until the tune matches.
 
 ## Rules that always hold
 
@@ -16,6 +16,11 @@ None.
 - Moving a tune or a fragment to another key or octave never changes what it matches, where, or with how many slips.
 - An exact match always ranks above a variation, and a variation above a loose match. Loose matches make no difference to which of the others are listed, or to their order.
 
+### Leads
+- A lead names one tune or none, and is never edited.
+- A lead never shows any tune but the one that its author picked, even if another has the same name.
+- Leaving or deleting a lead never changes a search's matches, their order or their counts.
+
 ### Who may do what
 - A visitor can only join, sign in or reset a password. They can't read the board.
 - A member sees the tunebook and every search, and can post tunes and searches.
@@ -24,7 +29,7 @@ None.
 - Only the person who posted a tune can edit or delete it. A curator can't.
 - Only the seeker can edit their search, declare it solved or reopen it. A curator can't.
 - Only the seeker or a curator can take a search down.
-- Any member can leave a lead on a search. Only its author or a curator can delete it, though it goes if the search does.
+- Any member can leave a lead on a search. It may name anyone's tune that's in the tunebook at that moment, whether or not it matches. Only its author or a curator can delete it, though it goes if the search does.
 - A search can only be solved by a tune that's in the tunebook and matches it at that moment, in any of the three ways. It stays solved whatever happens to that tune, until its seeker reopens it.
 - Only a curator can remove a tune from the tunebook, or put it back.
 - A removed tune matches nothing. Only its poster and the curators can see it, or why it was removed.
@@ -32,7 +37,7 @@ None.
 - An admin is a curator who also gives out roles.
 
 ### Upgrades
-- No saved tune or search is lost, and no solved search is reopened.
+- No saved tune, search or lead is lost, and no solved search is reopened.
 
 ## Other rules that a user would notice
 - Rhythm and bar lines make no difference to a match.
@@ -59,6 +64,10 @@ None.
 - Once a fragment has 4 to 128 notes, the form says if its outline is too short for loose matches, or if only its opening is used for them.
 - A tune or a search that's being typed or edited is kept on the device, for that account, until it's saved or canceled.
 - A solved search can't be edited until it's reopened. It keeps the name that its tune had when it was accepted, even if that tune is removed, and says so if the tune has gone or is no longer a match of any kind.
+- A lead needs words, even if it names a tune. It shows that tune as it is now, with its first two bars as they're written, up to 256 notes and rests.
+- If a lead's tune is deleted or removed, the lead keeps its words, and tells everyone that its tune has left the tunebook. That includes the tune's poster and the curators. The tune shows again if a curator puts it back, but not if it's posted afresh.
+- The lead's form offers each tune in the tunebook whose title, or one of whose other names, contains what's typed. Capitals, accents, the kind of apostrophe and spaces at either end make no difference. They're in order of title, with the newest of any namesakes first, and come 50 at a time.
+- A lead isn't sent while a tune's name is typed but none is picked. One whose tune has just been deleted or removed is refused. Either way, the form keeps its words.
 - A curator has to say why they remove a tune. Its poster can still edit it, and it stays out until a curator puts it back. They may also post it again, as a new tune.
 - Members' names needn't be unique.
 - A member has one report per tune, and a second replaces it. A tune's reports close when it's removed or deleted.
