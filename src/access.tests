@@ -34,6 +34,7 @@ test "each route keeps users apart" with scenarios {
     :shared("/_calls/finder/*"),
     :shared_input("POST /_calls/reports/send", "tune_id"),
     :shared_input("POST /_calls/leads/post", "search_id"),
+    :shared_input("POST /_calls/leads/post", "tune_id"),  // A lead can name anyone's tune.
   ])
 }
 
@@ -97,7 +98,9 @@ test "only its poster and the curators can tell what's in a removed tune" with s
     (admin, ann, (bo, _)) = (signed_in("admin"), joined("ann"), invited("bo"))
     use_the_board(bo)
     id = ann.send(Server.tunes.post(kesh))
-    solve(bo, bo.send(Server.searches.post(doolin_jig)), id)
+    search_id = bo.send(Server.searches.post(doolin_jig))
+    solve(bo, search_id, id)
+    bo.send(Server.leads.post(search_id, "Could be this", id))
     admin.send(Server.curation.remove(seen_tune(admin, id), "garbled"))
     _ = worlds.secretly(
       owner: ann,

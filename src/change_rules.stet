@@ -69,6 +69,19 @@ pub fn only_own_leads(before: State, after: State, user_id: Str, is_curator: Boo
   })
 }
 
+pub fn leads_stay_as_they_are(before: State, after: State) -> Bool {
+  after.leads.all_changes(before.leads, (_, old_lead, new_lead) => {
+    old_lead is none or new_lead is none or new_lead == old_lead
+  })
+}
+
+pub fn new_leads_name_listed_tunes(before: State, after: State) -> Bool {
+  after.leads.all_new_values(before.leads, lead => lead.tune_id, tune_id => {
+    id = tune_id else return true
+    after.tunes.has(id) and not after.removals.has(id)
+  })
+}
+
 pub fn only_own_reports(before: State, after: State, user_id: Str, is_curator: Bool) -> Bool {
   after.reports.all_changes(before.reports, ((tune_id, reporter_id), _, new_report) => {
     report = new_report else return is_curator or not after.tunes.has(tune_id)

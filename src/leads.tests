@@ -1,9 +1,12 @@
+import tasks
 import test_tabs { css }
 import server/scenarios { wait }
 import ./account { signed_in }
 import ./answers { Hunt, start_hunt }
+import ./curation
 import ./main { play }
 import ./searches { doolin_jig, seen_search }
+import ./tunes { kesh, seen_tune }
 
 with scenarios
 
@@ -37,5 +40,40 @@ test "a curator can delete anyone's lead, but the seeker only by taking down the
 
     bo.send(Server.searches.delete(seen_search(bo, search_id)))
     expect ann.send(Server.leads.post(search_id, "Too late.")) fails e and e.kind is :not_found
+  })
+}
+
+test "a removed tune is gone from its lead for everyone, and can't be named, until it's put back" {
+  play(() => {
+    Hunt { ann, bo, search_id, tune_id } = start_hunt()
+    curator = signed_in("admin")
+    naming = Server.leads.post(search_id, "Could be this", tune_id)
+    bo.send(naming)
+    curator.send(Server.curation.remove(seen_tune(curator, tune_id), "Garbled"))
+    for member in [copy ann, copy bo, copy curator] {
+      expect member.send(naming) fails e and e.message.contains("has left the tunebook")
+      expect member.send(Server.leads.list(search_id)).map(lead => lead.tune) == [some(:gone)]
+    }
+
+    curator.send(Server.curation.restore(seen_tune(curator, tune_id)))
+    expect bo.send(Server.leads.list(search_id))[0].tune is some(:listed(tune))
+      and tune == ShownTune { id: tune_id, details: kesh }
+  })
+}
+
+test "a lead that's sent as its tune is deleted is either refused, or saved with its tune gone" {
+  play(() => {
+    Hunt { ann, bo, search_id, tune_id } = start_hunt()
+    senders = [copy bo, copy ann]
+    requests = [
+      Server.leads.post(search_id, "Could be this", tune_id),
+      Server.tunes.delete(seen_tune(ann, tune_id)),
+    ]
+    simulate(only: [], () => {
+      statuses = tasks.map_index(2, i => senders[i].post_call(requests[i]).status())
+      expect statuses[0] is 200 | 400 and statuses[1] == 200
+      named = bo.send(Server.leads.list(search_id)).map(lead => lead.tune)
+      expect if statuses[0] == 200 { named == [some(:gone)] } else { named.is_empty() }
+    })
   })
 }

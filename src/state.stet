@@ -123,7 +123,8 @@ pub SearchV1 is store.Row
 pub type LeadText = Text
   where not it.is_blank() and it.char_count() <= 1_000, "Enter a lead of up to 1,000 characters."
 
-pub data Lead { author_id: Text, posted_at: Moment, text: LeadText }
+// A lead keeps only its tune's id, which no other tune is ever given. The tune may since have gone.
+pub data Lead { author_id: Text, posted_at: Moment, text: LeadText, tune_id: Text? = none }
 
 pub type State {
   // By user id. Show these to others, and not email addresses.
@@ -229,6 +230,16 @@ pub State is saved_state.Stored {
       change_rules.only_own_leads(before, after, tx.user_id, is_curator),
     )
     proved require kept_leads
+
+    kept_unedited =
+      tx.keeps_rule("a lead is never edited", change_rules.leads_stay_as_they_are(before, after))
+    proved require kept_unedited
+
+    kept_named = tx.keeps_rule(
+      "a lead only names a tune that's in the tunebook as it's sent",
+      change_rules.new_leads_name_listed_tunes(before, after),
+    )
+    proved require kept_named
 
     kept_reports = tx.keeps_rule(
       "a report is its sender's, and only a curator dismisses it",

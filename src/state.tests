@@ -170,6 +170,27 @@ test "a lead is its author's, and only they or a curator delete it" {
   expect is_allowed("bo", role, db => db.leads.remove(("discussed", "1"))) == (role == curator)
 }
 
+fn lead_naming(tune_id: Str) -> Lead { Lead { ..lead_by("ann"), tune_id: Text(tune_id) } }
+
+test "a lead only names a tune that's in the tunebook, though that may go later" {
+  id = each("kesh", "faulty", "unknown")
+  expect is_allowed("ann", db => db.leads.put(("jig", "1"), lead_naming(id))) == (id == "kesh")
+
+  var before = sample_state()
+  before.leads.insert(("jig", "1"), lead_naming("kesh"))
+  expect is_allowed_on(before, "ann", 0, db => db.tunes.remove("kesh"))
+  expect is_allowed_on(before, "cy", curator, db => db.removals.put("kesh", removal()))
+}
+
+test "not even its author can change a lead's words or its tune" {
+  var before = sample_state()
+  before.leads.insert(("jig", "1"), lead_naming("kesh"))
+  reworded = Lead { ..lead_naming("kesh"), text: "Ask Tom" }
+  for changed in [reworded, lead_naming("reported"), lead_by("ann")] {
+    expect not is_allowed_on(before, "ann", 0, db => db.leads.put(("jig", "1"), changed))
+  }
+}
+
 test "a tune's notes can't change without its pitches" {
   var rewritten = tune_by("ann")
   rewritten.details.notes = "CDEF"
