@@ -78,6 +78,13 @@ textarea.typed-notes { font-size: 1.05rem; letter-spacing: .03em }
 .hunt .notes-fields > label { display: flex; align-items: center; gap: .75rem; max-width: 16rem; white-space: nowrap }
 .hunt form > footer { margin: 0; padding: 0; border: 0 }
 
+/* Leads */
+.leads > li { align-items: start }
+.leads > li > div { flex: 1; min-width: 0 }
+.named-tune { --gap: .4rem; margin-block: .5rem }
+.named-tune .row { align-items: baseline }
+.named-tune .tune-name { min-width: 0; overflow-wrap: anywhere }
+
 .answer { display: flex; align-items: center; gap: 1rem; padding: 1rem 1.25rem; border-radius: var(--radius); background: var(--solved) }
 .answer > svg { flex: none; width: 2rem; height: 2rem; color: var(--matched) }
 .answer > div { flex: 1 }

@@ -4,6 +4,7 @@ import ../share/fragment { Fragment }
 import ./account { joined, signed_in }
 import ./answers { Hunt, solve, start_hunt }
 import ./finder { near_kesh }
+import ./leads
 import ./main { play }
 import ./searches { doolin_jig }
 import ./tunes
@@ -56,6 +57,7 @@ test "no screen is wider than a phone, even with long names and no bar lines" wi
       scrap: Fragment { notes },
     }))
 
+    curator.send(Server.leads.post(search, name, tune))
     solve(curator, search, tune)
     tab = curator.open_tab("/")
     tab.resize(390, 800)

@@ -2,6 +2,9 @@
 import icons { Icon }
 import widgets/dialog
 import ../../src/leads { ShownLead }
+import ../../src/tunes { ShownTune }
+import ./music/excerpts
+import ./music/playable_staff { PlayableStaff }
 import ./time_ago { TimeAgo }
 
 pub view LeadList(search_id: Str, listed: List<ShownLead>) {
@@ -18,6 +21,11 @@ pub view LeadList(search_id: Str, listed: List<ShownLead>) {
         <li>
           <div>
             <p class="story">{lead.text}</p>
+            match lead.tune {
+              some(:listed(tune)) => <TunePreview tune={tune}/>
+              some(:gone) => <p class="named-tune muted">"This lead's tune has left the tunebook."</p>
+              none => {}
+            }
             <small>"{lead.author} · " <TimeAgo at={lead.posted_at}/></small>
           </div>
           if lead.may_delete {
@@ -52,4 +60,21 @@ pub view LeadList(search_id: Str, listed: List<ShownLead>) {
       <a class="end" href="/tunes/new">"Know it? Post the tune"</a>
     </div>
   </form>
+}
+
+view TunePreview(tune: ShownTune) {
+  live details = tune.details
+  live bars = @details.score().bars
+
+  <div class="named-tune stack">
+    <div class="row">
+      <a class="tune-name" href="/tunes/{tune.id}">{@details.title}</a>
+      <small class="muted">"{@details.rhythm.label} · {@details.key.label}"</small>
+    </div>
+    <PlayableStaff
+      name={@details.title}
+      bars={excerpts.opening(@bars[..min(2, @bars.size)])}
+      in_key={@details.key}
+    />
+  </div>
 }
