@@ -25,6 +25,7 @@ test "each route keeps users apart" with scenarios {
     :shared("/_calls/account/join"),
     :shared("/_calls/reset/*"),
     :shared("/_calls/tunes/list"),
+    :shared("/_calls/tunes/by_name"),
     :shared("/_calls/tunes/one"),
     :shared("/_calls/board/list"),
     :shared("/_calls/leads/list"),
@@ -49,6 +50,7 @@ test "a visitor can't read or add to what members share" with scenarios {
       visitor.post_call(Server.leads.post(search_id, "Ask Mary.")),
       visitor.post_call(Server.reports.send(tune_id, "Garbled")),
       visitor.post_call(Server.tunes.list()),
+      visitor.post_call(Server.tunes.by_name("kesh", 50)),
       visitor.post_call(Server.tunes.one(tune_id)),
       visitor.post_call(Server.board.list(:open)),
       visitor.post_call(Server.searches.one(search_id)),

@@ -1,6 +1,7 @@
 // The tunebook, which every member reads and adds to.
 import calls { Edit, Seen }
 import fields
+import text_search
 import server/backend { Tx, User }
 import ../share/tune_details { TuneDetails }
 import ./access
@@ -18,19 +19,46 @@ pub data ListedTune {
 
 pub ListedTune is fields.Fields
 
-export query list(_user: User, db: State) -> List<ListedTune> {
-  access.tunebook(db).map(id => {
-    tune = access.tune_in_book(db, id)
-    ListedTune {
-      id,
-      title: tune.details.title,
-      other_names: tune.details.other_names.join(", "),
-      rhythm: tune.details.rhythm.label,
-      key_name: tune.details.key.label,
-      poster: account.name_of(db, tune.poster_id),
-    }
-  })
+fn listed(db: State, id: Str, tune: Tune) -> ListedTune {
+  ListedTune {
+    id,
+    title: tune.details.title,
+    other_names: tune.details.other_names.join(", "),
+    rhythm: tune.details.rhythm.label,
+    key_name: tune.details.key.label,
+    poster: account.name_of(db, tune.poster_id),
+  }
 }
+
+export query list(_user: User, db: State) -> List<ListedTune> {
+  access.tunebook(db).map(id => listed(db, id, access.tune_in_book(db, id)))
+}
+
+pub data Offered { tunes: List<ListedTune>, more_count: Int }
+
+// The first `count` tunes, by title, that have `typed` in one of their names.
+export query by_name(_user: User, db: State, typed: Text, count: Size) -> Offered {
+  wanted = plain_spelling(typed.trim())
+  var found = List<(Text, Text)>()
+  for id in access.tunebook(db) {
+    details = access.tune_in_book(db, id).details
+    title = plain_spelling(details.title)
+    if title.contains(wanted)
+        or details.other_names.any(it => plain_spelling(it).contains(wanted)) {
+      found.push((title, id))
+    }
+  }
+
+  found.sort_by(((title, _)) => title[..])
+  first = found[..min(count, found.size)]
+  Offered {
+    tunes: first.map(((_, id)) => listed(db, id, access.tune_in_book(db, id))),
+    more_count: found.size - first.size,
+  }
+}
+
+// A phone's keyboard curls the apostrophe in "Egan's".
+fn plain_spelling(name: Str) -> Text { text_search.fold(name).replace("’", "'") }
 
 // What a decision about a tune depends on. The page sends it back, and is refused if it has
 // changed.

@@ -1,6 +1,7 @@
 import test_tabs { css, open_tab }
 import server/scenarios { TestClient, anonymous, kill, start, wait }
 import ./account { join_by_form, joined, signed_in }
+import ./curation
 import ./main { play }
 
 pub const kesh = TuneDetails {
@@ -34,6 +35,46 @@ test "the tunebook starts empty, and only members can open it" with scenarios, t
     expect tab.has_text(css("main"), "Nobody has posted a tune yet.")
     tab.click("Sign out")
     expect tab.is_visible("Sign in")
+  })
+}
+
+fn titles_going_by(member: TestClient, typed: Str) -> List<Text> {
+  member.send(Server.tunes.by_name(typed, 50)).tunes.map(tune => tune.title)
+}
+
+test "a tune is found by part of any one of its names, however that's typed" with scenarios {
+  play(() => {
+    ann = joined("ann")
+    for tune in [
+      kesh,
+      cooleys,
+      TuneDetails { ..cooleys, title: "an Buachaill Dreoite, or Seán’s" },
+    ] {
+      _ = ann.send(Server.tunes.post(tune))
+    }
+
+    for typed in ["KESH", "e kin", " castle "] {
+      expect titles_going_by(ann, typed) == ["The Kesh"]
+    }
+
+    expect titles_going_by(ann, "cooley’s") == ["Cooley's"]
+    expect titles_going_by(ann, "sean's") == ["an Buachaill Dreoite, or Seán’s"]
+    expect titles_going_by(ann, "s") == ["an Buachaill Dreoite, or Seán’s", "Cooley's", "The Kesh"]
+    expect titles_going_by(ann, "castle, the").is_empty()
+  })
+}
+
+test "namesakes are found newest first, as many as are asked for, and never a removed one"
+    with scenarios {
+  play(() => {
+    (ann, curator) = (joined("ann"), signed_in("admin"))
+    ids = List.filled_by(4, _ => ann.send(Server.tunes.post(kesh)))
+    curator.send(Server.curation.remove(seen_tune(curator, ids[2]), "A copy"))
+    for member in [copy ann, copy curator] {
+      offered = member.send(Server.tunes.by_name("kesh", 2))
+      expect offered.tunes.map(tune => tune.id) == [ids[3], ids[1]] and offered.more_count == 1
+      expect member.send(Server.tunes.by_name("kesh", 3)).more_count == 0
+    }
   })
 }
 
