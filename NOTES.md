@@ -62,7 +62,7 @@
 - Loose matches with fewer slips come first. Among matches that are equally close, the newest tune comes first.
 - The finder, a search's page and an open search's card count loose matches apart from the other two kinds.
 - Once a fragment has 4 to 128 notes, the form says if its outline is too short for loose matches, or if only its opening is used for them.
-- A tune or a search that's being typed or edited is kept on the device, for that account, until it's saved or canceled.
+- A tune or a search that's being typed or edited is kept on the device, for that account, until it's saved or canceled. So are a new lead's words and tune.
 - A solved search can't be edited until it's reopened. It keeps the name that its tune had when it was accepted, even if that tune is removed, and says so if the tune has gone or is no longer a match of any kind.
 - A lead needs words, even if it names a tune. It shows that tune as it is now, with its first two bars as they're written, up to 256 notes and rests.
 - If a lead's tune is deleted or removed, the lead keeps its words, and tells everyone that its tune has left the tunebook. That includes the tune's poster and the curators. The tune shows again if a curator puts it back, but not if it's posted afresh.

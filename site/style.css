@@ -84,6 +84,11 @@ textarea.typed-notes { font-size: 1.05rem; letter-spacing: .03em }
 .named-tune { --gap: .4rem; margin-block: .5rem }
 .named-tune .row { align-items: baseline }
 .named-tune .tune-name { min-width: 0; overflow-wrap: anywhere }
+.tune-picker { min-width: 0; margin: 0; padding: 0; border: 0 }
+.tune-choice { display: grid; min-width: 0; white-space: normal }
+.tune-picker [role=listbox] { grid-auto-rows: max-content; max-height: 16rem; overflow-y: auto }
+.tune-picker [role=option] { padding-block: .35rem }
+.picked { display: flex; align-items: start; justify-content: space-between; gap: .5rem; padding: .5rem .5rem .5rem .85rem; border-radius: var(--radius); background: var(--highlight) }
 
 .answer { display: flex; align-items: center; gap: 1rem; padding: 1rem 1.25rem; border-radius: var(--radius); background: var(--solved) }
 .answer > svg { flex: none; width: 2rem; height: 2rem; color: var(--matched) }

@@ -4,6 +4,7 @@ import ../share/fragment { Fragment }
 import ./account { joined, signed_in }
 import ./answers { Hunt, solve, start_hunt }
 import ./finder { near_kesh }
+import ./lead_tunes { pick }
 import ./leads
 import ./main { play }
 import ./searches { doolin_jig }
@@ -73,5 +74,11 @@ test "no screen is wider than a phone, even with long names and no bar lines" wi
       tab.visit(path)
       expect not tab.overflows_horizontally(css("html"))
     }
+
+    tab.visit("/searches/{search}")
+    pick(tab, "long")
+    tab.type("Name a tune (optional)", "long")
+    expect tab.count(css(".tune-choice")) == 2 and not tab.overflows_horizontally(css("html"))
+    expect not tab.overflows_horizontally(css("[role=listbox]"))
   })
 }

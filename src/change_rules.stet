@@ -76,10 +76,14 @@ pub fn leads_stay_as_they_are(before: State, after: State) -> Bool {
 }
 
 pub fn new_leads_name_listed_tunes(before: State, after: State) -> Bool {
-  after.leads.all_new_values(before.leads, lead => lead.tune_id, tune_id => {
-    id = tune_id else return true
-    after.tunes.has(id) and not after.removals.has(id)
-  })
+  after.leads.all_new_values(
+    before.leads,
+    lead => lead.tune_id,
+    tune_id => {
+      id = tune_id else return true
+      after.tunes.has(id) and not after.removals.has(id)
+    },
+  )
 }
 
 pub fn only_own_reports(before: State, after: State, user_id: Str, is_curator: Bool) -> Bool {

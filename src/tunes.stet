@@ -38,6 +38,9 @@ pub data Offered { tunes: List<ListedTune>, more_count: Int }
 
 // The first `count` tunes, by title, that have `typed` in one of their names.
 export query by_name(_user: User, db: State, typed: Text, count: Size) -> Offered {
+  // Every search's page asks with nothing typed, which mustn't cost a walk through the tunebook.
+  if typed.is_blank() { return Offered { tunes: [], more_count: 0 } }
+
   wanted = plain_spelling(typed.trim())
   var found = List<(Text, Text)>()
   for id in access.tunebook(db) {

@@ -60,7 +60,7 @@ test "a tune is found by part of any one of its names, however that's typed" wit
     expect titles_going_by(ann, "cooley’s") == ["Cooley's"]
     expect titles_going_by(ann, "sean's") == ["an Buachaill Dreoite, or Seán’s"]
     expect titles_going_by(ann, "s") == ["an Buachaill Dreoite, or Seán’s", "Cooley's", "The Kesh"]
-    expect titles_going_by(ann, "castle, the").is_empty()
+    for typed in ["castle, the", "", " "] { expect titles_going_by(ann, typed).is_empty() }
   })
 }
 

@@ -1,11 +1,15 @@
 // The conversation under a fragment.
+import calls
+import drafts
+import editing { Draft }
 import icons { Icon }
 import widgets/dialog
-import ../../src/leads { ShownLead }
-import ../../src/tunes { ShownTune }
+import ../../src/leads { LeadText, ShownLead }
+import ../../src/tunes { ListedTune, ShownTune }
 import ./music/excerpts
 import ./music/playable_staff { PlayableStaff }
 import ./time_ago { TimeAgo }
+import ./tune_picker { TunePicker }
 
 pub view LeadList(search_id: Str, listed: List<ShownLead>) {
   fn delete(id: Str) {
@@ -23,7 +27,9 @@ pub view LeadList(search_id: Str, listed: List<ShownLead>) {
             <p class="story">{lead.text}</p>
             match lead.tune {
               some(:listed(tune)) => <TunePreview tune={tune}/>
-              some(:gone) => <p class="named-tune muted">"This lead's tune has left the tunebook."</p>
+              some(:gone) => <p class="named-tune muted">
+                "This lead's tune has left the tunebook."
+              </p>
               none => {}
             }
             <small>"{lead.author} · " <TimeAgo at={lead.posted_at}/></small>
@@ -41,20 +47,42 @@ pub view LeadList(search_id: Str, listed: List<ShownLead>) {
       }
     </ul>
   }
+  <LeadForm search_id={search_id}/>
+}
+
+data NewLead { text: LeadText, tune: ListedTune? }
+
+// This is a draft, since a page can't put a plain form's words back once a tune has been picked.
+view LeadForm(search_id: Str) {
+  var draft = Draft<NewLead>.blank()
+
+  fn send(lead: NewLead, tune_name: Text) {
+    // A lead can't be edited, so it mustn't go without the tune that its author meant to pick.
+    if not tune_name.is_blank() {
+      fail calls.invalid("Pick one of the tunes, or clear this.", field: "tune_name")
+    }
+
+    await Server.leads.post(search_id, lead.text, lead.tune?.id)
+  }
+
   <form
+    edits={edit @draft}
+    key={search_id}
     on.submit={
-      await Server.leads.post(search_id, form)
+      await send(form)
       form.reset()
     }
   >
     <div>
       <textarea
-        name="text"
+        value={edit @draft.text}
         aria-label="Your lead"
         placeholder="Heard it somewhere? Say where, or who would know."
         required
       ></textarea>
     </div>
+    <TunePicker picked={edit @draft.tune}/>
+    <drafts.Autosave name="lead"/>
     <div class="row">
       <button>"Leave a lead"</button>
       <a class="end" href="/tunes/new">"Know it? Post the tune"</a>
