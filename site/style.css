@@ -27,7 +27,7 @@
 body, .shell > header { background: var(--paper) }
 h1 { font-size: 2.1rem }
 h2 { font-family: var(--font-heading); font-size: 1.45rem }
-h1, h2, h3, p, small, strong, .pinned .badge, .match .badge { overflow-wrap: anywhere }
+h1, h2, h3, p, small, strong, .pinned .badge, .match .badge, .leads .badge { overflow-wrap: anywhere }
 .shell > main { max-width: 68rem }
 .brand, .tune-name { font-family: var(--font-heading); font-size: 1.15rem; font-weight: 600 }
 .account-link { display: flex; align-items: center; gap: .5rem; color: inherit; text-decoration: none }
@@ -60,7 +60,7 @@ textarea.typed-notes { font-size: 1.05rem; letter-spacing: .03em }
 .pinned .staff, .hunt .staff { --scale: .8px }
 .pinned h2 a { color: inherit; text-decoration: none }
 .pinned h2 a::after { content: ""; position: absolute; inset: 0; z-index: 1 }
-.pinned .badge, .match .badge { height: auto; max-width: 100%; white-space: normal }
+.pinned .badge, .match .badge, .leads .badge { height: auto; max-width: 100%; white-space: normal }
 
 /* A fragment and its leads are on the left, and its matches on the right. A phone stacks them. */
 .hunt { display: grid; gap: 1.75rem; grid-template-columns: minmax(0, 1fr); align-items: start }
@@ -83,6 +83,7 @@ textarea.typed-notes { font-size: 1.05rem; letter-spacing: .03em }
 .leads > li > div { flex: 1; min-width: 0 }
 .named-tune { --gap: .4rem; margin-block: .5rem }
 .named-tune .row { align-items: baseline }
+.named-tune .row:empty { display: none }
 .named-tune .tune-name { min-width: 0; overflow-wrap: anywhere }
 .tune-picker { min-width: 0; margin: 0; padding: 0; border: 0 }
 .tune-choice { display: grid; min-width: 0; white-space: normal }

@@ -76,6 +76,7 @@ test "no screen is wider than a phone, even with long names and no bar lines" wi
     }
 
     tab.visit("/searches/{search}")
+    expect not tab.overflows_horizontally(css(".named-tune"))
     pick(tab, "long")
     tab.type("Name a tune (optional)", "long")
     expect tab.count(css(".tune-choice")) == 2 and not tab.overflows_horizontally(css("html"))

@@ -1,4 +1,4 @@
-// Picking a tune for a lead, and how the lead then shows it.
+// Picking a tune for a lead, how the lead shows it, and accepting it from there.
 import calls { Edit }
 import test_tabs { BrowserTab, css }
 import server/scenarios { becomes_true, wait }
@@ -6,12 +6,12 @@ import ../share/tune_details { TuneDetails }
 import ../share/fragment { Fragment }
 import ../share/search_details { SearchDetails }
 import ./account { joined, signed_in }
-import ./answers { Hunt, start_hunt }
+import ./answers { Hunt, solve, start_hunt }
 import ./leads
 import ./main { play }
 import ./searches
 import ./standards
-import ./tunes { seen_tune }
+import ./tunes { cooleys, kesh, rewrite, seen_tune }
 
 with scenarios, test_tabs
 
@@ -201,5 +201,61 @@ test "a pickup is one of a lead's two bars, and a tune with no bar lines is cut 
     ann.send(Server.leads.post(search_id, "Could be this", id))
     letters = bo.open_tab("/searches/{search_id}").texts(css(".leads .letter")).join("")
     expect letters == if is_one_bar { "DEFG".repeat(64) } else { "DGAGGAB" }
+  })
+}
+
+const accept_on_lead = css(".leads button", text: "That's the one")
+
+test "only the seeker can accept a lead's tune, without turning to the page that it's on" {
+  play(() => {
+    (ann, bo, cy) = (joined("ann"), joined("bo"), joined("cy"))
+    _ = ann.send(Server.tunes.post(TuneDetails { title: "Four", notes: "CEG ABce|dBG FDC" }))
+    exact = TuneDetails { title: "Exact", notes: "CEG Ace|dBG FDC" }
+    for _ in 0..10 { _ = ann.send(Server.tunes.post(exact)) }
+    path: Text = "/searches/{bo.send(Server.searches.post(search_for(exact.notes)))}"
+    others = [cy.open_tab(path), ann.open_tab(path), signed_in("admin").open_tab(path)]
+    pick(others[0], "four")
+    leave_lead(others[0], "Could be this")
+
+    seeker = bo.open_tab(path)
+    wait(2s)
+    for tab in others {
+      expect tab.texts(css(".leads a")) == ["Four"] and tab.count(accept_on_lead) == 0
+    }
+
+    expect seeker.texts(css(".match h3")) == List.filled(10, Text("Exact"))
+    seeker.click(accept_on_lead)
+    wait(2s)
+    for tab in others[..] + [seeker] {
+      expect tab.texts(css(".answer strong")) == ["Solved: it's Four"]
+      expect tab.count(accept_on_lead) == 0
+        and tab.texts(css(".leads .badge")) == ["Accepted by bo"]
+    }
+  })
+}
+
+test "a lead's tune can only be accepted while it matches, and only the seeker is told so" {
+  play(() => {
+    Hunt { ann, bo, search_id, .. } = start_hunt()
+    id = ann.send(Server.tunes.post(cooleys))
+    ann.send(Server.leads.post(search_id, "Could be this", id))
+    (seeker, other) = (bo.open_tab("/searches/{search_id}"), ann.open_tab("/searches/{search_id}"))
+    expect seeker.count(accept_on_lead) == 0 and seeker.has_text(css(".leads"), "Only a match")
+    expect not other.has_text(css(".leads"), "Only a match")
+    expect solve(bo, search_id, id) fails e
+      and e.message == "That tune doesn't contain your fragment."
+
+    if each(false, true) {
+      rewrite(ann, id, kesh.notes)
+    } else {
+      seeker.click("Edit")
+      seeker.type("The notes you remember", "EBBA B2EB")
+      seeker.click("Save")
+    }
+
+    expect becomes_true(2s, () => seeker.count(accept_on_lead) == 1)
+    expect not seeker.has_text(css(".leads"), "Only a match")
+    seeker.click(accept_on_lead)
+    expect seeker.texts(css(".answer strong")) == ["Solved: it's Cooley's"]
   })
 }

@@ -1,15 +1,18 @@
 // What other players can tell a seeker, such as who plays the tune or which record it's on.
 import calls
 import server/backend { Tx, User }
+import ../share/score { Pitch }
 import ./access
 import ./account
+import ./findings
+import ./matching
 import ./state { Lead, State }
 import ./tunes { ShownTune }
 
 pub type LeadText = state.LeadText
 
 // A tune that a curator has removed is `gone` too, until it's put back.
-pub type NamedTune = listed(ShownTune) | gone
+pub type NamedTune = listed(tune: ShownTune, is_match: Bool) | gone
 
 pub data ShownLead {
   key id: Text,
@@ -20,19 +23,20 @@ pub data ShownLead {
   may_delete: Bool,
 }
 
-fn named_tune(db: State, id: Str) -> NamedTune {
+fn named_tune(db: State, id: Str, wanted: [Pitch]) -> NamedTune {
   tune = access.listed_tune(db, id) else return :gone
-  :listed(ShownTune { id, details: tune.details })
+  is_match = matching.closeness(tune.pitches, wanted) is not none
+  :listed(ShownTune { id, details: tune.details }, is_match)
 }
 
 export query list(user: User, db: State, search_id: Text) -> List<ShownLead> {
-  _ = access.search(db, user, search_id, :read)
+  wanted = findings.fragment_pitches(access.search(db, user, search_id, :read).details.scrap)
   db.leads.all().under(search_id).map(row => {
     lead = row.value()
     ShownLead {
       id: row.key().1,
       text: lead.text,
-      tune: lead.tune_id.map(id => named_tune(db, id)),
+      tune: lead.tune_id.map(id => named_tune(db, id, wanted)),
       author: account.name_of(db, lead.author_id),
       posted_at: lead.posted_at,
       may_delete: access.may_delete_lead(user, lead),

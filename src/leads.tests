@@ -56,7 +56,7 @@ test "a removed tune is gone from its lead for everyone, and can't be named, unt
     }
 
     curator.send(Server.curation.restore(seen_tune(curator, tune_id)))
-    expect bo.send(Server.leads.list(search_id))[0].tune is some(:listed(tune))
+    expect bo.send(Server.leads.list(search_id))[0].tune is some(:listed(tune, true))
       and tune == ShownTune { id: tune_id, details: kesh }
   })
 }

@@ -2,10 +2,19 @@
 import calls
 import icons { Icon }
 import ../../src/answers
-import ../../src/searches { ShownAnswer, ShownSearch }
+import ../../src/searches { SearchPage, ShownAnswer, ShownSearch }
 import ../../src/tunes { ShownTune }
 
-pub view AcceptButton(search: ShownSearch, tune: ShownTune) {
+// What goes under a tune that matches, whether that's in the list or in a lead.
+pub view Verdict(about: SearchPage, tune: ShownTune) {
+  if about.may_solve {
+    <AcceptButton search={about.search} tune={tune}/>
+  } else if about.answer?.tune_id == tune.id {
+    <span class="badge success end">"Accepted by {about.seeker}"</span>
+  }
+}
+
+view AcceptButton(search: ShownSearch, tune: ShownTune) {
   live on_search = calls.deciding_on(search)
   live on_tune = calls.deciding_on(tune.details)
 

@@ -5,16 +5,18 @@ import editing { Draft }
 import icons { Icon }
 import widgets/dialog
 import ../../src/leads { LeadText, ShownLead }
+import ../../src/searches { SearchPage }
 import ../../src/tunes { ListedTune, ShownTune }
+import ./answer_views { Verdict }
 import ./music/excerpts
 import ./music/playable_staff { PlayableStaff }
 import ./time_ago { TimeAgo }
 import ./tune_picker { TunePicker }
 
-pub view LeadList(search_id: Str, listed: List<ShownLead>) {
+pub view LeadList(about: SearchPage, listed: List<ShownLead>) {
   fn delete(id: Str) {
     if await dialog.confirm("Delete this lead?", accept: "Delete it", is_destructive: true) {
-      await Server.leads.delete(search_id, id)
+      await Server.leads.delete(about.search.id, id)
     }
   }
 
@@ -26,7 +28,7 @@ pub view LeadList(search_id: Str, listed: List<ShownLead>) {
           <div>
             <p class="story">{lead.text}</p>
             match lead.tune {
-              some(:listed(tune)) => <TunePreview tune={tune}/>
+              some(:listed(tune, is_match)) => <LeadTune about={about} tune={tune} is_match={is_match}/>
               some(:gone) => <p class="named-tune muted">
                 "This lead's tune has left the tunebook."
               </p>
@@ -47,7 +49,7 @@ pub view LeadList(search_id: Str, listed: List<ShownLead>) {
       }
     </ul>
   }
-  <LeadForm search_id={search_id}/>
+  <LeadForm search_id={about.search.id}/>
 }
 
 data NewLead { text: LeadText, tune: ListedTune? }
@@ -90,7 +92,7 @@ view LeadForm(search_id: Str) {
   </form>
 }
 
-view TunePreview(tune: ShownTune) {
+view LeadTune(about: SearchPage, tune: ShownTune, is_match: Bool) {
   live details = tune.details
   live bars = @details.score().bars
 
@@ -104,5 +106,12 @@ view TunePreview(tune: ShownTune) {
       bars={excerpts.opening(@bars[..min(2, @bars.size)])}
       in_key={@details.key}
     />
+    if is_match {
+      <div class="row"><Verdict about={about} tune={tune}/></div>
+    } else if about.may_solve {
+      <p class="muted">
+        "Only a match can be accepted, and this isn't one. If it's the tune, edit your notes to fit it."
+      </p>
+    }
   </div>
 }

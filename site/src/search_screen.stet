@@ -9,7 +9,7 @@ import ../../src/searches { SearchPage }
 import ./layout { Shell }
 import ./match_list { MatchList }
 import ./music/playable_staff { PlayableStaff }
-import ./answer_views { AcceptButton, AnswerBanner }
+import ./answer_views { AnswerBanner, Verdict }
 import ./lead_list { LeadList }
 import ./time_ago { TimeAgo }
 
@@ -48,16 +48,10 @@ view SearchScreen(id: Text, edit page: Int = 1) at "/searches/{id}" in Shell {
     </div>
     <div class="stack results">
       <MatchList results={@results} on.turn={@page = value}>
-        view verdict(found) {
-          if @about.may_solve {
-            <AcceptButton search={@about.search} tune={found.tune}/>
-          } else if @about.answer?.tune_id == found.tune.id {
-            <span class="badge success end">"Accepted by {@about.seeker}"</span>
-          }
-        }
+        view verdict(found) { <Verdict about={@about} tune={found.tune}/> }
       </MatchList>
     </div>
-    <div class="stack"><LeadList search_id={id} listed={@conversation}/></div>
+    <div class="stack"><LeadList about={@about} listed={@conversation}/></div>
   </div>
 }
 
