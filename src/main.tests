@@ -1,13 +1,15 @@
 // Scenes run the real main on a simulated network, disk and clock.
 import calls { Seen }
 import test_tabs { css }
-import server/scenarios { TestClient, anonymous, becomes_true, checkpoint }
+import server/scenarios { TestClient, anonymous, becomes_true, checkpoint, kill, start }
 import ../share/fragment { Fragment }
 import ./account { joined, mailed_code, signed_in }  // `joined` is for stet eval.
 import ./answers { solve }
 import ./board
 import ./curation
 import ./finder { Tally }
+import ./lead_tunes { leave_lead, pick }
+import ./leads
 import ./reset
 import ./searches { seen_search }
 import ./tunes { rewrite, seen_tune }
@@ -166,6 +168,32 @@ test "the fourth release's search gets a loose match, which only its seeker can 
     rewrite(ann, tune_id, "DEFG")
     expect becomes_true(2s, () => tab.has_text(css(".answer"), "no longer has this fragment"))
     expect tab.texts(css(".answer strong")) == ["Solved: it's Four"]
+  })
+}
+
+// The fifth release saved this store. It has the ten standards, and a search of bo's, "A jig from
+// Doolin", with the lead "Ask in Doolin" from ann.
+const fifth_release_0: [u8] = embed "fifth_release/state.0"
+const fifth_release_1: [u8] = embed "fifth_release/state.1"
+
+test "the fifth release's lead stays as it was, beside a new one that names a tune"
+    with scenarios, test_tabs {
+  play_on([("data/state.0", fifth_release_0), ("data/state.1", fifth_release_1)], () => {
+    bo = member_of_old_store("bo")
+    search_id = copy bo.send(Server.board.list(:open)).cards[0].id
+    tab = bo.open_tab("/searches/{search_id}")
+    pick(tab, "kesh")
+    leave_lead(tab, "Could be this")
+    listed = bo.send(Server.leads.list(search_id))
+    expect listed[0].author == "ann" and "{listed[0].posted_at}" == "2027-01-08T15:25:41.789Z"
+    expect listed[0].tune is none
+
+    kill()
+    start([])
+    expect bo.send(Server.leads.list(search_id)) == listed
+    tab.reload()
+    expect tab.texts(css(".leads .story")) == ["Ask in Doolin", "Could be this"]
+    expect tab.texts(css(".leads a")) == ["The Kesh"]
   })
 }
 
