@@ -47,13 +47,22 @@ def fill_with_long_tunes(connection):
     found = timed(connection, "finder/matches", scrap={"notes": "dddd"})
     assert found["tally"]["exact"] > LONG_TUNE_COUNT
 
-    # These are all the other calls that go through the whole tunebook.
+    # These, and the one in name_long_tunes, are all the other calls that go through the whole tunebook.
     board = timed(connection, "board/list", shelf="open")
     assert [card["tally"]["exact"] for card in board["cards"]] == [1] * 10
     found = timed(connection, "finder/matches_for_search", id=board["cards"][0]["id"])
     assert found["tally"]["exact"] == 1
     timed(connection, "standards/post_all")
     assert len(timed(connection, "tunes/list")) == TUNE_COUNT + 1 + LONG_TUNE_COUNT + 10
+
+
+def name_long_tunes(connection):
+    offered = timed(connection, "tunes/by_name", typed="drone", count=LONG_TUNE_COUNT)
+    details = {"headline": "A drone", "scrap": {"notes": "dddd"}}
+    search_id = call(connection, "searches/post", details=details)
+    for tune in offered["tunes"]:
+        call(connection, "leads/post", search_id=search_id, text="This?", tune_id=tune["id"])
+    assert len(timed(connection, "leads/list", search_id=search_id)) == LONG_TUNE_COUNT
 
 
 # The best of three, so that a busy machine doesn't decide it.
@@ -79,4 +88,5 @@ def compare_near_misses(connection):
 with as_admin() as connection:
     fill_and_search(connection)
     fill_with_long_tunes(connection)
+    name_long_tunes(connection)
     compare_near_misses(connection)
