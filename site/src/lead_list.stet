@@ -28,10 +28,12 @@ pub view LeadList(about: SearchPage, listed: List<ShownLead>) {
           <div>
             <p class="story">{lead.text}</p>
             match lead.tune {
-              some(:listed(tune, is_match)) => <LeadTune about={about} tune={tune} is_match={is_match}/>
-              some(:gone) => <p class="named-tune muted">
-                "This lead's tune has left the tunebook."
-              </p>
+              some(:listed(tune, is_match)) => {
+                <LeadTune about={about} tune={tune} is_match={is_match}/>
+              }
+              some(:gone) => {
+                <p class="named-tune muted">"This lead's tune has left the tunebook."</p>
+              }
               none => {}
             }
             <small>"{lead.author} · " <TimeAgo at={lead.posted_at}/></small>
