@@ -160,7 +160,7 @@ test "a lead follows its own tune's edits, and never shows a namesake once that'
     expect look_up(tab, "gan") == ["Gan Ainm", "Gan Ainm"]
     expect tab.texts(css("[role=option] small"))
       == ["Reel · No key signature · Posted by cy", "Reel · No key signature · Posted by ann"]
-    pick(tab, "gan", showing: "Posted by ann")
+    for poster in ["cy", "ann"] { pick(tab, "gan", showing: "Posted by {poster}") }
     leave_lead(tab, "Could be this")
     expect tab.texts(css(".leads a")) == ["Gan Ainm"] and bars_in_leads(tab) == "DEFGAB|dBGAFD"
 
