@@ -24,3 +24,36 @@ README.md or NOTES.md allows each of these.
 - **The seeker can't accept a lead's tune that doesn't match,** such as The Kesh in the ticket's case 1. The ticket says both that the tune needn't match, and that the seeker gets "That's the one" on the lead. The only way to credit the right tune is to rewrite the fragment. This is NOTES.md's open question.
 - **A scrap that's copied from inside a first ending misses its own tune, with no warning about endings.** For the tune `|:CEG|ceg|1 Bdf|dBG:|2 acA|FDC||`, the fragment `dBG:|2 acA|FDC||` isn't a match of any kind. Those bars are neighbors on paper, but are never played in that order. `ceg|1 Bdf|dBG:|2 acA` is exact.
 - **With hyphens, a scrap can work in one key and not in another.** `E-F-E-F-E-F` is six notes. A semitone higher, `F-F#-F-F#-F-F#` is read as tied, and is refused as too short. SPEC.md says that the key never changes what's matched.
+
+## 2027-01-08, a second look, of fd48696
+
+The code is the same as in the review above, so its two bugs are still open.
+
+### What was tried
+This went where that review didn't, with the built server and Chromium. These all held:
+- **Accounts:** joining, changing and resetting a password, disabling someone with a screen open, two members' drafts on one device, inviting again or over a member, and two admins demoting each other at once, 200 times.
+- **Editing:** jumping through the browser's history between two half-edited tunes or leads, or out of an open dialog. A tune edited on two devices, edited as a curator removes it, and removed as it's edited.
+- **The store:** a kill with four callers posting lost none of 1,985 tunes that had been taken. A second server on the same folder is refused, and a file that's cut short gets a warning in the log. An open page follows changes again after a restart, and ten tabs can be open at once.
+- **The page:** 398 random tunes were searched for, drawn, played and tapped onto, with no error. The tunebook's filter, odd addresses, and long names on a phone were fine. The desk opens with 3,000 of the longest reports, and a search that matches ten of the longest tunes opens in about 3 s.
+
+Backups weren't tried, since `stet deploy docker` needs a tool that this copy of Stet lacks.
+
+### Bugs
+Both are small, and are in what the staff shows. No wrong list of matches, lost data or leak was found.
+
+**1. Where a match shows a bar twice, it marks notes that aren't in the passage, and rings a note that's right.**
+- Input: with the ten standards, find `dEBE|E2BE AFDF|E2BE dEBE|BABc dAFD|E2BE` in E dorian. That's Drowsy Maggie from the middle of bar 1, round the repeat, to the middle of bar 1 again.
+- Right: 29 notes are marked, as many as the fragment has, from the `d` in the first showing of bar 1 to the third note of the second. NOTES.md says that only the exact passages are marked, and that a match shows its passage as it's played.
+- Seen: all 36 notes are marked, so the passage seems to start three notes early and end four late.
+- So too with a variation. Post `|:CEG Bdf|ace gec:|`, and find `CEG Bdf ace gec CEG Baf`. The card says "Note 17 differs", but rings both note 17 and note 5, which is just as the seeker typed it.
+
+**2. Many triplets are drawn as three ordinary notes.**
+- Input: in a tune's notes, type `(3A2B2c2 d4`, or `(3A B c d2`, or `ABc (3def gfe dcB AG`.
+- Right: each has a 3 by its triplet, as `(3ABc d2` does. The form's guide offers `(3` for a triplet, and without the 3 a reader gets the wrong rhythm and a bar that's too long.
+- Seen: none of them has a 3. The first has the same three quarter notes as `A2B2c2 d4`.
+
+### For the owner to decide
+- **Five accounts can stop the Tunebook screen from opening.** README.md only warns that several accounts can slow the board. Each posted 3,000 tunes, with a title and 20 other names of 100 characters, nearly all 🎻. `tunes/list` then gave 507, and another member's Tunebook was just "Something went wrong." With four it still opened, from a reply of 107 MB. The board went on working.
+- **A sign doesn't reach a second ending that starts inside its bar.** In `|:DEF2|^G A [1 G B:|[2 G c||`, the G is sharp in the first ending and natural in the second. So `DEF ^G A ^G c` is only a variation. A test expects this, but NOTES.md says of such an ending that "that bar's signs go on through it".
+- **Filling in the form from ABC drops some of it without a word.** `R: mazurka` leaves the rhythm as Reel, and not Other. `L:` is ignored, so a tune with `L:1/4` becomes eighth notes, and one whose `L:` changes partway gets the wrong rhythm. Matches aren't affected.
+- **A curator can't turn down a correction.** Once a poster edits a removed tune, it counts on the Desk's badge, and they're told that it's waiting for a curator. If it's still faulty, the curator's only button is "Put it back". To clear the badge or give a new reason, they have to put it back and remove it again.
