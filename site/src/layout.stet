@@ -37,16 +37,16 @@ pub view Shell(children: view()) in Layout {
     <header>
       <a class="brand" href="/"><Icon name={icons.music}/>"Heard This Tune?"</a>
       <nav>
-        <NavLink section=""><Icon name={icons.ear}/>"Board"</NavLink>
-        <NavLink section="find"><Icon name={icons.search}/>"Find"</NavLink>
-        <NavLink section="tunes"><Icon name={icons.book_open}/>"Tunebook"</NavLink>
+        <NavLink to="/"><Icon name={icons.ear}/>"Board"</NavLink>
+        <NavLink to="/find"><Icon name={icons.search}/>"Find"</NavLink>
+        <NavLink to="/tunes"><Icon name={icons.book_open}/>"Tunebook"</NavLink>
         if @is_curator {
-          <NavLink section="desk">
+          <NavLink to="/desk">
             <Icon name={icons.lamp_desk}/>
             "Desk"
             if @waiting > 0 { <span class="badge primary">"{@waiting}"</span> }
           </NavLink>
-          <NavLink section="people"><Icon name={icons.users}/>"People"</NavLink>
+          <NavLink to="/people"><Icon name={icons.users}/>"People"</NavLink>
         }
       </nav>
       <div class="row">
@@ -71,10 +71,10 @@ pub view Shell(children: view()) in Layout {
   </div>
 }
 
-view NavLink(section: Str, children: view()) {
-  live is_current = (router.segments().first() else "") == section
+view NavLink(to: Href, children: view()) {
+  live is_current = "/{router.segments().first() else ""}" == "{to}"
 
-  <a href="/{section}" aria-current={if @is_current { "page" }}>
+  <a href={to} aria-current={if @is_current { "page" }}>
     children()
   </a>
 }
