@@ -1,5 +1,5 @@
 // Scenes run the real main on a simulated network, disk and clock.
-import calls { Seen }
+import calls { Edit, Seen }
 import test_tabs { css }
 import server/scenarios { TestClient, anonymous, becomes_true, checkpoint, kill, start }
 import ../share/fragment { Fragment }
@@ -10,9 +10,10 @@ import ./curation
 import ./finder { Tally }
 import ./lead_tunes { leave_lead, pick }
 import ./leads
+import ./quota { too_many_searches }
 import ./reset
-import ./searches { seen_search }
-import ./tunes { rewrite, seen_tune }
+import ./searches { doolin_jig, seen_search }
+import ./tunes { kesh, rewrite, seen_tune }
 
 // Starts the server and runs a scene. Put any settings that the server needs here, as in "LIMIT=5".
 pub fn play(scene: fn()) { play_on([], scene) }
@@ -194,6 +195,32 @@ test "the fifth release's lead stays as it was, beside a new one that names a tu
     tab.reload()
     expect tab.texts(css(".leads .story")) == ["Ask in Doolin", "Could be this"]
     expect tab.texts(css(".leads a")) == ["The Kesh"]
+  })
+}
+
+// The sixth release saved this store. It has 501 searches of ann's, and then one of bo's, under
+// which she left 21 leads, from "No. 1" up.
+const sixth_release_0: [u8] = embed "sixth_release/state.0"
+const sixth_release_1: [u8] = embed "sixth_release/state.1"
+
+test "a member keeps the sixth release's 501 searches and can change them, but can't post another"
+    with scenarios {
+  set_time_limit(2m)
+  play_on([("data/state.0", sixth_release_0), ("data/state.1", sixth_release_1)], () => {
+    ann = member_of_old_store("ann")
+    own = ann.send(Server.board.list(:mine))
+    expect own.counts.mine == 501 and own.counts.open == 502
+
+    id = copy own.cards[0].id
+    _ = ann.send(Server.searches.update(id, Edit.of(own.cards[0].details, doolin_jig)))
+    solve(ann, id, ann.send(Server.tunes.post(kesh)))
+    ann.send(Server.answers.reopen(seen_search(ann, id)))
+    for card in own.cards[..2] {
+      expect ann.send(Server.searches.post(doolin_jig)) fails e and e.message == too_many_searches
+      ann.send(Server.searches.delete(seen_search(ann, card.id)))
+    }
+
+    _ = ann.send(Server.searches.post(doolin_jig))
   })
 }
 

@@ -2,12 +2,17 @@ import calls { Edit }
 import tasks
 import test_tabs { css }
 import server/scenarios { TestClient, kill, start }
+import ../share/fragment { Fragment }
+import ../share/search_details { SearchDetails }
 import ../share/tune_details { TuneDetails }
 import ./account { joined, signed_in }
+import ./answers { solve }
 import ./curation
 import ./main { play }
 import ./people { invited }
-import ./tunes { rewrite, seen_tune }
+import ./searches { doolin_jig, seen_search }
+import ./tunes { kesh, rewrite, seen_tune }
+import ./board
 
 with scenarios
 
@@ -99,5 +104,54 @@ test "of a post and an edit that would each just fit, only one is taken if they 
       expect replies.count(it => it.status() == 200) == 1
       expect replies.count(it => it.contains(too_many_notes)) == 1
     })
+  })
+}
+
+// ## Searches
+
+pub const too_many_searches = "One account can have up to 500 searches, and that would leave yours with more. Solved ones count until they're taken down."
+
+const longest_search = SearchDetails {
+  headline: "🎻".repeat(100),
+  scrap: Fragment { notes: "ABcd\"{"🎻".repeat(994)}\"" },
+  story: "🎻".repeat(1_000),
+}
+
+test "a member can have 500 searches, even from two devices, and a curator can have more"
+    with test_tabs {
+  set_time_limit(5m)
+  play(() => {
+    ((ann, ann_id), bo, admin) = (invited("ann"), joined("bo"), signed_in("admin"))
+    ids = List.filled_by(499, _ => ann.send(Server.searches.post(longest_search)))
+    devices = [copy ann, signed_in("ann")]
+    posting = Server.searches.post(longest_search)
+    replies = tasks.map_index(2, i => devices[i].post_call(posting))
+    expect replies.count(it => it.status() == 200) == 1
+    expect replies.count(it => it.contains(too_many_searches)) == 1
+    expect bo.open_tab("/").count(css(".pinned")) == 10
+    _ = bo.send(posting)
+
+    tab = ann.open_tab("/find")
+    tab.type("The notes you remember", "DEFG")
+    tab.click("Save this search")
+    tab.type("In a few words", "One more")
+    tab.click("Pin it to the board")
+    expect tab.has_text(css("form"), too_many_searches)
+    expect tab.value("The notes you remember") == "DEFG"
+      and tab.value("In a few words") == "One more"
+
+    _ = ann.send(Server.searches.update(ids[0], Edit.of(longest_search, doolin_jig)))
+    solve(ann, ids[0], bo.send(Server.tunes.post(kesh)))
+    expect ann.send(posting) fails e and e.message == too_many_searches
+    ann.send(Server.answers.reopen(seen_search(ann, ids[0])))
+
+    admin.send(Server.searches.delete(seen_search(admin, ids[1])))
+    tab.click("Pin it to the board")
+    expect tab.texts(css("h1")) == ["One more"]
+    expect ann.send(posting) fails e and e.message == too_many_searches
+
+    admin.send(Server.people.set_role(ann_id, :curator))
+    _ = ann.send(posting)
+    expect ann.send(Server.board.list(:mine)).counts.mine == 501
   })
 }
