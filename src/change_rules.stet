@@ -30,6 +30,11 @@ pub fn only_seekers_change(before: State, after: State, user_id: Str, is_curator
   })
 }
 
+// `only_seekers_change` sees that any new search is this user's.
+pub fn goes_past_no_search_limit(before: State, after: State, user_id: Str) -> Bool {
+  quota.search_count(after, user_id) <= max(500, quota.search_count(before, user_id))
+}
+
 pub fn solved_stay_as_they_are(before: State, after: State) -> Bool {
   after.searches.all_changes(before.searches, (_, old_search, new_search) => {
     (some(was), some(now)) = (old_search, new_search) else return true

@@ -13,6 +13,11 @@ pub fn tune_count(db: State, poster_id: Str) -> Int {
 
 pub fn note_count(db: State, poster_id: Str) -> Int { db.tunes.sum_by(it => it.poster, poster_id) }
 
+// This counts solved searches too.
+pub fn search_count(db: State, seeker_id: Str) -> Int {
+  db.searches.count_by(it => it.seeker, seeker_id)
+}
+
 pub fn check(db: State, poster_id: Str) {
   if tune_count(db, poster_id) > most_tunes {
     fail refusal("One account can have up to {most_tunes.with_commas()} tunes")

@@ -120,6 +120,12 @@ pub Search is store.Row {
 data SearchV1 { seeker_id: Text, posted_at: Moment, details: SearchDetails, answer: Answer? = none }
 pub SearchV1 is store.Row
 
+pub data SearchIndexes { seeker: store.Index<Text> }
+
+pub SearchIndexes is store.Indexes<Text, Search> {
+  fn add_keys(edit self, _id: Text, search: Search) { @seeker.add(search.seeker_id) }
+}
+
 pub type LeadText = Text
   where not it.is_blank() and it.char_count() <= 1_000, "Enter a lead of up to 1,000 characters."
 
@@ -129,8 +135,8 @@ pub data Lead { author_id: Text, posted_at: Moment, text: LeadText, tune_id: Tex
 pub type State {
   // By user id. Show these to others, and not email addresses.
   pub names: store.Table<Text, UserName> = store.Table(),
-  pub tunes: store.Table<Text, Tune, store.InMemory, TuneIndexes> = store.Table(),  // by id
-  pub searches: store.Table<Text, Search> = store.Table(),                          // by id
+  pub tunes: store.Table<Text, Tune, store.InMemory, TuneIndexes> = store.Table(),         // by id
+  pub searches: store.Table<Text, Search, store.InMemory, SearchIndexes> = store.Table(),  // by id
 
   // By the search's id and then the lead's.
   pub leads: store.Table<(Text, Text), Lead> = store.Table(),
@@ -188,7 +194,7 @@ pub State is saved_state.Stored {
     )
     proved require kept_lengths
 
-    // This isn't an invariant, since someone who's over a limit keeps their tunes.
+    // The limits aren't invariants, since someone who's over one keeps what they have.
     kept_quota = tx.keeps_rule(
       "nothing takes a member past 3,000 tunes or 1,000,000 notes, or further past",
       is_curator or change_rules.goes_past_no_limit(before, after, tx.user_id),
@@ -206,6 +212,12 @@ pub State is saved_state.Stored {
       change_rules.only_seekers_change(before, after, tx.user_id, is_curator),
     )
     proved require kept_searches
+
+    kept_search_quota = tx.keeps_rule(
+      "nothing takes a member past 500 searches, or further past",
+      is_curator or change_rules.goes_past_no_search_limit(before, after, tx.user_id),
+    )
+    proved require kept_search_quota
 
     kept_solved = tx.keeps_rule(
       "a solved search can't be changed until it's reopened",

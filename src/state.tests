@@ -125,6 +125,20 @@ test "only the seeker can post or edit a search, and only they or a curator can 
   expect is_allowed("ann", curator, db => db.searches.remove("jig"))
 }
 
+test "only a curator goes past 500 searches, or further past, and solved ones count" {
+  (count, role) = (each(499, 500, 501), each(0, curator))
+  var before = sample_state()
+  for id in 0..count {
+    before.searches.insert("{id}", solved(search_by("cy"), "kesh"))
+  }
+
+  expect is_allowed_on(before, "cy", role, db => db.searches.put("new", search_by("cy")))
+    == (count == 499 or role == curator)
+  expect is_allowed_on(before, "cy", role, db => db.searches.put("0", search_by("cy")))
+  expect is_allowed_on(before, "cy", role, db => db.searches.remove("0"))
+  expect is_allowed_on(before, "bo", 0, db => db.searches.put("new", search_by("bo")))
+}
+
 fn solved(search: Search, tune_id: Str) -> Search {
   Search { ..search, answer: Answer { tune_id, title: "The Kesh", accepted_at: Moment.epoch() } }
 }
