@@ -85,12 +85,12 @@ pub fn tune(db: State, user: User, id: Str, action: TuneAction) -> Tune {
 }
 
 // Call this once a tune or some notes have been added. If it fails, they aren't saved.
-pub fn check_quota(db: State, user: User) {
+pub fn check_tune_quota(db: State, user: User) {
   claim succeeds
     == (user.role >= Role.curator.rank()
       or (quota.tune_count(db, user.id) <= 3_000 and quota.note_count(db, user.id) <= 1_000_000))
 
-  if not is_curator(user) { quota.check(db, user.id) }
+  if not is_curator(user) { quota.check_tunes(db, user.id) }
 }
 
 // Every saved tune that hasn't been removed. Ids sort by age, so the newest is first.
@@ -188,6 +188,13 @@ pub fn search(db: State, user: User, id: Str, action: SearchAction) -> Search {
   saved = db.searches.get(id) else fail calls.not_found("That search has been taken down.")
   if search_refusal(user, saved, action) is some(reason) { fail calls.forbidden(reason) }
   saved
+}
+
+// Call this once a search has been added. If it fails, that isn't saved.
+pub fn check_search_quota(db: State, user: User) {
+  claim succeeds == (user.role >= Role.curator.rank() or quota.search_count(db, user.id) <= 500)
+
+  if not is_curator(user) { quota.check_searches(db, user.id) }
 }
 
 // Every member may see every search. These come with their ids, newest first.

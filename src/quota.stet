@@ -1,10 +1,11 @@
-// How much one account may have in the tunebook. Every search goes through every tune, so without a
-// limit one member could slow the board for everyone.
+// How much one account may post. Every search goes through every tune, and the board through every
+// search, so without limits one member could slow or close it for everyone.
 import calls
 import ./state { State }
 
 const most_tunes = 3_000
 const most_notes = 1_000_000
+const most_searches = 500
 
 // These count removed tunes too, and count notes as they're played.
 pub fn tune_count(db: State, poster_id: Str) -> Int {
@@ -18,20 +19,29 @@ pub fn search_count(db: State, seeker_id: Str) -> Int {
   db.searches.count_by(it => it.seeker, seeker_id)
 }
 
-pub fn check(db: State, poster_id: Str) {
+pub fn check_tunes(db: State, poster_id: Str) {
+  what_counts = "Removed tunes count until they're deleted."
   if tune_count(db, poster_id) > most_tunes {
-    fail refusal("One account can have up to {most_tunes.with_commas()} tunes")
+    fail refusal("One account can have up to {most_tunes.with_commas()} tunes", what_counts)
   }
 
   if note_count(db, poster_id) > most_notes {
     fail refusal(
-      "One account's tunes can have up to {most_notes.with_commas()} notes among them as they're played"
+      "One account's tunes can have up to {most_notes.with_commas()} notes among them as they're played",
+      what_counts,
     )
   }
 }
 
-fn refusal(limit: Str) -> calls.CallError {
-  calls.invalid(
-    "{limit}, and that would leave yours with more. Removed tunes count until they're deleted."
-  )
+pub fn check_searches(db: State, seeker_id: Str) {
+  if search_count(db, seeker_id) > most_searches {
+    fail refusal(
+      "One account can have up to {most_searches} searches",
+      "Solved ones count until they're taken down.",
+    )
+  }
+}
+
+fn refusal(limit: Str, what_counts: Str) -> calls.CallError {
+  calls.invalid("{limit}, and that would leave yours with more. {what_counts}")
 }
