@@ -10,7 +10,7 @@ import ./curation
 import ./finder { Tally }
 import ./lead_tunes { leave_lead, pick }
 import ./leads
-import ./quota { too_many_searches }
+import ./quota { too_many_leads, too_many_searches }
 import ./reset
 import ./searches { doolin_jig, seen_search }
 import ./tunes { kesh, rewrite, seen_tune }
@@ -221,6 +221,26 @@ test "a member keeps the sixth release's 501 searches and can change them, but c
     }
 
     _ = ann.send(Server.searches.post(doolin_jig))
+  })
+}
+
+test "a member keeps the sixth release's 21 leads, and has to delete two to leave another"
+    with scenarios {
+  set_time_limit(2m)
+  play_on([("data/state.0", sixth_release_0), ("data/state.1", sixth_release_1)], () => {
+    ann = member_of_old_store("ann")
+    search_id = copy ann.send(Server.board.list(:open)).cards[0].id
+    listed = ann.send(Server.leads.list(search_id))
+    expect listed.map(lead => copy lead.text) == List.filled_by(21, i => Text("No. {i + 1}"))
+
+    posting = Server.leads.post(search_id, "Ask Mary.")
+    for lead in listed[..2] {
+      expect ann.send(posting) fails e and e.message == too_many_leads
+      ann.send(Server.leads.delete(search_id, lead.id))
+    }
+
+    ann.send(posting)
+    expect ann.send(Server.leads.list(search_id)).size == 20
   })
 }
 

@@ -6,10 +6,13 @@ import ../share/fragment { Fragment }
 import ../share/search_details { SearchDetails }
 import ../share/tune_details { TuneDetails }
 import ./account { joined, signed_in }
-import ./answers { solve }
+import ./answers { Hunt, solve, start_hunt }
 import ./curation
+import ./lead_tunes { leave_lead, pick }
+import ./leads
 import ./main { play }
 import ./people { invited }
+import ./roles { Role }
 import ./searches { doolin_jig, seen_search }
 import ./tunes { kesh, rewrite, seen_tune }
 import ./board
@@ -153,5 +156,56 @@ test "a member can have 500 searches, even from two devices, and a curator can h
     admin.send(Server.people.set_role(ann_id, :curator))
     _ = ann.send(posting)
     expect ann.send(Server.board.list(:mine)).counts.mine == 501
+  })
+}
+
+// ## Leads
+
+pub const too_many_leads = "One account can have up to 20 leads under a search, and that would leave yours with more. Deleted ones don't count."
+
+test "a member can have 20 leads under a search, even from two devices" with test_tabs {
+  set_time_limit(5m)
+  play(() => {
+    Hunt { ann, bo, search_id, .. } = start_hunt()
+    long = ann.send(Server.tunes.post(TuneDetails { title: "Long", notes: "DEFG".repeat(1_000) }))
+    posting = Server.leads.post(search_id, "🎻".repeat(1_000), long)
+    for _ in 0..19 { ann.send(posting) }
+    devices = [copy ann, signed_in("ann")]
+    replies = tasks.map_index(2, i => devices[i].post_call(posting))
+    expect replies.count(it => it.status() == 200) == 1
+    expect replies.count(it => it.contains(too_many_leads)) == 1
+
+    tab = ann.open_tab("/searches/{search_id}")
+    pick(tab, "kesh")
+    leave_lead(tab, "Could be this")
+    expect tab.has_text(css("form"), too_many_leads)
+    expect tab.value("Your lead") == "Could be this"
+      and tab.texts(css(".picked strong")) == ["The Kesh"]
+    expect bo.open_tab("/searches/{search_id}").count(css(".leads .staff")) == 20
+
+    joined("cy").send(posting)
+    ann.send(Server.leads.post(bo.send(Server.searches.post(doolin_jig)), "Elsewhere"))
+    signed_in("admin")
+      .send(Server.leads.delete(search_id, bo.send(Server.leads.list(search_id))[0].id))
+    tab.click("Leave a lead")
+    expect tab.texts(css(".leads a")) == List.filled(20, Text("Long")) + ["The Kesh"]
+    expect ann.send(posting) fails e and e.message == too_many_leads
+  })
+}
+
+test "the limit on leads holds under a member's own search, and a curator has none" {
+  play(() => {
+    role: Role = each(:member, :curator)
+    (ann, _) = invited("ann", role)
+    search_id = ann.send(Server.searches.post(doolin_jig))
+    posting = Server.leads.post(search_id, "Ask Mary.")
+    for _ in 0..18 { ann.send(posting) }
+    devices = [copy ann, signed_in("ann"), signed_in("ann")]
+    simulate(only: [], () => {
+      replies = tasks.map_index(3, i => devices[i].post_call(posting))
+      refused = if role is :member { 1 } else { 0 }
+      expect replies.count(it => it.contains(too_many_leads)) == refused
+      expect ann.send(Server.leads.list(search_id)).size == 21 - refused
+    })
   })
 }
