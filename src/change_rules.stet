@@ -74,6 +74,13 @@ pub fn only_own_leads(before: State, after: State, user_id: Str, is_curator: Boo
   })
 }
 
+pub fn goes_past_no_lead_limit(before: State, after: State) -> Bool {
+  after.leads.all_changes(before.leads, ((search_id, _), _, new_lead) => {
+    lead = new_lead else return true
+    quota.lead_count(after, search_id, lead.author_id) <= 20
+  })
+}
+
 pub fn leads_stay_as_they_are(before: State, after: State) -> Bool {
   after.leads.all_changes(before.leads, (_, old_lead, new_lead) => {
     old_lead is none or new_lead is none or new_lead == old_lead

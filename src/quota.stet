@@ -19,6 +19,10 @@ pub fn search_count(db: State, seeker_id: Str) -> Int {
   db.searches.count_by(it => it.seeker, seeker_id)
 }
 
+pub fn lead_count(db: State, search_id: Str, author_id: Str) -> Int {
+  db.leads.count_by(it => it.author, (search_id, author_id))
+}
+
 pub fn check_tunes(db: State, poster_id: Str) {
   what_counts = "Removed tunes count until they're deleted."
   if tune_count(db, poster_id) > most_tunes {

@@ -132,6 +132,13 @@ pub type LeadText = Text
 // A lead keeps only its tune's id, which no other tune is ever given. The tune may since have gone.
 pub data Lead { author_id: Text, posted_at: Moment, text: LeadText, tune_id: Text? = none }
 
+// By the search's id and then the author's.
+pub data LeadIndexes { author: store.Index<(Text, Text)> }
+
+pub LeadIndexes is store.Indexes<(Text, Text), Lead> {
+  fn add_keys(edit self, key: (Text, Text), lead: Lead) { @author.add((key.0, lead.author_id)) }
+}
+
 pub type State {
   // By user id. Show these to others, and not email addresses.
   pub names: store.Table<Text, UserName> = store.Table(),
@@ -139,7 +146,7 @@ pub type State {
   pub searches: store.Table<Text, Search, store.InMemory, SearchIndexes> = store.Table(),  // by id
 
   // By the search's id and then the lead's.
-  pub leads: store.Table<(Text, Text), Lead> = store.Table(),
+  pub leads: store.Table<(Text, Text), Lead, store.InMemory, LeadIndexes> = store.Table(),
 
   // By tune id. A tune is out of the tunebook while it has a row here, which belongs to its poster.
   pub removals: store.Table<Text, Private<Removal>> = store.Table(),
@@ -242,6 +249,12 @@ pub State is saved_state.Stored {
       change_rules.only_own_leads(before, after, tx.user_id, is_curator),
     )
     proved require kept_leads
+
+    kept_lead_quota = tx.keeps_rule(
+      "nothing takes a member past 20 leads under a search, or further past",
+      is_curator or change_rules.goes_past_no_lead_limit(before, after),
+    )
+    proved require kept_lead_quota
 
     kept_unedited =
       tx.keeps_rule("a lead is never edited", change_rules.leads_stay_as_they_are(before, after))

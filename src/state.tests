@@ -184,6 +184,17 @@ test "a lead is its author's, and only they or a curator delete it" {
   expect is_allowed("bo", role, db => db.leads.remove(("discussed", "1"))) == (role == curator)
 }
 
+test "only a curator goes past 20 leads under one search, or further past" {
+  (count, role) = (each(19, 20, 21), each(0, curator))
+  var before = sample_state()
+  for id in 0..count { before.leads.insert(("jig", "{id}"), lead_by("cy")) }
+  expect is_allowed_on(before, "cy", role, db => db.leads.put(("jig", "new"), lead_by("cy")))
+    == (count == 19 or role == curator)
+  expect is_allowed_on(before, "cy", role, db => db.leads.remove(("jig", "0")))
+  expect is_allowed_on(before, "cy", role, db => db.leads.put(("discussed", "new"), lead_by("cy")))
+  expect is_allowed_on(before, "bo", 0, db => db.leads.put(("jig", "new"), lead_by("bo")))
+}
+
 fn lead_naming(tune_id: Str) -> Lead { Lead { ..lead_by("ann"), tune_id: Text(tune_id) } }
 
 test "a lead only names a tune that's in the tunebook, though that may go later" {
