@@ -26,11 +26,11 @@
 - A member sees the tunebook and every search, and can post tunes and searches.
 - Nobody posts as someone else's account.
 - A member may have up to 3,000 tunes, with up to 1,000,000 notes among them as they're played. Nothing that they post or edit takes them past either limit, or further past it, even from two devices at once. Curators have no limit.
-- A member may have up to 500 searches. Nothing that they post takes them past that, or further past, even from two devices at once. Curators have no limit.
+- A member may have up to 500 searches, and up to 20 leads of their own under any one search, even their own. Nothing that they post takes them past either limit, or further past, even from two devices at once. Curators have no limit.
 - Only the person who posted a tune can edit or delete it. A curator can't.
 - Only the seeker can edit their search, declare it solved or reopen it. A curator can't.
 - Only the seeker or a curator can take a search down.
-- Any member can leave a lead on a search. It may name anyone's tune that's in the tunebook at that moment, whether or not it matches. Only its author or a curator can delete it, though it goes if the search does.
+- Any member can leave a lead on a search, within that limit. It may name anyone's tune that's in the tunebook at that moment, whether or not it matches. Only its author or a curator can delete it, though it goes if the search does.
 - A search can only be solved by a tune that's in the tunebook and matches it at that moment, in any of the three ways. It stays solved whatever happens to that tune, until its seeker reopens it.
 - Only a curator can remove a tune from the tunebook, or put it back.
 - A removed tune matches nothing. Only its poster and the curators can see it, or why it was removed.
@@ -50,6 +50,7 @@
 - A fragment has 4 to 128 notes, counted in its own key. A tune has at least 4, in up to 4,000 characters.
 - A new tune, or an edit that adds notes, is refused if it would leave a member over either limit on tunes. The form names the limit, which is the one on tunes if they'd be over both, and keeps what was typed. Removed tunes count until they're deleted. Someone who's over already keeps their tunes, and can delete them or make edits that add no notes.
 - A new search is refused if it would leave a member over 500. The form names the limit, and keeps what was typed. Solved searches count until they're taken down. Someone who's over already keeps theirs, and editing, solving and reopening are never refused for this limit.
+- A new lead is refused if it would leave a member over 20 under its search. The form names the limit, and keeps the words and the tune. Deleted leads don't count, and someone who's over already keeps theirs.
 - Saved tunes and searches are read by today's rules. A tune or a fragment that an earlier release miscounted is kept as it was typed, and has to fit those limits when it's next edited. Such a search says so, and matches nothing if it has under 3 notes.
 - A tune is matched as it's played, with its repeats and endings. So is a fragment, but it doesn't go round a repeat at its start or its end, unless that has both endings and a sign where it begins. Its limit of 128 notes counts those that it repeats.
 - A second ending that no double bar or `|:` closes is as long as the first, so `|:A|1B:|2c|d|e:|` repeats `d|e`. A `:|` that closes the second ending itself repeats the whole part.

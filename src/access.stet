@@ -208,6 +208,14 @@ pub fn all_searches(db: State) -> List<(Text, Search)> {
 
 // ## Leads
 
+// Call this once a lead has been added. If it fails, that isn't saved.
+pub fn check_lead_quota(db: State, user: User, search_id: Str) {
+  claim succeeds
+    == (user.role >= Role.curator.rank() or quota.lead_count(db, search_id, user.id) <= 20)
+
+  if not is_curator(user) { quota.check_leads(db, search_id, user.id) }
+}
+
 pub fn may_delete_lead(user: User, lead: Lead) -> Bool {
   lead.author_id == user.id or is_curator(user)
 }

@@ -44,6 +44,10 @@ spec fn may_be_named(db: State, tune_id: Text?) -> Bool {
   db.tunes.row(id) is not none and db.removals.row(id) is none
 }
 
+spec fn has_room(db: State, user: User, search_id: Str) -> Bool {
+  access.is_curator(user) or db.leads.rows_with(it => it.author, (search_id, user.id)).size() < 20
+}
+
 // The finder and the board work out every match, order and count from these tables.
 spec fn has_same_matches(before: State, after: State) -> Bool {
   identical(after.tunes, before.tunes)
@@ -88,7 +92,10 @@ export mutation post(
   tune_id: Text? = none,
 ) {
   claim has_same_matches(old db, db)
-  claim succeeds == (db.searches.row(search_id) is not none and may_be_named(db, tune_id))
+  claim succeeds
+    == (db.searches.row(search_id) is not none
+      and may_be_named(db, tune_id)
+      and has_room(old db, user, search_id))
   claim if succeeds {
     any id: Text {
       (old db).leads.row((search_id, id)) is none
@@ -107,6 +114,7 @@ export mutation post(
 
   lead = Lead { author_id: user.id, posted_at: tx.now, text, tune_id }
   db.leads.insert((search_id, tx.new_id()), lead)
+  access.check_lead_quota(db, user, search_id)
 }
 
 // A lead is never edited, so its id is enough to say what the person saw.

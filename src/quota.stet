@@ -1,11 +1,12 @@
-// How much one account may post. Every search goes through every tune, and the board through every
-// search, so without limits one member could slow or close it for everyone.
+// How much one account may post. A search goes through every tune, the board through every search,
+// and a search's page shows every lead. So without limits one member could close them for everyone.
 import calls
 import ./state { State }
 
 const most_tunes = 3_000
 const most_notes = 1_000_000
 const most_searches = 500
+const most_leads = 20  // under one search
 
 // These count removed tunes too, and count notes as they're played.
 pub fn tune_count(db: State, poster_id: Str) -> Int {
@@ -42,6 +43,15 @@ pub fn check_searches(db: State, seeker_id: Str) {
     fail refusal(
       "One account can have up to {most_searches} searches",
       "Solved ones count until they're taken down.",
+    )
+  }
+}
+
+pub fn check_leads(db: State, search_id: Str, author_id: Str) {
+  if lead_count(db, search_id, author_id) > most_leads {
+    fail refusal(
+      "One account can have up to {most_leads} leads under a search",
+      "Deleted ones don't count.",
     )
   }
 }

@@ -6,7 +6,7 @@ import ../share/fragment { Fragment }
 import ../share/search_details { SearchDetails }
 import ../share/tune_details { TuneDetails }
 import ./account { joined, signed_in }
-import ./answers { Hunt, solve, start_hunt }
+import ./answers { solve }
 import ./curation
 import ./lead_tunes { leave_lead, pick }
 import ./leads
@@ -166,7 +166,15 @@ pub const too_many_leads = "One account can have up to 20 leads under a search, 
 test "a member can have 20 leads under a search, even from two devices" with test_tabs {
   set_time_limit(5m)
   play(() => {
-    Hunt { ann, bo, search_id, .. } = start_hunt()
+    (ann, bo) = (joined("ann"), joined("bo"))
+    _ = ann.send(Server.tunes.post(kesh))
+
+    // A scene overcharges for the time that loose matching takes, so test/floods.py tries that.
+    search_id = bo.send(Server.searches.post(SearchDetails {
+      ..doolin_jig,
+      scrap: Fragment { notes: "DEFG" },
+    }))
+
     long = ann.send(Server.tunes.post(TuneDetails { title: "Long", notes: "DEFG".repeat(1_000) }))
     posting = Server.leads.post(search_id, "🎻".repeat(1_000), long)
     for _ in 0..19 { ann.send(posting) }
