@@ -1,0 +1,104 @@
+// What a match marks where it shows a bar more than once.
+import test_tabs { BrowserTab, css }
+import server/scenarios { wait }
+import ../share/tune_details { TuneDetails }
+import ./account { joined, signed_in }
+import ./main { play }
+import ./standards
+import ./tunes
+
+with scenarios, test_tabs
+
+fn finder_with(notes: Str) -> BrowserTab {
+  ann = joined("ann")
+  _ = ann.send(Server.tunes.post(TuneDetails { title: "A tune", notes }))
+  ann.open_tab("/find")
+}
+
+fn look_for(tab: BrowserTab, notes: Str) {
+  tab.type("The notes you remember", notes)
+  wait(1s)
+}
+
+// Gives the match's bars, with "o" for a note that's ringed, "x" for another that's marked, and "."
+// for the rest.
+fn marks(tab: BrowserTab) -> Text {
+  var bars = List<Text>()
+  for i in 0..tab.count(css(".match .bar")) {
+    heads: Text = ".match .bar:nth-of-type({i + 2}) > g > svg"
+    var bar = ""
+    for from_end in reverse 1..=tab.count(css("{heads} > g")) {
+      head: Text = "{heads}:nth-last-of-type({from_end})"
+      is_marked = tab.count(css("{head}.matched")) == 1
+      bar.add(if tab.count(css("{head} .ring")) == 1 { "o" } else if is_marked { "x" } else { "." })
+    }
+
+    bars.push(bar)
+  }
+
+  bars.join("|")
+}
+
+test "an exact match that goes round a repeat marks only its own notes in the bar that's shown twice" {
+  play(() => {
+    curator = signed_in("admin")
+    curator.send(Server.standards.post_all())
+    tab = curator.open_tab("/find")
+    tab.type("Key", "E dorian")
+    look_for(tab, "dEBE|E2BE AFDF|E2BE dEBE|BABc dAFD|E2BE")
+    expect tab.texts(css(".match h3")) == ["Drowsy Maggie"] and tab.is_visible("Exact")
+    expect tab.texts(css(".match .bar-number")) == ["1", "2", "3", "4", "1"]
+    expect marks(tab) == "...xxxx|xxxxxxx|xxxxxxx|xxxxxxxx|xxx...."
+    tab.click("Show the whole tune")
+    expect tab.texts(css(".marked .bar-number")) == ["1", "2", "3", "4"]
+    expect tab.count(css(".matched")) == 29
+  })
+}
+
+test "a variation rings its odd note only on the time through that it differs" {
+  play(() => {
+    tab = finder_with("|:CEG Bdf|ace gec:|")
+    look_for(tab, "CEG Bdf ace gec CEG Baf")
+    expect tab.is_visible("Variation") and tab.has_text(css(".finding"), "Note 17 differs")
+    expect marks(tab) == "xxxxxx|xxxxxx|xxxxox"
+    tab.click("Show the whole tune")
+    expect marks(tab) == "xxxxox|xxxxxx"
+  })
+}
+
+test "a loose match marks and rings each showing of a bar by itself" {
+  play(() => {
+    tab = finder_with("|:CEG Bdf|ace gec:|")
+    look_for(tab, "Bdf ace gec CEG df")
+    expect tab.is_visible("Loose match") and tab.has_text(css(".finding"), "an extra B in bar 1")
+    expect marks(tab) == "...xxx|xxxxxx|xxxoxx"
+    tab.click("Show the whole tune")
+    expect marks(tab) == "xxxoxx|xxxxxx"
+  })
+}
+
+test "a note that a tie holds over the repeat isn't marked that time through" {
+  play(() => {
+    tab = finder_with("|:CEG z Bd C-:|")
+    look_for(tab, "CEG Bd C EG")
+    expect marks(tab) == "xxx.xxx|.xx...."
+  })
+}
+
+test "as a match is played, only one showing of a note lights up" {
+  play(() => {
+    tab = finder_with("|:CEG Bdf:|")
+    look_for(tab, "CEG Bdf CEG Bdf")
+    tab.click("Play A tune")
+    wait(100ms)
+    for showing in [1, 2] {
+      expect tab.count(css(".match .glow")) == 1
+      expect tab.count(css(".match .bar:nth-of-type({showing + 1}) .glow")) == 1
+      wait(600ms)  // A bar takes 1.2 seconds.
+      tab.click("Show the whole tune")
+      expect tab.count(css(".match .glow")) == 1
+      tab.click("Show just the match")
+      wait(600ms)
+    }
+  })
+}
