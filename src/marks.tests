@@ -102,3 +102,47 @@ test "as a match is played, only one showing of a note lights up" {
     }
   })
 }
+
+// No two of these have a note in common, or the same steps.
+const three_bars: List<Text> = ["CEGB", "dcfA", "gDae"]
+
+// How those bars can be written, with the order that they're then played in.
+const layouts: List<(Text, List<Int>)> = [
+  ("|:CEGB|dcfA:|", [0, 1, 0, 1]),
+  ("|:CEGB::dcfA:|", [0, 0, 1, 1]),
+  ("gDae|:CEGB:|dcfA", [2, 0, 0, 1]),
+  ("|:CEGB|1dcfA:|2gDae||", [0, 1, 0, 2]),
+  ("|:CEGB|1dcfA:|2gDae:|", [0, 1, 0, 2, 0, 1, 0, 2]),
+]
+
+type Flaw = no_flaw | changed | left_out
+
+test "whatever stretch of a tune is searched for, just that is marked, and just its flaw is ringed" (
+  layout: u8,
+  scraps: [(u8, u8, u8, Flaw); 4],
+) {
+  set_time_limit(2m)
+  (notes, order) = layouts[Int(layout) % layouts.size]
+  played = order.map(at => copy three_bars[at]).join("")
+  play(() => {
+    tab = finder_with(notes)
+    for (length, from, place, flaw) in scraps {
+      // That's long enough to be allowed a slip, and the flaw is too far in to be told another way.
+      size = 9 + Int(length) % (min(played.size, 24) - 8)
+      stretch = played[Int(from) % (played.size - size + 1)..][..size]
+      at = 2 + Int(place) % (size - 4)
+      in_its_place = match flaw {
+        :no_flaw => stretch[at..=at]
+        :changed => "F#,"
+        :left_out => ""
+      }
+
+      look_for(tab, "{stretch[..at]}{in_its_place}{stretch[at + 1..]}")
+      before = (played.bytes.find_bytes(stretch) else never) % 4
+      after = (-before - size).floor_mod(4)
+      ring = if flaw is :no_flaw { "x" } else { "o" }
+      expect marks(tab).replace("|", "")
+        == "{".".repeat(before)}{"x".repeat(at)}{ring}{"x".repeat(size - at - 1)}{".".repeat(after)}"
+    }
+  })
+}
