@@ -14,6 +14,7 @@
 - Striking one of a fragment's notes again, or moving one by an octave, never loses a tune that was a loose match, so long as the fragment is still accepted. That goes by the notes as they're read, so `Ab` is still A flat, and not `AB` with a note moved.
 - A fragment that's accepted, and is typed just as a tune was, in the same key, finds that tune exactly.
 - Moving a tune or a fragment to another key or octave never changes what it matches, where, or with how many slips.
+- Where a match shows its passage as it's played, it marks the notes of that passage and no others, however often a bar appears.
 - An exact match always ranks above a variation, and a variation above a loose match. Loose matches make no difference to which of the others are listed, or to their order.
 
 ### Leads
@@ -60,6 +61,7 @@
 - Rests, grace notes and ornaments are ignored, and tied notes count as one. A tune's ties follow the order that it's played in.
 - A `!` starts an ornament if another closes it before any space or bar line. Otherwise it's a line break, as in older ABC. A chord or a grace note has to be closed within its bar. Where that would refuse notes that were already saved, the spaces and bar lines between the marks became `_`.
 - In a tune that has a fragment exactly, only the exact passages are marked. A match shows its first passage as it's played, so a bar may appear twice. It has at most 16 notes either side of the passage, and like a card on the board it stops after 256 notes and rests, even partway through a loose match's long run.
+- Each showing of a bar rings only the notes that differ that time through, and lights up only when that time is played. "Show the whole tune" has each bar once, and marks or rings a note if any time through does.
 - A loose match marks one passage, which is the one with the fewest slips. Among equals, it's the one that starts first as it's played, and then the longest. Every note of its runs is marked, and every note of a changed or extra run is picked out.
 - A loose match says how many slips it has and what each is, or that the outline is the same. It names a run by its first note, and numbers the fragment's notes as they're played. Its change of key is the shorter way, and upward for a tritone.
 - Loose matches with fewer slips come first. Among matches that are equally close, the newest tune comes first.

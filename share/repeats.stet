@@ -8,10 +8,12 @@ pub fn unfold(written: Score) -> List<Bar> {
   in_order(written.bars, order_of(written.bars))
 }
 
-// The same bars with the same notes, though their ties may differ.
+// The same bars with the same notes, each with its turn, though their ties may differ.
 spec fn are_bars_at(played: [Bar], bars: [Bar], positions: [Int]) -> Bool {
   played.size == positions.size and every turn in 0..played.size {
-    bars.get(positions[turn]) is some(bar) and is_same_bar(played[turn], bar)
+    bars.get(positions[turn]) is some(bar)
+      and is_same_bar(played[turn], bar)
+      and played[turn].turn == turn
   }
 }
 
@@ -70,7 +72,7 @@ fn in_order(bars: [Bar], positions: [Int]) -> List<Bar> {
 
   var played = List<Bar>(), held: Note? = none
   for at in positions {
-    var bar = bars[at]
+    var bar = Bar { ..bars[at], turn: played.size }
 
     // A tie joins notes that are played one after the other, wherever they're written.
     if not bar.symbols.is_empty() {

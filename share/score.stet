@@ -39,7 +39,16 @@ pub data Bar {
   opens_repeat: Bool = false,
   ending: Int? = none,  // Which time through, if a first or second ending starts here.
   closed_by: BarLine = :single,
+
+  // Its position among the bars as they're played, so a bar that's repeated has two. It's none for
+  // a bar as it's written, which stands for every time through.
+  turn: Size? = none,
 }
+
+// One showing of a symbol. Its id alone would stand for every showing of its bar.
+pub data Place { id: Int, turn: Size? = none }
+
+pub fn Bar.place_of(self, id: Int) -> Place { Place { id, turn: @turn } }
 
 pub data Score {
   bars: List<Bar> = [],
@@ -71,5 +80,5 @@ pub fn Bar.letters(self) -> Text {
   @symbols.map(symbol => symbol.note?.letter() else "rest").join(" ")
 }
 
-// The ids of the symbols that match a fragment, and of those among them that differ from it.
-pub data Marks { matched: List<Int> = [], odd: List<Int> = [] }
+// The notes that match a fragment, and those among them that differ from it.
+pub data Marks { matched: List<Place> = [], odd: List<Place> = [] }

@@ -2,7 +2,7 @@
 import ../share/fragment { Fragment }
 import ../share/outlines
 import ../share/repeats
-import ../share/score { Bar, Marks, Note, Pitch, Score }
+import ../share/score { Bar, Marks, Note, Pitch, Place, Score }
 import ../share/tune_details { TuneDetails }
 import ./matching { Closeness, Fit }
 import ./slips { Slip }
@@ -15,8 +15,8 @@ pub data TuneNote { bar: Int, letter: Text }
 pub data FragmentNote { position: Int, letter: Text }
 pub type ShownSlip = changed(TuneNote, FragmentNote) | extra(TuneNote) | missing(FragmentNote)
 
-// One place where a tune has the fragment. Its bars are in the order that they're played. A turn is
-// a position in what `repeats.unfold` gives, so a bar that's repeated has two.
+// One place where a tune has the fragment. Its bars are in the order that they're played. Its marks
+// are for the bars that `repeats.unfold` gives, from `first_turn` to `last_turn`.
 pub data Passage {
   bars: List<Int>,
   first_turn: Int,
@@ -27,10 +27,17 @@ pub data Passage {
   slips: List<ShownSlip> = [],
 }
 
-// `bars` and `marks` cover every passage that's as close as the first. A loose match has only one.
+// `bars` and `marks` cover every passage that's as close as the first, on the bars as they're
+// written. A loose match has only one.
 pub data Finding { closeness: Closeness, first: Passage, bars: List<Int>, marks: Marks }
 
-data PlayedNote { id: Int, bar: Int, turn: Int, note: Note }
+data PlayedNote { id: Int, bar: Int, turn: Size, note: Note }
+
+fn PlayedNote.place(self) -> Place {
+  claim result.id == @id and result.turn == @turn
+
+  Place { id: @id, turn: @turn }
+}
 
 // The pitch of each note that's played afresh, in order.
 spec fn melody_of(bars: [Bar]) -> List<Pitch> {
@@ -119,13 +126,13 @@ spec fn are_passages_of(
 }
 
 spec fn covers(passage: Passage, notes: [PlayedNote], fit: Fit) -> Bool {
-  passage.marks.matched == notes.map(note => note.id)
+  passage.marks.matched == notes.map(note => note.place())
     and notes.first()?.turn == passage.first_turn
     and notes.last()?.turn == passage.last_turn
     and (every bar: Int { passage.bars.has(bar) == notes.any(note => note.bar == bar) })
     and match fit {
       :exact => passage.marks.odd.is_empty()
-      :variation(at) => notes.get(at) is some(odd) and passage.marks.odd == [odd.id]
+      :variation(at) => notes.get(at) is some(odd) and passage.marks.odd == [odd.place()]
     }
 }
 
@@ -136,11 +143,11 @@ spec fn covers_runs(passage: Passage, played: [PlayedNote], wanted: [Pitch]) -> 
   nearest = slips.within_allowance(melody, wanted) else return false
   found = slips.align(outlines.of(melody), outlines.of_fragment(wanted), nearest)
   notes = notes_of_runs(played, found.start, found.end)
-  passage.marks.matched == notes.map(note => note.id)
+  passage.marks.matched == notes.map(note => note.place())
     and notes.first()?.turn == passage.first_turn
     and notes.last()?.turn == passage.last_turn
     and (every bar: Int { passage.bars.has(bar) == notes.any(note => note.bar == bar) })
-    and passage.marks.odd == found.slips.flat_map(slip => odd_ids(played, found.start, slip))
+    and passage.marks.odd == found.slips.flat_map(slip => odd_places(played, found.start, slip))
     and passage.slips.size == nearest.slips
 }
 
@@ -149,20 +156,27 @@ spec fn notes_of_runs(played: [PlayedNote], start: Int, end: Int) -> [PlayedNote
   played[starts[start]..(starts.get(end) else played.size)]
 }
 
-spec fn odd_ids(played: [PlayedNote], start: Int, slip: Slip) -> List<Int> {
+spec fn odd_places(played: [PlayedNote], start: Int, slip: Slip) -> List<Place> {
   match slip {
     :changed(at, _) | :extra(at) =>
-      notes_of_runs(played, start + at, start + at + 1).map(note => note.id)
+      notes_of_runs(played, start + at, start + at + 1).map(note => note.place())
     :missing(_) => []
   }
 }
 
 spec fn gathers(found: Finding, passages: [Passage]) -> Bool {
-  passages.first() == found.first and every number: Int {
-    found.bars.has(number) == passages.any(it => it.bars.has(number))
-      and found.marks.matched.has(number) == passages.any(it => it.marks.matched.has(number))
-      and found.marks.odd.has(number) == passages.any(it => it.marks.odd.has(number))
-  }
+  passages.first() == found.first
+    and (every number: Int {
+      found.bars.has(number) == passages.any(it => it.bars.has(number))
+    })
+    and every place: Place {
+      found.marks.matched.has(place) == passages.any(it => is_written_at(it.marks.matched, place))
+        and found.marks.odd.has(place) == passages.any(it => is_written_at(it.marks.odd, place))
+    }
+}
+
+spec fn is_written_at(played: [Place], written: Place) -> Bool {
+  written.turn is none and played.any(it => it.id == written.id)
 }
 
 // ## Marking it
@@ -197,10 +211,24 @@ fn gather(closeness: Closeness, passages: [Passage]) -> Finding {
     first: passages[0],
     bars: distinct(passages.flat_map(passage => passage.bars)).sorted(),
     marks: Marks {
-      matched: distinct(passages.flat_map(passage => passage.marks.matched)),
-      odd: distinct(passages.flat_map(passage => passage.marks.odd)),
+      matched: as_written(passages.flat_map(passage => ids_of(passage.marks.matched))),
+      odd: as_written(passages.flat_map(passage => ids_of(passage.marks.odd))),
     },
   }
+}
+
+fn ids_of(places: [Place]) -> List<Int> {
+  claim every id: Int { result.has(id) == places.any(it => it.id == id) }
+
+  places.map(it => it.id)
+}
+
+fn as_written(ids: [Int]) -> List<Place> {
+  claim every place: Place {
+    result.has(place) == (place.turn is none and ids.has(place.id))
+  }
+
+  distinct(ids).map(id => Place { id })
 }
 
 fn passages_in(played: [PlayedNote], wanted: [Pitch], best: Closeness) -> List<Passage> {
@@ -229,7 +257,7 @@ fn describe(notes: [PlayedNote], wanted: [Pitch], fit: Fit) -> Passage {
   if fit is :variation(at) {
     odd = notes[at]
     semitones_above = odd.note.pitch() - (wanted[at] + shift)
-    passage.marks.odd.push(odd.id)
+    passage.marks.odd.push(odd.place())
     passage.odd_note = OddNote { position: at + 1, letter: odd.note.letter(), semitones_above }
   }
 
@@ -253,7 +281,7 @@ fn loose_passage(played: [PlayedNote], remembered: [PlayedNote]) -> Passage {
   var passage = passage_of(played[edges[0]..edges[edges.size - 1]], shift)
   passage.marks.odd = found.slips.flat_map(slip => odd_notes(played, edges, slip))
   prove every slip in found.slips {
-    odd_notes(played, edges, slip) == odd_ids(played, found.start, slip)
+    odd_notes(played, edges, slip) == odd_places(played, found.start, slip)
   }
 
   wanted_starts = outlines.run_starts(wanted)
@@ -267,9 +295,9 @@ fn loose_passage(played: [PlayedNote], remembered: [PlayedNote]) -> Passage {
   passage
 }
 
-fn odd_notes(played: [PlayedNote], edges: [Size], slip: Slip) -> List<Int> {
+fn odd_notes(played: [PlayedNote], edges: [Size], slip: Slip) -> List<Place> {
   match slip {
-    :changed(at, _) | :extra(at) => played[edges[at]..edges[at + 1]].map(odd => odd.id)
+    :changed(at, _) | :extra(at) => played[edges[at]..edges[at + 1]].map(odd => odd.place())
     :missing(_) => []
   }
 }
@@ -290,7 +318,7 @@ fn passage_of(notes: [PlayedNote], semitones_above: Int) -> Passage {
     bars: distinct(notes.map(played => played.bar)),
     first_turn: notes[0].turn,
     last_turn: notes[notes.size - 1].turn,
-    marks: Marks { matched: notes.map(played => played.id) },
+    marks: Marks { matched: notes.map(played => played.place()) },
     semitones_above,
     odd_note: none,
   }

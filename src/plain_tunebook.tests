@@ -97,11 +97,11 @@ fn expect_same_matches(seeker: TestClient, search_id: Str, book: [PlainTune], sc
       id: found.tune.id,
       closeness: found.finding.closeness,
       bars: found.finding.bars,
-      notes: found.finding.marks.matched.sorted(),
+      notes: found.finding.marks.matched.map(it => it.id).sorted(),
       odd_notes: if found.finding.closeness is :loose(_) {
         []
       } else {
-        found.finding.marks.odd.sorted()
+        found.finding.marks.odd.map(it => it.id).sorted()
       },
     })
   }

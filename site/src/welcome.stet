@@ -1,12 +1,12 @@
 // What a visitor sees: what the board does, by example, and the way in.
 import ../../share/fragment { Fragment }
-import ../../share/score { Marks }
+import ../../share/score { Marks, Place }
 import ./music/playable_staff { PlayableStaff }
 import ./sign_in { SignInForm }
 
 const remembered = Fragment { key: :d_major, notes: "DED DEF | EDE" }
 const kesh = Fragment { key: :g_major, notes: "GAG GAB | ABA ABd" }
-const marks = Marks { matched: [0, 1, 2, 3, 4, 5, 6, 7, 8], odd: [7] }
+const marks = Marks { matched: List.filled_by(9, id => Place { id }), odd: [Place { id: 7 }] }
 
 pub view Welcome() {
   <main class="welcome">

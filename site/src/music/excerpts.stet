@@ -1,21 +1,21 @@
 // Cuts bars down to what a card can show. A page has ten cards, and one bar may be a whole tune.
-import ../../../share/score { Bar }
+import ../../../share/score { Bar, Place }
 
 const symbols_either_side = 16
 const most_symbols = 256  // Enough for the longest fragment, with as many rests and ties.
 
-// `played` runs from the bar of the first id in `matched` to that of the last.
-pub fn around(played: [Bar], matched: [Int]) -> List<Bar> {
+// `played` runs from the bar of the first note in `matched` to that of the last.
+pub fn around(played: [Bar], matched: [Place]) -> List<Bar> {
   var bars: List<Bar> = copy played
   edit last = bars[bars.size - 1]
-  end = place_of(matched[matched.size - 1], last) + 1 + symbols_either_side
+  end = index_of(matched[matched.size - 1], last) + 1 + symbols_either_side
   last.symbols.truncate(min(end, last.symbols.size))
   edit first = bars[0]
-  first.symbols.remove_range(0, max(0, place_of(matched[0], first) - symbols_either_side))
+  first.symbols.remove_range(0, max(0, index_of(matched[0], first) - symbols_either_side))
   opening(bars)
 }
 
-fn place_of(id: Int, bar: Bar) -> Int { id - bar.symbols[0].id }
+fn index_of(place: Place, bar: Bar) -> Int { place.id - bar.symbols[0].id }
 
 pub fn opening(bars: [Bar]) -> List<Bar> {
   var kept = List<Bar>(), room = most_symbols

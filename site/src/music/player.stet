@@ -1,9 +1,10 @@
 // Plays one melody at a time, in something like a fiddle's voice.
 import browser
+import ../../../share/score { Place }
 import ./tones { Tone }
 
 // Which staff is being played, and which of its symbols is sounding.
-pub data Cursor { staff: Text, symbol: Int }
+pub data Cursor { staff: Text, symbol: Place }
 
 pub var cursor: Cursor? = none
 
@@ -18,7 +19,7 @@ pub action play(staff: Text, melody: List<Tone>) {
   sound(melody)
   began = Clock.monotonic()
   for tone in melody {
-    @cursor = Cursor { staff, symbol: tone.id }
+    @cursor = Cursor { staff, symbol: tone.place }
     ends = began + Duration.from_ms((tone.end * 1000.0).to_int() else never)
     await sleep(max(0s, ends - Clock.monotonic()))
   }

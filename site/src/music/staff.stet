@@ -1,6 +1,6 @@
 // Draws a melody as sheet music, with each note's letter under it for those who learn by ear.
 import ../../../share/keys { Key }
-import ../../../share/score { Bar, Marks }
+import ../../../share/score { Bar, Marks, Place }
 import ./engraving { Head, Piece, Stems }
 import ./glyphs
 
@@ -8,7 +8,7 @@ import ./glyphs
 const headroom = 16.0
 const footroom = 22.0
 
-pub view Staff(bars: List<Bar>, in_key: Key, marks: Marks = Marks {}, sounding: Int? = none) {
+pub view Staff(bars: List<Bar>, in_key: Key, marks: Marks = Marks {}, sounding: Place? = none) {
   live pieces = bars.flat_map(bar => engraving.engrave(bar, in_key))
   live extent = engraving.extent(@pieces)
   live top = @extent.0 - headroom
@@ -26,7 +26,7 @@ pub view Staff(bars: List<Bar>, in_key: Key, marks: Marks = Marks {}, sounding: 
     for i, piece in @pieces key i {
       <svg
         class="bar"
-        class.marked={piece.heads.any(head => marks.matched.has(head.id))}
+        class.marked={piece.heads.any(head => marks.matched.has(piece.bar.place_of(head.id)))}
         role="img"
         aria-label="Bar {piece.bar.number}: {piece.bar.letters()}"
         height={@height}
@@ -34,7 +34,8 @@ pub view Staff(bars: List<Bar>, in_key: Key, marks: Marks = Marks {}, sounding: 
       >
         if piece.starts_bar { <BarHeading bar={piece.bar}/> }
         <g transform="translate(0 {-@top})">
-          if piece.heads.first_where(head => head.id == sounding) is some(head) {
+          if piece.heads.first_where(head => is_sounding(piece.bar.place_of(head.id), sounding))
+              is some(head) {
             <circle class="glow" cx="{head.x}%" cy={head.y} r="11"/>
           }
           <BarContents piece={piece} marks={marks} letters_y={@extent.1 + 14.0}/>
@@ -42,6 +43,11 @@ pub view Staff(bars: List<Bar>, in_key: Key, marks: Marks = Marks {}, sounding: 
       </svg>
     }
   </div>
+}
+
+// A bar as it's written lights up on every time through.
+fn is_sounding(shown: Place, sounding: Place?) -> Bool {
+  shown == sounding or (shown.turn is none and shown.id == sounding?.id)
 }
 
 view BarHeading(bar: Bar) {
@@ -87,8 +93,9 @@ view BarContents(piece: Piece, marks: Marks, letters_y: F64) {
   }
   for i, group in piece.groups key i { <StemsAndBeams group={group}/> }
   for head in piece.heads {
-    is_odd = marks.odd.has(head.id)
-    <svg class.matched={marks.matched.has(head.id)} class.odd={is_odd} x="{head.x}%">
+    place = piece.bar.place_of(head.id)
+    is_odd = marks.odd.has(place)
+    <svg class.matched={marks.matched.has(place)} class.odd={is_odd} x="{head.x}%">
       if is_odd { <circle class="ring" cy={head.y} r="9.5"/> }
       <NoteHead head={head}/>
       if head.symbol.note is some(note) and not head.symbol.is_tied {

@@ -1,22 +1,22 @@
 // Turns bars into the sounds that play them.
-import ../../../share/score { Bar, Pitch, eighth }
+import ../../../share/score { Bar, Pitch, Place, eighth }
 
-// `id` is the symbol's, and `hertz` is none for a rest. Times are in seconds from the start.
-pub data Tone { id: Int, hertz: F64?, start: F64, end: F64 }
+// `hertz` is none for a rest. Times are in seconds from the start.
+pub data Tone { place: Place, hertz: F64?, start: F64, end: F64 }
 
 // This is a learner's pace, which is slower than a session's.
 const seconds_per_eighth = 0.2
 
 pub fn tones_of(bars: [Bar]) -> List<Tone> {
   var tones = List<Tone>(), ticks = 0
-  for symbol in bars.flat_map(bar => bar.symbols) {
+  for (place, symbol) in bars.flat_map(bar => bar.symbols.map(it => (bar.place_of(it.id), it))) {
     (start, end) = (seconds(ticks), seconds(ticks + symbol.length))
     ticks += symbol.length
     if symbol.is_tied and not tones.is_empty() {
       tones[tones.size - 1].end = end
     } else {
       tones.push(Tone {
-        id: symbol.id,
+        place,
         hertz: symbol.note.map(note => frequency(note.pitch())),
         start,
         end,
