@@ -22,6 +22,12 @@ test "a note's length gives its shape" {
   expect heads.filter(head => head.is_hollow()).map(head => head.id) == [5]
 }
 
+test "a triplet's notes have the shapes that they're typed with" {
+  typed = each("A3B3c3", "A>Bc", "A3/2B/z", "A6B4c8")
+  (plain, triplet) = (engraved(typed).heads, engraved("(3{typed}").heads)
+  expect triplet.map(head => head.drawn_length()) == plain.map(head => head.drawn_length())
+}
+
 test "a space, a rest or a long note ends a beam, and high notes' stems point down" {
   groups = engraved("DEF gazfe2d A8").groups
   expect groups.map(group => group.stems.size) == [3, 2, 1, 1, 1]

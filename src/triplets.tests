@@ -1,0 +1,66 @@
+// How triplets are drawn. These run in Chromium, since they ask where things are.
+import test_tabs { BoundingBox, BrowserTab, css }
+import server/scenarios { wait }
+import ./account { joined }
+import ./main { play }
+
+with scenarios, test_tabs
+
+fn holds(outer: BoundingBox, inner: BoundingBox) -> Bool {
+  outer.x <= inner.x
+    and inner.x + inner.width <= outer.x + outer.width
+    and outer.y <= inner.y
+    and inner.y + inner.height <= outer.y + outer.height
+}
+
+// `firsts` has the position of each triplet's first note or rest. Its 3 has to be in full view, and
+// over its own notes in the bar where it starts.
+fn expect_threes(tab: BrowserTab, staff: Str, firsts: [Int]) {
+  expect tab.texts(css("{staff} .triplet")) == firsts.map(_ => Text("3"))
+  bars = tab.bounding_boxes(css("{staff} .bar"))
+  heads = tab.bounding_boxes(css("{staff} .bar svg > g[transform^=translate]"))
+  for i, three in tab.bounding_boxes(css("{staff} .triplet")) {
+    first = heads[firsts[i]]
+    bar = bars.first_where(it => holds(it, first)) else panic("a note is in its bar")
+    last =
+      heads[firsts[i]..min(firsts[i] + 3, heads.size)].last_where(it => holds(bar, it)) else never
+    expect holds(bar, three) and not heads.any(it => it.overlaps(three))
+    expect first.x < three.x + three.width / 2.0 < last.x + last.width
+  }
+}
+
+const examples: List<(Text, List<Int>)> = [
+  ("(3ABc d2", [0]),
+  ("(3A2B2c2 d4", [0]),
+  ("(3A B c d2", [0]),
+  ("(3AzB c2", [0]),
+  ("(3zAB c2", [0]),
+  ("ABc (3def gfe dcB AG", [3]),
+  ("(3ABc (3def g2", [0, 3]),
+  ("A2B2c2 d4", []),
+]
+
+test "each triplet has its 3, in the form, on the tune's page and on a match" {
+  set_time_limit(4m)
+  play(() => {
+    tab = joined("ann").open_tab("/")
+    tab.resize(each(1_280, 390), 800)
+    for (notes, firsts) in examples {
+      tab.visit("/tunes/new")
+      tab.type("Name", "A tune")
+      tab.type("Notes", notes)
+      expect_threes(tab, ".preview", firsts)
+
+      // Two of them need another note to be a tune.
+      tab.type("Notes", "{notes}|e2")
+      tab.click("Post this tune")
+      expect_threes(tab, "main > .card", firsts)
+
+      // The newest of the exact matches comes first.
+      tab.visit("/find")
+      tab.type("The notes you remember", "{notes}|e2")
+      wait(1s)
+      expect_threes(tab, ".tally + .match", firsts)
+    }
+  })
+}
