@@ -64,3 +64,42 @@ test "each triplet has its 3, in the form, on the tune's page and on a match" {
     }
   })
 }
+
+const heights: List<Text> = ["A", "z", "G,", "c'", "f", "D"]
+const lengths: List<Text> = ["", "2", "/", "3", "4", "8"]
+const gaps: List<Text> = ["", " ", "", "", " ", "", "", "|"]
+
+data Drawn { height: u8, length: u8, gap: u8 }
+type Figure = single(Drawn) | triplet([Drawn; 3])
+
+fn Drawn.typed(self) -> Text {
+  heights[Int(@height) % heights.size]
+    + lengths[Int(@length) % lengths.size]
+    + gaps[Int(@gap) % gaps.size]
+}
+
+test "whatever its lengths, spaces and rests, and wherever it is in its bar, a triplet has one 3" (
+  tunes: [[Figure; 12]; 4],
+  is_phone: Bool,
+) {
+  set_time_limit(4m)
+  play(() => {
+    tab = joined("ann").open_tab("/tunes/new")
+    tab.resize(if is_phone { 390 } else { 1_280 }, 800)
+    for figures in tunes {
+      var notes = "", firsts = List<Int>()
+      for i, figure in figures {
+        match figure {
+          :single(drawn) => notes.add(drawn.typed())
+          :triplet(three) => {
+            firsts.push(i + 2 * firsts.size)
+            notes.add("(3{three.map(it => it.typed()).join("")}")
+          }
+        }
+      }
+
+      tab.type("Notes", notes)
+      expect_threes(tab, ".preview", firsts)
+    }
+  })
+}
