@@ -59,6 +59,7 @@
 - Any double bar before a fragment's first ending keeps that ending in, even one right before it, as in `gfg dBG||1 ABA AGF:|2 AGF G3||`.
 - A fragment that's left with under 4 notes once its first ending is out is refused, even if a tune was typed just so, as in `AB|1 cd:|2 e`.
 - Rests, grace notes and ornaments are ignored, and tied notes count as one. A tune's ties follow the order that it's played in.
+- A triplet is the three notes or rests after a `(3`. On every staff that shows the first of them, it has one 3, in a bracket over them. The bracket goes on over a bar line, and stops early at another `(3`.
 - A `!` starts an ornament if another closes it before any space or bar line. Otherwise it's a line break, as in older ABC. A chord or a grace note has to be closed within its bar. Where that would refuse notes that were already saved, the spaces and bar lines between the marks became `_`.
 - In a tune that has a fragment exactly, only the exact passages are marked. A match shows its first passage as it's played, so a bar may appear twice. It has at most 16 notes either side of the passage, and like a card on the board it stops after 256 notes and rests, even partway through a loose match's long run.
 - Each showing of a bar rings only the notes that differ that time through, and lights up only when that time is played. "Show the whole tune" has each bar once, and marks or rings a note if any time through does.

@@ -2,7 +2,7 @@
 // tunes are usually passed around in, as in "|:~G3 ^FGA|B2d d2B:|".
 import ./keys { Key }
 import ./scanner { Scanner }
-import ./score { Alteration, Bar, Degree, Note, Score, Symbol, eighth }
+import ./score { Alteration, Bar, Degree, Note, Score, Symbol, TripletPart, eighth }
 
 pub type Problem =
   | unknown(Char)
@@ -202,7 +202,7 @@ fn Reader.close_bar(edit self) {
 
 fn Reader.read_symbol(edit self) {
   note: Note? = if @input.accept("z") { none } else { @read_note() }
-  starts_triplet = @left_in_triplet == 3
+  in_triplet = triplet_part(@left_in_triplet)
   written_length = @read_length()
   length = @apply_rhythm(written_length)
   spaces_after = @input.run_of(spaces)
@@ -214,7 +214,7 @@ fn Reader.read_symbol(edit self) {
     is_tied: note is not none and note == @tied_from,
     starts_tie,
     follows_space: @follows_space,
-    starts_triplet,
+    in_triplet,
   })
 
   @symbol_count += 1
@@ -281,6 +281,13 @@ fn Reader.read_length(edit self) -> Int {
 fn Reader.read_number(edit self, usual: Int) -> Int {
   typed = @input.run_of(digits)
   if typed.is_empty() { usual } else { typed.to_int() else fail @mistake(:odd_length) }
+}
+
+table triplet_part(left_in_triplet: Int) -> TripletPart? {
+  3    => :first
+  2    => :second
+  1    => :third
+  else => none
 }
 
 // A triplet fits three notes in the time of two. In "A>B", A takes half of B's time.

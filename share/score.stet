@@ -20,6 +20,8 @@ pub fn Note.pitch(self) -> Pitch {
   @degree.floor_div(7) * 12 + semitones_above_c[@degree.floor_mod(7)] + @alteration
 }
 
+pub type TripletPart = first | second | third
+
 // A note, or a rest if `note` is none.
 pub data Symbol {
   key id: Int,  // Its place in the whole score, from 0.
@@ -28,7 +30,7 @@ pub data Symbol {
   is_tied: Bool = false,     // It carries on the note before, and isn't played afresh.
   starts_tie: Bool = false,  // A rest may have one too, which holds nothing.
   follows_space: Bool = false,
-  starts_triplet: Bool = false,
+  in_triplet: TripletPart? = none,
 }
 
 pub type BarLine = single | double | repeat

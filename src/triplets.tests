@@ -13,19 +13,29 @@ fn holds(outer: BoundingBox, inner: BoundingBox) -> Bool {
     and inner.y + inner.height <= outer.y + outer.height
 }
 
+fn middle(box: BoundingBox) -> F64 { box.x + box.width / 2.0 }
+
 // `firsts` has the position of each triplet's first note or rest. Its 3 has to be in full view, and
 // over its own notes in the bar where it starts.
 fn expect_threes(tab: BrowserTab, staff: Str, firsts: [Int]) {
   expect tab.texts(css("{staff} .triplet")) == firsts.map(_ => Text("3"))
+  if firsts.is_empty() { return }
   bars = tab.bounding_boxes(css("{staff} .bar"))
   heads = tab.bounding_boxes(css("{staff} .bar svg > g[transform^=translate]"))
+  brackets = tab.bounding_boxes(css("{staff} .bracket:has(+ .triplet)"))
   for i, three in tab.bounding_boxes(css("{staff} .triplet")) {
     first = heads[firsts[i]]
     bar = bars.first_where(it => holds(it, first)) else panic("a note is in its bar")
     last =
       heads[firsts[i]..min(firsts[i] + 3, heads.size)].last_where(it => holds(bar, it)) else never
     expect holds(bar, three) and not heads.any(it => it.overlaps(three))
-    expect first.x < three.x + three.width / 2.0 < last.x + last.width
+    expect first.x < middle(three) < last.x + last.width
+
+    // Its bracket is over those notes, and no others.
+    over = heads.filter(
+      it => holds(bar, it) and brackets[i].x < middle(it) < brackets[i].x + brackets[i].width
+    )
+    expect over.first() == first and over.last() == last
   }
 }
 

@@ -21,13 +21,11 @@ pub data Head {
 pub data Line { x1: F64, y1: F64, x2: F64, y2: F64 }
 
 // The stems of notes that are beamed together, or of one that stands alone.
-pub data Stems {
-  point_up: Bool,
-  stems: List<Line>,
-  beams: List<Line>,
-  flags: Int,
-  is_triplet: Bool,
-}
+pub data Stems { point_up: Bool, stems: List<Line>, beams: List<Line>, flags: Int }
+
+// The bracket over a triplet, from its first head to its last. If the triplet goes over a bar line,
+// each bar has a bracket with one end left open, and only the first has the 3.
+pub data Bracket { from: F64?, to: F64?, three: F64?, y: F64 }
 
 // A stretch of staff that's never split between rows. It's usually a whole bar.
 pub data Piece {
@@ -37,26 +35,38 @@ pub data Piece {
   width: Int,
   heads: List<Head>,
   groups: List<Stems>,
+  brackets: List<Bracket>,
 }
 
-// Many people type no bar lines, so a long bar is cut into pieces that can wrap.
+// Many people type no bar lines, so a long bar is cut into pieces that can wrap, though never
+// inside a triplet.
 pub fn engrave(bar: Bar, key: Key) -> List<Piece> {
   count = bar.symbols.size
   piece_size = if count > 12 { 4 } else { 12 }
-  var pieces = List<Piece>(), in_force = Map<Int, Int>()
-  for i in 0..count.ceil_div(piece_size) {
-    (from, to) = (i * piece_size, min((i + 1) * piece_size, count))
-    part = Bar { ..bar, symbols: bar.symbols[from..to], opens_repeat: bar.opens_repeat and i == 0 }
+  var pieces = List<Piece>(), in_force = Map<Int, Int>(), from = 0
+  while from < count {
+    var to = min(from + piece_size, count)
+    while to < count and continues_triplet(bar.symbols[to]) { to += 1 }
+    part = Bar {
+      ..bar,
+      symbols: bar.symbols[from..to],
+      opens_repeat: bar.opens_repeat and from == 0,
+    }
+
     (heads, width) = place_heads(part, key, edit in_force)
     groups = beamed_together(heads).map(group => stems_for(group))
+    brackets = brackets_over(heads, groups)
     pieces.push(Piece {
       bar: part,
-      starts_bar: i == 0,
+      starts_bar: from == 0,
       ends_bar: to == count,
       width,
       heads,
       groups,
+      brackets,
     })
+
+    from = to
   }
 
   pieces
@@ -87,7 +97,7 @@ fn place_heads(bar: Bar, key: Key, edit in_force: Map<Int, Int>) -> (List<Head>,
 
 // A triplet's notes are drawn half as long again as they sound.
 pub fn Head.drawn_length(self) -> Int {
-  if @symbol.length % 3 == 0 { @symbol.length } else { @symbol.length * 3 / 2 }
+  if @symbol.in_triplet is none { @symbol.length } else { @symbol.length * 3 / 2 }
 }
 
 pub fn Head.is_hollow(self) -> Bool { @drawn_length() >= 4 * eighth }
@@ -112,19 +122,23 @@ pub fn Head.ledger_lines(self) -> List<F64> {
 
 // ## Stems and beams
 
-// As in ABC, short notes are beamed together unless there's a space between them.
+// As in ABC, short notes are beamed together unless there's a space between them. A triplet shares
+// no beam with its neighbors.
 fn beamed_together(heads: [Head]) -> List<List<Head>> {
   var groups = List<List<Head>>(), is_open = false
   for head in heads {
     has_stem = head.symbol.note is not none and head.drawn_length() < 8 * eighth
     can_join = has_stem and head.flags() > 0
-    if is_open and can_join and not head.symbol.follows_space and not head.symbol.starts_triplet {
+    if is_open
+        and can_join
+        and not head.symbol.follows_space
+        and head.symbol.in_triplet is not some(:first) {
       groups[groups.size - 1].push(head)
     } else if has_stem {
       groups.push([head])
     }
 
-    is_open = can_join
+    is_open = can_join and head.symbol.in_triplet is not some(:third)
   }
 
   groups
@@ -149,13 +163,7 @@ fn stems_for(group: [Head]) -> Stems {
 
   stems = group.map(head => Line { x1: head.x, y1: head.y, x2: head.x, y2: level + slope * head.x })
   beams = beams_for(group, stems, gap: if point_up { 6.0 } else { -6.0 })
-  Stems {
-    point_up,
-    stems,
-    beams,
-    flags: if group.size == 1 { first.flags() } else { 0 },
-    is_triplet: first.symbol.starts_triplet,
-  }
+  Stems { point_up, stems, beams, flags: if group.size == 1 { first.flags() } else { 0 } }
 }
 
 // A sixteenth note has a second beam, which reaches halfway to a neighbor.
@@ -179,6 +187,33 @@ fn beams_for(group: [Head], stems: [Line], gap: F64) -> List<Line> {
   beams
 }
 
+// ## Triplets
+
+fn continues_triplet(symbol: Symbol) -> Bool { symbol.in_triplet is some(:second | :third) }
+
+fn brackets_over(heads: [Head], groups: [Stems]) -> List<Bracket> {
+  var brackets = List<Bracket>()
+  for start, first in heads {
+    is_opening = first.symbol.in_triplet is some(:first)
+    if not is_opening and not (start == 0 and continues_triplet(first.symbol)) { continue }
+    var end = start + 1
+    while end < heads.size and continues_triplet(heads[end].symbol) { end += 1 }
+    last = heads[end - 1]
+
+    // It clears the staff, the stems, and any sign or ring that a head may have.
+    stems = groups.flat_map(group => group.stems.filter(stem => first.x <= stem.x2 <= last.x))
+    tops = stems.map(stem => stem.y2) + heads[start..end].map(head => head.y - 10.0)
+    brackets.push(Bracket {
+      from: if is_opening { first.x } else { none },
+      to: if last.symbol.in_triplet is some(:third) or end < heads.size { last.x } else { none },
+      three: if is_opening { (first.x + last.x) / 2.0 } else { none },
+      y: min(0.0, tops.min() else never) - 8.0,
+    })
+  }
+
+  brackets
+}
+
 // ## The whole staff
 
 // Returns the highest and the lowest y that anything reaches, so that every row can be as tall.
@@ -186,7 +221,7 @@ pub fn extent(pieces: [Piece]) -> (F64, F64) {
   var top = -6.0, bottom = y_of(bottom_line) + 6.0
   for piece in pieces {
     tips = piece.groups.flat_map(group => group.stems.map(stem => stem.y2))
-    for y in tips + piece.heads.map(head => head.y) {
+    for y in tips + piece.heads.map(head => head.y) + piece.brackets.map(bracket => bracket.y) {
       top = min(top, y - 4.0)
       bottom = max(bottom, y + 7.0)
     }

@@ -41,3 +41,20 @@ test "a long bar is cut into pieces, and a sign lasts through them" {
   expect pieces.map(piece => piece.ends_bar) == [false, false, false, true]
   expect pieces.map(piece => piece.heads[0].sign else 9) == [1, 9, 9, 9]
 }
+
+test "a triplet shares no beam with its neighbors" {
+  expect engraved("AB(3cdefg").groups.map(group => group.stems.size) == [2, 3, 2]
+}
+
+test "a long bar isn't cut inside a triplet" {
+  pieces = engrave(notation.parse("ABc (3def gf(3e dcB AG", :unstated).bars[0], :unstated)
+  expect pieces.map(piece => piece.heads.size) == [6, 5, 3]
+}
+
+test "a triplet's bracket goes on over a bar line, and ends where another triplet begins" {
+  bars = notation.parse("A(3Bc|d (3e (3fga b", :unstated).bars
+  (before, after) = (engrave(bars[0], :unstated)[0], engrave(bars[1], :unstated)[0])
+  x = (before.heads + after.heads).map(head => some(head.x))
+  expect (before.brackets + after.brackets).map(it => (it.from, it.to, it.three is not none))
+    == [(x[1], none, true), (none, x[3], false), (x[4], x[4], true), (x[5], x[7], true)]
+}

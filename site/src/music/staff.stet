@@ -1,7 +1,7 @@
 // Draws a melody as sheet music, with each note's letter under it for those who learn by ear.
 import ../../../share/keys { Key }
 import ../../../share/score { Bar, Marks, Place }
-import ./engraving { Head, Piece, Stems }
+import ./engraving { Bracket, Head, Piece, Stems }
 import ./glyphs
 
 // The room above a row for bar numbers, and below it for letters.
@@ -92,6 +92,7 @@ view BarContents(piece: Piece, marks: Marks, letters_y: F64) {
     </svg>
   }
   for i, group in piece.groups key i { <StemsAndBeams group={group}/> }
+  for i, bracket in piece.brackets key i { <TripletBracket bracket={bracket}/> }
   for head in piece.heads {
     place = piece.bar.place_of(head.id)
     is_odd = marks.odd.has(place)
@@ -142,11 +143,29 @@ view StemsAndBeams(group: Stems) {
         </svg>
       }
     }
-    if group.is_triplet and group.stems.get(1) is some(middle) {
-      <text class="triplet" x="{middle.x2}%" y={middle.y2 + 4.0 - 8.0 * @direction}>"3"</text>
-    }
     for i, beam in group.beams key i {
       <line class="beam" x1="{beam.x1}%" y1={beam.y1} x2="{beam.x2}%" y2={beam.y2}/>
     }
   </g>
+}
+
+// Its halves are moved apart, which takes in the outer heads and leaves room for the 3.
+view TripletBracket(bracket: Bracket) {
+  live middle = bracket.three else 0.0
+
+  <g class="bracket" transform="translate(0 {bracket.y})">
+    if bracket.from is some(x) {
+      <g transform="translate(-5 0)">
+        <line x1="{x}%" x2="{x}%" y2="4"/>
+        <line x1="{x}%" x2="{@middle}%"/>
+      </g>
+    }
+    <g transform="translate(5 0)">
+      <line x1="{@middle}%" x2="{bracket.to else 100.0}%"/>
+      if bracket.to is some(x) { <line x1="{x}%" x2="{x}%" y2="4"/> }
+    </g>
+  </g>
+  if bracket.three is some(x) {
+    <text class="triplet" x="{x}%" y={bracket.y + 4.0}>"3"</text>
+  }
 }
