@@ -3,6 +3,7 @@ import contextlib
 import http.client
 import json
 import os
+import re
 import subprocess
 import tempfile
 import time
@@ -23,20 +24,34 @@ def connect():
     raise SystemExit("The server didn't start.")
 
 
-def call(connection, name, **arguments):
+def call(connection, name, /, status=200, **arguments):
     connection.request("POST", f"/_calls/{name}", json.dumps(arguments), headers)
     reply = connection.getresponse()
     body = reply.read()
-    assert reply.status == 200, (name, reply.status, body)
+    assert reply.status == status, (name, reply.status, body)
     if cookie := reply.getheader("set-cookie"):
         headers["cookie"] = cookie.split(";")[0]
     return json.loads(body) if body else None
 
 
+def join(connection, name):
+    """The calls after this are a new member's."""
+    details = {"name": name, "email": f"{name}@example.com", "password": "a-long-password"}
+    headers.pop("cookie", None)
+    connection.request("POST", "/_calls/account/join", json.dumps(details), headers)
+    connection.getresponse().read()
+    for _ in range(300):
+        with open("server.log") as log:
+            if found := re.search(rf'to "{name}@.*\n.*mail: +(\S+)\n', log.read()):
+                return call(connection, "account/join", code=found[1], **details)
+        time.sleep(0.1)
+    raise SystemExit("No code was mailed.")
+
+
 @contextlib.contextmanager
 def as_admin():
     """Gives a connection to a server with no data, on which the admin has signed in."""
-    settings = {"ADMIN_EMAIL": ADMIN["email"], "ADMIN_PASSWORD": ADMIN["password"]}
+    settings = {"ADMIN_EMAIL": ADMIN["email"], "ADMIN_PASSWORD": ADMIN["password"], "SMTP": "log"}
     settings["DATA"] = os.path.join(tempfile.mkdtemp(dir="."), "data")
     with open("server.log", "a") as log:
         server = subprocess.Popen([os.environ["PROGRAM"]], env=os.environ | settings, stderr=log)
