@@ -1,8 +1,5 @@
 # Notes
 
-## Open questions
-- **Should a seeker be able to accept a lead's tune that doesn't match their fragment?** A lead may name any tune, and the seeker gets "That's the one" on it. But a search can only be solved by a tune that matches it, and that rule was kept. So the button is only on a lead whose tune is a match. On any other, the seeker is told why it's missing, and can edit their fragment until the tune matches.
-
 ## Rules that always hold
 
 ### Matching
@@ -32,7 +29,7 @@
 - Only the seeker can edit their search, declare it solved or reopen it. A curator can't.
 - Only the seeker or a curator can take a search down.
 - Any member can leave a lead on a search, within that limit. It may name anyone's tune that's in the tunebook at that moment, whether or not it matches. Only its author or a curator can delete it, though it goes if the search does.
-- A search can only be solved by a tune that's in the tunebook and matches it at that moment, in any of the three ways. It stays solved whatever happens to that tune, until its seeker reopens it.
+- A search can only be solved by a tune that's in the tunebook and matches it at that moment, in any of the three ways, even if it's accepted from a lead. It stays solved whatever happens to that tune, until its seeker reopens it.
 - Only a curator can remove a tune from the tunebook, or put it back.
 - A removed tune matches nothing. Only its poster and the curators can see it, or why it was removed.
 - Only curators see email addresses, and members' reports of faulty tunes.
@@ -47,7 +44,8 @@
 - `b` is a flat straight after a capital letter, and the high B anywhere else. Whenever it's read as a flat, the form says so, and that `B b` is two notes. When the form is filled in from ABC with its headers, `Bb` becomes `B b`, since that's what ABC means.
 - In a tune or a fragment, hyphens only separate notes if more than half of the gaps between its notes, as written, have one, and at least one of those joins notes that differ in letter or octave. The form then says so. Otherwise they're ties. A rest is part of the gap that it's in.
 - A hyphen has to follow a note or a rest, so one after a bar line is refused. Spaces beside it make no difference to the notes.
-- Bars are numbered from 1 as they're written, and a pickup counts as a bar. So does an ending that starts inside a bar, though that bar's signs go on through it.
+- Bars are numbered from 1 as they're written, and a pickup counts as a bar. So does an ending that starts inside a bar.
+- A sign goes on through a first ending that starts inside its bar. It doesn't reach a second ending that starts inside its bar, since the `:|` before that ends it. So in `^G A [1 G B:|[2 G c`, the last G is natural.
 - A fragment has 4 to 128 notes, counted in its own key. A tune has at least 4, in up to 4,000 characters.
 - A new tune, or an edit that adds notes, is refused if it would leave a member over either limit on tunes. The form names the limit, which is the one on tunes if they'd be over both, and keeps what was typed. Removed tunes count until they're deleted. Someone who's over already keeps their tunes, and can delete them or make edits that add no notes.
 - A new search is refused if it would leave a member over 500. The form names the limit, and keeps what was typed. Solved searches count until they're taken down. Someone who's over already keeps theirs, and editing, solving and reopening are never refused for this limit.
@@ -73,6 +71,7 @@
 - A lead needs words, even if it names a tune. It shows that tune as it is now, with its first two bars as they're written, up to 256 notes and rests.
 - If a lead's tune is deleted or removed, the lead keeps its words, and tells everyone that its tune has left the tunebook. That includes the tune's poster and the curators. The tune shows again if a curator puts it back, but not if it's posted afresh.
 - The lead's form offers each tune in the tunebook whose title, or one of whose other names, contains what's typed. Capitals, accents, the kind of apostrophe and spaces at either end make no difference. They're in order of title, with the newest of any namesakes first, and come 50 at a time.
+- The seeker only gets "That's the one" on a lead whose tune is a match. On any other that shows a tune, they're told why not.
 - A lead isn't sent while a tune's name is typed but none is picked. One whose tune has just been deleted or removed is refused. Either way, the form keeps its words.
 - A curator has to say why they remove a tune. Its poster can still edit it, and it stays out until a curator puts it back. They may also post it again, as a new tune.
 - Members' names needn't be unique.
