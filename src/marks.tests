@@ -103,16 +103,17 @@ test "as a match is played, only one showing of a note lights up" {
   })
 }
 
-// No two of these have a note in common, or the same steps.
-const three_bars: List<Text> = ["CEGB", "dcfA", "gDae"]
+// No two of these have the same steps. A letter never comes back within two notes as they're
+// played, since leaving out the note between would then make a run.
+const three_bars: List<Text> = ["CEGB", "dcfA", "eFad"]
 
 // How those bars can be written, with the order that they're then played in.
 const layouts: List<(Text, List<Int>)> = [
   ("|:CEGB|dcfA:|", [0, 1, 0, 1]),
   ("|:CEGB::dcfA:|", [0, 0, 1, 1]),
-  ("gDae|:CEGB:|dcfA", [2, 0, 0, 1]),
-  ("|:CEGB|1dcfA:|2gDae||", [0, 1, 0, 2]),
-  ("|:CEGB|1dcfA:|2gDae:|", [0, 1, 0, 2, 0, 1, 0, 2]),
+  ("eFad|:CEGB:|dcfA", [2, 0, 0, 1]),
+  ("|:CEGB|1dcfA:|2eFad||", [0, 1, 0, 2]),
+  ("|:CEGB|1dcfA:|2eFad:|", [0, 1, 0, 2, 0, 1, 0, 2]),
 ]
 
 type Flaw = no_flaw | changed | left_out
