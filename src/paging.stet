@@ -7,7 +7,7 @@ pub spec fn is_numbered(number: Int, count: Int, total: Int, wanted: Int) -> Boo
   (count - 1) * 10 < max(total, 1) <= count * 10 and number == max(1, min(wanted, count))
 }
 
-pub spec fn items_on<T>(all: [T], number: Int) -> [T] {
+pub spec fn items_on<T: Exact>(all: [T], number: Int) -> [T] {
   start = min(max(number - 1, 0) * 10, all.size)
   all[start..min(start + 10, all.size)]
 }
