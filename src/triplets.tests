@@ -1,4 +1,5 @@
 // How triplets are drawn. These run in Chromium, since they ask where things are.
+import random
 import test_tabs { BoundingBox, BrowserTab, css }
 import server/scenarios { wait }
 import ./account { joined }
@@ -79,32 +80,25 @@ const heights: List<Text> = ["A", "z", "G,", "c'", "f", "D"]
 const lengths: List<Text> = ["", "2", "/", "3", "4", "8"]
 const gaps: List<Text> = ["", " ", "", "", " ", "", "", "|"]
 
-data Drawn { height: u8, length: u8, gap: u8 }
-type Figure = single(Drawn) | triplet([Drawn; 3])
-
-fn Drawn.typed(self) -> Text {
-  heights[Int(@height) % heights.size]
-    + lengths[Int(@length) % lengths.size]
-    + gaps[Int(@gap) % gaps.size]
-}
-
-test "whatever its lengths, spaces and rests, and wherever it is in its bar, a triplet has one 3" (
-  tunes: [[Figure; 12]; 4],
-  is_phone: Bool,
-) {
-  set_time_limit(4m)
+// Starting a browser is slow, so one draws many tunes. engraving.tests has generated ones.
+test "whatever its lengths, spaces and rests, and wherever it is in its bar, a triplet has one 3" {
+  set_time_limit(5m)
+  width = each(1_280, 390)
   play(() => {
+    var rng = random.new(u64(width))
     tab = joined("ann").open_tab("/tunes/new")
-    tab.resize(if is_phone { 390 } else { 1_280 }, 800)
-    for figures in tunes {
+    tab.resize(width, 800)
+    for _ in 0..40 {
       var notes = "", firsts = List<Int>()
-      for i, figure in figures {
-        match figure {
-          :single(drawn) => notes.add(drawn.typed())
-          :triplet(three) => {
-            firsts.push(i + 2 * firsts.size)
-            notes.add("(3{three.map(it => it.typed()).join("")}")
-          }
+      for figure in 0..12 {
+        is_triplet = rng.below(2) == 0
+        if is_triplet {
+          firsts.push(figure + 2 * firsts.size)
+          notes.add("(3")
+        }
+
+        for _ in 0..if is_triplet { 3 } else { 1 } {
+          for choices in [heights, lengths, gaps] { notes.add(choices[rng.below(choices.size)]) }
         }
       }
 

@@ -58,3 +58,46 @@ test "a triplet's bracket goes on over a bar line, and ends where another triple
   expect (before.brackets + after.brackets).map(it => (it.from, it.to, it.three is not none))
     == [(x[1], none, true), (none, x[3], false), (x[4], x[4], true), (x[5], x[7], true)]
 }
+
+const shapes: List<Text> = ["A", "z", "G,2", "c'/", "f3", "z4", "D8"]
+const gaps: List<Text> = ["", " ", "", "", " ", "", "", "|"]
+
+type Figure = single((u8, u8)) | triplet([(u8, u8); 3])
+
+fn typed_symbol(picks: (u8, u8)) -> Text {
+  shapes[Int(picks.0) % shapes.size] + gaps[Int(picks.1) % gaps.size]
+}
+
+test "any triplet has one 3, in a bracket over just those of its notes that are in its first bar" (
+  figures: [Figure; 12],
+) {
+  var notes = "", firsts = List<Int>()
+  for i, figure in figures {
+    match figure {
+      :single(picks) => notes.add(typed_symbol(picks))
+      :triplet(three) => {
+        firsts.push(i + 2 * firsts.size)
+        notes.add("(3{three.map(typed_symbol).join("")}")
+      }
+    }
+  }
+
+  var bracketed = List<List<Int>>(), due = List<List<Int>>()
+  for bar in notation.parse(notes, :unstated).bars {
+    ids = bar.symbols.map(symbol => symbol.id)
+    for first in firsts.filter(id => ids.has(id)) {
+      due.push(ids.filter(id => first <= id < first + 3))
+    }
+
+    for piece in engrave(bar, :unstated) {
+      for bracket in piece.brackets {
+        three = bracket.three else continue
+        (from, to) = (bracket.from else 0.0, bracket.to else 100.0)
+        expect from <= three <= to
+        bracketed.push(piece.heads.filter(head => from <= head.x <= to).map(head => head.id))
+      }
+    }
+  }
+
+  expect bracketed == due
+}
