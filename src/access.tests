@@ -3,14 +3,16 @@ import server/access_test { Customer }
 import server/scenarios { TestClient, anonymous }
 import server/two_worlds
 import ./account { joined, signed_in }
+import ./helpers/members { Hunt, seen_search, seen_tune, solve, start_hunt }
+import ./helpers/samples { cooleys, doolin_jig, kesh }
 import ./main { play }
 import ./people { invited }
-import ./answers { Hunt, solve, start_hunt }
+import ./answers
 import ./board
 import ./finder
 import ./leads
-import ./searches { doolin_jig, seen_search }
-import ./tunes { cooleys, kesh, seen_tune }
+import ./searches
+import ./tunes
 import ./curation
 import ./desk
 import ./reports

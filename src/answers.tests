@@ -5,32 +5,14 @@ import server/scenarios { TestClient, becomes_true, kill, start, wait }
 import ./account { joined, signed_in }
 import ./curation
 import ./desk
-import ./finder { near_kesh }
+import ./helpers/members { Hunt, accepting, rewrite, seen_search, seen_tune, solve, start_hunt }
+import ./helpers/samples { cooleys, doolin_jig, near_kesh }
 import ./main { play }
 import ./reports
-import ./searches { doolin_jig, seen_search }
-import ./tunes { cooleys, kesh, rewrite, seen_tune }
+import ./searches
+import ./tunes
 
 with scenarios
-
-fn accepting(member: TestClient, search_id: Str, tune_id: Str) -> ExportCall<()> {
-  tune = Seen.of(seen_tune(member, tune_id).value.details)
-  Server.answers.accept(seen_search(member, search_id), tune_id, tune)
-}
-
-pub fn solve(member: TestClient, search_id: Str, tune_id: Str) {
-  member.send(accepting(member, search_id, tune_id))
-}
-
-// Ann has posted The Kesh, and Bo is searching for it.
-pub data Hunt { ann: TestClient, bo: TestClient, tune_id: Text, search_id: Text }
-
-pub fn start_hunt() -> Hunt {
-  (ann, bo) = (joined("ann"), joined("bo"))
-  tune_id = ann.send(Server.tunes.post(kesh))
-  search_id = bo.send(Server.searches.post(doolin_jig))
-  Hunt { ann, bo, tune_id, search_id }
-}
 
 test "the seeker accepts a match, even if the reply is lost, and can reopen the search"
     with test_tabs {

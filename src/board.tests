@@ -2,12 +2,12 @@ import test_tabs { css }
 import server/scenarios
 import ../share/fragment { Fragment }
 import ./account { joined, signed_in }
-import ./answers { Hunt, solve, start_hunt }
-import ./finder { near_kesh }
+import ./helpers/members { Hunt, solve, start_hunt }
+import ./helpers/samples { doolin_jig, near_kesh }
 import ./lead_tunes { pick }
 import ./leads
 import ./main { play }
-import ./searches { doolin_jig }
+import ./searches
 import ./tunes
 import ../share/tune_details { TuneDetails }
 

@@ -2,11 +2,12 @@ import calls { Edit }
 import test_tabs { css }
 import server/scenarios { wait }
 import ./account { signed_in }
-import ./answers { Hunt, solve, start_hunt }
+import ./helpers/members { Hunt, rewrite, seen_tune, solve, start_hunt }
+import ./helpers/samples { cooleys, doolin_jig, kesh }
 import ./main { play }
 import ./people { invited }
-import ./searches { doolin_jig }
-import ./tunes { cooleys, kesh, rewrite, seen_tune }
+import ./searches
+import ./tunes
 import ./finder
 import ./board
 

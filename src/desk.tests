@@ -1,11 +1,11 @@
 import test_tabs { css }
 import server/scenarios { becomes_true, wait }
 import ./account { joined, signed_in }
-import ./answers { Hunt, start_hunt }
 import ./curation
+import ./helpers/members { Hunt, rewrite, seen_tune, start_hunt }
 import ./main { play }
 import ./reports
-import ./tunes { rewrite, seen_tune }
+import ./tunes
 
 with scenarios
 

@@ -3,15 +3,12 @@ import server/scenarios { anonymous, becomes_true, wait }
 import ../share/search_details { SearchDetails }
 import ../share/tune_details { TuneDetails }
 import ./account { joined }
+import ./helpers/members { post_tune, rewrite }
+import ./helpers/samples { cooleys, kesh, kesh_in_d, near_kesh }
 import ./main { play }
-import ./tunes { cooleys, kesh, rewrite }
+import ./tunes
 
 with scenarios
-
-// The start of The Kesh, a fourth below where it's posted.
-pub const kesh_in_d = Fragment { notes: "D E D D E F# | E F# E" }
-
-pub const near_kesh = TuneDetails { title: "Nearly the Kesh", notes: "c2B | GAG GAB | AcA ABd" }
 
 test "a fragment in another key finds its tunes, exact ones first, with the bars marked"
     with test_tabs {
@@ -66,7 +63,7 @@ test "a fragment with two endings is counted and matched as it's played" with te
 test "a match shows each note that was found, even where a repeat breaks a tie" with test_tabs {
   play(() => {
     ann = joined("ann")
-    _ = ann.send(Server.tunes.post(TuneDetails { title: "Tied", notes: "C-|: C D E | F G A :|" }))
+    _ = post_tune(ann, "C-|: C D E | F G A :|", title: "Tied")
     tab = ann.open_tab("/find")
     tab.type("The notes you remember", "G A C D")
     wait(1s)
@@ -78,7 +75,7 @@ test "a match in a tune with no bar lines shows just the notes around it" with t
   play(() => {
     ann = joined("ann")
     notes = "D".repeat(200) + "GABc" + "E".repeat(200)
-    _ = ann.send(Server.tunes.post(TuneDetails { title: "One long bar", notes }))
+    _ = post_tune(ann, notes, title: "One long bar")
     tab = ann.open_tab("/find")
     tab.type("The notes you remember", "GABc")
     wait(1s)
@@ -91,7 +88,7 @@ test "however its notes are padded, a card draws no more than 256 of them" with 
   play(() => {
     ann = joined("ann")
     notes: Text = "GAB{each("z", "z|", "-B").repeat(300)}c"
-    _ = ann.send(Server.tunes.post(TuneDetails { title: "Padded", notes }))
+    _ = post_tune(ann, notes, title: "Padded")
     _ = ann.send(Server.searches.post(SearchDetails {
       headline: "Padded",
       scrap: Fragment { notes },

@@ -6,12 +6,13 @@ import ../share/tune_details { TuneDetails }
 import ../share/fragment { Fragment }
 import ../share/search_details { SearchDetails }
 import ./account { joined, signed_in }
-import ./answers { Hunt, solve, start_hunt }
+import ./helpers/members { Hunt, post_tune, rewrite, seen_tune, solve, start_hunt }
+import ./helpers/samples { cooleys, kesh }
 import ./leads
 import ./main { play }
 import ./searches
 import ./standards
-import ./tunes { cooleys, kesh, rewrite, seen_tune }
+import ./tunes
 
 with scenarios, test_tabs
 
@@ -181,7 +182,7 @@ test "a lead follows its own tune's edits, and never shows a namesake once that'
 test "a lead's two bars are played once, and then stop" {
   play(() => {
     Hunt { ann, bo, search_id, .. } = start_hunt()
-    id = ann.send(Server.tunes.post(TuneDetails { title: "Twice", notes: "|:DEF GAB|dBG AFD:|G6" }))
+    id = post_tune(ann, "|:DEF GAB|dBG AFD:|G6", title: "Twice")
     ann.send(Server.leads.post(search_id, "Could be this", id))
     tab = bo.open_tab("/searches/{search_id}")
     tab.click("Play Twice")
@@ -197,7 +198,7 @@ test "a pickup is one of a lead's two bars, and a tune with no bar lines is cut 
     Hunt { ann, bo, search_id, .. } = start_hunt()
     is_one_bar = each(false, true)
     notes: Text = if is_one_bar { "DEFG".repeat(1_000) } else { "D|GAG GAB|ABA ABd" }
-    id = ann.send(Server.tunes.post(TuneDetails { title: "Odd", notes }))
+    id = post_tune(ann, notes, title: "Odd")
     ann.send(Server.leads.post(search_id, "Could be this", id))
     letters = bo.open_tab("/searches/{search_id}").texts(css(".leads .letter")).join("")
     expect letters == if is_one_bar { "DEFG".repeat(64) } else { "DGAGGAB" }
@@ -209,7 +210,7 @@ const accept_on_lead = css(".leads button", text: "That's the one")
 test "only the seeker can accept a lead's tune, without turning to the page that it's on" {
   play(() => {
     (ann, bo, cy) = (joined("ann"), joined("bo"), joined("cy"))
-    _ = ann.send(Server.tunes.post(TuneDetails { title: "Four", notes: "CEG ABce|dBG FDC" }))
+    _ = post_tune(ann, "CEG ABce|dBG FDC", title: "Four")
     exact = TuneDetails { title: "Exact", notes: "CEG Ace|dBG FDC" }
     for _ in 0..10 { _ = ann.send(Server.tunes.post(exact)) }
     path: Text = "/searches/{bo.send(Server.searches.post(search_for(exact.notes)))}"

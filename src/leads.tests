@@ -2,11 +2,12 @@ import tasks
 import test_tabs { css }
 import server/scenarios { wait }
 import ./account { signed_in }
-import ./answers { Hunt, start_hunt }
 import ./curation
+import ./helpers/members { Hunt, seen_search, seen_tune, start_hunt }
+import ./helpers/samples { doolin_jig, kesh }
 import ./main { play }
-import ./searches { doolin_jig, seen_search }
-import ./tunes { kesh, seen_tune }
+import ./searches
+import ./tunes
 
 with scenarios
 

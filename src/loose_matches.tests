@@ -4,12 +4,12 @@ import server/scenarios { TestClient, wait }
 import ../share/fragment { Fragment }
 import ../share/keys { Key }
 import ../share/search_details { SearchDetails }
-import ../share/tune_details { TuneDetails }
 import ./account { joined, signed_in }
+import ./helpers/members { post_tune }
+import ./helpers/samples { doolin_jig }
 import ./main { play }
 import ./searches
 import ./standards
-import ./tunes
 
 with scenarios, test_tabs
 
@@ -23,16 +23,13 @@ const seven: List<(Text, Text)> = [
   ("Seven", "CDEG ABce|dBG FEDC"),
 ]
 
-fn posting(book: [(Text, Text)]) -> TestClient {
+fn member_with(book: [(Text, Text)]) -> TestClient {
   ann = joined("ann")
-  for (title, notes) in book {
-    _ = ann.send(Server.tunes.post(TuneDetails { title, notes }))
-  }
-
+  for (title, notes) in book { _ = post_tune(ann, notes, title: title) }
   ann
 }
 
-fn finder_with(notes: Str) -> BrowserTab { posting([("A tune", notes)]).open_tab("/find") }
+fn finder_with(notes: Str) -> BrowserTab { member_with([("A tune", notes)]).open_tab("/find") }
 
 fn look_for(tab: BrowserTab, notes: Str) {
   tab.type("The notes you remember", notes)
@@ -54,7 +51,7 @@ fn marked(tab: BrowserTab) -> Text { tab.texts(css(".matched .letter")).join("")
 
 test "loose matches come after the variations, with the fewest slips and then the newest first" {
   play(() => {
-    tab = posting(seven).open_tab("/find")
+    tab = member_with(seven).open_tab("/find")
     look_for(tab, "CEG Ace|dBG FDC")
     expect tab.texts(css(".tally")) == ["1 exact match, 1 variation and 4 loose matches"]
     expect titles(tab) == ["One", "Two", "Three", "Five", "Four", "Six"]
@@ -79,7 +76,7 @@ test "loose matches come after the variations, with the fewest slips and then th
 
 test "a scrap with no octaves finds its tunes, and a saved search and its card count them too" {
   play(() => {
-    ann = posting(seven)
+    ann = member_with(seven)
     scrap = Fragment { notes: "CEG ACE|DBG FDC" }
     _ = ann.send(Server.searches.post(SearchDetails { headline: "No octaves", scrap }))
     tab = ann.open_tab("/")
@@ -97,7 +94,7 @@ test "a scrap with no octaves finds its tunes, and a saved search and its card c
 test "loose matches share the pages of ten with the other kinds" {
   play(() => {
     fives = List.filled_by(9, n => (Text("No. {n}"), copy seven[4].1))
-    tab = posting(seven[..3] + fives).open_tab("/find")
+    tab = member_with(seven[..3] + fives).open_tab("/find")
     look_for(tab, "CEG Ace|dBG FDC")
     expect titles(tab).size == 10 and titles(tab)[..4] == ["One", "Two", "Three", "No. 8"]
     tab.click(css("nav button", text: "2"))
@@ -234,7 +231,7 @@ const only_the_opening = "Only the opening is used for loose matches: the first 
 test "either form says when an outline is too short, or when only its opening is used" {
   play(() => {
     ann = joined("ann")
-    id = ann.send(Server.searches.post(searches.doolin_jig))
+    id = ann.send(Server.searches.post(doolin_jig))
     tab = ann.open_tab(if each(true, false) { "/find" } else { "/searches/{id}/edit" })
     cases: List<(Text, List<Text>)> = [
       ("C C E G A c", [too_short(5)]),

@@ -4,16 +4,17 @@ import test_tabs { css }
 import server/scenarios { TestClient, anonymous, becomes_true, checkpoint, kill, start }
 import ../share/fragment { Fragment }
 import ./account { joined, mailed_code, signed_in }  // `joined` is for stet eval.
-import ./answers { solve }
+import ./answers
 import ./board
 import ./curation
 import ./finder { Tally }
+import ./helpers/members { rewrite, seen_search, seen_tune, solve }
+import ./helpers/samples { doolin_jig, kesh, too_many_leads, too_many_searches }
 import ./lead_tunes { leave_lead, pick }
 import ./leads
-import ./quota { too_many_leads, too_many_searches }
 import ./reset
-import ./searches { doolin_jig, seen_search }
-import ./tunes { kesh, rewrite, seen_tune }
+import ./searches
+import ./tunes
 
 // Starts the server and runs a scene. Put any settings that the server needs here, as in "LIMIT=5".
 pub fn play(scene: fn()) { play_on([], scene) }

@@ -1,17 +1,16 @@
 // What a match marks where it shows a bar more than once.
 import test_tabs { BrowserTab, css }
 import server/scenarios { wait }
-import ../share/tune_details { TuneDetails }
 import ./account { joined, signed_in }
+import ./helpers/members { post_tune }
 import ./main { play }
 import ./standards
-import ./tunes
 
 with scenarios, test_tabs
 
 fn finder_with(notes: Str) -> BrowserTab {
   ann = joined("ann")
-  _ = ann.send(Server.tunes.post(TuneDetails { title: "A tune", notes }))
+  _ = post_tune(ann, notes)
   ann.open_tab("/find")
 }
 

@@ -3,13 +3,14 @@ import test_tabs { BrowserTab, css, open_tab }
 import server/scenarios
 import ../share/tune_details { TuneDetails }
 import ./account { signed_in }
-import ./answers { Hunt, solve, start_hunt }
 import ./curation
+import ./helpers/members { Hunt, seen_tune, solve, start_hunt }
+import ./helpers/samples { cooleys, doolin_jig }
 import ./leads
 import ./main { play }
 import ./reports
-import ./searches { doolin_jig }
-import ./tunes { cooleys, seen_tune }
+import ./searches
+import ./tunes
 
 with scenarios, test_tabs
 

@@ -3,16 +3,16 @@ import server/scenarios { TestClient, kill, start }
 import ../share/fragment { Fragment }
 import ../share/score { Pitch }
 import ../share/search_details { SearchDetails }
-import ../share/tune_details { TuneDetails }
 import ./account { joined, signed_in }
 import ./board
 import ./curation
 import ./finder { Tally }
+import ./helpers/members { post_tune, rewrite, seen_tune }
 import ./main { play }
 import ./matching { Closeness }
 import ./plain_slips
 import ./searches
-import ./tunes { rewrite, seen_tune }
+import ./tunes
 
 // Whole tones above C. With only three, most melodies match a short fragment somewhere.
 type Tone = Int where 0 <= it <= 2
@@ -205,6 +205,5 @@ test "so does every page of a longer scrap, in a tunebook of settings that stray
 }
 
 fn posted(poster: TestClient, melody: [Tone]) -> PlainTune {
-  id = poster.send(Server.tunes.post(TuneDetails { title: "A tune", notes: typed(melody) }))
-  PlainTune { id, melody }
+  PlainTune { id: post_tune(poster, typed(melody)), melody }
 }

@@ -6,32 +6,31 @@ import ../share/fragment { Fragment }
 import ../share/search_details { SearchDetails }
 import ../share/tune_details { TuneDetails }
 import ./account { joined, signed_in }
-import ./answers { solve }
+import ./answers
 import ./curation
+import ./helpers/members { post_tune, rewrite, seen_search, seen_tune, solve }
+import ./helpers/samples {
+  doolin_jig, kesh, too_many_leads, too_many_notes, too_many_searches, too_many_tunes,
+}
 import ./lead_tunes { leave_lead, pick }
 import ./leads
 import ./main { play }
 import ./people { invited }
 import ./roles { Role }
-import ./searches { doolin_jig, seen_search }
-import ./tunes { kesh, rewrite, seen_tune }
+import ./searches
+import ./tunes
 import ./board
 
 with scenarios
 
 const short = TuneDetails { title: "Short", notes: "DEFG" }
 
-const too_many_notes = "One account's tunes can have up to 1,000,000 notes among them as they're played, and that would leave yours with more. Removed tunes count until they're deleted."
-
-const too_many_tunes = "One account can have up to 3,000 tunes, and that would leave yours with more. Removed tunes count until they're deleted."
-
-fn post_many(member: TestClient, count: Int, notes: Str) -> List<Text> {
-  List.filled_by(count, _ => member.send(Server.tunes.post(TuneDetails { title: "A tune", notes })))
-}
-
 // These don't count toward Ann's. With so many rows, Stet also stops rereading them all after each
 // change, which would take minutes.
-fn post_others_tunes() { _ = post_many(joined("bo"), 1_001, "DEFG") }
+fn post_others_tunes() {
+  bo = joined("bo")
+  for _ in 0..1_001 { _ = post_tune(bo, "DEFG") }
+}
 
 fn rename(poster: TestClient, id: Str) {
   saved = seen_tune(poster, id).value.details
@@ -44,7 +43,7 @@ test "a member's tunes can have a million notes, and removed ones count" with te
   play(() => {
     (ann, curator) = (joined("ann"), signed_in("admin"))
     post_others_tunes()
-    ids = post_many(ann, 250, "A".repeat(4_000))
+    ids = List.filled_by(250, _ => post_tune(ann, "A".repeat(4_000)))
     tab = ann.open_tab("/tunes/new")
     tab.type("Name", "Short")
     tab.type("Notes", "DEFG")
@@ -68,7 +67,7 @@ test "a member can have 3,000 tunes, even from two devices, and a curator can ha
   set_time_limit(5m)
   play(() => {
     ((ann, ann_id), admin) = (invited("ann"), signed_in("admin"))
-    ids = post_many(ann, 2_999, "DEFG")
+    ids = List.filled_by(2_999, _ => post_tune(ann, "DEFG"))
     devices = [copy ann, signed_in("ann")]
     replies = tasks.map_index(2, i => devices[i].post_call(Server.tunes.post(short)))
     expect replies.count(it => it.status() == 200) == 1
@@ -93,8 +92,8 @@ test "of a post and an edit that would each just fit, only one is taken if they 
   play(() => {
     devices = [joined("ann"), signed_in("ann")]
     post_others_tunes()
-    _ = post_many(devices[0], 248, "A".repeat(4_000))
-    _ = post_many(devices[0], 2, "A".repeat(3_996))
+    for _ in 0..248 { _ = post_tune(devices[0], "A".repeat(4_000)) }
+    for _ in 0..2 { _ = post_tune(devices[0], "A".repeat(3_996)) }
     id = devices[0].send(Server.tunes.post(short))
     longer = Edit.of(short, TuneDetails { ..short, notes: "DEFG:|" })
     simulate(only: [], () => {
@@ -111,8 +110,6 @@ test "of a post and an edit that would each just fit, only one is taken if they 
 }
 
 // ## Searches
-
-pub const too_many_searches = "One account can have up to 500 searches, and that would leave yours with more. Solved ones count until they're taken down."
 
 const longest_search = SearchDetails {
   headline: "🎻".repeat(100),
@@ -161,8 +158,6 @@ test "a member can have 500 searches, even from two devices, and a curator can h
 
 // ## Leads
 
-pub const too_many_leads = "One account can have up to 20 leads under a search, and that would leave yours with more. Deleted ones don't count."
-
 test "a member can have 20 leads under a search, even from two devices" with test_tabs {
   set_time_limit(5m)
   play(() => {
@@ -175,7 +170,7 @@ test "a member can have 20 leads under a search, even from two devices" with tes
       scrap: Fragment { notes: "DEFG" },
     }))
 
-    long = ann.send(Server.tunes.post(TuneDetails { title: "Long", notes: "DEFG".repeat(1_000) }))
+    long = post_tune(ann, "DEFG".repeat(1_000), title: "Long")
     posting = Server.leads.post(search_id, "🎻".repeat(1_000), long)
     for _ in 0..19 { ann.send(posting) }
     devices = [copy ann, signed_in("ann")]

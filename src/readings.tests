@@ -1,17 +1,11 @@
 // Text that could be read in two ways: how it's read, what it finds, and what the form says of it.
 import test_tabs { BrowserTab, css }
 import server/scenarios { TestClient, wait }
-import ../share/keys { Key }
-import ../share/tune_details { TuneDetails }
 import ./account { joined }
+import ./helpers/members { post_tune }
 import ./main { play }
-import ./tunes
 
 with scenarios, test_tabs
-
-fn post(member: TestClient, notes: Str, key: Key = :unstated) {
-  _ = member.send(Server.tunes.post(TuneDetails { title: "A tune", key, notes }))
-}
 
 fn look_for(tab: BrowserTab, notes: Str) {
   tab.type("The notes you remember", notes)
@@ -28,7 +22,7 @@ const about_hyphens = "These hyphens only separate notes, and aren't read as tie
 test "notes that are separated by hyphens are all looked for, and the form says so" {
   play(() => {
     ann = joined("ann")
-    post(ann, "DEE FGA|B2A G3")
+    _ = post_tune(ann, "DEE FGA|B2A G3")
     tab = ann.open_tab("/find")
     for (notes, count) in [("D-E-E-F-G-A", 6), ("D-E-E | F-G-A", 6), ("D - E - E - F", 4)] {
       look_for(tab, notes)
@@ -58,8 +52,8 @@ test "a tune's hyphens are read by the same rule" {
 test "a tie holds its sharp, whether that's typed after the letter or comes from the key" {
   play(() => {
     ann = joined("ann")
-    post(ann, "D E F#-|F G A B")
-    post(ann, "D E F2 -|F G A B", :d_major)
+    _ = post_tune(ann, "D E F#-|F G A B")
+    _ = post_tune(ann, "D E F2 -|F G A B", key: :d_major)
     tab = ann.open_tab("/find")
     look_for(tab, "D E F# G A B")
     expect tab.texts(css(".tally")) == ["2 exact matches"]
@@ -72,7 +66,7 @@ const about_endings = "The first ending was left out, since there's no telling w
 test "a scrap that starts partway through a part goes straight into its second ending" {
   play(() => {
     ann = joined("ann")
-    post(ann, "|:GFG BAB|gfg dBG|1 ABA AGF:|2 AGF G3||", :g_major)
+    _ = post_tune(ann, "|:GFG BAB|gfg dBG|1 ABA AGF:|2 AGF G3||", key: :g_major)
     tab = ann.open_tab("/find")
     tab.type("Key", "G major")
     look_for(tab, "gfg dBG|1 ABA AGF:|2 AGF G3||")

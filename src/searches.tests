@@ -2,17 +2,13 @@ import test_tabs { css }
 import server/scenarios { TestClient, anonymous, becomes_true, wait }
 import ./account { joined, signed_in }
 import ./board
-import ./finder { kesh_in_d }
+import ./finder
+import ./helpers/members { seen_search }
+import ./helpers/samples { doolin_jig, kesh, kesh_in_d }
 import ./main { play }
-import ./tunes { kesh }
+import ./tunes
 
 with scenarios
-
-pub const doolin_jig = SearchDetails { headline: "A jig from Doolin", scrap: kesh_in_d }
-
-pub fn seen_search(member: TestClient, id: Str) -> Seen<ShownSearch> {
-  Seen.of(member.send(Server.searches.one(id)).search)
-}
 
 test "only the seeker can edit a search, though a curator can take it down" {
   play(() => {

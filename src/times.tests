@@ -2,12 +2,13 @@
 import test_tabs { css }
 import server/scenarios { wait }
 import ./account { signed_in }
-import ./answers { Hunt, start_hunt }
 import ./curation
+import ./helpers/members { Hunt, seen_tune, start_hunt }
+import ./helpers/samples { cooleys }
 import ./leads
 import ./main { play }
 import ./reports
-import ./tunes { cooleys, seen_tune }
+import ./tunes
 
 with scenarios, test_tabs
 

@@ -2,30 +2,9 @@ import test_tabs { css, open_tab }
 import server/scenarios { TestClient, anonymous, kill, start, wait }
 import ./account { join_by_form, joined, signed_in }
 import ./curation
+import ./helpers/members { rewrite, seen_tune }
+import ./helpers/samples { cooleys, kesh }
 import ./main { play }
-
-pub const kesh = TuneDetails {
-  title: "The Kesh",
-  other_names: ["The Castle", "The Kincora"],
-  rhythm: :jig,
-  key: :g_major,
-  notes: "|: GAG GAB | ABA ABd | edd gdd | edB dBA :|",
-}
-
-pub const cooleys = TuneDetails {
-  title: "Cooley's",
-  key: :e_dorian,
-  notes: "EBBA B2EB | B2AB dBAG | FDAD BDAD | FDFA dAFD",
-}
-
-pub fn seen_tune(member: TestClient, id: Str) -> Seen<ShownTune> {
-  Seen.of(member.send(Server.tunes.one(id)).tune)
-}
-
-pub fn rewrite(poster: TestClient, id: Str, notes: Str) {
-  saved = seen_tune(poster, id).value.details
-  _ = poster.send(Server.tunes.update(id, Edit.of(saved, TuneDetails { ..saved, notes })))
-}
 
 test "the tunebook starts empty, and only members can open it" with scenarios, test_tabs {
   play(() => {

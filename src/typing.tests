@@ -2,7 +2,7 @@
 import test_tabs { css }
 import server/scenarios { TestClient, wait }
 import ./account { joined }
-import ./answers { Hunt, start_hunt }
+import ./helpers/members { Hunt, start_hunt }
 import ./main { play }
 
 with scenarios, test_tabs
