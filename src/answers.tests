@@ -1,8 +1,8 @@
-import calls { Edit, ExportCall }
+import calls { Edit }
 import tasks
 import test_tabs { css }
-import server/scenarios { TestClient, becomes_true, kill, start, wait }
-import ./account { joined, signed_in }
+import server/scenarios { becomes_true, kill, start, wait }
+import ./account { signed_in }
 import ./curation
 import ./desk
 import ./helpers/members { Hunt, accepting, rewrite, seen_search, seen_tune, solve, start_hunt }

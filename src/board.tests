@@ -4,7 +4,7 @@ import ../share/fragment { Fragment }
 import ./account { joined, signed_in }
 import ./helpers/members { Hunt, solve, start_hunt }
 import ./helpers/samples { doolin_jig, near_kesh }
-import ./lead_tunes { pick }
+import ./helpers/tabs { pick, picker }
 import ./leads
 import ./main { play }
 import ./searches
@@ -78,7 +78,7 @@ test "no screen is wider than a phone, even with long names and no bar lines" wi
     tab.visit("/searches/{search}")
     expect not tab.overflows_horizontally(css(".named-tune"))
     pick(tab, "long")
-    tab.type("Name a tune (optional)", "long")
+    tab.type(picker, "long")
     expect tab.count(css(".tune-choice")) == 2 and not tab.overflows_horizontally(css("html"))
     expect not tab.overflows_horizontally(css("[role=listbox]"))
   })

@@ -5,6 +5,7 @@ import ../share/tune_details { TuneDetails }
 import ./account { joined }
 import ./helpers/members { post_tune, rewrite }
 import ./helpers/samples { cooleys, kesh, kesh_in_d, near_kesh }
+import ./helpers/tabs { finder_with, look_for }
 import ./main { play }
 import ./tunes
 
@@ -16,8 +17,7 @@ test "a fragment in another key finds its tunes, exact ones first, with the bars
     ann = joined("ann")
     for tune in [kesh, cooleys, near_kesh] { _ = ann.send(Server.tunes.post(tune)) }
     tab = joined("bo").open_tab("/find")
-    tab.type("The notes you remember", kesh_in_d.notes)
-    wait(1s)
+    look_for(tab, kesh_in_d.notes)
     expect tab.texts(css(".tally")) == ["1 exact match and 1 variation"]
     expect tab.texts(css(".match h3")) == ["The Kesh", "Nearly the Kesh"]
     expect tab.texts(css(".match .badge")) == ["Exact", "Variation"]
@@ -35,8 +35,7 @@ test "the whole tune has every passage marked, and follows its poster's edits" w
     ann = joined("ann")
     id = ann.send(Server.tunes.post(TuneDetails { ..kesh, notes: "GAGGABABA | c6 | dedd | efefe" }))
     tab = joined("bo").open_tab("/find")
-    tab.type("The notes you remember", kesh_in_d.notes)
-    wait(1s)
+    look_for(tab, kesh_in_d.notes)
     expect tab.texts(css(".finding")) == ["In bar 1, a fourth higher. Also in bars 3–4."]
     expect tab.texts(css(".match .bar-number")) == ["1"]
     tab.click("Show the whole tune")
@@ -53,8 +52,7 @@ test "a fragment with two endings is counted and matched as it's played" with te
     ann = joined("ann")
     _ = ann.send(Server.tunes.post(TuneDetails { ..kesh, notes: "GAB ABd GAB edd" }))
     tab = ann.open_tab("/find")
-    tab.type("The notes you remember", "|: GAB |1 ABd :|2 edd")
-    wait(1s)
+    look_for(tab, "|: GAB |1 ABd :|2 edd")
     expect tab.is_visible("As it's played, with its repeats, that's 12 notes.")
     expect tab.texts(css(".tally")) == ["1 exact match"]
   })
@@ -62,23 +60,17 @@ test "a fragment with two endings is counted and matched as it's played" with te
 
 test "a match shows each note that was found, even where a repeat breaks a tie" with test_tabs {
   play(() => {
-    ann = joined("ann")
-    _ = post_tune(ann, "C-|: C D E | F G A :|", title: "Tied")
-    tab = ann.open_tab("/find")
-    tab.type("The notes you remember", "G A C D")
-    wait(1s)
+    tab = finder_with("C-|: C D E | F G A :|")
+    look_for(tab, "G A C D")
     expect tab.texts(css(".matched .letter")) == ["G", "A", "C", "D"]
   })
 }
 
 test "a match in a tune with no bar lines shows just the notes around it" with test_tabs {
   play(() => {
-    ann = joined("ann")
     notes = "D".repeat(200) + "GABc" + "E".repeat(200)
-    _ = post_tune(ann, notes, title: "One long bar")
-    tab = ann.open_tab("/find")
-    tab.type("The notes you remember", "GABc")
-    wait(1s)
+    tab = finder_with(notes)
+    look_for(tab, "GABc")
     expect tab.count(css(".match .letter")) == 16 + 4 + 16
     expect tab.texts(css(".matched .letter")) == ["G", "A", "B", "c"]
   })
@@ -97,8 +89,7 @@ test "however its notes are padded, a card draws no more than 256 of them" with 
     tab = ann.open_tab("/")
     expect tab.count(css(".pinned .bar svg > g[transform^=translate]")) == 256
     tab.visit("/find")
-    tab.type("The notes you remember", "GABc")
-    wait(1s)
+    look_for(tab, "GABc")
     expect tab.count(css(".match .bar svg > g[transform^=translate]")) == 256
   })
 }
@@ -112,11 +103,8 @@ test "whatever its signs, a match's excerpt is the melody that was asked for" (p
   tune = TuneDetails { title: "A tune", notes }
   melody = findings.tune_pitches(tune).map(pitch => Text("{Char("C.D.EF.G"[pitch])}"))
   play(() => {
-    ann = joined("ann")
-    _ = ann.send(Server.tunes.post(tune))
-    tab = ann.open_tab("/find")
-    tab.type("The notes you remember", melody.join(""))
-    wait(1s)
+    tab = finder_with(notes)
+    look_for(tab, melody.join(""))
     expect tab.texts(css(".match .letter")) == melody
     expect tab.texts(css(".matched .letter")) == melody
   })
@@ -132,8 +120,7 @@ test "every match is on some page, and an old exact match is above newer variati
     }
 
     tab = ann.open_tab("/find")
-    tab.type("The notes you remember", kesh_in_d.notes)
-    wait(1s)
+    look_for(tab, kesh_in_d.notes)
     first_page = tab.texts(css(".match h3"))
     expect first_page.size == 10 and first_page[..2] == ["The Kesh", "No. 11"]
     tab.click(css("nav button", text: "2"))

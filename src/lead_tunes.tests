@@ -8,6 +8,7 @@ import ../share/search_details { SearchDetails }
 import ./account { joined, signed_in }
 import ./helpers/members { Hunt, post_tune, rewrite, seen_tune, solve, start_hunt }
 import ./helpers/samples { cooleys, kesh }
+import ./helpers/tabs { bar_at, leave_lead, pick, picker }
 import ./leads
 import ./main { play }
 import ./searches
@@ -19,22 +20,10 @@ with scenarios, test_tabs
 const anns_gan_ainm = TuneDetails { title: "Gan Ainm", notes: "DEF GAB|dBG AFD|DEF GAB" }
 const cys_gan_ainm = TuneDetails { title: "Gan Ainm", notes: "GAB dBG|EFE DB,D" }
 
-const picker = "Name a tune (optional)"
-
 // Returns the titles that are offered.
 fn look_up(tab: BrowserTab, name: Str) -> List<Text> {
   tab.type(picker, name)
   tab.texts(css("[role=option] strong"))
-}
-
-pub fn pick(tab: BrowserTab, name: Str, showing: Str = "") {
-  tab.type(picker, name)
-  tab.click(css("[role=option]", showing: showing))
-}
-
-pub fn leave_lead(tab: BrowserTab, words: Str) {
-  tab.type("Your lead", words)
-  tab.click("Leave a lead")
 }
 
 fn search_for(notes: Str) -> SearchDetails {
@@ -43,9 +32,7 @@ fn search_for(notes: Str) -> SearchDetails {
 
 fn bars_in_leads(tab: BrowserTab) -> Text {
   count = tab.count(css(".leads .bar"))
-  List
-    .filled_by(count, i => tab.texts(css(".leads .bar:nth-of-type({i + 2}) .letter")).join(""))
-    .join("|")
+  List.filled_by(count, i => tab.texts(css(".leads {bar_at(i)} .letter")).join("")).join("|")
 }
 
 fn says_tune_has_left(tab: BrowserTab) -> Bool {

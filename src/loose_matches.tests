@@ -1,12 +1,13 @@
 // What a seeker sees of the tunes that match a scrap only in outline.
 import test_tabs { BrowserTab, css }
-import server/scenarios { TestClient, wait }
+import server/scenarios { TestClient }
 import ../share/fragment { Fragment }
 import ../share/keys { Key }
 import ../share/search_details { SearchDetails }
 import ./account { joined, signed_in }
 import ./helpers/members { post_tune }
 import ./helpers/samples { doolin_jig }
+import ./helpers/tabs { finder_with, look_for, remarks }
 import ./main { play }
 import ./searches
 import ./standards
@@ -29,13 +30,6 @@ fn member_with(book: [(Text, Text)]) -> TestClient {
   ann
 }
 
-fn finder_with(notes: Str) -> BrowserTab { member_with([("A tune", notes)]).open_tab("/find") }
-
-fn look_for(tab: BrowserTab, notes: Str) {
-  tab.type("The notes you remember", notes)
-  wait(1s)
-}
-
 fn titles(tab: BrowserTab) -> List<Text> { tab.texts(css(".match h3")) }
 fn findings(tab: BrowserTab) -> List<Text> { tab.texts(css(".finding")) }
 
@@ -44,8 +38,6 @@ fn slip_counts(tab: BrowserTab) -> List<Text> {
     .filter(it => it.contains("slip"))
     .map(it => Text(it.cut('.').1?.cut(':').0.trim() else never))
 }
-
-fn remarks(tab: BrowserTab) -> List<Text> { tab.texts(css("form small[role=status]")) }
 
 fn marked(tab: BrowserTab) -> Text { tab.texts(css(".matched .letter")).join("") }
 

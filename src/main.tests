@@ -10,7 +10,7 @@ import ./curation
 import ./finder { Tally }
 import ./helpers/members { rewrite, seen_search, seen_tune, solve }
 import ./helpers/samples { doolin_jig, kesh, too_many_leads, too_many_searches }
-import ./lead_tunes { leave_lead, pick }
+import ./helpers/tabs { leave_lead, pick }
 import ./leads
 import ./reset
 import ./searches

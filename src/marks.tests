@@ -1,30 +1,19 @@
 // What a match marks where it shows a bar more than once.
 import test_tabs { BrowserTab, css }
 import server/scenarios { wait }
-import ./account { joined, signed_in }
-import ./helpers/members { post_tune }
+import ./account { signed_in }
+import ./helpers/tabs { bar_at, finder_with, look_for }
 import ./main { play }
 import ./standards
 
 with scenarios, test_tabs
-
-fn finder_with(notes: Str) -> BrowserTab {
-  ann = joined("ann")
-  _ = post_tune(ann, notes)
-  ann.open_tab("/find")
-}
-
-fn look_for(tab: BrowserTab, notes: Str) {
-  tab.type("The notes you remember", notes)
-  wait(1s)
-}
 
 // Gives the match's bars, with "o" for a note that's ringed, "x" for another that's marked, and "."
 // for the rest.
 fn marks(tab: BrowserTab) -> Text {
   var bars = List<Text>()
   for i in 0..tab.count(css(".match .bar")) {
-    heads: Text = ".match .bar:nth-of-type({i + 2}) > g > svg"
+    heads: Text = ".match {bar_at(i)} > g > svg"
     var bar = ""
     for from_end in reverse 1..=tab.count(css("{heads} > g")) {
       head: Text = "{heads}:nth-last-of-type({from_end})"
@@ -90,9 +79,9 @@ test "as a match is played, only one showing of a note lights up" {
     look_for(tab, "CEG Bdf CEG Bdf")
     tab.click("Play A tune")
     wait(100ms)
-    for showing in [1, 2] {
+    for showing in [0, 1] {
       expect tab.count(css(".match .glow")) == 1
-      expect tab.count(css(".match .bar:nth-of-type({showing + 1}) .glow")) == 1
+      expect tab.count(css(".match {bar_at(showing)} .glow")) == 1
       wait(600ms)  // A bar takes 1.2 seconds.
       tab.click("Show the whole tune")
       expect tab.count(css(".match .glow")) == 1

@@ -12,7 +12,7 @@ import ./helpers/members { post_tune, rewrite, seen_search, seen_tune, solve }
 import ./helpers/samples {
   doolin_jig, kesh, too_many_leads, too_many_notes, too_many_searches, too_many_tunes,
 }
-import ./lead_tunes { leave_lead, pick }
+import ./helpers/tabs { leave_lead, pick }
 import ./leads
 import ./main { play }
 import ./people { invited }

@@ -1,20 +1,16 @@
 // Text that could be read in two ways: how it's read, what it finds, and what the form says of it.
 import test_tabs { BrowserTab, css }
-import server/scenarios { TestClient, wait }
+import server/scenarios
 import ./account { joined }
 import ./helpers/members { post_tune }
+import ./helpers/tabs { look_for, remarks }
 import ./main { play }
 
 with scenarios, test_tabs
 
-fn look_for(tab: BrowserTab, notes: Str) {
-  tab.type("The notes you remember", notes)
-  wait(1s)
-}
-
 // loose_matches.tests has the remarks about an outline's size.
-fn remarks(tab: BrowserTab) -> List<Text> {
-  tab.texts(css("form small[role=status]")).filter(it => not it.contains("for loose matches"))
+fn reading_remarks(tab: BrowserTab) -> List<Text> {
+  remarks(tab).filter(it => not it.contains("for loose matches"))
 }
 
 const about_hyphens = "These hyphens only separate notes, and aren't read as ties."
@@ -28,11 +24,11 @@ test "notes that are separated by hyphens are all looked for, and the form says 
       look_for(tab, notes)
       expect tab.is_visible("{count} notes") and tab.texts(css(".tally")) == ["1 exact match"]
       expect tab.texts(css(".finding")) == ["In bar 1, at the same pitch."]
-      expect remarks(tab) == [about_hyphens]
+      expect reading_remarks(tab) == [about_hyphens]
     }
 
     look_for(tab, "D2-D2|E2-E2|F2-F2|G2-G2")
-    expect tab.is_visible("4 notes") and remarks(tab).is_empty()
+    expect tab.is_visible("4 notes") and reading_remarks(tab).is_empty()
   })
 }
 
@@ -41,7 +37,7 @@ test "a tune's hyphens are read by the same rule" {
     tab = joined("ann").open_tab("/tunes/new")
     tab.type("Name", "Hyphens")
     tab.type("Notes", "D-E-E-F")
-    expect tab.is_visible("4 notes") and remarks(tab) == [about_hyphens]
+    expect tab.is_visible("4 notes") and reading_remarks(tab) == [about_hyphens]
     tab.click("Post this tune")
     tab.visit("/find")
     look_for(tab, "D E E F")
@@ -72,11 +68,11 @@ test "a scrap that starts partway through a part goes straight into its second e
     look_for(tab, "gfg dBG|1 ABA AGF:|2 AGF G3||")
     expect tab.texts(css(".tally")) == ["1 exact match"]
     expect tab.texts(css(".finding")) == ["In bars 2, 4, at the same pitch."]
-    expect tab.is_visible("10 notes") and remarks(tab) == [about_endings]
+    expect tab.is_visible("10 notes") and reading_remarks(tab) == [about_endings]
 
     look_for(tab, "|:gfg dBG|1 ABA AGF:|2 AGF G3||")
     expect tab.texts(css(".tally")) == ["1 loose match"]
-    expect remarks(tab) == ["As it's played, with its repeats, that's 22 notes."]
+    expect reading_remarks(tab) == ["As it's played, with its repeats, that's 22 notes."]
   })
 }
 
@@ -85,7 +81,7 @@ test "a tune keeps its first ending, even with no sign at its start" {
     tab = joined("ann").open_tab("/tunes/new")
     tab.type("Name", "Endings")
     tab.type("Notes", "gfg dBG|1 ABA AGF:|2 AGF G3||")
-    expect tab.is_visible("16 notes") and remarks(tab).is_empty()
+    expect tab.is_visible("16 notes") and reading_remarks(tab).is_empty()
     tab.click("Post this tune")
     tab.visit("/find")
     look_for(tab, "dBG ABA AGF gfg")
@@ -101,9 +97,9 @@ test "the form says when Bb is read as a flat, and how to type two notes" {
     tab = joined("ann").open_tab(path)
     tab.type("Key", "B dorian")
     tab.type(field, "Bbba fecB")
-    expect tab.is_visible("7 notes") and remarks(tab) == [about_b_flat]
+    expect tab.is_visible("7 notes") and reading_remarks(tab) == [about_b_flat]
     tab.type(field, "B bba fecB")
-    expect tab.is_visible("8 notes") and remarks(tab).is_empty()
+    expect tab.is_visible("8 notes") and reading_remarks(tab).is_empty()
   })
 }
 
@@ -123,7 +119,7 @@ test "every b that's read as a flat gets a remark, once for each letter, and not
       chosen = picks.map(pick => words[Int(pick) % words.size])
       tab.type("The notes you remember", chosen.map(((word, _)) => word).join(" "))
       due = Set.of(chosen.flat_map(((_, letters)) => letters)).keys()
-      expect remarks(tab).filter(it => it != about_hyphens) == due.map(
+      expect reading_remarks(tab).filter(it => it != about_hyphens) == due.map(
         it => Text("“{it}b” was read as {it} flat. “{it} b”, with a space, is two notes.")
       )
     }

@@ -1,10 +1,11 @@
 import test_tabs { css }
-import server/scenarios { TestClient, anonymous, becomes_true, wait }
+import server/scenarios { anonymous, becomes_true, wait }
 import ./account { joined, signed_in }
 import ./board
 import ./finder
 import ./helpers/members { seen_search }
 import ./helpers/samples { doolin_jig, kesh, kesh_in_d }
+import ./helpers/tabs { look_for }
 import ./main { play }
 import ./tunes
 
@@ -95,8 +96,7 @@ test "a fragment's notes are counted in its own key, whether it's posted, edited
 test "the finder waits for four notes in the chosen key, and says so at the field" with test_tabs {
   play(() => {
     tab = joined("bo").open_tab("/find")
-    tab.type("The notes you remember", "F-F# F-F#")
-    wait(1s)
+    look_for(tab, "F-F# F-F#")
     expect tab.is_visible("No matches yet")
     tab.type("Key", "D major")
     expect tab.has_text(css(".results"), "once there are 4 to 128 notes")

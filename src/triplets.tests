@@ -1,8 +1,9 @@
 // How triplets are drawn. These run in Chromium, since they ask where things are.
 import random
 import test_tabs { BoundingBox, BrowserTab, css }
-import server/scenarios { wait }
+import server/scenarios
 import ./account { joined }
+import ./helpers/tabs { look_for }
 import ./main { play }
 
 with scenarios, test_tabs
@@ -69,8 +70,7 @@ test "each triplet has its 3, in the form, on the tune's page and on a match" {
 
       // The newest of the exact matches comes first.
       tab.visit("/find")
-      tab.type("The notes you remember", "{notes}|e2")
-      wait(1s)
+      look_for(tab, "{notes}|e2")
       expect_threes(tab, ".tally + .match", firsts)
     }
   })
