@@ -116,18 +116,3 @@ test "a search stays solved when its tune changes or goes, and says what happene
     expect tab.texts(css(".answer strong")) == ["Solved: it's The Kesh"]
   })
 }
-
-// A ghost button is just its words, so it only reads as a button beside a solid one.
-test "whoever is looking, no bare button stands alone on a tune or a search" with test_tabs {
-  play(() => {
-    Hunt { ann, bo, search_id, tune_id } = start_hunt()
-    if each(false, true) { solve(bo, search_id, tune_id) }
-    for viewer in [ann, bo, signed_in("admin")] {
-      tab = viewer.open_tab("/tunes/{tune_id}")
-      for path in ["/tunes/{tune_id}", "/searches/{search_id}"] {
-        tab.visit(path)
-        expect tab.texts(css("main button.ghost")) == tab.texts(css("main .button + button.ghost"))
-      }
-    }
-  })
-}

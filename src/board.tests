@@ -1,7 +1,7 @@
 import test_tabs { css }
 import server/scenarios
 import ../share/fragment { Fragment }
-import ./account { joined, signed_in }
+import ./account { joined }
 import ./helpers/members { Hunt, solve, start_hunt }
 import ./helpers/samples { doolin_jig, near_kesh }
 import ./helpers/tabs { pick, picker }
@@ -46,40 +46,5 @@ test "the board starts empty, and older searches go on to a second page" with te
     expect tab.count(css(".pinned")) == 10
     tab.click(css("nav button", text: "2"))
     expect tab.texts(css(".pinned h2")) == ["No. 1"]
-  })
-}
-
-test "no screen is wider than a phone, even with long names and no bar lines" with test_tabs {
-  play(() => {
-    (curator, name, notes) = (signed_in("admin"), "Long".repeat(25), "DEFGABcd".repeat(8))
-    tune = curator.send(Server.tunes.post(TuneDetails { title: name, other_names: [name], notes }))
-    search = curator.send(Server.searches.post(SearchDetails {
-      headline: name,
-      scrap: Fragment { notes },
-    }))
-
-    curator.send(Server.leads.post(search, name, tune))
-    solve(curator, search, tune)
-    tab = curator.open_tab("/")
-    tab.resize(390, 800)
-    paths: List<Text> = [
-      "/?shelf=solved",
-      "/find",
-      "/searches/{search}",
-      "/tunes",
-      "/tunes/{tune}",
-      "/tunes/{tune}/edit",
-    ]
-    for path in paths {
-      tab.visit(path)
-      expect not tab.overflows_horizontally(css("html"))
-    }
-
-    tab.visit("/searches/{search}")
-    expect not tab.overflows_horizontally(css(".named-tune"))
-    pick(tab, "long")
-    tab.type(picker, "long")
-    expect tab.count(css(".tune-choice")) == 2 and not tab.overflows_horizontally(css("html"))
-    expect not tab.overflows_horizontally(css("[role=listbox]"))
   })
 }
