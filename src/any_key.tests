@@ -131,12 +131,12 @@ test "music that's typed in another key is read as the same pitches, moved" (
 
 test "moving a tune and a fragment leaves the same bars and notes marked" (
   steps: [Step; 24],
-  slip: Step?,
+  odd_note: Step?,
   tune_setting: Setting,
   fragment_setting: Setting,
 ) {
   var remembered: List<Step> = copy steps[..8]
-  if slip is some(wrong) { remembered[4] = wrong }
+  if odd_note is some(wrong) { remembered[4] = wrong }
   given = findings.find(tune_of(steps, as_given), fragment_of(remembered, as_given))
   moved = findings.find(tune_of(steps, tune_setting), fragment_of(remembered, fragment_setting))
   expect moved?.closeness == given?.closeness

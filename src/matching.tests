@@ -73,7 +73,7 @@ test "a whole tune is as close as its closest passage" (
   notes: List<(Bool, u8)>,
   from: u8,
   size: u8,
-  slips: List<(u8, u8)>,
+  odd_notes: List<(u8, u8)>,
 ) {
   tune = notes.flat_map(
     ((is_high, length)) => List.filled(Int(length % 6), Pitch(if is_high { 2 } else { 0 }))
@@ -81,7 +81,9 @@ test "a whole tune is as close as its closest passage" (
   if tune.size < 3 { return }
   start = Int(from) % (tune.size - 2)
   var fragment: List<Pitch> = copy tune[start..min(start + 3 + Int(size % 20), tune.size)]
-  for (at, pitch) in slips[..min(slips.size, 3)] { fragment[Int(at) % fragment.size] = pitch % 3 }
+  for (at, pitch) in odd_notes[..min(odd_notes.size, 3)] {
+    fragment[Int(at) % fragment.size] = pitch % 3
+  }
 
   found = List.filled_by(
     tune.size - fragment.size + 1,

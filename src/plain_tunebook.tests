@@ -39,13 +39,13 @@ data Listing {
 }
 
 // Tries the fragment at every place and in every key.
-fn listing(tune: PlainTune, scrap: [Tone], slips: Int) -> Listing? {
+fn listing(tune: PlainTune, scrap: [Tone], odd_count: Int) -> Listing? {
   var notes = List<Int>(), odd_notes = List<Int>()
   for first in 0..=tune.melody.size - scrap.size {
     passage = List.filled_by(scrap.size, i => first + i)
     for up in -2..=2 {
       wrong = passage.filter(at => tune.melody[at] != scrap[at - first] + up)
-      if wrong.size == slips {
+      if wrong.size == odd_count {
         notes += passage
         odd_notes += wrong
       }
@@ -56,7 +56,7 @@ fn listing(tune: PlainTune, scrap: [Tone], slips: Int) -> Listing? {
   places = List.filled_by(tune.melody.size, i => Int(i))
   Listing {
     id: tune.id,
-    closeness: if slips == 0 { :exact } else { :variation },
+    closeness: if odd_count == 0 { :exact } else { :variation },
     bars: places.filter(bar => notes.any(at => at / 2 + 1 == bar)),
     notes: places.filter(at => notes.has(at)),
     odd_notes: places.filter(at => odd_notes.has(at)),
@@ -75,13 +75,14 @@ fn loose_listing(tune: PlainTune, scrap: [Tone]) -> (Int, Listing)? {
 
 fn expect_same_matches(seeker: TestClient, search_id: Str, book: [PlainTune], scrap: [Tone]) {
   listed = book.reversed().filter(tune => not tune.is_removed)
-  exact = listed.filter_map(tune => listing(tune, scrap, slips: 0))
+  exact = listed.filter_map(tune => listing(tune, scrap, odd_count: 0))
   variations = listed
-    .filter(tune => listing(tune, scrap, slips: 0) is none)
-    .filter_map(tune => listing(tune, scrap, slips: 1))
+    .filter(tune => listing(tune, scrap, odd_count: 0) is none)
+    .filter_map(tune => listing(tune, scrap, odd_count: 1))
   loose = listed
     .filter(
-      tune => listing(tune, scrap, slips: 0) is none and listing(tune, scrap, slips: 1) is none
+      tune => listing(tune, scrap, odd_count: 0) is none
+        and listing(tune, scrap, odd_count: 1) is none
     )
     .filter_map(tune => loose_listing(tune, scrap))
     .sorted_by(((slips, _)) => slips)
