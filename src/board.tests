@@ -4,12 +4,9 @@ import ../share/fragment { Fragment }
 import ./account { joined }
 import ./helpers/members { Hunt, solve, start_hunt }
 import ./helpers/samples { doolin_jig, near_kesh }
-import ./helpers/tabs { pick, picker }
-import ./leads
 import ./main { play }
 import ./searches
 import ./tunes
-import ../share/tune_details { TuneDetails }
 
 with scenarios
 
