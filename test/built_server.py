@@ -34,6 +34,25 @@ def call(connection, name, /, status=200, **arguments):
     return json.loads(body) if body else None
 
 
+def timed(connection, name, **arguments):
+    """Makes the call, prints how long it took, and returns its result."""
+    began = time.monotonic()
+    result = call(connection, name, **arguments)
+    print(f"{name} took {(time.monotonic() - began) * 1000:.0f} ms")
+    return result
+
+
+def best_of_three(connection, name, **arguments):
+    """Returns the call's result and its shortest time, so that a busy machine doesn't decide a test."""
+    results, times = [], []
+    for _ in range(3):
+        began = time.monotonic()
+        results.append(call(connection, name, **arguments))
+        times.append(time.monotonic() - began)
+    assert results[0] == results[1] == results[2], name
+    return results[0], min(times)
+
+
 def join(connection, name):
     """The calls after this are a new member's."""
     details = {"name": name, "email": f"{name}@example.com", "password": "a-long-password"}

@@ -1,18 +1,9 @@
 #!/usr/bin/env python3
 """One member posts the most and the longest searches and leads that they may, and another reads them."""
-import time
-
-from built_server import as_admin, call, join
+from built_server import as_admin, call, join, timed
 
 WORDS = "🎻" * 1000
 DRONE = "A" * 3988 + "|1A:|2A:|"  # It's played four times over, and has a drone's fragment at every note.
-
-
-def timed(connection, name, **arguments):
-    began = time.monotonic()
-    result = call(connection, name, **arguments)
-    print(f"{name} took {(time.monotonic() - began) * 1000:.0f} ms")
-    return result
 
 
 def search(notes):

@@ -1,19 +1,11 @@
 #!/usr/bin/env python3
 """Fills the built server with a large tunebook, and checks that searches still get their answers."""
 import random
-import time
 
-from built_server import as_admin, call
+from built_server import as_admin, best_of_three, call, timed
 
 TUNE_COUNT = 3000
 LONG_TUNE_COUNT = 2200  # Their pitches are more than a request's memory can hold.
-
-
-def timed(connection, name, **arguments):
-    began = time.monotonic()
-    result = call(connection, name, **arguments)
-    print(f"{name} took {(time.monotonic() - began) * 1000:.0f} ms")
-    return result
 
 
 def random_bars(count):
@@ -65,15 +57,11 @@ def name_long_tunes(connection):
     assert len(timed(connection, "leads/list", search_id=search_id)) == LONG_TUNE_COUNT
 
 
-# The best of three, so that a busy machine doesn't decide it.
 def seconds_to_miss(connection, notes):
-    times = []
-    for _ in range(3):
-        began = time.monotonic()
-        assert call(connection, "finder/matches", scrap={"notes": notes})["matches"] == []
-        times.append(time.monotonic() - began)
-    print(f"a near miss of {len(notes)} notes took {min(times) * 1000:.0f} ms")
-    return min(times)
+    found, seconds = best_of_three(connection, "finder/matches", scrap={"notes": notes})
+    assert found["matches"] == []
+    print(f"a near miss of {len(notes)} notes took {seconds * 1000:.0f} ms")
+    return seconds
 
 
 # Each of these keeps in step with the long tunes at every note, until its two odd ones.

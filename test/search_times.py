@@ -1,9 +1,8 @@
 #!/usr/bin/env python3
 """Times a search and a page of the board, with 3,000 tunes and then with one member's worst."""
 import random
-import time
 
-from built_server import as_admin, call
+from built_server import as_admin, best_of_three, call
 
 
 def random_notes(count):
@@ -15,23 +14,13 @@ def post_all(connection, tunes):
         call(connection, "tunes/post", details={"title": "A tune", "notes": notes})
 
 
-# The best of three, so that a busy machine doesn't decide it.
-def timed(connection, name, **arguments):
-    times = []
-    for _ in range(3):
-        began = time.monotonic()
-        result = call(connection, name, **arguments)
-        times.append(time.monotonic() - began)
-    return result, min(times)
-
-
 def check(connection, label, notes, kind, at_least, limit):
     scrap = {"notes": notes}
     for _ in range(10):
         call(connection, "searches/post", details={"headline": label, "scrap": scrap})
 
-    found, search_time = timed(connection, "finder/matches", scrap=scrap)
-    board, board_time = timed(connection, "board/list", shelf="open")
+    found, search_time = best_of_three(connection, "finder/matches", scrap=scrap)
+    board, board_time = best_of_three(connection, "board/list", shelf="open")
     print(f"{label}: a search took {search_time:.2f} s, and the board {board_time:.2f} s")
     assert found["tally"][kind] >= at_least, found["tally"]
     assert [card["tally"] for card in board["cards"]] == [found["tally"]] * 10
