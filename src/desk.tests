@@ -2,7 +2,7 @@ import test_tabs { css }
 import server/scenarios { becomes_true, wait }
 import ./account { joined, signed_in }
 import ./curation
-import ./helpers/members { Hunt, rewrite, seen_tune, start_hunt }
+import ./helpers/members { Hunt, post_tune, rewrite, seen_tune, start_hunt }
 import ./main { play }
 import ./reports
 import ./tunes
@@ -29,6 +29,30 @@ test "a report waits on the desk until it's dismissed, or its tune is removed" w
     expect tab.texts(css(".story")) == ["Unfinished."] and tab.count(css(".badge")) == 0
     rewrite(ann, tune_id, "GAG GAB")
     expect becomes_true(2s, () => tab.texts(css(".badge")) == ["1", "Edited since"])
+  })
+}
+
+test "removed tunes are listed as they were posted, apart from any that differ since"
+    with test_tabs {
+  play(() => {
+    (ann, curator) = (joined("ann"), signed_in("admin"))
+    ids = ["One", "Two", "Three"].map(title => post_tune(ann, "DEFG", title: title))
+    for id in ids.reversed() {
+      curator.send(Server.curation.remove(seen_tune(curator, id), "Garbled"))
+    }
+
+    tab = curator.open_tab("/desk")
+    expect tab.texts(css(".removed a")) == ["One", "Two", "Three"] and tab.count(css(".badge")) == 0
+
+    rewrite(ann, ids[2], "GABc")
+    wait(2s)
+    expect tab.texts(css(".removed a")) == ["Three", "One", "Two"]
+    expect tab.texts(css(".badge")) == ["1", "Edited since"]
+    expect tab.has_text(css(".removed li:first-child"), "Edited since")
+
+    rewrite(ann, ids[2], "DEFG")
+    wait(2s)
+    expect tab.texts(css(".removed a")) == ["One", "Two", "Three"] and tab.count(css(".badge")) == 0
   })
 }
 

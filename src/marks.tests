@@ -1,5 +1,5 @@
-// What a match marks where it shows a bar more than once.
-import test_tabs { BrowserTab, css }
+// Which notes are marked and ringed, in a passage as it's played and in a tune as it's written.
+import test_tabs { BrowserTab, css, open_tab }
 import server/scenarios { wait }
 import ./account { signed_in }
 import ./helpers/tabs { bar_at, finder_with, look_for }
@@ -8,12 +8,12 @@ import ./standards
 
 with scenarios, test_tabs
 
-// Gives the match's bars, with "o" for a note that's ringed, "x" for another that's marked, and "."
-// for the rest.
-fn marks(tab: BrowserTab) -> Text {
+// Gives the bars of a staff, with "o" for a note that's ringed, "x" for another that's marked, and
+// "." for the rest.
+fn marks(tab: BrowserTab, staff: Str = ".match") -> Text {
   var bars = List<Text>()
-  for i in 0..tab.count(css(".match .bar")) {
-    heads: Text = ".match {bar_at(i)} > g > svg"
+  for i in 0..tab.count(css("{staff} .bar")) {
+    heads: Text = "{staff} {bar_at(i)} > g > svg"
     var bar = ""
     for from_end in reverse 1..=tab.count(css("{heads} > g")) {
       head: Text = "{heads}:nth-last-of-type({from_end})"
@@ -25,6 +25,30 @@ fn marks(tab: BrowserTab) -> Text {
   }
 
   bars.join("|")
+}
+
+test "a visitor's first screen marks the example's match, and not its fragment" {
+  play(() => {
+    tab = open_tab("/")
+    expect marks(tab, ".example .playable:first-of-type") == "......|..."
+    expect marks(tab, ".example .playable:last-of-type") == "xxxxxx|xox..."
+    expect tab.texts(css(".odd .letter")) == ["B"]
+    expect tab.texts(css(".marked .bar-number")) == ["1", "2"]
+  })
+}
+
+test "a variation shows its first passage, and the whole tune rings the odd note of each" {
+  play(() => {
+    tab = finder_with("CEGc|AAAA|DF#Ae")
+    look_for(tab, "C E G B")
+    expect tab.is_visible("Variation")
+      and tab.texts(css(".finding")) == [
+        "In bar 1, at the same pitch. Note 4 differs: this tune has c, a semitone higher than remembered. Also in bar 3.",
+      ]
+    expect marks(tab) == "xxxo" and tab.texts(css(".odd .letter")) == ["c"]
+    tab.click("Show the whole tune")
+    expect marks(tab) == "xxxo|....|xxxo" and tab.texts(css(".odd .letter")) == ["c", "e"]
+  })
 }
 
 test "an exact match that goes round a repeat marks only its own notes in the bar that's shown twice" {

@@ -87,6 +87,20 @@ test "a member can have 3,000 tunes, even from two devices, and a curator can ha
   })
 }
 
+test "a tune that's over both limits is refused for the one on tunes" {
+  set_time_limit(5m)
+  play(() => {
+    bo = joined("bo")
+    ids = List.filled_by(2_753, _ => post_tune(bo, "DEFG"))
+    for _ in 0..247 { _ = post_tune(bo, "A".repeat(4_000)) }  // That makes 999,012 notes.
+    expect post_tune(bo, "A".repeat(4_000)) fails e and e.message == too_many_tunes
+
+    bo.send(Server.tunes.delete(seen_tune(bo, ids[0])))
+    expect post_tune(bo, "A".repeat(993)) fails e and e.message == too_many_notes
+    _ = post_tune(bo, "A".repeat(992))
+  })
+}
+
 test "of a post and an edit that would each just fit, only one is taken if they come at once" {
   set_time_limit(5m)
   play(() => {

@@ -76,6 +76,24 @@ test "a scrap that starts partway through a part goes straight into its second e
   })
 }
 
+fn note_count(tab: BrowserTab) -> List<Text> { tab.texts(css(".preview .row small")) }
+
+test "a note that's tied into both endings counts as it's written, unless one is left out" {
+  play(() => {
+    tab = joined("ann").open_tab("/find")
+    look_for(tab, "|:C D C-|1 C E:|2 C F")
+    expect note_count(tab) == ["6 notes"]
+    expect reading_remarks(tab) == ["As it's played, with its repeats, that's 8 notes."]
+
+    look_for(tab, "C D E-|1 E F:|2 E G")
+    expect note_count(tab) == ["4 notes"]
+      and remarks(tab) == [
+        about_endings,
+        "That's too short for loose matches. They need 6 notes, and this has 4 once repeated notes and octaves are set aside.",
+      ]
+  })
+}
+
 test "a tune keeps its first ending, even with no sign at its start" {
   play(() => {
     tab = joined("ann").open_tab("/tunes/new")
@@ -100,6 +118,19 @@ test "the form says when Bb is read as a flat, and how to type two notes" {
     expect tab.is_visible("7 notes") and reading_remarks(tab) == [about_b_flat]
     tab.type(field, "B bba fecB")
     expect tab.is_visible("8 notes") and reading_remarks(tab).is_empty()
+  })
+}
+
+test "the form says when eb is read as two notes, even beside a mistake" {
+  play(() => {
+    about_eb = "“eb” was read as two notes. For a flat, type _e instead."
+    tab = joined("ann").open_tab("/find")
+    look_for(tab, "c d|eb f")
+    expect note_count(tab) == ["5 notes"] and reading_remarks(tab) == [about_eb]
+
+    look_for(tab, "c d|eb f H")
+    expect tab.is_visible("“H” in bar 2 isn't a note. Use the letters A to G.")
+    expect note_count(tab).is_empty() and remarks(tab) == [about_eb]
   })
 }
 

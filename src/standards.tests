@@ -4,6 +4,7 @@ import ../share/fragment { Fragment }
 import ../share/score { eighth }
 import ./account { joined, signed_in }
 import ./findings
+import ./helpers/tabs { look_for }
 import ./main { play }
 import ./tunes
 
@@ -40,5 +41,16 @@ test "only a curator can post the standards, and none is posted twice" with scen
     expect tab.count(css(".tune-name")) == 10
     curator.send(Server.standards.post_all())
     expect curator.send(Server.tunes.list()).size == 10
+  })
+}
+
+test "README.md's example finds The Kesh" with scenarios, test_tabs {
+  play(() => {
+    tab = signed_in("admin").open_tab("/")
+    for button in ["Tunebook", "Start with ten session standards", "Find"] { tab.click(button) }
+    look_for(tab, "D E D D E F# | E F# E")
+    expect tab.texts(css(".tally")) == ["1 exact match"]
+    expect tab.texts(css(".match h3")) == ["The Kesh"]
+    expect tab.texts(css(".finding")) == ["In bars 1–2, a fourth higher. Also in bars 5–6."]
   })
 }

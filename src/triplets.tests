@@ -1,9 +1,9 @@
-// How triplets are drawn. These run in Chromium, since they ask where things are.
+// How triplets are drawn. Most of these run in Chromium, since they ask where things are.
 import random
 import test_tabs { BoundingBox, BrowserTab, css }
 import server/scenarios
 import ./account { joined }
-import ./helpers/tabs { look_for }
+import ./helpers/tabs { finder_with, look_for }
 import ./main { play }
 
 with scenarios, test_tabs
@@ -73,6 +73,17 @@ test "each triplet has its 3, in the form, on the tune's page and on a match" {
       look_for(tab, "{notes}|e2")
       expect_threes(tab, ".tally + .match", firsts)
     }
+  })
+}
+
+test "a match that starts inside a triplet has the end of its bracket, and no 3" {
+  play(() => {
+    tab = finder_with("(3ABc DDDDD DDDDD DDDDD GFEd")
+    look_for(tab, "GFEd")
+    expect tab.texts(css(".match .letter")).join("") == "c{"D".repeat(15)}GFEd"
+    expect tab.count(css(".match .bracket")) == 1 and tab.count(css(".match .triplet")) == 0
+    tab.click("Show the whole tune")
+    expect tab.count(css(".match .letter")) == 22 and tab.texts(css(".match .triplet")) == ["3"]
   })
 }
 
