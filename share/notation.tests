@@ -138,9 +138,9 @@ test "lengths, dotted pairs and triplets" {
 
 test "ornaments, chords and slurs add no notes" {
   expect pitches(`"Am"~A3 {cd}(B.c) !fermata!Td`) == [9, 11, 12, 14]
-  expect parse("A2-|A z B-c d", :unstated).note_count() == 4
-  expect parse("A2-|A z B-c", :unstated).note_count() == 4
-  expect parse("A |1 B-:|2 B", :unstated).note_count() == 3
+  expect parse("A2-|A z B-c d", :unstated).written_note_count() == 4
+  expect parse("A2-|A z B-c", :unstated).written_note_count() == 4
+  expect parse("A |1 B-:|2 B", :unstated).written_note_count() == 3
 }
 
 test "ABC's line breaks lose no notes" {

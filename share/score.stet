@@ -33,6 +33,11 @@ pub data Symbol {
   in_triplet: TripletPart? = none,
 }
 
+// Only a note that's struck is counted or matched, so this leaves out rests and tied notes.
+pub fn Symbol.struck_note(self) -> Note? {
+  if @is_tied { none } else { @note }
+}
+
 pub type BarLine = single | double | repeat
 
 pub data Bar {
@@ -59,14 +64,9 @@ pub data Score {
   flattened_by_b: List<Char> = [],  // Each letter after which a "b" was read as a flat.
 }
 
-// Leaves out rests, and counts tied notes as one.
-pub fn Score.note_count(self) -> Int {
-  @bars.sum(bar => bar.symbols.count(symbol => symbol.note is not none and not symbol.is_tied))
-}
-
-// The notes that `note_count` counts.
-pub fn Score.pitches(self) -> List<Pitch> {
-  @bars.flat_map(bar => bar.symbols.filter(it => not it.is_tied).filter_map(it => it.note?.pitch()))
+// A note in a repeated bar counts once here. melodies.stet has the notes as they're played.
+pub fn Score.written_note_count(self) -> Int {
+  @bars.sum(bar => bar.symbols.count(symbol => symbol.struck_note() is not none))
 }
 
 // The note as it would be typed with no key signature, such as "F♯" or "g".

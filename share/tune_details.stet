@@ -1,7 +1,8 @@
 // What a player says about a tune. A form shows the message that follows each `where`.
 import ./keys { Key }
+import ./melodies { PlayedNote }
 import ./notation
-import ./score { Score }
+import ./score { Pitch, Score }
 
 pub table Rhythm | label: Str {
   reel           | "Reel"
@@ -39,3 +40,6 @@ pub data TuneDetails {
 pub fn TuneDetails.score(self) -> Score {
   notation.parse(@notes, @key) catch _ { panic("a saved tune's notes can be read") }
 }
+
+pub fn TuneDetails.played(self) -> List<PlayedNote> { melodies.of_tune(@score()) }
+pub fn TuneDetails.pitches(self) -> List<Pitch> { melodies.pitches_of(@played()) }

@@ -3,7 +3,7 @@ import calls { Seen }
 import server/backend { Tx, User }
 import ../share/tune_details { TuneDetails }
 import ./access
-import ./findings
+import ./matching
 import ./searches { ShownSearch }
 import ./state { Answer, Search, State }
 
@@ -22,7 +22,7 @@ export mutation accept(
   details = access.tune(db, user, tune_id, :accept).details
   search.check_unchanged(searches.shown(id, saved))
   tune.check_unchanged(details)
-  if not findings.contains(details, saved.details.scrap) {
+  if not matching.is_match(details.pitches(), saved.details.scrap.pitches()) {
     fail calls.invalid("That tune doesn't contain your fragment.")
   }
 

@@ -115,16 +115,14 @@ test "music that's typed in another key is read as the same pitches, moved" (
   steps: [Step; 24],
   octaves: Octaves,
 ) {
-  played = findings.tune_pitches(tune_of(steps, as_given))
-  written = findings.fragment_pitches(fragment_of(steps, as_given))
+  played = tune_of(steps, as_given).pitches()
+  written = fragment_of(steps, as_given).pitches()
   for key in Key.all {
     for style in Style.all {
       setting = Setting { key, octaves, style }
       up = setting.semitones_up()
-      expect findings.tune_pitches(tune_of(steps, setting)).map(it => it - up)
-        == played.map(it => Int(it))
-      expect findings.fragment_pitches(fragment_of(steps, setting)).map(it => it - up)
-        == written.map(it => Int(it))
+      expect tune_of(steps, setting).pitches().map(it => it - up) == played.map(it => Int(it))
+      expect fragment_of(steps, setting).pitches().map(it => it - up) == written.map(it => Int(it))
     }
   }
 }

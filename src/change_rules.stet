@@ -1,7 +1,7 @@
 // Each of these compares the saved data before a change with the data after it. `State.rules` says
 // in words what each one stands for.
 import ../share/notation
-import ./findings
+import ./matching
 import ./quota
 import ./state { State }
 
@@ -47,8 +47,7 @@ pub fn fragments_fit(before: State, after: State) -> Bool {
   after.searches.all_new_values(
     before.searches,
     search => search.details.scrap,
-    scrap => notation.can_be_read(scrap.notes, scrap.key)
-      and 4 <= findings.fragment_pitches(scrap).size <= 128,
+    scrap => notation.can_be_read(scrap.notes, scrap.key) and 4 <= scrap.pitches().size <= 128,
   )
 }
 
@@ -62,7 +61,7 @@ pub fn answers_match(before: State, after: State) -> Bool {
     tune = after.tunes.get(answer.tune_id) else return false
     not after.removals.has(answer.tune_id)
       and answer.title == tune.details.title
-      and findings.contains(tune.details, scrap)
+      and matching.is_match(tune.details.pitches(), scrap.pitches())
   })
 }
 

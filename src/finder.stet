@@ -44,7 +44,7 @@ spec fn all_matches(db: State, wanted: [Pitch]) -> List<(Text, Tune)> {
 }
 
 pub spec fn is_tally_of(tally: Tally, db: State, scrap: Fragment) -> Bool {
-  (book, wanted) = (access.unremoved_tunes(db), findings.fragment_pitches(scrap))
+  (book, wanted) = (access.unremoved_tunes(db), scrap.pitches())
   tally.exact == tunes_with(book, wanted, :exact).size
     and tally.variations == tunes_with(book, wanted, :variation).size
     and tally.loose == loose_matches(book, wanted).size
@@ -57,7 +57,7 @@ spec fn shows(found: Match, id: Str, tune: Tune, scrap: Fragment) -> Bool {
 }
 
 spec fn is_page_of_matches(results: Results, db: State, scrap: Fragment, wanted_page: Int) -> Bool {
-  all = all_matches(db, findings.fragment_pitches(scrap))
+  all = all_matches(db, scrap.pitches())
   due = paging.items_on(all, results.page)
   is_tally_of(results.tally, db, scrap)
     and paging.is_numbered(results.page, results.page_count, all.size, wanted_page)
@@ -113,7 +113,7 @@ fn results_for(db: State, scrap: Fragment, wanted_page: Int) -> Results {
   claim is_page_of_matches(result, db, scrap, wanted_page)
 
   ids = access.tunebook(db)
-  wanted = findings.fragment_pitches(scrap)
+  wanted = scrap.pitches()
   found = ids.map(id => matching.closeness(access.tune_in_book(db, id).pitches, wanted))
   ranked = matching.rank(found)
   spec book = access.unremoved_tunes(db)
@@ -147,7 +147,7 @@ pub fn count_matches(db: State, scraps: [Fragment]) -> List<Tally> {
   claim result.size == scraps.size
   claim every i in 0..scraps.size { is_tally_of(result[i], db, scraps[i]) }
 
-  wanted = scraps.map(findings.fragment_pitches)
+  wanted = scraps.map(scrap => scrap.pitches())
   by_tune = access.tunebook(db).map(id => {
     tune = access.tune_in_book(db, id)
     wanted.map(it => matching.closeness(tune.pitches, it))

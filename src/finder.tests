@@ -101,7 +101,7 @@ test "whatever its signs, a match's excerpt is the melody that was asked for" (p
   var notes = "CD"
   for i, bar in ["DE", "EC", "CF", "FG"] { notes.add(joins[Int(picks[i]) % joins.size] + bar) }
   tune = TuneDetails { title: "A tune", notes }
-  melody = findings.tune_pitches(tune).map(pitch => Text("{Char("C.D.EF.G"[pitch])}"))
+  melody = tune.pitches().map(pitch => Text("{Char("C.D.EF.G"[pitch])}"))
   play(() => {
     tab = finder_with(notes)
     look_for(tab, melody.join(""))

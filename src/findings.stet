@@ -1,8 +1,8 @@
 // Turns a match between pitches back into what a player looks for: bars and notes on the page.
 import ../share/fragment { Fragment }
+import ../share/melodies { PlayedNote, pitches_of }
 import ../share/outlines
-import ../share/repeats
-import ../share/score { Bar, Marks, Note, Pitch, Place, Score }
+import ../share/score { Marks, Pitch, Place }
 import ../share/tune_details { TuneDetails }
 import ./matching { Closeness, Fit }
 import ./slips { Slip }
@@ -30,73 +30,6 @@ pub data Passage {
 // `bars` and `marks` cover every passage that's as close as the first, on the bars as they're
 // written. A loose match has only one.
 pub data Finding { closeness: Closeness, first: Passage, bars: List<Int>, marks: Marks }
-
-data PlayedNote { id: Int, bar: Int, turn: Size, note: Note }
-
-fn PlayedNote.place(self) -> Place {
-  claim result.id == @id and result.turn == @turn
-
-  Place { id: @id, turn: @turn }
-}
-
-// The pitch of each note that's played afresh, in order.
-spec fn melody_of(bars: [Bar]) -> List<Pitch> {
-  bars.flat_map(bar => bar.symbols.filter_map(symbol => if symbol.is_tied {
-    none
-  } else {
-    symbol.note?.pitch()
-  }))
-}
-
-fn notes_in(bars: [Bar]) -> List<PlayedNote> {
-  claim result.map(played => played.note.pitch()) == melody_of(bars)
-  claim result.size
-    == bars.sum(bar => bar.symbols.count(symbol => symbol.note is not none and not symbol.is_tied))
-  claim every played in result {
-    bars.get(played.turn) is some(bar)
-      and bar.number == played.bar
-      and bar.symbols.any(it => it.id == played.id and it.note == played.note)
-  }
-
-  var notes = List<PlayedNote>()
-  for turn, bar in bars {
-    for symbol in bar.symbols {
-      if symbol.note is some(note) and not symbol.is_tied {
-        notes.push(PlayedNote { id: symbol.id, bar: bar.number, turn, note })
-      }
-    }
-  }
-
-  notes
-}
-
-fn as_played(written: Score) -> List<PlayedNote> { notes_in(repeats.unfold(written)) }
-
-fn as_remembered(scrap: Fragment) -> List<PlayedNote> {
-  notes_in(repeats.unfold_fragment(scrap.score()))
-}
-
-fn pitches_of(notes: [PlayedNote]) -> List<Pitch> { notes.map(played => played.note.pitch()) }
-
-pub fn played_pitches(written: Score) -> List<Pitch> {
-  claim never panics
-  claim result == melody_of(repeats.unfold(written))
-
-  pitches_of(as_played(written))
-}
-
-pub fn tune_pitches(tune: TuneDetails) -> List<Pitch> { played_pitches(tune.score()) }
-
-pub fn fragment_pitches(scrap: Fragment) -> List<Pitch> {
-  claim scrap.is_acceptable() == (4 <= result.size <= 128)
-  claim result == melody_of(repeats.unfold_fragment(scrap.score()))
-
-  pitches_of(as_remembered(scrap))
-}
-
-pub fn contains(tune: TuneDetails, scrap: Fragment) -> Bool {
-  matching.closeness(tune_pitches(tune), fragment_pitches(scrap)) is not none
-}
 
 // ## What should be marked
 
@@ -184,20 +117,19 @@ spec fn is_written_at(played: [Place], written: Place) -> Bool {
 pub fn find(tune: TuneDetails, scrap: Fragment) -> Finding? {
   // Those need notes that can be read.
   claim never panics except [TuneDetails.score, Fragment.score]
-  claim result?.closeness == matching.closeness(tune_pitches(tune), fragment_pitches(scrap))
+  claim result?.closeness == matching.closeness(tune.pitches(), scrap.pitches())
   claim if result is some(found) and found.closeness is not :loose(_) {
-    gathers(found, passages_in(as_played(tune.score()), fragment_pitches(scrap), found.closeness))
+    gathers(found, passages_in(tune.played(), scrap.pitches(), found.closeness))
   }
 
   claim if result is some(found) and found.closeness is :loose(_) {
-    gathers(found, [found.first])
-      and covers_runs(found.first, as_played(tune.score()), fragment_pitches(scrap))
+    gathers(found, [found.first]) and covers_runs(found.first, tune.played(), scrap.pitches())
   }
 
-  (played, wanted) = (as_played(tune.score()), fragment_pitches(scrap))
+  (played, wanted) = (tune.played(), scrap.pitches())
   closeness = try matching.closeness(pitches_of(played), wanted)
   if closeness is :loose(_) {
-    return gather(closeness, [loose_passage(played, as_remembered(scrap))])
+    return gather(closeness, [loose_passage(played, scrap.played())])
   }
 
   gather(closeness, passages_in(played, wanted, closeness))

@@ -1,4 +1,5 @@
 import ../share/keys { Key }
+import ../share/score { Note }
 import ./plain_slips { Memory }
 
 fn search(
@@ -46,7 +47,7 @@ test "a fragment that has both endings, or a whole repeat in its middle, finds i
   expect search(notes, notes)?.closeness == some(Closeness.exact)
 }
 
-fn played(notes: Str) -> List<Pitch> { tune_pitches(TuneDetails { title: "A tune", notes }) }
+fn played(notes: Str) -> List<Pitch> { TuneDetails { title: "A tune", notes }.pitches() }
 
 test "a tie joins the notes that are played in turn, and loses none at a repeat or an ending" {
   expect played("C-|: C D E :|") == played("C D E C D E")

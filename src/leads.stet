@@ -5,7 +5,6 @@ import ../share/fragment { Fragment }
 import ../share/score { Pitch }
 import ./access
 import ./account
-import ./findings
 import ./matching
 import ./state { Lead, State }
 import ./tunes { ShownTune }
@@ -33,8 +32,7 @@ spec fn shows(shown: ShownLead, lead: Lead, db: State, scrap: Fragment) -> Bool 
       and db.removals.row(id) is none
       and tune.id == id
       and tune.details == saved.details
-      and is_match
-        == (matching.closeness(saved.pitches, findings.fragment_pitches(scrap)) is not none)
+      and is_match == (matching.closeness(saved.pitches, scrap.pitches()) is not none)
     else => false
   }
 }
@@ -57,8 +55,7 @@ spec fn has_same_matches(before: State, after: State) -> Bool {
 
 fn named_tune(db: State, id: Str, wanted: [Pitch]) -> NamedTune {
   tune = access.listed_tune(db, id) else return :gone
-  is_match = matching.closeness(tune.pitches, wanted) is not none
-  :listed(ShownTune { id, details: tune.details }, is_match)
+  :listed(ShownTune { id, details: tune.details }, matching.is_match(tune.pitches, wanted))
 }
 
 export query list(user: User, db: State, search_id: Text) -> List<ShownLead> {
@@ -72,7 +69,7 @@ export query list(user: User, db: State, search_id: Text) -> List<ShownLead> {
 
   claim if succeeds { result.size == db.leads.count_in(:under(search_id)) }
 
-  wanted = findings.fragment_pitches(access.search(db, user, search_id, :read).details.scrap)
+  wanted = access.search(db, user, search_id, :read).details.scrap.pitches()
   db.leads.all().under(search_id).to_list().map((((_, id), lead)) => ShownLead {
     id,
     text: lead.text,

@@ -92,6 +92,8 @@ pub fn closeness(tune: [Pitch], fragment: [Pitch]) -> Closeness? {
   :loose((try slips.within_allowance(tune, fragment)).slips)
 }
 
+pub fn is_match(tune: [Pitch], fragment: [Pitch]) -> Bool { closeness(tune, fragment) is not none }
+
 // Returns none unless the tune is exact or a variation. No new fragment is too short to compare,
 // but earlier releases saved some that are, and those match nothing.
 pub fn note_for_note(tune: [Pitch], fragment: [Pitch]) -> Closeness? {

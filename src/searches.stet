@@ -6,7 +6,7 @@ import ../share/search_details { SearchDetails }
 import ./access
 import ./account
 import ./state { Search, State }
-import ./findings
+import ./matching
 
 // What a decision about a search depends on.
 pub data ShownSearch { key id: Text, details: SearchDetails, solved_at: Moment? }
@@ -23,7 +23,8 @@ pub data ShownAnswer { tune_id: Text, title: Text, standing: Standing }
 pub fn shown_answer(db: State, saved: Search) -> ShownAnswer? {
   answer = try saved.answer
   standing: Standing = match access.listed_tune(db, answer.tune_id) {
-    some(tune) if findings.contains(tune.details, saved.details.scrap) => :matches
+    some(tune) if matching.is_match(tune.details.pitches(), saved.details.scrap.pitches()) =>
+      :matches
     some(_) => :rewritten
     none => :gone
   }

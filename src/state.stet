@@ -7,11 +7,11 @@ import server/saved_state
 import server/store
 import ./roles { Role }
 import ../share/fragment { FragmentNotes }
+import ../share/melodies
 import ../share/notation
 import ../share/score { Pitch }
 import ../share/tune_details { TuneDetails, TuneNotes }
 import ../share/search_details { SearchDetails }
-import ./findings
 import ./change_rules
 import ./old_notes
 
@@ -35,7 +35,7 @@ pub Tune is store.Row {
     readable = old_notes.made_readable(tune.details.notes, tune.details.key)
     tune.details.notes = TuneNotes.of(readable) else return tune
     written = notation.parse(tune.details.notes, tune.details.key) catch _ { return tune }
-    tune.pitches = findings.played_pitches(written)
+    tune.pitches = melodies.pitches_of(melodies.of_tune(written))
     tune
   }
 }
@@ -70,7 +70,7 @@ pub fn Tune.new(poster_id: Str, posted_at: Moment, details: TuneDetails) -> Tune
     fail calls.invalid(mistake.message(), field: "notes")
   }
 
-  pitches = findings.tune_pitches(details)
+  pitches = details.pitches()
   if pitches.size < 4 {
     fail calls.invalid("Enter at least 4 notes.", field: "notes")
   }
@@ -278,7 +278,7 @@ pub State is saved_state.Stored {
   fn invariants(before: State, after: State, edit checks: saved_state.Checks) {
     pitches_agree = after.tunes.all_changes(before.tunes, (_, _, new_tune) => {
       tune = new_tune else return true
-      tune.pitches == findings.tune_pitches(tune.details)
+      tune.pitches == tune.details.pitches()
     })
 
     kept_pitches =

@@ -1,10 +1,10 @@
 // The fields for a search, whether it's new or being edited.
 import editing { Draft }
 import ../../share/fragment { Fragment }
+import ../../share/melodies
 import ../../share/notation
 import ../../share/outlines
 import ../../share/repeats
-import ../../share/score { Score }
 import ../../share/search_details { SearchDetails }
 import ./layout { Field }
 import ./music/notes_editor { NotesEditor }
@@ -63,11 +63,11 @@ data Counts { written: Int, played: Int, in_outline: Size, skips_ending: Bool, i
 
 fn count_notes(scrap: Fragment) -> Counts? {
   written = notation.parse(scrap.notes, scrap.key) catch _ { return none }
-  played = Score { bars: repeats.unfold_fragment(written) }
+  played = melodies.of_fragment(written)
   Counts {
-    written: written.note_count(),
-    played: played.note_count(),
-    in_outline: outlines.of(played.pitches()).size,
+    written: written.written_note_count(),
+    played: played.size,
+    in_outline: outlines.of(melodies.pitches_of(played)).size,
     skips_ending: not repeats.skipped_ending(written).is_empty(),
     is_acceptable: scrap.is_acceptable(),
   }

@@ -50,7 +50,7 @@ pub view NotesEditor(
       :understood(written) => <Preview
         written={written}
         in_key={@chosen_key}
-        note_count={note_count else written.note_count()}
+        note_count={note_count else written.written_note_count()}
       />
     }
     if doubtful_flat(typed) is some(letter) {

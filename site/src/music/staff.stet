@@ -99,7 +99,7 @@ view BarContents(piece: Piece, marks: Marks, letters_y: F64) {
     <svg class.matched={marks.matched.has(place)} class.odd={is_odd} x="{head.x}%">
       if is_odd { <circle class="ring" cy={head.y} r="9.5"/> }
       <NoteHead head={head}/>
-      if head.symbol.note is some(note) and not head.symbol.is_tied {
+      if head.symbol.struck_note() is some(note) {
         <text class="letter" y={letters_y}>{note.letter()}</text>
       }
     </svg>
