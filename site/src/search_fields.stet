@@ -7,7 +7,7 @@ import ../../share/outlines
 import ../../share/repeats
 import ../../share/search_details { SearchDetails }
 import ./layout { Field }
-import ./music/notes_editor { NotesEditor }
+import ./music/notes_editor { NoteCount, NotesEditor }
 
 pub view FragmentField(edit scrap: Draft<Fragment>) {
   live counts = if @scrap.value() is some(typed) { count_notes(typed) } else { none }
@@ -15,7 +15,6 @@ pub view FragmentField(edit scrap: Draft<Fragment>) {
   <NotesEditor
     typed={@scrap.notes.text()}
     in_key={edit @scrap.key}
-    note_count={if @counts?.skips_ending == true { @counts?.played } else { none }}
     on.change={editing.enter(edit @scrap.notes, value)}
   >
     <label>
@@ -42,6 +41,13 @@ pub view FragmentField(edit scrap: Draft<Fragment>) {
         </small>
       }
       if counts.is_acceptable { <OutlineRemark size={counts.in_outline}/> }
+    }
+    view count(written) {
+      if @counts is some(counts) and counts.skips_ending {
+        <NoteCount count={counts.played}/>
+      } else {
+        <NoteCount count={written.written_note_count()}/>
+      }
     }
   </NotesEditor>
 }

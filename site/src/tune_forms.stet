@@ -6,7 +6,7 @@ import widgets/combobox { MultiSelect, Option }
 import ../../share/tune_details { Rhythm, TuneDetails }
 import ../../src/tunes { ShownTune }
 import ./layout { Field, Shell }
-import ./music/notes_editor { NotesEditor }
+import ./music/notes_editor { NoteCount, NotesEditor }
 import ./music/abc_headers
 
 view NewTuneScreen() at "/tunes/new" in Shell {
@@ -124,6 +124,7 @@ view TuneFields(edit tune: Draft<TuneDetails>) {
         <button type="button" on.click={fill_from(pasted)}>"Fill in the form from them"</button>
       </p>
     }
+    view count(written) { <NoteCount count={written.written_note_count()}/> }
   </NotesEditor>
   <div>
     <label>"Where you got it (optional)" <textarea value={edit @tune.story}></textarea></label>

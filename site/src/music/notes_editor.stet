@@ -25,13 +25,13 @@ fn doubtful_flat(typed: Str) -> Text? {
 expect doubtful_flat("c d|eb f") == "e" and doubtful_flat("Eb gab") is none
 expect doubtful_flat("d-eb-f") == "e"
 
-// Give it a `note_count` if some of the notes that are written don't count.
+// `count` draws a `NoteCount` under the staff, since a tune and a fragment are counted differently.
 pub view NotesEditor(
   typed: Str,
   edit in_key: Draft<Key>,
   on.change: Text,
   children: view(),
-  note_count: Int? = none,
+  count: view(Score),
 ) {
   live chosen_key = @in_key.value() else :unstated
 
@@ -47,11 +47,7 @@ pub view NotesEditor(
   <div class="preview stack">
     match read_notes(typed, @chosen_key) {
       :mistake(message) => <p class="alert warning" role="status">{message}</p>
-      :understood(written) => <Preview
-        written={written}
-        in_key={@chosen_key}
-        note_count={note_count else written.written_note_count()}
-      />
+      :understood(written) => <Preview written={written} in_key={@chosen_key}>count(written)</Preview>
     }
     if doubtful_flat(typed) is some(letter) {
       <small role="status">
@@ -68,14 +64,16 @@ pub view NotesEditor(
   </div>
 }
 
-view Preview(written: Score, in_key: Key, note_count: Int) {
+pub view NoteCount(count: Int) {
+  <div class="row"><small class="muted">{count.with_noun("note", "notes")}</small></div>
+}
+
+view Preview(written: Score, in_key: Key, children: view()) {
   if written.bars.is_empty() {
     <p class="muted">"The notes will appear on a staff here as you type them."</p>
   } else {
     <PlayableStaff name="these notes" bars={written.bars} in_key={in_key}/>
-    <div class="row">
-      <small class="muted">{note_count.with_noun("note", "notes")}</small>
-    </div>
+    children()
     if written.hyphens_separate {
       <small role="status">"These hyphens only separate notes, and aren't read as ties."</small>
     }
