@@ -52,11 +52,6 @@ pub data Bar {
   turn: Size? = none,
 }
 
-// One showing of a symbol. Its id alone would stand for every showing of its bar.
-pub data Place { id: Int, turn: Size? = none }
-
-pub fn Bar.place_of(self, id: Int) -> Place { Place { id, turn: @turn } }
-
 pub data Score {
   bars: List<Bar> = [],
   opens_part: Bool = false,         // A repeat sign or a double bar comes before its first bar.
@@ -81,6 +76,3 @@ pub fn Note.letter(self) -> Text {
 pub fn Bar.letters(self) -> Text {
   @symbols.map(symbol => symbol.note?.letter() else "rest").join(" ")
 }
-
-// The notes that match a fragment, and those among them that differ from it.
-pub data Marks { matched: List<Place> = [], odd: List<Place> = [] }

@@ -2,7 +2,8 @@
 import ../share/fragment { Fragment }
 import ../share/melodies { PlayedNote, pitches_of }
 import ../share/outlines
-import ../share/score { Marks, Pitch, Place }
+import ../share/places { Marks, PlayedPlace, WrittenPlace }
+import ../share/score { Pitch }
 import ../share/tune_details { TuneDetails }
 import ./matching { Closeness, Fit }
 import ./slips { Slip }
@@ -21,15 +22,19 @@ pub data Passage {
   bars: List<Int>,
   first_turn: Int,
   last_turn: Int,
-  marks: Marks,
+  marks: Marks<PlayedPlace>,
   semitones_above: Int,
   odd_note: OddNote?,
   slips: List<ShownSlip> = [],
 }
 
-// `bars` and `marks` cover every passage that's as close as the first, on the bars as they're
-// written. A loose match has only one.
-pub data Finding { closeness: Closeness, first: Passage, bars: List<Int>, marks: Marks }
+// `bars` and `marks` cover every passage that's as close as the first. A loose match has only one.
+pub data Finding {
+  closeness: Closeness,
+  first: Passage,
+  bars: List<Int>,
+  marks: Marks<WrittenPlace>,
+}
 
 // ## What should be marked
 
@@ -59,13 +64,13 @@ spec fn are_passages_of(
 }
 
 spec fn covers(passage: Passage, notes: [PlayedNote], fit: Fit) -> Bool {
-  passage.marks.matched == notes.map(note => note.place())
-    and notes.first()?.turn == passage.first_turn
-    and notes.last()?.turn == passage.last_turn
+  passage.marks.matched == notes.map(note => note.place)
+    and notes.first()?.place.turn == passage.first_turn
+    and notes.last()?.place.turn == passage.last_turn
     and (every bar: Int { passage.bars.has(bar) == notes.any(note => note.bar == bar) })
     and match fit {
       :exact => passage.marks.odd.is_empty()
-      :variation(at) => notes.get(at) is some(odd) and passage.marks.odd == [odd.place()]
+      :variation(at) => notes.get(at) is some(odd) and passage.marks.odd == [odd.place]
     }
 }
 
@@ -76,9 +81,9 @@ spec fn covers_runs(passage: Passage, played: [PlayedNote], wanted: [Pitch]) -> 
   nearest = slips.within_allowance(melody, wanted) else return false
   found = slips.align(outlines.of(melody), outlines.of_fragment(wanted), nearest)
   notes = notes_of_runs(played, found.start, found.end)
-  passage.marks.matched == notes.map(note => note.place())
-    and notes.first()?.turn == passage.first_turn
-    and notes.last()?.turn == passage.last_turn
+  passage.marks.matched == notes.map(note => note.place)
+    and notes.first()?.place.turn == passage.first_turn
+    and notes.last()?.place.turn == passage.last_turn
     and (every bar: Int { passage.bars.has(bar) == notes.any(note => note.bar == bar) })
     and passage.marks.odd == found.slips.flat_map(slip => odd_places(played, found.start, slip))
     and passage.slips.size == nearest.slips
@@ -89,10 +94,10 @@ spec fn notes_of_runs(played: [PlayedNote], start: Int, end: Int) -> [PlayedNote
   played[starts[start]..(starts.get(end) else played.size)]
 }
 
-spec fn odd_places(played: [PlayedNote], start: Int, slip: Slip) -> List<Place> {
+spec fn odd_places(played: [PlayedNote], start: Int, slip: Slip) -> List<PlayedPlace> {
   match slip {
     :changed(at, _) | :extra(at) =>
-      notes_of_runs(played, start + at, start + at + 1).map(note => note.place())
+      notes_of_runs(played, start + at, start + at + 1).map(note => note.place)
     :missing(_) => []
   }
 }
@@ -102,14 +107,14 @@ spec fn gathers(found: Finding, passages: [Passage]) -> Bool {
     and (every number: Int {
       found.bars.has(number) == passages.any(it => it.bars.has(number))
     })
-    and every place: Place {
+    and every place: WrittenPlace {
       found.marks.matched.has(place) == passages.any(it => is_written_at(it.marks.matched, place))
         and found.marks.odd.has(place) == passages.any(it => is_written_at(it.marks.odd, place))
     }
 }
 
-spec fn is_written_at(played: [Place], written: Place) -> Bool {
-  written.turn is none and played.any(it => it.id == written.id)
+spec fn is_written_at(played: [PlayedPlace], written: WrittenPlace) -> Bool {
+  played.any(it => it.id == written.id)
 }
 
 // ## Marking it
@@ -135,6 +140,7 @@ pub fn find(tune: TuneDetails, scrap: Fragment) -> Finding? {
   gather(closeness, passages_in(played, wanted, closeness))
 }
 
+// The whole tune is shown with each bar once, so it marks a note if any time through does.
 fn gather(closeness: Closeness, passages: [Passage]) -> Finding {
   claim result.closeness == closeness and gathers(result, passages)
 
@@ -143,24 +149,16 @@ fn gather(closeness: Closeness, passages: [Passage]) -> Finding {
     first: passages[0],
     bars: distinct(passages.flat_map(passage => passage.bars)).sorted(),
     marks: Marks {
-      matched: as_written(passages.flat_map(passage => ids_of(passage.marks.matched))),
-      odd: as_written(passages.flat_map(passage => ids_of(passage.marks.odd))),
+      matched: distinct(passages.flat_map(passage => as_written(passage.marks.matched))),
+      odd: distinct(passages.flat_map(passage => as_written(passage.marks.odd))),
     },
   }
 }
 
-fn ids_of(places: [Place]) -> List<Int> {
-  claim every id: Int { result.has(id) == places.any(it => it.id == id) }
+fn as_written(played: [PlayedPlace]) -> List<WrittenPlace> {
+  claim every place: WrittenPlace { result.has(place) == is_written_at(played, place) }
 
-  places.map(it => it.id)
-}
-
-fn as_written(ids: [Int]) -> List<Place> {
-  claim every place: Place {
-    result.has(place) == (place.turn is none and ids.has(place.id))
-  }
-
-  distinct(ids).map(id => Place { id })
+  played.map(it => WrittenPlace { id: it.id })
 }
 
 fn passages_in(played: [PlayedNote], wanted: [Pitch], best: Closeness) -> List<Passage> {
@@ -189,7 +187,7 @@ fn describe(notes: [PlayedNote], wanted: [Pitch], fit: Fit) -> Passage {
   if fit is :variation(at) {
     odd = notes[at]
     semitones_above = odd.note.pitch() - (wanted[at] + shift)
-    passage.marks.odd.push(odd.place())
+    passage.marks.odd.push(odd.place)
     passage.odd_note = OddNote { position: at + 1, letter: odd.note.letter(), semitones_above }
   }
 
@@ -227,9 +225,9 @@ fn loose_passage(played: [PlayedNote], remembered: [PlayedNote]) -> Passage {
   passage
 }
 
-fn odd_notes(played: [PlayedNote], edges: [Size], slip: Slip) -> List<Place> {
+fn odd_notes(played: [PlayedNote], edges: [Size], slip: Slip) -> List<PlayedPlace> {
   match slip {
-    :changed(at, _) | :extra(at) => played[edges[at]..edges[at + 1]].map(odd => odd.place())
+    :changed(at, _) | :extra(at) => played[edges[at]..edges[at + 1]].map(odd => odd.place)
     :missing(_) => []
   }
 }
@@ -248,18 +246,16 @@ fn shorter_way(semitones: Int) -> Int { (semitones + 5).floor_mod(12) - 5 }
 fn passage_of(notes: [PlayedNote], semitones_above: Int) -> Passage {
   Passage {
     bars: distinct(notes.map(played => played.bar)),
-    first_turn: notes[0].turn,
-    last_turn: notes[notes.size - 1].turn,
-    marks: Marks { matched: notes.map(played => played.place()) },
+    first_turn: notes[0].place.turn,
+    last_turn: notes[notes.size - 1].place.turn,
+    marks: Marks { matched: notes.map(played => played.place) },
     semitones_above,
     odd_note: none,
   }
 }
 
-fn distinct(numbers: [Int]) -> List<Int> {
-  claim every number: Int { result.has(number) == numbers.has(number) }
+fn distinct<T: Key + Copy>(items: [T]) -> List<T> {
+  claim every item: T { result.has(item) == items.has(item) }
 
-  var kept = List<Int>()
-  for number in Set.of(numbers) { kept.push(number) }
-  kept
+  Set.of(items).keys()
 }

@@ -17,8 +17,10 @@ test "every exact passage is marked, and the first is described" {
   found = search(kesh, "E F# E F# E E F# A", :g_major) else never
   expect found.closeness is :exact and found.bars == [1, 2, 5, 6]
   expect found.first.bars == [1, 2] and found.first.semitones_above == 5
-  expect found.first.marks
-    == Marks { matched: [4, 5, 6, 7, 8, 9, 10, 11].map(id => Place { id, turn: Size(id / 6) }) }
+  expect found.first.marks == Marks {
+    matched: [4, 5, 6, 7, 8, 9, 10, 11].map(id => PlayedPlace { id, turn: Size(id / 6) }),
+  }
+
   expect found.marks.matched.size == 16
 }
 
@@ -26,7 +28,7 @@ test "a variation names the tune's note, and how far off it is" {
   found = search(kesh, "B A A c# A A | B A F#", :g_major) else never
   expect found.closeness is :variation
     and found.bars == [3, 4]
-    and found.marks.odd == [Place { id: 15 }]
+    and found.marks.odd == [WrittenPlace { id: 15 }]
   expect found.first.odd_note == OddNote { position: 4, letter: "g", semitones_above: 1 }
 }
 
@@ -104,10 +106,10 @@ test "without what its slips name, a loose match is the fragment's outline in th
   expect passage.slips.size == count and -6 < passage.semitones_above <= 6
 
   runs = plain_slips.runs_of(tune)
-    .filter(run => run.notes.any(id => found.marks.matched.has(Place { id })))
-  odd = runs.filter(run => found.marks.odd.has(Place { id: run.notes[0] }))
-  expect found.marks.matched == runs.flat_map(run => run.notes).map(id => Place { id })
-  expect found.marks.odd == odd.flat_map(run => run.notes).map(id => Place { id })
+    .filter(run => run.notes.any(id => found.marks.matched.has(WrittenPlace { id })))
+  odd = runs.filter(run => found.marks.odd.has(WrittenPlace { id: run.notes[0] }))
+  expect found.marks.matched == runs.flat_map(run => run.notes).map(id => WrittenPlace { id })
+  expect found.marks.odd == odd.flat_map(run => run.notes).map(id => WrittenPlace { id })
   expect odd.size == passage.slips.count(slip => slip is not :missing(_))
 
   named = passage.slips.filter_map(slip => match slip {

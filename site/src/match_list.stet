@@ -62,7 +62,7 @@ view MatchCard(found: Match, children: view()) {
       is_whole={@is_whole}
       bars={@bars}
       in_key={@details.key}
-      marks={if @is_whole { @finding.marks } else { @finding.first.marks }}
+      marks={if @is_whole { :written(@finding.marks) } else { :played(@finding.first.marks) }}
     />
     <p class="finding">{wording.finding(@finding)}</p>
     <div class="row">

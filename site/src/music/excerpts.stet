@@ -1,11 +1,12 @@
 // Cuts bars down to what a card can show. A page has ten cards, and one bar may be a whole tune.
-import ../../../share/score { Bar, Place }
+import ../../../share/places { PlayedPlace }
+import ../../../share/score { Bar }
 
 const symbols_either_side = 16
 const most_symbols = 256  // Enough for the longest fragment, with as many rests and ties.
 
 // `played` runs from the bar of the first note in `matched` to that of the last.
-pub fn around(played: [Bar], matched: [Place]) -> List<Bar> {
+pub fn around(played: [Bar], matched: [PlayedPlace]) -> List<Bar> {
   var bars: List<Bar> = copy played
   edit last = bars[bars.size - 1]
   end = index_of(matched[matched.size - 1], last) + 1 + symbols_either_side
@@ -15,7 +16,7 @@ pub fn around(played: [Bar], matched: [Place]) -> List<Bar> {
   opening(bars)
 }
 
-fn index_of(place: Place, bar: Bar) -> Int { place.id - bar.symbols[0].id }
+fn index_of(place: PlayedPlace, bar: Bar) -> Int { place.id - bar.symbols[0].id }
 
 pub fn opening(bars: [Bar]) -> List<Bar> {
   var kept = List<Bar>(), room = most_symbols

@@ -47,7 +47,9 @@ pub view NotesEditor(
   <div class="preview stack">
     match read_notes(typed, @chosen_key) {
       :mistake(message) => <p class="alert warning" role="status">{message}</p>
-      :understood(written) => <Preview written={written} in_key={@chosen_key}>count(written)</Preview>
+      :understood(written) => <Preview written={written} in_key={@chosen_key}>
+        count(written)
+      </Preview>
     }
     if doubtful_flat(typed) is some(letter) {
       <small role="status">

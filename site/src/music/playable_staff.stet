@@ -3,7 +3,8 @@ import icons { Icon }
 import page
 import ../../../share/keys { Key }
 import ../../../share/repeats
-import ../../../share/score { Bar, Marks, Score }
+import ../../../share/score { Bar, Score }
+import ./marking { Marking }
 import ./player
 import ./staff { Staff }
 import ./tones
@@ -13,7 +14,7 @@ pub view PlayableStaff(
   name: Str,
   bars: List<Bar>,
   in_key: Key,
-  marks: Marks = Marks {},
+  marks: Marking = :unmarked,
   is_whole: Bool = false,
 ) {
   var id = page.uuid()

@@ -1,10 +1,10 @@
 // Plays one melody at a time, in something like a fiddle's voice.
 import browser
-import ../../../share/score { Place }
+import ../../../share/places { PlayedPlace }
 import ./tones { Tone }
 
 // Which staff is being played, and which of its symbols is sounding.
-pub data Cursor { staff: Text, symbol: Place }
+pub data Cursor { staff: Text, symbol: PlayedPlace }
 
 pub var cursor: Cursor? = none
 

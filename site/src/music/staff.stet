@@ -1,14 +1,16 @@
 // Draws a melody as sheet music, with each note's letter under it for those who learn by ear.
 import ../../../share/keys { Key }
-import ../../../share/score { Bar, Marks, Place }
+import ../../../share/places { PlayedPlace }
+import ../../../share/score { Bar }
 import ./engraving { Bracket, Head, Piece, Stems }
 import ./glyphs
+import ./marking { Marking }
 
 // The room above a row for bar numbers, and below it for letters.
 const headroom = 16.0
 const footroom = 22.0
 
-pub view Staff(bars: List<Bar>, in_key: Key, marks: Marks = Marks {}, sounding: Place? = none) {
+pub view Staff(bars: List<Bar>, in_key: Key, marks: Marking, sounding: PlayedPlace?) {
   live pieces = bars.flat_map(bar => engraving.engrave(bar, in_key))
   live extent = engraving.extent(@pieces)
   live top = @extent.0 - headroom
@@ -26,7 +28,7 @@ pub view Staff(bars: List<Bar>, in_key: Key, marks: Marks = Marks {}, sounding: 
     for i, piece in @pieces key i {
       <svg
         class="bar"
-        class.marked={piece.heads.any(head => marks.matched.has(piece.bar.place_of(head.id)))}
+        class.marked={piece.heads.any(head => marks.is_matched(piece.bar, head.id))}
         role="img"
         aria-label="Bar {piece.bar.number}: {piece.bar.letters()}"
         height={@height}
@@ -34,7 +36,7 @@ pub view Staff(bars: List<Bar>, in_key: Key, marks: Marks = Marks {}, sounding: 
       >
         if piece.starts_bar { <BarHeading bar={piece.bar}/> }
         <g transform="translate(0 {-@top})">
-          if piece.heads.first_where(head => is_sounding(piece.bar.place_of(head.id), sounding))
+          if piece.heads.first_where(head => is_sounding(piece.bar, head.id, sounding))
               is some(head) {
             <circle class="glow" cx="{head.x}%" cy={head.y} r="11"/>
           }
@@ -46,8 +48,8 @@ pub view Staff(bars: List<Bar>, in_key: Key, marks: Marks = Marks {}, sounding: 
 }
 
 // A bar as it's written lights up on every time through.
-fn is_sounding(shown: Place, sounding: Place?) -> Bool {
-  shown == sounding or (shown.turn is none and shown.id == sounding?.id)
+fn is_sounding(bar: Bar, id: Int, sounding: PlayedPlace?) -> Bool {
+  sounding is some(place) and place.id == id and (bar.turn is none or bar.turn == place.turn)
 }
 
 view BarHeading(bar: Bar) {
@@ -77,7 +79,7 @@ view RowStart(in_key: Key) {
   }
 }
 
-view BarContents(piece: Piece, marks: Marks, letters_y: F64) {
+view BarContents(piece: Piece, marks: Marking, letters_y: F64) {
   <StaffLines/>
   if piece.bar.opens_repeat {
     <g transform="scale(-1 1)"><DoubleBarLine has_dots={true}/></g>
@@ -94,9 +96,8 @@ view BarContents(piece: Piece, marks: Marks, letters_y: F64) {
   for i, group in piece.groups key i { <StemsAndBeams group={group}/> }
   for i, bracket in piece.brackets key i { <TripletBracket bracket={bracket}/> }
   for head in piece.heads {
-    place = piece.bar.place_of(head.id)
-    is_odd = marks.odd.has(place)
-    <svg class.matched={marks.matched.has(place)} class.odd={is_odd} x="{head.x}%">
+    is_odd = marks.is_odd(piece.bar, head.id)
+    <svg class.matched={marks.is_matched(piece.bar, head.id)} class.odd={is_odd} x="{head.x}%">
       if is_odd { <circle class="ring" cy={head.y} r="9.5"/> }
       <NoteHead head={head}/>
       if head.symbol.struck_note() is some(note) {

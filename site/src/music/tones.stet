@@ -1,15 +1,16 @@
 // Turns bars into the sounds that play them.
-import ../../../share/score { Bar, Pitch, Place, eighth }
+import ../../../share/places { PlayedPlace }
+import ../../../share/score { Bar, Pitch, Symbol, eighth }
 
 // `hertz` is none for a rest. Times are in seconds from the start.
-pub data Tone { place: Place, hertz: F64?, start: F64, end: F64 }
+pub data Tone { place: PlayedPlace, hertz: F64?, start: F64, end: F64 }
 
 // This is a learner's pace, which is slower than a session's.
 const seconds_per_eighth = 0.2
 
 pub fn tones_of(bars: [Bar]) -> List<Tone> {
   var tones = List<Tone>(), ticks = 0
-  for (place, symbol) in bars.flat_map(bar => bar.symbols.map(it => (bar.place_of(it.id), it))) {
+  for (place, symbol) in symbols_in(bars) {
     (start, end) = (seconds(ticks), seconds(ticks + symbol.length))
     ticks += symbol.length
     if symbol.is_tied and not tones.is_empty() {
@@ -25,6 +26,16 @@ pub fn tones_of(bars: [Bar]) -> List<Tone> {
   }
 
   tones
+}
+
+fn symbols_in(bars: [Bar]) -> List<(PlayedPlace, Symbol)> {
+  var symbols = List<(PlayedPlace, Symbol)>()
+  for position, bar in bars {
+    turn = bar.turn else position  // Bars as they're written are played straight through.
+    for symbol in bar.symbols { symbols.push((PlayedPlace { id: symbol.id, turn }, symbol)) }
+  }
+
+  symbols
 }
 
 fn seconds(ticks: Int) -> F64 { F64(ticks) / F64(eighth) * seconds_per_eighth }
