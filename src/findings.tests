@@ -1,5 +1,6 @@
 import ../share/keys { Key }
-import ../share/score { Note }
+import ../share/score { Note, Pitch }
+import ./passages { OddNote }
 import ./plain_slips { Memory }
 
 fn search(

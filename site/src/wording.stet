@@ -1,6 +1,7 @@
 // Puts a match into a player's words.
 import ../../src/finder { Tally }
-import ../../src/findings { Finding, FragmentNote, OddNote, ShownSlip }
+import ../../src/findings { Finding }
+import ../../src/passages { FragmentNote, OddNote, ShownSlip }
 
 pub fn tally(found: Tally) -> Text {
   var counts = List<Text>()
