@@ -62,9 +62,9 @@ pub fn skipped_ending(written: Score) -> List<Int> {
     or bars[..=first].any(bar => bar.opens_repeat)
   if shows_start { return [] }
 
-  turn = end_of_first_time(bars, 0)
-  has_second = bars[turn - 1].closed_by is :repeat and bars.get(turn)?.ending == 2
-  if has_second { run(0, turn).filter(at => at >= first) } else { [] }
+  repeat_at = end_of_first_time(bars, 0)
+  has_second = bars[repeat_at - 1].closed_by is :repeat and bars.get(repeat_at)?.ending == 2
+  if has_second { run(0, repeat_at).filter(at => at >= first) } else { [] }
 }
 
 fn in_order(bars: [Bar], positions: [Int]) -> List<Bar> {
@@ -131,15 +131,18 @@ fn part_from(bars: [Bar], start: Int) -> Part {
   claim every at in start..result.end { result.played.has(at) }
   claim obeys_repeat_signs(result.played, bars, start, result.end)
 
-  turn = end_of_first_time(bars, start)
-  if bars[turn - 1].closed_by is not :repeat { return Part { played: run(start, turn), end: turn } }
+  repeat_at = end_of_first_time(bars, start)
+  if bars[repeat_at - 1].closed_by is not :repeat {
+    return Part { played: run(start, repeat_at), end: repeat_at }
+  }
 
-  first_ending = start + (bars[start..turn].find_where(bar => bar.ending == 1) else (turn - start))
-  end = end_of_second_ending(bars, turn, turn - first_ending)
-  both_times = run(start, turn) + run(start, first_ending) + run(turn, end)
+  first_ending =
+    start + (bars[start..repeat_at].find_where(bar => bar.ending == 1) else (repeat_at - start))
+  end = end_of_second_ending(bars, repeat_at, repeat_at - first_ending)
+  both_times = run(start, repeat_at) + run(start, first_ending) + run(repeat_at, end)
 
   // A repeat sign that closes the second ending has no new bars to repeat, so it repeats them all.
-  goes_again = end > turn and bars[end - 1].closed_by is :repeat
+  goes_again = end > repeat_at and bars[end - 1].closed_by is :repeat
   Part { played: if goes_again { both_times + both_times } else { both_times }, end }
 }
 
@@ -150,8 +153,8 @@ fn run(start: Int, end: Int) -> List<Int> {
   List.filled_by(end - start, i => start + i)
 }
 
-// A double bar ends a part, unless "|:" or a first ending shows that a repeat sign is still to
-// come.
+// Returns the position after the part's first time through, which is where any repeat sign is. A
+// double bar ends a part, unless "|:" or a first ending shows that a repeat sign is still to come.
 fn end_of_first_time(bars: [Bar], start: Int) -> Int {
   proved require 0 <= start < bars.size
   claim start < result <= bars.size
