@@ -3,6 +3,7 @@
 import ./keys { Key }
 import ./scanner { Scanner }
 import ./score { Alteration, Bar, Degree, Note, Score, Symbol, TripletPart, eighth }
+import ./ties { Ties }
 
 pub type Problem =
   | unknown(Char)
@@ -94,12 +95,10 @@ type Reader {
   flattened_by_b: List<Char> = [],
   signs_in_bar: Map<Int, Alteration> = Map(),  // by degree
   symbol_count: Int = 0,
-  sign_before_endings: Note? = none,
 
   // What the marks that have been read will do to the next symbol.
   follows_space: Bool = false,
-  tied_from: Note? = none,
-  sign_from: Note? = none,  // The same, but it also reaches into a second ending.
+  ties: Ties = Ties(),
   left_in_triplet: Int = 0,
   halves: Int = 2,
 }
@@ -179,15 +178,13 @@ fn Reader.read_bar_line(edit self) {
   @read_ending()
 }
 
-// A second ending is played after the same note as the first, and never after the first itself.
 fn Reader.read_ending(edit self) {
   if @input.accept("1") {
     @bar.ending = 1
-    @sign_before_endings = @sign_from
+    @ties.begin_first_ending()
   } else if @input.accept("2") {
     @bar.ending = 2
-    @sign_from = @sign_before_endings.take()
-    @tied_from = none
+    @ties.begin_second_ending()
   }
 }
 
@@ -211,7 +208,7 @@ fn Reader.read_symbol(edit self) {
     id: @symbol_count,
     note,
     length,
-    is_tied: note is not none and note == @tied_from,
+    is_tied: @ties.reaches(note),
     starts_tie,
     follows_space: @follows_space,
     in_triplet,
@@ -219,8 +216,7 @@ fn Reader.read_symbol(edit self) {
 
   @symbol_count += 1
   @follows_space = not spaces_after.is_empty()
-  @tied_from = if starts_tie { note } else { none }
-  @sign_from = @tied_from
+  @ties.pass(note, starts_tie)
 }
 
 // A sign before the letter lasts to the end of the bar, as in ABC. One after it is for that note
@@ -253,10 +249,8 @@ fn Reader.read_note(edit self) -> Note {
   Note { degree, alteration }
 }
 
-// A tie carries any sign, even over a bar line, for the tied note alone.
 fn Reader.sign_in_force(self, degree: Int) -> Int {
-  if @sign_from is some(held) and held.degree == degree { return held.alteration }
-  @signs_in_bar.get(degree) else @key.alteration(degree)
+  @ties.held_sign(degree) else @signs_in_bar.get(degree) else @key.alteration(degree)
 }
 
 table alteration_of(sign: Str) -> Int? {

@@ -1,6 +1,7 @@
 // The order in which a score's bars are played. A remembered scrap can run from the end of a part
 // back into its start, or into a second ending, and those bars aren't neighbors on paper.
-import ./score { Bar, Note, Score }
+import ./score { Bar, Score }
+import ./ties { Ties }
 
 pub fn unfold(written: Score) -> List<Bar> {
   claim are_bars_at(result, written.bars, order_of(written.bars))
@@ -70,16 +71,10 @@ pub fn skipped_ending(written: Score) -> List<Int> {
 fn in_order(bars: [Bar], positions: [Int]) -> List<Bar> {
   claim are_bars_at(result, bars, positions)
 
-  var played = List<Bar>(), held: Note? = none
+  var played = List<Bar>(), ties = Ties()
   for at in positions {
     var bar = Bar { ..bars[at], turn: played.size }
-
-    // A tie joins notes that are played one after the other, wherever they're written.
-    if not bar.symbols.is_empty() {
-      bar.symbols[0].is_tied = held is not none and bar.symbols[0].note == held
-    }
-
-    held = if bar.symbols.last() is some(last) and last.starts_tie { last.note } else { none }
+    ties.play(edit bar)
     played.push(bar)
   }
 

@@ -27,7 +27,7 @@ pub data Symbol {
   key id: Int,  // Its place in the whole score, from 0.
   note: Note?,
   length: Int,
-  is_tied: Bool = false,     // It carries on the note before, and isn't played afresh.
+  is_tied: Bool = false,     // It carries on the note before. ties.stet says how that's decided.
   starts_tie: Bool = false,  // A rest may have one too, which holds nothing.
   follows_space: Bool = false,
   in_triplet: TripletPart? = none,

@@ -1,4 +1,5 @@
-// One stretch of a tune that has a fragment, as it's played: its bars, its marks and how it differs.
+// One stretch of a tune that has a fragment, as it's played: its bars, its marks and how it
+// differs.
 import ../share/melodies { PlayedNote, pitches_of }
 import ../share/outlines
 import ../share/places { Marks, PlayedPlace }
