@@ -99,7 +99,7 @@ type Reader {
   // What the marks that have been read will do to the next symbol.
   follows_space: Bool = false,
   ties: Ties = Ties(),
-  left_in_triplet: Int = 0,
+  in_triplet: TripletPart? = none,
   halves: Int = 2,
 }
   claim every i, bar in @bars { bar.number == i + 1 }
@@ -123,7 +123,7 @@ fn Reader.read_item(edit self, next: Char) {
     }
     '(' => {
       @input.advance()
-      if @input.accept("3") { @left_in_triplet = 3 }
+      if @input.accept("3") { @in_triplet = :first }
     }
     '{' => @skip_enclosed(next, '}')   // grace notes
     '"' => @skip_enclosed(next, next)  // a chord
@@ -199,7 +199,6 @@ fn Reader.close_bar(edit self) {
 
 fn Reader.read_symbol(edit self) {
   note: Note? = if @input.accept("z") { none } else { @read_note() }
-  in_triplet = triplet_part(@left_in_triplet)
   written_length = @read_length()
   length = @apply_rhythm(written_length)
   spaces_after = @input.run_of(spaces)
@@ -211,12 +210,13 @@ fn Reader.read_symbol(edit self) {
     is_tied: @ties.reaches(note),
     starts_tie,
     follows_space: @follows_space,
-    in_triplet,
+    in_triplet: @in_triplet,
   })
 
   @symbol_count += 1
   @follows_space = not spaces_after.is_empty()
   @ties.pass(note, starts_tie)
+  @in_triplet = part_after(@in_triplet)
 }
 
 // A sign before the letter lasts to the end of the bar, as in ABC. One after it is for that note
@@ -277,21 +277,16 @@ fn Reader.read_number(edit self, usual: Int) -> Int {
   if typed.is_empty() { usual } else { typed.to_int() else fail @mistake(:odd_length) }
 }
 
-table triplet_part(left_in_triplet: Int) -> TripletPart? {
-  3    => :first
-  2    => :second
-  1    => :third
-  else => none
+table part_after(part: TripletPart?) -> TripletPart? {
+  some(:first)  => :second
+  some(:second) => :third
+  else          => none
 }
 
 // A triplet fits three notes in the time of two. In "A>B", A takes half of B's time.
 fn Reader.apply_rhythm(edit self, written_length: Int) -> Int {
   var length = written_length * @halves / 2
-  if @left_in_triplet > 0 {
-    @left_in_triplet -= 1
-    length = length * 2 / 3
-  }
-
+  if @in_triplet is not none { length = length * 2 / 3 }
   own_halves = if @input.accept(">") { 3 } else if @input.accept("<") { 1 } else { 2 }
   @halves = 4 - own_halves
   length * own_halves / 2
