@@ -6,14 +6,12 @@ import server/private_rows { Private }
 import server/saved_state
 import server/store
 import ./roles { Role }
-import ../share/fragment { FragmentNotes }
-import ../share/melodies
 import ../share/notation
 import ../share/score { Pitch }
-import ../share/tune_details { TuneDetails, TuneNotes }
+import ../share/tune_details { TuneDetails }
 import ../share/search_details { SearchDetails }
 import ./change_rules
-import ./old_notes
+import ./upgrades
 
 // A form shows the message that follows each `where`.
 pub type UserName = Text
@@ -25,45 +23,8 @@ pub data Tune { poster_id: Text, posted_at: Moment, details: TuneDetails, pitche
 // Give this a new version whenever the same text comes to be read as other pitches.
 pub Tune is store.Row {
   version = 4
-  fn upgrade(take old: TuneV3) -> Tune {
-    claim never panics
-
-    TuneV3 { poster_id, posted_at, details, pitches } = take old
-    var tune = Tune { poster_id, posted_at, details, pitches }
-
-    // If its notes can't be read, `State.invariants` stops the release from starting.
-    readable = old_notes.made_readable(tune.details.notes, tune.details.key)
-    tune.details.notes = TuneNotes.of(readable) else return tune
-    written = notation.parse(tune.details.notes, tune.details.key) catch _ { return tune }
-    tune.pitches = melodies.pitches_of(melodies.of_tune(written))
-    tune
-  }
+  fn upgrade(take old: upgrades.TuneV3) -> Tune { upgrades.tune_from(old) }
 }
-
-// Earlier releases read some texts as other pitches. Only the latest upgrade has to read them
-// afresh.
-data TuneV3 { poster_id: Text, posted_at: Moment, details: TuneDetails, pitches: List<Pitch> }
-
-pub TuneV3 is store.Row {
-  version = 3
-  fn upgrade(take old: TuneV2) -> TuneV3 {
-    TuneV2 { poster_id, posted_at, details, pitches } = take old
-    TuneV3 { poster_id, posted_at, details, pitches }
-  }
-}
-
-data TuneV2 { poster_id: Text, posted_at: Moment, details: TuneDetails, pitches: List<Pitch> }
-
-pub TuneV2 is store.Row {
-  version = 2
-  fn upgrade(take old: TuneV1) -> TuneV2 {
-    TuneV1 { poster_id, posted_at, details, pitches } = take old
-    TuneV2 { poster_id, posted_at, details, pitches }
-  }
-}
-
-data TuneV1 { poster_id: Text, posted_at: Moment, details: TuneDetails, pitches: List<Pitch> }
-pub TuneV1 is store.Row
 
 pub fn Tune.new(poster_id: Str, posted_at: Moment, details: TuneDetails) -> Tune {
   _ = notation.parse(details.notes, details.key) catch mistake {
@@ -106,19 +67,8 @@ pub data Search {
 
 pub Search is store.Row {
   version = 2
-  fn upgrade(take old: SearchV1) -> Search {
-    claim never panics
-
-    SearchV1 { seeker_id, posted_at, details, answer } = take old
-    var search = Search { seeker_id, posted_at, details, answer }
-    readable = old_notes.made_readable(search.details.scrap.notes, search.details.scrap.key)
-    search.details.scrap.notes = FragmentNotes.of(readable) else return search
-    search
-  }
+  fn upgrade(take old: upgrades.SearchV1) -> Search { upgrades.search_from(old) }
 }
-
-data SearchV1 { seeker_id: Text, posted_at: Moment, details: SearchDetails, answer: Answer? = none }
-pub SearchV1 is store.Row
 
 pub data SearchIndexes { seeker: store.Index<Text> }
 
