@@ -1,25 +1,12 @@
 // Scenes run the real main on a simulated network, disk and clock.
-import calls { Edit, Seen }
-import test_tabs { css }
-import server/scenarios { TestClient, anonymous, becomes_true, checkpoint, kill, start }
-import ../share/fragment { Fragment }
-import ./account { joined, mailed_code, signed_in }  // `joined` is for stet eval.
-import ./answers
-import ./board
-import ./curation
-import ./finder { Tally }
-import ./helpers/members { rewrite, seen_search, seen_tune, solve }
-import ./helpers/samples { doolin_jig, kesh, too_many_leads, too_many_searches }
-import ./helpers/tabs { leave_lead, pick }
-import ./leads
-import ./reset
-import ./searches
-import ./tunes
+import server/scenarios
+import ./account { joined }  // This is for stet eval.
 
 // Starts the server and runs a scene. Put any settings that the server needs here, as in "LIMIT=5".
 pub fn play(scene: fn()) { play_on([], scene) }
 
-fn play_on(files: [(Str, [u8])], scene: fn()) {
+// The same, with these files already on its disk.
+pub fn play_on(files: [(Str, [u8])], scene: fn()) {
   settings: [Str] = [
     "DATA=data",
     "ADMIN_EMAIL=admin@example.com",
@@ -30,223 +17,4 @@ fn play_on(files: [(Str, [u8])], scene: fn()) {
   ]
 
   scenarios.run(main, settings: settings, files: files, scene)
-}
-
-// A scene can't check a real password's hash, so they set theirs again.
-fn member_of_old_store(name: Str) -> TestClient {
-  since = checkpoint()
-  anonymous().send(Server.reset.send_link("{name}@example.com"))
-  anonymous().send(Server.reset.set_password(mailed_code(name, since), "a-password"))
-  signed_in(name)
-}
-
-fn admin_of_old_store() -> TestClient { member_of_old_store("admin") }
-
-// The first release saved this store. It has these tunes and searches:
-//   Tied         D major  A B =c2-|c B A G
-//   Repeated              |:CEG|1 Bdf:|2 acA|DFB|gec:|
-//   Short        D major  A B =c-|c
-//   Two notes    D major  F#-F F#-F
-//   Up and down           A B c B A G
-const first_release_0: [u8] = embed "first_release/state.0"
-const first_release_1: [u8] = embed "first_release/state.1"
-
-test "what the first release misread is read afresh, and none of it is lost"
-    with scenarios, test_tabs {
-  play_on([("data/state.0", first_release_0), ("data/state.1", first_release_1)], () => {
-    admin = admin_of_old_store()
-    expect admin.send(Server.tunes.list()).map(tune => tune.title) == ["Short", "Repeated", "Tied"]
-
-    over_the_repeat = admin.send(Server.finder.matches(Fragment { notes: "gec DFB" }))
-    expect over_the_repeat.matches.map(found => found.tune.details.title) == ["Repeated"]
-
-    tab = admin.open_tab("/")
-    expect tab.texts(css(".pinned h2")) == ["Up and down", "Two notes"]
-    expect tab.texts(css(".pinned .badge")) == ["1 exact match", "No matches yet"]
-    tab.click("Two notes")
-    expect tab.has_text(css(".fragment"), "This needs from 4 to 128 notes")
-    tab.click("Edit")
-    tab.type("The notes you remember", "=c B A G")
-    tab.click("Save")
-    expect tab.is_visible("1 exact match") and not tab.has_text(css(".fragment"), "This needs")
-  })
-}
-
-// The second release saved this store. It has these tunes, and one search:
-//   Short ending  D major  |: A B =c [1 c B A :| [2 d e f
-//   Line breaks   G major  GAG GAB|! ABA ABd|! edd gdd|
-//   Remark                 DEFG !slow down! ABcd
-//   Unclosed               DEFG {a | {g}ABcd
-const second_release_0: [u8] = embed "second_release/state.0"
-const second_release_1: [u8] = embed "second_release/state.1"
-
-test "what the second release misread is read afresh, and none of it is lost" with scenarios {
-  play_on([("data/state.0", second_release_0), ("data/state.1", second_release_1)], () => {
-    admin = admin_of_old_store()
-    expect admin.send(Server.tunes.list()).size == 3
-    expect exact_match(admin, "A B c c B A") == "Short ending"
-    expect exact_match(admin, "ABA ABd") == "Line breaks"
-    expect exact_match(admin, "DEFG ABcd") == "Remark"
-    expect admin.send(Server.board.list(:open)).cards.map(card => card.tally.exact) == [1]
-  })
-}
-
-// The third release saved this store. It has these tunes and searches:
-//   Hyphens                D-E-E-F-G-A
-//   Tied sharp             c A F#-|F D B, G,
-//   Short                  F#-F c C
-//   Endings       G major  |:GFG BAB|gfg dBG|1 ABA AGF:|2 AGF G3||
-//   Leaps                  C c D d E e
-//   Solved                 C-c-c-c-D-d-E, which was solved by Leaps
-//   Too few                Cg|1 cd:|2 D
-//   Too many               D-D-E-, 50 times
-//   Both endings  G major  gfg dBG|1 ABA AGF:|2 AGF G3||
-const third_release_0: [u8] = embed "third_release/state.0"
-const third_release_1: [u8] = embed "third_release/state.1"
-
-test "the third release's tunes are read afresh, and none is lost" with scenarios {
-  play_on([("data/state.0", third_release_0), ("data/state.1", third_release_1)], () => {
-    admin = admin_of_old_store()
-    expect admin.send(Server.tunes.list()).size == 5
-    expect exact_match(admin, "D E E F G A") == "Hyphens"
-    expect exact_match(admin, "c A F# D B, G,") == "Tied sharp"
-  })
-}
-
-test "the third release's searches are read afresh, and none is lost or reopened"
-    with scenarios, test_tabs {
-  play_on([("data/state.0", third_release_0), ("data/state.1", third_release_1)], () => {
-    tab = admin_of_old_store().open_tab("/")
-    expect tab.texts(css(".pinned h2")) == ["Both endings", "Too many", "Too few"]
-    expect tab.texts(css(".pinned .badge"))[..2] == ["1 exact match", "No matches yet"]
-    for headline in ["Too many", "Too few"] {
-      tab.click(headline)
-      expect tab.has_text(css(".fragment"), "This needs from 4 to 128 notes")
-      tab.back()
-    }
-
-    tab.visit("/?shelf=solved")
-    tab.click("Solved")
-    expect tab.texts(css(".answer strong")) == ["Solved: it's Leaps"]
-    expect tab.texts(css(".answer p")) == [
-      "That tune no longer has this fragment. It has been edited, or the notes are now read differently.",
-    ]
-  })
-}
-
-// The fourth release saved this store, in which the search had no matches:
-//   Four, a tune of ann's          CEG ABce|dBG FDC
-//   Up and down, a search of bo's  CEG Ace|dBG FDC
-const fourth_release_0: [u8] = embed "fourth_release/state.0"
-const fourth_release_1: [u8] = embed "fourth_release/state.1"
-
-test "the fourth release's search gets a loose match, which only its seeker can accept"
-    with scenarios, test_tabs {
-  play_on([("data/state.0", fourth_release_0), ("data/state.1", fourth_release_1)], () => {
-    (ann, bo, curator) =
-      (member_of_old_store("ann"), member_of_old_store("bo"), admin_of_old_store())
-    tune_id = copy bo.send(Server.tunes.list())[0].id
-    search_id = copy bo.send(Server.board.list(:open)).cards[0].id
-    tab = bo.open_tab("/")
-    expect tab.texts(css(".pinned .badge")) == ["1 loose match"]
-
-    accepting = Server.answers.accept(
-      seen_search(bo, search_id),
-      tune_id,
-      Seen.of(seen_tune(bo, tune_id).value.details),
-    )
-    curator.send(Server.curation.remove(seen_tune(curator, tune_id), "Faulty"))
-    expect becomes_true(2s, () => tab.texts(css(".pinned .badge")) == ["No matches yet"])
-    expect bo.send(accepting) fails e and e.kind is :not_found
-
-    curator.send(Server.curation.restore(seen_tune(curator, tune_id)))
-    for other in [copy ann, copy curator] {
-      expect solve(other, search_id, tune_id) fails e and e.kind is :forbidden
-    }
-
-    tab.click("Up and down")
-    tab.click("That's the one: Four")
-    expect tab.texts(css(".answer p")) == ["Go to the tune"]
-    rewrite(ann, tune_id, "DEFG")
-    expect becomes_true(2s, () => tab.has_text(css(".answer"), "no longer has this fragment"))
-    expect tab.texts(css(".answer strong")) == ["Solved: it's Four"]
-  })
-}
-
-// The fifth release saved this store. It has the ten standards, and a search of bo's, "A jig from
-// Doolin", with the lead "Ask in Doolin" from ann.
-const fifth_release_0: [u8] = embed "fifth_release/state.0"
-const fifth_release_1: [u8] = embed "fifth_release/state.1"
-
-test "the fifth release's lead stays as it was, beside a new one that names a tune"
-    with scenarios, test_tabs {
-  play_on([("data/state.0", fifth_release_0), ("data/state.1", fifth_release_1)], () => {
-    bo = member_of_old_store("bo")
-    search_id = copy bo.send(Server.board.list(:open)).cards[0].id
-    tab = bo.open_tab("/searches/{search_id}")
-    pick(tab, "kesh")
-    leave_lead(tab, "Could be this")
-    listed = bo.send(Server.leads.list(search_id))
-    expect listed[0].author == "ann" and "{listed[0].posted_at}" == "2027-01-08T15:25:41.789Z"
-    expect listed[0].tune is none
-
-    kill()
-    start([])
-    expect bo.send(Server.leads.list(search_id)) == listed
-    tab.reload()
-    expect tab.texts(css(".leads .story")) == ["Ask in Doolin", "Could be this"]
-    expect tab.texts(css(".leads a")) == ["The Kesh"]
-  })
-}
-
-// The sixth release saved this store. It has 501 searches of ann's, and then one of bo's, under
-// which she left 21 leads, from "No. 1" up.
-const sixth_release_0: [u8] = embed "sixth_release/state.0"
-const sixth_release_1: [u8] = embed "sixth_release/state.1"
-
-test "a member keeps the sixth release's 501 searches and can change them, but can't post another"
-    with scenarios {
-  set_time_limit(2m)
-  play_on([("data/state.0", sixth_release_0), ("data/state.1", sixth_release_1)], () => {
-    ann = member_of_old_store("ann")
-    own = ann.send(Server.board.list(:mine))
-    expect own.counts.mine == 501 and own.counts.open == 502
-
-    id = copy own.cards[0].id
-    _ = ann.send(Server.searches.update(id, Edit.of(own.cards[0].details, doolin_jig)))
-    solve(ann, id, ann.send(Server.tunes.post(kesh)))
-    ann.send(Server.answers.reopen(seen_search(ann, id)))
-    for card in own.cards[..2] {
-      expect ann.send(Server.searches.post(doolin_jig)) fails e and e.message == too_many_searches
-      ann.send(Server.searches.delete(seen_search(ann, card.id)))
-    }
-
-    _ = ann.send(Server.searches.post(doolin_jig))
-  })
-}
-
-test "a member keeps the sixth release's 21 leads, and has to delete two to leave another"
-    with scenarios {
-  set_time_limit(2m)
-  play_on([("data/state.0", sixth_release_0), ("data/state.1", sixth_release_1)], () => {
-    ann = member_of_old_store("ann")
-    search_id = copy ann.send(Server.board.list(:open)).cards[0].id
-    listed = ann.send(Server.leads.list(search_id))
-    expect listed.map(lead => copy lead.text) == List.filled_by(21, i => Text("No. {i + 1}"))
-
-    posting = Server.leads.post(search_id, "Ask Mary.")
-    for lead in listed[..2] {
-      expect ann.send(posting) fails e and e.message == too_many_leads
-      ann.send(Server.leads.delete(search_id, lead.id))
-    }
-
-    ann.send(posting)
-    expect ann.send(Server.leads.list(search_id)).size == 20
-  })
-}
-
-fn exact_match(member: TestClient, notes: Str) -> Text {
-  found = member.send(Server.finder.matches(Fragment { notes }))
-  expect found.tally.exact == 1
-  copy found.matches[0].tune.details.title
 }
