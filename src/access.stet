@@ -3,7 +3,7 @@
 import calls
 import server/backend { User }
 import server/private_rows { Private }
-import ./quota
+import ./quota { Quota }
 import ./roles { Role }
 import ./state { Lead, Search, State, Tune }
 
@@ -82,15 +82,6 @@ pub fn tune(db: State, user: User, id: Str, action: TuneAction) -> Tune {
 
   if tune_refusal(db, user, id, saved, action) is some(reason) { fail calls.forbidden(reason) }
   saved
-}
-
-// Call this once a tune or some notes have been added. If it fails, they aren't saved.
-pub fn check_tune_quota(db: State, user: User) {
-  claim succeeds
-    == (user.role >= Role.curator.rank()
-      or (quota.tune_count(db, user.id) <= 3_000 and quota.note_count(db, user.id) <= 1_000_000))
-
-  if not is_curator(user) { quota.check_tunes(db, user.id) }
 }
 
 // Every saved tune that hasn't been removed. Ids sort by age, so the newest is first.
@@ -190,13 +181,6 @@ pub fn search(db: State, user: User, id: Str, action: SearchAction) -> Search {
   saved
 }
 
-// Call this once a search has been added. If it fails, that isn't saved.
-pub fn check_search_quota(db: State, user: User) {
-  claim succeeds == (user.role >= Role.curator.rank() or quota.search_count(db, user.id) <= 500)
-
-  if not is_curator(user) { quota.check_searches(db, user.id) }
-}
-
 // Every member may see every search. These come with their ids, newest first.
 pub fn all_searches(db: State) -> List<(Text, Search)> {
   claim result == db.searches.entries().reversed()
@@ -208,14 +192,6 @@ pub fn all_searches(db: State) -> List<(Text, Search)> {
 
 // ## Leads
 
-// Call this once a lead has been added. If it fails, that isn't saved.
-pub fn check_lead_quota(db: State, user: User, search_id: Str) {
-  claim succeeds
-    == (user.role >= Role.curator.rank() or quota.lead_count(db, search_id, user.id) <= 20)
-
-  if not is_curator(user) { quota.check_leads(db, search_id, user.id) }
-}
-
 pub fn may_delete_lead(user: User, lead: Lead) -> Bool {
   lead.author_id == user.id or is_curator(user)
 }
@@ -224,4 +200,24 @@ pub fn check_may_delete_lead(user: User, lead: Lead) {
   if not may_delete_lead(user, lead) {
     fail calls.forbidden("Only its author or a curator can delete a lead.")
   }
+}
+
+// ## Limits
+
+// README.md's numbers, stated apart from those in quota.stet so that a slip in either shows.
+spec fn is_within(db: State, user: User, used: Quota) -> Bool {
+  match used {
+    :tunes => quota.tune_count(db, user.id) <= 3_000 and quota.note_count(db, user.id) <= 1_000_000
+    :searches => quota.search_count(db, user.id) <= 500
+    :leads(search_id) => quota.lead_count(db, search_id, user.id) <= 20
+  }
+}
+
+// The store's indexes do the counting, so a mutation writes its row first. If this then fails,
+// nothing is saved. A mutation that called it too soon, or not at all, would fail the proof of
+// `State.rules`.
+pub fn check_quota_after_write(db: State, user: User, used: Quota) {
+  claim succeeds == (user.role >= Role.curator.rank() or is_within(db, user, used))
+
+  if not is_curator(user) { quota.check(db, user.id, used) }
 }

@@ -10,13 +10,6 @@ pub fn only_posters_change(before: State, after: State, user_id: Str) -> Bool {
     and after.tunes.all_new_values(before.tunes, tune => tune.poster_id, id => id == user_id)
 }
 
-// `only_posters_change` sees that all the tunes that changed are this user's.
-pub fn goes_past_no_limit(before: State, after: State, user_id: Str) -> Bool {
-  notes_added = after.tunes.total_change(before.tunes, tune => tune.pitches.size)
-  quota.tune_count(after, user_id) <= max(3_000, quota.tune_count(before, user_id))
-    and (quota.note_count(after, user_id) <= 1_000_000 or notes_added <= 0)
-}
-
 // When a poster deletes their tune, its removal goes with it.
 pub fn only_curators_remove(before: State, after: State, is_curator: Bool) -> Bool {
   after.removals.all_changes(before.removals, (id, _, _) => is_curator or not after.tunes.has(id))
@@ -28,11 +21,6 @@ pub fn only_seekers_change(before: State, after: State, user_id: Str, is_curator
     search = new_search else return was_theirs or is_curator
     was_theirs and search.seeker_id == user_id
   })
-}
-
-// `only_seekers_change` sees that any new search is this user's.
-pub fn goes_past_no_search_limit(before: State, after: State, user_id: Str) -> Bool {
-  quota.search_count(after, user_id) <= max(500, quota.search_count(before, user_id))
 }
 
 pub fn solved_stay_as_they_are(before: State, after: State) -> Bool {
@@ -73,13 +61,6 @@ pub fn only_own_leads(before: State, after: State, user_id: Str, is_curator: Boo
   })
 }
 
-pub fn goes_past_no_lead_limit(before: State, after: State) -> Bool {
-  after.leads.all_changes(before.leads, ((search_id, _), _, new_lead) => {
-    lead = new_lead else return true
-    quota.lead_count(after, search_id, lead.author_id) <= 20
-  })
-}
-
 pub fn leads_stay_as_they_are(before: State, after: State) -> Bool {
   after.leads.all_changes(before.leads, (_, old_lead, new_lead) => {
     old_lead is none or new_lead is none or new_lead == old_lead
@@ -101,6 +82,33 @@ pub fn only_own_reports(before: State, after: State, user_id: Str, is_curator: B
   after.reports.all_changes(before.reports, ((tune_id, reporter_id), _, new_report) => {
     report = new_report else return is_curator or not after.tunes.has(tune_id)
     report.owner == user_id and reporter_id == user_id
+  })
+}
+
+// ## Limits
+
+// Someone who's over a limit keeps what they have, so a count may stay over it, but may not grow.
+fn is_no_further_past(limit: Int, before: Int, after: Int) -> Bool { after <= max(limit, before) }
+
+// `only_posters_change` sees that all the tunes that changed are this user's. The notes go by what
+// the changed rows added, since the prover can't compare an index's sums across an edit or a delete.
+pub fn keeps_tune_quota(before: State, after: State, user_id: Str) -> Bool {
+  notes_added = after.tunes.total_change(before.tunes, tune => tune.pitches.size)
+  is_no_further_past(3_000, quota.tune_count(before, user_id), quota.tune_count(after, user_id))
+    and (quota.note_count(after, user_id) <= 1_000_000 or notes_added <= 0)
+}
+
+// `only_seekers_change` sees that any new search is this user's.
+pub fn keeps_search_quota(before: State, after: State, user_id: Str) -> Bool {
+  is_no_further_past(500, quota.search_count(before, user_id), quota.search_count(after, user_id))
+}
+
+// A member has a count under each search, so this goes by the leads that were saved. A lead is
+// never edited, so each of those is new, and has to be within the limit.
+pub fn keeps_lead_quota(before: State, after: State) -> Bool {
+  after.leads.all_changes(before.leads, ((search_id, _), _, new_lead) => {
+    lead = new_lead else return true
+    quota.lead_count(after, search_id, lead.author_id) <= 20
   })
 }
 

@@ -111,7 +111,7 @@ export mutation post(
 
   lead = Lead { author_id: user.id, posted_at: tx.now, text, tune_id }
   db.leads.insert((search_id, tx.new_id()), lead)
-  access.check_lead_quota(db, user, search_id)
+  access.check_quota_after_write(db, user, :leads(search_id))
 }
 
 // A lead is never edited, so its id is enough to say what the person saw.

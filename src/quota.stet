@@ -3,6 +3,9 @@
 import calls
 import ./state { State }
 
+// `tunes` limits both the number of tunes and the notes among them.
+pub type Quota = tunes | searches | leads(search_id: Str)
+
 const most_tunes = 3_000
 const most_notes = 1_000_000
 const most_searches = 500
@@ -24,7 +27,15 @@ pub fn lead_count(db: State, search_id: Str, author_id: Str) -> Int {
   db.leads.count_by(it => it.author, (search_id, author_id))
 }
 
-pub fn check_tunes(db: State, poster_id: Str) {
+pub fn check(db: State, user_id: Str, used: Quota) {
+  match used {
+    :tunes => check_tunes(db, user_id)
+    :searches => check_searches(db, user_id)
+    :leads(search_id) => check_leads(db, search_id, user_id)
+  }
+}
+
+fn check_tunes(db: State, poster_id: Str) {
   what_counts = "Removed tunes count until they're deleted."
   if tune_count(db, poster_id) > most_tunes {
     fail refusal("One account can have up to {most_tunes.with_commas()} tunes", what_counts)
@@ -38,7 +49,7 @@ pub fn check_tunes(db: State, poster_id: Str) {
   }
 }
 
-pub fn check_searches(db: State, seeker_id: Str) {
+fn check_searches(db: State, seeker_id: Str) {
   if search_count(db, seeker_id) > most_searches {
     fail refusal(
       "One account can have up to {most_searches} searches",
@@ -47,7 +58,7 @@ pub fn check_searches(db: State, seeker_id: Str) {
   }
 }
 
-pub fn check_leads(db: State, search_id: Str, author_id: Str) {
+fn check_leads(db: State, search_id: Str, author_id: Str) {
   if lead_count(db, search_id, author_id) > most_leads {
     fail refusal(
       "One account can have up to {most_leads} leads under a search",

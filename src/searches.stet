@@ -69,7 +69,7 @@ export mutation post(user: User, edit db: State, edit tx: Tx, details: SearchDet
   check_fragment(details.scrap)
   id = tx.new_id()
   db.searches.insert(id, Search { seeker_id: user.id, posted_at: tx.now, details })
-  access.check_search_quota(db, user)
+  access.check_quota_after_write(db, user, :searches)
   id
 }
 

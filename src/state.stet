@@ -151,13 +151,6 @@ pub State is saved_state.Stored {
     )
     proved require kept_lengths
 
-    // The limits aren't invariants, since someone who's over one keeps what they have.
-    kept_quota = tx.keeps_rule(
-      "nothing takes a member past 3,000 tunes or 1,000,000 notes, or further past",
-      is_curator or change_rules.goes_past_no_limit(before, after, tx.user_id),
-    )
-    proved require kept_quota
-
     kept_removals = tx.keeps_rule(
       "only a curator can remove a tune or put it back",
       change_rules.only_curators_remove(before, after, is_curator),
@@ -169,12 +162,6 @@ pub State is saved_state.Stored {
       change_rules.only_seekers_change(before, after, tx.user_id, is_curator),
     )
     proved require kept_searches
-
-    kept_search_quota = tx.keeps_rule(
-      "nothing takes a member past 500 searches, or further past",
-      is_curator or change_rules.goes_past_no_search_limit(before, after, tx.user_id),
-    )
-    proved require kept_search_quota
 
     kept_solved = tx.keeps_rule(
       "a solved search can't be changed until it's reopened",
@@ -200,12 +187,6 @@ pub State is saved_state.Stored {
     )
     proved require kept_leads
 
-    kept_lead_quota = tx.keeps_rule(
-      "nothing takes a member past 20 leads under a search, or further past",
-      is_curator or change_rules.goes_past_no_lead_limit(before, after),
-    )
-    proved require kept_lead_quota
-
     kept_unedited =
       tx.keeps_rule("a lead is never edited", change_rules.leads_stay_as_they_are(before, after))
     proved require kept_unedited
@@ -221,6 +202,25 @@ pub State is saved_state.Stored {
       change_rules.only_own_reports(before, after, tx.user_id, is_curator),
     )
     proved require kept_reports
+
+    // The limits aren't invariants, since someone who's over one keeps what they have.
+    kept_tune_quota = tx.keeps_rule(
+      "nothing takes a member past 3,000 tunes or 1,000,000 notes, or further past",
+      is_curator or change_rules.keeps_tune_quota(before, after, tx.user_id),
+    )
+    proved require kept_tune_quota
+
+    kept_search_quota = tx.keeps_rule(
+      "nothing takes a member past 500 searches, or further past",
+      is_curator or change_rules.keeps_search_quota(before, after, tx.user_id),
+    )
+    proved require kept_search_quota
+
+    kept_lead_quota = tx.keeps_rule(
+      "nothing takes a member past 20 leads under a search, or further past",
+      is_curator or change_rules.keeps_lead_quota(before, after),
+    )
+    proved require kept_lead_quota
   }
 
   // A release also tests this on the rows that it starts with. So if it reads notes differently, it

@@ -112,7 +112,7 @@ export query my_removed(user: User, db: State) -> List<ShownTune> {
 export mutation post(user: User, edit db: State, edit tx: Tx, details: TuneDetails) -> Text {
   id = tx.new_id()
   db.tunes.insert(id, Tune(user.id, tx.now, details))
-  access.check_tune_quota(db, user)
+  access.check_quota_after_write(db, user, :tunes)
   id
 }
 
@@ -126,7 +126,7 @@ export mutation update(
   details = change.over(saved.details)
   tune = Tune(saved.poster_id, saved.posted_at, details)
   db.tunes.put(id, tune)
-  if tune.pitches.size > saved.pitches.size { access.check_tune_quota(db, user) }
+  if tune.pitches.size > saved.pitches.size { access.check_quota_after_write(db, user, :tunes) }
   details
 }
 
