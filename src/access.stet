@@ -39,6 +39,7 @@ table tune_rules(action: TuneAction, is_poster: Bool, is_curating: Bool, is_remo
 }
 
 fn tune_refusal(db: State, user: User, id: Str, saved: Tune, action: TuneAction) -> Str? {
+  // SPEC.md's rule, in its own right: only the person who posted a tune can edit it.
   claim if action is :change { (result is none) == (saved.poster_id == user.id) }
 
   tune_rules(
@@ -151,6 +152,7 @@ table search_rules(
 }
 
 pub fn search_refusal(user: User, saved: Search, action: SearchAction) -> Str? {
+  // SPEC.md's rule, in its own right: only the seeker can declare their search solved.
   claim if action is :solve {
     (result is none) == (saved.seeker_id == user.id and saved.answer is none)
   }

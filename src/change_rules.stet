@@ -91,7 +91,8 @@ pub fn only_own_reports(before: State, after: State, user_id: Str, is_curator: B
 fn is_no_further_past(limit: Int, before: Int, after: Int) -> Bool { after <= max(limit, before) }
 
 // `only_posters_change` sees that all the tunes that changed are this user's. The notes go by what
-// the changed rows added, since the prover can't compare an index's sums across an edit or a delete.
+// the changed rows added, since the prover can't compare an index's sums across an edit or a
+// delete.
 pub fn keeps_tune_quota(before: State, after: State, user_id: Str) -> Bool {
   notes_added = after.tunes.total_change(before.tunes, tune => tune.pitches.size)
   is_no_further_past(3_000, quota.tune_count(before, user_id), quota.tune_count(after, user_id))

@@ -213,8 +213,6 @@ pub spec fn positions_of(found: [Closeness?], wanted: Closeness, end: Int) -> Li
 
 // Takes each tune's closeness, and returns the positions of those that match, with the best first.
 pub fn rank(found: [Closeness?]) -> List<Int> {
-  claim every i in result { 0 <= i < found.size }
-  claim every i in 0..found.size { result.has(i) == (found[i] is not none) }
   claim result
     == positions_of(found, :exact, found.size)
       + positions_of(found, :variation, found.size)
@@ -223,24 +221,10 @@ pub fn rank(found: [Closeness?]) -> List<Int> {
       + positions_of(found, :loose(2), found.size)
       + positions_of(found, :loose(3), found.size)
 
-  // No tune is listed twice.
-  claim every lower in 0..result.size {
-    every higher in 0..lower { result[higher] != result[lower] }
-  }
-
-  // Only an exact match is ever above an exact match.
+  // SPEC.md's rule, in its own right: only an exact match is ever above an exact match.
   claim every lower in 0..result.size {
     every higher in 0..lower {
       if found[result[lower]] is some(:exact) { found[result[higher]] is some(:exact) }
-    }
-  }
-
-  // Nothing but a loose match with as many slips, or more, is ever below a loose match.
-  claim every lower in 0..result.size {
-    every higher in 0..lower {
-      if found[result[higher]] is some(:loose(fewer)) {
-        found[result[lower]] is some(:loose(more)) and fewer <= more
-      }
     }
   }
 
