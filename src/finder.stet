@@ -115,19 +115,29 @@ fn results_for(db: State, scrap: Fragment, wanted_page: Int) -> Results {
   ids = access.tunebook(db)
   wanted = scrap.pitches()
   found = ids.map(id => matching.closeness(access.tune_in_book(db, id).pitches, wanted))
-  ranked = matching.rank(found)
+  tally = tally_of(found)
   spec book = access.unremoved_tunes(db)
+  prove found == book.map(((_, tune)) => matching.closeness(tune.pitches, wanted))
+  prove tally.exact == tunes_with(book, wanted, :exact).size
+  prove tally.variations == tunes_with(book, wanted, :variation).size
+  proof loose_matches_add_up(book, found, wanted)
+  prove is_tally_of(tally, db, scrap)
+
+  ranked = matching.rank(found)
   proof positions_pick_out_tunes(book, found, wanted, :exact, book.size)
   proof positions_pick_out_tunes(book, found, wanted, :variation, book.size)
   proof positions_pick_out_tunes(book, found, wanted, :loose(0), book.size)
   proof positions_pick_out_tunes(book, found, wanted, :loose(1), book.size)
   proof positions_pick_out_tunes(book, found, wanted, :loose(2), book.size)
   proof positions_pick_out_tunes(book, found, wanted, :loose(3), book.size)
-  proof loose_matches_add_up(book, found, wanted)
   spec all = all_matches(db, wanted)
   prove every i in 0..ranked.size { book[ranked[i]] == all[i] }
 
   page = paging.page_of(ranked, wanted_page)
+  spec due = paging.items_on(all, page.number)
+  prove ranked.size == all.size
+  prove page.items.size == due.size and every i in 0..due.size { book[page.items[i]] == due[i] }
+
   shown = page.items.map(position => {
     id = ids[position]
     tune = access.tune_in_book(db, id)
@@ -139,7 +149,9 @@ fn results_for(db: State, scrap: Fragment, wanted_page: Int) -> Results {
     }
   })
 
-  Results { tally: tally_of(found), page: page.number, page_count: page.count, matches: shown }
+  prove every i in 0..due.size { shows(shown[i], due[i].0, due[i].1, scrap) }
+
+  Results { tally, page: page.number, page_count: page.count, matches: shown }
 }
 
 // Fetches each tune only once, however many fragments there are.
